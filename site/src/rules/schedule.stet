@@ -24,6 +24,7 @@ pub type DayOfMonth = Int where 1 <= it <= 31
 pub data Schedule { first: Date, period: Period, usual_day: DayOfMonth }
   where first.day == min(usual_day, time.days_in_month(first.year, first.month))
 
+pub Unit is Json
 pub Period is Json
 pub Schedule is Json
 

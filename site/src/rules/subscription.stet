@@ -1,0 +1,64 @@
+// A subscription's terms, as the household entered them.
+import json { Json }
+import time { Date }
+import ./notice { Notice }
+import ./schedule { Schedule }
+
+pub type Id = Int where it >= 0
+pub type Cents = Int where 0 <= it <= 100_000_000
+
+// `amount` comes off each charge, for as long as the household also has the subscription `needs`.
+pub data Discount { amount: Cents, needs: Id }
+
+// Unless it `keeps_bundles`, a cheaper plan neither gets a bundle discount nor earns one elsewhere.
+pub data CheaperPlan { price: Cents, keeps_bundles: Bool }
+
+// A fee is owed for leaving before `term_ends`, or at any time if there's no such day.
+pub data ExitFee { amount: Cents, term_ends: Date?, is_per_renewal: Bool }
+  where term_ends is not none or not is_per_renewal, is_plausible(term_ends)
+
+pub data Subscription {
+  key id: Id,
+  name: Text,
+  price: Cents,
+  schedule: Schedule,
+  notice: Notice = Notice {},
+  // A free trial lasts until the schedule's first charge.
+  has_trial: Bool = false,
+  exit_fee: ExitFee? = none,
+  discounts: List<Discount> = [],
+  cheaper: CheaperPlan? = none,
+  how_to_cancel: Text = "",
+} where is_plausible(schedule.first)
+
+pub Discount is Json
+pub CheaperPlan is Json
+pub ExitFee is Json
+pub Subscription is Json
+
+// A year outside this range is a slip of the keyboard.
+pub fn is_plausible(day: Date?) -> Bool { day is not some(known) or 1970 <= known.year <= 2199 }
+
+pub fn Subscription.is_in_trial(self, day: Date) -> Bool { @has_trial and day < @schedule.first }
+
+// Returns the first renewal that notice on this day is in time for.
+pub fn Subscription.first_avoidable(self, given: Date) -> Date {
+  claim @schedule.renews_on(result) and @notice.is_in_time(given, result)
+  claim every day: Date {
+    if @schedule.renews_on(day) { @notice.is_in_time(given, day) == (day >= result) }
+  }
+
+  @schedule.next(@notice.runs_out(given))
+}
+
+// Returns what it costs to leave in place of paying this renewal.
+pub fn Subscription.fee_to_leave_at(self, renewal: Date) -> Int {
+  claim result >= 0
+
+  fee = @exit_fee else return 0
+  if @has_trial and renewal == @schedule.first { return 0 }
+  term_ends = fee.term_ends else return fee.amount
+  if renewal >= term_ends { return 0 }
+  if not fee.is_per_renewal { return fee.amount }
+  fee.amount * @schedule.between(renewal, term_ends).size
+}
