@@ -1,5 +1,6 @@
 // Helpers that the rules' tests share.
 import time { Date }
+import ./decision { Choice, Decision, Entry }
 import ./schedule { Schedule }
 import ./subscription { Cents, Id, Subscription }
 
@@ -13,4 +14,14 @@ pub fn monthly(id: Id, name: Str, price: Cents, first_charge: Str) -> Subscripti
     price,
     schedule: Schedule { first, period: :monthly, usual_day: first.day },
   }
+}
+
+pub fn decided(
+  subscription: Subscription,
+  choice: Choice,
+  on: Str,
+  notice_given: Str? = none,
+) -> Entry {
+  given = notice_given.map(text => date(text))
+  Entry { subscription, decision: Decision { choice, decided_on: date(on), notice_given: given } }
 }

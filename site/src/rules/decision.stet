@@ -1,0 +1,96 @@
+// What the household chose for a subscription, and when that takes effect.
+import json { Json }
+import time { Date }
+import ./dates { days_later }
+import ./subscription { CheaperPlan, Subscription, is_plausible }
+
+pub const longest_pause = 12
+
+pub type Skipped = Int where 1 <= it <= longest_pause
+pub type Choice = keep | pause(Skipped) | downgrade | cancel | cancel_at_term_end
+
+pub data Decision { choice: Choice, decided_on: Date, notice_given: Date? = none }
+  where is_plausible(decided_on) and is_plausible(notice_given)
+
+pub data Entry { subscription: Subscription, decision: Decision? = none }
+
+pub Choice is Json
+pub Decision is Json
+pub Entry is Json
+
+// Every change starts at a renewal, so what has been paid for is used up and nothing is refunded.
+pub type Effect =
+  | unchanged
+  | paused(from: Date, until: Date)
+  | downgraded(from: Date, plan: CheaperPlan)
+  | stopped(from: Date, fee: Int)
+
+// What the household is getting on a given day.
+pub type Service = usual | cheaper(CheaperPlan) | off
+
+pub fn Effect.start(self) -> Date? {
+  match self {
+    :unchanged => none
+    :paused(from, _) | :downgraded(from, _) | :stopped(from, _) => from
+  }
+}
+
+pub fn Effect.service_on(self, day: Date) -> Service {
+  match self {
+    :paused(from, until) if from <= day < until => :off
+    :downgraded(from, plan) if from <= day => :cheaper(plan)
+    :stopped(from, _) if from <= day => :off
+    else => :usual
+  }
+}
+
+pub fn Entry.choice(self) -> Choice? { @decision?.choice }
+pub fn Entry.has_change(self) -> Bool { @choice() is some(choice) and choice != :keep }
+pub fn Entry.is_done(self) -> Bool { @decision?.notice_given is not none }
+
+// Deciding isn't giving notice. Until that's been done, the earliest it can be done is today.
+pub fn Entry.notice_day(self, today: Date) -> Date {
+  claim if not @is_done() { result == today }
+
+  @decision?.notice_given else today
+}
+
+pub fn Entry.effect(self, today: Date) -> Effect {
+  // A change starts at a renewal that its notice is in time for.
+  claim if result.start() is some(start) {
+    @subscription.schedule.renews_on(start)
+      and @subscription.notice.is_in_time(@notice_day(today), start)
+  }
+
+  // Canceling stops every renewal that its notice is in time for, and no other.
+  claim if @choice() == :cancel {
+    every day: Date {
+      if @subscription.schedule.renews_on(day) {
+        (result.service_on(day) == :off) == @subscription.notice.is_in_time(@notice_day(today), day)
+      }
+    }
+  }
+
+  effect_of(@choice() else :keep, @subscription, @notice_day(today))
+}
+
+pub fn effect_of(choice: Choice, terms: Subscription, notice_day: Date) -> Effect {
+  soonest = terms.first_avoidable(notice_day)
+  match choice {
+    :keep => :unchanged
+    :pause(skipped) => :paused(soonest, renewal_after(terms, soonest, skipped))
+    :downgrade => if terms.cheaper is some(plan) { :downgraded(soonest, plan) } else { :unchanged }
+    :cancel => :stopped(soonest, terms.fee_to_leave_at(soonest))
+    :cancel_at_term_end => {
+      term_ends = terms.exit_fee?.term_ends else soonest
+      from = if term_ends > soonest { terms.schedule.next(term_ends) } else { soonest }
+      :stopped(from, terms.fee_to_leave_at(from))
+    }
+  }
+}
+
+fn renewal_after(terms: Subscription, renewal: Date, count: Skipped) -> Date {
+  var later = renewal
+  for _ in 0..count { later = terms.schedule.next(days_later(later, 1)) }
+  later
+}
