@@ -1,0 +1,102 @@
+// What the household will be charged in the coming year.
+import time { Date }
+import ./dates { year_later }
+import ./decision { Effect, Entry }
+import ./subscription { Cents, Discount, Id, Subscription }
+
+// One subscription's coming year. `renewals` includes those that its change skips.
+pub type Course {
+  pub readonly terms: Subscription,
+  pub readonly notice_day: Date,
+  pub readonly effect: Effect,
+  pub readonly renewals: List<Date>,
+  pub readonly fee: Fee?,
+}
+  claim @effect.start() is not some(start) or @terms.notice.is_in_time(@notice_day, start)
+
+pub data Fee { day: Date, amount: Int }
+
+// Which changes a saving is about.
+pub type Scope = every_change | change_to(Id)
+
+pub fn Course.new(entry: Entry, today: Date) -> Course {
+  claim result.terms == entry.subscription and result.notice_day == entry.notice_day(today)
+  claim result.effect == entry.effect(today)
+  claim result.renewals == entry.subscription.schedule.between(today, year_later(today))
+
+  (terms, effect, until) = (entry.subscription, entry.effect(today), year_later(today))
+  fee: Fee? = match effect {
+    :stopped(day, amount) if amount > 0 and today <= day < until => Fee { day, amount }
+    else => none
+  }
+
+  renewals = terms.schedule.between(today, until)
+  Course { terms, notice_day: entry.notice_day(today), effect, renewals, fee }
+}
+
+pub fn Course.is_unavoidable(self, renewal: Date) -> Bool {
+  not @terms.notice.is_in_time(@notice_day, renewal)
+}
+
+pub fn Course.without(self, scope: Scope) -> Course {
+  if scope is :change_to(id) and id != @terms.id { return self }
+  Course { ..self, effect: :unchanged, fee: none }
+}
+
+pub fn Course.earns_discounts(self, day: Date) -> Bool {
+  match @effect.service_on(day) {
+    :usual => true
+    :cheaper(plan) => plan.keeps_bundles
+    :off => false
+  }
+}
+
+// Returns the charge for one renewal, which depends on what else the household has that day.
+pub fn Course.charge(self, day: Date, household: [Course]) -> Cents {
+  match @effect.service_on(day) {
+    :usual => less(@terms.price, discount_on(day, @terms.discounts, household))
+    :cheaper(plan) if plan.keeps_bundles =>
+      less(plan.price, discount_on(day, @terms.discounts, household))
+    :cheaper(plan) => plan.price
+    :off => 0
+  }
+}
+
+// A discount can make a renewal free, but never pays the household.
+fn less(price: Cents, discount: i128) -> Cents {
+  require discount >= 0
+
+  if discount >= price { 0 } else { Int(price - discount) }
+}
+
+fn discount_on(day: Date, discounts: [Discount], household: [Course]) -> i128 {
+  discounts.sum(discount => if is_earned(discount, day, household) {
+    i128(discount.amount)
+  } else {
+    0
+  })
+}
+
+fn is_earned(discount: Discount, day: Date, household: [Course]) -> Bool {
+  household.any(other => other.terms.id == discount.needs and other.earns_discounts(day))
+}
+
+// This defines the year's charges, which every saving is proved against.
+pub spec fn years_charges(household: [Course]) -> Int {
+  household.sum(
+    course => course.renewals.sum(day => course.charge(day, household))
+      + (course.fee?.amount else 0)
+  )
+}
+
+// No change, to this subscription or to any other, lowers a charge that it's too late to avoid.
+pub proof fn unavoidable_charge_stands(
+  household: [Course],
+  scope: Scope,
+  course: Course,
+  day: Date,
+) {
+  require course.is_unavoidable(day)
+  claim course.charge(day, household)
+    >= course.without(scope).charge(day, household.map(it => it.without(scope)))
+}
