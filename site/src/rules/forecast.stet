@@ -81,12 +81,13 @@ fn is_earned(discount: Discount, day: Date, household: [Course]) -> Bool {
   household.any(other => other.terms.id == discount.needs and other.earns_discounts(day))
 }
 
-// This defines the year's charges, which every saving is proved against.
+// These define the year's charges, which every saving is proved against.
 pub spec fn years_charges(household: [Course]) -> Int {
-  household.sum(
-    course => course.renewals.sum(day => course.charge(day, household))
-      + (course.fee?.amount else 0)
-  )
+  household.sum(course => course.years_cost(household))
+}
+
+pub spec fn Course.years_cost(self, household: [Course]) -> Int {
+  @renewals.sum(day => @charge(day, household)) + (@fee?.amount else 0)
 }
 
 // No change, to this subscription or to any other, lowers a charge that it's too late to avoid.
@@ -96,7 +97,8 @@ pub proof fn unavoidable_charge_stands(
   course: Course,
   day: Date,
 ) {
-  require course.is_unavoidable(day)
-  claim course.charge(day, household)
-    >= course.without(scope).charge(day, household.map(it => it.without(scope)))
+  spec unchanged = household.map(it => it.without(scope))
+  claim if course.is_unavoidable(day) {
+    course.charge(day, household) >= course.without(scope).charge(day, unchanged)
+  }
 }

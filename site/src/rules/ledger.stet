@@ -1,0 +1,91 @@
+// The year's charges without and with a change, side by side. Every saving that the page states
+// is read from a ledger.
+import time { Date }
+import ./decision { Entry }
+import ./forecast { Course, Scope, years_charges }
+import ./subscription { Id }
+
+pub type Kind = renewal | unavoidable | exit_fee
+
+// `before` is the charge without the change, and `after` is the charge with it.
+pub data Line { id: Id, day: Date, kind: Kind, before: Int, after: Int }
+
+pub fn Line.saving(self) -> Int { @before - @after }
+
+pub type Ledger { pub readonly lines: List<Line> }
+  // A charge that's already unavoidable never counts as saved, not even in part.
+  claim every line in @lines {
+    if line.kind == :unavoidable { line.after >= line.before }
+  }
+
+pub fn Ledger.new(entries: [Entry], today: Date, scope: Scope) -> Ledger {
+  compare(entries.map(entry => Course(entry, today)), scope)
+}
+
+fn compare(household: [Course], scope: Scope) -> Ledger {
+  claim result.lines.sum(line => line.before)
+    == years_charges(household.map(it => it.without(scope)))
+  claim result.lines.sum(line => line.after) == years_charges(household)
+
+  unchanged = household.map(it => it.without(scope))
+  var lines = List<Line>()
+  for i, course in household {
+    invariant lines.sum(line => line.before) == unchanged[..i].sum(it => it.years_cost(unchanged))
+    invariant lines.sum(line => line.after) == household[..i].sum(it => it.years_cost(household))
+
+    lines += lines_of(course, scope, household, unchanged)
+  }
+
+  lines.sort_by(line => line.day.day_number())
+  Ledger { lines }
+}
+
+fn lines_of(course: Course, scope: Scope, household: [Course], unchanged: [Course]) -> List<Line> {
+  proved require unchanged == household.map(it => it.without(scope))
+  claim result.sum(line => line.before) == course.without(scope).years_cost(unchanged)
+  claim result.sum(line => line.after) == course.years_cost(household)
+  claim every line in result {
+    line.kind == :exit_fee or (line.kind == :unavoidable) == course.is_unavoidable(line.day)
+  }
+
+  claim every line in result {
+    if line.kind == :unavoidable { line.after >= line.before }
+  }
+
+  (id, kept) = (course.terms.id, course.without(scope))
+  var lines = List<Line>()
+  for day in course.renewals {
+    proof forecast.unavoidable_charge_stands(household, scope, course, day)
+    kind: Kind = if course.is_unavoidable(day) { :unavoidable } else { :renewal }
+    lines.push(Line {
+      id,
+      day,
+      kind,
+      before: kept.charge(day, unchanged),
+      after: course.charge(day, household),
+    })
+  }
+
+  if course.fee is some(fee) {
+    lines.push(Line {
+      id,
+      day: fee.day,
+      kind: :exit_fee,
+      before: kept.fee?.amount else 0,
+      after: fee.amount,
+    })
+  }
+
+  lines
+}
+
+pub fn Ledger.before(self) -> Int { @lines.sum(line => line.before) }
+pub fn Ledger.after(self) -> Int { @lines.sum(line => line.after) }
+pub fn Ledger.saving(self) -> Int { @before() - @after() }
+
+// A stated saving is the difference between the year's charges without and with the change.
+pub proof fn saving_is_exact(household: [Course], scope: Scope) {
+  claim if compare(household, scope) returns ledger and ledger.saving() returns saving {
+    saving == years_charges(household.map(it => it.without(scope))) - years_charges(household)
+  }
+}

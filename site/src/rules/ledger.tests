@@ -1,0 +1,47 @@
+import ./notice { Notice }
+import ./samples { date, decided, monthly }
+import ./subscription { Discount, ExitFee, Subscription }
+
+const today = date("2027-03-01")
+
+// It's too late to avoid the charge on March 20.
+fn phone() -> Subscription {
+  Subscription {
+    ..monthly(1, "Phone", 3000, "2027-03-20"),
+    notice: Notice { length: 30 },
+    exit_fee: ExitFee { amount: 4999, term_ends: none, is_per_renewal: false },
+  }
+}
+
+fn tv() -> Subscription {
+  Subscription {
+    ..monthly(2, "TV", 1500, "2027-03-10"),
+    discounts: [Discount { amount: 500, needs: 1 }],
+  }
+}
+
+fn canceled(subscription: Subscription) -> Entry { decided(subscription, :cancel, "2027-03-01") }
+
+test "a saving is net of the unavoidable charge, the exit fee and the lost discount" {
+  ledger = Ledger([canceled(phone()), Entry { subscription: tv() }], today, :every_change)
+  expect ledger.before() == 12 * 3000 + 12 * 1000
+  expect ledger.after() == 3000 + 4999 + 2 * 1000 + 10 * 1500
+  expect ledger.saving() == 23001
+}
+
+test "a change is weighed with the other changes in place" {
+  entries = [canceled(phone()), canceled(tv())]
+  expect Ledger(entries, today, :change_to(1)).saving() == 11 * 3000 - 4999
+  expect Ledger(entries, today, :change_to(2)).saving() == 2 * 1000 + 10 * 1500
+  expect Ledger(entries, today, :every_change).saving() == 11 * 3000 - 4999 + 12 * 1000
+}
+
+test "a yearly renewal that's past its deadline leaves nothing to save" {
+  var yearly = phone()
+  yearly.schedule.period = :yearly
+  ledger = Ledger([canceled(yearly)], today, :every_change)
+  expect ledger.lines
+    == [Line { id: 1, day: date("2027-03-20"), kind: :unavoidable, before: 3000, after: 3000 }]
+}
+
+test "an empty household saves nothing" { expect Ledger([], today, :every_change).saving() == 0 }
