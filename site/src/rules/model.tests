@@ -1,0 +1,171 @@
+// Checks the ledger against a slow model, which lives through each day in turn. The model shares
+// no arithmetic with the rules, and has to stay that way.
+import time { Date }
+import ./decision { Choice, Decision, Entry }
+import ./ledger { Ledger }
+import ./notice { Notice }
+import ./samples { date }
+import ./schedule { Period, Schedule }
+import ./subscription { CheaperPlan, Discount, ExitFee, Subscription }
+
+// The model's days cover a leap year, and reach past the last term's end.
+const calendar: List<Date> = date("2026-12-01").through(date("2029-12-31"))
+
+type DayIndex = Int where 0 <= it <= 600
+type Amount = Int where 0 <= it <= 9999
+
+const notices = [
+  Notice {},
+  Notice { length: 10 },
+  Notice { length: 45 },
+  Notice { length: 1, unit: :months },
+  Notice { length: 3, unit: :months },
+]
+
+data Sample {
+  price: Amount,
+  first: DayIndex,
+  is_near_month_end: Bool,
+  period: Period,
+  notice: u8,
+  has_trial: Bool,
+  fee: (Amount, DayIndex?, Bool)?,
+  discounts: [(Amount, u8); 2],
+  cheaper: (Amount, Bool),
+  choice: Choice,
+  days_since_notice: u8?,
+}
+
+fn Sample.entry(self, id: Size, today: Date) -> Entry {
+  usual_day = if @is_near_month_end { 28 + @first % 4 } else { Int(calendar[@first].day) }
+  subscription = Subscription {
+    id,
+    name: "Sample",
+    price: @price,
+    schedule: Schedule { first: calendar[@first].with_day(usual_day), period: @period, usual_day },
+    notice: notices[@notice % 5],
+    has_trial: @has_trial,
+    exit_fee: @fee.map(((amount, ends, is_per_renewal)) => ExitFee {
+      amount,
+      term_ends: ends.map(index => calendar[index + 200]),
+      is_per_renewal: is_per_renewal and ends is not none,
+    }),
+    discounts: @discounts.map(((amount, other)) => Discount {
+      amount: amount / 8,
+      needs: other % 4,
+    }),
+    cheaper: CheaperPlan { price: @cheaper.0, keeps_bundles: @cheaper.1 },
+  }
+
+  notice_given = today.plus_days(-Int(@days_since_notice else 0))
+  decision = Decision {
+    choice: @choice,
+    decided_on: today,
+    notice_given: if @days_since_notice is none { none } else { notice_given },
+  }
+
+  Entry { subscription, decision }
+}
+
+fn model_renewals(schedule: Schedule) -> List<Date> {
+  var renewals = List<Date>(), units_passed = 0
+  for day in calendar {
+    if day < schedule.first { continue }
+    is_month_end = day.plus_days(1)?.day == 1
+    is_billing_day =
+      day.day == schedule.usual_day or (is_month_end and day.day < schedule.usual_day)
+    if schedule.period.unit == :months and not is_billing_day { continue }
+    if units_passed % schedule.period.length == 0 { renewals.push(day) }
+    units_passed += 1
+  }
+
+  renewals
+}
+
+// `changed` has the renewals that the decision applies to.
+data Life { terms: Subscription, choice: Choice, renewals: List<Date>, changed: List<Date> }
+
+fn live_through(entry: Entry, today: Date) -> Life {
+  (terms, choice) = (entry.subscription, entry.decision?.choice else Choice.keep)
+  given = entry.decision?.notice_given else today
+  renewals = model_renewals(terms.schedule)
+  var changed = renewals.filter(day => {
+    length = terms.notice.length
+    deadline = if terms.notice.unit == :days {
+      day.plus_days(-length)
+    } else {
+      day.plus_months(-length)
+    }
+
+    deadline is some(last_day) and given <= last_day
+  })
+
+  match choice {
+    :keep => changed.clear()
+    :pause(skipped) => changed.truncate(skipped)
+    :cancel_at_term_end => changed.retain(day => day >= (terms.exit_fee?.term_ends else day))
+    :cancel | :downgrade => {}
+  }
+
+  Life { terms, choice, renewals, changed }
+}
+
+fn Life.is_in_bundles(self, day: Date) -> Bool {
+  latest = @renewals.last_where(renewal => renewal <= day) else return true
+  not @changed.has(latest) or (@choice == :downgrade and @terms.cheaper?.keeps_bundles == true)
+}
+
+fn Life.fee(self, day: Date) -> Int {
+  fee = @terms.exit_fee else return 0
+  if @choice is not (:cancel | :cancel_at_term_end) or @changed.first() != day { return 0 }
+  if @terms.has_trial and @renewals.first() == day { return 0 }
+  term_ends = fee.term_ends else return fee.amount
+  left = @changed.count(renewal => renewal < term_ends)
+  fee.amount * if fee.is_per_renewal { left } else { min(left, 1) }
+}
+
+fn Life.pays(self, day: Date, lives: [Life]) -> Int {
+  var price = Int(@terms.price)
+  if @changed.has(day) {
+    if @choice != :downgrade { return @fee(day) }
+    price = @terms.cheaper?.price else price
+  }
+
+  for discount in @terms.discounts {
+    other = lives.get(discount.needs) else continue
+    if @is_in_bundles(day) and other.is_in_bundles(day) { price -= discount.amount }
+  }
+
+  max(price, 0)
+}
+
+fn model_total(entries: [Entry], today: Date) -> Int {
+  lives = entries.map(entry => live_through(entry, today))
+  var total = 0
+  for life in lives {
+    for day in life.renewals {
+      is_in_year =
+        day >= today and (day.year - 1, day.month, day.day) < (today.year, today.month, today.day)
+      if is_in_year { total += life.pays(day, lives) }
+    }
+  }
+
+  total
+}
+
+test "every saving matches the model" (samples: [Sample; 3], today_index: DayIndex) {
+  set_time_limit(120s)
+  today = calendar[today_index]
+  entries = List.filled_by(3, id => samples[id].entry(id, today))
+  planned = model_total(entries, today)
+  whole = Ledger(entries, today, :every_change)
+  expect whole.after() == planned
+  expect whole.before()
+    == model_total(entries.map(entry => Entry { ..entry, decision: none }), today)
+
+  for id in 0..3 {
+    var others = copy entries
+    others[id].decision = none
+    expect Ledger(entries, today, :change_to(id)).saving() == model_total(others, today) - planned
+  }
+}
