@@ -1,3 +1,4 @@
+import ./breakdown { Receipt, by_month }
 import ./notice { Notice }
 import ./samples { date, decided, monthly }
 import ./subscription { Discount, ExitFee, Subscription }
@@ -45,3 +46,18 @@ test "a yearly renewal that's past its deadline leaves nothing to save" {
 }
 
 test "an empty household saves nothing" { expect Ledger([], today, :every_change).saving() == 0 }
+
+test "a receipt says where a saving comes from" {
+  ledger = Ledger([canceled(phone()), Entry { subscription: tv() }], today, :change_to(1))
+  receipt = Receipt(ledger, 1)
+  expect receipt.avoided == 11 * 3000 and receipt.exit_fee == 4999
+  expect receipt.lost_discounts.map((id, amount) => "{id}: {amount}") == ["2: 5000"]
+}
+
+test "a year that starts in the middle of a month ends in the middle of a thirteenth" {
+  mid_march = date("2027-03-15")
+  ledger = Ledger([canceled(phone()), Entry { subscription: tv() }], mid_march, :every_change)
+  months = by_month(ledger, mid_march).map(it => "{it.month} {it.before} {it.after}")
+  expect months[..3] == ["2027-03 3000 3000", "2027-04 4000 5999", "2027-05 4000 1500"]
+  expect months[12..] == ["2028-03 1000 1500"]
+}

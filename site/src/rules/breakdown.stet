@@ -1,0 +1,52 @@
+// Two ways to take a ledger apart, neither of which loses a cent.
+import time { Date, YearMonth }
+import ./dates { days_later, month_number, year_later }
+import ./ledger { Ledger }
+import ./subscription { Id }
+
+// Where one change's saving comes from. `lost_discounts` has how much more each of the other
+// subscriptions costs.
+pub data Receipt { avoided: Int = 0, exit_fee: Int = 0, lost_discounts: Map<Id, Int> = Map() }
+
+pub fn Receipt.new(ledger: Ledger, changed: Id) -> Receipt {
+  claim result.avoided - result.exit_fee - result.lost_discounts.values().sum()
+    == ledger.lines.sum(line => line.before) - ledger.lines.sum(line => line.after)
+
+  var receipt = Receipt {}
+  for i, line in ledger.lines {
+    invariant receipt.avoided - receipt.exit_fee - receipt.lost_discounts.values().sum()
+      == ledger.lines[..i].sum(it => it.before) - ledger.lines[..i].sum(it => it.after)
+
+    if line.saving() == 0 { continue }
+    if line.id != changed {
+      receipt.lost_discounts.get_or_insert(line.id, 0) -= line.saving()
+    } else if line.kind == :exit_fee {
+      receipt.exit_fee -= line.saving()
+    } else {
+      receipt.avoided += line.saving()
+    }
+  }
+
+  receipt
+}
+
+pub data MonthTotal { month: YearMonth, before: Int = 0, after: Int = 0 }
+
+// Unless it starts on the 1st, the year touches thirteen months.
+pub fn by_month(ledger: Ledger, today: Date) -> List<MonthTotal> {
+  claim result.sum(it => it.before) == ledger.lines.sum(line => line.before)
+  claim result.sum(it => it.after) == ledger.lines.sum(line => line.after)
+
+  last_month = days_later(year_later(today), -1).year_month()
+  var totals = today.year_month().through(last_month).map(month => MonthTotal { month })
+  for i, line in ledger.lines {
+    invariant totals.sum(it => it.before) == ledger.lines[..i].sum(it => it.before)
+    invariant totals.sum(it => it.after) == ledger.lines[..i].sum(it => it.after)
+
+    edit total = totals[month_number(line.day) - month_number(today)]
+    total.before += line.before
+    total.after += line.after
+  }
+
+  totals
+}
