@@ -1,0 +1,49 @@
+import ./notice { Notice }
+import ./samples { date, decided, monthly }
+import ./subscription { Subscription }
+
+const today = date("2027-03-01")
+
+fn tv() -> Subscription { monthly(1, "TV", 1500, "2027-03-10") }
+
+fn gym() -> Subscription {
+  Subscription { ..monthly(2, "Gym", 4000, "2027-03-31"), notice: Notice { length: 28 } }
+}
+
+fn order(entries: [Entry]) -> List<Text> {
+  review_order(entries, today).map(item => {
+    name = item.entry.subscription.name
+    if item.deadline is some(deadline) { "{name} {deadline.last_day}" } else { name }
+  })
+}
+
+test "a later renewal comes first if its notice is due sooner" {
+  expect order([Entry { subscription: tv() }, Entry { subscription: gym() }])
+    == ["Gym 2027-03-03", "TV 2027-03-09"]
+}
+
+test "a decision doesn't move a subscription until notice is given" {
+  tv_entry = Entry { subscription: tv() }
+  expect order([decided(gym(), :cancel, "2027-03-01"), tv_entry])
+    == ["Gym 2027-03-03", "TV 2027-03-09"]
+  expect order([decided(gym(), :cancel, "2027-03-01", "2027-03-01"), tv_entry])
+    == ["TV 2027-03-09", "Gym"]
+  expect order([decided(gym(), :pause(2), "2027-03-01", "2027-03-01"), tv_entry])
+    == ["TV 2027-03-09", "Gym 2027-05-03"]
+}
+
+test "only changes are errands" {
+  entries = [decided(tv(), :keep, "2027-03-01"), decided(gym(), :cancel, "2027-03-01")]
+  expect errands(entries, today).map(errand => errand.entry.subscription.name) == ["Gym"]
+}
+
+test "an errand is missed on the day after its deadline, unless it was done" {
+  pending = [decided(gym(), :cancel, "2027-03-01")]
+  expect errands(pending, date("2027-03-03"))[0].missed is none
+  late = errands(pending, date("2027-03-04"))[0]
+  expect late.missed?.last_day == date("2027-03-03")
+  expect late.deadline == Deadline { last_day: date("2027-04-02"), renewal: date("2027-04-30") }
+
+  done = [decided(gym(), :cancel, "2027-03-01", "2027-03-03")]
+  expect errands(done, date("2027-03-04"))[0].missed is none
+}
