@@ -2,6 +2,7 @@
 // no arithmetic with the rules, and has to stay that way.
 import time { Date }
 import ./decision { Choice, Decision, Entry }
+import ./household { Household }
 import ./ledger { Ledger }
 import ./notice { Notice }
 import ./samples { date }
@@ -132,7 +133,7 @@ fn Life.pays(self, day: Date, lives: [Life]) -> Int {
   }
 
   for discount in @terms.discounts {
-    other = lives.get(discount.needs) else continue
+    other = lives.first_where(life => life.terms.id == discount.needs) else continue
     if @is_in_bundles(day) and other.is_in_bundles(day) { price -= discount.amount }
   }
 
@@ -168,4 +169,18 @@ test "every saving matches the model" (samples: [Sample; 3], today_index: DayInd
     others[id].decision = none
     expect Ledger(entries, today, :change_to(id)).saving() == model_total(others, today) - planned
   }
+}
+
+test "a new review doesn't change what will be paid" (samples: [Sample; 3], today_index: DayIndex) {
+  today = calendar[today_index]
+  var home = Household()
+  for id, sample in samples {
+    entry = sample.entry(id, today)
+    home.decide(home.add(entry.subscription), sample.choice, today)
+    home.set_notice_given(id, entry.decision?.notice_given)
+  }
+
+  planned = model_total(home.entries, today)
+  home.start_new_review(today)
+  expect model_total(home.entries, today) == planned
 }

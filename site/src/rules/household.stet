@@ -1,0 +1,123 @@
+// Everything that's saved, and the ways in which it can change. A change to a subscription that
+// isn't there does nothing, since another tab may have just removed it.
+import json { Json }
+import time { Date }
+import ./decision { Choice, Decision, Entry }
+import ./subscription { CheaperPlan, Id, Subscription }
+
+// Each of these has a hundred cents to its unit.
+pub type Currency = usd | eur | gbp | cad | aud | nzd | chf | inr
+
+pub Currency is Json
+
+pub type Household {
+  pub readonly entries: List<Entry> = [],
+  next_id: Id = 0,
+  pub currency: Currency = :usd,
+  pub is_example: Bool = false,
+}
+  // Discounts and savings find a subscription by its id, so no two share one.
+  claim every later in 0..@entries.size {
+    every earlier in 0..later {
+      @entries[earlier].subscription.id != @entries[later].subscription.id
+    }
+  }
+  claim every entry in @entries { entry.subscription.id < @next_id }
+
+pub Household is Json
+
+pub fn Household.new() -> Household { Household {} }
+
+pub fn Household.find(self, id: Id) -> Entry? {
+  @entries.first_where(entry => entry.subscription.id == id)
+}
+
+fn Household.position_of(self, id: Id) -> Size? {
+  @entries.find_where(entry => entry.subscription.id == id)
+}
+
+// Adds the subscription under a new id, and returns that.
+pub fn Household.add(edit self, terms: Subscription) -> Id {
+  id = @next_id
+  @next_id += 1
+  @entries.push(Entry { subscription: Subscription { ..terms, id } })
+  id
+}
+
+// A decision is kept, unless the new terms no longer offer what was chosen.
+pub fn Household.update(edit self, terms: Subscription) {
+  edit entry = @entries[@position_of(terms.id) else return]
+  entry.subscription = terms
+  if entry.choice() is some(choice) and not is_offered(choice, terms) { entry.decision = none }
+}
+
+fn is_offered(choice: Choice, terms: Subscription) -> Bool {
+  match choice {
+    :downgrade => terms.cheaper is not none
+    :cancel_at_term_end => terms.exit_fee?.term_ends is not none
+    :keep | :pause(_) | :cancel => true
+  }
+}
+
+pub fn Household.remove(edit self, id: Id) {
+  _ = @entries.remove(@position_of(id) else return)
+  @drop_discounts_needing(id)
+}
+
+fn Household.drop_discounts_needing(edit self, id: Id) {
+  for edit entry in @entries {
+    entry.subscription.discounts.retain(discount => discount.needs != id)
+  }
+}
+
+// Once a provider has been given notice, the decision stands until that's taken back.
+pub fn Household.decide(edit self, id: Id, choice: Choice, today: Date) {
+  edit entry = @entries[@position_of(id) else return]
+  if entry.is_done() or not is_offered(choice, entry.subscription) { return }
+  entry.decision = Decision { choice, decided_on: today }
+}
+
+pub fn Household.set_notice_given(edit self, id: Id, day: Date?) {
+  edit entry = @entries[@position_of(id) else return]
+  if entry.has_change() and edit entry.decision is some(decision) { decision.notice_given = day }
+}
+
+// Whether a change has been made and has run its course, so that there's something new to decide.
+pub fn is_over(entry: Entry, today: Date) -> Bool {
+  entry.is_done() and match entry.effect(today) {
+    :unchanged => false
+    :paused(_, until) => until <= today
+    :downgraded(from, _) => from <= today
+    :stopped(from, _) => from < today  // An exit fee that's due today is still to be paid.
+  }
+}
+
+// Makes a change that's over part of the subscription's terms, so it no longer counts as a saving.
+pub fn Household.settle(edit self, id: Id, today: Date) {
+  position = @position_of(id) else return
+  if not is_over(@entries[position], today) { return }
+
+  match @entries[position].effect(today) {
+    :stopped(_, _) => @remove(id)
+    :downgraded(_, plan) => @adopt(position, plan)
+    :paused(_, _) | :unchanged => @entries[position].decision = none
+  }
+}
+
+fn Household.adopt(edit self, position: Size, plan: CheaperPlan) {
+  var terms = Subscription { ..@entries[position].subscription, price: plan.price, cheaper: none }
+  if not plan.keeps_bundles {
+    terms.discounts.clear()
+    @drop_discounts_needing(terms.id)
+  }
+
+  @entries[position] = Entry { subscription: terms }
+}
+
+// Puts what was kept back in the queue, and settles what's over. Other changes carry on.
+pub fn Household.start_new_review(edit self, today: Date) {
+  for id in @entries.map(entry => entry.subscription.id) { @settle(id, today) }
+  for edit entry in @entries {
+    if entry.choice() == :keep { entry.decision = none }
+  }
+}

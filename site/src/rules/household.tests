@@ -1,0 +1,60 @@
+import ./samples { date, monthly }
+import ./subscription { Discount }
+
+const today = date("2027-03-01")
+const phone = 0
+const tv = 1
+
+fn phone_and_tv() -> Household {
+  var home = Household()
+  cheaper = CheaperPlan { price: 2000, keeps_bundles: false }
+  _ = home.add(Subscription { ..monthly(0, "Phone", 3000, "2027-03-20"), cheaper })
+  discount = Discount { amount: 500, needs: phone }
+  _ = home.add(Subscription { ..monthly(0, "TV", 1500, "2027-03-10"), discounts: [discount] })
+  home
+}
+
+test "removing a subscription takes its discounts with it, and its id isn't used again" {
+  var home = phone_and_tv()
+  home.remove(phone)
+  home.remove(phone)
+  expect home.entries.map(entry => entry.subscription.discounts.size) == [0]
+  expect home.add(monthly(0, "Gym", 100, "2027-03-01")) == 2
+}
+
+test "a downgrade needs a cheaper plan" {
+  var home = phone_and_tv()
+  home.decide(tv, :downgrade, today)
+  home.decide(phone, :downgrade, today)
+  expect home.entries.map(entry => entry.has_change()) == [true, false]
+  home.update(monthly(phone, "Phone", 3000, "2027-03-20"))
+  expect home.entries[0].decision is none
+}
+
+test "a decision stands once notice has been given" {
+  var home = phone_and_tv()
+  home.decide(tv, :cancel, today)
+  home.set_notice_given(tv, today)
+  home.decide(tv, :keep, today)
+  expect home.entries[1].choice() == :cancel
+}
+
+test "a new review makes a finished downgrade the usual price, and asks again about the rest" {
+  var home = phone_and_tv()
+  home.decide(phone, :downgrade, today)
+  home.set_notice_given(phone, today)
+  home.decide(tv, :keep, today)
+  home.start_new_review(date("2027-03-19"))
+  expect home.entries.map(entry => entry.decision is none) == [false, true]
+
+  home.start_new_review(date("2027-03-20"))
+  expect home.entries[0] == Entry { subscription: monthly(phone, "Phone", 2000, "2027-03-20") }
+  expect home.entries[1].subscription.discounts.is_empty()
+}
+
+test "a cancellation that was never made outlasts a new review" {
+  var home = phone_and_tv()
+  home.decide(phone, :cancel, today)
+  home.start_new_review(date("2028-01-01"))
+  expect home.entries[0].choice() == :cancel
+}
