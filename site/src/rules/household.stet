@@ -17,6 +17,7 @@ pub type Household {
   pub is_example: Bool = false,
 }
   // Discounts and savings find a subscription by its id, so no two share one.
+  // allow(slow-guard): A household has tens of subscriptions.
   claim every later in 0..@entries.size {
     every earlier in 0..later {
       @entries[earlier].subscription.id != @entries[later].subscription.id

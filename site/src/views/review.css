@@ -1,0 +1,29 @@
+.review {
+  display: grid;
+  grid-template-columns: minmax(0, 23rem) minmax(0, 1fr);
+  gap: 1.5rem;
+  align-items: start;
+}
+
+.queue { display: grid; gap: 0.25rem; margin: 0.6rem 0 0; padding: 0; list-style: none; }
+.queue li { margin: 0; }
+
+.queue-row {
+  display: flex;
+  gap: 0.75rem;
+  align-items: center;
+  width: 100%;
+  padding: 0.6rem;
+  border: 1px solid transparent;
+  border-radius: 0.75rem;
+  text-align: start;
+}
+
+.queue-row:hover { background: var(--card); }
+.about { display: grid; flex: 1; overflow-wrap: anywhere; }
+.standing { display: grid; gap: 0.15rem; justify-items: end; white-space: nowrap; }
+small { color: var(--muted-foreground); }
+
+@media (max-width: 56rem) {
+  .review { grid-template-columns: minmax(0, 1fr); }
+}

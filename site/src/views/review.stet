@@ -1,0 +1,49 @@
+// The queue of subscriptions, most pressing first.
+import locale
+import ../rules/queue { Item }
+import ../state { money }
+import ../wording
+import ./date_tile { DateTile }
+
+pub view Review() {
+  <div class="review">
+    <section aria-labelledby="queue-title">
+      <h2 id="queue-title" class="eyebrow">"By last day to give notice"</h2>
+      <ol class="queue">
+        for item in state.items key item.entry.subscription.id {
+          <li><QueueRow item={item}/></li>
+        }
+      </ol>
+    </section>
+  </div>
+}
+
+view QueueRow(item: Item) {
+  terms = item.entry.subscription
+  last_day = item.deadline?.last_day
+  needs_action = item.entry.choice() != :keep and not item.entry.is_done()
+
+  <button class="plain queue-row">
+    <DateTile
+      day={last_day}
+      is_urgent={needs_action and last_day is some(day) and wording.is_urgent(day, state.today)}
+    />
+    <span class="about">
+      <strong>{terms.name}</strong>
+      <small>"{money(terms.price)} {terms.schedule.period.label}"</small>
+      if last_day is some(day) {
+        <span class="sr-only">"Give notice by {locale.date(day)}"</span>
+      }
+    </span>
+    <span class="standing">
+      if item.entry.choice() is some(choice) {
+        <span class="badge" class.success={item.entry.is_done()} class.warning={needs_action}>
+          {wording.status(choice, item.entry.is_done())}
+        </span>
+      } else if terms.is_in_trial(state.today) {
+        <span class="badge hue-1">"Free trial"</span>
+      }
+      if last_day is some(day) { <small>{wording.days_left(day, state.today)}</small> }
+    </span>
+  </button>
+}
