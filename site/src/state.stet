@@ -2,9 +2,12 @@
 import locale
 import storage
 import time { Date }
+import ./rules/decision { Choice }
 import ./rules/example { example_household }
 import ./rules/household { Household }
+import ./rules/ledger { Ledger }
 import ./rules/queue { review_order }
+import ./rules/subscription { Id }
 
 live saved = storage.slot("household", Household())
 
@@ -25,4 +28,18 @@ task follow_the_date {
 
 pub fn money(cents: Int) -> Text { locale.money_minor(cents, @home.currency.name.upper_ascii()) }
 
-pub fn load_example() { @saved.set(example_household(@today)) }
+pub fn name_of(id: Id) -> Text {
+  @home.find(id)?.subscription.name else "a removed subscription"
+}
+
+pub fn ledger_for(id: Id) -> Ledger { Ledger(@home.entries, @today, :change_to(id)) }
+
+// A device that has just woken may not have noticed the date yet, so each change reads it afresh.
+fn change<R: Owned>(make_change: pure fn(edit Household, Date) -> R) -> R {
+  day = local_date()
+  @today = day
+  @saved.change(it => make_change(edit it, day))
+}
+
+pub fn decide(id: Id, choice: Choice) { change((it, day) => it.decide(id, choice, day)) }
+pub fn load_example() { change((it, day) => it = example_household(day)) }

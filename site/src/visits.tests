@@ -1,8 +1,18 @@
 // Helpers that the page's tests share. Their clock starts on March 1, 2027.
-import test_tabs { BrowserTab, open_tab }
+import test_tabs { BrowserTab, css, open_tab }
 
 pub fn open_example() -> BrowserTab {
   tab = open_tab("/")
   tab.click("Try an example household")
   tab
 }
+
+pub fn review(tab: BrowserTab, name: Str) { tab.click(css(".queue strong", text: name)) }
+pub fn choose(tab: BrowserTab, option: Str) { tab.click(css(".option strong", text: option)) }
+
+pub fn decide(tab: BrowserTab, name: Str, option: Str) {
+  review(tab, name)
+  choose(tab, option)
+}
+
+pub fn open_name(tab: BrowserTab) -> Text { tab.texts(css(".subscription h2"))[0] }

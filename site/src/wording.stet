@@ -1,6 +1,11 @@
 // Phrases that several parts of the page share.
+import locale
 import time { Date }
-import ./rules/decision { Choice }
+import ./rules/dates { days_later }
+import ./rules/decision { Choice, Effect }
+import ./rules/notice { Notice }
+import ./rules/subscription { ExitFee }
+import ./state { money }
 
 pub fn days_left(last_day: Date, today: Date) -> Text {
   match time.days_between(today, last_day) {
@@ -20,4 +25,37 @@ pub table status(choice: Choice, is_done: Bool) -> Str {
   :pause(_)                      | true  => "Pause booked"
   :downgrade                     | true  => "Downgraded"
   :cancel or :cancel_at_term_end | true  => "Canceled"
+}
+
+pub fn saving(cents: Int) -> Text {
+  if cents < 0 { "Costs {money(-cents)} more" } else { "Saves {money(cents)}" }
+}
+
+pub fn notice_terms(notice: Notice) -> Text {
+  unit = if notice.unit == :days { "day" } else { "month" }
+  if notice.length == 1 { "1 {unit}'s notice" } else { "{notice.length} {unit}s' notice" }
+}
+
+pub fn fee_terms(fee: ExitFee) -> Text {
+  term_ends = fee.term_ends else return "{money(fee.amount)} to leave"
+  when = if fee.is_per_renewal {
+    "to leave, for each renewal left before"
+  } else {
+    "to leave before"
+  }
+
+  "{money(fee.amount)} {when} {locale.date(term_ends)}"
+}
+
+pub fn outcome(effect: Effect) -> Text {
+  match effect {
+    :unchanged => "It carries on as it is."
+    :paused(from, until) =>
+      "Service pauses on {locale.date(from)}, and billing resumes on {locale.date(until)}."
+    :downgraded(from, plan) => "The {money(plan.price)} plan starts on {locale.date(from)}."
+    :stopped(from, fee) => {
+      stop = "Service stops on {locale.date(from)}, so your last day is {locale.date(days_later(from, -1), :month_and_day)}."
+      if fee > 0 { "{stop} The exit fee is {money(fee)}." } else { stop }
+    }
+  }
 }

@@ -3,6 +3,7 @@
 import json { Json }
 import time { Date }
 import ./decision { Choice, Decision, Entry }
+import ./ledger { Ledger }
 import ./subscription { CheaperPlan, Id, Subscription }
 
 // Each of these has a hundred cents to its unit.
@@ -76,6 +77,13 @@ pub fn Household.decide(edit self, id: Id, choice: Choice, today: Date) {
   edit entry = @entries[@position_of(id) else return]
   if entry.is_done() or not is_offered(choice, entry.subscription) { return }
   entry.decision = Decision { choice, decided_on: today }
+}
+
+// What a choice would save, with the household's other decisions left as they are.
+pub fn Household.ledger_if(self, id: Id, choice: Choice, today: Date) -> Ledger {
+  var imagined = copy self
+  imagined.decide(id, choice, today)
+  Ledger(imagined.entries, today, :change_to(id))
 }
 
 pub fn Household.set_notice_given(edit self, id: Id, day: Date?) {

@@ -5,7 +5,17 @@
   align-items: start;
 }
 
-.queue { display: grid; gap: 0.25rem; margin: 0.6rem 0 0; padding: 0; list-style: none; }
+.queue {
+  position: relative;
+  display: grid;
+  gap: 0.25rem;
+  max-height: max(36rem, 80vh);
+  margin: 0.4rem -0.25rem 0;
+  padding: 0.25rem;
+  overflow: auto;
+  list-style: none;
+}
+
 .queue li { margin: 0; }
 
 .queue-row {
@@ -20,10 +30,12 @@
 }
 
 .queue-row:hover { background: var(--card); }
+.queue-row[aria-current="true"] { border-color: var(--ring); background: var(--card); }
 .about { display: grid; flex: 1; overflow-wrap: anywhere; }
 .standing { display: grid; gap: 0.15rem; justify-items: end; white-space: nowrap; }
 small { color: var(--muted-foreground); }
 
 @media (max-width: 56rem) {
-  .review { grid-template-columns: minmax(0, 1fr); }
+  .review { grid-template-columns: minmax(0, 1fr); gap: 0.5rem; }
+  .queue { grid-auto-columns: 19rem; grid-auto-flow: column; }
 }

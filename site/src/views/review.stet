@@ -1,8 +1,10 @@
-// The queue of subscriptions, most pressing first.
+// The queue of subscriptions, most pressing first, beside the one that's being reviewed.
 import locale
+import ../place
 import ../rules/queue { Item }
 import ../state { money }
 import ../wording
+import ./card { Card }
 import ./date_tile { DateTile }
 
 pub view Review() {
@@ -15,6 +17,7 @@ pub view Review() {
         }
       </ol>
     </section>
+    if place.current is some(item) { <Card item={item} key={item.entry.subscription.id}/> }
   </div>
 }
 
@@ -23,7 +26,12 @@ view QueueRow(item: Item) {
   last_day = item.deadline?.last_day
   needs_action = item.entry.choice() != :keep and not item.entry.is_done()
 
-  <button class="plain queue-row">
+  <button
+    id="queue-{terms.id}"
+    class="plain queue-row"
+    aria-current={place.current_id == terms.id}
+    on.click={place.open(terms.id)}
+  >
     <DateTile
       day={last_day}
       is_urgent={needs_action and last_day is some(day) and wording.is_urgent(day, state.today)}

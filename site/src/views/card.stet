@@ -1,0 +1,66 @@
+// One subscription's terms and deadline, and the decision about it.
+import icons { Icon }
+import locale
+import ../place
+import ../rules/queue { Deadline, Item }
+import ../rules/subscription { Subscription }
+import ../state { money }
+import ../wording
+import ./choices { Choices }
+
+pub view Card(item: Item) {
+  terms = item.entry.subscription
+
+  <article class="panel subscription" aria-label={terms.name}>
+    <header>
+      <h2>{terms.name}</h2>
+      <p class="muted">"{money(terms.price)} {terms.schedule.period.label}"</p>
+    </header>
+    <Terms terms={terms}/>
+    if item.deadline is some(deadline) { <DeadlineNote deadline={deadline}/> }
+    <Choices entry={item.entry}/>
+    <footer>
+      if place.next_id is some(id) {
+        <button class.primary={item.entry.decision is not none} on.click={place.open(id)}>
+          if item.entry.decision is none { "Skip for now" } else { "Next" }
+          <Icon name={icons.arrow_right}/>
+        </button>
+      }
+    </footer>
+  </article>
+}
+
+view DeadlineNote(deadline: Deadline) {
+  <p class="deadline" class.urgent={wording.is_urgent(deadline.last_day, state.today)}>
+    "Give notice by "
+    <strong>"{locale.date(deadline.last_day, :weekday)}, {locale.date(deadline.last_day)}"</strong>
+    " to avoid the charge on {locale.date(deadline.renewal)}."
+  </p>
+}
+
+view Terms(terms: Subscription) {
+  <ul class="terms">
+    if terms.is_in_trial(state.today) {
+      <li><Icon name={icons.hourglass}/>"Free trial ends {locale.date(terms.schedule.first)}"</li>
+    }
+    if terms.schedule.period.unit == :months and terms.schedule.usual_day == 31 {
+      <li><Icon name={icons.calendar}/>"Billed on the last day of the month"</li>
+    }
+    <li><Icon name={icons.bell}/>{wording.notice_terms(terms.notice)}</li>
+    if terms.exit_fee is some(fee) {
+      <li><Icon name={icons.door_open}/>{wording.fee_terms(fee)}</li>
+    }
+    for i, discount in terms.discounts key i {
+      <li>
+        <Icon name={icons.link}/>"{money(discount.amount)} off with {state.name_of(discount.needs)}"
+      </li>
+    }
+    for other in state.home.entries key other.subscription.id {
+      for i, discount in other.subscription.discounts.filter(it => it.needs == terms.id) key i {
+        <li>
+          <Icon name={icons.link}/>"Earns {money(discount.amount)} off {other.subscription.name}"
+        </li>
+      }
+    }
+  </ul>
+}

@@ -1,0 +1,60 @@
+import test_tabs { css }
+import ../visits { choose, decide, open_example, open_name, review }
+
+with test_tabs
+
+test "each option says what it would save before it's chosen" {
+  tab = open_example()
+  review(tab, "Kestrel Mobile")
+  expect tab.texts(css(".deadline"))
+    == ["Give notice by Sunday, Mar 21, 2027 to avoid the charge on Apr 20, 2027."]
+  expect tab.texts(css(".terms li")) == [
+    "30 days' notice",
+    "$10.00 to leave, for each renewal left before Nov 1, 2027",
+    "Earns $8.00 off Lantern TV",
+  ]
+  expect tab.texts(css(".choices small")) == [
+    "$540.00 for the year",
+    "Saves $111.00",      // 3 × 45 - 3 × 8
+    "Costs $14.00 more",  // 11 × 6 - 10 × 8
+    "Saves $345.00",      // 11 × 45 - 7 × 10 - 10 × 8
+  ]
+}
+
+test "one decision changes what another would save" {
+  tab = open_example()
+  decide(tab, "Lantern TV", "Cancel")
+  review(tab, "Kestrel Mobile")
+  expect tab.texts(css(".choices small"))[1..] == ["Saves $135.00", "Saves $66.00", "Saves $425.00"]
+}
+
+test "a pause can be made longer, and pressing Pause again doesn't shorten it" {
+  tab = open_example()
+  decide(tab, "Ironworks Gym", "Pause")
+  tab.type("Pause for", "5 renewals")
+  choose(tab, "Pause")
+  expect tab.texts(css(".choices [aria-pressed=true] small")) == ["Saves $245.00"]
+}
+
+test "waiting for an exit fee to lapse can save more than leaving at once" {
+  tab = open_example()
+  decide(tab, "Ironworks Gym", "Cancel")
+  expect tab.texts(css(".timings small")) == ["Saves $408.00", "Saves $441.00"]
+  choose(tab, "Leave Jun 30, 2027 with no fee")
+  expect tab.texts(css(".choices [aria-pressed=true] small")) == ["Saves $441.00"]
+  decide(tab, "Lantern TV", "Cancel")
+  expect tab.count(css(".timings")) == 0
+}
+
+test "Next passes over what's decided, and comes back to what was skipped" {
+  tab = open_example()
+  choose(tab, "Keep")
+  expect open_name(tab) == "Supper Box"
+  tab.click("Next")
+  tab.click("Skip for now")
+  expect open_name(tab) == "Cadence Music"
+  decide(tab, "Morning Post", "Cancel")
+  tab.click("Next")
+  expect open_name(tab) == "Lantern TV"
+  expect tab.texts(css(".queue .badge")) == ["Keeping", "To cancel"]
+}

@@ -1,0 +1,106 @@
+// The four things to do with a subscription, each with what it would save.
+import icons { Icon }
+import locale
+import ../place
+import ../rules/decision { Choice, Entry, Skipped, effect_of, longest_pause }
+import ../rules/subscription { Id, Subscription }
+import ../state { money }
+import ../wording
+
+// A pause is offered at three renewals, or at one if they're far apart.
+fn usual_pause(terms: Subscription) -> Choice {
+  period = terms.schedule.period
+  if period.unit == :months and period.length > 1 { :pause(1) } else { :pause(3) }
+}
+
+// Pressing Pause or Cancel a second time keeps the length or the timing that was picked.
+pub fn pause_for(entry: Entry) -> Choice {
+  if entry.choice() is some(:pause(skipped)) {
+    :pause(skipped)
+  } else {
+    usual_pause(entry.subscription)
+  }
+}
+
+pub fn cancel_for(entry: Entry) -> Choice {
+  if entry.choice() == :cancel_at_term_end { :cancel_at_term_end } else { :cancel }
+}
+
+pub view Choices(entry: Entry) {
+  terms = entry.subscription
+
+  <div class="choices" role="group" aria-label="Decision">
+    <Option label="Keep" entry={entry} choice={:keep}><Icon name={icons.heart}/></Option>
+    <Option label="Pause" entry={entry} choice={pause_for(entry)}>
+      <Icon name={icons.pause}/>
+    </Option>
+    if terms.cheaper is not none {
+      <Option label="Downgrade" entry={entry} choice={:downgrade}>
+        <Icon name={icons.trending_down}/>
+      </Option>
+    }
+    <Option label="Cancel" entry={entry} choice={cancel_for(entry)}>
+      <Icon name={icons.scissors}/>
+    </Option>
+  </div>
+  match entry.choice() {
+    some(:pause(skipped)) => <PauseLength id={terms.id} skipped={skipped}/>
+    some(:cancel) | some(:cancel_at_term_end) => <CancelTiming entry={entry}/>
+    else => {}
+  }
+}
+
+view Option(label: Str, entry: Entry, choice: Choice, children: view()) {
+  live id = entry.subscription.id
+  live ledger = state.home.ledger_if(@id, choice, state.today)
+
+  <button
+    class="plain option"
+    aria-pressed={entry.choice() == choice}
+    on.click={place.choose(@id, choice)}
+  >
+    <strong>children() {label}</strong>
+    if choice == :keep {
+      <small>
+        "{money(@ledger.lines.filter(line => line.id == @id).sum(line => line.after))} for the year"
+      </small>
+    } else {
+      <small class.gain={@ledger.saving() > 0} class.loss={@ledger.saving() < 0}>
+        {wording.saving(@ledger.saving())}
+      </small>
+    }
+  </button>
+}
+
+view PauseLength(id: Id, skipped: Skipped) {
+  <label class="pause-length">
+    "Pause for"
+    <select value={skipped} on.change={place.choose(id, :pause(value))}>
+      for count in 1..=longest_pause {
+        <option value="{count}">{count.with_noun("renewal", "renewals")}</option>
+      }
+    </select>
+  </label>
+}
+
+// There's only a choice to make while leaving at once would cost a fee that waiting avoids.
+view CancelTiming(entry: Entry) {
+  terms = entry.subscription
+  :stopped(soonest, fee) = effect_of(:cancel, terms, state.today) else return
+  :stopped(later, _) = effect_of(:cancel_at_term_end, terms, state.today) else return
+
+  if later == soonest or (fee == 0 and entry.choice() == :cancel) { return }
+
+  <div class="timings" role="group" aria-label="When to leave">
+    <Option
+      label="Leave {locale.date(soonest)} and pay {money(fee)}"
+      entry={entry}
+      choice={:cancel}
+    />
+    <Option
+      label="Leave {locale.date(later)} with no fee"
+      entry={entry}
+      choice={:cancel_at_term_end}
+    />
+  </div>
+}
