@@ -1,5 +1,6 @@
 // A keep-or-cancel queue for a household's subscriptions.
 import locale
+import widgets/tooltips
 import ./state
 import ./views/review { Review }
 import ./views/welcome { Welcome }
@@ -16,5 +17,6 @@ view Page() {
     <main>
       if state.items.is_empty() { <Welcome/> } else { <Review/> }
     </main>
+    <tooltips.Tooltips delay={100ms}/>
   </div>
 }

@@ -1,6 +1,6 @@
 // Two ways to take a ledger apart, neither of which loses a cent.
 import time { Date, YearMonth }
-import ./dates { days_later, month_number, year_later }
+import ./dates { last_day_of_year_from, month_number }
 import ./ledger { Ledger }
 import ./subscription { Id }
 
@@ -37,7 +37,7 @@ pub fn by_month(ledger: Ledger, today: Date) -> List<MonthTotal> {
   claim result.sum(it => it.before) == ledger.lines.sum(line => line.before)
   claim result.sum(it => it.after) == ledger.lines.sum(line => line.after)
 
-  last_month = days_later(year_later(today), -1).year_month()
+  last_month = last_day_of_year_from(today).year_month()
   var totals = today.year_month().through(last_month).map(month => MonthTotal { month })
   for i, line in ledger.lines {
     invariant totals.sum(it => it.before) == ledger.lines[..i].sum(it => it.before)

@@ -29,3 +29,5 @@ pub fn year_later(day: Date) -> Date {
     months_later(day, 12)
   }
 }
+
+pub fn last_day_of_year_from(day: Date) -> Date { days_later(year_later(day), -1) }

@@ -7,6 +7,7 @@ import ../rules/subscription { Subscription }
 import ../state { money }
 import ../wording
 import ./choices { Choices }
+import ./outcome { Outcome }
 
 pub view Card(item: Item) {
   terms = item.entry.subscription
@@ -19,6 +20,7 @@ pub view Card(item: Item) {
     <Terms terms={terms}/>
     if item.deadline is some(deadline) { <DeadlineNote deadline={deadline}/> }
     <Choices entry={item.entry}/>
+    <Outcome entry={item.entry}/>
     <footer>
       if place.next_id is some(id) {
         <button class.primary={item.entry.decision is not none} on.click={place.open(id)}>
