@@ -3,6 +3,7 @@ import locale
 import widgets/tooltips
 import ./state
 import ./views/review { Review }
+import ./views/summary { Summary }
 import ./views/welcome { Welcome }
 
 view Page() {
@@ -15,7 +16,12 @@ view Page() {
       </hgroup>
     </header>
     <main>
-      if state.items.is_empty() { <Welcome/> } else { <Review/> }
+      if state.items.is_empty() {
+        <Welcome/>
+      } else {
+        <Summary/>
+        <Review/>
+      }
     </main>
     <tooltips.Tooltips delay={100ms}/>
   </div>

@@ -15,6 +15,7 @@ pub var today = local_date()
 
 pub live home = @saved.value
 pub live items = review_order(@home.entries, @today)
+pub live ledger = Ledger(@home.entries, @today, :every_change)
 
 fn local_date() -> Date { locale.local_date(Clock.now()) else time.date(Clock.now()) }
 
