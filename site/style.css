@@ -8,7 +8,7 @@
   --paper: light-dark(#f7f4ed, #141311);
 }
 
-body { background: var(--paper); }
+html, body { background: var(--paper); }
 h1, h2 { font-family: var(--font-heading); letter-spacing: -0.01em; }
 h2 { font-size: 1.6rem; }
 h1, h2, h3, p, figure, dl, dd { margin: 0; }

@@ -1,7 +1,20 @@
 .subscription { display: grid; grid-template-columns: minmax(0, 1fr); gap: 1rem; }
 header { display: flex; flex-wrap: wrap; gap: 0 0.75rem; align-items: baseline; }
 h2 { overflow-wrap: anywhere; }
-footer { display: flex; flex-wrap: wrap; gap: 0.5rem; justify-content: end; }
+
+/* The way on stays in sight when a decision makes the card taller than the window. */
+footer {
+  position: sticky;
+  bottom: 0;
+  display: flex;
+  flex-wrap: wrap;
+  gap: 0.25rem;
+  margin-block: -0.6rem;
+  padding-block: 0.6rem;
+  background: var(--card);
+}
+
+footer .onward { margin-inline-start: auto; }
 
 .terms {
   display: flex;

@@ -23,7 +23,11 @@ pub view Card(item: Item) {
     <Outcome entry={item.entry}/>
     <footer>
       if place.next_id is some(id) {
-        <button class.primary={item.entry.decision is not none} on.click={place.open(id)}>
+        <button
+          class="onward"
+          class.primary={item.entry.decision is not none}
+          on.click={place.open(id)}
+        >
           if item.entry.decision is none { "Skip for now" } else { "Next" }
           <Icon name={icons.arrow_right}/>
         </button>

@@ -7,7 +7,7 @@
 .option {
   display: grid;
   gap: 0.2rem;
-  align-content: start;
+  place-content: start;
   padding: 0.75rem;
   border: 1px solid var(--input);
   border-radius: 0.75rem;
