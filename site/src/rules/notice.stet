@@ -4,7 +4,7 @@ import time { Date }
 import ./dates { days_later, month_number, months_later }
 import ./schedule { Unit }
 
-pub type NoticeLength = Int where 1 <= it <= 365, "Enter a whole number from 1 to 365."
+pub type NoticeLength = Int where 1 <= it <= 365
 
 // The shortest notice is one day, since on the day of a renewal the money may already have gone.
 pub data Notice { length: NoticeLength = 1, unit: Unit = :days }

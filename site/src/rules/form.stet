@@ -1,0 +1,156 @@
+// A subscription as it's being typed, and the checks that turn it into one that can be saved.
+import time { Date }
+import unicode
+import ./notice { Notice }
+import ./schedule { DayOfMonth, Period, Schedule, Unit }
+import ./subscription { Cents, CheaperPlan, Discount, ExitFee, Id, Subscription, is_plausible }
+
+pub type Money = Decimal(2)
+pub type Amount = Money where 0 <= it <= 1_000_000, "Enter an amount from 0 to 1,000,000."
+
+pub data DiscountRow { key row: Int, amount: Amount? = none, needs: Id? = none }
+
+pub data Form {
+  id: Id? = none,
+  name: Text = "",
+  price: Amount? = none,
+  period: Period = :monthly,
+  first: Date? = none,
+  usual_day: DayOfMonth? = none,
+  has_trial: Bool = false,
+  notice_length: Int? = none,
+  notice_unit: Unit = :days,
+  fee: Amount? = none,
+  term_ends: Date? = none,
+  is_fee_per_renewal: Bool = false,
+  discounts: List<DiscountRow> = [],
+  cheaper_price: Amount? = none,
+  keeps_bundles: Bool = true,
+  how_to_cancel: Text = "",
+}
+
+pub type Field = title | price | first | usual_day | notice | fee | term_ends | discounts | cheaper
+pub data Problem { field: Field, message: Text }
+
+fn amount_of(cents: Cents) -> Amount { Money.units(cents) }
+
+pub fn Form.of(terms: Subscription) -> Form {
+  Form {
+    id: terms.id,
+    name: terms.name,
+    price: amount_of(terms.price),
+    period: terms.schedule.period,
+    first: terms.schedule.first,
+    usual_day: terms.schedule.usual_day,
+    has_trial: terms.has_trial,
+    notice_length: terms.notice.length,
+    notice_unit: terms.notice.unit,
+    fee: terms.exit_fee.map(fee => amount_of(fee.amount)),
+    term_ends: terms.exit_fee?.term_ends,
+    is_fee_per_renewal: terms.exit_fee?.is_per_renewal else false,
+    discounts: List.filled_by(terms.discounts.size, row => {
+      discount = terms.discounts[row]
+      DiscountRow { row, amount: amount_of(discount.amount), needs: discount.needs }
+    }),
+    cheaper_price: terms.cheaper.map(plan => amount_of(plan.price)),
+    keeps_bundles: terms.cheaper?.keeps_bundles else true,
+    how_to_cancel: terms.how_to_cancel,
+  }
+}
+
+pub fn Form.add_discount(edit self) {
+  @discounts.push(DiscountRow { row: (@discounts.last()?.row else 0) + 1 })
+}
+
+// A charge at the end of a short month doesn't say when longer months are billed. This lists the
+// days that it could be, or nothing if there's no need to ask.
+pub fn Form.possible_days(self) -> List<Int> {
+  first = @first else return []
+  is_short_month_end = first.day < 31 and first == first.with_day(31)
+  if @period.unit == :days or not is_short_month_end { return [] }
+  [28, 29, 30, 31].filter(day => day >= first.day)
+}
+
+// `others` has the subscriptions that a discount may depend on.
+pub fn Form.subscription(self, others: [Id]) -> Subscription {
+  name = unicode.trim(@name)
+  if name.is_empty() { fail Problem { field: :title, message: "Give it a name." } }
+  price = @price else fail Problem { field: :price, message: "Enter its price." }
+
+  Subscription {
+    id: @id else 0,
+    name,
+    price: price.units,
+    schedule: @schedule(),
+    notice: @notice(),
+    has_trial: @has_trial,
+    exit_fee: @exit_fee(),
+    discounts: @discounts.map(row => row.discount(others)),
+    cheaper: @cheaper_plan(price),
+    how_to_cancel: unicode.trim(@how_to_cancel),
+  }
+}
+
+fn Form.schedule(self) -> Schedule {
+  first = @first else fail Problem { field: :first, message: "Enter the date." }
+  check_year(first, :first)
+  days = @possible_days()
+  if days.is_empty() {
+    return Schedule { first, period: @period, usual_day: first.day }
+  }
+
+  if @usual_day is some(usual_day) and days.has(usual_day) {
+    return Schedule { first, period: @period, usual_day }
+  }
+
+  fail Problem { field: :usual_day, message: "Choose the day, since it decides your deadlines." }
+}
+
+fn Form.notice(self) -> Notice {
+  match @notice_length else 0 {
+    0 => Notice {}
+    length if 1 <= length <= 365 => Notice { length, unit: @notice_unit }
+    else => fail Problem { field: :notice, message: "Enter a number from 0 to 365." }
+  }
+}
+
+fn Form.exit_fee(self) -> ExitFee? {
+  check_year(@term_ends, :term_ends)
+  if @fee is none and @term_ends is not none {
+    fail Problem { field: :fee, message: "Enter the fee, or clear its date." }
+  }
+
+  fee = try @fee
+  if fee.units == 0 { return none }
+  if @is_fee_per_renewal and @term_ends is none {
+    fail Problem {
+      field: :term_ends,
+      message: "Enter the date, so that the renewals can be counted.",
+    }
+  }
+
+  ExitFee { amount: fee.units, term_ends: @term_ends, is_per_renewal: @is_fee_per_renewal }
+}
+
+fn DiscountRow.discount(self, others: [Id]) -> Discount {
+  if @amount is some(amount) and @needs is some(needs) and others.has(needs) {
+    return Discount { amount: amount.units, needs }
+  }
+
+  fail Problem { field: :discounts, message: "Give each discount an amount and a subscription." }
+}
+
+fn Form.cheaper_plan(self, usual_price: Amount) -> CheaperPlan? {
+  price = try @cheaper_price
+  if price >= usual_price {
+    fail Problem { field: :cheaper, message: "This has to be less than {usual_price}." }
+  }
+
+  CheaperPlan { price: price.units, keeps_bundles: @keeps_bundles }
+}
+
+fn check_year(day: Date?, field: Field) {
+  if not is_plausible(day) {
+    fail Problem { field, message: "Enter a year from 1970 to 2199." }
+  }
+}
