@@ -1,9 +1,13 @@
 // Where the person has got to on the page. None of this is saved.
 import ./rules/decision { Choice }
-import ./rules/subscription { Id }
+import ./rules/form { Form }
+import ./rules/subscription { Id, Subscription }
 import ./state
 
+pub type Purpose = add | change | downgrade
+
 var opened: Id? = none
+pub var editor: (Form, Purpose)? = none
 
 pub live undecided = state.items.filter(item => item.entry.decision is none)
 
@@ -29,3 +33,15 @@ pub fn choose(id: Id, choice: Choice) {
   @opened = id
   state.decide(id, choice)
 }
+
+pub fn downgrade(terms: Subscription) {
+  if terms.cheaper is none {
+    @editor = (Form.of(terms), :downgrade)
+  } else {
+    choose(terms.id, :downgrade)
+  }
+}
+
+pub fn start_adding() { @editor = (Form {}, :add) }
+pub fn start_editing(terms: Subscription) { @editor = (Form.of(terms), :change) }
+pub fn close_editor() { @editor = none }

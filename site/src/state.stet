@@ -7,7 +7,7 @@ import ./rules/example { example_household }
 import ./rules/household { Household }
 import ./rules/ledger { Ledger }
 import ./rules/queue { review_order }
-import ./rules/subscription { Id }
+import ./rules/subscription { Id, Subscription }
 
 live saved = storage.slot("household", Household())
 
@@ -44,3 +44,14 @@ fn change<R: Owned>(make_change: pure fn(edit Household, Date) -> R) -> R {
 
 pub fn decide(id: Id, choice: Choice) { change((it, day) => it.decide(id, choice, day)) }
 pub fn load_example() { change((it, day) => it = example_household(day)) }
+pub fn remove(id: Id) { change((it, _) => it.remove(id)) }
+
+// A subscription that another tab removed while it was being edited is added again.
+pub fn save(terms: Subscription, is_new: Bool = false, choice: Choice? = none) -> Id {
+  change((it, day) => {
+    var id = terms.id
+    if is_new or it.find(id) is none { id = it.add(terms) } else { it.update(terms) }
+    if choice is some(chosen) { it.decide(id, chosen, day) }
+    id
+  })
+}

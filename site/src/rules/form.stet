@@ -107,7 +107,7 @@ fn Form.schedule(self) -> Schedule {
 }
 
 fn Form.notice(self) -> Notice {
-  match @notice_length else 0 {
+  match @notice_length else 1 {
     0 => Notice {}
     length if 1 <= length <= 365 => Notice { length, unit: @notice_unit }
     else => fail Problem { field: :notice, message: "Enter a number from 0 to 365." }

@@ -22,6 +22,12 @@ pub view Card(item: Item) {
     <Choices entry={item.entry}/>
     <Outcome entry={item.entry}/>
     <footer>
+      <button class="ghost" on.click={place.start_editing(terms)}>
+        <Icon name={icons.pencil}/>"Edit"
+      </button>
+      <button class="ghost" on.click={state.remove(terms.id)}>
+        <Icon name={icons.trash}/>"Remove"
+      </button>
       if place.next_id is some(id) {
         <button
           class="onward"

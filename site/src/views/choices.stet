@@ -38,6 +38,11 @@ pub view Choices(entry: Entry) {
       <Option label="Downgrade" entry={entry} choice={:downgrade}>
         <Icon name={icons.trending_down}/>
       </Option>
+    } else {
+      <button class="plain option" on.click={place.downgrade(terms)}>
+        <strong><Icon name={icons.trending_down}/>"Downgrade"</strong>
+        <small>"Enter a price"</small>
+      </button>
     }
     <Option label="Cancel" entry={entry} choice={cancel_for(entry)}>
       <Icon name={icons.scissors}/>

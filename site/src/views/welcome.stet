@@ -1,4 +1,5 @@
 // What a household sees before it has entered anything.
+import ../place
 import ../state
 
 pub view Welcome() {
@@ -10,6 +11,7 @@ pub view Welcome() {
         "cancel each one, and leave with a dated list of who to tell."
       </p>
       <div class="row">
+        <button class="primary" on.click={place.start_adding()}>"Add a subscription"</button>
         <button on.click={state.load_example()}>"Try an example household"</button>
       </div>
       <small class="muted">"What you enter stays in this browser."</small>

@@ -1,0 +1,80 @@
+// The dialog in which a subscription is added or edited, or is given a plan to downgrade to.
+import widgets/dialog
+import ../place { Purpose }
+import ../rules/form { Form, Problem }
+import ../rules/subscription { Subscription }
+import ../state
+import ./term_fields { BillingFields, CheaperFields, DiscountFields, LeavingFields }
+
+pub view Editor(start: Form, purpose: Purpose) {
+  var draft = start
+  var problem: Problem? = none
+  live others = state.home.entries.map(entry => entry.subscription.id).filter(id => id != start.id)
+  live title = match purpose {
+    :add => "Add a subscription"
+    :change => "Edit {start.name}"
+    :downgrade => "Downgrade {start.name}"
+  }
+
+  fn checked_terms() -> Subscription {
+    if purpose == :downgrade and @draft.cheaper_price is none {
+      fail Problem { field: :cheaper, message: "Enter its price." }
+    }
+
+    @draft.subscription(@others)
+  }
+
+  fn save() {
+    terms = checked_terms() catch found {
+      Window.focus("field-{found.field.name}")
+      @problem = found
+      return
+    }
+
+    id = state.save(
+      terms,
+      is_new: purpose == :add,
+      choice: if purpose == :downgrade { :downgrade } else { none },
+    )
+    place.close_editor()
+    place.open(id)
+  }
+
+  // Escape or a stray click outside shouldn't throw away what was typed.
+  action dismiss() {
+    skip if running
+
+    if @draft == start
+        or await dialog.confirm(
+          "Discard what you've entered?",
+          accept: "Discard",
+          decline: "Keep editing",
+        ) {
+      place.close_editor()
+    }
+  }
+
+  <dialog.Dialog class="editor" aria-label={@title} on.close={dismiss()}>
+    <form on.submit={save()} on.input={@problem = none}>
+      <h2>{@title}</h2>
+      if purpose == :downgrade {
+        <p class="muted">
+          "What would the cheaper plan cost {start.period.label}, before discounts?"
+        </p>
+      } else {
+        <BillingFields form={edit @draft} problem={@problem}/>
+        <h3 class="eyebrow">"Leaving"</h3>
+        <LeavingFields form={edit @draft} problem={@problem}/>
+        <h3 class="eyebrow">"Bundle discounts"</h3>
+        <DiscountFields form={edit @draft} problem={@problem} others={@others}/>
+        <h3 class="eyebrow">"If you could downgrade"</h3>
+      }
+      <CheaperFields form={edit @draft} problem={@problem}/>
+      <footer>
+        // This isn't called Cancel, which means something else on this page.
+        <button type="button" on.click={dismiss()}>"Close"</button>
+        <button class="primary">"Save"</button>
+      </footer>
+    </form>
+  </dialog.Dialog>
+}

@@ -1,0 +1,114 @@
+import test_tabs { BrowserTab, css, open_tab, role }
+import ../visits { choose, decide, open_example, open_name, review }
+
+with test_tabs
+
+fn begin(tab: BrowserTab, name: Str, price: Str, charge: Str) {
+  tab.click("Add a subscription")
+  tab.type("Name", name)
+  tab.type("Price before discounts", price)
+  tab.type("Next charge, or a past one", charge)
+}
+
+test "a charge on February 28 is asked about, and then follows the month's end" {
+  tab = open_tab("/")
+  begin(tab, "Gym", "30.01", "2027-02-28")
+  tab.type("Notice needed", "1")
+  tab.type("Unit of notice", "months")
+  tab.click("Save")
+  expect tab.is_focused("In longer months, it's billed on")
+  tab.type("In longer months, it's billed on", "the last day")
+  tab.click("Save")
+  expect tab.texts(css(".deadline"))
+    == ["Give notice by Tuesday, Mar 30, 2027 to avoid the charge on Apr 30, 2027."]
+  expect tab.name_of(css(".track .mark:last-child")) == "Charged: $30.01 on Feb 29, 2028"
+}
+
+test "a discount and an exit fee count as they were entered" {
+  tab = open_tab("/")
+  begin(tab, "Broadband", "50", "2027-03-05")
+  tab.type("Exit fee", "20")
+  tab.type("Free to leave from", "2027-06-05")
+  tab.click("The fee is for each renewal left before that day")
+  tab.click("Save")
+  begin(tab, "Films", "10", "2027-03-04")
+  tab.click("It's a free trial until then")
+  tab.click("Add a discount")
+  tab.type("Off each charge", "2.50")
+  tab.type("While you have", "Broadband")
+  tab.click("Save")
+  expect tab.is_visible("Free trial ends Mar 4, 2027")
+  decide(tab, "Broadband", "Cancel")
+  expect tab.texts(css(".outcome dd")) == ["$600.00", "-$60.00", "-$27.50", "$512.50"]
+}
+
+test "a price that's blank or isn't a sum of money isn't saved" {
+  tab = open_tab("/")
+  begin(tab, "TV", "", "2027-03-10")
+  tab.click("Save")
+  expect tab.is_visible("Enter its price.")
+  for price in ["ten", "-1", "9.9999"] {
+    tab.type("Price before discounts", price)
+    tab.click("Save")
+    expect tab.count(css(".queue li")) == 0
+  }
+}
+
+test "a mistyped exit fee isn't taken for no fee" {
+  tab = open_tab("/")
+  begin(tab, "TV", "10", "2027-03-10")
+  tab.type("Exit fee", "5o")
+  tab.click("Save")
+  expect tab.count(css(".queue li")) == 0
+}
+
+test "Escape asks before it discards a half-filled form" {
+  tab = open_tab("/")
+  begin(tab, "TV", "10", "2027-03-10")
+  tab.press("escape")
+  tab.click("Keep editing")
+  expect tab.value("Name") == "TV"
+  tab.click("Close")
+  tab.click("Discard")
+  tab.click("Add a subscription")
+  expect tab.value("Name") == ""
+  tab.press("escape")
+  expect tab.count(role(:dialog)) == 0
+}
+
+test "editing a price keeps the decision, and works its saving out again" {
+  tab = open_example()
+  choose(tab, "Cancel")
+  tab.click("Edit")
+  expect tab.value("Price before discounts") == "39.50"
+  tab.type("Price before discounts", "10.01")
+  tab.click("Save")
+  expect tab.texts(css(".saving")) == ["$260.26"]
+  expect tab.count(css(".queue li")) == 7
+}
+
+test "Downgrade asks for a price when none is known" {
+  tab = open_example()
+  decide(tab, "Lantern TV", "Downgrade")
+  tab.click("Save")
+  expect tab.is_visible("Enter its price.")
+  tab.type("Cheaper plan's price", "7.99")
+  tab.click("It still counts in bundles")
+  tab.click("Save")
+
+  // It cost 9.99 with its discount, and the music loses 3.00 a month.
+  expect tab.texts(css(".outcome dd")) == ["$24.00", "-$36.00", "-$12.00"]
+}
+
+test "an edit isn't lost if another tab removes the subscription meanwhile" {
+  tab = open_example()
+  tab.click("Edit")
+  tab.type("Name", "Dinner Box")
+  other = open_tab("/")
+  other.click("Remove")
+  review(other, "Lantern TV")
+  choose(other, "Keep")
+  tab.click("Save")
+  expect open_name(tab) == "Dinner Box"
+  expect other.is_visible("1 of 7 reviewed")
+}
