@@ -36,3 +36,9 @@ h1, h2, h3, p, figure, dl, dd { margin: 0; }
 .receipt .total { padding-top: 0.5rem; border-top: 1px dashed var(--input); font-weight: 600; }
 .receipt .total dd { color: var(--success); font: 700 1.6rem/1.2 var(--font-heading); }
 .receipt .total.loss dd { color: var(--destructive); }
+
+@media print {
+  html, body { background: none; }
+  .panel { padding: 0; border: 0; }
+  .screen-only { display: none !important; }
+}

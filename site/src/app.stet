@@ -2,10 +2,12 @@
 import icons { Icon }
 import locale
 import widgets/dialog
+import widgets/tabs
 import widgets/tooltips
-import ./place
+import ./place { Screen }
 import ./state
 import ./views/editor { Editor }
+import ./views/plan { MissedDeadlines, Plan }
 import ./views/review { Review }
 import ./views/summary { Summary }
 import ./views/welcome { Welcome }
@@ -29,11 +31,41 @@ view Page() {
         <Welcome/>
       } else {
         <Summary/>
-        <Review/>
+        <MissedDeadlines/>
+        <Screens/>
       }
     </main>
     if place.editor is some((start, purpose)) { <Editor start={start} purpose={purpose}/> }
     <dialog.ConfirmDialog/>
     <tooltips.Tooltips delay={100ms}/>
   </div>
+}
+
+fn count_waiting(screen: Screen) -> Int {
+  match screen {
+    :review => place.undecided.size
+    :plan => state.errands.count(errand => not errand.entry.is_done())
+  }
+}
+
+view Screens() {
+  <tabs.Tabs
+    id="screens"
+    class="screen-only"
+    aria-label="Screens"
+    items={Screen.all}
+    selected={place.screen}
+    on.select={place.show(value)}
+  >
+    view label(screen) {
+      <span>{screen.label}</span>
+      if count_waiting(screen) > 0 { <span class="badge">"{count_waiting(screen)}"</span> }
+    }
+  </tabs.Tabs>
+  <tabs.Panel id="screens">
+    match place.screen {
+      :review => <Review/>
+      :plan => <Plan/>
+    }
+  </tabs.Panel>
 }

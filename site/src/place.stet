@@ -4,8 +4,14 @@ import ./rules/form { Form }
 import ./rules/subscription { Id, Subscription }
 import ./state
 
+pub table Screen | label: Str {
+  review         | "Review"
+  plan           | "To do"
+}
+
 pub type Purpose = add | change | downgrade
 
+pub var screen = Screen.review
 var opened: Id? = none
 pub var editor: (Form, Purpose)? = none
 
@@ -23,7 +29,10 @@ pub live next_id = (state.items[@position..] + state.items[..@position]).first_w
   item => item.entry.decision is none and item.entry.subscription.id != @current_id
 )?.entry.subscription.id
 
+pub fn show(next: Screen) { @screen = next }
+
 pub fn open(id: Id) {
+  @screen = :review
   @opened = id
   Window.focus("queue-{id}")
 }
@@ -32,6 +41,11 @@ pub fn open(id: Id) {
 pub fn choose(id: Id, choice: Choice) {
   @opened = id
   state.decide(id, choice)
+}
+
+pub fn settle(id: Id) {
+  @opened = id
+  state.settle(id)
 }
 
 pub fn downgrade(terms: Subscription) {
@@ -45,3 +59,9 @@ pub fn downgrade(terms: Subscription) {
 pub fn start_adding() { @editor = (Form {}, :add) }
 pub fn start_editing(terms: Subscription) { @editor = (Form.of(terms), :change) }
 pub fn close_editor() { @editor = none }
+
+pub fn move_on() {
+  if @next_id is some(id) { return open(id) }
+  @screen = :plan
+  Window.focus("plan")
+}

@@ -15,6 +15,7 @@ pub var today = local_date()
 
 pub live home = @saved.value
 pub live items = review_order(@home.entries, @today)
+pub live errands = queue.errands(@home.entries, @today)
 pub live ledger = Ledger(@home.entries, @today, :every_change)
 
 fn local_date() -> Date { locale.local_date(Clock.now()) else time.date(Clock.now()) }
@@ -45,6 +46,13 @@ fn change<R: Owned>(make_change: pure fn(edit Household, Date) -> R) -> R {
 pub fn decide(id: Id, choice: Choice) { change((it, day) => it.decide(id, choice, day)) }
 pub fn load_example() { change((it, day) => it = example_household(day)) }
 pub fn remove(id: Id) { change((it, _) => it.remove(id)) }
+
+pub fn settle(id: Id) { change((it, day) => it.settle(id, day)) }
+pub fn set_done_on(id: Id, day: Date) { change((it, _) => it.set_notice_given(id, day)) }
+
+pub fn set_done(id: Id, is_done: Bool) {
+  change((it, day) => it.set_notice_given(id, if is_done { day } else { none }))
+}
 
 // A subscription that another tab removed while it was being edited is added again.
 pub fn save(terms: Subscription, is_new: Bool = false, choice: Choice? = none) -> Id {

@@ -1,5 +1,5 @@
 // Helpers that the page's tests share. Their clock starts on March 1, 2027.
-import test_tabs { BrowserTab, css, open_tab }
+import test_tabs { BrowserTab, css, open_tab, wait }
 
 pub fn open_example() -> BrowserTab {
   tab = open_tab("/")
@@ -16,3 +16,11 @@ pub fn decide(tab: BrowserTab, name: Str, option: Str) {
 }
 
 pub fn open_name(tab: BrowserTab) -> Text { tab.texts(css(".subscription h2"))[0] }
+
+pub fn show(tab: BrowserTab, screen: Str) { tab.click(css("[role=tab] span", text: screen)) }
+
+pub fn return_after(tab: BrowserTab, days: Int) -> BrowserTab {
+  tab.close()
+  wait(24h * days)
+  open_tab("/")
+}

@@ -4,6 +4,7 @@ import time { Date }
 import ./rules/dates { days_later }
 import ./rules/decision { Choice, Effect }
 import ./rules/notice { Notice }
+import ./rules/queue { Errand }
 import ./rules/subscription { ExitFee }
 import ./state { money }
 
@@ -58,4 +59,22 @@ pub fn outcome(effect: Effect) -> Text {
       if fee > 0 { "{stop} The exit fee is {money(fee)}." } else { stop }
     }
   }
+}
+
+pub fn instruction(errand: Errand) -> Text {
+  verb = match errand.effect {
+    :unchanged => "Keep"
+    :paused(_, _) => "Pause"
+    :downgraded(_, _) => "Downgrade"
+    :stopped(_, _) => "Cancel"
+  }
+
+  "{verb} {errand.entry.subscription.name} by {locale.date(errand.deadline.last_day)}"
+}
+
+pub fn advice(errand: Errand) -> Text {
+  how = errand.entry.subscription.how_to_cancel
+  if errand.entry.choice() != :cancel_at_term_end { return how }
+  stop = locale.date(errand.deadline.renewal, :month_and_day)
+  "Ask for it to stop on {stop} and no sooner, to avoid the exit fee. {how}".trim()
 }

@@ -2,6 +2,8 @@
 import icons { Icon }
 import locale
 import ../place
+import ../rules/decision { Entry }
+import ../rules/household { is_over }
 import ../rules/queue { Deadline, Item }
 import ../rules/subscription { Subscription }
 import ../state { money }
@@ -11,6 +13,7 @@ import ./outcome { Outcome }
 
 pub view Card(item: Item) {
   terms = item.entry.subscription
+  is_decided = item.entry.decision is not none
 
   <article class="panel subscription" aria-label={terms.name}>
     <header>
@@ -19,7 +22,11 @@ pub view Card(item: Item) {
     </header>
     <Terms terms={terms}/>
     if item.deadline is some(deadline) { <DeadlineNote deadline={deadline}/> }
-    <Choices entry={item.entry}/>
+    if item.entry.is_done() {
+      <Arranged entry={item.entry}/>
+    } else {
+      <Choices entry={item.entry}/>
+    }
     <Outcome entry={item.entry}/>
     <footer>
       <button class="ghost" on.click={place.start_editing(terms)}>
@@ -28,16 +35,16 @@ pub view Card(item: Item) {
       <button class="ghost" on.click={state.remove(terms.id)}>
         <Icon name={icons.trash}/>"Remove"
       </button>
-      if place.next_id is some(id) {
-        <button
-          class="onward"
-          class.primary={item.entry.decision is not none}
-          on.click={place.open(id)}
-        >
-          if item.entry.decision is none { "Skip for now" } else { "Next" }
-          <Icon name={icons.arrow_right}/>
-        </button>
-      }
+      <button class="onward" class.primary={is_decided} on.click={place.move_on()}>
+        if place.next_id is none {
+          "See what to do"
+        } else if is_decided {
+          "Next"
+        } else {
+          "Skip for now"
+        }
+        <Icon name={icons.arrow_right}/>
+      </button>
     </footer>
   </article>
 }
@@ -48,6 +55,23 @@ view DeadlineNote(deadline: Deadline) {
     <strong>"{locale.date(deadline.last_day, :weekday)}, {locale.date(deadline.last_day)}"</strong>
     " to avoid the charge on {locale.date(deadline.renewal)}."
   </p>
+}
+
+view Arranged(entry: Entry) {
+  <div class="row">
+    if is_over(entry, state.today) {
+      <p>"This change has run its course."</p>
+      <button on.click={place.settle(entry.subscription.id)}>
+        if entry.effect(state.today) is :stopped(_, _) {
+          "Take it off the list"
+        } else {
+          "Review it again"
+        }
+      </button>
+    } else {
+      <p>"You've given notice. If you take it back, untick it under To do."</p>
+    }
+  </div>
 }
 
 view Terms(terms: Subscription) {

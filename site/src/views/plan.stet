@@ -1,0 +1,99 @@
+// The result of the review: who to tell by when, and the day on which each service stops.
+import locale
+import ../place
+import ../rules/queue { Deadline, Errand }
+import ../state { money }
+import ../wording
+import ./date_tile { DateTile }
+
+pub view Plan() {
+  <section id="plan" class="panel plan" tabindex="-1">
+    if state.errands.is_empty() {
+      <div class="empty">
+        <h2>"Nothing to cancel"</h2>
+        <p>"Whatever you pause, downgrade or cancel is listed here, with the day to do it by."</p>
+        <button on.click={place.show(:review)}>"Back to the review"</button>
+      </div>
+    } else {
+      <header>
+        <hgroup>
+          <h2>"Who to tell, and by when"</h2>
+          <p>"This page can't cancel for you. Tick each one off once you've told the provider."</p>
+        </hgroup>
+      </header>
+      <ol>
+        for errand in state.errands key errand.entry.subscription.id {
+          <ErrandRow errand={errand}/>
+        }
+      </ol>
+      <Total/>
+    }
+  </section>
+}
+
+view ErrandRow(errand: Errand) {
+  (terms, last_day) = (errand.entry.subscription, errand.deadline.last_day)
+  is_done = errand.entry.is_done()
+
+  <li class="errand" class.done={is_done}>
+    <DateTile day={last_day} is_urgent={not is_done and wording.is_urgent(last_day, state.today)}/>
+    <div class="what">
+      <h3>{wording.instruction(errand)}</h3>
+      <p>{wording.outcome(errand.effect)}</p>
+      if errand.entry.decision?.notice_given is some(day) {
+        <small>"Notice given by {locale.date(day)}."</small>
+      } else {
+        <small>"Due {wording.days_left(last_day, state.today)}. {wording.advice(errand)}"</small>
+      }
+    </div>
+    <span class="amount">{wording.saving(state.ledger_for(terms.id).saving())}</span>
+    <label>
+      <input
+        type="checkbox"
+        aria-label="Done: {terms.name}"
+        checked={is_done}
+        on.change={state.set_done(terms.id, checked)}
+      />
+      "Done"
+    </label>
+  </li>
+}
+
+// Each change is weighed with the others in place, so two in one bundle don't simply add up.
+view Total() {
+  live saving = state.ledger.saving()
+  live overlap =
+    @saving - state.errands.sum(errand => state.ledger_for(errand.entry.subscription.id).saving())
+
+  <dl class="receipt">
+    if @overlap != 0 {
+      <div><dt>"Overlap between changes that share a bundle"</dt><dd>{money(@overlap)}</dd></div>
+    }
+    <div class="total" class.loss={@saving < 0}>
+      <dt>"True saving in the coming year"</dt>
+      <dd>{money(@saving)}</dd>
+    </div>
+  </dl>
+}
+
+pub view MissedDeadlines() {
+  for errand in state.errands key errand.entry.subscription.id {
+    if errand.missed is some(missed) { <Missed errand={errand} missed={missed}/> }
+  }
+}
+
+view Missed(errand: Errand, missed: Deadline) {
+  terms = errand.entry.subscription
+  choice = errand.entry.choice() else return
+
+  <div class="missed" role="group" aria-label="Missed deadline for {terms.name}">
+    <p>
+      <strong>"The deadline for {terms.name} was {locale.date(missed.last_day)}. "</strong>
+      "Your saving now assumes you give notice by {locale.date(errand.deadline.last_day)}."
+    </p>
+    <button class="small" on.click={state.set_done_on(terms.id, missed.last_day)}>
+      "I told them in time"
+    </button>
+    <button class="small" on.click={state.decide(terms.id, choice)}>"I'll use the new date"</button>
+  </div>
+}
