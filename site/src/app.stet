@@ -6,6 +6,7 @@ import widgets/tabs
 import widgets/tooltips
 import ./place { Screen }
 import ./state
+import ./views/charges { Charges }
 import ./views/editor { Editor }
 import ./views/plan { MissedDeadlines, Plan }
 import ./views/review { Review }
@@ -45,6 +46,7 @@ fn count_waiting(screen: Screen) -> Int {
   match screen {
     :review => place.undecided.size
     :plan => state.errands.count(errand => not errand.entry.is_done())
+    :charges => 0
   }
 }
 
@@ -66,6 +68,7 @@ view Screens() {
     match place.screen {
       :review => <Review/>
       :plan => <Plan/>
+      :charges => <Charges/>
     }
   </tabs.Panel>
 }

@@ -7,6 +7,7 @@ import ./state
 pub table Screen | label: Str {
   review         | "Review"
   plan           | "To do"
+  charges        | "Charges"
 }
 
 pub type Purpose = add | change | downgrade

@@ -9,15 +9,15 @@ import ../rules/subscription { Id }
 import ../state { money }
 import ../wording
 
-table Mark    | label: Str {
-  unavoidable | "Too late to avoid"
-  paid        | "Charged"
-  reduced     | "Reduced"
-  avoided     | "Avoided"
-  fee         | "Exit fee"
+pub table Mark | label: Str {
+  unavoidable  | "Too late to avoid"
+  paid         | "Charged"
+  reduced      | "Reduced"
+  avoided      | "Avoided"
+  fee          | "Exit fee"
 }
 
-fn mark_of(line: Line) -> Mark {
+pub fn mark_of(line: Line) -> Mark {
   match line.kind {
     :unavoidable => :unavoidable
     :exit_fee => :fee
