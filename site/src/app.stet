@@ -1,9 +1,10 @@
 // A keep-or-cancel queue for a household's subscriptions.
-import icons { Icon }
 import locale
 import widgets/dialog
+import widgets/shortcuts
 import widgets/tabs
 import widgets/tooltips
+import ./keys
 import ./place { Screen }
 import ./state
 import ./views/charges { Charges }
@@ -11,21 +12,23 @@ import ./views/editor { Editor }
 import ./views/plan { MissedDeadlines, Plan }
 import ./views/review { Review }
 import ./views/summary { Summary }
+import ./views/toolbar { Toolbar }
 import ./views/welcome { Welcome }
 
 view Page() {
-  <div class="page">
+  var listener = shortcuts.Listener()
+
+  <div
+    class="page"
+    on.keydown={if @listener.press(event, keys.commands) is some(id) { keys.run(id) }}
+  >
     <header>
       <img src="/icon.svg" alt="" width="36" height="36"/>
       <hgroup>
         <h1>"Renewal Review"</h1>
         <p>{locale.date(state.today, :long)}</p>
       </hgroup>
-      if not state.items.is_empty() {
-        <button aria-label="Add a subscription" on.click={place.start_adding()}>
-          <Icon name={icons.plus}/><span class="wide-only">"Add a subscription"</span>
-        </button>
-      }
+      <Toolbar/>
     </header>
     <main>
       if state.items.is_empty() {

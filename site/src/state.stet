@@ -2,6 +2,7 @@
 import locale
 import storage
 import time { Date }
+import extra/undo { History }
 import ./rules/decision { Choice }
 import ./rules/example { example_household }
 import ./rules/household { Household }
@@ -9,7 +10,10 @@ import ./rules/ledger { Ledger }
 import ./rules/queue { review_order }
 import ./rules/subscription { Id, Subscription }
 
-live saved = storage.slot("household", Household())
+var history = History<Household>.new(max_steps: 100)
+
+// Going back past another tab's change would erase it, so that clears the history.
+live saved = storage.slot("household", Household(), on.outside_change: @history.clear())
 
 pub var today = local_date()
 
@@ -17,6 +21,8 @@ pub live home = @saved.value
 pub live items = review_order(@home.entries, @today)
 pub live errands = queue.errands(@home.entries, @today)
 pub live ledger = Ledger(@home.entries, @today, :every_change)
+pub live can_undo = @history.can_undo()
+pub live can_redo = @history.can_redo()
 
 fn local_date() -> Date { locale.local_date(Clock.now()) else time.date(Clock.now()) }
 
@@ -40,7 +46,25 @@ pub fn ledger_for(id: Id) -> Ledger { Ledger(@home.entries, @today, :change_to(i
 fn change<R: Owned>(make_change: pure fn(edit Household, Date) -> R) -> R {
   day = local_date()
   @today = day
-  @saved.change(it => make_change(edit it, day))
+  (before, answer) = @saved.change(it => {
+    was = copy it
+    (was, make_change(edit it, day))
+  })
+
+  if before != @home { @history.record(before) }
+  answer
+}
+
+pub fn step_back() {
+  @saved.read_again()
+  var version = copy @home
+  if @history.undo(edit version) { @saved.set(version) }
+}
+
+pub fn step_forward() {
+  @saved.read_again()
+  var version = copy @home
+  if @history.redo(edit version) { @saved.set(version) }
 }
 
 pub fn decide(id: Id, choice: Choice) { change((it, day) => it.decide(id, choice, day)) }

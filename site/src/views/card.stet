@@ -1,15 +1,30 @@
 // One subscription's terms and deadline, and the decision about it.
 import icons { Icon }
 import locale
+import widgets/dialog
 import ../place
 import ../rules/decision { Entry }
 import ../rules/household { is_over }
 import ../rules/queue { Deadline, Item }
-import ../rules/subscription { Subscription }
+import ../rules/subscription { Id, Subscription }
 import ../state { money }
 import ../wording
 import ./choices { Choices }
 import ./outcome { Outcome }
+
+action confirm_removal(id: Id, name: Text) {
+  skip if running
+
+  detail = "This doesn't cancel it. It leaves the page, along with any discounts that it earns."
+  if await dialog.confirm(
+    "Remove {name}?",
+    detail: detail,
+    accept: "Remove it",
+    is_destructive: true,
+  ) {
+    state.remove(id)
+  }
+}
 
 pub view Card(item: Item) {
   terms = item.entry.subscription
@@ -32,7 +47,7 @@ pub view Card(item: Item) {
       <button class="ghost" on.click={place.start_editing(terms)}>
         <Icon name={icons.pencil}/>"Edit"
       </button>
-      <button class="ghost" on.click={state.remove(terms.id)}>
+      <button class="ghost" on.click={confirm_removal(terms.id, terms.name)}>
         <Icon name={icons.trash}/>"Remove"
       </button>
       <button class="onward" class.primary={is_decided} on.click={place.move_on()}>

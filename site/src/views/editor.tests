@@ -106,6 +106,7 @@ test "an edit isn't lost if another tab removes the subscription meanwhile" {
   tab.type("Name", "Dinner Box")
   other = open_tab("/")
   other.click("Remove")
+  other.click("Remove it")
   review(other, "Lantern TV")
   choose(other, "Keep")
   tab.click("Save")

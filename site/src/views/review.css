@@ -33,9 +33,12 @@
 .queue-row[aria-current="true"] { border-color: var(--ring); background: var(--card); }
 .about { display: grid; flex: 1; overflow-wrap: anywhere; }
 .standing { display: grid; gap: 0.15rem; justify-items: end; white-space: nowrap; }
+.hints { display: flex; flex-wrap: wrap; gap: 0.25rem 0.6rem; margin-top: 0.5rem; }
+.hints small { font-size: 0.75rem; }
 small { color: var(--muted-foreground); }
 
 @media (max-width: 56rem) {
   .review { grid-template-columns: minmax(0, 1fr); gap: 0.5rem; }
+  .hints { display: none; }
   .queue { grid-auto-columns: 19rem; grid-auto-flow: column; }
 }

@@ -1,5 +1,7 @@
 // The queue of subscriptions, most pressing first, beside the one that's being reviewed.
 import locale
+import widgets/shortcuts
+import ../keys
 import ../place
 import ../rules/queue { Item }
 import ../state { money }
@@ -16,6 +18,11 @@ pub view Review() {
           <li><QueueRow item={item}/></li>
         }
       </ol>
+      <p class="hints">
+        for shortcut in [keys.Shortcut.keep, :pause, :downgrade, :cancel, :next] {
+          <small><shortcuts.KeyCaps keys={shortcut.keys}/>" {shortcut.label}"</small>
+        }
+      </p>
     </section>
     if place.current is some(item) { <Card item={item} key={item.entry.subscription.id}/> }
   </div>

@@ -1,0 +1,56 @@
+import test_tabs { css, open_tab, role }
+import ./visits { choose, decide, open_example, review, show }
+
+with test_tabs
+
+test "a review can be done from the keyboard" {
+  tab = open_example()
+  for key in ["c", "n", "k", "n", "p", "n", "d"] { tab.press(key) }
+  expect tab.is_focused("Cheaper plan's price") and tab.value("Cheaper plan's price") == ""
+  tab.type("Cheaper plan's price", "20")
+  tab.press("enter")
+  expect tab.texts(css(".queue .badge")) == ["To cancel", "Keeping", "To pause", "To downgrade"]
+  tab.press("ctrl+z")
+  expect tab.is_visible("3 of 7 reviewed")
+}
+
+test "a key decides nothing that can't be seen" {
+  tab = open_example()
+  tab.click("Edit")
+  tab.press_in("Save", "c")
+  tab.click("Close")
+  show(tab, "To do")
+  tab.press("c")
+  expect tab.is_visible("0 of 7 reviewed")
+}
+
+test "choosing the same thing twice is one step to undo" {
+  tab = open_example()
+  choose(tab, "Cancel")
+  choose(tab, "Cancel")
+  tab.click("Undo")
+  expect tab.texts(css(".saving")) == ["$0.00"]
+  tab.click("Redo")
+  expect tab.texts(css(".saving")) == ["$1,027.00"]
+}
+
+test "removing isn't saving, and Undo brings back the discounts too" {
+  tab = open_example()
+  review(tab, "Kestrel Mobile")
+  tab.click("Remove")
+  tab.click("Remove it")
+  expect tab.texts(css(".totals")) == ["You'll pay $2,274.64 through Feb 29, 2028."]
+  tab.click("Undo")
+  expect tab.texts(css(".totals")) == ["You'll pay $2,718.64 through Feb 29, 2028."]
+}
+
+test "two tabs share one review, and neither can undo the other's work" {
+  first = open_example()
+  second = open_tab("/")
+  decide(first, "Supper Box", "Cancel")
+  decide(second, "Attic Cloud", "Downgrade")
+  expect first.texts(css(".saving")) == ["$1,111.00"]
+  expect first.is_disabled("Undo")
+  second.click("Undo")
+  expect first.texts(css(".saving")) == ["$1,027.00"]
+}

@@ -1,0 +1,44 @@
+// The keyboard's shortcuts.
+import widgets/shortcuts { Command }
+import ./place
+import ./state
+import ./views/choices { cancel_for, pause_for }
+
+pub table Shortcut | label: Str           | keys: Str     | is_decision: Bool {
+  keep             | "Keep"               | "k"           | true
+  pause            | "Pause"              | "p"           | true
+  downgrade        | "Downgrade"          | "d"           | true
+  cancel           | "Cancel"             | "c"           | true
+  next             | "Next"               | "n"           | false
+  add              | "Add a subscription" | "a"           | false
+  undo             | "Undo"               | "mod+z"       | false
+  redo             | "Redo"               | "mod+shift+z" | false
+}
+
+live can_decide =
+  place.screen == :review and place.current is some(item) and not item.entry.is_done()
+
+pub live commands = Shortcut.all
+  .filter(shortcut => @can_decide or not shortcut.is_decision)
+  .map(shortcut => Command { id: shortcut, label: shortcut.label, keys: shortcut.keys })
+
+pub fn run(shortcut: Shortcut) {
+  match shortcut {
+    :next => place.move_on()
+    :add => place.start_adding()
+    :undo => state.step_back()
+    :redo => state.step_forward()
+    :keep | :pause | :downgrade | :cancel => decide(shortcut)
+  }
+}
+
+fn decide(shortcut: Shortcut) {
+  entry = place.current?.entry else return
+  id = entry.subscription.id
+  match shortcut {
+    :pause => place.choose(id, pause_for(entry))
+    :downgrade => place.downgrade(entry.subscription)
+    :cancel => place.choose(id, cancel_for(entry))
+    else => place.choose(id, :keep)
+  }
+}

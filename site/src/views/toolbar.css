@@ -1,0 +1,1 @@
+.toolbar { display: flex; gap: 0.15rem; align-items: center; }
