@@ -3,6 +3,7 @@ import locale
 import widgets/dialog
 import widgets/shortcuts
 import widgets/tabs
+import widgets/toasts
 import widgets/tooltips
 import ./keys
 import ./place { Screen }
@@ -41,6 +42,7 @@ view Page() {
     </main>
     if place.editor is some((start, purpose)) { <Editor start={start} purpose={purpose}/> }
     <dialog.ConfirmDialog/>
+    <toasts.ToastList/>
     <tooltips.Tooltips delay={100ms}/>
   </div>
 }

@@ -5,6 +5,7 @@ import ../rules/queue { Deadline, Errand }
 import ../state { money }
 import ../wording
 import ./date_tile { DateTile }
+import ./sharing { Sharing }
 
 pub view Plan() {
   <section id="plan" class="panel plan" tabindex="-1">
@@ -20,6 +21,7 @@ pub view Plan() {
           <h2>"Who to tell, and by when"</h2>
           <p>"This page can't cancel for you. Tick each one off once you've told the provider."</p>
         </hgroup>
+        <Sharing/>
       </header>
       <ol>
         for errand in state.errands key errand.entry.subscription.id {

@@ -1,0 +1,48 @@
+// Ways to take the list of errands away from the page.
+import browser
+import icons { Icon }
+import widgets/toasts
+import ../rules/calendar_file { Reminder }
+import ../rules/queue { Errand }
+import ../state
+import ../wording
+
+live reminders =
+  state.errands.filter(errand => not errand.entry.is_done()).map(errand => reminder_for(errand))
+
+fn reminder_for(errand: Errand) -> Reminder {
+  terms = errand.entry.subscription
+  Reminder {
+    // This stays the same when a deadline moves, so that a calendar can replace its old event.
+    uid: "renewal-review-{terms.id}-{terms.schedule.first}",
+    day: errand.deadline.last_day,
+    title: wording.instruction(errand),
+    detail: "{wording.outcome(errand.effect)} {wording.advice(errand)}".trim(),
+  }
+}
+
+fn download_calendar() {
+  Files.download(File([calendar_file.write(@reminders, state.today)], "renewal-deadlines.ics"))
+}
+
+action copy_list() {
+  skip if running
+
+  if await Clipboard.write(@reminders.map(it => "{it.title}. {it.detail}").join("\n")) {
+    toasts.show("Copied what's left to do.", kind: :success)
+  } else {
+    toasts.show("This browser wouldn't copy the list.", kind: :error)
+  }
+}
+
+pub view Sharing() {
+  <div class="row screen-only">
+    <button class="primary" disabled={@reminders.is_empty()} on.click={download_calendar()}>
+      <Icon name={icons.calendar_plus}/>"Add to calendar"
+    </button>
+    <button class="ghost" disabled={@reminders.is_empty()} on.click={copy_list()}>
+      <Icon name={icons.clipboard}/>"Copy"
+    </button>
+    <button class="ghost" on.click={Window.print()}><Icon name={icons.printer}/>"Print"</button>
+  </div>
+}

@@ -1,0 +1,24 @@
+import test_tabs
+import ../visits { decide, open_example, show }
+
+test "the calendar and the copy have what's still to do" with test_tabs {
+  tab = open_example()
+  decide(tab, "Supper Box", "Cancel")
+  decide(tab, "Ironworks Gym", "Cancel")
+  show(tab, "To do")
+  tab.click("Done: Supper Box")
+
+  tab.click("Copy")
+  expect tab.copied()
+    == "Cancel Ironworks Gym by Mar 17, 2027. "
+      + "Service stops on Mar 31, 2027, so your last day is Mar 30. "
+      + "The exit fee is $180.00. Sign the form at the front desk."
+
+  tab.click("Add to calendar")
+  lines = tab.downloads()[0].text().split_text("\r\n").list()
+  expect lines.filter(line => line.starts_with("DTSTART") or line.starts_with("SUMMARY"))
+    == ["DTSTART;VALUE=DATE:20270317", `SUMMARY:Cancel Ironworks Gym by Mar 17\, 2027`]
+
+  tab.click("Done: Ironworks Gym")
+  expect tab.is_disabled("Add to calendar")
+}
