@@ -12,6 +12,7 @@ import ./views/charges { Charges }
 import ./views/editor { Editor }
 import ./views/plan { MissedDeadlines, Plan }
 import ./views/review { Review }
+import ./views/settings { ExampleNote, Settings }
 import ./views/summary { Summary }
 import ./views/toolbar { Toolbar }
 import ./views/welcome { Welcome }
@@ -32,15 +33,22 @@ view Page() {
       <Toolbar/>
     </header>
     <main>
+      if state.is_unreadable {
+        <p class="alert warning" role="alert">
+          "Your saved list couldn't be read. You can restore a backup in Settings."
+        </p>
+      }
       if state.items.is_empty() {
         <Welcome/>
       } else {
+        if state.home.is_example { <ExampleNote/> }
         <Summary/>
         <MissedDeadlines/>
         <Screens/>
       }
     </main>
     if place.editor is some((start, purpose)) { <Editor start={start} purpose={purpose}/> }
+    if place.is_in_settings { <Settings/> }
     <dialog.ConfirmDialog/>
     <toasts.ToastList/>
     <tooltips.Tooltips delay={100ms}/>

@@ -14,6 +14,7 @@ pub type Purpose = add | change | downgrade
 
 pub var screen = Screen.review
 var opened: Id? = none
+pub var is_in_settings = false
 pub var editor: (Form, Purpose)? = none
 
 pub live undecided = state.items.filter(item => item.entry.decision is none)
@@ -31,6 +32,10 @@ pub live next_id = (state.items[@position..] + state.items[..@position]).first_w
 )?.entry.subscription.id
 
 pub fn show(next: Screen) { @screen = next }
+
+pub fn show_settings(is_shown: Bool) { @is_in_settings = is_shown }
+
+pub fn go_to_start() { (@screen, @opened, @is_in_settings) = (:review, none, false) }
 
 pub fn open(id: Id) {
   @screen = :review

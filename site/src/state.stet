@@ -4,8 +4,8 @@ import storage
 import time { Date }
 import extra/undo { History }
 import ./rules/decision { Choice }
-import ./rules/example { example_household }
-import ./rules/household { Household }
+import ./rules/example { add_example }
+import ./rules/household { Currency, Household }
 import ./rules/ledger { Ledger }
 import ./rules/queue { review_order }
 import ./rules/subscription { Id, Subscription }
@@ -21,6 +21,7 @@ pub live home = @saved.value
 pub live items = review_order(@home.entries, @today)
 pub live errands = queue.errands(@home.entries, @today)
 pub live ledger = Ledger(@home.entries, @today, :every_change)
+pub live is_unreadable = @saved.is_unreadable
 pub live can_undo = @history.can_undo()
 pub live can_redo = @history.can_redo()
 
@@ -68,7 +69,6 @@ pub fn step_forward() {
 }
 
 pub fn decide(id: Id, choice: Choice) { change((it, day) => it.decide(id, choice, day)) }
-pub fn load_example() { change((it, day) => it = example_household(day)) }
 pub fn remove(id: Id) { change((it, _) => it.remove(id)) }
 
 pub fn settle(id: Id) { change((it, day) => it.settle(id, day)) }
@@ -86,4 +86,13 @@ pub fn save(terms: Subscription, is_new: Bool = false, choice: Choice? = none) -
     if choice is some(chosen) { it.decide(id, chosen, day) }
     id
   })
+}
+
+pub fn start_new_review() { change((it, day) => it.start_new_review(day)) }
+pub fn set_currency(currency: Currency) { change((it, _) => it.currency = currency) }
+pub fn restore(backup: Household) { change((it, _) => it = backup) }
+pub fn clear() { change((it, _) => it.clear()) }
+
+pub fn load_example() {
+  change((it, day) => if it.entries.is_empty() { add_example(edit it, day) })
 }

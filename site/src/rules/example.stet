@@ -6,8 +6,7 @@ import ./notice { Notice }
 import ./schedule { Period, Schedule }
 import ./subscription { Cents, CheaperPlan, Discount, ExitFee, Subscription }
 
-pub fn example_household(today: Date) -> Household {
-  var home = Household()
+pub fn add_example(edit home: Household, today: Date) {
   home.is_example = true
   add_bundle(edit home, today)
   _ = home.add(gym(today))
@@ -27,8 +26,6 @@ pub fn example_household(today: Date) -> Household {
     ..plain("Morning Post", 5400, :quarterly, days_later(today, 26)),
     notice: Notice { length: 1, unit: :months },
   })
-
-  home
 }
 
 // The phone plan earns a discount on the TV, which earns one on the music.

@@ -1,4 +1,5 @@
-import ./example { example_household }
+import ./example { add_example }
+import ./household { Household }
 import ./samples { date }
 
 fn filled() -> Form {
@@ -15,7 +16,9 @@ test "a name, a price and a date are enough" {
 }
 
 test "opening a subscription and saving it changes nothing" {
-  for entry in example_household(date("2027-02-01")).entries {
+  var home = Household()
+  add_example(edit home, date("2027-02-01"))
+  for entry in home.entries {
     expect Form.of(entry.subscription).subscription([0, 1]) == entry.subscription
   }
 }

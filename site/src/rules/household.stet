@@ -64,6 +64,12 @@ fn is_offered(choice: Choice, terms: Subscription) -> Bool {
 pub fn Household.remove(edit self, id: Id) {
   _ = @entries.remove(@position_of(id) else return)
   @drop_discounts_needing(id)
+  if @entries.is_empty() { @is_example = false }
+}
+
+pub fn Household.clear(edit self) {
+  @entries.clear()
+  @is_example = false
 }
 
 fn Household.drop_discounts_needing(edit self, id: Id) {

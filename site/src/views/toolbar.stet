@@ -30,5 +30,13 @@ pub view Toolbar() {
         <Icon name={icons.plus}/><span class="wide-only">"Add a subscription"</span>
       </button>
     }
+    <button
+      class="ghost icon"
+      aria-label="Settings"
+      data-tip="Settings"
+      on.click={place.show_settings(true)}
+    >
+      <Icon name={icons.settings}/>
+    </button>
   </div>
 }

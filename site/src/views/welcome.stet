@@ -2,6 +2,11 @@
 import ../place
 import ../state
 
+fn try_example() {
+  state.load_example()
+  place.go_to_start()
+}
+
 pub view Welcome() {
   <section class="welcome">
     <div class="pitch">
@@ -12,7 +17,7 @@ pub view Welcome() {
       </p>
       <div class="row">
         <button class="primary" on.click={place.start_adding()}>"Add a subscription"</button>
-        <button on.click={state.load_example()}>"Try an example household"</button>
+        <button on.click={try_example()}>"Try an example household"</button>
       </div>
       <small class="muted">"What you enter stays in this browser."</small>
     </div>

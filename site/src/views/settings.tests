@@ -1,0 +1,61 @@
+import test_tabs { BrowserTab, css, open_blank_tab, open_tab }
+import ../visits { decide, open_example, open_name, return_after, show }
+
+with test_tabs
+
+fn restore_from(tab: BrowserTab, contents: [u8]) {
+  tab.click("Settings")
+  tab.add_file("backup.json", "application/json", contents)
+  tab.type(css("input[type=file]"), "backup.json")
+}
+
+test "a backup brings the review to another browser" {
+  tab = open_example()
+  decide(tab, "Supper Box", "Cancel")
+  tab.click("Settings")
+  tab.type("Currency", "GBP")
+  tab.click("Download a backup")
+  phone = open_tab("/", browser: "phone")
+  restore_from(phone, tab.downloads()[0].body)
+  expect phone.texts(css(".saving")) == ["£1,027.00"]
+}
+
+test "a file that isn't a backup changes nothing" {
+  tab = open_example()
+  restore_from(tab, each("hello", `{"name":"something else"}`, `{"entries":[{}]}`).bytes)
+  expect tab.has_text(css(".toast"), "isn't a backup")
+  expect tab.count(css(".queue li")) == 7
+}
+
+test "a new review drops what has stopped, and asks again about what was kept" {
+  first = open_example()
+  decide(first, "Supper Box", "Cancel")
+  decide(first, "Lantern TV", "Keep")
+  decide(first, "Attic Cloud", "Downgrade")
+  show(first, "To do")
+  first.click("Done: Supper Box")
+  tab = return_after(first, 5)
+  tab.click("Settings")
+  tab.click("Start a new review")
+  tab.click("Start it")
+  expect tab.is_visible("1 of 6 reviewed") and open_name(tab) == "Lantern TV"
+  expect tab.texts(css(".saving")) == ["$84.00"]
+}
+
+test "the example can be cleared, and that can be undone" {
+  tab = open_example()
+  tab.click("Clear it and start your own")
+  tab.click("Remove them all")
+  expect tab.is_visible("Try an example household")
+  tab.click("Undo")
+  expect tab.count(css(".queue li")) == 7
+}
+
+test "a saved list that can't be read is reported, and isn't erased" {
+  tab = open_blank_tab()
+  tab.store(:local, "household", "damaged")
+  tab.visit("/")
+  expect tab.has_text(css(".alert"), "couldn't be read")
+  tab.click("Try an example household")
+  expect tab.stored(:local, "household.unread") == "damaged"
+}
