@@ -82,7 +82,7 @@ pub fn set_done(id: Id, is_done: Bool) {
 pub fn save(terms: Subscription, is_new: Bool = false, choice: Choice? = none) -> Id {
   change((it, day) => {
     var id = terms.id
-    if is_new or it.find(id) is none { id = it.add(terms) } else { it.update(terms) }
+    if is_new or it.find(id) is none { id = it.add(terms) } else { it.update(terms, day) }
     if choice is some(chosen) { it.decide(id, chosen, day) }
     id
   })

@@ -46,11 +46,21 @@ pub fn Household.add(edit self, terms: Subscription) -> Id {
   id
 }
 
-// A decision is kept, unless the new terms no longer offer what was chosen.
-pub fn Household.update(edit self, terms: Subscription) {
+// A decision is kept, unless it no longer makes sense under the new terms.
+pub fn Household.update(edit self, terms: Subscription, today: Date) {
   edit entry = @entries[@position_of(terms.id) else return]
+  if would_repeat(entry, terms.schedule.first, today) { entry.decision = none }
   entry.subscription = terms
   if entry.choice() is some(choice) and not is_offered(choice, terms) { entry.decision = none }
+}
+
+// Someone who comes back after a pause or a cancellation enters their new billing date. The old
+// notice mustn't then skip those charges too.
+fn would_repeat(entry: Entry, first_charge: Date, today: Date) -> Bool {
+  match entry.effect(today) {
+    :paused(from, _) | :stopped(from, _) => from <= today and from < first_charge
+    :unchanged | :downgraded(_, _) => false
+  }
 }
 
 fn is_offered(choice: Choice, terms: Subscription) -> Bool {

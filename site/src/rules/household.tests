@@ -27,7 +27,7 @@ test "a downgrade needs a cheaper plan" {
   home.decide(tv, :downgrade, today)
   home.decide(phone, :downgrade, today)
   expect home.entries.map(entry => entry.has_change()) == [true, false]
-  home.update(monthly(phone, "Phone", 3000, "2027-03-20"))
+  home.update(monthly(phone, "Phone", 3000, "2027-03-20"), today)
   expect home.entries[0].decision is none
 }
 
@@ -57,4 +57,15 @@ test "a cancellation that was never made outlasts a new review" {
   home.decide(phone, :cancel, today)
   home.start_new_review(date("2028-01-01"))
   expect home.entries[0].choice() == :cancel
+}
+
+test "a pause that has begun isn't taken again from a new billing date" {
+  var home = phone_and_tv()
+  home.decide(tv, :pause(2), today)
+  home.set_notice_given(tv, today)
+  home.update(monthly(tv, "TV", 1500, "2027-03-12"), today)
+  home.update(monthly(tv, "TV", 1600, "2027-03-12"), date("2027-05-01"))
+  expect home.entries[1].is_done()
+  home.update(monthly(tv, "TV", 1600, "2027-05-15"), date("2027-05-01"))
+  expect home.entries[1].decision is none
 }
