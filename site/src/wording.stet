@@ -5,7 +5,7 @@ import ./rules/dates { days_later }
 import ./rules/decision { Choice, Effect }
 import ./rules/notice { Notice }
 import ./rules/queue { Errand }
-import ./rules/subscription { ExitFee }
+import ./rules/subscription { ExitFee, Subscription }
 import ./state { money }
 
 pub fn days_left(last_day: Date, today: Date) -> Text {
@@ -22,7 +22,8 @@ pub table status(choice: Choice, is_done: Bool) -> Str {
   :keep                          | _     => "Keeping"
   :pause(_)                      | false => "To pause"
   :downgrade                     | false => "To downgrade"
-  :cancel or :cancel_at_term_end | false => "To cancel"
+  :cancel                        | false => "To cancel"
+  :cancel_at_term_end            | false => "Leaving later"
   :pause(_)                      | true  => "Pause booked"
   :downgrade                     | true  => "Downgraded"
   :cancel or :cancel_at_term_end | true  => "Canceled"
@@ -30,6 +31,10 @@ pub table status(choice: Choice, is_done: Bool) -> Str {
 
 pub fn saving(cents: Int) -> Text {
   if cents < 0 { "Costs {money(-cents)} more" } else { "Saves {money(cents)}" }
+}
+
+pub fn price_terms(terms: Subscription) -> Text {
+  "{money(terms.price)} {terms.schedule.period.label}"
 }
 
 pub fn notice_terms(notice: Notice) -> Text {
@@ -55,7 +60,8 @@ pub fn outcome(effect: Effect) -> Text {
       "Service pauses on {locale.date(from)}, and billing resumes on {locale.date(until)}."
     :downgraded(from, plan) => "The {money(plan.price)} plan starts on {locale.date(from)}."
     :stopped(from, fee) => {
-      stop = "Service stops on {locale.date(from)}, so your last day is {locale.date(days_later(from, -1), :month_and_day)}."
+      last_day = locale.date(days_later(from, -1), :month_and_day)
+      stop = "Service runs through {last_day} and stops on {locale.date(from)}."
       if fee > 0 { "{stop} The exit fee is {money(fee)}." } else { stop }
     }
   }

@@ -33,10 +33,12 @@ pub view Card(item: Item) {
   <article class="panel subscription" aria-label={terms.name}>
     <header>
       <h2>{terms.name}</h2>
-      <p class="muted">"{money(terms.price)} {terms.schedule.period.label}"</p>
+      <p class="muted">
+        {wording.price_terms(terms)} if not terms.discounts.is_empty() { ", before discounts" }
+      </p>
     </header>
     <Terms terms={terms}/>
-    if item.deadline is some(deadline) { <DeadlineNote deadline={deadline}/> }
+    if deadline_to_meet(item) is some(deadline) { <DeadlineNote deadline={deadline}/> }
     if item.entry.is_done() {
       <Arranged entry={item.entry}/>
     } else {
@@ -62,6 +64,13 @@ pub view Card(item: Item) {
       </button>
     </footer>
   </article>
+}
+
+// Someone who is waiting out an exit fee mustn't be told to give notice any sooner.
+fn deadline_to_meet(item: Item) -> Deadline? {
+  if item.entry.choice() != :cancel_at_term_end { return item.deadline }
+  if item.entry.is_done() { return none }
+  state.errands.first_where(errand => errand.entry == item.entry)?.deadline
 }
 
 view DeadlineNote(deadline: Deadline) {

@@ -42,6 +42,8 @@ test "waiting for an exit fee to lapse can save more than leaving at once" {
   expect tab.texts(css(".timings small")) == ["Saves $408.00", "Saves $441.00"]
   choose(tab, "Leave Jun 30, 2027 with no fee")
   expect tab.texts(css(".choices [aria-pressed=true] small")) == ["Saves $441.00"]
+  expect tab.texts(css(".deadline strong")) == ["Wednesday, Jun 16, 2027"]
+  expect tab.is_visible("Leaving later")
   decide(tab, "Lantern TV", "Cancel")
   expect tab.count(css(".timings")) == 0
 }

@@ -7,7 +7,7 @@ test "a cancellation shows its stop day and how its saving adds up" {
   tab = open_example()
   decide(tab, "Kestrel Mobile", "Cancel")
   expect tab.texts(css(".outcome p"))
-    == ["Service stops on Apr 20, 2027, so your last day is Apr 19. The exit fee is $70.00."]
+    == ["Service runs through Apr 19 and stops on Apr 20, 2027. The exit fee is $70.00."]
   expect tab.texts(css(".outcome dt")) == [
     "Charges avoided",
     "Exit fee",

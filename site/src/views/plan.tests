@@ -28,10 +28,10 @@ test "a whole review ends in a dated list" {
     "Cancel Ironworks Gym by Jun 16, 2027",
   ]
   expect tab.texts(css(".errand p")) == [
-    "Service stops on Mar 4, 2027, so your last day is Mar 3.",
+    "Service runs through Mar 3 and stops on Mar 4, 2027.",
     "Service pauses on Mar 14, 2027, and billing resumes on Jun 14, 2027.",
     "The $35.88 plan starts on Apr 17, 2027.",
-    "Service stops on Jun 30, 2027, so your last day is Jun 29.",
+    "Service runs through Jun 29 and stops on Jun 30, 2027.",
   ]
   expect tab.has_text(css(".errand small"), "no sooner, to avoid the exit fee. Sign the form")
   expect tab.texts(css(".errand .amount"))

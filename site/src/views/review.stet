@@ -4,7 +4,7 @@ import widgets/shortcuts
 import ../keys
 import ../place
 import ../rules/queue { Item }
-import ../state { money }
+import ../state
 import ../wording
 import ./card { Card }
 import ./date_tile { DateTile }
@@ -31,7 +31,8 @@ pub view Review() {
 view QueueRow(item: Item) {
   terms = item.entry.subscription
   last_day = item.deadline?.last_day
-  needs_action = item.entry.choice() != :keep and not item.entry.is_done()
+  needs_action =
+    item.entry.choice() is not some(:keep | :cancel_at_term_end) and not item.entry.is_done()
 
   <button
     id="queue-{terms.id}"
@@ -45,7 +46,7 @@ view QueueRow(item: Item) {
     />
     <span class="about">
       <strong>{terms.name}</strong>
-      <small>"{money(terms.price)} {terms.schedule.period.label}"</small>
+      <small>{wording.price_terms(terms)}</small>
       if last_day is some(day) {
         <span class="sr-only">"Give notice by {locale.date(day)}"</span>
       }

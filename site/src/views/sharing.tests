@@ -11,7 +11,7 @@ test "the calendar and the copy have what's still to do" with test_tabs {
   tab.click("Copy")
   expect tab.copied()
     == "Cancel Ironworks Gym by Mar 17, 2027. "
-      + "Service stops on Mar 31, 2027, so your last day is Mar 30. "
+      + "Service runs through Mar 30 and stops on Mar 31, 2027. "
       + "The exit fee is $180.00. Sign the form at the front desk."
 
   tab.click("Add to calendar")
