@@ -14,6 +14,7 @@ h2 { font-size: 1.6rem; }
 h1, h2, h3, p, figure, dl, dd { margin: 0; }
 
 .panel {
+  --background: var(--card);
   padding: clamp(1rem, 3vw, 1.75rem);
   border: 1px solid var(--border);
   border-radius: 1rem;

@@ -54,3 +54,25 @@ test "two tabs share one review, and neither can undo the other's work" {
   second.click("Undo")
   expect first.texts(css(".saving")) == ["$1,027.00"]
 }
+
+test "every screen fits a phone, even with a long name and a large price" {
+  set_time_limit(120s)
+  tab = open_example()
+  tab.resize(360, 740)
+  tab.click("Edit")
+  tab.type("Name", "W".repeat(60))
+  tab.type("Price before discounts", "1000000")
+  expect not tab.overflows_horizontally(css("dialog"))
+  tab.click("Save")
+  tab.press("c")
+  for screen in ["Review", "To do", "Charges"] {
+    show(tab, screen)
+    expect not tab.overflows_horizontally(css("html"))
+  }
+}
+
+test "nothing that a person does at random makes the page panic" {
+  set_time_limit(240s)
+  tab = open_example()
+  tab.run_random_steps(400)
+}

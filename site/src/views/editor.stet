@@ -63,11 +63,11 @@ pub view Editor(start: Form, purpose: Purpose) {
         </p>
       } else {
         <BillingFields form={edit @draft} problem={@problem}/>
-        <h3 class="eyebrow">"Leaving"</h3>
+        <h3 class="eyebrow">"Leaving (optional)"</h3>
         <LeavingFields form={edit @draft} problem={@problem}/>
-        <h3 class="eyebrow">"Bundle discounts"</h3>
+        <h3 class="eyebrow">"Bundle discounts (optional)"</h3>
         <DiscountFields form={edit @draft} problem={@problem} others={@others}/>
-        <h3 class="eyebrow">"If you could downgrade"</h3>
+        <h3 class="eyebrow">"Downgrading (optional)"</h3>
       }
       <CheaperFields form={edit @draft} problem={@problem}/>
       <footer>

@@ -14,7 +14,7 @@ ol { margin: 0; padding: 0; list-style: none; }
 }
 
 .what { overflow-wrap: anywhere; }
-.what h3 { font-size: 1.1rem; }
+.what h3 { font-size: 1.1rem; text-wrap: wrap; }
 .what small, .done h3 { color: var(--muted-foreground); }
 .done h3 { text-decoration: line-through; }
 .amount { font-weight: 600; }

@@ -40,5 +40,5 @@ small { color: var(--muted-foreground); }
 @media (max-width: 56rem) {
   .review { grid-template-columns: minmax(0, 1fr); gap: 0.5rem; }
   .hints { display: none; }
-  .queue { grid-auto-columns: 19rem; grid-auto-flow: column; }
+  .queue { grid-auto-columns: min(20.5rem, 88%); grid-auto-flow: column; }
 }

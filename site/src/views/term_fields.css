@@ -8,5 +8,5 @@
 .whole { grid-column: 1 / -1; }
 .beside { align-self: end; padding-bottom: 0.4rem; }
 .joined { display: flex; gap: 0.5rem; align-items: end; }
-.joined > label, .joined > select { flex: 1; min-width: 0; }
+.joined > label, .joined > select { flex: 1; min-width: 0; white-space: nowrap; }
 input:not([type="checkbox"]), select { width: 100%; }

@@ -1,0 +1,1 @@
+h3 { margin-block: 0.75rem -0.4rem; }
