@@ -17,11 +17,14 @@ pub view Editor(start: Form, purpose: Purpose) {
   }
 
   fn checked_terms() -> Subscription {
-    if purpose == :downgrade and @draft.cheaper_price is none {
-      fail Problem { field: :cheaper, message: "Enter its price." }
-    }
+    if purpose != :downgrade { return @draft.subscription(@others) }
+    cheaper_price = @draft.cheaper_price
+      else fail Problem { field: :cheaper, message: "Enter its price." }
 
-    @draft.subscription(@others)
+    // The other terms aren't on show, so they're taken as they are now, not as they were.
+    entry = state.home.entries.first_where(it => it.subscription.id == start.id)
+    latest = if entry is some(found) { Form.of(found.subscription) } else { start }
+    Form { ..latest, cheaper_price, keeps_bundles: @draft.keeps_bundles }.subscription(@others)
   }
 
   fn save() {

@@ -113,3 +113,24 @@ test "an edit isn't lost if another tab removes the subscription meanwhile" {
   expect open_name(tab) == "Dinner Box"
   expect other.is_visible("1 of 7 reviewed")
 }
+
+test "a downgrade is saved even if another tab has removed its bundle meanwhile" {
+  tab = open_example()
+  decide(tab, "Cadence Music", "Downgrade")
+  tab.type("Cheaper plan's price", "5.99")
+  other = open_tab("/")
+  review(other, "Lantern TV")
+  other.click("Remove")
+  other.click("Remove it")
+  tab.click("Save")
+  expect other.texts(css(".saving")) == ["$72.00"]
+}
+
+test "moving a charge to the end of a short month asks for its usual day afresh" {
+  tab = open_example()
+  review(tab, "Ironworks Gym")
+  tab.click("Edit")
+  tab.type("Next charge, or a past one", "2027-04-30")
+  tab.click("Save")
+  expect tab.is_visible("Choose the day, since it decides your deadlines.")
+}

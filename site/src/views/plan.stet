@@ -93,9 +93,11 @@ view Missed(errand: Errand, missed: Deadline) {
       <strong>"The deadline for {terms.name} was {locale.date(missed.last_day)}. "</strong>
       "Your saving now assumes you give notice by {locale.date(errand.deadline.last_day)}."
     </p>
-    <button class="small" on.click={state.set_done_on(terms.id, missed.last_day)}>
+    <button class="small screen-only" on.click={state.set_done_on(terms.id, missed.last_day)}>
       "I told them in time"
     </button>
-    <button class="small" on.click={state.decide(terms.id, choice)}>"I'll use the new date"</button>
+    <button class="small screen-only" on.click={state.decide(terms.id, choice)}>
+      "I'll use the new date"
+    </button>
   </div>
 }

@@ -35,7 +35,12 @@ pub view BillingFields(edit form: Form, problem: Problem?) {
     <div>
       <label>
         if @form.has_trial { "Trial ends and billing starts" } else { "Next charge, or a past one" }
-        <input id="field-first" type="date" value={edit @form.first}/>
+        <input
+          id="field-first"
+          type="date"
+          value={edit @form.first}
+          on.input={@form.usual_day = none}
+        />
       </label>
       <Message field={:first} problem={problem}/>
     </div>
