@@ -35,10 +35,23 @@ pub fn Course.new(entry: Entry, today: Date) -> Course {
 }
 
 pub fn Course.is_unavoidable(self, renewal: Date) -> Bool {
+  claim if @terms.notice.last_day_for(renewal) returns last_day {
+    result == (last_day < @notice_day)
+  }
+
+  claim if renewal <= @notice_day { result }
+
   not @terms.notice.is_in_time(@notice_day, renewal)
 }
 
 pub fn Course.without(self, scope: Scope) -> Course {
+  claim result.terms == @terms and result.renewals == @renewals
+  claim if scope == :every_change or scope == :change_to(@terms.id) {
+    result.effect == :unchanged and result.fee is none
+  } else {
+    result == self
+  }
+
   if scope is :change_to(id) and id != @terms.id { return self }
   Course { ..self, effect: :unchanged, fee: none }
 }

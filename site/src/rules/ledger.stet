@@ -27,6 +27,11 @@ fn compare(household: [Course], scope: Scope) -> Ledger {
     == years_charges(household.map(it => it.without(scope)))
   claim result.lines.sum(line => line.after) == years_charges(household)
 
+  // A household that changes nothing is never told that it saves.
+  claim if every course in household { course.effect == :unchanged and course.fee is none } {
+    result.lines.sum(line => line.before) == result.lines.sum(line => line.after)
+  }
+
   unchanged = household.map(it => it.without(scope))
   var lines = List<Line>()
   for i, course in household {

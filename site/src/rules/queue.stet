@@ -32,6 +32,7 @@ pub fn deadline_of(entry: Entry, today: Date) -> Deadline? {
 
 pub fn review_order(entries: [Entry], today: Date) -> List<Item> {
   claim is_permutation(result.map(item => item.entry), entries)
+  claim every item in result { item.deadline == deadline_of(item.entry, today) }
   claim every i in 1..result.size {
     if result[i].deadline is some(later) {
       result[i - 1].deadline is some(earlier) and earlier.last_day <= later.last_day

@@ -22,8 +22,12 @@ pub view Editor(start: Form, purpose: Purpose) {
       else fail Problem { field: :cheaper, message: "Enter its price." }
 
     // The other terms aren't on show, so they're taken as they are now, not as they were.
-    entry = state.home.entries.first_where(it => it.subscription.id == start.id)
-    latest = if entry is some(found) { Form.of(found.subscription) } else { start }
+    latest = if start.id is some(id) and state.home.find(id) is some(found) {
+      Form.of(found.subscription)
+    } else {
+      start
+    }
+
     Form { ..latest, cheaper_price, keeps_bundles: @draft.keeps_bundles }.subscription(@others)
   }
 
