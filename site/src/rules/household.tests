@@ -69,3 +69,11 @@ test "a pause that has begun isn't taken again from a new billing date" {
   home.update(monthly(tv, "TV", 1600, "2027-05-15"), date("2027-05-01"))
   expect home.entries[1].decision is none
 }
+
+test "a pause is over on the day that billing resumes" {
+  var home = phone_and_tv()
+  home.decide(tv, :pause(2), today)
+  home.set_notice_given(tv, today)
+  expect not is_over(home.entries[1], date("2027-05-09"))
+  expect is_over(home.entries[1], date("2027-05-10"))
+}

@@ -60,3 +60,17 @@ test "Next passes over what's decided, and comes back to what was skipped" {
   expect open_name(tab) == "Lantern TV"
   expect tab.texts(css(".queue .badge")) == ["Keeping", "To cancel"]
 }
+
+test "a card gives the terms as they were entered" {
+  tab = open_example()
+  review(tab, "Lantern TV")
+  expect tab.texts(css(".subscription header p")) == ["$17.99 every month, before discounts"]
+  expect tab.texts(css(".terms li"))
+    == ["1 day's notice", "$8.00 off with Kestrel Mobile", "Earns $3.00 off Cadence Music"]
+  review(tab, "Ironworks Gym")
+  expect tab.texts(css(".terms li")) == [
+    "Billed on the last day of the month",
+    "14 days' notice",
+    "$180.00 to leave before Jun 30, 2027",
+  ]
+}

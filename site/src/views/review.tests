@@ -1,5 +1,5 @@
 import test_tabs { css, open_blank_tab, wait }
-import ../visits { open_example }
+import ../visits { choose, open_example }
 
 with test_tabs
 
@@ -25,4 +25,11 @@ test "the queue moves on at the household's own midnight" {
   wait(61m)
   expect tab.is_visible("March 1, 2027")
   expect tab.texts(css(".standing small"))[0] == "today"
+}
+
+test "a deadline within a week is flagged, unless the subscription is being kept" {
+  tab = open_example()
+  expect tab.texts(css(".queue .urgent b")) == ["2"]
+  choose(tab, "Keep")
+  expect tab.count(css(".queue .urgent")) == 0
 }
