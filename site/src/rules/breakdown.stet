@@ -41,6 +41,8 @@ pub fn by_month(ledger: Ledger, today: Date) -> List<MonthTotal> {
   var totals = today.year_month().through(last_month).map(month => MonthTotal { month })
   for i, line in ledger.lines {
     invariant totals.sum(it => it.before) == ledger.lines[..i].sum(it => it.before)
+
+    // In both columns, the months hold just the lines so far.
     invariant totals.sum(it => it.after) == ledger.lines[..i].sum(it => it.after)
 
     edit total = totals[month_number(line.day) - month_number(today)]

@@ -114,4 +114,13 @@ pub proof fn unavoidable_charge_stands(
   claim if course.is_unavoidable(day) {
     course.charge(day, household) >= course.without(scope).charge(day, unchanged)
   }
+
+  // Dropping a change can only bring discounts back.
+  prove every discount in course.terms.discounts {
+    if is_earned(discount, day, household) { is_earned(discount, day, unchanged) }
+  }
+
+  // So the charge without the change has at least as much taken off it.
+  prove discount_on(day, course.terms.discounts, household)
+    <= discount_on(day, course.terms.discounts, unchanged)
 }

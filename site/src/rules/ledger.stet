@@ -36,6 +36,8 @@ fn compare(household: [Course], scope: Scope) -> Ledger {
   var lines = List<Line>()
   for i, course in household {
     invariant lines.sum(line => line.before) == unchanged[..i].sum(it => it.years_cost(unchanged))
+
+    // Each column adds up the subscriptions so far, priced within its own household.
     invariant lines.sum(line => line.after) == household[..i].sum(it => it.years_cost(household))
 
     lines += lines_of(course, scope, household, unchanged)
