@@ -73,6 +73,22 @@ pub fn Form.possible_days(self) -> List<Int> {
 
 // `others` has the subscriptions that a discount may depend on.
 pub fn Form.subscription(self, others: [Id]) -> Subscription {
+  // Billing goes by the day of the charge that was entered. At the end of a short month, it goes by
+  // the day that was chosen, and that's never guessed.
+  claim if succeeds {
+    (schedule, first) = (result.schedule, result.schedule.first)
+    is_in_doubt = @period.unit == :months
+      and first.day < 31
+      and first.day == time.days_in_month(first.year, first.month)
+    @first == first
+      and @period == schedule.period
+      and if is_in_doubt {
+        @usual_day == schedule.usual_day
+      } else {
+        first.day == schedule.usual_day
+      }
+  }
+
   name = unicode.trim(@name)
   if name.is_empty() { fail Problem { field: :title, message: "Give it a name." } }
   price = @price else fail Problem { field: :price, message: "Enter its price." }

@@ -30,6 +30,8 @@ pub Schedule is Json
 
 // This defines a renewal day. The functions that find them are proved against it.
 pub fn Schedule.renews_on(self, day: Date) -> Bool {
+  claim if day <= @first { result == (day == @first) }
+
   if day < @first { return false }
 
   match @period.unit {
@@ -88,14 +90,62 @@ pub fn Schedule.between(self, from: Date, until: Date) -> List<Date> {
   renewals
 }
 
-// Monthly billing on the last day takes each month's last day and no other, and an earlier
-// billing day comes back after a month that's too short for it.
+// These say which months are billed without using Period's columns or `month_number`, so that a
+// slip in one of those can't change a rule along with the code.
+spec fn Period.is_in_weeks(self) -> Bool { self is :weekly | :two_weekly | :four_weekly }
+
+spec fn Schedule.bills_in_month_of(self, day: Date) -> Bool {
+  (years, months) = (Int(day.year) - @first.year, Int(day.month) - @first.month)
+  match @period {
+    :monthly => true
+    :two_monthly => months % 2 == 0
+    :quarterly => months % 3 == 0
+    :half_yearly => months % 6 == 0
+    :yearly => months == 0
+    :two_yearly => months == 0 and years % 2 == 0
+    :weekly | :two_weekly | :four_weekly => true
+  }
+}
+
+// Whatever the period, a month that's billed has one renewal. That's on its last day if it's too
+// short for the usual one, and the usual day comes back in each month that has it.
 pub proof fn short_months_cause_no_drift(schedule: Schedule, day: Date) {
-  require schedule.period == :monthly and day >= schedule.first
+  require not schedule.period.is_in_weeks() and day >= schedule.first
 
   spec last_day = time.days_in_month(day.year, day.month)
-  claim if schedule.usual_day >= last_day { schedule.renews_on(day) == (day.day == last_day) }
-  claim if schedule.usual_day <= last_day {
-    schedule.renews_on(day) == (day.day == schedule.usual_day)
+  spec is_billed = schedule.bills_in_month_of(day)
+  claim if schedule.usual_day >= last_day {
+    schedule.renews_on(day) == (is_billed and day.day == last_day)
   }
+
+  claim if schedule.usual_day <= last_day {
+    schedule.renews_on(day) == (is_billed and day.day == schedule.usual_day)
+  }
+}
+
+// Quarterly billing on the 31st falls on the day before the 1st, in every third month.
+pub proof fn quarters_end_with_their_month(schedule: Schedule, day: Date, next_day: Date) {
+  require schedule.period == :quarterly and schedule.usual_day == 31
+  require day >= schedule.first and day.plus_days(1) == next_day
+
+  claim schedule.renews_on(day) == (day.month % 3 == schedule.first.month % 3 and next_day.day == 1)
+}
+
+// Yearly billing on February 29 falls on the 28th, until there's a 29th again.
+pub proof fn leap_day_comes_back(schedule: Schedule, day: Date) {
+  require schedule.period == :yearly and schedule.first.month == 2 and schedule.usual_day >= 29
+  require day >= schedule.first
+
+  spec is_leap_year = day.year % 4 == 0 and (day.year % 100 != 0 or day.year % 400 == 0)
+  spec last_day = if is_leap_year { 29 } else { 28 }
+  claim schedule.renews_on(day) == (day.month == 2 and day.day == last_day)
+}
+
+// Billing by the week takes no notice of where a month ends.
+pub proof fn weeks_ignore_months(schedule: Schedule, day: Date) {
+  spec days = time.days_between(schedule.first, day)
+  spec renews = schedule.renews_on(day)
+  claim if schedule.period == :weekly { renews == (days >= 0 and days % 7 == 0) }
+  claim if schedule.period == :two_weekly { renews == (days >= 0 and days % 14 == 0) }
+  claim if schedule.period == :four_weekly { renews == (days >= 0 and days % 28 == 0) }
 }

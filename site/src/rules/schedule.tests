@@ -25,6 +25,11 @@ test "longer periods keep their day through short months" {
   expect renewals("2024-02-29", :yearly, 29, "2027-01-01", "2029-01-01") == "2027-02-28 2028-02-29"
 }
 
+test "February 29 doesn't come back in 2100, which isn't a leap year" {
+  expect renewals("2096-02-29", :two_yearly, 29, "2096-03-01", "2105-01-01")
+    == "2098-02-28 2100-02-28 2102-02-28 2104-02-29"
+}
+
 test "four weeks isn't a month" {
   expect renewals("2027-01-31", :four_weekly, 31, "2027-02-28", "2027-04-25")
     == "2027-02-28 2027-03-28"
