@@ -28,6 +28,13 @@ pub fn Notice.is_in_time(self, given: Date, renewal: Date) -> Bool {
 pub fn Notice.last_day_for(self, renewal: Date) -> Date {
   claim every day: Date { @is_in_time(day, renewal) == (day <= result) }
 
+  // It counts back just the notice that's asked for. A month that's too short gives its last day.
+  claim if @unit == :days { time.days_between(result, renewal) == @length }
+  claim if @unit == :months {
+    (renewal.year - result.year) * 12 + renewal.month - result.month == @length
+      and result.day == min(Int(renewal.day), time.days_in_month(result.year, result.month))
+  }
+
   match @unit {
     :days => days_later(renewal, -@length)
     :months => months_later(renewal, -@length)

@@ -51,9 +51,28 @@ pub fn Subscription.first_avoidable(self, given: Date) -> Date {
   @schedule.next(@notice.runs_out(given))
 }
 
+// Leaving is free if there's no fee, at the end of a free trial, and once the term has ended.
+pub spec fn Subscription.is_free_to_leave_at(self, renewal: Date) -> Bool {
+  fee = @exit_fee else return true
+  fee.amount == 0
+    or (@has_trial and renewal == @schedule.first)
+    or (fee.term_ends is some(end) and end <= renewal)
+}
+
 // Returns what it costs to leave in place of paying this renewal.
 pub fn Subscription.fee_to_leave_at(self, renewal: Date) -> Int {
+  proved require @schedule.renews_on(renewal)
   claim result >= 0
+  claim (result == 0) == @is_free_to_leave_at(renewal)
+
+  // A fee is owed once, or for each renewal that's left of the term, including this one.
+  claim if @exit_fee is some(owed) and not @is_free_to_leave_at(renewal) {
+    if owed.is_per_renewal and owed.term_ends is some(end) {
+      result == owed.amount * @schedule.between(renewal, end).size
+    } else {
+      result == owed.amount
+    }
+  }
 
   fee = @exit_fee else return 0
   if @has_trial and renewal == @schedule.first { return 0 }
