@@ -22,7 +22,7 @@ The brief leaves these open, and a provider's contract may say otherwise. This i
 
 - **Can a charge be stopped on its own day?** No. The shortest notice is one day. A month's notice for March 31 is due by the end of February.
 - **When does a change start?** At a renewal, with no refunds or part periods. A pause or a downgrade needs the same notice as a cancellation. A pause skips 1 to 12 renewals, and doesn't extend a contract.
-- **Who pays an exit fee?** Only a cancellation, on the day that service stops, and not one at the end of a free trial. If the fee lapses, you can choose to wait for that.
+- **Who pays an exit fee?** Only a cancellation, on the day that service stops, and not one at the end of a free trial. If the fee lapses, you can choose to wait, and then leave at the first avoidable renewal that's free of it. That's the end of a free trial, while there's still time for it.
 - **When is a bundle discount lost?** On each charge that falls while the other service is stopped, paused, or on a cheaper plan that doesn't count in bundles. Discounts add up, but never take a charge below zero.
 - **What is the coming year?** It runs from today to the day before the same date next year, so savings move with the days.
 

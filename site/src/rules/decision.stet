@@ -1,7 +1,6 @@
 // What the household chose for a subscription, and when that takes effect.
 import json { Json }
 import time { Date }
-import ./dates { days_later }
 import ./subscription { CheaperPlan, Subscription, is_plausible }
 
 pub const longest_pause = 12
@@ -71,26 +70,64 @@ pub fn Entry.effect(self, today: Date) -> Effect {
     }
   }
 
+  // Each choice starts on the right day, and has the right length, plan or fee.
+  claim result.carries_out(@choice() else :keep, @subscription, @notice_day(today))
+
   effect_of(@choice() else :keep, @subscription, @notice_day(today))
 }
 
-pub fn effect_of(choice: Choice, terms: Subscription, notice_day: Date) -> Effect {
-  soonest = terms.first_avoidable(notice_day)
-  match choice {
-    :keep => :unchanged
-    :pause(skipped) => :paused(soonest, renewal_after(terms, soonest, skipped))
-    :downgrade => if terms.cheaper is some(plan) { :downgraded(soonest, plan) } else { :unchanged }
-    :cancel => :stopped(soonest, terms.fee_to_leave_at(soonest))
-    :cancel_at_term_end => {
-      term_ends = terms.exit_fee?.term_ends else soonest
-      from = if term_ends > soonest { terms.schedule.next(term_ends) } else { soonest }
-      :stopped(from, terms.fee_to_leave_at(from))
-    }
+// This defines what each choice does, if notice of it is given on that day.
+pub spec fn Effect.carries_out(self, choice: Choice, terms: Subscription, given: Date) -> Bool {
+  match self {
+    :unchanged => choice == :keep or (choice == :downgrade and terms.cheaper is none)
+    :paused(from, until) => choice is :pause(count)
+      and is_first_avoidable(from, terms, given)
+      and from < until
+      and terms.schedule.renews_on(until)
+      and if terms.schedule.between(from, until) returns skipped { skipped.size == count }
+    :downgraded(from, plan) =>
+      choice == :downgrade and terms.cheaper == plan and is_first_avoidable(from, terms, given)
+    :stopped(from, fee)
+      if choice == :cancel_at_term_end and terms.exit_fee?.term_ends is not none =>
+        is_first_free_exit(from, terms, given) and fee == 0
+    :stopped(from, fee) => choice is (:cancel | :cancel_at_term_end)
+      and is_first_avoidable(from, terms, given)
+      and if terms.fee_to_leave_at(from) returns owed { fee == owed }
   }
 }
 
-fn renewal_after(terms: Subscription, renewal: Date, count: Skipped) -> Date {
-  var later = renewal
-  for _ in 0..count { later = terms.schedule.next(days_later(later, 1)) }
-  later
+spec fn is_avoidable(day: Date, terms: Subscription, given: Date) -> Bool {
+  terms.schedule.renews_on(day) and terms.notice.is_in_time(given, day)
+}
+
+spec fn is_first_avoidable(day: Date, terms: Subscription, given: Date) -> Bool {
+  is_avoidable(day, terms, given) and every other: Date {
+    if is_avoidable(other, terms, given) { day <= other }
+  }
+}
+
+spec fn is_first_free_exit(day: Date, terms: Subscription, given: Date) -> Bool {
+  is_avoidable(day, terms, given) and terms.is_free_to_leave_at(day) and every other: Date {
+    if is_avoidable(other, terms, given) and terms.is_free_to_leave_at(other) { day <= other }
+  }
+}
+
+pub fn effect_of(choice: Choice, terms: Subscription, notice_day: Date) -> Effect {
+  claim result.carries_out(choice, terms, notice_day)
+
+  soonest = terms.first_avoidable(notice_day)
+  match choice {
+    :keep => :unchanged
+    :pause(skipped) => :paused(soonest, terms.schedule.skip(soonest, skipped))
+    :downgrade => if terms.cheaper is some(plan) { :downgraded(soonest, plan) } else { :unchanged }
+    :cancel => :stopped(soonest, terms.fee_to_leave_at(soonest))
+    :cancel_at_term_end => {
+      fee = terms.fee_to_leave_at(soonest)
+      if fee > 0 and terms.exit_fee?.term_ends is some(term_ends) {
+        :stopped(terms.schedule.next(term_ends), 0)
+      } else {
+        :stopped(soonest, fee)
+      }
+    }
+  }
 }

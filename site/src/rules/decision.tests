@@ -27,6 +27,12 @@ test "waiting for the term to end avoids the fee, but still needs notice" {
   expect entry.effect(date("2027-06-21")) == :stopped(date("2027-07-31"), 0)
 }
 
+test "there's no fee to wait out while a free trial can still be left" {
+  entry = decided(Subscription { ..gym(), has_trial: true }, :cancel_at_term_end, "2027-01-05")
+  expect entry.effect(date("2027-01-21")) == :stopped(date("2027-01-31"), 0)
+  expect entry.effect(date("2027-01-22")) == :stopped(date("2027-06-30"), 0)
+}
+
 test "a pause skips whole renewals, and comes back on the usual day" {
   effect = decided(gym(), :pause(3), "2027-02-01").effect(date("2027-02-01"))
   expect effect == :paused(date("2027-02-28"), date("2027-05-31"))

@@ -104,11 +104,16 @@ fn live_through(entry: Entry, today: Date) -> Life {
   match choice {
     :keep => changed.clear()
     :pause(skipped) => changed.truncate(skipped)
-    :cancel_at_term_end => changed.retain(day => day >= (terms.exit_fee?.term_ends else day))
-    :cancel | :downgrade => {}
+    :cancel | :cancel_at_term_end | :downgrade => {}
   }
 
-  Life { terms, choice, renewals, changed }
+  var life = Life { terms, choice, renewals, changed }
+  is_waiting = choice == :cancel_at_term_end and terms.exit_fee?.term_ends is not none
+  while is_waiting and life.changed.first() is some(day) and life.fee(day) > 0 {
+    _ = life.changed.remove(0)
+  }
+
+  life
 }
 
 fn Life.is_in_bundles(self, day: Date) -> Bool {

@@ -90,6 +90,48 @@ pub fn Schedule.between(self, from: Date, until: Date) -> List<Date> {
   renewals
 }
 
+// Returns the renewal that's next once `count` have been skipped, of which `renewal` is the first.
+pub fn Schedule.skip(self, renewal: Date, count: Size) -> Date {
+  proved require @renews_on(renewal)
+  claim @renews_on(result) and result >= renewal
+  claim if count > 0 { result > renewal }
+  claim if @between(renewal, result) returns skipped { skipped.size == count }
+
+  var later = renewal
+  spec var passed: List<Date> = []
+  for i in 0..count {
+    invariant @renews_on(later) and later >= renewal and passed.size == i
+    invariant if i > 0 { later > renewal }
+    invariant every day: Date {
+      passed.has(day) == (renewal <= day < later and @renews_on(day))
+    }
+
+    invariant every j in 1..passed.size { passed[j - 1] < passed[j] }
+
+    spec passed += [later]
+    later = @next(days_later(later, 1))
+  }
+
+  proof is_listed_by_between(self, renewal, later, passed)
+  later
+}
+
+// There's only one way to list a span's renewals in order.
+proof fn is_listed_by_between(schedule: Schedule, from: Date, until: Date, days: [Date]) {
+  require every day: Date {
+    days.has(day) == (from <= day < until and schedule.renews_on(day))
+  }
+
+  require every i in 1..days.size { days[i - 1] < days[i] }
+  claim if schedule.between(from, until) returns listed { listed == days }
+
+  if schedule.between(from, until) returns listed {
+    prove every day in listed { days.has(day) }
+    prove every day in days { listed.has(day) }
+    same_members_sorted(listed, days, (a, b) => a < b)
+  }
+}
+
 // These say which months are billed without using Period's columns or `month_number`, so that a
 // slip in one of those can't change a rule along with the code.
 spec fn Period.is_in_weeks(self) -> Bool { self is :weekly | :two_weekly | :four_weekly }

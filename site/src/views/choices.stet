@@ -94,7 +94,7 @@ view CancelTiming(entry: Entry) {
   :stopped(soonest, fee) = effect_of(:cancel, terms, state.today) else return
   :stopped(later, _) = effect_of(:cancel_at_term_end, terms, state.today) else return
 
-  if later == soonest or (fee == 0 and entry.choice() == :cancel) { return }
+  if later == soonest { return }
 
   <div class="timings" role="group" aria-label="When to leave">
     <Option
