@@ -1,5 +1,6 @@
 // What the household will be charged in the coming year.
 import time { Date }
+import ./bill { Account }
 import ./dates { year_later }
 import ./decision { Effect, Entry }
 import ./subscription { Cents, Discount, Id, Subscription }
@@ -24,6 +25,10 @@ pub fn Course.new(entry: Entry, today: Date) -> Course {
   claim result.effect == entry.effect(today)
   claim result.renewals == entry.subscription.schedule.between(today, year_later(today))
 
+  // An exit fee is in the year just when the day that service stops is.
+  claim (result.fee?.amount else 0) == result.account().fee_between(today, year_later(today))
+  claim if result.fee is some(owed) { result.effect == :stopped(owed.day, owed.amount) }
+
   (terms, effect, until) = (entry.subscription, entry.effect(today), year_later(today))
   fee: Fee? = match effect {
     :stopped(day, amount) if amount > 0 and today <= day < until => Fee { day, amount }
@@ -33,6 +38,10 @@ pub fn Course.new(entry: Entry, today: Date) -> Course {
   renewals = terms.schedule.between(today, until)
   Course { terms, notice_day: entry.notice_day(today), effect, renewals, fee }
 }
+
+pub spec fn Course.account(self) -> Account { Account { terms: @terms, effect: @effect } }
+
+pub spec fn accounts_in(household: [Course]) -> List<Account> { household.map(it => it.account()) }
 
 pub fn Course.is_unavoidable(self, renewal: Date) -> Bool {
   claim if @terms.notice.last_day_for(renewal) returns last_day {
@@ -66,6 +75,11 @@ pub fn Course.earns_discounts(self, day: Date) -> Bool {
 
 // Returns the charge for one renewal, which depends on what else the household has that day.
 pub fn Course.charge(self, day: Date, household: [Course]) -> Cents {
+  claim result == @account().charge_on(day, accounts_in(household))
+
+  // A discount never raises a charge, and a service that's stopped or paused isn't charged for.
+  claim result <= @account().price_on(day)
+
   match @effect.service_on(day) {
     :usual => less(@terms.price, discount_on(day, @terms.discounts, household))
     :cheaper(plan) if plan.keeps_bundles =>
@@ -91,16 +105,30 @@ fn discount_on(day: Date, discounts: [Discount], household: [Course]) -> i128 {
 }
 
 fn is_earned(discount: Discount, day: Date, household: [Course]) -> Bool {
+  claim result == bill.has_in_bundles(accounts_in(household), discount.needs, day)
+
   household.any(other => other.terms.id == discount.needs and other.earns_discounts(day))
 }
 
-// These define the year's charges, which every saving is proved against.
-pub spec fn years_charges(household: [Course]) -> Int {
+// These add up the courses' charges, on the way to showing that a ledger matches the bill.
+pub spec fn total_cost(household: [Course]) -> Int {
   household.sum(course => course.years_cost(household))
 }
 
 pub spec fn Course.years_cost(self, household: [Course]) -> Int {
   @renewals.sum(day => @charge(day, household)) + (@fee?.amount else 0)
+}
+
+pub spec fn Course.is_for_year_from(self, today: Date) -> Bool {
+  year_later(today) returns _
+    and @terms.schedule.between(today, year_later(today)) returns _
+    and @renewals == @terms.schedule.between(today, year_later(today))
+    and (@fee?.amount else 0) == @account().fee_between(today, year_later(today))
+}
+
+pub proof fn total_matches_bill(household: [Course], today: Date) {
+  require every course in household { course.is_for_year_from(today) }
+  claim total_cost(household) == bill.years_charges(accounts_in(household), today)
 }
 
 // No change, to this subscription or to any other, lowers a charge that it's too late to avoid.

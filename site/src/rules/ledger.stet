@@ -1,8 +1,9 @@
 // The year's charges without and with a change, side by side. Every saving that the page states
 // is read from a ledger.
 import time { Date }
+import ./bill { accounts_of, years_charges }
 import ./decision { Entry }
-import ./forecast { Course, Scope, years_charges }
+import ./forecast { Course, Scope, total_cost }
 import ./subscription { Id }
 
 pub type Kind = renewal | unavoidable | exit_fee
@@ -19,13 +20,22 @@ pub type Ledger { pub readonly lines: List<Line> }
   }
 
 pub fn Ledger.new(entries: [Entry], today: Date, scope: Scope) -> Ledger {
-  compare(entries.map(entry => Course(entry, today)), scope)
+  spec accounts = accounts_of(entries, today)
+  claim result.lines.sum(line => line.before) == years_charges(bill.without(accounts, scope), today)
+  claim result.lines.sum(line => line.after) == years_charges(accounts, today)
+
+  household = entries.map(entry => Course(entry, today))
+  spec unchanged = household.map(it => it.without(scope))
+  prove forecast.accounts_in(household) == accounts
+  prove forecast.accounts_in(unchanged) == bill.without(accounts, scope)
+  proof forecast.total_matches_bill(household, today)
+  proof forecast.total_matches_bill(unchanged, today)
+  compare(household, scope)
 }
 
 fn compare(household: [Course], scope: Scope) -> Ledger {
-  claim result.lines.sum(line => line.before)
-    == years_charges(household.map(it => it.without(scope)))
-  claim result.lines.sum(line => line.after) == years_charges(household)
+  claim result.lines.sum(line => line.before) == total_cost(household.map(it => it.without(scope)))
+  claim result.lines.sum(line => line.after) == total_cost(household)
 
   // A household that changes nothing is never told that it saves.
   claim if every course in household { course.effect == :unchanged and course.fee is none } {
@@ -91,8 +101,9 @@ pub fn Ledger.after(self) -> Int { @lines.sum(line => line.after) }
 pub fn Ledger.saving(self) -> Int { @before() - @after() }
 
 // A stated saving is the difference between the year's charges without and with the change.
-pub proof fn saving_is_exact(household: [Course], scope: Scope) {
-  claim if compare(household, scope) returns ledger and ledger.saving() returns saving {
-    saving == years_charges(household.map(it => it.without(scope))) - years_charges(household)
+pub proof fn saving_is_exact(entries: [Entry], today: Date, scope: Scope) {
+  claim if Ledger(entries, today, scope) returns ledger and ledger.saving() returns saving {
+    accounts = accounts_of(entries, today)
+    saving == years_charges(bill.without(accounts, scope), today) - years_charges(accounts, today)
   }
 }

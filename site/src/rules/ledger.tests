@@ -45,6 +45,16 @@ test "a yearly renewal that's past its deadline leaves nothing to save" {
     == [Line { id: 1, day: date("2027-03-20"), kind: :unavoidable, before: 3000, after: 3000 }]
 }
 
+test "an exit fee is in the year from its first day through its last" {
+  var yearly = phone()
+  yearly.schedule.period = :yearly
+  entries = [decided(yearly, :cancel, "2027-03-01", "2027-03-01")]  // It stops on March 20, 2028.
+  totals = ["2027-03-20", "2027-03-21", "2028-03-20", "2028-03-21"].map(
+    day => Ledger(entries, date(day), :every_change).after()
+  )
+  expect totals == [3000, 4999, 4999, 0]
+}
+
 test "an empty household saves nothing" { expect Ledger([], today, :every_change).saving() == 0 }
 
 test "a receipt says where a saving comes from" {

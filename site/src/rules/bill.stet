@@ -1,0 +1,68 @@
+// What a household has to pay, written out from the README's rules. It's only for proofs: every
+// saving is proved against it. It shares no pricing with forecast.stet, and has to stay that way.
+import time { Date }
+import ./dates { year_later }
+import ./decision { Effect, Entry }
+import ./forecast { Scope }
+import ./subscription { Id, Subscription }
+
+// A subscription, and what its decision does to it.
+pub data Account { terms: Subscription, effect: Effect }
+
+pub spec fn accounts_of(entries: [Entry], today: Date) -> List<Account> {
+  entries.map(entry => Account { terms: entry.subscription, effect: entry.effect(today) })
+}
+
+pub spec fn without(accounts: [Account], scope: Scope) -> List<Account> {
+  accounts.map(account => if scope == :every_change or scope == :change_to(account.terms.id) {
+    Account { ..account, effect: :unchanged }
+  } else {
+    account
+  })
+}
+
+// The price of a renewal on this day, before any discounts.
+pub spec fn Account.price_on(self, day: Date) -> Int {
+  match @effect {
+    :paused(from, until) if from <= day < until => 0
+    :stopped(from, _) if from <= day => 0
+    :downgraded(from, plan) if from <= day => plan.price
+    else => @terms.price
+  }
+}
+
+pub spec fn Account.counts_in_bundles(self, day: Date) -> Bool {
+  match @effect {
+    :unchanged => true
+    :paused(from, until) => day < from or until <= day
+    :stopped(from, _) => day < from
+    :downgraded(from, plan) => day < from or plan.keeps_bundles
+  }
+}
+
+pub spec fn has_in_bundles(accounts: [Account], id: Id, day: Date) -> Bool {
+  any other in accounts { other.terms.id == id and other.counts_in_bundles(day) }
+}
+
+pub spec fn Account.discount_on(self, day: Date, accounts: [Account]) -> Int {
+  if not @counts_in_bundles(day) { return 0 }
+  @terms.discounts.sum(it => if has_in_bundles(accounts, it.needs, day) { it.amount } else { 0 })
+}
+
+pub spec fn Account.charge_on(self, day: Date, accounts: [Account]) -> Int {
+  max(@price_on(day) - @discount_on(day, accounts), 0)
+}
+
+pub spec fn Account.fee_between(self, from: Date, until: Date) -> Int {
+  if @effect is :stopped(day, fee) and from <= day < until { fee } else { 0 }
+}
+
+pub spec fn Account.years_charges(self, today: Date, accounts: [Account]) -> Int {
+  until = year_later(today)
+  @terms.schedule.between(today, until).sum(day => @charge_on(day, accounts))
+    + @fee_between(today, until)
+}
+
+pub spec fn years_charges(accounts: [Account], today: Date) -> Int {
+  accounts.sum(account => account.years_charges(today, accounts))
+}
