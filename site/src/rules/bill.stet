@@ -13,12 +13,13 @@ pub spec fn accounts_of(entries: [Entry], today: Date) -> List<Account> {
   entries.map(entry => Account { terms: entry.subscription, effect: entry.effect(today) })
 }
 
+pub spec fn Account.without(self, scope: Scope) -> Account {
+  is_left_out = scope == :every_change or scope == :change_to(@terms.id)
+  if is_left_out { Account { ..self, effect: :unchanged } } else { self }
+}
+
 pub spec fn without(accounts: [Account], scope: Scope) -> List<Account> {
-  accounts.map(account => if scope == :every_change or scope == :change_to(account.terms.id) {
-    Account { ..account, effect: :unchanged }
-  } else {
-    account
-  })
+  accounts.map(account => account.without(scope))
 }
 
 // The price of a renewal on this day, before any discounts.

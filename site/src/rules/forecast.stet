@@ -14,6 +14,8 @@ pub type Course {
   pub readonly fee: Fee?,
 }
   claim @effect.start() is not some(start) or @terms.notice.is_in_time(@notice_day, start)
+  claim every day in @renewals { @terms.schedule.renews_on(day) }
+  claim @fee is not some(fee) or @effect == :stopped(fee.day, fee.amount)
 
 pub data Fee { day: Date, amount: Int }
 
@@ -27,7 +29,6 @@ pub fn Course.new(entry: Entry, today: Date) -> Course {
 
   // An exit fee is in the year just when the day that service stops is.
   claim (result.fee?.amount else 0) == result.account().fee_between(today, year_later(today))
-  claim if result.fee is some(owed) { result.effect == :stopped(owed.day, owed.amount) }
 
   (terms, effect, until) = (entry.subscription, entry.effect(today), year_later(today))
   fee: Fee? = match effect {

@@ -1,9 +1,9 @@
 // The year's charges without and with a change, side by side. Every saving that the page states
 // is read from a ledger.
 import time { Date }
-import ./bill { accounts_of, years_charges }
+import ./bill { Account, accounts_of, years_charges }
 import ./decision { Entry }
-import ./forecast { Course, Scope, total_cost }
+import ./forecast { Course, Scope, accounts_in, total_cost }
 import ./subscription { Id }
 
 pub type Kind = renewal | unavoidable | exit_fee
@@ -12,6 +12,25 @@ pub type Kind = renewal | unavoidable | exit_fee
 pub data Line { id: Id, day: Date, kind: Kind, before: Int, after: Int }
 
 pub fn Line.saving(self) -> Int { @before - @after }
+
+// A line is one of this account's charges, at the bill's amounts, and is marked as unavoidable
+// just when notice on that day is too late for it.
+spec fn Line.is_from(
+  self,
+  account: Account,
+  given: Date,
+  accounts: [Account],
+  scope: Scope,
+) -> Bool {
+  terms = account.terms
+  if @id != terms.id { return false }
+  if @kind == :exit_fee { return account.effect == :stopped(@day, @after) }
+
+  terms.schedule.renews_on(@day)
+    and (@kind == :renewal) == terms.notice.is_in_time(given, @day)
+    and @before == account.without(scope).charge_on(@day, bill.without(accounts, scope))
+    and @after == account.charge_on(@day, accounts)
+}
 
 pub type Ledger { pub readonly lines: List<Line> }
   // A charge that's already unavoidable never counts as saved, not even in part.
@@ -23,11 +42,16 @@ pub fn Ledger.new(entries: [Entry], today: Date, scope: Scope) -> Ledger {
   spec accounts = accounts_of(entries, today)
   claim result.lines.sum(line => line.before) == years_charges(bill.without(accounts, scope), today)
   claim result.lines.sum(line => line.after) == years_charges(accounts, today)
+  claim every line in result.lines {
+    any i in 0..entries.size {
+      line.is_from(accounts[i], entries[i].notice_day(today), accounts, scope)
+    }
+  }
 
   household = entries.map(entry => Course(entry, today))
   spec unchanged = household.map(it => it.without(scope))
-  prove forecast.accounts_in(household) == accounts
-  prove forecast.accounts_in(unchanged) == bill.without(accounts, scope)
+  prove accounts_in(household) == accounts
+  prove accounts_in(unchanged) == bill.without(accounts, scope)
   proof forecast.total_matches_bill(household, today)
   proof forecast.total_matches_bill(unchanged, today)
   compare(household, scope)
@@ -36,6 +60,11 @@ pub fn Ledger.new(entries: [Entry], today: Date, scope: Scope) -> Ledger {
 fn compare(household: [Course], scope: Scope) -> Ledger {
   claim result.lines.sum(line => line.before) == total_cost(household.map(it => it.without(scope)))
   claim result.lines.sum(line => line.after) == total_cost(household)
+  claim every line in result.lines {
+    any course in household {
+      line.is_from(course.account(), course.notice_day, accounts_in(household), scope)
+    }
+  }
 
   // A household that changes nothing is never told that it saves.
   claim if every course in household { course.effect == :unchanged and course.fee is none } {
@@ -69,6 +98,11 @@ fn lines_of(course: Course, scope: Scope, household: [Course], unchanged: [Cours
     if line.kind == :unavoidable { line.after >= line.before }
   }
 
+  claim every line in result {
+    line.is_from(course.account(), course.notice_day, accounts_in(household), scope)
+  }
+
+  prove accounts_in(unchanged) == bill.without(accounts_in(household), scope)
   (id, kept) = (course.terms.id, course.without(scope))
   var lines = List<Line>()
   for day in course.renewals {
