@@ -9,6 +9,15 @@ import ./subscription { Id, Subscription }
 // A subscription, and what its decision does to it.
 pub data Account { terms: Subscription, effect: Effect }
 
+// The bill's dates can be worked out, unless they run off the end of the calendar.
+pub spec fn is_defined(entries: [Entry], today: Date) -> Bool {
+  every entry in entries {
+    entry.effect(today) returns _
+      and year_later(today) returns _
+      and entry.subscription.schedule.between(today, year_later(today)) returns _
+  }
+}
+
 pub spec fn accounts_of(entries: [Entry], today: Date) -> List<Account> {
   entries.map(entry => Account { terms: entry.subscription, effect: entry.effect(today) })
 }

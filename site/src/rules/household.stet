@@ -4,7 +4,7 @@ import json { Json }
 import time { Date }
 import ./decision { Choice, Decision, Entry }
 import ./ledger { Ledger }
-import ./subscription { CheaperPlan, Id, Subscription }
+import ./subscription { CheaperPlan, Id, Subscription, is_plausible }
 
 // Each of these has a hundred cents to its unit.
 pub type Currency = usd | eur | gbp | cad | aud | nzd | chf | inr
@@ -89,7 +89,19 @@ fn Household.drop_discounts_needing(edit self, id: Id) {
 }
 
 // Once a provider has been given notice, the decision stands until that's taken back.
+spec fn with_choice(entries: [Entry], id: Id, choice: Choice, today: Date) -> List<Entry> {
+  claim result.size == entries.size
+
+  entries.map(entry => {
+    is_open = not entry.is_done() and is_offered(choice, entry.subscription)
+    if entry.subscription.id != id or not is_open or not is_plausible(today) { return entry }
+    Entry { ..entry, decision: Decision { choice, decided_on: today, notice_given: none } }
+  })
+}
+
 pub fn Household.decide(edit self, id: Id, choice: Choice, today: Date) {
+  claim @entries == with_choice(old @entries, id, choice, today)
+
   edit entry = @entries[@position_of(id) else return]
   if entry.is_done() or not is_offered(choice, entry.subscription) { return }
   entry.decision = Decision { choice, decided_on: today }
@@ -97,8 +109,11 @@ pub fn Household.decide(edit self, id: Id, choice: Choice, today: Date) {
 
 // What a choice would save, with the household's other decisions left as they are.
 pub fn Household.ledger_if(self, id: Id, choice: Choice, today: Date) -> Ledger {
+  claim result.is_for(with_choice(@entries, id, choice, today), today, :change_to(id))
+
   var imagined = copy self
   imagined.decide(id, choice, today)
+  prove identical(imagined.entries, with_choice(@entries, id, choice, today))
   Ledger(imagined.entries, today, :change_to(id))
 }
 

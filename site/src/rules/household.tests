@@ -31,6 +31,15 @@ test "a downgrade needs a cheaper plan" {
   expect home.entries[0].decision is none
 }
 
+test "an option is weighed in place of its subscription's decision, and beside the others'" {
+  var home = phone_and_tv()
+  home.decide(phone, :pause(1), today)
+  expect home.ledger_if(phone, :cancel, today).saving() == 12 * 3000 - 11 * 500
+  expect home.ledger_if(phone, :keep, today).saving() == 0
+  home.decide(tv, :cancel, today)
+  expect home.ledger_if(phone, :cancel, today).saving() == 12 * 3000
+}
+
 test "a decision stands once notice has been given" {
   var home = phone_and_tv()
   home.decide(tv, :cancel, today)

@@ -38,20 +38,28 @@ pub type Ledger { pub readonly lines: List<Line> }
     if line.kind == :unavoidable { line.after >= line.before }
   }
 
-pub fn Ledger.new(entries: [Entry], today: Date, scope: Scope) -> Ledger {
-  spec accounts = accounts_of(entries, today)
-  claim result.lines.sum(line => line.before) == years_charges(bill.without(accounts, scope), today)
-  claim result.lines.sum(line => line.after) == years_charges(accounts, today)
-  claim every line in result.lines {
-    any i in 0..entries.size {
-      line.is_from(accounts[i], entries[i].notice_day(today), accounts, scope)
+// The two columns add up to the year's bill without and with the change, and each line is on it.
+pub spec fn Ledger.is_for(self, entries: [Entry], today: Date, scope: Scope) -> Bool {
+  if not bill.is_defined(entries, today) { return false }
+
+  accounts = accounts_of(entries, today)
+  @lines.sum(line => line.before) == years_charges(bill.without(accounts, scope), today)
+    and @lines.sum(line => line.after) == years_charges(accounts, today)
+    and every line in @lines {
+      any i in 0..entries.size {
+        line.is_from(accounts[i], entries[i].notice_day(today), accounts, scope)
+      }
     }
-  }
+}
+
+pub fn Ledger.new(entries: [Entry], today: Date, scope: Scope) -> Ledger {
+  claim result.is_for(entries, today, scope)
 
   household = entries.map(entry => Course(entry, today))
   spec unchanged = household.map(it => it.without(scope))
-  prove accounts_in(household) == accounts
-  prove accounts_in(unchanged) == bill.without(accounts, scope)
+  prove bill.is_defined(entries, today)
+  prove accounts_in(household) == accounts_of(entries, today)
+  prove accounts_in(unchanged) == bill.without(accounts_in(household), scope)
   proof forecast.total_matches_bill(household, today)
   proof forecast.total_matches_bill(unchanged, today)
   compare(household, scope)
