@@ -50,6 +50,7 @@ pub fn Entry.is_done(self) -> Bool { @decision?.notice_given is not none }
 // Deciding isn't giving notice. Until that's been done, the earliest it can be done is today.
 pub fn Entry.notice_day(self, today: Date) -> Date {
   claim if not @is_done() { result == today }
+  claim if @decision?.notice_given is some(given) { result == given }
 
   @decision?.notice_given else today
 }
@@ -74,6 +75,12 @@ pub fn Entry.effect(self, today: Date) -> Effect {
   claim result.carries_out(@choice() else :keep, @subscription, @notice_day(today))
 
   effect_of(@choice() else :keep, @subscription, @notice_day(today))
+}
+
+// Once notice has been given, a change's dates and its fee no longer move with the days.
+pub proof fn notice_fixes_the_effect(entry: Entry, today: Date, later: Date) {
+  require entry.is_done()
+  claim if entry.effect(today) returns now and entry.effect(later) returns then { now == then }
 }
 
 // This defines what each choice does, if notice of it is given on that day.

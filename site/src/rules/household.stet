@@ -2,7 +2,7 @@
 // isn't there does nothing, since another tab may have just removed it.
 import json { Json }
 import time { Date }
-import ./decision { Choice, Decision, Entry }
+import ./decision { Choice, Decision, Effect, Entry }
 import ./ledger { Ledger }
 import ./subscription { CheaperPlan, Id, Subscription, is_plausible }
 
@@ -40,6 +40,8 @@ fn Household.position_of(self, id: Id) -> Size? {
 
 // Adds the subscription under a new id, and returns that.
 pub fn Household.add(edit self, terms: Subscription) -> Id {
+  claim @entries == old @entries + [Entry { subscription: Subscription { ..terms, id: result } }]
+
   id = @next_id
   @next_id += 1
   @entries.push(Entry { subscription: Subscription { ..terms, id } })
@@ -48,10 +50,37 @@ pub fn Household.add(edit self, terms: Subscription) -> Id {
 
 // A decision is kept, unless it no longer makes sense under the new terms.
 pub fn Household.update(edit self, terms: Subscription, today: Date) {
+  claim @entries.size == old @entries.size
+  claim every i, was in old @entries {
+    if was.subscription.id == terms.id {
+      @entries[i].subscription == terms
+    } else {
+      @entries[i] == was
+    }
+  }
+
+  claim every i, was in old @entries {
+    if was.subscription.id == terms.id and was.effect(today) returns effect {
+      @entries[i].decision
+        == if is_undone_by(terms, was, effect, today) { none } else { was.decision }
+    }
+  }
+
   edit entry = @entries[@position_of(terms.id) else return]
   if would_repeat(entry, terms.schedule.first, today) { entry.decision = none }
   entry.subscription = terms
   if entry.choice() is some(choice) and not is_offered(choice, terms) { entry.decision = none }
+}
+
+// An edit undoes a decision by removing the plan or the term's end that was chosen, or by moving
+// the billing date past a pause or a stop that has begun.
+spec fn is_undone_by(terms: Subscription, entry: Entry, effect: Effect, today: Date) -> Bool {
+  (entry.choice() == :downgrade and terms.cheaper is none)
+    or (entry.choice() == :cancel_at_term_end and terms.exit_fee?.term_ends is none)
+    or (entry.choice() != :downgrade
+      and effect.start() is some(start)
+      and start <= today
+      and start < terms.schedule.first)
 }
 
 // Someone who comes back after a pause or a cancellation enters their new billing date. The old
@@ -118,6 +147,30 @@ pub fn Household.ledger_if(self, id: Id, choice: Choice, today: Date) -> Ledger 
 }
 
 pub fn Household.set_notice_given(edit self, id: Id, day: Date?) {
+  // The day is recorded on that subscription's change, if it has one, and nothing else is touched.
+  claim @entries.size == old @entries.size
+  claim every i, was in old @entries {
+    now = @entries[i]
+    if was.subscription.id == id and was.has_change() {
+      now.subscription == was.subscription
+        and now.choice() == was.choice()
+        and now.decision?.decided_on == was.decision?.decided_on
+        and now.decision?.notice_given == day
+    } else {
+      now == was
+    }
+  }
+
+  // So ticking a change off today leaves its dates and its fee as they were shown.
+  claim every i, was in old @entries {
+    if day is some(today)
+        and not was.is_done()
+        and was.effect(today) returns shown
+        and @entries[i].effect(today) returns arranged {
+      arranged == shown
+    }
+  }
+
   edit entry = @entries[@position_of(id) else return]
   if entry.has_change() and edit entry.decision is some(decision) { decision.notice_given = day }
 }
