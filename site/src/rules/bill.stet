@@ -10,16 +10,23 @@ import ./subscription { Id, Subscription }
 pub data Account { terms: Subscription, effect: Effect }
 
 // The bill's dates can be worked out, unless they run off the end of the calendar.
+pub spec fn has_effects(entries: [Entry], today: Date) -> Bool {
+  every entry in entries { entry.effect(today) returns _ }
+}
+
 pub spec fn is_defined(entries: [Entry], today: Date) -> Bool {
-  every entry in entries {
-    entry.effect(today) returns _
-      and year_later(today) returns _
+  has_effects(entries, today) and every entry in entries {
+    year_later(today) returns _
       and entry.subscription.schedule.between(today, year_later(today)) returns _
   }
 }
 
+pub spec fn account_of(entry: Entry, today: Date) -> Account {
+  Account { terms: entry.subscription, effect: entry.effect(today) }
+}
+
 pub spec fn accounts_of(entries: [Entry], today: Date) -> List<Account> {
-  entries.map(entry => Account { terms: entry.subscription, effect: entry.effect(today) })
+  entries.map(entry => account_of(entry, today))
 }
 
 pub spec fn Account.without(self, scope: Scope) -> Account {
@@ -75,4 +82,23 @@ pub spec fn Account.years_charges(self, today: Date, accounts: [Account]) -> Int
 
 pub spec fn years_charges(accounts: [Account], today: Date) -> Int {
   accounts.sum(account => account.years_charges(today, accounts))
+}
+
+pub spec fn Account.due_on(self, day: Date, accounts: [Account]) -> Int {
+  fee = if @effect is :stopped(from, amount) and from == day { amount } else { 0 }
+  fee + if @terms.schedule.renews_on(day) { @charge_on(day, accounts) } else { 0 }
+}
+
+// All that the household has to pay on one day.
+pub spec fn due_on(accounts: [Account], day: Date) -> Int {
+  accounts.sum(account => account.due_on(day, accounts))
+}
+
+// Two households pay the same on every day from today on.
+pub spec fn pay_the_same(a: [Entry], b: [Entry], today: Date) -> Bool {
+  has_effects(a, today) and has_effects(b, today) and every day: Date {
+    if day >= today {
+      due_on(accounts_of(a, today), day) == due_on(accounts_of(b, today), day)
+    }
+  }
 }

@@ -74,7 +74,8 @@ pub fn Entry.effect(self, today: Date) -> Effect {
   // Each choice starts on the right day, and has the right length, plan or fee.
   claim result.carries_out(@choice() else :keep, @subscription, @notice_day(today))
 
-  effect_of(@choice() else :keep, @subscription, @notice_day(today))
+  choice = @choice() else return :unchanged
+  effect_of(choice, @subscription, @notice_day(today))
 }
 
 // Once notice has been given, a change's dates and its fee no longer move with the days.

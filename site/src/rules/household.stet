@@ -2,8 +2,10 @@
 // isn't there does nothing, since another tab may have just removed it.
 import json { Json }
 import time { Date }
+import ./bill { has_effects, pay_the_same }
 import ./decision { Choice, Decision, Effect, Entry }
 import ./ledger { Ledger }
+import ./settling { adopted, removed, settled, unbundled }
 import ./subscription { CheaperPlan, Id, Subscription, is_plausible }
 
 // Each of these has a hundred cents to its unit.
@@ -101,6 +103,9 @@ fn is_offered(choice: Choice, terms: Subscription) -> Bool {
 }
 
 pub fn Household.remove(edit self, id: Id) {
+  claim @entries
+    == if old @position_of(id) is some(at) { removed(old @entries, at) } else { old @entries }
+
   _ = @entries.remove(@position_of(id) else return)
   @drop_discounts_needing(id)
   if @entries.is_empty() { @is_example = false }
@@ -112,6 +117,8 @@ pub fn Household.clear(edit self) {
 }
 
 fn Household.drop_discounts_needing(edit self, id: Id) {
+  claim @entries == old @entries.map(entry => unbundled(entry, id))
+
   for edit entry in @entries {
     entry.subscription.discounts.retain(discount => discount.needs != id)
   }
@@ -187,8 +194,19 @@ pub fn is_over(entry: Entry, today: Date) -> Bool {
 
 // Makes a change that's over part of the subscription's terms, so it no longer counts as a saving.
 pub fn Household.settle(edit self, id: Id, today: Date) {
+  spec was = old @entries
+  claim if was.find_where(entry => entry.subscription.id == id) is some(at)
+      and is_over(was[at], today) {
+    @entries == settled(was, at, was[at].effect(today))
+  } else {
+    @entries == was
+  }
+
+  claim if has_effects(was, today) { pay_the_same(was, @entries, today) }
+
   position = @position_of(id) else return
   if not is_over(@entries[position], today) { return }
+  proof settling.settling_changes_no_charge(@entries, position, today)
 
   match @entries[position].effect(today) {
     :stopped(_, _) => @remove(id)
@@ -198,6 +216,8 @@ pub fn Household.settle(edit self, id: Id, today: Date) {
 }
 
 fn Household.adopt(edit self, position: Size, plan: CheaperPlan) {
+  claim @entries == adopted(old @entries, position, plan)
+
   var terms = Subscription { ..@entries[position].subscription, price: plan.price, cheaper: none }
   if not plan.keeps_bundles {
     terms.discounts.clear()

@@ -86,3 +86,13 @@ test "a pause is over on the day that billing resumes" {
   expect not is_over(home.entries[1], date("2027-05-09"))
   expect is_over(home.entries[1], date("2027-05-10"))
 }
+
+test "a cancellation is settled only after the day that it stops, when any fee is due" {
+  var home = phone_and_tv()
+  home.decide(phone, :cancel, today)
+  home.set_notice_given(phone, today)
+  home.settle(phone, date("2027-03-20"))
+  expect home.entries.size == 2
+  home.settle(phone, date("2027-03-21"))
+  expect home.entries == [Entry { subscription: monthly(tv, "TV", 1500, "2027-03-10") }]
+}

@@ -1,0 +1,189 @@
+// What it means to settle a change that has run its course, and the proof that doing so leaves
+// every charge to come as it was. None of this runs.
+import time { Date }
+import ./bill {
+  Account, account_of, accounts_of, due_on, has_effects, has_in_bundles, pay_the_same,
+}
+import ./decision { Effect, Entry }
+import ./household { is_over }
+import ./subscription { CheaperPlan, Id, Subscription }
+
+pub spec fn unbundled(entry: Entry, id: Id) -> Entry {
+  discounts = entry.subscription.discounts.filter(discount => discount.needs != id)
+  Entry { ..entry, subscription: Subscription { ..entry.subscription, discounts } }
+}
+
+pub spec fn removed(entries: [Entry], at: Int) -> List<Entry> {
+  entries.without(at).map(entry => unbundled(entry, entries[at].subscription.id))
+}
+
+// The cheaper plan's price becomes the usual one, and any bundles that it isn't in are gone.
+pub spec fn adopted(entries: [Entry], at: Int, plan: CheaperPlan) -> List<Entry> {
+  terms = Subscription { ..entries[at].subscription, price: plan.price, cheaper: none }
+  if plan.keeps_bundles {
+    return entries.with_item_at(at, Entry { subscription: terms })
+  }
+
+  entries
+    .map(entry => unbundled(entry, terms.id))
+    .with_item_at(at, Entry { subscription: Subscription { ..terms, discounts: [] } })
+}
+
+pub spec fn settled(entries: [Entry], at: Int, effect: Effect) -> List<Entry> {
+  match effect {
+    :stopped(_, _) => removed(entries, at)
+    :downgraded(_, plan) => adopted(entries, at, plan)
+    else => entries.with_item_at(at, Entry { subscription: entries[at].subscription })
+  }
+}
+
+spec fn is_only_one_with_its_id(entries: [Entry], at: Int) -> Bool {
+  0 <= at < entries.size and every i, entry in entries {
+    i == at or entry.subscription.id != entries[at].subscription.id
+  }
+}
+
+pub proof fn settling_changes_no_charge(entries: [Entry], at: Int, today: Date) {
+  require is_only_one_with_its_id(entries, at)
+  claim if has_effects(entries, today) and is_over(entries[at], today) {
+    pay_the_same(entries, settled(entries, at, entries[at].effect(today)), today)
+  }
+
+  if not has_effects(entries, today) or not is_over(entries[at], today) { return }
+
+  id = entries[at].subscription.id
+  effect = entries[at].effect(today)
+  after = settled(entries, at, effect)
+  prove every entry in entries {
+    unbundled(entry, id).effect(today) returns _
+      and unbundled(entry, id).effect(today) == entry.effect(today)
+  } by {
+    discounts_move_no_date(entry, id, today)
+  }
+
+  prove has_effects(after, today)
+
+  (was, now) = (accounts_of(entries, today), accounts_of(after, today))
+  if effect is :stopped(_, _) {
+    prove every i in 0..now.size {
+      now[i] == without_discounts(was[if i < at { i } else { i + 1 }], id)
+    }
+
+    prove now == was.without(at).map(account => without_discounts(account, id))
+  }
+
+  prove every day: Date {
+    if day >= today { due_on(was, day) == due_on(now, day) }
+  } by {
+    match effect {
+      :stopped(_, _) => removing_changes_no_charge(was, now, at, day)
+      :downgraded(_, plan) if not plan.keeps_bundles =>
+        leaving_bundles_changes_no_charge(was, now, at, day)
+      else => replacing_changes_no_charge(was, now, at, day)
+    }
+  }
+}
+
+spec fn without_discounts(account: Account, id: Id) -> Account {
+  discounts = account.terms.discounts.filter(discount => discount.needs != id)
+  Account { ..account, terms: Subscription { ..account.terms, discounts } }
+}
+
+proof fn removing_changes_no_charge(was: [Account], now: [Account], at: Int, day: Date) {
+  require 0 <= at < was.size
+
+  spec id = was[at].terms.id
+
+  require now == was.without(at).map(account => without_discounts(account, id))
+  require not has_in_bundles(was, id, day) and was[at].due_on(day, was) == 0
+
+  claim due_on(was, day) == due_on(now, day)
+
+  rest = was.without(at)
+  prove every i in 0..was.size {
+    i == at or rest[if i < at { i } else { i - 1 }] == was[i]
+  }
+
+  prove every other: Id {
+    has_in_bundles(was, other, day) == has_in_bundles(rest, other, day)
+  }
+
+  prove every other: Id {
+    has_in_bundles(rest, other, day) == has_in_bundles(now, other, day)
+  }
+
+  prove every i in 0..rest.size { rest[i].due_on(day, was) == now[i].due_on(day, now) } by {
+    unearned_discounts_are_worthless(rest[i], id, was, now, day)
+  }
+
+  same_items_same_total(rest, now, was, day)
+}
+
+proof fn leaving_bundles_changes_no_charge(was: [Account], now: [Account], at: Int, day: Date) {
+  require 0 <= at < was.size and was.size == now.size
+
+  spec id = was[at].terms.id
+
+  require every i in 0..was.size { i == at or now[i] == without_discounts(was[i], id) }
+  require not has_in_bundles(was, id, day) and now[at].terms.id == id
+  require was[at].due_on(day, was) == now[at].due_on(day, now)
+
+  claim due_on(was, day) == due_on(now, day)
+
+  prove every other: Id {
+    other == id or has_in_bundles(was, other, day) == has_in_bundles(now, other, day)
+  }
+
+  prove every i in 0..was.size { was[i].due_on(day, was) == now[i].due_on(day, now) } by {
+    unearned_discounts_are_worthless(was[i], id, was, now, day)
+  }
+
+  same_items_same_total(was, now, was, day)
+}
+
+proof fn replacing_changes_no_charge(was: [Account], now: [Account], at: Int, day: Date) {
+  require 0 <= at < was.size and was.size == now.size
+  require every i in 0..was.size { i == at or now[i] == was[i] }
+  require now[at].terms
+    == Subscription { ..was[at].terms, price: now[at].terms.price, cheaper: now[at].terms.cheaper }
+  require now[at].price_on(day) == was[at].price_on(day)
+  require was[at].counts_in_bundles(day) and now[at].effect == :unchanged
+  claim due_on(was, day) == due_on(now, day)
+
+  prove every other: Id {
+    has_in_bundles(was, other, day) == has_in_bundles(now, other, day)
+  }
+
+  prove every i in 0..was.size { was[i].due_on(day, was) == now[i].due_on(day, now) }
+
+  same_items_same_total(was, now, was, day)
+}
+
+proof fn unearned_discounts_are_worthless(
+  account: Account,
+  id: Id,
+  was: [Account],
+  now: [Account],
+  day: Date,
+) {
+  require not has_in_bundles(was, id, day)
+  require every other: Id {
+    other == id or has_in_bundles(was, other, day) == has_in_bundles(now, other, day)
+  }
+
+  claim account.due_on(day, was) == without_discounts(account, id).due_on(day, now)
+
+  prove account.discount_on(day, was) == without_discounts(account, id).discount_on(day, now)
+}
+
+proof fn same_items_same_total(kept: [Account], now: [Account], was: [Account], day: Date) {
+  require kept.size == now.size
+  require every i in 0..kept.size { kept[i].due_on(day, was) == now[i].due_on(day, now) }
+  claim kept.sum(account => account.due_on(day, was)) == due_on(now, day)
+}
+
+proof fn discounts_move_no_date(entry: Entry, id: Id, today: Date) {
+  require entry.effect(today) returns _
+  claim unbundled(entry, id).effect(today) returns _
+  claim unbundled(entry, id).effect(today) == entry.effect(today)
+}
