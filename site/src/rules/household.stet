@@ -5,7 +5,7 @@ import time { Date }
 import ./bill { has_effects, pay_the_same }
 import ./decision { Choice, Decision, Effect, Entry }
 import ./ledger { Ledger }
-import ./settling { adopted, removed, settled, unbundled }
+import ./settling { adopted, are_settled, has_ended, removed, reopened, settled, unbundled }
 import ./subscription { CheaperPlan, Id, Subscription, is_plausible }
 
 // Each of these has a hundred cents to its unit.
@@ -203,10 +203,12 @@ pub fn Household.settle(edit self, id: Id, today: Date) {
   }
 
   claim if has_effects(was, today) { pay_the_same(was, @entries, today) }
+  claim if has_effects(was, today) { are_settled([id], was, @entries, today) }
 
   position = @position_of(id) else return
   if not is_over(@entries[position], today) { return }
   proof settling.settling_changes_no_charge(@entries, position, today)
+  proof settling.settling_spares_the_rest(@entries, position, today)
 
   match @entries[position].effect(today) {
     :stopped(_, _) => @remove(id)
@@ -229,7 +231,46 @@ fn Household.adopt(edit self, position: Size, plan: CheaperPlan) {
 
 // Puts what was kept back in the queue, and settles what's over. Other changes carry on.
 pub fn Household.start_new_review(edit self, today: Date) {
-  for id in @entries.map(entry => entry.subscription.id) { @settle(id, today) }
+  spec start = old @entries
+  claim if has_effects(start, today) { pay_the_same(start, @entries, today) }
+
+  // Only a subscription that has ended leaves the list, and only a change that's still under way
+  // is still decided.
+  claim if has_effects(start, today) {
+    every was in start {
+      has_ended(was, today) or any now in @entries { now.subscription.id == was.subscription.id }
+    }
+  }
+
+  claim if has_effects(start, today) {
+    every now in @entries {
+      any was in start {
+        is_under_way = was.has_change() and not is_over(was, today)
+        now.subscription.id == was.subscription.id
+          and not has_ended(was, today)
+          and now.decision == if is_under_way { was.decision } else { none }
+      }
+    }
+  }
+
+  ids = @entries.map(entry => entry.subscription.id)
+  for count, id in ids {
+    invariant if has_effects(start, today) { pay_the_same(start, @entries, today) }
+    invariant if has_effects(start, today) { are_settled(ids[..count], start, @entries, today) }
+
+    spec before = @entries
+    @settle(id, today)
+    proof settling.turns_add_up(ids[..count], id, start, before, @entries, today)
+    prove ids[..count] + [id] == ids[..count + 1]
+  }
+
+  proof settling.reopening_changes_no_charge(@entries, today)
+  @reopen_kept()
+}
+
+fn Household.reopen_kept(edit self) {
+  claim @entries == old @entries.map(entry => reopened(entry))
+
   for edit entry in @entries {
     if entry.choice() == :keep { entry.decision = none }
   }

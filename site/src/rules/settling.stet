@@ -37,10 +37,93 @@ pub spec fn settled(entries: [Entry], at: Int, effect: Effect) -> List<Entry> {
   }
 }
 
+pub spec fn reopened(entry: Entry) -> Entry {
+  if entry.choice() == :keep { Entry { subscription: entry.subscription } } else { entry }
+}
+
+pub spec fn has_ended(entry: Entry, today: Date) -> Bool {
+  is_over(entry, today) and entry.effect(today) is :stopped(_, _)
+}
+
+// What's left of an entry's decision, before or after its turn to be settled.
+spec fn becomes(was: Entry, now: Entry, had_turn: Bool, today: Date) -> Bool {
+  now.subscription.id == was.subscription.id
+    and if had_turn and is_over(was, today) {
+      now.decision is none and not has_ended(was, today)
+    } else {
+      now.decision == was.decision and now.effect(today) == was.effect(today)
+    }
+}
+
+// `after` is what has become of `before`, once these subscriptions have had their turn.
+pub spec fn are_settled(ids: [Id], before: [Entry], after: [Entry], today: Date) -> Bool {
+  if not has_effects(before, today) or not has_effects(after, today) { return false }
+
+  has_nothing_new = every now in after {
+    any was in before { becomes(was, now, ids.has(was.subscription.id), today) }
+  }
+
+  has_nothing_new and every was in before {
+    had_turn = ids.has(was.subscription.id)
+    (had_turn and has_ended(was, today)) or any now in after { becomes(was, now, had_turn, today) }
+  }
+}
+
+pub proof fn turns_add_up(
+  ids: [Id],
+  id: Id,
+  start: [Entry],
+  before: [Entry],
+  after: [Entry],
+  today: Date,
+) {
+  claim if are_settled(ids, start, before, today) and are_settled([id], before, after, today) {
+    are_settled(ids + [id], start, after, today)
+  }
+}
+
+pub proof fn settling_spares_the_rest(entries: [Entry], at: Int, today: Date) {
+  require is_only_one_with_its_id(entries, at)
+
+  spec id = entries[at].subscription.id
+  claim if has_effects(entries, today) and is_over(entries[at], today) {
+    are_settled([id], entries, settled(entries, at, entries[at].effect(today)), today)
+  }
+
+  if not has_effects(entries, today) or not is_over(entries[at], today) { return }
+
+  after = settled(entries, at, entries[at].effect(today))
+  settling_changes_no_charge(entries, at, today)
+  if has_ended(entries[at], today) {
+    prove every i in 0..at { becomes(entries[i], after[i], false, today) } by {
+      discounts_move_no_date(entries[i], id, today)
+    }
+
+    prove every i in at..after.size { becomes(entries[i + 1], after[i], false, today) } by {
+      discounts_move_no_date(entries[i + 1], id, today)
+    }
+
+    prove every i in at + 1..entries.size { becomes(entries[i], after[i - 1], false, today) }
+  } else {
+    prove every i in 0..entries.size { becomes(entries[i], after[i], i == at, today) } by {
+      discounts_move_no_date(entries[i], id, today)
+    }
+  }
+}
+
 spec fn is_only_one_with_its_id(entries: [Entry], at: Int) -> Bool {
   0 <= at < entries.size and every i, entry in entries {
     i == at or entry.subscription.id != entries[at].subscription.id
   }
+}
+
+pub proof fn reopening_changes_no_charge(entries: [Entry], today: Date) {
+  spec after = entries.map(entry => reopened(entry))
+  claim if has_effects(entries, today) { pay_the_same(entries, after, today) }
+
+  if not has_effects(entries, today) { return }
+  prove has_effects(after, today)
+  prove accounts_of(after, today) == accounts_of(entries, today)
 }
 
 pub proof fn settling_changes_no_charge(entries: [Entry], at: Int, today: Date) {
