@@ -1,6 +1,8 @@
 // The order in which to review the subscriptions, and the order in which to act on the review.
 import time { Date }
-import ./decision { Effect, Entry, effect_of }
+import ./decision { Choice, Effect, Entry, effect_of }
+import ./notice { Notice }
+import ./subscription { Subscription }
 
 // Canceling on or before `last_day` avoids the charge on `renewal`.
 pub data Deadline { last_day: Date, renewal: Date }
@@ -8,15 +10,25 @@ pub data Deadline { last_day: Date, renewal: Date }
 // A subscription that has been canceled has no deadline once there's no charge left to avoid.
 pub data Item { entry: Entry, deadline: Deadline? }
 
+spec fn is_left_to_avoid(day: Date, entry: Entry, today: Date) -> Bool {
+  entry.subscription.schedule.renews_on(day)
+    and entry.subscription.notice.is_in_time(today, day)
+    and not (entry.is_done() and entry.effect(today).service_on(day) == :off)
+}
+
 pub fn deadline_of(entry: Entry, today: Date) -> Deadline? {
   spec terms = entry.subscription
   claim entry.is_done() or result?.renewal == terms.first_avoidable(today)
 
   // A deadline hasn't passed, and it's neither too late nor earlier than it has to be.
   claim if result is some(deadline) {
-    deadline.last_day >= today and every day: Date {
-      terms.notice.is_in_time(day, deadline.renewal) == (day <= deadline.last_day)
-    }
+    deadline.last_day >= today and deadline.is_exact(terms.notice)
+  }
+
+  // It's for the first charge that can be avoided, and that notice hasn't stopped already.
+  claim if result is some(deadline) { is_left_to_avoid(deadline.renewal, entry, today) }
+  claim every day: Date {
+    if is_left_to_avoid(day, entry, today) { result is some(deadline) and deadline.renewal <= day }
   }
 
   soonest = entry.subscription.first_avoidable(today)
@@ -51,7 +63,42 @@ fn Item.rank(self) -> Int {
 // decided, if that has gone by with no notice given.
 pub data Errand { entry: Entry, effect: Effect, deadline: Deadline, missed: Deadline? }
 
+// A downgrade with no plan to go to changes nothing. Only a backup edited by hand could have one.
+spec fn needs_notice(entry: Entry) -> Bool {
+  match entry.decision?.choice {
+    none | some(:keep) => false
+    some(:downgrade) => entry.subscription.cheaper is not none
+    else => true
+  }
+}
+
+spec fn Deadline.is_exact(self, notice: Notice) -> Bool {
+  every day: Date { notice.is_in_time(day, @renewal) == (day <= @last_day) }
+}
+
+// An errand has the effect that the saving counts on, and the last day that's in time for it.
+spec fn Errand.is_dated_right(self, today: Date) -> Bool {
+  @effect == @entry.effect(today)
+    and @effect.start() == @deadline.renewal
+    and @deadline.is_exact(@entry.subscription.notice)
+    and @deadline.last_day >= @entry.notice_day(today)
+}
+
+// There's a warning just when it has become too late to start the change as it was decided.
+spec fn Errand.warns_if_missed(self, today: Date) -> Bool {
+  decision = @entry.decision else return false
+  terms = @entry.subscription
+  intended = effect_of(decision.choice, terms, decision.decided_on).start() else return false
+  if @entry.is_done() or terms.notice.is_in_time(today, intended) { return @missed is none }
+  @missed is some(missed) and missed.renewal == intended and missed.is_exact(terms.notice)
+}
+
 fn errand_for(entry: Entry, today: Date) -> Errand? {
+  claim (result is not none) == needs_notice(entry)
+  claim if result is some(errand) {
+    errand.entry == entry and errand.is_dated_right(today) and errand.warns_if_missed(today)
+  }
+
   claim (result is none) == (entry.effect(today) == :unchanged)
   claim if result is some(errand) { entry.is_done() or errand.deadline.last_day >= today }
 
@@ -70,10 +117,40 @@ fn deadline_for(entry: Entry, effect: Effect) -> Deadline? {
 }
 
 pub fn errands(entries: [Entry], today: Date) -> List<Errand> {
+  claim is_permutation(
+    result.map(errand => errand.entry),
+    entries.filter(entry => needs_notice(entry)),
+  )
+  claim every errand in result {
+    errand.is_dated_right(today) and errand.warns_if_missed(today)
+  }
+
   claim every i in 1..result.size {
     result[i - 1].deadline.last_day <= result[i].deadline.last_day
   }
 
   found = entries.filter_map(entry => errand_for(entry, today))
+  prove found.map(errand => errand.entry) == entries.filter(entry => needs_notice(entry))
   found.sorted_by(errand => errand.deadline.last_day.day_number())
+}
+
+// Nobody loses by using the time that the list gives them. Notice on any day through the deadline
+// has the same effect as notice at once, and after it the change starts later.
+pub proof fn waiting_for_the_deadline_costs_nothing(
+  choice: Choice,
+  terms: Subscription,
+  today: Date,
+  later: Date,
+) {
+  require today <= later
+  claim if effect_of(choice, terms, today) returns planned
+      and planned.start() is some(start)
+      and terms.notice.last_day_for(start) returns last_day
+      and effect_of(choice, terms, later) returns arranged {
+    if later <= last_day {
+      arranged == planned
+    } else {
+      arranged.start() is some(day) and day > start
+    }
+  }
 }

@@ -1,6 +1,6 @@
 import ./notice { Notice }
 import ./samples { date, decided, monthly }
-import ./subscription { Subscription }
+import ./subscription { CheaperPlan, ExitFee }
 
 const today = date("2027-03-01")
 
@@ -35,6 +35,22 @@ test "a decision doesn't move a subscription until notice is given" {
 test "only changes are errands" {
   entries = [decided(tv(), :keep, "2027-03-01"), decided(gym(), :cancel, "2027-03-01")]
   expect errands(entries, today).map(errand => errand.entry.subscription.name) == ["Gym"]
+}
+
+test "each kind of change is listed once by its own deadline, even in a tie" {
+  fee = ExitFee { amount: 5000, term_ends: date("2027-06-15"), is_per_renewal: false }
+  cheaper = CheaperPlan { price: 900, keeps_bundles: true }
+  entries = [
+    decided(Subscription { ..gym(), exit_fee: fee }, :cancel_at_term_end, "2027-03-01"),
+    decided(tv(), :pause(2), "2027-03-01"),
+    decided(Subscription { ..tv(), id: 3, cheaper }, :downgrade, "2027-03-01"),
+    Entry { subscription: Subscription { ..tv(), id: 4 } },
+    decided(monthly(5, "Paper", 800, "2027-01-05"), :cancel, "2027-02-01", "2027-02-02"),
+  ]
+
+  expect errands(entries, today).map(it => "{it.entry.subscription.id}: {it.deadline.last_day}")
+    == ["5: 2027-02-04", "1: 2027-03-09", "3: 2027-03-09", "2: 2027-06-02"]
+  expect errands([], today).is_empty()
 }
 
 test "an errand is missed on the day after its deadline, unless it was done" {
