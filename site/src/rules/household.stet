@@ -68,6 +68,17 @@ pub fn Household.update(edit self, terms: Subscription, today: Date) {
     }
   }
 
+  // Once a pause is booked, a billing date after it is never counted as skipped.
+  claim every i, was in old @entries {
+    if was.subscription.id == terms.id
+        and was.is_done()
+        and was.effect(today) returns :paused(_, until)
+        and until <= terms.schedule.first
+        and @entries[i].effect(today) returns effect {
+      effect.service_on(terms.schedule.first) == :usual
+    }
+  }
+
   edit entry = @entries[@position_of(terms.id) else return]
   if would_repeat(entry, terms.schedule.first, today) { entry.decision = none }
   entry.subscription = terms
@@ -75,20 +86,22 @@ pub fn Household.update(edit self, terms: Subscription, today: Date) {
 }
 
 // An edit undoes a decision by removing the plan or the term's end that was chosen, or by moving
-// the billing date past a pause or a stop that has begun.
+// the billing date past a pause or a stop that has begun, or past all of a pause that's booked.
 spec fn is_undone_by(terms: Subscription, entry: Entry, effect: Effect, today: Date) -> Bool {
   (entry.choice() == :downgrade and terms.cheaper is none)
     or (entry.choice() == :cancel_at_term_end and terms.exit_fee?.term_ends is none)
+    or (entry.is_done() and effect is :paused(_, until) and until <= terms.schedule.first)
     or (entry.choice() != :downgrade
       and effect.start() is some(start)
       and start <= today
       and start < terms.schedule.first)
 }
 
-// Someone who comes back after a pause or a cancellation enters their new billing date. The old
-// notice mustn't then skip those charges too.
+// Someone who comes back after a pause or a cancellation enters their new billing date, and may
+// know it as soon as a pause is booked. The old notice mustn't then skip those charges too.
 fn would_repeat(entry: Entry, first_charge: Date, today: Date) -> Bool {
   match entry.effect(today) {
+    :paused(_, until) if entry.is_done() and until <= first_charge => true
     :paused(from, _) | :stopped(from, _) => from <= today and from < first_charge
     :unchanged | :downgraded(_, _) => false
   }

@@ -79,6 +79,21 @@ test "a pause that has begun isn't taken again from a new billing date" {
   expect home.entries[1].decision is none
 }
 
+test "a pause that's booked isn't taken again from the day that billing resumes" {
+  var home = phone_and_tv()
+  home.decide(tv, :pause(2), today)
+  home.set_notice_given(tv, today)
+  home.update(monthly(tv, "TV", 1500, "2027-05-10"), today)
+  expect Ledger(home.entries, today, :every_change).after() == 12 * 3000 + 10 * 1500
+}
+
+test "a pause that's only been decided moves with the billing date" {
+  var home = phone_and_tv()
+  home.decide(tv, :pause(2), today)
+  home.update(monthly(tv, "TV", 1500, "2027-05-10"), today)
+  expect home.entries[1].effect(today) == :paused(date("2027-05-10"), date("2027-07-10"))
+}
+
 test "a pause is over on the day that billing resumes" {
   var home = phone_and_tv()
   home.decide(tv, :pause(2), today)
