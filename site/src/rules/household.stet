@@ -52,19 +52,19 @@ pub fn Household.add(edit self, terms: Subscription) -> Id {
 
 // A decision is kept, unless it no longer makes sense under the new terms.
 pub fn Household.update(edit self, terms: Subscription, today: Date) {
-  claim @entries.size == old @entries.size
-  claim every i, was in old @entries {
-    if was.subscription.id == terms.id {
-      @entries[i].subscription == terms
-    } else {
-      @entries[i] == was
-    }
+  claim if old @position_of(terms.id) is some(at) {
+    @entries == edited(old @entries, at, terms, today)
+  } else {
+    @entries == old @entries
   }
 
+  // A change that has begun is never put off until later.
   claim every i, was in old @entries {
-    if was.subscription.id == terms.id and was.effect(today) returns effect {
-      @entries[i].decision
-        == if is_undone_by(terms, was, effect, today) { none } else { was.decision }
+    if was.subscription.id == terms.id
+        and was.effect(today) returns before
+        and before.start() is some(start)
+        and start <= today {
+      @entries[i].decision is none or terms.schedule.first <= start
     }
   }
 
@@ -79,22 +79,44 @@ pub fn Household.update(edit self, terms: Subscription, today: Date) {
     }
   }
 
-  edit entry = @entries[@position_of(terms.id) else return]
+  position = @position_of(terms.id) else return
+  edit entry = @entries[position]
+
+  // A downgrade would start afresh at a later billing date, and earn its lost discounts until then.
+  is_on_cheaper_plan =
+    entry.effect(today) is :downgraded(from, _) and from <= today and from < terms.schedule.first
   if would_repeat(entry, terms.schedule.first, today) { entry.decision = none }
   entry.subscription = terms
   if entry.choice() is some(choice) and not is_offered(choice, terms) { entry.decision = none }
+  if is_on_cheaper_plan and terms.cheaper is some(plan) { @adopt(position, plan) }
+}
+
+// An edit replaces one subscription's terms. If it moves the billing date past a downgrade that has
+// begun, that's settled.
+spec fn edited(entries: [Entry], at: Int, terms: Subscription, today: Date) -> List<Entry> {
+  (entry, effect) = (entries[at], entries[at].effect(today))
+  decision = if is_undone_by(terms, entry, effect, today) { none } else { entry.decision }
+  replaced = entries.with_item_at(at, Entry { subscription: terms, decision })
+  if entry.choice() == :downgrade
+      and is_left_behind(effect, terms, today)
+      and terms.cheaper is some(plan) {
+    adopted(replaced, at, plan)
+  } else {
+    replaced
+  }
+}
+
+spec fn is_left_behind(effect: Effect, terms: Subscription, today: Date) -> Bool {
+  effect.start() is some(start) and start <= today and start < terms.schedule.first
 }
 
 // An edit undoes a decision by removing the plan or the term's end that was chosen, or by moving
-// the billing date past a pause or a stop that has begun, or past all of a pause that's booked.
+// the billing date past a change that has begun, or past all of a pause that's booked.
 spec fn is_undone_by(terms: Subscription, entry: Entry, effect: Effect, today: Date) -> Bool {
   (entry.choice() == :downgrade and terms.cheaper is none)
     or (entry.choice() == :cancel_at_term_end and terms.exit_fee?.term_ends is none)
     or (entry.is_done() and effect is :paused(_, until) and until <= terms.schedule.first)
-    or (entry.choice() != :downgrade
-      and effect.start() is some(start)
-      and start <= today
-      and start < terms.schedule.first)
+    or is_left_behind(effect, terms, today)
 }
 
 // Someone who comes back after a pause or a cancellation enters their new billing date, and may

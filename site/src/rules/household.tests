@@ -94,6 +94,16 @@ test "a pause that's only been decided moves with the billing date" {
   expect home.entries[1].effect(today) == :paused(date("2027-05-10"), date("2027-07-10"))
 }
 
+test "a downgrade that has begun isn't put off by entering the next charge" {
+  var home = phone_and_tv()
+  home.decide(phone, :downgrade, today)
+  home.set_notice_given(phone, today)
+  april = date("2027-04-01")
+  cheaper = home.entries[0].subscription.cheaper
+  home.update(Subscription { ..monthly(phone, "Phone", 3000, "2027-04-20"), cheaper }, april)
+  expect Ledger(home.entries, april, :every_change).after() == 12 * 2000 + 12 * 1500
+}
+
 test "a pause is over on the day that billing resumes" {
   var home = phone_and_tv()
   home.decide(tv, :pause(2), today)
