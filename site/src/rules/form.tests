@@ -23,6 +23,11 @@ test "opening a subscription and saving it changes nothing" {
   }
 }
 
+test "no notice at all is a day's notice, whatever its unit" {
+  form = Form { ..filled(), notice_length: 0, notice_unit: :months }
+  expect form.subscription([]).notice == Notice { length: 1, unit: :days }
+}
+
 test "each mistake is pinned on its field" {
   expect wrong_field(Form { ..filled(), name: " " }) == :title
   expect wrong_field(Form { ..filled(), price: none }) == :price

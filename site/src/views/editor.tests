@@ -1,5 +1,5 @@
 import test_tabs { BrowserTab, css, open_tab, role }
-import ../visits { choose, decide, open_example, open_name, review }
+import ../visits { choose, decide, open_example, open_name, review, show }
 
 with test_tabs
 
@@ -85,6 +85,31 @@ test "editing a price keeps the decision, and works its saving out again" {
   tab.click("Save")
   expect tab.texts(css(".saving")) == ["$260.26"]
   expect tab.count(css(".queue li")) == 7
+}
+
+test "a booked pause outlasts a corrected date, but doesn't move to the day that it ends" {
+  tab = open_example()
+  decide(tab, "Cadence Music", "Pause")
+  show(tab, "To do")
+  tab.click("Done: Cadence Music")
+  show(tab, "Review")
+  for (charge, saving) in [("2027-03-16", "$26.97"), ("2027-06-16", "$0.00")] {
+    tab.click("Edit")
+    tab.type("Next charge, or a past one", charge)
+    tab.click("Save")
+    expect tab.texts(css(".saving")) == [saving]
+  }
+}
+
+test "waiting out a fee leaves at the end of a free trial that's entered later" {
+  tab = open_example()
+  decide(tab, "Ironworks Gym", "Cancel")
+  choose(tab, "Leave Jun 30, 2027 with no fee")
+  tab.click("Edit")
+  tab.click("It's a free trial until then")
+  tab.click("Save")
+  expect tab.texts(css(".deadline strong")) == ["Wednesday, Mar 17, 2027"]
+  expect tab.texts(css(".saving")) == ["$588.00"]  // 12 × 49
 }
 
 test "Downgrade asks for a price when none is known" {

@@ -1,5 +1,6 @@
-import test_tabs { BrowserTab, css }
-import ../visits { choose, decide, open_example, return_after, review, show }
+import test_tabs { BrowserTab, css, open_tab, wait }
+import time
+import ../visits { choose, decide, open_example, open_name, return_after, review, show }
 
 with test_tabs
 
@@ -27,6 +28,7 @@ test "a whole review ends in a dated list" {
     "Downgrade Attic Cloud by Apr 10, 2027",
     "Cancel Ironworks Gym by Jun 16, 2027",
   ]
+  expect tab.texts(css(".errand .date-tile b")) == ["2", "13", "10", "16"]
   expect tab.texts(css(".errand p")) == [
     "Service runs through Mar 3 and stops on Mar 4, 2027.",
     "Service pauses on Mar 14, 2027, and billing resumes on Jun 14, 2027.",
@@ -68,6 +70,40 @@ test "a missed deadline takes its charge out of the saving" {
   tab.click("I'll use the new date")
   expect tab.count(css(".missed")) == 0
   expect tab.texts(css(".saving")) == ["$76.89"]
+}
+
+test "a missed pause is still a pause on its new date" {
+  first = open_example()
+  decide(first, "Lantern TV", "Pause")
+  tab = return_after(first, 9)
+  tab.click("I'll use the new date")
+  show(tab, "To do")
+  expect tab.texts(css(".errand p"))
+    == ["Service pauses on Apr 10, 2027, and billing resumes on Jul 10, 2027."]
+}
+
+test "a tick just after midnight is too late, though the page hasn't noticed the date yet" {
+  with_tv_to_cancel().close()
+  last_seconds = time.parse("2027-03-09T23:59:55Z") else panic("that isn't a time")
+  wait(last_seconds - Clock.now())
+  tab = open_tab("/")
+  show(tab, "To do")
+  wait(10s)
+  expect tab.texts(css(".errand h3")) == ["Cancel Lantern TV by Mar 9, 2027"]
+  tab.click("Done: Lantern TV")
+  expect tab.is_visible("Notice given by Mar 10, 2027.")
+  expect tab.texts(css(".saving")) == ["$76.89"]
+}
+
+test "once notice is given for the term's end, no earlier deadline is shown" {
+  tab = open_example()
+  decide(tab, "Ironworks Gym", "Cancel")
+  choose(tab, "Leave Jun 30, 2027 with no fee")
+  expect tab.count(css(".deadline")) == 1
+  show(tab, "To do")
+  tab.click("Done: Ironworks Gym")
+  show(tab, "Review")
+  expect open_name(tab) == "Ironworks Gym" and tab.count(css(".deadline")) == 0
 }
 
 test "notice that was given in time can be recorded late" {
