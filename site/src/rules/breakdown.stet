@@ -1,7 +1,7 @@
 // Two ways to take a ledger apart, neither of which loses a cent.
 import time { Date, YearMonth }
 import ./dates { last_day_of_year_from, month_number }
-import ./ledger { Ledger }
+import ./ledger { Ledger, Line }
 import ./subscription { Id }
 
 // Where one change's saving comes from. `lost_discounts` has how much more each of the other
@@ -32,10 +32,18 @@ pub fn Receipt.new(ledger: Ledger, changed: Id) -> Receipt {
 
 pub data MonthTotal { month: YearMonth, before: Int = 0, after: Int = 0 }
 
+spec fn MonthTotal.is_sum_of(self, lines: [Line]) -> Bool {
+  @before == lines.sum(line => if line.day.year_month() == @month { line.before } else { 0 })
+    and @after == lines.sum(line => if line.day.year_month() == @month { line.after } else { 0 })
+}
+
 // Unless it starts on the 1st, the year touches thirteen months.
 pub fn by_month(ledger: Ledger, today: Date) -> List<MonthTotal> {
   claim result.sum(it => it.before) == ledger.lines.sum(line => line.before)
   claim result.sum(it => it.after) == ledger.lines.sum(line => line.after)
+
+  // Each month has just its own charges.
+  claim every total in result { total.is_sum_of(ledger.lines) }
 
   last_month = last_day_of_year_from(today).year_month()
   var totals = today.year_month().through(last_month).map(month => MonthTotal { month })
@@ -44,8 +52,15 @@ pub fn by_month(ledger: Ledger, today: Date) -> List<MonthTotal> {
 
     // In both columns, the months hold just the lines so far.
     invariant totals.sum(it => it.after) == ledger.lines[..i].sum(it => it.after)
+    invariant every at, total in totals {
+      total.month.year * 12 + total.month.month == month_number(today) + at
+    }
 
-    edit total = totals[month_number(line.day) - month_number(today)]
+    invariant every total in totals { total.is_sum_of(ledger.lines[..i]) }
+
+    position = month_number(line.day) - month_number(today)
+    prove every at, total in totals { (total.month == line.day.year_month()) == (at == position) }
+    edit total = totals[position]
     total.before += line.before
     total.after += line.after
   }

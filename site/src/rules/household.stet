@@ -219,6 +219,9 @@ pub fn Household.set_notice_given(edit self, id: Id, day: Date?) {
 
 // Whether a change has been made and has run its course, so that there's something new to decide.
 pub fn is_over(entry: Entry, today: Date) -> Bool {
+  // A change that the provider hasn't been told about is never taken as made.
+  claim if result { entry.is_done() and entry.has_change() }
+
   entry.is_done() and match entry.effect(today) {
     :unchanged => false
     :paused(_, until) => until <= today

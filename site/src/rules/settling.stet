@@ -134,36 +134,79 @@ pub proof fn settling_changes_no_charge(entries: [Entry], at: Int, today: Date) 
 
   if not has_effects(entries, today) or not is_over(entries[at], today) { return }
 
-  id = entries[at].subscription.id
   effect = entries[at].effect(today)
-  after = settled(entries, at, effect)
-  prove every entry in entries {
-    unbundled(entry, id).effect(today) returns _
-      and unbundled(entry, id).effect(today) == entry.effect(today)
-  } by {
-    discounts_move_no_date(entry, id, today)
-  }
-
-  prove has_effects(after, today)
-
-  (was, now) = (accounts_of(entries, today), accounts_of(after, today))
-  if effect is :stopped(_, _) {
-    prove every i in 0..now.size {
-      now[i] == without_discounts(was[if i < at { i } else { i + 1 }], id)
-    }
-
-    prove now == was.without(at).map(account => without_discounts(account, id))
-  }
-
+  settled_accounts(entries, at, effect, today)
+  (was, now) = (accounts_of(entries, today), accounts_of(settled(entries, at, effect), today))
+  prove was[at] == Account { terms: entries[at].subscription, effect }
+  prove every i, other in was { i == at or other.terms.id != was[at].terms.id }
   prove every day: Date {
     if day >= today { due_on(was, day) == due_on(now, day) }
   } by {
+    prove has_in_bundles(was, was[at].terms.id, day) == was[at].counts_in_bundles(day)
     match effect {
-      :stopped(_, _) => removing_changes_no_charge(was, now, at, day)
-      :downgraded(_, plan) if not plan.keeps_bundles =>
+      :stopped(_, _) => removing_changes_no_charge(was, now, at, entries[at].subscription.id, day)
+      :downgraded(_, plan) if not plan.keeps_bundles => {
+        prove every i in 0..was.size {
+          i == at or now[i] == without_discounts(was[i], was[at].terms.id)
+        }
+
+        prove now[at].effect == :unchanged and now[at].terms.discounts.is_empty()
+        prove now[at].charge_on(day, now) == plan.price
         leaving_bundles_changes_no_charge(was, now, at, day)
+      }
       else => replacing_changes_no_charge(was, now, at, day)
     }
+  }
+}
+
+// The other subscriptions keep their effects, and lose nothing but discounts.
+proof fn settled_accounts(entries: [Entry], at: Int, effect: Effect, today: Date) {
+  require 0 <= at < entries.size and has_effects(entries, today)
+
+  spec id = entries[at].subscription.id
+  spec after = settled(entries, at, effect)
+  claim has_effects(after, today)
+  claim if effect is :stopped(_, _) {
+    accounts_of(after, today)
+      == accounts_of(entries, today).without(at).map(it => without_discounts(it, id))
+  }
+
+  claim if effect is :downgraded(_, plan) and not plan.keeps_bundles {
+    every i in 0..entries.size {
+      i == at or account_of(after[i], today) == without_discounts(account_of(entries[i], today), id)
+    }
+  }
+
+  match effect {
+    :stopped(_, _) => {
+      unbundled_accounts(entries.without(at), id, today)
+      prove accounts_of(entries.without(at), today) == accounts_of(entries, today).without(at)
+    }
+    :downgraded(_, plan) if not plan.keeps_bundles => {
+      unbundled_accounts(entries, id, today)
+      replaced_effects(entries.map(entry => unbundled(entry, id)), at, after[at], today)
+    }
+    else => replaced_effects(entries, at, after[at], today)
+  }
+}
+
+proof fn replaced_effects(entries: [Entry], at: Int, entry: Entry, today: Date) {
+  require 0 <= at < entries.size and has_effects(entries, today) and entry.decision is none
+  claim has_effects(entries.with_item_at(at, entry), today)
+}
+
+proof fn unbundled_accounts(entries: [Entry], id: Id, today: Date) {
+  require has_effects(entries, today)
+
+  spec after = entries.map(entry => unbundled(entry, id))
+  claim has_effects(after, today)
+  claim accounts_of(after, today)
+    == accounts_of(entries, today).map(it => without_discounts(it, id))
+
+  prove every i in 0..entries.size {
+    after[i].effect(today) returns _ and after[i].effect(today) == entries[i].effect(today)
+  } by {
+    discounts_move_no_date(entries[i], id, today)
   }
 }
 
@@ -172,10 +215,8 @@ spec fn without_discounts(account: Account, id: Id) -> Account {
   Account { ..account, terms: Subscription { ..account.terms, discounts } }
 }
 
-proof fn removing_changes_no_charge(was: [Account], now: [Account], at: Int, day: Date) {
-  require 0 <= at < was.size
-
-  spec id = was[at].terms.id
+proof fn removing_changes_no_charge(was: [Account], now: [Account], at: Int, id: Id, day: Date) {
+  require 0 <= at < was.size and was[at].terms.id == id
 
   require now == was.without(at).map(account => without_discounts(account, id))
   require not has_in_bundles(was, id, day) and was[at].due_on(day, was) == 0
