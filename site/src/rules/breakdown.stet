@@ -56,10 +56,10 @@ pub fn by_month(ledger: Ledger, today: Date) -> List<MonthTotal> {
       total.month.year * 12 + total.month.month == month_number(today) + at
     }
 
+    // Each month holds its own lines so far.
     invariant every total in totals { total.is_sum_of(ledger.lines[..i]) }
 
     position = month_number(line.day) - month_number(today)
-    prove every at, total in totals { (total.month == line.day.year_month()) == (at == position) }
     edit total = totals[position]
     total.before += line.before
     total.after += line.after

@@ -184,7 +184,6 @@ pub fn Household.ledger_if(self, id: Id, choice: Choice, today: Date) -> Ledger 
 
   var imagined = copy self
   imagined.decide(id, choice, today)
-  prove identical(imagined.entries, with_choice(@entries, id, choice, today))
   Ledger(imagined.entries, today, :change_to(id))
 }
 
@@ -299,7 +298,6 @@ pub fn Household.start_new_review(edit self, today: Date) {
     spec before = @entries
     @settle(id, today)
     proof settling.turns_add_up(ids[..count], id, start, before, @entries, today)
-    prove ids[..count] + [id] == ids[..count + 1]
   }
 
   proof settling.reopening_changes_no_charge(@entries, today)

@@ -81,8 +81,6 @@ pub fn Schedule.between(self, from: Date, until: Date) -> List<Date> {
       renewals.has(day) == (from <= day < until and day < renewal and @renews_on(day))
     }
 
-    invariant every i in 1..renewals.size { renewals[i - 1] < renewals[i] }
-
     renewals.push(renewal)
     renewal = @next(days_later(renewal, 1))
   }
@@ -102,11 +100,11 @@ pub fn Schedule.skip(self, renewal: Date, count: Size) -> Date {
   for i in 0..count {
     invariant @renews_on(later) and later >= renewal and passed.size == i
     invariant if i > 0 { later > renewal }
+
+    // `passed` has just the renewals that have been skipped so far.
     invariant every day: Date {
       passed.has(day) == (renewal <= day < later and @renews_on(day))
     }
-
-    invariant every j in 1..passed.size { passed[j - 1] < passed[j] }
 
     spec passed += [later]
     later = @next(days_later(later, 1))
@@ -126,8 +124,6 @@ proof fn is_listed_by_between(schedule: Schedule, from: Date, until: Date, days:
   claim if schedule.between(from, until) returns listed { listed == days }
 
   if schedule.between(from, until) returns listed {
-    prove every day in listed { days.has(day) }
-    prove every day in days { listed.has(day) }
     same_members_sorted(listed, days, (a, b) => a < b)
   }
 }

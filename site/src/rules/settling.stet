@@ -69,6 +69,7 @@ pub spec fn are_settled(ids: [Id], before: [Entry], after: [Entry], today: Date)
   }
 }
 
+// Settling one more subscription is one step of a new review.
 pub proof fn turns_add_up(
   ids: [Id],
   id: Id,
@@ -82,6 +83,7 @@ pub proof fn turns_add_up(
   }
 }
 
+// Settling one subscription leaves the others with their decisions and their dates.
 pub proof fn settling_spares_the_rest(entries: [Entry], at: Int, today: Date) {
   require is_only_one_with_its_id(entries, at)
 
@@ -95,15 +97,11 @@ pub proof fn settling_spares_the_rest(entries: [Entry], at: Int, today: Date) {
   after = settled(entries, at, entries[at].effect(today))
   settling_changes_no_charge(entries, at, today)
   if has_ended(entries[at], today) {
-    prove every i in 0..at { becomes(entries[i], after[i], false, today) } by {
-      discounts_move_no_date(entries[i], id, today)
-    }
+    prove every i in 0..at { becomes(entries[i], after[i], false, today) }
 
     prove every i in at..after.size { becomes(entries[i + 1], after[i], false, today) } by {
       discounts_move_no_date(entries[i + 1], id, today)
     }
-
-    prove every i in at + 1..entries.size { becomes(entries[i], after[i - 1], false, today) }
   } else {
     prove every i in 0..entries.size { becomes(entries[i], after[i], i == at, today) } by {
       discounts_move_no_date(entries[i], id, today)
@@ -122,10 +120,10 @@ pub proof fn reopening_changes_no_charge(entries: [Entry], today: Date) {
   claim if has_effects(entries, today) { pay_the_same(entries, after, today) }
 
   if not has_effects(entries, today) { return }
-  prove has_effects(after, today)
   prove accounts_of(after, today) == accounts_of(entries, today)
 }
 
+// A change that's over has already had all its effect, so making it part of the terms has no more.
 pub proof fn settling_changes_no_charge(entries: [Entry], at: Int, today: Date) {
   require is_only_one_with_its_id(entries, at)
   claim if has_effects(entries, today) and is_over(entries[at], today) {
@@ -183,6 +181,7 @@ proof fn settled_accounts(entries: [Entry], at: Int, effect: Effect, today: Date
       prove accounts_of(entries.without(at), today) == accounts_of(entries, today).without(at)
     }
     :downgraded(_, plan) if not plan.keeps_bundles => {
+      // The discounts go first, and then the entry is replaced.
       unbundled_accounts(entries, id, today)
       replaced_effects(entries.map(entry => unbundled(entry, id)), at, after[at], today)
     }
@@ -202,12 +201,6 @@ proof fn unbundled_accounts(entries: [Entry], id: Id, today: Date) {
   claim has_effects(after, today)
   claim accounts_of(after, today)
     == accounts_of(entries, today).map(it => without_discounts(it, id))
-
-  prove every i in 0..entries.size {
-    after[i].effect(today) returns _ and after[i].effect(today) == entries[i].effect(today)
-  } by {
-    discounts_move_no_date(entries[i], id, today)
-  }
 }
 
 spec fn without_discounts(account: Account, id: Id) -> Account {
@@ -215,25 +208,18 @@ spec fn without_discounts(account: Account, id: Id) -> Account {
   Account { ..account, terms: Subscription { ..account.terms, discounts } }
 }
 
+// These three take one day, for each way of settling.
 proof fn removing_changes_no_charge(was: [Account], now: [Account], at: Int, id: Id, day: Date) {
   require 0 <= at < was.size and was[at].terms.id == id
-
   require now == was.without(at).map(account => without_discounts(account, id))
   require not has_in_bundles(was, id, day) and was[at].due_on(day, was) == 0
 
   claim due_on(was, day) == due_on(now, day)
 
   rest = was.without(at)
-  prove every i in 0..was.size {
-    i == at or rest[if i < at { i } else { i - 1 }] == was[i]
-  }
 
   prove every other: Id {
     has_in_bundles(was, other, day) == has_in_bundles(rest, other, day)
-  }
-
-  prove every other: Id {
-    has_in_bundles(rest, other, day) == has_in_bundles(now, other, day)
   }
 
   prove every i in 0..rest.size { rest[i].due_on(day, was) == now[i].due_on(day, now) } by {
@@ -254,15 +240,9 @@ proof fn leaving_bundles_changes_no_charge(was: [Account], now: [Account], at: I
 
   claim due_on(was, day) == due_on(now, day)
 
-  prove every other: Id {
-    other == id or has_in_bundles(was, other, day) == has_in_bundles(now, other, day)
-  }
-
   prove every i in 0..was.size { was[i].due_on(day, was) == now[i].due_on(day, now) } by {
     unearned_discounts_are_worthless(was[i], id, was, now, day)
   }
-
-  same_items_same_total(was, now, was, day)
 }
 
 proof fn replacing_changes_no_charge(was: [Account], now: [Account], at: Int, day: Date) {
@@ -279,10 +259,9 @@ proof fn replacing_changes_no_charge(was: [Account], now: [Account], at: Int, da
   }
 
   prove every i in 0..was.size { was[i].due_on(day, was) == now[i].due_on(day, now) }
-
-  same_items_same_total(was, now, was, day)
 }
 
+// A discount that isn't being earned can be dropped.
 proof fn unearned_discounts_are_worthless(
   account: Account,
   id: Id,
@@ -296,8 +275,6 @@ proof fn unearned_discounts_are_worthless(
   }
 
   claim account.due_on(day, was) == without_discounts(account, id).due_on(day, now)
-
-  prove account.discount_on(day, was) == without_discounts(account, id).discount_on(day, now)
 }
 
 proof fn same_items_same_total(kept: [Account], now: [Account], was: [Account], day: Date) {
