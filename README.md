@@ -24,6 +24,7 @@ The brief leaves these open, and a provider's contract may say otherwise. This i
 - **When does a change start?** At a renewal, with no refunds or part periods. A pause or a downgrade needs the same notice as a cancellation. A pause skips 1 to 12 renewals, and doesn't extend a contract.
 - **Who pays an exit fee?** Only a cancellation, on the day that service stops, and not one at the end of a free trial. If the fee lapses, you can choose to wait, and then leave at the first avoidable renewal that's free of it. That's the end of a free trial, while there's still time for it.
 - **When is a bundle discount lost?** On each charge that falls while the other service is stopped, paused, or on a cheaper plan that doesn't count in bundles. Discounts add up, but never take a charge below zero.
+- **What if terms are edited after notice is given?** The edit is taken as a correction, so the change's dates are worked out again from the day of notice. They may then differ from what the provider was told.
 - **What is the coming year?** It runs from today to the day before the same date next year, so savings move with the days.
 
 ## Other things you'll notice
@@ -37,16 +38,21 @@ The brief leaves these open, and a provider's contract may say otherwise. This i
 
 ## The rules, and how they're checked
 
-The rules are in site/src/rules, which has no state or views. A proof covers every call that returns. It isn't proved that none panics, as one would with a clock set to the year 9999.
+The rules are in site/src/rules, which has no state or views. A proof covers every call that returns. It isn't proved that none panics, as deciding would with a clock set past 2199.
 
-| Rule | Proved | Only tested |
+| Rule | Proved | Where the proof stops |
 |-|-|-|
-| A saving is the difference between the year's charges without and with the change, to the cent. | The saving is that difference, for one change or all of them. Its breakdowns by cause and by month add up to it. | The amount of each charge and exit fee, whether a fee falls in the year, and passing the household's entries to the comparison. |
-| An unavoidable charge never counts as saved. | No change, to that subscription or another, lowers a charge whose deadline passed before notice was given. Until it's given, notice is taken to be today. Canceling at once stops every renewal that it's in time for. | Recording the day of notice, how long a pause lasts, and that the other changes start no later than they have to. |
-| Month-end billing stays right through short months. | Monthly billing on the last day falls on each month's last day, and the 29th or 30th comes back after February. For any period, the year has each renewal day once. | Which days the other periods renew on, and reading the billing day from the form. |
-| The queue goes by the last day to give notice. | It has each subscription once, in that order. Each deadline is today or later, and is exactly the last day that's in time for its charge. Until notice is given, that's the first avoidable charge. | What counts as in time for days' or months' notice, and which charge comes next once notice is given. |
+| A saving is the difference between the year's charges without and with the change, to the cent. | The saving is that difference, for one change, for all of them, and for an option that isn't chosen yet. The charges are written out separately in bill.stet, with each price, each discount and whether an exit fee falls in the year. A fee has the amount that its terms give. Each month's total has just that month's charges, and the breakdown by cause adds up to the saving. | Which cause an amount is put under is only tested. |
+| An unavoidable charge never counts as saved. | A charge is marked as unavoidable just when its deadline passed before notice was given, and no change, to that subscription or another, lowers it. Until it's given, notice is taken to be today. Ticking a change off records the day and keeps the dates that were shown, which then stay put as the days pass. | Reading today's date is only tested. An edit works the dates out again from the new terms. |
+| Month-end billing stays right through short months. | For every period in months, each billed month has one renewal: on the usual day, or on the last if the month is too short. That includes quarters on the 31st and years on February 29. Periods in weeks ignore months. The year has each renewal once, and the form never guesses a billing day that's in doubt. | That the form accepts good terms, and reads the other fields rightly, is only tested. |
+| A change starts as soon as it can. | A pause, a downgrade or a cancellation starts at the first avoidable renewal. A pause skips just as many renewals as were chosen. Waiting out a fee leaves at the first avoidable renewal that's free of it. | Which options the page offers is only tested. |
+| The queue goes by the last day to give notice. | It has each subscription once, in that order. Each deadline is for the first avoidable charge that notice hasn't already stopped. It's today or later, and counts back exactly the days or months of notice. | |
+| The result is a dated list. | It has each change once, in order of deadline. Each date is the last day in time for that change: notice on any day until then has the same effect, and after it the change starts later. A deadline counts as missed just when it's too late for the change as it was decided, and no notice was given. | The wording and the calendar file are only tested. The file hasn't been tried in a calendar app. |
+| Decisions aren't lost, and tidying up changes no charge. | Deciding and ticking off touch only that subscription. An edit keeps its decision, except as described above. Settling a change and starting a new review leave what's due on every day to come as it was. A new review removes only subscriptions that have stopped, and keeps just the changes that are under way. Only a change that's ticked off is ever over. | That a change counts as over no later than it should is only tested. |
 
-Savings are also compared with a slow model that lives through each day, for generated households (site/src/rules/model.tests). All that the page shows is only tested, against figures worked out by hand. So are saving, undo, two tabs at once, backups and the calendar file, which hasn't been tried in a calendar app.
+Savings are also compared with a slow model that lives through each day, for generated households (site/src/rules/model.tests). What the page passes to the rules, and all that it shows, is only tested, against figures worked out by hand. So are saving, undo, two tabs at once and backups.
+
+Whenever a saved household or a backup is read, its amounts, its years and its ids being distinct are checked. The year of a decision or a tick is checked when it's made.
 
 ## Stet's parts
 
