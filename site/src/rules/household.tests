@@ -87,6 +87,17 @@ test "a pause that's booked isn't taken again from the day that billing resumes"
   expect Ledger(home.entries, today, :every_change).after() == 12 * 3000 + 10 * 1500
 }
 
+test "a pause that's over isn't taken again under new terms" {
+  var home = phone_and_tv()
+  home.decide(tv, :pause(2), today)
+  home.set_notice_given(tv, today)
+  var terms = copy home.entries[tv].subscription
+  if each(true, false) { terms.notice.length = 90 } else { terms.schedule.period = :quarterly }
+  may = date("2027-05-15")
+  home.update(terms, may)
+  expect Ledger(home.entries, may, :every_change).saving() == 0
+}
+
 test "a pause that's only been decided moves with the billing date" {
   var home = phone_and_tv()
   home.decide(tv, :pause(2), today)
