@@ -58,7 +58,7 @@ pub fn Household.update(edit self, terms: Subscription, today: Date) {
     @entries == old @entries
   }
 
-  // A change that has begun is never put off until later.
+  // A change that has begun never starts afresh at a later billing date.
   claim every i, was in old @entries {
     if was.subscription.id == terms.id
         and was.effect(today) returns before
@@ -76,6 +76,18 @@ pub fn Household.update(edit self, terms: Subscription, today: Date) {
         and until <= terms.schedule.first
         and @entries[i].effect(today) returns effect {
       effect.service_on(terms.schedule.first) == :usual
+    }
+  }
+
+  // A pause that's over never skips another charge, whichever terms are edited.
+  claim every i, was in old @entries {
+    if was.subscription.id == terms.id
+        and was.effect(today) returns :paused(_, until)
+        and until <= today
+        and @entries[i].effect(today) returns effect {
+      every day: Date {
+        if day >= today { effect.service_on(day) == :usual }
+      }
     }
   }
 
