@@ -123,11 +123,13 @@ spec fn is_left_behind(effect: Effect, terms: Subscription, today: Date) -> Bool
 }
 
 // An edit undoes a decision by removing the plan or the term's end that was chosen, or by moving
-// the billing date past a change that has begun, or past all of a pause that's booked.
+// the billing date past a change that has begun, or past all of a pause that's booked. Any edit
+// settles a pause that's over.
 spec fn is_undone_by(terms: Subscription, entry: Entry, effect: Effect, today: Date) -> Bool {
   (entry.choice() == :downgrade and terms.cheaper is none)
     or (entry.choice() == :cancel_at_term_end and terms.exit_fee?.term_ends is none)
     or (entry.is_done() and effect is :paused(_, until) and until <= terms.schedule.first)
+    or (effect is :paused(_, until) and until <= today)
     or is_left_behind(effect, terms, today)
 }
 
@@ -135,7 +137,7 @@ spec fn is_undone_by(terms: Subscription, entry: Entry, effect: Effect, today: D
 // know it as soon as a pause is booked. The old notice mustn't then skip those charges too.
 fn would_repeat(entry: Entry, first_charge: Date, today: Date) -> Bool {
   match entry.effect(today) {
-    :paused(_, until) if entry.is_done() and until <= first_charge => true
+    :paused(_, until) if entry.is_done() and (until <= first_charge or until <= today) => true
     :paused(from, _) | :stopped(from, _) => from <= today and from < first_charge
     :unchanged | :downgraded(_, _) => false
   }
