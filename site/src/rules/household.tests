@@ -87,6 +87,17 @@ test "a pause that's booked isn't taken again from the day that billing resumes"
   expect Ledger(home.entries, today, :every_change).after() == 12 * 3000 + 10 * 1500
 }
 
+test "a service earns no discount while it waits for its new billing date" {
+  var home = phone_and_tv()
+  home.decide(phone, each(Choice.pause(2), :cancel), today)
+  home.set_notice_given(phone, today)
+  april = date("2027-04-01")
+  for name in ["Phone", "Mobile"] {
+    home.update(monthly(phone, name, 3000, "2027-05-20"), april)
+    expect Ledger(home.entries, april, :every_change).after() == 11 * 3000 + 2 * 1500 + 10 * 1000
+  }
+}
+
 test "a pause that's over isn't taken again under new terms" {
   var home = phone_and_tv()
   home.decide(tv, :pause(2), today)
