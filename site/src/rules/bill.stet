@@ -57,8 +57,10 @@ pub spec fn Account.counts_in_bundles(self, day: Date) -> Bool {
   }
 }
 
+pub spec fn Account.earns_discounts(self, day: Date) -> Bool { @counts_in_bundles(day) }
+
 pub spec fn has_in_bundles(accounts: [Account], id: Id, day: Date) -> Bool {
-  any other in accounts { other.terms.id == id and other.counts_in_bundles(day) }
+  any other in accounts { other.terms.id == id and other.earns_discounts(day) }
 }
 
 pub spec fn Account.discount_on(self, day: Date, accounts: [Account]) -> Int {

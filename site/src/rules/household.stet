@@ -2,7 +2,7 @@
 // isn't there does nothing, since another tab may have just removed it.
 import json { Json }
 import time { Date }
-import ./bill { has_effects, pay_the_same }
+import ./bill { account_of, has_effects, pay_the_same }
 import ./decision { Choice, Decision, Effect, Entry }
 import ./ledger { Ledger }
 import ./settling { adopted, are_settled, has_ended, removed, reopened, settled, unbundled }
@@ -87,6 +87,20 @@ pub fn Household.update(edit self, terms: Subscription, today: Date) {
         and @entries[i].effect(today) returns effect {
       every day: Date {
         if day >= today { effect.service_on(day) == :usual }
+      }
+    }
+  }
+
+  // Dropping a pause or a stop that's booked brings no discount back before the new billing date.
+  claim every i, was in old @entries {
+    if was.subscription.id == terms.id
+        and was.is_done()
+        and was.effect(today) returns (:paused(_, _) | :stopped(_, _))
+        and @entries[i].decision is none {
+      every day: Date {
+        if today <= day < terms.schedule.first and not account_of(was, today).earns_discounts(day) {
+          not account_of(@entries[i], today).earns_discounts(day)
+        }
       }
     }
   }
