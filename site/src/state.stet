@@ -72,6 +72,7 @@ pub fn decide(id: Id, choice: Choice) { change((it, day) => it.decide(id, choice
 pub fn remove(id: Id) { change((it, _) => it.remove(id)) }
 
 pub fn settle(id: Id) { change((it, day) => it.settle(id, day)) }
+pub fn mark_running(id: Id) { change((it, _) => it.mark_running(id)) }
 pub fn set_done_on(id: Id, day: Date) { change((it, _) => it.set_notice_given(id, day)) }
 
 pub fn set_done(id: Id, is_done: Bool) {

@@ -57,7 +57,10 @@ pub spec fn Account.counts_in_bundles(self, day: Date) -> Bool {
   }
 }
 
-pub spec fn Account.earns_discounts(self, day: Date) -> Bool { @counts_in_bundles(day) }
+pub spec fn Account.earns_discounts(self, day: Date) -> Bool {
+  is_off = @terms.off_since is some(since) and since <= day < @terms.schedule.first
+  @counts_in_bundles(day) and not is_off
+}
 
 pub spec fn has_in_bundles(accounts: [Account], id: Id, day: Date) -> Bool {
   any other in accounts { other.terms.id == id and other.earns_discounts(day) }

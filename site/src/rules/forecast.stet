@@ -67,6 +67,8 @@ pub fn Course.without(self, scope: Scope) -> Course {
 }
 
 pub fn Course.earns_discounts(self, day: Date) -> Bool {
+  if @terms.is_off_on(day) { return false }
+
   match @effect.service_on(day) {
     :usual => true
     :cheaper(plan) => plan.keeps_bundles

@@ -53,7 +53,8 @@ pub fn Household.add(edit self, terms: Subscription) -> Id {
 // A decision is kept, unless it no longer makes sense under the new terms.
 pub fn Household.update(edit self, terms: Subscription, today: Date) {
   claim if old @position_of(terms.id) is some(at) {
-    @entries == edited(old @entries, at, terms, today)
+    off_since = @entries[at].subscription.off_since
+    @entries == edited(old @entries, at, Subscription { ..terms, off_since }, today)
   } else {
     @entries == old @entries
   }
@@ -105,15 +106,27 @@ pub fn Household.update(edit self, terms: Subscription, today: Date) {
     }
   }
 
+  // A later edit doesn't forget that the service is off, and none turns a running service off.
+  claim if old @position_of(terms.id) is some(at) and old @entries[at].effect(today) returns _ {
+    (was, now) = (old @entries[at], @entries[at].subscription)
+    is_running = account_of(was, today).earns_discounts(today)
+    not (is_running and now.is_off_on(today)) and every day: Date {
+      if today <= day < terms.schedule.first and was.subscription.is_off_on(day) {
+        now.is_off_on(day)
+      }
+    }
+  }
+
   position = @position_of(terms.id) else return
   edit entry = @entries[position]
 
   // A downgrade would start afresh at a later billing date, and earn its lost discounts until then.
   is_on_cheaper_plan =
     entry.effect(today) is :downgraded(from, _) and from <= today and from < terms.schedule.first
-  if would_repeat(entry, terms.schedule.first, today) { entry.decision = none }
-  entry.subscription = terms
-  if entry.choice() is some(choice) and not is_offered(choice, terms) { entry.decision = none }
+  is_dropped = would_repeat(entry, terms.schedule.first, today)
+    or (entry.choice() is some(choice) and not is_offered(choice, terms))
+  entry.subscription = Subscription { ..terms, off_since: off_since(entry, is_dropped, today) }
+  if is_dropped { entry.decision = none }
   if is_on_cheaper_plan and terms.cheaper is some(plan) { @adopt(position, plan) }
 }
 
@@ -155,6 +168,28 @@ fn would_repeat(entry: Entry, first_charge: Date, today: Date) -> Bool {
     :paused(from, _) | :stopped(from, _) => from <= today and from < first_charge
     :unchanged | :downgraded(_, _) => false
   }
+}
+
+// A provider that was told to pause or stop still does, even if an edit drops the decision.
+fn off_since(entry: Entry, is_dropped: Bool, today: Date) -> Date? {
+  if entry.subscription.has_yet_to_restart(today) { return entry.subscription.off_since }
+  if not is_dropped or not entry.is_done() { return none }
+
+  match entry.effect(today) {
+    :paused(from, until) if today < until => from
+    :stopped(from, _) => from
+    else => none
+  }
+}
+
+// A next charge doesn't say whether the household has come back already, so it can say so itself.
+pub fn Household.mark_running(edit self, id: Id) {
+  claim @entries == old @entries.map(entry => {
+    if entry.subscription.id != id { return entry }
+    Entry { ..entry, subscription: Subscription { ..entry.subscription, off_since: none } }
+  })
+
+  @entries[@position_of(id) else return].subscription.off_since = none
 }
 
 fn is_offered(choice: Choice, terms: Subscription) -> Bool {

@@ -30,6 +30,7 @@ data Sample {
   period: Period,
   notice: u8,
   has_trial: Bool,
+  days_off: u8?,
   fee: (Amount, DayIndex?, Bool)?,
   discounts: [(Amount, u8); 2],
   cheaper: (Amount, Bool),
@@ -46,6 +47,7 @@ fn Sample.entry(self, id: Size, today: Date) -> Entry {
     schedule: Schedule { first: calendar[@first].with_day(usual_day), period: @period, usual_day },
     notice: notices[@notice % 5],
     has_trial: @has_trial,
+    off_since: @days_off.map(days => calendar[max(@first - days, 0)]),
     exit_fee: @fee.map(((amount, ends, is_per_renewal)) => ExitFee {
       amount,
       term_ends: ends.map(index => calendar[index + 200]),
@@ -117,7 +119,8 @@ fn live_through(entry: Entry, today: Date) -> Life {
 }
 
 fn Life.is_in_bundles(self, day: Date) -> Bool {
-  latest = @renewals.last_where(renewal => renewal <= day) else return true
+  latest = @renewals.last_where(renewal => renewal <= day)
+    else return @terms.off_since is not some(since) or day < since
   not @changed.has(latest) or (@choice == :downgrade and @terms.cheaper?.keeps_bundles == true)
 }
 

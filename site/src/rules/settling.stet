@@ -140,7 +140,7 @@ pub proof fn settling_changes_no_charge(entries: [Entry], at: Int, today: Date) 
   prove every day: Date {
     if day >= today { due_on(was, day) == due_on(now, day) }
   } by {
-    prove has_in_bundles(was, was[at].terms.id, day) == was[at].counts_in_bundles(day)
+    prove has_in_bundles(was, was[at].terms.id, day) == was[at].earns_discounts(day)
     match effect {
       :stopped(_, _) => removing_changes_no_charge(was, now, at, entries[at].subscription.id, day)
       :downgraded(_, plan) if not plan.keeps_bundles => {

@@ -25,6 +25,8 @@ pub data Subscription {
   notice: Notice = Notice {},
   // A free trial lasts until the schedule's first charge.
   has_trial: Bool = false,
+  // After a pause or a stop, the service is off from this day until the schedule's first charge.
+  off_since: Date? = none,
   exit_fee: ExitFee? = none,
   discounts: List<Discount> = [],
   cheaper: CheaperPlan? = none,
@@ -40,6 +42,14 @@ pub Subscription is Json
 pub fn is_plausible(day: Date?) -> Bool { day is not some(known) or 1970 <= known.year <= 2199 }
 
 pub fn Subscription.is_in_trial(self, day: Date) -> Bool { @has_trial and day < @schedule.first }
+
+pub fn Subscription.is_off_on(self, day: Date) -> Bool {
+  @off_since is some(since) and since <= day < @schedule.first
+}
+
+pub fn Subscription.has_yet_to_restart(self, today: Date) -> Bool {
+  @off_since is some(since) and since < @schedule.first and today < @schedule.first
+}
 
 // Returns the first renewal that notice on this day is in time for.
 pub fn Subscription.first_avoidable(self, given: Date) -> Date {

@@ -38,6 +38,7 @@ pub view Card(item: Item) {
       </p>
     </header>
     <Terms terms={terms}/>
+    if terms.has_yet_to_restart(state.today) { <Restart terms={terms}/> }
     if deadline_to_meet(item) is some(deadline) { <DeadlineNote deadline={deadline}/> }
     if item.entry.is_done() {
       <Arranged entry={item.entry}/>
@@ -95,6 +96,15 @@ view Arranged(entry: Entry) {
     } else {
       <p>"You've given notice. If you take it back, untick it under To do."</p>
     }
+  </div>
+}
+
+view Restart(terms: Subscription) {
+  since = terms.off_since else return
+
+  <div class="row">
+    <p>"Service is off from {locale.date(since)} until {locale.date(terms.schedule.first)}."</p>
+    <button on.click={state.mark_running(terms.id)}>"Count it as running"</button>
   </div>
 }
 

@@ -1,5 +1,5 @@
 import test_tabs { BrowserTab, css, open_tab, role }
-import ../visits { choose, decide, open_example, open_name, review, show }
+import ../visits { choose, decide, open_example, open_name, return_after, review, show }
 
 with test_tabs
 
@@ -8,6 +8,17 @@ fn begin(tab: BrowserTab, name: Str, price: Str, charge: Str) {
   tab.type("Name", name)
   tab.type("Price before discounts", price)
   tab.type("Next charge, or a past one", charge)
+}
+
+// The phone's change starts on April 20, and it's now April 25.
+fn after_phone_change(option: Str) -> BrowserTab {
+  first = open_example()
+  decide(first, "Kestrel Mobile", option)
+  show(first, "To do")
+  first.click("Done: Kestrel Mobile")
+  tab = return_after(first, 55)
+  review(tab, "Kestrel Mobile")
+  tab
 }
 
 test "a charge on February 28 is asked about, and then follows the month's end" {
@@ -99,6 +110,20 @@ test "a booked pause outlasts a corrected date, but doesn't move to the day that
     tab.click("Save")
     expect tab.texts(css(".saving")) == [saving]
   }
+}
+
+test "a stopped service is off until its new billing date, unless it's said to be running" {
+  tab = after_phone_change("Cancel")
+  tab.click("Edit")
+  tab.type("Next charge, or a past one", "2027-07-20")
+  tab.click("Save")
+  expect tab.is_visible("Service is off from Apr 20, 2027 until Jul 20, 2027.")
+
+  // That's 2,718.64 less 2 × 45 for the phone, and 3 × 8 more for the TV.
+  expect tab.texts(css(".totals")) == ["You'll pay $2,652.64 through Apr 24, 2028."]
+  tab.click("Count it as running")
+  expect tab.texts(css(".totals")) == ["You'll pay $2,628.64 through Apr 24, 2028."]
+  expect not tab.is_visible("Count it as running")
 }
 
 test "waiting out a fee leaves at the end of a free trial that's entered later" {
