@@ -126,6 +126,20 @@ test "a downgrade that has begun isn't put off by entering the next charge" {
   expect Ledger(home.entries, april, :every_change).after() == 12 * 2000 + 12 * 1500
 }
 
+test "entering the price of a downgrade that has begun changes no charge" {
+  var home = phone_and_tv()
+  home.decide(phone, :downgrade, today)
+  home.set_notice_given(phone, today)
+  april = date("2027-04-01")
+
+  // The form insists that a cheaper plan costs less, so the old one has to be cleared or replaced.
+  cheaper = each(none, some(CheaperPlan { price: 900, keeps_bundles: false }))
+  terms = monthly(phone, "Phone", 2000, each("2027-03-20", "2027-04-20"))
+  home.update(Subscription { ..terms, cheaper }, april)
+  expect Ledger(home.entries, april, :every_change).after() == 12 * 2000 + 12 * 1500
+  expect home.entries[phone].subscription.cheaper == cheaper
+}
+
 test "a pause is over on the day that billing resumes" {
   var home = phone_and_tv()
   home.decide(tv, :pause(2), today)
