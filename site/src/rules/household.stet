@@ -117,6 +117,28 @@ pub fn Household.update(edit self, terms: Subscription, today: Date) {
     }
   }
 
+  // Someone who enters the price of a downgrade that has begun is never shown a lower one.
+  claim every i, was in old @entries {
+    if was.subscription.id == terms.id
+        and was.effect(today) returns :downgraded(from, plan)
+        and from <= today
+        and terms.price <= plan.price {
+      @entries[i].decision is none and @entries[i].subscription.price == terms.price
+    }
+  }
+
+  // The discounts that a downgrade has lost come back only at the full price.
+  claim every i, was in old @entries {
+    if was.subscription.id == terms.id
+        and was.effect(today) returns :downgraded(from, plan)
+        and from <= today
+        and not (plan.keeps_bundles or terms.cheaper?.keeps_bundles == true)
+        and @entries[i].decision is none
+        and @entries[i].subscription.price < was.subscription.price {
+      every other in @entries { other.subscription.discounts.all(it => it.needs != terms.id) }
+    }
+  }
+
   position = @position_of(terms.id) else return
   edit entry = @entries[position]
 
