@@ -145,19 +145,32 @@ pub fn Household.update(edit self, terms: Subscription, today: Date) {
   // A downgrade would start afresh at a later billing date, and earn its lost discounts until then.
   is_on_cheaper_plan =
     entry.effect(today) is :downgraded(from, _) and from <= today and from < terms.schedule.first
+  entered_plan = plan_entered_as_price(entry, terms, today)
   is_dropped = would_repeat(entry, terms.schedule.first, today)
     or (entry.choice() is some(choice) and not is_offered(choice, terms))
   entry.subscription = Subscription { ..terms, off_since: off_since(entry, is_dropped, today) }
   if is_dropped { entry.decision = none }
-  if is_on_cheaper_plan and terms.cheaper is some(plan) { @adopt(position, plan) }
+
+  if entered_plan is some(plan) {
+    @adopt(position, plan)
+    @entries[position].subscription.cheaper = terms.cheaper
+  } else if is_on_cheaper_plan and terms.cheaper is some(plan) {
+    @adopt(position, plan)
+  }
 }
 
 // An edit replaces one subscription's terms. If it moves the billing date past a downgrade that has
-// begun, that's settled.
+// begun, or enters its price, that's settled.
 spec fn edited(entries: [Entry], at: Int, terms: Subscription, today: Date) -> List<Entry> {
   (entry, effect) = (entries[at], entries[at].effect(today))
   decision = if is_undone_by(terms, entry, effect, today) { none } else { entry.decision }
   replaced = entries.with_item_at(at, Entry { subscription: terms, decision })
+  if plan_entered_as_price(entry, terms, today) is some(plan) {
+    moved = adopted(replaced, at, plan)
+    subscription = Subscription { ..moved[at].subscription, cheaper: terms.cheaper }
+    return moved.with_item_at(at, Entry { subscription })
+  }
+
   if entry.choice() == :downgrade
       and is_left_behind(effect, terms, today)
       and terms.cheaper is some(plan) {
@@ -190,6 +203,24 @@ fn would_repeat(entry: Entry, first_charge: Date, today: Date) -> Bool {
     :paused(from, _) | :stopped(from, _) => from <= today and from < first_charge
     :unchanged | :downgraded(_, _) => false
   }
+}
+
+// Once a downgrade has begun, someone may enter what they now pay as the price. That can't be the
+// full price if it's as low as the plan's, or if it has fallen and there's no cheaper plan left.
+fn plan_entered_as_price(entry: Entry, terms: Subscription, today: Date) -> CheaperPlan? {
+  // It's never a downgrade that's still to come, or an edit that could be correcting both prices.
+  claim if result is some(entered) {
+    entry.effect(today) is :downgraded(from, plan)
+      and from <= today
+      and entered.price == terms.price
+      and entered.keeps_bundles == plan.keeps_bundles
+      and (terms.cheaper is none or terms.price <= plan.price)
+  }
+
+  :downgraded(from, plan) = entry.effect(today) else return none
+  is_entered =
+    terms.price <= plan.price or (terms.price < entry.subscription.price and terms.cheaper is none)
+  if from <= today and is_entered { CheaperPlan { ..plan, price: terms.price } } else { none }
 }
 
 // A provider that was told to pause or stop still does, even if an edit drops the decision.

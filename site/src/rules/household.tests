@@ -140,6 +140,20 @@ test "entering the price of a downgrade that has begun changes no charge" {
   expect home.entries[phone].subscription.cheaper == cheaper
 }
 
+test "a downgrade that has begun outlasts corrected prices, and can be left for the full plan" {
+  var home = phone_and_tv()
+  home.decide(phone, :downgrade, today)
+  home.set_notice_given(phone, today)
+  april = date("2027-04-01")
+  terms = monthly(phone, "Phone", each(2900, 3200), "2027-03-20")
+  cheaper = CheaperPlan { price: 2100, keeps_bundles: false }
+  home.update(Subscription { ..terms, cheaper }, april)
+  expect home.entries[phone].is_done()
+  expect Ledger(home.entries, april, :every_change).after() == 12 * 2100 + 12 * 1500
+  home.update(terms, april)
+  expect Ledger(home.entries, april, :every_change).after() == 12 * terms.price + 12 * 1000
+}
+
 test "a pause is over on the day that billing resumes" {
   var home = phone_and_tv()
   home.decide(tv, :pause(2), today)
