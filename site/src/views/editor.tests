@@ -184,3 +184,14 @@ test "moving a charge to the end of a short month asks for its usual day afresh"
   tab.click("Save")
   expect tab.is_visible("Choose the day, since it decides your deadlines.")
 }
+
+test "going from weekly to monthly billing at the end of a short month asks for the day" {
+  tab = open_tab("/")
+  begin(tab, "Gym", "10", "2027-02-28")
+  tab.type("Billed", "every week")
+  tab.click("Save")
+  tab.click("Edit")
+  tab.type("Billed", "every month")
+  tab.click("Save")
+  expect tab.is_visible("Choose the day, since it decides your deadlines.")
+}
