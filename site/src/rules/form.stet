@@ -35,6 +35,10 @@ pub data Problem { field: Field, message: Text }
 fn amount_of(cents: Cents) -> Amount { Money.units(cents) }
 
 pub fn Form.of(terms: Subscription) -> Form {
+  // Nobody was asked for the day of the month if billing goes by the week, so it isn't filled in.
+  claim result.usual_day is none or terms.schedule.period.unit == :months
+  claim terms.schedule.period.unit == :days or result.usual_day == terms.schedule.usual_day
+
   Form {
     id: terms.id,
     name: terms.name,
