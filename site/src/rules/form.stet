@@ -45,7 +45,7 @@ pub fn Form.of(terms: Subscription) -> Form {
     price: amount_of(terms.price),
     period: terms.schedule.period,
     first: terms.schedule.first,
-    usual_day: terms.schedule.usual_day,
+    usual_day: if terms.schedule.period.unit == :months { terms.schedule.usual_day } else { none },
     has_trial: terms.has_trial,
     notice_length: terms.notice.length,
     notice_unit: terms.notice.unit,
