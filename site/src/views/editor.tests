@@ -164,6 +164,18 @@ test "an edit isn't lost if another tab removes the subscription meanwhile" {
   expect other.is_visible("1 of 7 reviewed")
 }
 
+test "saving an edit doesn't undo what another tab has changed meanwhile" {
+  tab = open_example()
+  tab.click("Edit")
+  tab.type("Name", "Dinner Box")
+  other = open_tab("/")
+  other.click("Edit")
+  other.type("Price before discounts", "50")
+  other.click("Save")
+  tab.click("Save")
+  expect other.texts(css(".subscription header")) == ["Dinner Box $50.00 every 2 weeks"]
+}
+
 test "a downgrade is saved even if another tab has removed its bundle meanwhile" {
   tab = open_example()
   decide(tab, "Cadence Music", "Downgrade")
