@@ -176,6 +176,43 @@ test "saving an edit doesn't undo what another tab has changed meanwhile" {
   expect other.texts(css(".subscription header")) == ["Dinner Box $50.00 every 2 weeks"]
 }
 
+const edits = [
+  ("Name", "Dinner Box"),
+  ("Price before discounts", "50.00"),
+  ("Billed", "monthly"),
+  ("Trial ends and billing starts", "2027-03-05"),
+  ("Notice needed", "3"),
+  ("How to cancel", "Write to them."),
+  ("Exit fee", "5.00"),
+  ("Cheaper plan's price", "20.00"),
+]
+
+test "whichever term one tab edits, another tab's edits to all the rest are kept" {
+  (own_field, own_text) = edits[each(0..edits.size)]
+  tab = open_example()
+  tab.click("Edit")
+  tab.type(own_field, own_text)
+
+  other = open_tab("/")
+  other.click("Edit")
+  for (field, text) in edits {
+    if field != own_field { other.type(field, text) }
+  }
+
+  other.click("It's a free trial until then")
+  other.click("Add a discount")
+  other.type("Off each charge", "2.50")
+  other.type("While you have", "Lantern TV")
+  other.click("Save")
+
+  tab.click("Save")
+  tab.click("Edit")
+  expect tab.value("Off each charge") == "2.50"
+  expect not tab.is_checked("It's a free trial until then")
+  tab.click("It's a free trial until then")  // This gives the date its label back.
+  for (field, text) in edits { expect tab.value(field) == text }
+}
+
 test "a downgrade is saved even if another tab has removed its bundle meanwhile" {
   tab = open_example()
   decide(tab, "Cadence Music", "Downgrade")
