@@ -62,6 +62,40 @@ pub fn Form.of(terms: Subscription) -> Form {
   }
 }
 
+// Takes what has been typed since `start`, and everything else from `latest`, which another tab may
+// have changed. Fields that only make sense together go together.
+pub fn Form.merged(self, start: Form, latest: Form) -> Form {
+  claim if latest == start and @id == start.id { result == self }
+  claim if self == start { result == latest }
+
+  var merged = latest
+  if @name != start.name { merged.name = @name }
+  if @price != start.price { merged.price = @price }
+  if @period != start.period { merged.period = @period }
+  if @has_trial != start.has_trial { merged.has_trial = @has_trial }
+  if @term_ends != start.term_ends { merged.term_ends = @term_ends }
+  if @discounts != start.discounts { merged.discounts = @discounts }
+  if @how_to_cancel != start.how_to_cancel { merged.how_to_cancel = @how_to_cancel }
+
+  if @first != start.first or @usual_day != start.usual_day {
+    (merged.first, merged.usual_day) = (@first, @usual_day)
+  }
+
+  if @notice_length != start.notice_length or @notice_unit != start.notice_unit {
+    (merged.notice_length, merged.notice_unit) = (@notice_length, @notice_unit)
+  }
+
+  if @fee != start.fee or @is_fee_per_renewal != start.is_fee_per_renewal {
+    (merged.fee, merged.is_fee_per_renewal) = (@fee, @is_fee_per_renewal)
+  }
+
+  if @cheaper_price != start.cheaper_price or @keeps_bundles != start.keeps_bundles {
+    (merged.cheaper_price, merged.keeps_bundles) = (@cheaper_price, @keeps_bundles)
+  }
+
+  merged
+}
+
 pub fn Form.add_discount(edit self) {
   @discounts.push(DiscountRow { row: (@discounts.last()?.row else 0) + 1 })
 }

@@ -8,6 +8,7 @@ import ./term_fields { BillingFields, CheaperFields, DiscountFields, LeavingFiel
 
 pub view Editor(start: Form, purpose: Purpose) {
   var draft = start
+  var unedited = start
   var problem: Problem? = none
   live others = state.home.entries.map(entry => entry.subscription.id).filter(id => id != start.id)
   live title = match purpose {
@@ -16,19 +17,21 @@ pub view Editor(start: Form, purpose: Purpose) {
     :downgrade => "Downgrade {start.name}"
   }
 
-  fn checked_terms() -> Subscription {
-    if purpose != :downgrade { return @draft.subscription(@others) }
-    cheaper_price = @draft.cheaper_price
-      else fail Problem { field: :cheaper, message: "Enter its price." }
+  // Another tab may have changed the terms while this form was open.
+  fn catch_up() {
+    entry = state.home.find(start.id else return) else return
+    latest = Form.of(entry.subscription)
+    @draft = @draft.merged(@unedited, latest)
+    @unedited = latest
+  }
 
-    // The other terms aren't on show, so they're taken as they are now, not as they were.
-    latest = if start.id is some(id) and state.home.find(id) is some(found) {
-      Form.of(found.subscription)
-    } else {
-      start
+  fn checked_terms() -> Subscription {
+    if purpose == :downgrade and @draft.cheaper_price is none {
+      fail Problem { field: :cheaper, message: "Enter its price." }
     }
 
-    Form { ..latest, cheaper_price, keeps_bundles: @draft.keeps_bundles }.subscription(@others)
+    catch_up()
+    @draft.subscription(@others)
   }
 
   fn save() {
@@ -51,7 +54,7 @@ pub view Editor(start: Form, purpose: Purpose) {
   action dismiss() {
     skip if running
 
-    if @draft == start
+    if @draft == @unedited
         or await dialog.confirm(
           "Discard what you've entered?",
           accept: "Discard",
