@@ -137,6 +137,18 @@ test "waiting out a fee leaves at the end of a free trial that's entered later" 
   expect tab.texts(css(".saving")) == ["$588.00"]  // 12 × 49
 }
 
+test "an edit that takes a cancellation off the list says so" {
+  tab = open_example()
+  decide(tab, "Ironworks Gym", "Cancel")
+  choose(tab, "Leave Jun 30, 2027 with no fee")
+  tab.click("Edit")
+  tab.type("Exit fee", "0")
+  tab.click("Save")
+  expect tab.has_text(css(".toast"), "That edit took Ironworks Gym off your to-do list")
+  tab.click("Undo")
+  expect tab.is_visible("Leaving later")
+}
+
 test "Downgrade asks for a price when none is known" {
   tab = open_example()
   decide(tab, "Lantern TV", "Downgrade")
