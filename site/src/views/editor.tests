@@ -149,6 +149,21 @@ test "an edit that takes a cancellation off the list says so" {
   expect tab.is_visible("Leaving later")
 }
 
+test "there's a warning just when an edit takes a change off the list" {
+  tab = after_phone_change(each("Pause", "Downgrade", "Cancel"))
+  (field, text) = each(
+    ("Price before discounts", "46"),
+    ("Next charge, or a past one", "2027-07-20"),
+    ("Cheaper plan's price", ""),
+  )
+
+  tab.click("Edit")
+  tab.type(field, text)
+  tab.click("Save")
+  show(tab, "To do")
+  expect tab.count(css(".toast")) == 1 - tab.count(css(".errand"))
+}
+
 test "Downgrade asks for a price when none is known" {
   tab = open_example()
   decide(tab, "Lantern TV", "Downgrade")
