@@ -1,10 +1,13 @@
 // The dialog in which a subscription is added or edited, or is given a plan to downgrade to.
 import widgets/dialog
+import widgets/toasts
 import ../place { Purpose }
 import ../rules/form { Form, Problem }
-import ../rules/subscription { Subscription }
+import ../rules/subscription { Id, Subscription }
 import ../state
 import ./term_fields { BillingFields, CheaperFields, DiscountFields, LeavingFields }
+
+fn has_change(id: Id) -> Bool { state.home.find(id) is some(entry) and entry.has_change() }
 
 pub view Editor(start: Form, purpose: Purpose) {
   var draft = start
@@ -41,11 +44,18 @@ pub view Editor(start: Form, purpose: Purpose) {
       return
     }
 
+    had_change = start.id is some(edited) and has_change(edited)
     id = state.save(
       terms,
       is_new: purpose == :add,
       choice: if purpose == :downgrade { :downgrade } else { none },
     )
+
+    if had_change and not has_change(id) {
+      warning = "That edit took {terms.name} off your to-do list. Decide again, or use Undo."
+      toasts.show(warning, kind: :warning, duration: 15s)
+    }
+
     place.close_editor()
     place.open(id)
   }
