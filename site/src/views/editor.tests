@@ -87,6 +87,19 @@ test "Escape asks before it discards a half-filled form" {
   expect tab.count(role(:dialog)) == 0
 }
 
+test "the browser asks before a reload, but only while there's typing to lose" {
+  tab = open_tab("/")
+  tab.click("Add a subscription")
+  tab.reload()
+  begin(tab, "TV", "10", "2027-03-10")
+  tab.click("Save")
+  tab.reload()
+  expect tab.browser_messages().is_empty()
+  begin(tab, "Gym", "30", "2027-03-12")
+  tab.reload()
+  expect tab.browser_messages() == ["Leave site?"]
+}
+
 test "editing a price keeps the decision, and works its saving out again" {
   tab = open_example()
   choose(tab, "Cancel")
