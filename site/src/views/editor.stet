@@ -1,4 +1,5 @@
 // The dialog in which a subscription is added or edited, or is given a plan to downgrade to.
+import router
 import widgets/dialog
 import widgets/toasts
 import ../place { Purpose }
@@ -58,6 +59,12 @@ pub view Editor(start: Form, purpose: Purpose) {
 
     place.close_editor()
     place.open(id)
+  }
+
+  task guard_typing {
+    run while @draft != @unedited
+
+    await router.ask_before_leaving("Discard what you've entered?")
   }
 
   // Escape or a stray click outside shouldn't throw away what was typed.
