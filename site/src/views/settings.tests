@@ -51,6 +51,17 @@ test "the example can be cleared, and that can be undone" {
   expect tab.count(css(".queue li")) == 7
 }
 
+test "clearing the example warns that the household's own subscriptions go too" {
+  tab = open_example()
+  tab.click("Add a subscription")
+  tab.type("Name", "Our own")
+  tab.type("Price before discounts", "10")
+  tab.type("Next charge, or a past one", "2027-03-05")
+  tab.click("Save")
+  tab.click("Clear it and start your own")
+  expect tab.has_text(css("dialog"), "That includes any that you've added or edited yourself.")
+}
+
 test "a saved list that can't be read is reported, and isn't erased" {
   tab = open_blank_tab()
   tab.store(:local, "household", "damaged")
