@@ -25,6 +25,7 @@ action clear() {
 
   if await dialog.confirm(
     "Remove every subscription?",
+    detail: "That includes any that you've added or edited yourself.",
     accept: "Remove them all",
     is_destructive: true,
   ) {
