@@ -1,4 +1,4 @@
-import test_tabs
+import test_tabs { BrowserTab }
 import ../visits { decide, open_example, show }
 
 test "the calendar and the copy have what's still to do" with test_tabs {
@@ -21,4 +21,23 @@ test "the calendar and the copy have what's still to do" with test_tabs {
 
   tab.click("Done: Ironworks Gym")
   expect tab.is_disabled("Add to calendar")
+}
+
+fn event_ids(tab: BrowserTab) -> List<Text> {
+  show(tab, "To do")
+  tab.click("Add to calendar")
+  show(tab, "Review")
+  file = tab.downloads().last() else panic("nothing was downloaded")
+  unfolded = file.text().replace("\r\n ", "")
+  unfolded.lines().filter(line => line.starts_with("UID:")).map(line => "{line}")
+}
+
+test "a corrected billing date moves its calendar event, and doesn't add another" with test_tabs {
+  tab = open_example()
+  decide(tab, "Lantern TV", "Cancel")
+  before = event_ids(tab)
+  tab.click("Edit")
+  tab.type("Next charge, or a past one", "2027-03-05")
+  tab.click("Save")
+  expect before.size == 1 and event_ids(tab) == before
 }
