@@ -1,5 +1,5 @@
-import test_tabs { BrowserTab }
-import ../visits { decide, open_example, show }
+import test_tabs { BrowserTab, open_tab }
+import ../visits { choose, decide, open_example, show }
 
 test "the calendar and the copy have what's still to do" with test_tabs {
   tab = open_example()
@@ -40,4 +40,31 @@ test "a corrected billing date moves its calendar event, and doesn't add another
   tab.type("Next charge, or a past one", "2027-03-05")
   tab.click("Save")
   expect before.size == 1 and event_ids(tab) == before
+}
+
+fn canceling(name: Str) -> BrowserTab {
+  tab = open_tab("/", browser: name)
+  tab.click("Add a subscription")
+  tab.type("Name", name)
+  tab.type("Price before discounts", "10")
+  tab.type("Next charge, or a past one", "2027-02-10")
+  tab.click("Save")
+  choose(tab, "Cancel")
+  tab
+}
+
+test "however its deadline moves, an event replaces itself and nobody else's" with test_tabs {
+  tab = canceling("Gym")
+  before = event_ids(tab)
+  expect before != event_ids(canceling("TV"))
+  for (field, text) in [
+    ("Notice needed", "14"),
+    ("Billed", "every year"),
+    ("Next charge, or a past one", "2027-05-01"),
+  ] {
+    tab.click("Edit")
+    tab.type(field, text)
+    tab.click("Save")
+    expect event_ids(tab) == before
+  }
 }
