@@ -1,5 +1,6 @@
 // Ways to take the list of errands away from the page.
 import browser
+import codec
 import icons { Icon }
 import widgets/toasts
 import ../rules/calendar_file { Reminder }
@@ -14,7 +15,8 @@ fn reminder_for(errand: Errand) -> Reminder {
   terms = errand.entry.subscription
   Reminder {
     // This stays the same when a deadline moves, so that a calendar can replace its old event.
-    uid: "renewal-review-{terms.id}-{terms.schedule.first}",
+    // The name keeps it apart from another household's subscription with the same id.
+    uid: "renewal-review-{terms.id}-{codec.hex(terms.name.first_bytes(32))}",
     day: errand.deadline.last_day,
     title: wording.instruction(errand),
     detail: "{wording.outcome(errand.effect)} {wording.advice(errand)}".trim(),
