@@ -107,7 +107,7 @@ pub fn Household.update(edit self, terms: Subscription, today: Date) {
   }
 
   // A later edit doesn't forget that the service is off, and none turns a running service off.
-  claim if old @position_of(terms.id) is some(at) and old @entries[at].effect(today) returns _ {
+  claim if old @position_of(terms.id) is some(at) {
     (was, now) = (old @entries[at], @entries[at].subscription)
     is_running = account_of(was, today).earns_discounts(today)
     not (is_running and now.is_off_on(today)) and every day: Date {
@@ -127,7 +127,8 @@ pub fn Household.update(edit self, terms: Subscription, today: Date) {
     }
   }
 
-  // The discounts that a downgrade has lost come back only at the full price.
+  // The discounts that a downgrade has lost come back only at the full price, unless the edit says
+  // that the plan counts in bundles after all.
   claim every i, was in old @entries {
     if was.subscription.id == terms.id
         and was.effect(today) returns :downgraded(from, plan)
@@ -140,6 +141,7 @@ pub fn Household.update(edit self, terms: Subscription, today: Date) {
   }
 
   position = @position_of(terms.id) else return
+  prove every i, was in @entries { (was.subscription.id == terms.id) == (i == position) }
   edit entry = @entries[position]
 
   // A downgrade would start afresh at a later billing date, and earn its lost discounts until then.
@@ -208,13 +210,17 @@ fn would_repeat(entry: Entry, first_charge: Date, today: Date) -> Bool {
 // Once a downgrade has begun, someone may enter what they now pay as the price. That can't be the
 // full price if it's as low as the plan's, or if it has fallen and there's no cheaper plan left.
 fn plan_entered_as_price(entry: Entry, terms: Subscription, today: Date) -> CheaperPlan? {
-  // It's never a downgrade that's still to come, or an edit that could be correcting both prices.
+  // It leaves alone a downgrade that's still to come, or whose plan is still on offer for less.
   claim if result is some(entered) {
     entry.effect(today) is :downgraded(from, plan)
       and from <= today
       and entered.price == terms.price
       and entered.keeps_bundles == plan.keeps_bundles
       and (terms.cheaper is none or terms.price <= plan.price)
+  }
+
+  claim if entry.effect(today) is :downgraded(from, plan) and from <= today {
+    terms.price > plan.price or result is not none
   }
 
   :downgraded(from, plan) = entry.effect(today) else return none
@@ -372,6 +378,7 @@ pub fn Household.settle(edit self, id: Id, today: Date) {
 
 fn Household.adopt(edit self, position: Size, plan: CheaperPlan) {
   claim @entries == adopted(old @entries, position, plan)
+  claim @entries[position].decision is none and @entries[position].subscription.price == plan.price
 
   var terms = Subscription { ..@entries[position].subscription, price: plan.price, cheaper: none }
   if not plan.keeps_bundles {

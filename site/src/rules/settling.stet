@@ -133,6 +133,15 @@ pub proof fn settling_changes_no_charge(entries: [Entry], at: Int, today: Date) 
   if not has_effects(entries, today) or not is_over(entries[at], today) { return }
 
   effect = entries[at].effect(today)
+
+  // This is all that's needed of `is_over`, and saying so keeps the proof quick.
+  prove match effect {
+    :stopped(from, _) => from < today
+    :downgraded(from, _) => from <= today
+    :paused(_, until) => until <= today
+    :unchanged => false
+  }
+
   settled_accounts(entries, at, effect, today)
   (was, now) = (accounts_of(entries, today), accounts_of(settled(entries, at, effect), today))
   prove was[at] == Account { terms: entries[at].subscription, effect }
@@ -173,6 +182,14 @@ proof fn settled_accounts(entries: [Entry], at: Int, effect: Effect, today: Date
     every i in 0..entries.size {
       i == at or account_of(after[i], today) == without_discounts(account_of(entries[i], today), id)
     }
+  }
+
+  claim if effect is :downgraded(_, plan) {
+    (was, now) = (entries[at].subscription, account_of(after[at], today))
+    now.effect == :unchanged
+      and now.terms.price == plan.price
+      and now.terms.id == id
+      and now.terms.schedule == was.schedule
   }
 
   match effect {
