@@ -343,6 +343,12 @@ pub fn is_over(entry: Entry, today: Date) -> Bool {
   // A change that the provider hasn't been told about is never taken as made.
   claim if result { entry.is_done() and entry.has_change() }
 
+  // Nobody is locked out for good: once a ticked change's last date has passed, it's over.
+  claim if entry.is_done() and entry.effect(today).start() is some(start) {
+    last_date = if entry.effect(today) is :paused(_, until) { until } else { start }
+    result or today <= last_date
+  }
+
   entry.is_done() and match entry.effect(today) {
     :unchanged => false
     :paused(_, until) => until <= today
