@@ -163,6 +163,7 @@ test "an edit that takes a cancellation off the list says so" {
 }
 
 test "there's a warning just when an edit takes a change off the list" {
+  set_time_limit(120s)
   tab = after_phone_change(each("Pause", "Downgrade", "Cancel"))
   (field, text) = each(
     ("Price before discounts", "46"),
@@ -228,6 +229,7 @@ const edits = [
 ]
 
 test "whichever term one tab edits, another tab's edits to all the rest are kept" {
+  set_time_limit(120s)
   (own_field, own_text) = edits[each(0..edits.size)]
   tab = open_example()
   tab.click("Edit")

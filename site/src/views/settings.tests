@@ -20,6 +20,19 @@ test "a backup brings the review to another browser" {
   expect phone.texts(css(".saving")) == ["£1,027.00"]
 }
 
+test "a backup from the first release can still be restored" {
+  backup = `{"entries":[{"subscription":{"id":0,"name":"Gym","price":4900,`
+    + `"schedule":{"first":"2027-01-31","period":"monthly","usual_day":31},`
+    + `"notice":{"length":14,"unit":"days"},"has_trial":false,`
+    + `"exit_fee":{"amount":18000,"term_ends":"2027-06-30","is_per_renewal":false},`
+    + `"discounts":[],"cheaper":null,"how_to_cancel":""},`
+    + `"decision":{"choice":"cancel","decided_on":"2027-02-20","notice_given":"2027-02-21"}}],`
+    + `"next_id":1,"currency":"usd","is_example":false}`
+  tab = open_tab("/")
+  restore_from(tab, backup.bytes)
+  expect tab.texts(css(".saving")) == ["$408.00"]  // 12 × 49 - 180
+}
+
 test "a file that isn't a backup changes nothing" {
   tab = open_example()
   restore_from(tab, each("hello", `{"name":"something else"}`, `{"entries":[{}]}`).bytes)
