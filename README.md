@@ -24,8 +24,11 @@ The brief leaves these open, and a provider's contract may say otherwise. This i
 - **When does a change start?** At a renewal, with no refunds or part periods. A pause or a downgrade needs the same notice as a cancellation. A pause skips 1 to 12 renewals, and doesn't extend a contract.
 - **Who pays an exit fee?** Only a cancellation, on the day that service stops, and not one at the end of a free trial. If the fee lapses, you can choose to wait, and then leave at the first avoidable renewal that's free of it. That's the end of a free trial, while there's still time for it.
 - **When is a bundle discount lost?** On each charge that falls while the other service is stopped, paused, or on a cheaper plan that doesn't count in bundles. Discounts add up, but never take a charge below zero.
-- **What if terms are edited after notice is given?** The edit is taken as a correction, so the change's dates are worked out again from the day of notice. They may then differ from what the provider was told.
-- **What is the coming year?** It runs from today to the day before the same date next year, so savings move with the days.
+- **What if terms are edited after notice is given?** The edit is taken as a correction, so the change's dates are worked out again from the day of notice. They may then differ from what the provider was told. If the provider has only now shortened its notice, entering that counts a charge as saved that will still be made. The alternative is to fix the dates at the tick, and then a mistyped term would keep its wrong dates.
+- **What is the coming year?** It runs from today to the day before the same date next year, so savings move with the days. From February 29 it runs through February 28, so on that one day it has 13 month-end charges. Ending it a day sooner would leave billing on the 28th with 11.
+- **Can a paused subscription be canceled?** Only once the pause is over, or by unticking it, which forgets the pause. Its card still shows the deadline for the first charge after the pause. The alternative is to allow a second change behind the first.
+- **Which day does the queue show while a fee is waited out?** The last day to avoid the next charge, though leaving then costs the fee. The card and the to-do list have the later day, which is the one to act on.
+- **Does a free trial need the usual notice?** Yes, so one that's shorter than its notice can't be left for free. Moving its date extends it, even after it has ended, unless its box is unticked.
 
 ## Other things you'll notice
 
@@ -36,6 +39,7 @@ The brief leaves these open, and a provider's contract may say otherwise. This i
 - An edit drops a decision if it removes the plan or the term's end that was chosen, or moves the billing date past a pause or a stop that has begun, or past all of a pause that's ticked off. Any edit settles a pause that's over. The page says when an edit has taken a change off the list.
 - Once a downgrade has begun, moving the billing date past it makes the cheaper plan the usual one. So does entering what you now pay as the price, which is any price as low as the plan's, or a lowered one with the plan cleared.
 - A paused or stopped service that's given a new billing date stays off until then, and earns no bundle discounts. Its card says so, and has a button for when it's already back.
+- If two tabs edit one subscription, each saves only the terms that it changed, and the later save wins where they clash. An editor that's open while another tab restores a backup saves to whichever subscription then has its id.
 - A household has one currency. Amounts go up to 1,000,000, and years run from 1970 to 2199.
 
 ## The rules, and how they're checked
@@ -44,17 +48,18 @@ The rules are in site/src/rules, which has no state or views. A proof covers eve
 
 | Rule | Proved | Where the proof stops |
 |-|-|-|
-| A saving is the difference between the year's charges without and with the change, to the cent. | The saving is that difference, for one change, for all of them, and for an option that isn't chosen yet. The charges are written out separately in bill.stet, with each price, each discount and whether an exit fee falls in the year. A fee has the amount that its terms give. Each month's total has just that month's charges, and the breakdown by cause adds up to the saving. | Which cause an amount is put under is only tested. |
-| An unavoidable charge never counts as saved. | A charge is marked as unavoidable just when its deadline passed before notice was given, and no change, to that subscription or another, lowers it. Until it's given, notice is taken to be today. Ticking a change off records the day and keeps the dates that were shown, which then stay put as the days pass. | Reading today's date is only tested. An edit works the dates out again from the new terms. |
+| A saving is the difference between the year's charges without and with the change, to the cent. | The saving is that difference, for one change, for all of them, and for an option that isn't chosen yet. The charges are written out separately in bill.stet, with each price, each discount and whether an exit fee falls in the year. A fee has the amount that its terms give. Each month's total has just that month's charges, and the breakdown by cause adds up to the saving. | Which cause an amount is put under is only tested, and so is each charge's being listed just once. |
+| An unavoidable charge never counts as saved. | A charge is marked as unavoidable just when its deadline passed before notice was given, and no change, to that subscription or another, lowers it. Until it's given, notice is taken to be today. Ticking a change off records the day and keeps the dates that were shown, which then stay put as the days pass. | Reading today's date is only tested. An edit works the dates out again from the new terms, and so can change which charges are unavoidable. |
 | Month-end billing stays right through short months. | For every period in months, each billed month has one renewal: on the usual day, or on the last if the month is too short. That includes quarters on the 31st and years on February 29. Periods in weeks ignore months. The year has each renewal once, and the form never guesses a billing day that's in doubt. | That the form accepts good terms, and reads the other fields rightly, is only tested. |
 | A change starts as soon as it can. | A pause, a downgrade or a cancellation starts at the first avoidable renewal. A pause skips just as many renewals as were chosen. Waiting out a fee leaves at the first avoidable renewal that's free of it. | Which options the page offers is only tested. |
 | The queue goes by the last day to give notice. | It has each subscription once, in that order. Each deadline is for the first avoidable charge that notice hasn't already stopped. It's today or later, and counts back exactly the days or months of notice. | |
 | The result is a dated list. | It has each change once, in order of deadline. Each date is the last day in time for that change: notice on any day until then has the same effect, and after it the change starts later. A deadline counts as missed just when it's too late for the change as it was decided, and no notice was given. | The wording and the calendar file are only tested. The file hasn't been tried in a calendar app. |
-| Decisions aren't lost, and tidying up changes no charge. | Deciding and ticking off touch only that subscription. An edit keeps its decision, except as described above. Settling a change and starting a new review leave what's due on every day to come as it was. A new review removes only subscriptions that have stopped, and keeps just the changes that are under way. Only a change that's ticked off is ever over. | That a change counts as over no later than it should is only tested. |
+| Decisions aren't lost, and tidying up changes no charge. | Deciding and ticking off touch only that subscription. An edit keeps its decision, except as described above. Settling a change and starting a new review leave what's due on every day to come as it was. A new review removes only subscriptions that have stopped, and keeps just the changes that are under way. Only a change that's ticked off is ever over, and it is once its last date has passed. | Whether it's over on that date itself is only tested. So is keeping both of two tabs' edits. |
+| An edit doesn't forget what has happened. | A pause that's over never skips another charge. Dropping a pause or a stop that's ticked off brings no discount back before the new billing date. Entering the price of a downgrade that has begun keeps that price, and the discounts that it cost other subscriptions stay lost. | When a service comes back, and what a typed price means, are assumed as described above. |
 
 Savings are also compared with a slow model that lives through each day, for generated households (site/src/rules/model.tests). What the page passes to the rules, and all that it shows, is only tested, against figures worked out by hand. So are saving, undo, two tabs at once and backups.
 
-Whenever a saved household or a backup is read, its amounts, its years and its ids being distinct are checked. The year of a decision or a tick is checked when it's made.
+Whenever a saved household or a backup is read, its amounts, the years of its charges, terms and decisions, and its ids being distinct are checked. The year of a decision or a tick is also checked when it's made. A backup that's edited by hand can still hold what the form would refuse, such as a downgrade with no plan. That does nothing, and editing the subscription clears it.
 
 ## Stet's parts
 
