@@ -99,7 +99,6 @@ pub fn Schedule.skip(self, renewal: Date, count: Size) -> Date {
   spec var passed: List<Date> = []
   for i in 0..count {
     invariant @renews_on(later) and later >= renewal and passed.size == i
-    invariant if i > 0 { later > renewal }
 
     // `passed` has just the renewals that have been skipped so far.
     invariant every day: Date {

@@ -103,6 +103,7 @@ pub proof fn settling_spares_the_rest(entries: [Entry], at: Int, today: Date) {
       discounts_move_no_date(entries[i + 1], id, today)
     }
   } else {
+    // Nothing is removed, so every entry keeps its place.
     prove every i in 0..entries.size { becomes(entries[i], after[i], i == at, today) } by {
       discounts_move_no_date(entries[i], id, today)
     }
@@ -145,7 +146,6 @@ pub proof fn settling_changes_no_charge(entries: [Entry], at: Int, today: Date) 
   settled_accounts(entries, at, effect, today)
   (was, now) = (accounts_of(entries, today), accounts_of(settled(entries, at, effect), today))
   prove was[at] == Account { terms: entries[at].subscription, effect }
-  prove every i, other in was { i == at or other.terms.id != was[at].terms.id }
   prove every day: Date {
     if day >= today { due_on(was, day) == due_on(now, day) }
   } by {
