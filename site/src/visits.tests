@@ -7,6 +7,13 @@ pub fn open_example() -> BrowserTab {
   tab
 }
 
+pub fn begin(tab: BrowserTab, name: Str, price: Str, charge: Str) {
+  tab.click("Add a subscription")
+  tab.type("Name", name)
+  tab.type("Price before discounts", price)
+  tab.type("Next charge, or a past one", charge)
+}
+
 pub fn review(tab: BrowserTab, name: Str) { tab.click(css(".queue strong", text: name)) }
 pub fn choose(tab: BrowserTab, option: Str) { tab.click(css(".option strong", text: option)) }
 

@@ -1,14 +1,7 @@
 import test_tabs { BrowserTab, css, open_tab, role }
-import ../visits { choose, decide, open_example, open_name, return_after, review, show }
+import ../visits { begin, choose, decide, open_example, open_name, return_after, review, show }
 
 with test_tabs
-
-fn begin(tab: BrowserTab, name: Str, price: Str, charge: Str) {
-  tab.click("Add a subscription")
-  tab.type("Name", name)
-  tab.type("Price before discounts", price)
-  tab.type("Next charge, or a past one", charge)
-}
 
 // The phone's change starts on April 20, and it's now April 25.
 fn after_phone_change(option: Str) -> BrowserTab {
