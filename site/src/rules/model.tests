@@ -1,10 +1,11 @@
 // Checks the ledger against a slow model, which lives through each day in turn. The model shares
 // no arithmetic with the rules, and has to stay that way.
 import time { Date }
-import ./decision { Choice, Decision, Entry }
+import ./decision { Choice, Decision, Entry, Skipped }
 import ./household { Household }
 import ./ledger { Ledger }
 import ./notice { Notice }
+import ./queue { deadline_of }
 import ./samples { date }
 import ./schedule { Period, Schedule }
 import ./subscription { CheaperPlan, Discount, ExitFee, Subscription }
@@ -191,4 +192,25 @@ test "a new review doesn't change what will be paid" (samples: [Sample; 3], toda
   planned = model_total(home.entries, today)
   home.start_new_review(today)
   expect model_total(home.entries, today) == planned
+}
+
+test "on any day of a booked pause, canceling avoids the charge that the queue warns of" (
+  sample: Sample,
+  skipped: Skipped,
+  booked_index: DayIndex,
+  days_passed: DayIndex,
+) {
+  booked = calendar[booked_index]
+  var home = Household()
+  id = home.add(sample.entry(0, booked).subscription)
+  home.decide(id, :pause(skipped), booked)
+  home.set_notice_given(id, booked)
+  :paused(_, until) = home.entries[0].effect(booked) else panic("it isn't paused")
+  today = calendar[booked_index + days_passed % min(time.days_between(booked, until), 500)]
+  deadline = deadline_of(home.entries[0], today) else panic("a pause has a deadline")
+
+  home.decide(id, :cancel, today)
+  home.set_notice_given(id, today)
+  later = Ledger(home.entries, deadline.renewal, :every_change)
+  expect later.lines.all(line => line.kind == :exit_fee or line.after == 0)
 }
