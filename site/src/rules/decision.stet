@@ -8,8 +8,18 @@ pub const longest_pause = 12
 pub type Skipped = Int where 1 <= it <= longest_pause
 pub type Choice = keep | pause(Skipped) | downgrade | cancel | cancel_at_term_end
 
-pub data Decision { choice: Choice, decided_on: Date, notice_given: Date? = none }
-  where is_plausible(decided_on) and is_plausible(notice_given)
+// The longest notice and the longest pause, from the last plausible day, end well before this.
+const last_year_of_a_pause = 2299
+
+pub data Decision {
+  choice: Choice,
+  decided_on: Date,
+  notice_given: Date? = none,
+  // A cancellation that has outlasted a pause still waits for the day on which that was to end.
+  not_before: Date? = none,
+}
+  where is_plausible(decided_on) and is_plausible(notice_given),
+    not_before is not some(day) or (choice.is_cancellation() and day.year <= last_year_of_a_pause)
 
 pub data Entry { subscription: Subscription, decision: Decision? = none }
 
@@ -26,6 +36,8 @@ pub type Effect =
 
 // What the household is getting on a given day.
 pub type Service = usual | cheaper(CheaperPlan) | off
+
+pub fn Choice.is_cancellation(self) -> Bool { self is :cancel | :cancel_at_term_end }
 
 pub fn Effect.start(self) -> Date? {
   match self {
@@ -46,6 +58,7 @@ pub fn Effect.service_on(self, day: Date) -> Service {
 pub fn Entry.choice(self) -> Choice? { @decision?.choice }
 pub fn Entry.has_change(self) -> Bool { @choice() is some(choice) and choice != :keep }
 pub fn Entry.is_done(self) -> Bool { @decision?.notice_given is not none }
+pub fn Entry.not_before(self) -> Date? { @decision?.not_before }
 
 // Deciding isn't giving notice. Until that's been done, the earliest it can be done is today.
 pub fn Entry.notice_day(self, today: Date) -> Date {
@@ -62,20 +75,22 @@ pub fn Entry.effect(self, today: Date) -> Effect {
       and @subscription.notice.is_in_time(@notice_day(today), start)
   }
 
-  // Canceling stops every renewal that its notice is in time for, and no other.
+  // Canceling stops every renewal that its notice is in time for, and no other. After a pause, it
+  // leaves alone those before the pause's end.
   claim if @choice() == :cancel {
     every day: Date {
       if @subscription.schedule.renews_on(day) {
-        (result.service_on(day) == :off) == @subscription.notice.is_in_time(@notice_day(today), day)
+        is_in_time = @subscription.notice.is_in_time(@notice_day(today), day)
+        (result.service_on(day) == :off) == (is_in_time and day >= (@not_before() else day))
       }
     }
   }
 
   // Each choice starts on the right day, and has the right length, plan or fee.
-  claim result.carries_out(@choice() else :keep, @subscription, @notice_day(today))
+  claim result.carries_out(@choice() else :keep, @subscription, @notice_day(today), @not_before())
 
   choice = @choice() else return :unchanged
-  effect_of(choice, @subscription, @notice_day(today))
+  effect_of(choice, @subscription, @notice_day(today), @not_before())
 }
 
 // Once notice has been given, a change's dates and its fee no longer move with the days.
@@ -85,45 +100,69 @@ pub proof fn notice_fixes_the_effect(entry: Entry, today: Date, later: Date) {
 }
 
 // This defines what each choice does, if notice of it is given on that day.
-pub spec fn Effect.carries_out(self, choice: Choice, terms: Subscription, given: Date) -> Bool {
+pub spec fn Effect.carries_out(
+  self,
+  choice: Choice,
+  terms: Subscription,
+  given: Date,
+  not_before: Date?,
+) -> Bool {
   match self {
     :unchanged => choice == :keep or (choice == :downgrade and terms.cheaper is none)
     :paused(from, until) => choice is :pause(count)
-      and is_first_avoidable(from, terms, given)
+      and is_first_avoidable(from, terms, given, not_before)
       and from < until
       and terms.schedule.renews_on(until)
       and if terms.schedule.between(from, until) returns skipped { skipped.size == count }
-    :downgraded(from, plan) =>
-      choice == :downgrade and terms.cheaper == plan and is_first_avoidable(from, terms, given)
+    :downgraded(from, plan) => choice == :downgrade
+      and terms.cheaper == plan
+      and is_first_avoidable(from, terms, given, not_before)
     :stopped(from, fee)
       if choice == :cancel_at_term_end and terms.exit_fee?.term_ends is not none =>
-        is_first_free_exit(from, terms, given) and fee == 0
+        is_first_free_exit(from, terms, given, not_before) and fee == 0
     :stopped(from, fee) => choice is (:cancel | :cancel_at_term_end)
-      and is_first_avoidable(from, terms, given)
+      and is_first_avoidable(from, terms, given, not_before)
       and if terms.fee_to_leave_at(from) returns owed { fee == owed }
   }
 }
 
-spec fn is_avoidable(day: Date, terms: Subscription, given: Date) -> Bool {
-  terms.schedule.renews_on(day) and terms.notice.is_in_time(given, day)
+spec fn is_avoidable(day: Date, terms: Subscription, given: Date, not_before: Date?) -> Bool {
+  terms.schedule.renews_on(day)
+    and terms.notice.is_in_time(given, day)
+    and day >= (not_before else day)
 }
 
-spec fn is_first_avoidable(day: Date, terms: Subscription, given: Date) -> Bool {
-  is_avoidable(day, terms, given) and every other: Date {
-    if is_avoidable(other, terms, given) { day <= other }
+spec fn is_first_avoidable(day: Date, terms: Subscription, given: Date, not_before: Date?) -> Bool {
+  is_avoidable(day, terms, given, not_before) and every other: Date {
+    if is_avoidable(other, terms, given, not_before) { day <= other }
   }
 }
 
-spec fn is_first_free_exit(day: Date, terms: Subscription, given: Date) -> Bool {
-  is_avoidable(day, terms, given) and terms.is_free_to_leave_at(day) and every other: Date {
-    if is_avoidable(other, terms, given) and terms.is_free_to_leave_at(other) { day <= other }
-  }
+spec fn is_first_free_exit(day: Date, terms: Subscription, given: Date, not_before: Date?) -> Bool {
+  is_avoidable(day, terms, given, not_before)
+    and terms.is_free_to_leave_at(day)
+    and every other: Date {
+      if is_avoidable(other, terms, given, not_before) and terms.is_free_to_leave_at(other) {
+        day <= other
+      }
+    }
 }
 
-pub fn effect_of(choice: Choice, terms: Subscription, notice_day: Date) -> Effect {
-  claim result.carries_out(choice, terms, notice_day)
+pub fn effect_of(
+  choice: Choice,
+  terms: Subscription,
+  notice_day: Date,
+  not_before: Date?,
+) -> Effect {
+  claim result.carries_out(choice, terms, notice_day, not_before)
 
-  soonest = terms.first_avoidable(notice_day)
+  avoidable = terms.first_avoidable(notice_day)
+  soonest = if not_before is some(day) and avoidable < day {
+    terms.schedule.next(day)
+  } else {
+    avoidable
+  }
+
   match choice {
     :keep => :unchanged
     :pause(skipped) => :paused(soonest, terms.schedule.skip(soonest, skipped))

@@ -40,3 +40,11 @@ test "a pause skips whole renewals, and comes back on the usual day" {
   expect effect.service_on(date("2027-05-30")) == :off
   expect effect.service_on(date("2027-05-31")) == :usual
 }
+
+test "a cancellation waits for a pause's end, needs its own notice, and has that day's fee" {
+  (march, late, may) = (date("2027-03-01"), date("2027-05-22"), date("2027-05-31"))
+  expect effect_of(:cancel, gym(), march, may) == :stopped(may, 5000)
+  expect effect_of(:cancel, gym(), late, may) == :stopped(date("2027-06-30"), 0)
+  expect effect_of(:cancel, gym(), march, date("2027-07-05")) == :stopped(date("2027-07-31"), 0)
+  expect effect_of(:cancel_at_term_end, gym(), march, may) == :stopped(date("2027-06-30"), 0)
+}

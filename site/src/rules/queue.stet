@@ -88,7 +88,7 @@ spec fn Errand.is_dated_right(self, today: Date) -> Bool {
 spec fn Errand.warns_if_missed(self, today: Date) -> Bool {
   decision = @entry.decision else return false
   terms = @entry.subscription
-  intended = effect_of(decision.choice, terms, decision.decided_on).start() else return false
+  intended = effect_of(decision.choice, terms, decision.decided_on, decision.not_before).start() else return false
   if @entry.is_done() or terms.notice.is_in_time(today, intended) { return @missed is none }
   @missed is some(missed) and missed.renewal == intended and missed.is_exact(terms.notice)
 }
@@ -106,7 +106,7 @@ fn errand_for(entry: Entry, today: Date) -> Errand? {
   effect = entry.effect(today)
   deadline = try deadline_for(entry, effect)
   intended =
-    deadline_for(entry, effect_of(decision.choice, entry.subscription, decision.decided_on))
+    deadline_for(entry, effect_of(decision.choice, entry.subscription, decision.decided_on, decision.not_before))
   is_missed = not entry.is_done() and intended is some(first) and first.last_day < today
   Errand { entry, effect, deadline, missed: if is_missed { intended } else { none } }
 }
@@ -141,12 +141,13 @@ pub proof fn waiting_for_the_deadline_costs_nothing(
   terms: Subscription,
   today: Date,
   later: Date,
+  not_before: Date?,
 ) {
   require today <= later
-  claim if effect_of(choice, terms, today) returns planned
+  claim if effect_of(choice, terms, today, not_before) returns planned
       and planned.start() is some(start)
       and terms.notice.last_day_for(start) returns last_day
-      and effect_of(choice, terms, later) returns arranged {
+      and effect_of(choice, terms, later, not_before) returns arranged {
     if later <= last_day {
       arranged == planned
     } else {

@@ -91,8 +91,8 @@ view PauseLength(id: Id, skipped: Skipped) {
 // There's only a choice to make while leaving at once would cost a fee that waiting avoids.
 view CancelTiming(entry: Entry) {
   terms = entry.subscription
-  :stopped(soonest, fee) = effect_of(:cancel, terms, state.today) else return
-  :stopped(later, _) = effect_of(:cancel_at_term_end, terms, state.today) else return
+  :stopped(soonest, fee) = effect_of(:cancel, terms, state.today, entry.not_before()) else return
+  :stopped(later, _) = effect_of(:cancel_at_term_end, terms, state.today, entry.not_before()) else return
 
   if later == soonest { return }
 
