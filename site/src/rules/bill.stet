@@ -6,12 +6,14 @@ import ./decision { Effect, Entry }
 import ./forecast { Scope }
 import ./subscription { Id, Subscription }
 
-// A subscription, and what its decision does to it.
-pub data Account { terms: Subscription, effect: Effect }
+// A subscription, what its decision does to it, and the `ending` that's behind a pause, if any.
+pub data Account { terms: Subscription, effect: Effect, ending: Effect }
 
 // The bill's dates can be worked out, unless they run off the end of the calendar.
 pub spec fn has_effects(entries: [Entry], today: Date) -> Bool {
-  every entry in entries { entry.effect(today) returns _ }
+  every entry in entries {
+    entry.effect(today) returns _ and entry.after_pause(today) returns _ and entry.after_pause(today).effect(today) returns _
+  }
 }
 
 pub spec fn is_defined(entries: [Entry], today: Date) -> Bool {
@@ -22,7 +24,7 @@ pub spec fn is_defined(entries: [Entry], today: Date) -> Bool {
 }
 
 pub spec fn account_of(entry: Entry, today: Date) -> Account {
-  Account { terms: entry.subscription, effect: entry.effect(today) }
+  Account { terms: entry.subscription, effect: entry.effect(today), ending: entry.after_pause(today).effect(today) }
 }
 
 pub spec fn accounts_of(entries: [Entry], today: Date) -> List<Account> {
@@ -30,16 +32,25 @@ pub spec fn accounts_of(entries: [Entry], today: Date) -> List<Account> {
 }
 
 pub spec fn Account.without(self, scope: Scope) -> Account {
+  if scope == :only(@terms.id, :first) { return Account { ..self, effect: :unchanged } }
+  if scope == :only(@terms.id, :after_pause) { return Account { ..self, ending: :unchanged } }
   is_left_out = scope == :every_change or scope == :change_to(@terms.id)
-  if is_left_out { Account { ..self, effect: :unchanged } } else { self }
+  if is_left_out { Account { ..self, effect: :unchanged, ending: :unchanged } } else { self }
 }
 
 pub spec fn without(accounts: [Account], scope: Scope) -> List<Account> {
   accounts.map(account => account.without(scope))
 }
 
+spec fn Account.has_ended_by(self, day: Date) -> Bool { @ending is :stopped(from, _) and from <= day }
+
+// Only the last of an account's changes can have an exit fee.
+pub spec fn Account.last_effect(self) -> Effect { if @ending == :unchanged { @effect } else { @ending } }
+
 // The price of a renewal on this day, before any discounts.
 pub spec fn Account.price_on(self, day: Date) -> Int {
+  if @has_ended_by(day) { return 0 }
+
   match @effect {
     :paused(from, until) if from <= day < until => 0
     :stopped(from, _) if from <= day => 0
@@ -49,6 +60,8 @@ pub spec fn Account.price_on(self, day: Date) -> Int {
 }
 
 pub spec fn Account.counts_in_bundles(self, day: Date) -> Bool {
+  if @has_ended_by(day) { return false }
+
   match @effect {
     :unchanged => true
     :paused(from, until) => day < from or until <= day
@@ -76,7 +89,7 @@ pub spec fn Account.charge_on(self, day: Date, accounts: [Account]) -> Int {
 }
 
 pub spec fn Account.fee_between(self, from: Date, until: Date) -> Int {
-  if @effect is :stopped(day, fee) and from <= day < until { fee } else { 0 }
+  if @last_effect() is :stopped(day, fee) and from <= day < until { fee } else { 0 }
 }
 
 pub spec fn Account.years_charges(self, today: Date, accounts: [Account]) -> Int {
@@ -90,7 +103,7 @@ pub spec fn years_charges(accounts: [Account], today: Date) -> Int {
 }
 
 pub spec fn Account.due_on(self, day: Date, accounts: [Account]) -> Int {
-  fee = if @effect is :stopped(from, amount) and from == day { amount } else { 0 }
+  fee = if @last_effect() is :stopped(from, amount) and from == day { amount } else { 0 }
   fee + if @terms.schedule.renews_on(day) { @charge_on(day, accounts) } else { 0 }
 }
 

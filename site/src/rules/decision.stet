@@ -21,7 +21,19 @@ pub data Decision {
   where is_plausible(decided_on) and is_plausible(notice_given),
     not_before is not some(day) or (choice.is_cancellation() and day.year <= last_year_of_a_pause)
 
-pub data Entry { subscription: Subscription, decision: Decision? = none }
+// A pause that's ticked off can have a `cancellation` behind it.
+pub data Entry {
+  subscription: Subscription,
+  decision: Decision? = none,
+  cancellation: Decision? = none,
+} where cancellation is not some(behind) or (behind.choice.is_cancellation() and is_booked_pause(decision))
+
+fn is_booked_pause(decision: Decision?) -> Bool {
+  decision is some(made) and made.choice is :pause(_) and made.notice_given is not none
+}
+
+// Which of an entry's changes is meant: its decision, or the cancellation behind that.
+pub type Stage = first | after_pause
 
 pub Choice is Json
 pub Decision is Json
@@ -91,6 +103,37 @@ pub fn Entry.effect(self, today: Date) -> Effect {
 
   choice = @choice() else return :unchanged
   effect_of(choice, @subscription, @notice_day(today), @not_before())
+}
+
+// The entry as it will be once its pause is settled, when the cancellation behind that becomes its
+// decision. So every rule about a decision covers that cancellation too.
+pub fn Entry.after_pause(self, today: Date) -> Entry {
+  claim result.subscription == @subscription and result.cancellation is none
+  claim if @cancellation is some(behind) {
+    @effect(today) is :paused(_, until)
+      and result.decision is some(now)
+      and now.choice == behind.choice
+      and now.decided_on == behind.decided_on
+      and now.notice_given == behind.notice_given
+      and now.not_before == until
+  } else {
+    result.decision is none
+  }
+
+  if @cancellation is some(behind) and @effect(today) is :paused(_, until) {
+    Entry { subscription: @subscription, decision: Decision { ..behind, not_before: until } }
+  } else {
+    Entry { subscription: @subscription }
+  }
+}
+
+// From a pause's end, it's the notice of the cancellation behind it that has to be in time.
+pub spec fn Entry.notice_day_for(self, renewal: Date, today: Date) -> Date {
+  if @cancellation is some(behind) and @effect(today) is :paused(_, until) and until <= renewal {
+    behind.notice_given else today
+  } else {
+    @notice_day(today)
+  }
 }
 
 // Once notice has been given, a change's dates and its fee no longer move with the days.

@@ -2,7 +2,7 @@
 import time { Date }
 import ./bill { Account }
 import ./dates { year_later }
-import ./decision { Effect, Entry }
+import ./decision { Effect, Entry, Service, Stage }
 import ./subscription { Cents, Discount, Id, Subscription }
 
 // One subscription's coming year. `renewals` includes those that its change skips.
@@ -10,66 +10,104 @@ pub type Course {
   pub readonly terms: Subscription,
   pub readonly notice_day: Date,
   pub readonly effect: Effect,
+  pub readonly ending: Ending?,
   pub readonly renewals: List<Date>,
   pub readonly fee: Fee?,
 }
   claim @effect.start() is not some(start) or @terms.notice.is_in_time(@notice_day, start)
   claim every day in @renewals { @terms.schedule.renews_on(day) }
-  claim @fee is not some(fee) or @effect == :stopped(fee.day, fee.amount)
+  claim @fee is not some(fee) or (@ending?.effect else @effect) == :stopped(fee.day, fee.amount)
+  claim if @ending is some(ending) {
+    ending.effect is :stopped(from, _)
+      and ending.pause_ends <= from
+      and @terms.notice.is_in_time(ending.notice_day, from)
+      and (@effect == :unchanged or (@effect is :paused(_, until) and until == ending.pause_ends))
+  }
+
+// A cancellation that's behind a pause.
+pub data Ending { pause_ends: Date, notice_day: Date, effect: Effect }
 
 pub data Fee { day: Date, amount: Int }
 
-// Which changes a saving is about.
-pub type Scope = every_change | change_to(Id)
+// Which changes a saving is about: the household's, a subscription's, or just one of those.
+pub type Scope = every_change | change_to(Id) | only(Id, Stage)
 
 pub fn Course.new(entry: Entry, today: Date) -> Course {
   claim result.terms == entry.subscription and result.notice_day == entry.notice_day(today)
-  claim result.effect == entry.effect(today)
+  claim result.account() == bill.account_of(entry, today)
+  claim every day: Date {
+    result.notice_day_for(day) == entry.notice_day_for(day, today)
+  }
+
   claim result.renewals == entry.subscription.schedule.between(today, year_later(today))
 
   // An exit fee is in the year just when the day that service stops is.
   claim (result.fee?.amount else 0) == result.account().fee_between(today, year_later(today))
 
   (terms, effect, until) = (entry.subscription, entry.effect(today), year_later(today))
-  fee: Fee? = match effect {
+  rest = entry.after_pause(today)
+  last_effect = rest.effect(today)
+  ending = rest.not_before().map(pause_ends => Ending {
+    pause_ends,
+    notice_day: rest.notice_day(today),
+    effect: last_effect,
+  })
+
+  fee: Fee? = match ending?.effect else effect {
     :stopped(day, amount) if amount > 0 and today <= day < until => Fee { day, amount }
     else => none
   }
 
   renewals = terms.schedule.between(today, until)
-  Course { terms, notice_day: entry.notice_day(today), effect, renewals, fee }
+  Course { terms, notice_day: entry.notice_day(today), effect, ending, renewals, fee }
 }
 
-pub spec fn Course.account(self) -> Account { Account { terms: @terms, effect: @effect } }
+pub spec fn Course.account(self) -> Account {
+  Account { terms: @terms, effect: @effect, ending: @ending?.effect else :unchanged }
+}
 
 pub spec fn accounts_in(household: [Course]) -> List<Account> { household.map(it => it.account()) }
 
+pub fn Course.notice_day_for(self, renewal: Date) -> Date {
+  if @ending is some(ending) and ending.pause_ends <= renewal {
+    ending.notice_day
+  } else {
+    @notice_day
+  }
+}
+
 pub fn Course.is_unavoidable(self, renewal: Date) -> Bool {
   claim if @terms.notice.last_day_for(renewal) returns last_day {
-    result == (last_day < @notice_day)
+    result == (last_day < @notice_day_for(renewal))
   }
 
-  claim if renewal <= @notice_day { result }
+  claim if renewal <= @notice_day_for(renewal) { result }
 
-  not @terms.notice.is_in_time(@notice_day, renewal)
+  not @terms.notice.is_in_time(@notice_day_for(renewal), renewal)
 }
 
 pub fn Course.without(self, scope: Scope) -> Course {
   claim result.terms == @terms and result.renewals == @renewals
-  claim if scope == :every_change or scope == :change_to(@terms.id) {
-    result.effect == :unchanged and result.fee is none
-  } else {
-    result == self
-  }
+  claim result.account() == @account().without(scope)
+  claim result.fee == if result.account().last_effect() is :stopped(_, _) { @fee } else { none }
 
-  if scope is :change_to(id) and id != @terms.id { return self }
-  Course { ..self, effect: :unchanged, fee: none }
+  match scope {
+    :change_to(id) | :only(id, _) if id != @terms.id => self
+    :only(_, :after_pause) if @ending is none => self
+    :only(_, :after_pause) => Course { ..self, ending: none, fee: none }
+    :only(_, :first) if @ending is not none => Course { ..self, effect: :unchanged }
+    else => Course { ..self, effect: :unchanged, ending: none, fee: none }
+  }
+}
+
+fn Course.service_on(self, day: Date) -> Service {
+  if @ending?.effect.service_on(day) == :off { :off } else { @effect.service_on(day) }
 }
 
 pub fn Course.earns_discounts(self, day: Date) -> Bool {
   if @terms.is_off_on(day) { return false }
 
-  match @effect.service_on(day) {
+  match @service_on(day) {
     :usual => true
     :cheaper(plan) => plan.keeps_bundles
     :off => false
@@ -83,7 +121,7 @@ pub fn Course.charge(self, day: Date, household: [Course]) -> Cents {
   // A discount never raises a charge, and a service that's stopped or paused isn't charged for.
   claim result <= @account().price_on(day)
 
-  match @effect.service_on(day) {
+  match @service_on(day) {
     :usual => less(@terms.price, discount_on(day, @terms.discounts, household))
     :cheaper(plan) if plan.keeps_bundles =>
       less(plan.price, discount_on(day, @terms.discounts, household))

@@ -24,7 +24,7 @@ spec fn Line.is_from(
 ) -> Bool {
   terms = account.terms
   if @id != terms.id { return false }
-  if @kind == :exit_fee { return account.effect == :stopped(@day, @after) }
+  if @kind == :exit_fee { return account.last_effect() == :stopped(@day, @after) }
 
   terms.schedule.renews_on(@day)
     and (@kind == :renewal) == terms.notice.is_in_time(given, @day)
@@ -47,7 +47,7 @@ pub spec fn Ledger.is_for(self, entries: [Entry], today: Date, scope: Scope) -> 
     and @lines.sum(line => line.after) == years_charges(accounts, today)
     and every line in @lines {
       any i in 0..entries.size {
-        line.is_from(accounts[i], entries[i].notice_day(today), accounts, scope)
+        line.is_from(accounts[i], entries[i].notice_day_for(line.day, today), accounts, scope)
       }
     }
 }
@@ -70,12 +70,12 @@ fn compare(household: [Course], scope: Scope) -> Ledger {
   claim result.lines.sum(line => line.after) == total_cost(household)
   claim every line in result.lines {
     any course in household {
-      line.is_from(course.account(), course.notice_day, accounts_in(household), scope)
+      line.is_from(course.account(), course.notice_day_for(line.day), accounts_in(household), scope)
     }
   }
 
   // A household that changes nothing is never told that it saves.
-  claim if every course in household { course.effect == :unchanged and course.fee is none } {
+  claim if every course in household { course.effect == :unchanged and course.ending is none } {
     result.lines.sum(line => line.before) == result.lines.sum(line => line.after)
   }
 
@@ -107,7 +107,7 @@ fn lines_of(course: Course, scope: Scope, household: [Course], unchanged: [Cours
   }
 
   claim every line in result {
-    line.is_from(course.account(), course.notice_day, accounts_in(household), scope)
+    line.is_from(course.account(), course.notice_day_for(line.day), accounts_in(household), scope)
   }
 
   prove accounts_in(unchanged) == bill.without(accounts_in(household), scope)
@@ -148,4 +148,23 @@ pub proof fn saving_is_exact(entries: [Entry], today: Date, scope: Scope) {
     accounts = accounts_of(entries, today)
     saving == years_charges(bill.without(accounts, scope), today) - years_charges(accounts, today)
   }
+}
+
+// Canceling after a pause takes nothing off a charge that its own notice was too late for, however
+// early the pause's notice was.
+pub proof fn late_cancellation_saves_nothing(
+  entries: [Entry],
+  entry: Entry,
+  today: Date,
+  day: Date,
+) {
+  require bill.has_effects(entries, today) and entries.has(entry)
+  require entry.cancellation is some(behind)
+    and not entry.subscription.notice.is_in_time(behind.notice_given else today, day)
+
+  spec scope = Scope.only(entry.subscription.id, :after_pause)
+  spec account = bill.account_of(entry, today)
+  spec accounts = accounts_of(entries, today)
+  claim account.charge_on(day, accounts)
+    >= account.without(scope).charge_on(day, bill.without(accounts, scope))
 }

@@ -1,6 +1,6 @@
 import ./breakdown { Receipt, by_month }
 import ./notice { Notice }
-import ./samples { date, decided, monthly }
+import ./samples { canceled_after_pause, date, decided, monthly }
 import ./subscription { Discount, ExitFee, Subscription }
 
 const today = date("2027-03-01")
@@ -70,4 +70,19 @@ test "a year that starts in the middle of a month ends in the middle of a thirte
   months = by_month(ledger, mid_march).map(it => "{it.month} {it.before} {it.after}")
   expect months[..3] == ["2027-03 3000 3000", "2027-04 4000 5999", "2027-05 4000 1500"]
   expect months[12..] == ["2028-03 1000 1500"]
+}
+
+test "a pause and the cancellation behind it are each weighed with the other on its dates" {
+  entries = [canceled_after_pause(phone(), "2027-03-01"), Entry { subscription: tv() }]
+  expect Ledger(entries, today, :only(1, :first)).saving() == 3 * 3000 - 3 * 500
+  expect Ledger(entries, today, :only(1, :after_pause)).saving() == 8 * 3000 - 4999 - 7 * 500
+  expect Ledger(entries, today, :change_to(1)).saving() == 11 * 3000 - 4999 - 10 * 500
+}
+
+test "after a pause, a charge is unavoidable if the cancellation's own notice is too late" {
+  entries = [canceled_after_pause(phone(), "2027-07-01")]
+  ledger = Ledger(entries, date("2027-07-01"), :only(1, :after_pause))
+  expect ledger.lines[0]
+    == Line { id: 1, day: date("2027-07-20"), kind: :unavoidable, before: 3000, after: 3000 }
+  expect ledger.saving() == 11 * 3000 - 4999
 }

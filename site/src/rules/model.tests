@@ -1,7 +1,7 @@
 // Checks the ledger against a slow model, which lives through each day in turn. The model shares
 // no arithmetic with the rules, and has to stay that way.
 import time { Date }
-import ./decision { Choice, Decision, Entry, Skipped }
+import ./decision { Choice, Decision, Entry, Skipped, Stage }
 import ./household { Household }
 import ./ledger { Ledger }
 import ./notice { Notice }
@@ -37,6 +37,8 @@ data Sample {
   cheaper: (Amount, Bool),
   choice: Choice,
   days_since_notice: u8?,
+  // This makes the choice a booked pause, and says how to cancel it and how long ago that was done.
+  then_canceled: (Skipped, Bool, u8?)?,
 }
 
 fn Sample.entry(self, id: Size, today: Date) -> Entry {
@@ -68,7 +70,21 @@ fn Sample.entry(self, id: Size, today: Date) -> Entry {
     notice_given: if @days_since_notice is none { none } else { notice_given },
   }
 
-  Entry { subscription, decision }
+  (skipped, is_waiting, days_since_canceled) = @then_canceled
+    else return Entry { subscription, decision }
+  Entry {
+    subscription,
+    decision: Decision { choice: :pause(skipped), decided_on: today, notice_given },
+    cancellation: Decision {
+      choice: if is_waiting { :cancel_at_term_end } else { :cancel },
+      decided_on: today,
+      notice_given: if days_since_canceled is some(days) {
+        today.plus_days(-Int(days))
+      } else {
+        none
+      },
+    },
+  }
 }
 
 fn model_renewals(schedule: Schedule) -> List<Date> {
@@ -86,12 +102,31 @@ fn model_renewals(schedule: Schedule) -> List<Date> {
   renewals
 }
 
-// `changed` has the renewals that the decision applies to.
-data Life { terms: Subscription, choice: Choice, renewals: List<Date>, changed: List<Date> }
+// `changed` has the renewals that the last choice applies to, and `paused` has those that a pause
+// before it skips.
+data Life {
+  terms: Subscription,
+  choice: Choice,
+  renewals: List<Date>,
+  changed: List<Date>,
+  paused: List<Date>,
+}
 
-fn live_through(entry: Entry, today: Date) -> Life {
-  (terms, choice) = (entry.subscription, entry.decision?.choice else Choice.keep)
-  given = entry.decision?.notice_given else today
+fn live_through(entry: Entry, today: Date, left_out: Stage?) -> Life {
+  var first = live_with(entry.decision, entry.subscription, today, [])
+  if entry.cancellation is none or left_out == :after_pause {
+    if left_out == :first { first.changed.clear() }
+    return first
+  }
+
+  var both = live_with(entry.cancellation, entry.subscription, today, first.changed)
+  if left_out == :first { both.paused.clear() }
+  both
+}
+
+fn live_with(decision: Decision?, terms: Subscription, today: Date, paused: [Date]) -> Life {
+  choice = decision?.choice else Choice.keep
+  given = decision?.notice_given else today
   renewals = model_renewals(terms.schedule)
   var changed = renewals.filter(day => {
     length = terms.notice.length
@@ -101,7 +136,7 @@ fn live_through(entry: Entry, today: Date) -> Life {
       day.plus_months(-length)
     }
 
-    deadline is some(last_day) and given <= last_day
+    deadline is some(last_day) and given <= last_day and paused.all(skipped => skipped < day)
   })
 
   match choice {
@@ -110,7 +145,7 @@ fn live_through(entry: Entry, today: Date) -> Life {
     :cancel | :cancel_at_term_end | :downgrade => {}
   }
 
-  var life = Life { terms, choice, renewals, changed }
+  var life = Life { terms, choice, renewals, changed, paused }
   is_waiting = choice == :cancel_at_term_end and terms.exit_fee?.term_ends is not none
   while is_waiting and life.changed.first() is some(day) and life.fee(day) > 0 {
     _ = life.changed.remove(0)
@@ -122,6 +157,7 @@ fn live_through(entry: Entry, today: Date) -> Life {
 fn Life.is_in_bundles(self, day: Date) -> Bool {
   latest = @renewals.last_where(renewal => renewal <= day)
     else return @terms.off_since is not some(since) or day < since
+  if @paused.has(latest) { return false }
   not @changed.has(latest) or (@choice == :downgrade and @terms.cheaper?.keeps_bundles == true)
 }
 
@@ -135,6 +171,7 @@ fn Life.fee(self, day: Date) -> Int {
 }
 
 fn Life.pays(self, day: Date, lives: [Life]) -> Int {
+  if @paused.has(day) { return 0 }
   var price = Int(@terms.price)
   if @changed.has(day) {
     if @choice != :downgrade { return @fee(day) }
@@ -149,8 +186,17 @@ fn Life.pays(self, day: Date, lives: [Life]) -> Int {
   max(price, 0)
 }
 
-fn model_total(entries: [Entry], today: Date) -> Int {
-  lives = entries.map(entry => live_through(entry, today))
+fn model_total(entries: [Entry], today: Date, without: (Int, Stage)? = none) -> Int {
+  lives = entries.map(entry => {
+    left_out: Stage? = if without is some((id, stage)) and id == entry.subscription.id {
+      stage
+    } else {
+      none
+    }
+
+    live_through(entry, today, left_out)
+  })
+
   var total = 0
   for life in lives {
     for day in life.renewals {
@@ -171,12 +217,16 @@ test "every saving matches the model" (samples: [Sample; 3], today_index: DayInd
   whole = Ledger(entries, today, :every_change)
   expect whole.after() == planned
   expect whole.before()
-    == model_total(entries.map(entry => Entry { ..entry, decision: none }), today)
+    == model_total(entries.map(entry => Entry { subscription: entry.subscription }), today)
 
   for id in 0..3 {
     var others = copy entries
-    others[id].decision = none
+    others[id] = Entry { subscription: entries[id].subscription }
     expect Ledger(entries, today, :change_to(id)).saving() == model_total(others, today) - planned
+    for stage in Stage.all {
+      expect Ledger(entries, today, :only(id, stage)).saving()
+        == model_total(entries, today, without: (id, stage)) - planned
+    }
   }
 }
 

@@ -25,3 +25,11 @@ pub fn decided(
   given = notice_given.map(text => date(text))
   Entry { subscription, decision: Decision { choice, decided_on: date(on), notice_given: given } }
 }
+
+// It's paused for three renewals on March 1, 2027, and that's ticked off at once.
+pub fn canceled_after_pause(subscription: Subscription, on: Str, notice_given: Str? = none) -> Entry {
+  Entry {
+    ..decided(subscription, :pause(3), "2027-03-01", "2027-03-01"),
+    cancellation: decided(subscription, :cancel, on, notice_given).decision,
+  }
+}

@@ -145,7 +145,7 @@ pub proof fn settling_changes_no_charge(entries: [Entry], at: Int, today: Date) 
 
   settled_accounts(entries, at, effect, today)
   (was, now) = (accounts_of(entries, today), accounts_of(settled(entries, at, effect), today))
-  prove was[at] == Account { terms: entries[at].subscription, effect }
+  prove was[at] == account_of(entries[at], today)
   prove every day: Date {
     if day >= today { due_on(was, day) == due_on(now, day) }
   } by {
