@@ -70,6 +70,7 @@ pub fn Effect.service_on(self, day: Date) -> Service {
 pub fn Entry.choice(self) -> Choice? { @decision?.choice }
 pub fn Entry.has_change(self) -> Bool { @choice() is some(choice) and choice != :keep }
 pub fn Entry.is_done(self) -> Bool { @decision?.notice_given is not none }
+pub fn Entry.is_paused(self) -> Bool { is_booked_pause(@decision) }
 pub fn Entry.not_before(self) -> Date? { @decision?.not_before }
 
 // Deciding isn't giving notice. Until that's been done, the earliest it can be done is today.
@@ -125,6 +126,12 @@ pub fn Entry.after_pause(self, today: Date) -> Entry {
   } else {
     Entry { subscription: @subscription }
   }
+}
+
+// A cancellation that has been chosen can still be changed once its pause is over.
+pub fn Entry.can_cancel_after_pause(self, today: Date) -> Bool {
+  if @cancellation is some(behind) { return behind.notice_given is none }
+  @is_done() and @effect(today) is :paused(_, until) and today < until
 }
 
 // From a pause's end, it's the notice of the cancellation behind it that has to be in time.

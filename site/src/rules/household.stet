@@ -3,7 +3,7 @@
 import json { Json }
 import time { Date }
 import ./bill { account_of, has_effects, pay_the_same }
-import ./decision { Choice, Decision, Effect, Entry }
+import ./decision { Choice, Decision, Effect, Entry, Stage }
 import ./ledger { Ledger }
 import ./settling { adopted, are_settled, has_ended, removed, reopened, settled, unbundled }
 import ./subscription { CheaperPlan, Id, Subscription, is_plausible }
@@ -281,47 +281,95 @@ fn Household.drop_discounts_needing(edit self, id: Id) {
   }
 }
 
-// Once a provider has been given notice, the decision stands until that's taken back.
+// Once a provider has been given notice, the decision stands until that's taken back. But until a
+// pause is over, a cancellation can go behind it, and keeping the subscription takes that back.
 spec fn with_choice(entries: [Entry], id: Id, choice: Choice, today: Date) -> List<Entry> {
   claim result.size == entries.size
 
   entries.map(entry => {
-    is_open = not entry.is_done() and is_offered(choice, entry.subscription)
-    if entry.subscription.id != id or not is_open or not is_plausible(today) { return entry }
-    Entry { ..entry, decision: Decision { choice, decided_on: today, notice_given: none } }
+    if entry.subscription.id != id
+        or not is_offered(choice, entry.subscription)
+        or not is_plausible(today) {
+      return entry
+    }
+
+    if not entry.is_done() {
+      not_before = if choice.is_cancellation() { entry.not_before() } else { none }
+      return Entry { ..entry, decision: Decision { choice, decided_on: today, not_before } }
+    }
+
+    if not entry.can_cancel_after_pause(today) { return entry }
+    if choice == :keep { return Entry { ..entry, cancellation: none } }
+    if not choice.is_cancellation() { return entry }
+    Entry { ..entry, cancellation: Decision { choice, decided_on: today } }
   })
 }
 
 pub fn Household.decide(edit self, id: Id, choice: Choice, today: Date) {
   claim @entries == with_choice(old @entries, id, choice, today)
 
+  // Nobody has to sit out a pause before they can leave, and leaving doesn't disturb the pause.
+  claim every i, was in old @entries {
+    if was.subscription.id == id
+        and choice == :cancel
+        and was.is_done()
+        and was.effect(today) returns :paused(_, until)
+        and today < until {
+      @entries[i].cancellation is not none and @entries[i].decision == was.decision
+    }
+  }
+
   edit entry = @entries[@position_of(id) else return]
-  if entry.is_done() or not is_offered(choice, entry.subscription) { return }
-  entry.decision = Decision { choice, decided_on: today }
+  if not is_offered(choice, entry.subscription) { return }
+
+  if not entry.is_done() {
+    not_before = if choice.is_cancellation() { entry.not_before() } else { none }
+    entry.decision = Decision { choice, decided_on: today, not_before }
+  } else if entry.can_cancel_after_pause(today) {
+    match choice {
+      :cancel | :cancel_at_term_end => entry.cancellation = Decision { choice, decided_on: today }
+      :keep => entry.cancellation = none
+      :pause(_) | :downgrade => {}
+    }
+  }
 }
 
 // What a choice would save, with the household's other decisions left as they are.
 pub fn Household.ledger_if(self, id: Id, choice: Choice, today: Date) -> Ledger {
-  claim result.is_for(with_choice(@entries, id, choice, today), today, :change_to(id))
+  spec is_behind = any entry in @entries { entry.subscription.id == id and entry.is_paused() }
+  claim result.is_for(
+    with_choice(@entries, id, choice, today),
+    today,
+    :only(id, if is_behind { :after_pause } else { :first }),
+  )
 
+  stage: Stage = if @find(id) is some(entry) and entry.is_paused() { :after_pause } else { :first }
   var imagined = copy self
   imagined.decide(id, choice, today)
-  Ledger(imagined.entries, today, :change_to(id))
+  Ledger(imagined.entries, today, :only(id, stage))
 }
 
-pub fn Household.set_notice_given(edit self, id: Id, day: Date?) {
-  // The day is recorded on that subscription's change, if it has one, and nothing else is touched.
+spec fn has_notice_on(day: Date?, now: Decision?, was: Decision?) -> Bool {
+  now?.choice == was?.choice
+    and now?.decided_on == was?.decided_on
+    and now?.not_before == was?.not_before
+    and now?.notice_given == day
+}
+
+pub fn Household.set_notice_given(edit self, id: Id, day: Date?, stage: Stage = :first) {
+  // The day is recorded on that change, if there is one, and nothing else is touched. A pause stays
+  // as it was ticked for as long as there's a cancellation behind it.
   claim @entries.size == old @entries.size
   claim every i, was in old @entries {
-    now = @entries[i]
-    if was.subscription.id == id and was.has_change() {
-      now.subscription == was.subscription
-        and now.choice() == was.choice()
-        and now.decision?.decided_on == was.decision?.decided_on
-        and now.decision?.notice_given == day
-    } else {
-      now == was
-    }
+    (now, is_meant) = (@entries[i], was.subscription.id == id)
+    now.subscription == was.subscription
+      and if is_meant and stage == :first and was.has_change() and was.cancellation is none {
+        has_notice_on(day, now.decision, was.decision) and now.cancellation is none
+      } else if is_meant and stage == :after_pause and was.cancellation is not none {
+        has_notice_on(day, now.cancellation, was.cancellation) and now.decision == was.decision
+      } else {
+        now == was
+      }
   }
 
   // So ticking a change off today leaves its dates and its fee as they were shown.
@@ -334,8 +382,23 @@ pub fn Household.set_notice_given(edit self, id: Id, day: Date?) {
     }
   }
 
+  claim every i, was in old @entries {
+    if day is some(today)
+        and was.cancellation?.notice_given is none
+        and was.after_pause(today) returns behind
+        and behind.effect(today) returns shown
+        and @entries[i].after_pause(today) returns ticked
+        and ticked.effect(today) returns arranged {
+      arranged == shown
+    }
+  }
+
   edit entry = @entries[@position_of(id) else return]
-  if entry.has_change() and edit entry.decision is some(decision) { decision.notice_given = day }
+  if edit entry.cancellation is some(behind) {
+    if stage == :after_pause { behind.notice_given = day }
+  } else if stage == :first and entry.has_change() and edit entry.decision is some(decision) {
+    decision.notice_given = day
+  }
 }
 
 // Whether a change has been made and has run its course, so that there's something new to decide.
@@ -357,12 +420,18 @@ pub fn is_over(entry: Entry, today: Date) -> Bool {
   }
 }
 
+// A cancellation behind a pause is settled along with it, if that's over too.
+pub fn effect_to_settle(entry: Entry, today: Date) -> Effect {
+  rest = entry.after_pause(today)
+  if is_over(rest, today) { rest.effect(today) } else { entry.effect(today) }
+}
+
 // Makes a change that's over part of the subscription's terms, so it no longer counts as a saving.
 pub fn Household.settle(edit self, id: Id, today: Date) {
   spec was = old @entries
   claim if was.find_where(entry => entry.subscription.id == id) is some(at)
       and is_over(was[at], today) {
-    @entries == settled(was, at, was[at].effect(today))
+    @entries == settled(was, at, effect_to_settle(was[at], today), today)
   } else {
     @entries == was
   }
@@ -375,10 +444,10 @@ pub fn Household.settle(edit self, id: Id, today: Date) {
   proof settling.settling_changes_no_charge(@entries, position, today)
   proof settling.settling_spares_the_rest(@entries, position, today)
 
-  match @entries[position].effect(today) {
+  match effect_to_settle(@entries[position], today) {
     :stopped(_, _) => @remove(id)
     :downgraded(_, plan) => @adopt(position, plan)
-    :paused(_, _) | :unchanged => @entries[position].decision = none
+    :paused(_, _) | :unchanged => @entries[position] = @entries[position].after_pause(today)
   }
 }
 
@@ -401,7 +470,7 @@ pub fn Household.start_new_review(edit self, today: Date) {
   claim if has_effects(start, today) { pay_the_same(start, @entries, today) }
 
   // Only a subscription that has ended leaves the list, and only a change that's still under way
-  // is still decided.
+  // is still decided. That includes a cancellation whose pause is over.
   claim if has_effects(start, today) {
     every was in start {
       has_ended(was, today) or any now in @entries { now.subscription.id == was.subscription.id }
@@ -414,7 +483,9 @@ pub fn Household.start_new_review(edit self, today: Date) {
         is_under_way = was.has_change() and not is_over(was, today)
         now.subscription.id == was.subscription.id
           and not has_ended(was, today)
-          and now.decision == if is_under_way { was.decision } else { none }
+          and now.decision
+            == if is_under_way { was.decision } else { was.after_pause(today).decision }
+          and now.cancellation == if is_under_way { was.cancellation } else { none }
       }
     }
   }

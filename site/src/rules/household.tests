@@ -171,3 +171,49 @@ test "a cancellation is settled only after the day that it stops, when any fee i
   home.settle(phone, date("2027-03-21"))
   expect home.entries == [Entry { subscription: monthly(tv, "TV", 1500, "2027-03-10") }]
 }
+
+// TV is paused from March 10 until June 10, and is to be canceled then.
+fn leaving_after_pause() -> Household {
+  var home = phone_and_tv()
+  home.decide(tv, :pause(3), today)
+  home.set_notice_given(tv, today)
+  home.decide(tv, :cancel, today)
+  home
+}
+
+test "a pause can't be unticked until the cancellation behind it is taken back" {
+  var home = leaving_after_pause()
+  home.set_notice_given(tv, none)
+  home.decide(tv, :pause(1), today)
+  expect home == leaving_after_pause()
+
+  home.set_notice_given(tv, today, stage: :after_pause)
+  home.decide(tv, :keep, today)
+  expect home.entries[tv].cancellation?.notice_given == today
+
+  home.set_notice_given(tv, none, stage: :after_pause)
+  home.decide(tv, :keep, today)
+  expect home.entries[tv].cancellation is none and home.entries[tv].is_done()
+  home.set_notice_given(tv, none)
+  expect not home.entries[tv].is_done()
+}
+
+test "a pause that's over takes no new cancellation" {
+  var home = leaving_after_pause()
+  home.decide(tv, :keep, date("2027-06-10"))
+  home.decide(tv, :cancel, date("2027-06-10"))
+  expect home.entries[tv].cancellation is none
+}
+
+test "a new review settles a pause, and keeps its cancellation until that's over too" {
+  var home = leaving_after_pause()
+  home.set_notice_given(tv, today, stage: :after_pause)
+  june = date("2027-06-10")
+  if each(true, false) {
+    home.start_new_review(june)
+    expect home.entries[tv].is_done() and home.entries[tv].effect(june) == :stopped(june, 0)
+  }
+
+  home.start_new_review(date("2027-06-11"))
+  expect home.find(tv) is none
+}

@@ -235,8 +235,12 @@ test "a new review doesn't change what will be paid" (samples: [Sample; 3], toda
   var home = Household()
   for id, sample in samples {
     entry = sample.entry(id, today)
-    home.decide(home.add(entry.subscription), sample.choice, today)
+    home.decide(home.add(entry.subscription), entry.choice() else :keep, today)
     home.set_notice_given(id, entry.decision?.notice_given)
+    if entry.cancellation is some(behind) {
+      home.decide(id, behind.choice, entry.notice_day(today))
+      home.set_notice_given(id, behind.notice_given, stage: :after_pause)
+    }
   }
 
   planned = model_total(home.entries, today)
@@ -260,7 +264,7 @@ test "on any day of a booked pause, canceling avoids the charge that the queue w
   deadline = deadline_of(home.entries[0], today) else panic("a pause has a deadline")
 
   home.decide(id, :cancel, today)
-  home.set_notice_given(id, today)
+  home.set_notice_given(id, today, stage: :after_pause)
   later = Ledger(home.entries, deadline.renewal, :every_change)
   expect later.lines.all(line => line.kind == :exit_fee or line.after == 0)
 }

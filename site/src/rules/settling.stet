@@ -5,7 +5,7 @@ import ./bill {
   Account, account_of, accounts_of, due_on, has_effects, has_in_bundles, pay_the_same,
 }
 import ./decision { Effect, Entry }
-import ./household { is_over }
+import ./household { effect_to_settle, is_over }
 import ./subscription { CheaperPlan, Id, Subscription }
 
 pub spec fn unbundled(entry: Entry, id: Id) -> Entry {
@@ -29,11 +29,11 @@ pub spec fn adopted(entries: [Entry], at: Int, plan: CheaperPlan) -> List<Entry>
     .with_item_at(at, Entry { subscription: Subscription { ..terms, discounts: [] } })
 }
 
-pub spec fn settled(entries: [Entry], at: Int, effect: Effect) -> List<Entry> {
+pub spec fn settled(entries: [Entry], at: Int, effect: Effect, today: Date) -> List<Entry> {
   match effect {
     :stopped(_, _) => removed(entries, at)
     :downgraded(_, plan) => adopted(entries, at, plan)
-    else => entries.with_item_at(at, Entry { subscription: entries[at].subscription })
+    else => entries.with_item_at(at, entries[at].after_pause(today))
   }
 }
 
@@ -42,16 +42,16 @@ pub spec fn reopened(entry: Entry) -> Entry {
 }
 
 pub spec fn has_ended(entry: Entry, today: Date) -> Bool {
-  is_over(entry, today) and entry.effect(today) is :stopped(_, _)
+  (is_over(entry, today) and entry.effect(today) is :stopped(_, _)) or is_over(entry.after_pause(today), today)
 }
 
 // What's left of an entry's decision, before or after its turn to be settled.
 spec fn becomes(was: Entry, now: Entry, had_turn: Bool, today: Date) -> Bool {
   now.subscription.id == was.subscription.id
     and if had_turn and is_over(was, today) {
-      now.decision is none and not has_ended(was, today)
+      now.decision == was.after_pause(today).decision and now.cancellation is none and not is_over(now, today) and not has_ended(was, today)
     } else {
-      now.decision == was.decision and now.effect(today) == was.effect(today)
+      now.decision == was.decision and now.cancellation == was.cancellation and now.effect(today) == was.effect(today) and now.after_pause(today).effect(today) == was.after_pause(today).effect(today)
     }
 }
 
@@ -89,12 +89,12 @@ pub proof fn settling_spares_the_rest(entries: [Entry], at: Int, today: Date) {
 
   spec id = entries[at].subscription.id
   claim if has_effects(entries, today) and is_over(entries[at], today) {
-    are_settled([id], entries, settled(entries, at, entries[at].effect(today)), today)
+    are_settled([id], entries, settled(entries, at, effect_to_settle(entries[at], today), today), today)
   }
 
   if not has_effects(entries, today) or not is_over(entries[at], today) { return }
 
-  after = settled(entries, at, entries[at].effect(today))
+  after = settled(entries, at, effect_to_settle(entries[at], today), today)
   settling_changes_no_charge(entries, at, today)
   if has_ended(entries[at], today) {
     prove every i in 0..at { becomes(entries[i], after[i], false, today) }
@@ -128,12 +128,12 @@ pub proof fn reopening_changes_no_charge(entries: [Entry], today: Date) {
 pub proof fn settling_changes_no_charge(entries: [Entry], at: Int, today: Date) {
   require is_only_one_with_its_id(entries, at)
   claim if has_effects(entries, today) and is_over(entries[at], today) {
-    pay_the_same(entries, settled(entries, at, entries[at].effect(today)), today)
+    pay_the_same(entries, settled(entries, at, effect_to_settle(entries[at], today), today), today)
   }
 
   if not has_effects(entries, today) or not is_over(entries[at], today) { return }
 
-  effect = entries[at].effect(today)
+  effect = effect_to_settle(entries[at], today)
 
   // This is all that's needed of `is_over`, and saying so keeps the proof quick.
   prove match effect {
@@ -144,7 +144,7 @@ pub proof fn settling_changes_no_charge(entries: [Entry], at: Int, today: Date) 
   }
 
   settled_accounts(entries, at, effect, today)
-  (was, now) = (accounts_of(entries, today), accounts_of(settled(entries, at, effect), today))
+  (was, now) = (accounts_of(entries, today), accounts_of(settled(entries, at, effect, today), today))
   prove was[at] == account_of(entries[at], today)
   prove every day: Date {
     if day >= today { due_on(was, day) == due_on(now, day) }
@@ -171,7 +171,7 @@ proof fn settled_accounts(entries: [Entry], at: Int, effect: Effect, today: Date
   require 0 <= at < entries.size and has_effects(entries, today)
 
   spec id = entries[at].subscription.id
-  spec after = settled(entries, at, effect)
+  spec after = settled(entries, at, effect, today)
   claim has_effects(after, today)
   claim if effect is :stopped(_, _) {
     accounts_of(after, today)
