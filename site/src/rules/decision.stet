@@ -128,6 +128,11 @@ pub fn Entry.after_pause(self, today: Date) -> Entry {
   }
 }
 
+// The last thing that was decided, as an entry of its own.
+pub fn Entry.latest(self, today: Date) -> Entry {
+  if @cancellation is none { self } else { @after_pause(today) }
+}
+
 // A cancellation that has been chosen can still be changed once its pause is over.
 pub fn Entry.can_cancel_after_pause(self, today: Date) -> Bool {
   if @cancellation is some(behind) { return behind.notice_given is none }

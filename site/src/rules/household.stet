@@ -65,7 +65,22 @@ pub fn Household.update(edit self, terms: Subscription, today: Date) {
         and was.effect(today) returns before
         and before.start() is some(start)
         and start <= today {
-      @entries[i].decision is none or terms.schedule.first <= start
+      has_lost_decision(@entries[i], was, today) or terms.schedule.first <= start
+    }
+  }
+
+  // A cancellation that's still to come outlasts its pause, and never starts before that was to
+  // end.
+  claim every i, was in old @entries {
+    if was.subscription.id == terms.id
+        and was.cancellation?.choice == :cancel
+        and was.effect(today) returns :paused(_, until)
+        and was.after_pause(today).effect(today).service_on(today) == :usual
+        and @entries[i].cancellation != was.cancellation
+        and @entries[i].effect(today) returns effect {
+      effect is :stopped(from, _)
+        and until <= from
+        and @entries[i].decision?.notice_given == was.cancellation?.notice_given
     }
   }
 
@@ -76,7 +91,7 @@ pub fn Household.update(edit self, terms: Subscription, today: Date) {
         and was.effect(today) returns :paused(_, until)
         and until <= terms.schedule.first
         and @entries[i].effect(today) returns effect {
-      effect.service_on(terms.schedule.first) == :usual
+      effect.service_on(terms.schedule.first) == :usual or is_ended_after_pause(was, effect)
     }
   }
 
@@ -86,7 +101,7 @@ pub fn Household.update(edit self, terms: Subscription, today: Date) {
         and was.effect(today) returns :paused(_, until)
         and until <= today
         and @entries[i].effect(today) returns effect {
-      every day: Date {
+      is_ended_after_pause(was, effect) or every day: Date {
         if day >= today { effect.service_on(day) == :usual }
       }
     }
@@ -97,9 +112,17 @@ pub fn Household.update(edit self, terms: Subscription, today: Date) {
     if was.subscription.id == terms.id
         and was.is_done()
         and was.effect(today) returns (:paused(_, _) | :stopped(_, _))
-        and @entries[i].decision is none {
+        and has_lost_decision(@entries[i], was, today) {
+      is_stop_dropped = was.cancellation?.notice_given is not none and @entries[i].decision is none
+      account = account_of(was, today)
+      dropped = if is_stop_dropped {
+        account
+      } else {
+        account.without(:only(terms.id, :after_pause))
+      }
+
       every day: Date {
-        if today <= day < terms.schedule.first and not account_of(was, today).earns_discounts(day) {
+        if today <= day < terms.schedule.first and not dropped.earns_discounts(day) {
           not account_of(@entries[i], today).earns_discounts(day)
         }
       }
@@ -148,10 +171,7 @@ pub fn Household.update(edit self, terms: Subscription, today: Date) {
   is_on_cheaper_plan =
     entry.effect(today) is :downgraded(from, _) and from <= today and from < terms.schedule.first
   entered_plan = plan_entered_as_price(entry, terms, today)
-  is_dropped = would_repeat(entry, terms.schedule.first, today)
-    or (entry.choice() is some(choice) and not is_offered(choice, terms))
-  entry.subscription = Subscription { ..terms, off_since: off_since(entry, is_dropped, today) }
-  if is_dropped { entry.decision = none }
+  entry = with_terms(entry, terms, today)
 
   if entered_plan is some(plan) {
     @adopt(position, plan)
@@ -161,12 +181,57 @@ pub fn Household.update(edit self, terms: Subscription, today: Date) {
   }
 }
 
+// If an edit drops a pause, the cancellation behind it takes its place.
+fn with_terms(entry: Entry, terms: Subscription, today: Date) -> Entry {
+  rest = entry.after_pause(today)
+  (is_dropped, is_rest_dropped) =
+    (is_dropped_by(terms, entry, today), is_dropped_by(terms, rest, today))
+  var since = off_since(entry, is_dropped, today)
+  if since is none { since = off_since(rest, is_rest_dropped, today) }
+
+  subscription = Subscription { ..terms, off_since: since }
+  match (is_dropped, is_rest_dropped) {
+    (false, false) => Entry { ..entry, subscription }
+    (false, true) => Entry { subscription, decision: entry.decision, cancellation: none }
+    (true, false) => Entry { ..rest, subscription }
+    (true, true) => Entry { subscription }
+  }
+}
+
+fn is_dropped_by(terms: Subscription, entry: Entry, today: Date) -> Bool {
+  would_repeat(entry, terms.schedule.first, today)
+    or (entry.choice() is some(choice) and not is_offered(choice, terms))
+}
+
+spec fn has_lost_decision(now: Entry, was: Entry, today: Date) -> Bool {
+  now.decision is none or now.decision == was.after_pause(today).decision
+}
+
+spec fn is_ended_after_pause(was: Entry, effect: Effect) -> Bool {
+  was.cancellation is not none and effect is :stopped(_, _)
+}
+
 // An edit replaces one subscription's terms. If it moves the billing date past a downgrade that has
 // begun, or enters its price, that's settled.
 spec fn edited(entries: [Entry], at: Int, terms: Subscription, today: Date) -> List<Entry> {
   (entry, effect) = (entries[at], entries[at].effect(today))
-  decision = if is_undone_by(terms, entry, effect, today) { none } else { entry.decision }
-  replaced = entries.with_item_at(at, Entry { subscription: terms, decision })
+  rest = entry.after_pause(today)
+  keeps_rest = not is_undone_by(terms, rest, rest.effect(today), today)
+  kept = if is_undone_by(terms, entry, effect, today) {
+    Entry {
+      subscription: terms,
+      decision: if keeps_rest { rest.decision } else { none },
+      cancellation: none,
+    }
+  } else {
+    Entry {
+      subscription: terms,
+      decision: entry.decision,
+      cancellation: if keeps_rest { entry.cancellation } else { none },
+    }
+  }
+
+  replaced = entries.with_item_at(at, kept)
   if plan_entered_as_price(entry, terms, today) is some(plan) {
     moved = adopted(replaced, at, plan)
     subscription = Subscription { ..moved[at].subscription, cheaper: terms.cheaper }

@@ -1,5 +1,5 @@
 import ./samples { date, monthly }
-import ./subscription { Discount }
+import ./subscription { Discount, ExitFee }
 
 const today = date("2027-03-01")
 const phone = 0
@@ -216,4 +216,46 @@ test "a new review settles a pause, and keeps its cancellation until that's over
 
   home.start_new_review(date("2027-06-11"))
   expect home.find(tv) is none
+}
+
+test "an edit that settles a pause leaves its cancellation on the same day" {
+  var home = leaving_after_pause()
+  home.set_notice_given(tv, today, stage: :after_pause)
+  (day, charge) =
+    each(("2027-06-10", "2027-03-10"), ("2027-06-01", "2027-06-10"), ("2027-04-01", "2027-05-10"))
+  for name in ["TV", "Films"] {
+    home.update(monthly(tv, name, 1500, charge), date(day))
+    expect home.entries[tv].is_done()
+    expect home.entries[tv].effect(date(day)) == :stopped(date("2027-06-10"), 0)
+  }
+}
+
+test "a cancellation that has outlasted its pause starts sooner only if it's decided afresh" {
+  var home = leaving_after_pause()
+  april = date("2027-04-01")
+  home.update(monthly(tv, "TV", 1500, "2027-05-10"), april)
+  home.decide(tv, :cancel, april)
+  expect home.entries[tv].effect(april) == :stopped(date("2027-06-10"), 0)
+  home.decide(tv, :keep, april)
+  home.decide(tv, :cancel, april)
+  expect home.entries[tv].effect(april) == :stopped(date("2027-05-10"), 0)
+}
+
+test "coming back after a pause and a cancellation drops both, and it's off until then" {
+  var home = leaving_after_pause()
+  home.set_notice_given(tv, today, stage: :after_pause)
+  july = date("2027-07-01")
+  home.update(monthly(tv, "TV", 1500, "2027-08-10"), july)
+  expect home.entries[tv].decision is none and home.entries[tv].subscription.is_off_on(july)
+}
+
+test "removing the fee that's being waited out drops the cancellation, and leaves the pause" {
+  var home = leaving_after_pause()
+  terms = monthly(tv, "TV", 1500, "2027-03-10")
+  exit_fee = ExitFee { amount: 900, term_ends: date("2027-09-01"), is_per_renewal: false }
+  home.update(Subscription { ..terms, exit_fee }, today)
+  home.decide(tv, :cancel_at_term_end, today)
+  expect home.entries[tv].latest(today).effect(today) == :stopped(date("2027-09-10"), 0)
+  home.update(terms, today)
+  expect home.entries[tv].is_paused() and home.entries[tv].cancellation is none
 }
