@@ -1,6 +1,6 @@
 // The order in which to review the subscriptions, and the order in which to act on the review.
 import time { Date }
-import ./decision { Choice, Effect, Entry, effect_of }
+import ./decision { Choice, Effect, Entry, Stage, effect_of }
 import ./notice { Notice }
 import ./subscription { Subscription }
 
@@ -13,7 +13,12 @@ pub data Item { entry: Entry, deadline: Deadline? }
 spec fn is_left_to_avoid(day: Date, entry: Entry, today: Date) -> Bool {
   entry.subscription.schedule.renews_on(day)
     and entry.subscription.notice.is_in_time(today, day)
-    and not (entry.is_done() and entry.effect(today).service_on(day) == :off)
+    and not is_arranged_off(day, entry, today)
+    and not is_arranged_off(day, entry.after_pause(today), today)
+}
+
+spec fn is_arranged_off(day: Date, entry: Entry, today: Date) -> Bool {
+  entry.is_done() and entry.effect(today).service_on(day) == :off
 }
 
 pub fn deadline_of(entry: Entry, today: Date) -> Deadline? {
@@ -39,6 +44,8 @@ pub fn deadline_of(entry: Entry, today: Date) -> Deadline? {
     else => soonest
   }
 
+  rest = entry.after_pause(today)
+  if rest.is_done() and rest.effect(today).service_on(renewal) == :off { return none }
   Deadline { last_day: entry.subscription.notice.last_day_for(renewal), renewal }
 }
 
@@ -60,8 +67,15 @@ fn Item.rank(self) -> Int {
 }
 
 // A change that the provider has to be told about. `missed` is the deadline that it had when it was
-// decided, if that has gone by with no notice given.
-pub data Errand { entry: Entry, effect: Effect, deadline: Deadline, missed: Deadline? }
+// decided, if that has gone by with no notice given. For a cancellation behind a pause, `entry` is
+// as it will be after the pause.
+pub data Errand {
+  entry: Entry,
+  stage: Stage,
+  effect: Effect,
+  deadline: Deadline,
+  missed: Deadline?,
+}
 
 // A downgrade with no plan to go to changes nothing. Only a backup edited by hand could have one.
 spec fn needs_notice(entry: Entry) -> Bool {
@@ -88,15 +102,19 @@ spec fn Errand.is_dated_right(self, today: Date) -> Bool {
 spec fn Errand.warns_if_missed(self, today: Date) -> Bool {
   decision = @entry.decision else return false
   terms = @entry.subscription
-  intended = effect_of(decision.choice, terms, decision.decided_on, decision.not_before).start() else return false
+  intended = effect_of(decision.choice, terms, decision.decided_on, decision.not_before).start()
+    else return false
   if @entry.is_done() or terms.notice.is_in_time(today, intended) { return @missed is none }
   @missed is some(missed) and missed.renewal == intended and missed.is_exact(terms.notice)
 }
 
-fn errand_for(entry: Entry, today: Date) -> Errand? {
+fn errand_for(entry: Entry, stage: Stage, today: Date) -> Errand? {
   claim (result is not none) == needs_notice(entry)
   claim if result is some(errand) {
-    errand.entry == entry and errand.is_dated_right(today) and errand.warns_if_missed(today)
+    errand.entry == entry
+      and errand.stage == stage
+      and errand.is_dated_right(today)
+      and errand.warns_if_missed(today)
   }
 
   claim (result is none) == (entry.effect(today) == :unchanged)
@@ -105,10 +123,12 @@ fn errand_for(entry: Entry, today: Date) -> Errand? {
   decision = try entry.decision
   effect = entry.effect(today)
   deadline = try deadline_for(entry, effect)
-  intended =
-    deadline_for(entry, effect_of(decision.choice, entry.subscription, decision.decided_on, decision.not_before))
+  intended = deadline_for(
+    entry,
+    effect_of(decision.choice, entry.subscription, decision.decided_on, decision.not_before),
+  )
   is_missed = not entry.is_done() and intended is some(first) and first.last_day < today
-  Errand { entry, effect, deadline, missed: if is_missed { intended } else { none } }
+  Errand { entry, stage, effect, deadline, missed: if is_missed { intended } else { none } }
 }
 
 fn deadline_for(entry: Entry, effect: Effect) -> Deadline? {
@@ -119,7 +139,8 @@ fn deadline_for(entry: Entry, effect: Effect) -> Deadline? {
 pub fn errands(entries: [Entry], today: Date) -> List<Errand> {
   claim is_permutation(
     result.map(errand => errand.entry),
-    entries.filter(entry => needs_notice(entry)),
+    entries.filter(entry => needs_notice(entry))
+      + entries.map(entry => entry.after_pause(today)).filter(entry => needs_notice(entry)),
   )
   claim every errand in result {
     errand.is_dated_right(today) and errand.warns_if_missed(today)
@@ -129,9 +150,18 @@ pub fn errands(entries: [Entry], today: Date) -> List<Errand> {
     result[i - 1].deadline.last_day <= result[i].deadline.last_day
   }
 
-  found = entries.filter_map(entry => errand_for(entry, today))
-  prove found.map(errand => errand.entry) == entries.filter(entry => needs_notice(entry))
+  after_pauses = entries.map(entry => entry.after_pause(today))
+  found = errands_at(:first, entries, today) + errands_at(:after_pause, after_pauses, today)
   found.sorted_by(errand => errand.deadline.last_day.day_number())
+}
+
+fn errands_at(stage: Stage, entries: [Entry], today: Date) -> List<Errand> {
+  claim result.map(errand => errand.entry) == entries.filter(entry => needs_notice(entry))
+  claim every errand in result {
+    errand.stage == stage and errand.is_dated_right(today) and errand.warns_if_missed(today)
+  }
+
+  entries.filter_map(entry => errand_for(entry, stage, today))
 }
 
 // Nobody loses by using the time that the list gives them. Notice on any day through the deadline

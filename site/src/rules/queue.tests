@@ -1,5 +1,5 @@
 import ./notice { Notice }
-import ./samples { date, decided, monthly }
+import ./samples { canceled_after_pause, date, decided, monthly }
 import ./subscription { CheaperPlan, ExitFee }
 
 const today = date("2027-03-01")
@@ -62,4 +62,18 @@ test "an errand is missed on the day after its deadline, unless it was done" {
 
   done = [decided(gym(), :cancel, "2027-03-01", "2027-03-03")]
   expect errands(done, date("2027-03-04"))[0].missed is none
+}
+
+test "a cancellation behind a pause has its own deadline, which is missed only once that passes" {
+  entries = [canceled_after_pause(tv(), "2027-03-01")]
+  listed = errands(entries, date("2027-06-09"))
+  expect listed.map(it => "{it.stage.name}: {it.deadline.last_day}")
+    == ["first: 2027-03-09", "after_pause: 2027-06-09"]
+  expect listed.all(errand => errand.missed is none)
+  expect errands(entries, date("2027-06-10"))[1].missed?.last_day == date("2027-06-09")
+}
+
+test "a paused subscription has a deadline until its cancellation is ticked off" {
+  expect order([canceled_after_pause(tv(), "2027-03-01")]) == ["TV 2027-06-09"]
+  expect order([canceled_after_pause(tv(), "2027-03-01", "2027-03-01")]) == ["TV"]
 }
