@@ -15,11 +15,15 @@ pub table Shortcut | label: Str           | keys: Str     | is_decision: Bool {
   redo             | "Redo"               | "mod+shift+z" | false
 }
 
-live can_decide =
-  place.screen == :review and place.current is some(item) and not item.entry.is_done()
+// Behind a pause there's only Cancel, and Keep to take that back.
+fn can_decide(shortcut: Shortcut) -> Bool {
+  entry = place.current?.entry else return false
+  place.screen == :review
+    and (not entry.is_done() or (shortcut is (:keep | :cancel) and entry.can_cancel_after_pause(state.today)))
+}
 
 pub live commands = Shortcut.all
-  .filter(shortcut => @can_decide or not shortcut.is_decision)
+  .filter(shortcut => can_decide(shortcut) or not shortcut.is_decision)
   .map(shortcut => Command { id: shortcut, label: shortcut.label, keys: shortcut.keys })
 
 pub fn run(shortcut: Shortcut) {
@@ -38,7 +42,7 @@ fn decide(shortcut: Shortcut) {
   match shortcut {
     :pause => place.choose(id, pause_for(entry))
     :downgrade => place.downgrade(entry.subscription)
-    :cancel => place.choose(id, cancel_for(entry))
+    :cancel => place.choose(id, cancel_for(entry.latest(state.today)))
     else => place.choose(id, :keep)
   }
 }

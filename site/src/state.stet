@@ -3,8 +3,9 @@ import locale
 import storage
 import time { Date }
 import extra/undo { History }
-import ./rules/decision { Choice }
+import ./rules/decision { Choice, Stage }
 import ./rules/example { add_example }
+import ./rules/forecast { Scope }
 import ./rules/household { Currency, Household }
 import ./rules/ledger { Ledger }
 import ./rules/queue { review_order }
@@ -41,7 +42,7 @@ pub fn name_of(id: Id) -> Text {
   @home.find(id)?.subscription.name else "a removed subscription"
 }
 
-pub fn ledger_for(id: Id) -> Ledger { Ledger(@home.entries, @today, :change_to(id)) }
+pub fn ledger_for(scope: Scope) -> Ledger { Ledger(@home.entries, @today, scope) }
 
 // A device that has just woken may not have noticed the date yet, so each change reads it afresh.
 fn change<R: Owned>(make_change: pure fn(edit Household, Date) -> R) -> R {
@@ -73,10 +74,11 @@ pub fn remove(id: Id) { change((it, _) => it.remove(id)) }
 
 pub fn settle(id: Id) { change((it, day) => it.settle(id, day)) }
 pub fn mark_running(id: Id) { change((it, _) => it.mark_running(id)) }
-pub fn set_done_on(id: Id, day: Date) { change((it, _) => it.set_notice_given(id, day)) }
 
-pub fn set_done(id: Id, is_done: Bool) {
-  change((it, day) => it.set_notice_given(id, if is_done { day } else { none }))
+pub fn set_done_on(id: Id, stage: Stage, day: Date) { change((it, _) => it.set_notice_given(id, day, stage: stage)) }
+
+pub fn set_done(id: Id, stage: Stage, is_done: Bool) {
+  change((it, day) => it.set_notice_given(id, if is_done { day } else { none }, stage: stage))
 }
 
 // A subscription that another tab removed while it was being edited is added again.

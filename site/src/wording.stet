@@ -2,7 +2,7 @@
 import locale
 import time { Date }
 import ./rules/dates { days_later }
-import ./rules/decision { Choice, Effect }
+import ./rules/decision { Choice }
 import ./rules/notice { Notice }
 import ./rules/queue { Errand }
 import ./rules/subscription { ExitFee, Subscription }
@@ -53,15 +53,24 @@ pub fn fee_terms(fee: ExitFee) -> Text {
   "{money(fee.amount)} {when} {locale.date(term_ends)}"
 }
 
-pub fn outcome(effect: Effect) -> Text {
-  match effect {
+pub fn outcome(errand: Errand) -> Text {
+  entry = errand.entry
+  match errand.effect {
     :unchanged => "It carries on as it is."
+    :paused(from, until) if entry.after_pause(state.today).effect(state.today).start() == until =>
+      "Service pauses on {locale.date(from)}, and stays off until it stops for good on {locale.date(until)}."
     :paused(from, until) =>
       "Service pauses on {locale.date(from)}, and billing resumes on {locale.date(until)}."
     :downgraded(from, plan) => "The {money(plan.price)} plan starts on {locale.date(from)}."
     :stopped(from, fee) => {
-      last_day = locale.date(days_later(from, -1), :month_and_day)
-      stop = "Service runs through {last_day} and stops on {locale.date(from)}."
+      last_day = days_later(from, -1)
+      is_already_off = entry.not_before() == from or entry.subscription.is_off_on(last_day)
+      stop = if is_already_off {
+        "The subscription stops on {locale.date(from)}."
+      } else {
+        "Service runs through {locale.date(last_day, :month_and_day)} and stops on {locale.date(from)}."
+      }
+
       if fee > 0 { "{stop} The exit fee is {money(fee)}." } else { stop }
     }
   }

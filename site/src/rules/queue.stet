@@ -1,6 +1,7 @@
 // The order in which to review the subscriptions, and the order in which to act on the review.
 import time { Date }
 import ./decision { Choice, Effect, Entry, Stage, effect_of }
+import ./forecast { Scope }
 import ./notice { Notice }
 import ./subscription { Subscription }
 
@@ -76,6 +77,8 @@ pub data Errand {
   deadline: Deadline,
   missed: Deadline?,
 }
+
+pub fn Errand.scope(self) -> Scope { :only(@entry.subscription.id, @stage) }
 
 // A downgrade with no plan to go to changes nothing. Only a backup edited by hand could have one.
 spec fn needs_notice(entry: Entry) -> Bool {

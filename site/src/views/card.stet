@@ -9,7 +9,7 @@ import ../rules/queue { Deadline, Item }
 import ../rules/subscription { Id, Subscription }
 import ../state { money }
 import ../wording
-import ./choices { Choices }
+import ./choices { Choices, ChoicesAfterPause }
 import ./outcome { Outcome }
 
 action confirm_removal(id: Id, name: Text) {
@@ -38,10 +38,12 @@ pub view Card(item: Item) {
       </p>
     </header>
     <Terms terms={terms}/>
-    if terms.has_yet_to_restart(state.today) { <Restart terms={terms}/> }
+    if terms.has_yet_to_restart(state.today) { <Restart entry={item.entry}/> }
     if deadline_to_meet(item) is some(deadline) { <DeadlineNote deadline={deadline}/> }
-    if item.entry.is_done() {
-      <Arranged entry={item.entry}/>
+    if item.entry.can_cancel_after_pause(state.today) {
+      <Paused entry={item.entry}/>
+    } else if item.entry.is_done() {
+      <Arranged entry={item.entry.latest(state.today)}/>
     } else {
       <Choices entry={item.entry}/>
     }
@@ -69,9 +71,10 @@ pub view Card(item: Item) {
 
 // Someone who is waiting out an exit fee mustn't be told to give notice any sooner.
 fn deadline_to_meet(item: Item) -> Deadline? {
-  if item.entry.choice() != :cancel_at_term_end { return item.deadline }
-  if item.entry.is_done() { return none }
-  state.errands.first_where(errand => errand.entry == item.entry)?.deadline
+  latest = item.entry.latest(state.today)
+  if latest.choice() != :cancel_at_term_end { return item.deadline }
+  if latest.is_done() { return none }
+  state.errands.first_where(errand => errand.entry == latest)?.deadline
 }
 
 view DeadlineNote(deadline: Deadline) {
@@ -80,6 +83,18 @@ view DeadlineNote(deadline: Deadline) {
     <strong>"{locale.date(deadline.last_day, :weekday)}, {locale.date(deadline.last_day)}"</strong>
     " to avoid the charge on {locale.date(deadline.renewal)}."
   </p>
+}
+
+view Paused(entry: Entry) {
+  <div class="row">
+    if is_over(entry, state.today) {
+      <p>"The pause has run its course."</p>
+      <button on.click={place.settle(entry.subscription.id)}>"Review it again"</button>
+    } else {
+      <p>"You've given notice of a pause. You can cancel too, to leave once it's over."</p>
+    }
+  </div>
+  <ChoicesAfterPause entry={entry.after_pause(state.today)}/>
 }
 
 view Arranged(entry: Entry) {
@@ -99,11 +114,14 @@ view Arranged(entry: Entry) {
   </div>
 }
 
-view Restart(terms: Subscription) {
+view Restart(entry: Entry) {
+  terms = entry.subscription
   since = terms.off_since else return
+  stays_off = entry.effect(state.today) is :stopped(from, _) and from == terms.schedule.first
+  until = if stays_off { "" } else { " until {locale.date(terms.schedule.first)}" }
 
   <div class="row">
-    <p>"Service is off from {locale.date(since)} until {locale.date(terms.schedule.first)}."</p>
+    <p>"Service is off from {locale.date(since)}{until}."</p>
     <button on.click={state.mark_running(terms.id)}>"Count it as running"</button>
   </div>
 }

@@ -31,3 +31,4 @@
 .timings strong { font-weight: 400; }
 .pause-length { display: flex; gap: 0.75rem; align-items: center; }
 .pause-length select { width: auto; }
+.take-back { grid-column: 2 / -1; place-self: center start; white-space: normal; }

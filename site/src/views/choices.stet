@@ -55,6 +55,27 @@ pub view Choices(entry: Entry) {
   }
 }
 
+// `entry` is as it will be after the pause.
+pub view ChoicesAfterPause(entry: Entry) {
+  <div class="choices" role="group" aria-label="Decision">
+    <Option label="Cancel" entry={entry} choice={cancel_for(entry)}>
+      <Icon name={icons.scissors}/>
+    </Option>
+    if entry.has_change() {
+      <button class="take-back" on.click={take_back(entry.subscription.id)}>
+        "Take back the cancellation"
+      </button>
+    }
+  </div>
+  if entry.has_change() { <CancelTiming entry={entry}/> }
+}
+
+// The button goes, so the focus returns to the queue.
+fn take_back(id: Id) {
+  place.choose(id, :keep)
+  place.open(id)
+}
+
 view Option(label: Str, entry: Entry, choice: Choice, children: view()) {
   live id = entry.subscription.id
   live ledger = state.home.ledger_if(@id, choice, state.today)

@@ -37,13 +37,18 @@ fn percent_through_year(day: Date, today: Date) -> F64 {
 
 pub view Outcome(entry: Entry) {
   live id = entry.subscription.id
-  live ledger = state.ledger_for(@id)
+  live ledger = state.ledger_for(:change_to(@id))
+  live lines = @ledger.lines.filter(line => line.id == @id)
 
-  <Timeline lines={@ledger.lines.filter(line => line.id == @id)}/>
-  if entry.has_change() {
+  <Timeline lines={@lines}/>
+  for errand in state.errands.filter(it => it.entry.subscription.id == @id) key errand.stage {
     <section class="outcome" aria-label="What this saves">
-      <p>{wording.outcome(entry.effect(state.today))}</p>
-      <Sums ledger={@ledger} id={@id}/>
+      <p>{wording.outcome(errand)}</p>
+      <Sums
+        ledger={if entry.cancellation is none { @ledger } else { state.ledger_for(errand.scope()) }}
+        id={@id}
+      />
+      if errand.entry.cancellation is none { <StillToPay lines={@lines}/> }
     </section>
   }
 }
@@ -78,7 +83,6 @@ view Timeline(lines: [Line]) {
 
 view Sums(ledger: Ledger, id: Id) {
   receipt = Receipt(ledger, id)
-  unavoidable = ledger.lines.filter(line => line.id == id and line.kind == :unavoidable)
 
   <dl class="receipt">
     <div><dt>"Charges avoided"</dt><dd>{money(receipt.avoided)}</dd></div>
@@ -93,6 +97,11 @@ view Sums(ledger: Ledger, id: Id) {
       <dd>{money(ledger.saving())}</dd>
     </div>
   </dl>
+}
+
+view StillToPay(lines: [Line]) {
+  unavoidable = lines.filter(line => line.kind == :unavoidable)
+
   if not unavoidable.is_empty() {
     <small class="muted">
       "You still pay {money(unavoidable.sum(line => line.after))} that it's too late to avoid. "

@@ -24,7 +24,7 @@ pub view Plan() {
         <Sharing/>
       </header>
       <ol>
-        for errand in state.errands key errand.entry.subscription.id {
+        for errand in state.errands key (errand.entry.subscription.id, errand.stage) {
           <ErrandRow errand={errand}/>
         }
       </ol>
@@ -36,25 +36,34 @@ pub view Plan() {
 view ErrandRow(errand: Errand) {
   (terms, last_day) = (errand.entry.subscription, errand.deadline.last_day)
   is_done = errand.entry.is_done()
+  is_locked = errand.entry.cancellation is not none
 
   <li class="errand" class.done={is_done}>
     <DateTile day={last_day} is_urgent={not is_done and wording.is_urgent(last_day, state.today)}/>
     <div class="what">
       <h3>{wording.instruction(errand)}</h3>
-      <p>{wording.outcome(errand.effect)}</p>
+      <p>{wording.outcome(errand)}</p>
       if errand.entry.decision?.notice_given is some(day) {
-        <small>"Notice given by {locale.date(day)}."</small>
+        <small>
+          "Notice given by {locale.date(day)}."
+          if is_locked {
+            " To untick it, first take back the cancellation under Review."
+          }
+        </small>
       } else {
         <small>"Due {wording.days_left(last_day, state.today)}. {wording.advice(errand)}"</small>
       }
     </div>
-    <span class="amount">{wording.saving(state.ledger_for(terms.id).saving())}</span>
+    <span class="amount">{wording.saving(state.ledger_for(errand.scope()).saving())}</span>
     <label>
       <input
         type="checkbox"
-        aria-label="Done: {terms.name}"
+        aria-label={
+          if errand.stage == :first { "Done: {terms.name}" } else { "Done: cancel {terms.name}" }
+        }
         checked={is_done}
-        on.change={state.set_done(terms.id, checked)}
+        disabled={is_locked}
+        on.change={state.set_done(terms.id, errand.stage, checked)}
       />
       "Done"
     </label>
@@ -64,8 +73,7 @@ view ErrandRow(errand: Errand) {
 // Each change is weighed with the others in place, so two in one bundle don't simply add up.
 view Total() {
   live saving = state.ledger.saving()
-  live overlap =
-    @saving - state.errands.sum(errand => state.ledger_for(errand.entry.subscription.id).saving())
+  live overlap = @saving - state.errands.sum(errand => state.ledger_for(errand.scope()).saving())
 
   <dl class="receipt">
     if @overlap != 0 {
@@ -79,7 +87,7 @@ view Total() {
 }
 
 pub view MissedDeadlines() {
-  for errand in state.errands key errand.entry.subscription.id {
+  for errand in state.errands key (errand.entry.subscription.id, errand.stage) {
     if errand.missed is some(missed) { <Missed errand={errand} missed={missed}/> }
   }
 }
@@ -93,7 +101,10 @@ view Missed(errand: Errand, missed: Deadline) {
       <strong>"The deadline for {terms.name} was {locale.date(missed.last_day)}. "</strong>
       "Your saving now assumes you give notice by {locale.date(errand.deadline.last_day)}."
     </p>
-    <button class="small screen-only" on.click={state.set_done_on(terms.id, missed.last_day)}>
+    <button
+      class="small screen-only"
+      on.click={state.set_done_on(terms.id, errand.stage, missed.last_day)}
+    >
       "I told them in time"
     </button>
     <button class="small screen-only" on.click={state.decide(terms.id, choice)}>

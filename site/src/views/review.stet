@@ -31,8 +31,8 @@ pub view Review() {
 view QueueRow(item: Item) {
   terms = item.entry.subscription
   last_day = item.deadline?.last_day
-  needs_action =
-    item.entry.choice() is not some(:keep | :cancel_at_term_end) and not item.entry.is_done()
+  latest = item.entry.latest(state.today)
+  needs_action = latest.choice() is not some(:keep | :cancel_at_term_end) and not latest.is_done()
 
   <button
     id="queue-{terms.id}"
@@ -52,9 +52,9 @@ view QueueRow(item: Item) {
       }
     </span>
     <span class="standing">
-      if item.entry.choice() is some(choice) {
-        <span class="badge" class.success={item.entry.is_done()} class.warning={needs_action}>
-          {wording.status(choice, item.entry.is_done())}
+      if latest.choice() is some(choice) {
+        <span class="badge" class.success={latest.is_done()} class.warning={needs_action}>
+          {wording.status(choice, latest.is_done())}
         </span>
       } else if terms.is_in_trial(state.today) {
         <span class="badge hue-1">"Free trial"</span>

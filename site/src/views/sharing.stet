@@ -19,7 +19,7 @@ fn reminder_for(errand: Errand) -> Reminder {
     uid: "renewal-review-{terms.id}-{codec.hex(terms.name.first_bytes(32))}",
     day: errand.deadline.last_day,
     title: wording.instruction(errand),
-    detail: "{wording.outcome(errand.effect)} {wording.advice(errand)}".trim(),
+    detail: "{wording.outcome(errand)} {wording.advice(errand)}".trim(),
   }
 }
 
