@@ -3,7 +3,7 @@ import time { Date }
 
 const max_line_bytes = 75
 
-pub data Reminder { uid: Text, day: Date, title: Text, detail: Text }
+pub data Reminder { uid: Text, day: Date, title: Text, detail: Text, has_alarm: Bool }
 
 pub fn write(reminders: [Reminder], today: Date) -> Text {
   var lines: List<Text> = ["BEGIN:VCALENDAR", "VERSION:2.0", "PRODID:-//Renewal Review//EN"]
@@ -20,12 +20,18 @@ fn event(reminder: Reminder, today: Date) -> List<Text> {
     "DTSTART;VALUE=DATE:{digits(reminder.day)}",
     "SUMMARY:{escaped(reminder.title)}",
     "DESCRIPTION:{escaped(reminder.detail)}",
+  ] + alarm(reminder) + ["END:VEVENT"]
+}
+
+fn alarm(reminder: Reminder) -> List<Text> {
+  if not reminder.has_alarm { return [] }
+
+  [
     "BEGIN:VALARM",
     "ACTION:DISPLAY",
     "DESCRIPTION:{escaped(reminder.title)}",
     "TRIGGER:-PT15H",  // This is nine in the morning on the day before.
     "END:VALARM",
-    "END:VEVENT",
   ]
 }
 

@@ -168,3 +168,27 @@ test "once it has stopped, one click takes it off the list" {
   tab.click("Take it off the list")
   expect tab.texts(css(".queue strong")) == ["Net"]
 }
+
+fn calendar_lines(tab: BrowserTab, prefix: Str) -> List<Text> {
+  show(tab, "To do")
+  tab.click("Add to calendar")
+  file = tab.downloads().last() else panic("nothing was downloaded")
+  unfolded = file.text().replace("\r\n ", "")
+  unfolded.lines().filter(line => line.starts_with(prefix)).map(line => "{line}")
+}
+
+test "the calendar has an event for each, and the cancellation's outlasts the pause" {
+  first = on_june_1()
+  choose(first, "Cancel")
+  expect calendar_lines(first, "SUMMARY")
+    == [`SUMMARY:Pause TV by Mar 9\, 2027 (done)`, `SUMMARY:Cancel TV by Jun 9\, 2027`]
+  expect calendar_lines(first, "BEGIN")
+    == ["BEGIN:VCALENDAR", "BEGIN:VEVENT", "BEGIN:VEVENT", "BEGIN:VALARM"]
+  expect not calendar_lines(first, "DESCRIPTION").any(line => line.contains("resumes"))
+  ids = calendar_lines(first, "UID")
+  expect ids[0] != ids[1]
+
+  tab = return_after(first, 9)
+  start_new_review(tab)
+  expect calendar_lines(tab, "UID") == ids[1..]
+}

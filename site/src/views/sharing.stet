@@ -11,20 +11,31 @@ import ../wording
 live reminders =
   state.errands.filter(errand => not errand.entry.is_done()).map(errand => reminder_for(errand))
 
+// A pause is in the calendar for as long as the cancellation behind it is.
+fn is_in_calendar(errand: Errand) -> Bool { not errand.entry.latest(state.today).is_done() }
+
 fn reminder_for(errand: Errand) -> Reminder {
-  terms = errand.entry.subscription
+  (terms, is_done) = (errand.entry.subscription, errand.entry.is_done())
+  suffix = if errand.entry.not_before() is none { "" } else { "-after-pause" }
   Reminder {
     // This stays the same when a deadline moves, so that a calendar can replace its old event.
     // The name keeps it apart from another household's subscription with the same id.
-    uid: "renewal-review-{terms.id}-{codec.hex(terms.name.first_bytes(32))}",
+    uid: "renewal-review-{terms.id}-{codec.hex(terms.name.first_bytes(32))}{suffix}",
     day: errand.deadline.last_day,
-    title: wording.instruction(errand),
+    title: if is_done {
+      "{wording.instruction(errand)} (done)"
+    } else {
+      wording.instruction(errand)
+    },
     detail: "{wording.outcome(errand)} {wording.advice(errand)}".trim(),
+    has_alarm: not is_done,
   }
 }
 
 fn download_calendar() {
-  Files.download(File([calendar_file.write(@reminders, state.today)], "renewal-deadlines.ics"))
+  events =
+    state.errands.filter(errand => is_in_calendar(errand)).map(errand => reminder_for(errand))
+  Files.download(File([calendar_file.write(events, state.today)], "renewal-deadlines.ics"))
 }
 
 action copy_list() {
