@@ -192,3 +192,29 @@ test "the calendar has an event for each, and the cancellation's outlasts the pa
   start_new_review(tab)
   expect calendar_lines(tab, "UID") == ids[1..]
 }
+
+test "entering the next charge settles the pause, says so, and leaves the cancellation" {
+  tab = on_june_1()
+  choose(tab, "Cancel")
+  show(tab, "To do")
+  tab.click("Done: cancel TV")
+  show(tab, "Review")
+  tab.click("Edit")
+  tab.type("Next charge, or a past one", "2027-06-10")
+  tab.click("Save")
+  expect tab.has_text(css(".toast"), "took the pause of TV off your to-do list")
+  expect tab.is_visible("Service is off from Mar 10, 2027.")
+  expect tab.texts(css(".outcome p")) == ["The subscription stops on Jun 10, 2027."]
+  expect tab.has_text(css(".totals"), "You'll pay $600.00 ")
+}
+
+test "an edit that drops just the cancellation says so" {
+  tab = with_fee_and_notice("2027-08-01")
+  choose(tab, "Cancel")
+  choose(tab, "Leave Aug 10, 2027 with no fee")
+  tab.click("Edit")
+  tab.type("Exit fee", "0")
+  tab.click("Save")
+  expect tab.has_text(css(".toast"), "took the cancellation of TV off your to-do list")
+  expect tab.texts(css(".queue .badge")) == ["Pause booked"]
+}

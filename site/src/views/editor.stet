@@ -3,12 +3,31 @@ import router
 import widgets/dialog
 import widgets/toasts
 import ../place { Purpose }
+import ../rules/decision { Choice }
 import ../rules/form { Form, Problem }
 import ../rules/subscription { Id, Subscription }
 import ../state
 import ./term_fields { BillingFields, CheaperFields, DiscountFields, LeavingFields }
 
-fn has_change(id: Id) -> Bool { state.home.find(id) is some(entry) and entry.has_change() }
+fn changes_to(id: Id?) -> List<Choice> {
+  state.errands
+    .filter(errand => errand.entry.subscription.id == id)
+    .filter_map(errand => errand.entry.choice())
+}
+
+fn warn_of_dropped(name: Str, before: [Choice], after: [Choice]) {
+  if after.size >= before.size { return }
+
+  warning = match after.first() {
+    none => "That edit took {name} off your to-do list. Decide again, or use Undo."
+    some(:pause(_)) =>
+      "That edit took the cancellation of {name} off your to-do list. Decide again, or use Undo."
+    some(_) =>
+      "That edit took the pause of {name} off your to-do list. Its cancellation is still there."
+  }
+
+  toasts.show(warning, kind: :warning, duration: 15s)
+}
 
 pub view Editor(start: Form, purpose: Purpose) {
   var draft = start
@@ -45,18 +64,14 @@ pub view Editor(start: Form, purpose: Purpose) {
       return
     }
 
-    had_change = start.id is some(edited) and has_change(edited)
+    before = changes_to(start.id)
     id = state.save(
       terms,
       is_new: purpose == :add,
       choice: if purpose == :downgrade { :downgrade } else { none },
     )
 
-    if had_change and not has_change(id) {
-      warning = "That edit took {terms.name} off your to-do list. Decide again, or use Undo."
-      toasts.show(warning, kind: :warning, duration: 15s)
-    }
-
+    warn_of_dropped(terms.name, before, changes_to(id))
     place.close_editor()
     place.open(id)
   }
