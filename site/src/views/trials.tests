@@ -43,3 +43,17 @@ test "a cancellation at a trial's end stays free when the date isn't touched" {
   expect tab.texts(css(".outcome p")) == ["Service runs through Mar 7 and stops on Mar 8, 2027."]
   expect tab.has_text(css(".totals"), "You'll pay $0.00 ")
 }
+
+test "whatever is edited, the box, the trial and the free exit last just until the trial ends" {
+  set_time_limit(120s)
+  (days, is_in_trial) = each((6, true), (7, false), (92, false))
+  (field, text) = each((css("#field-price"), "41"), (css("#field-first"), "2027-06-08"))
+  tab = return_after(with_trial_until_march_8(), days)
+  tab.click("Edit")
+  expect tab.is_checked(trial_box) == is_in_trial
+  tab.type(field, text)
+  tab.click("Save")
+  choose(tab, "Cancel")
+  expect tab.has_text(css(".terms"), "Free trial") == is_in_trial
+  expect tab.has_text(css(".outcome"), "The exit fee is $100.00.") == not is_in_trial
+}
