@@ -56,14 +56,14 @@ pub fn settle(id: Id) {
 
 pub fn downgrade(terms: Subscription) {
   if terms.cheaper is none {
-    @editor = (Form.of(terms), :downgrade)
+    @editor = (Form.of(terms, state.today), :downgrade)
   } else {
     choose(terms.id, :downgrade)
   }
 }
 
 pub fn start_adding() { @editor = (Form {}, :add) }
-pub fn start_editing(terms: Subscription) { @editor = (Form.of(terms), :change) }
+pub fn start_editing(terms: Subscription) { @editor = (Form.of(terms, state.today), :change) }
 pub fn close_editor() { @editor = none }
 
 pub fn move_on() {

@@ -18,6 +18,8 @@ pub data Form {
   first: Date? = none,
   usual_day: DayOfMonth? = none,
   has_trial: Bool = false,
+  // This isn't shown. A trial that has ended is kept for as long as the date stays on its end.
+  trial_ended_on: Date? = none,
   notice_length: Int? = none,
   notice_unit: Unit = :days,
   fee: Amount? = none,
@@ -34,11 +36,12 @@ pub data Problem { field: Field, message: Text }
 
 fn amount_of(cents: Cents) -> Amount { Money.units(cents) }
 
-pub fn Form.of(terms: Subscription) -> Form {
+pub fn Form.of(terms: Subscription, today: Date) -> Form {
   // Nobody was asked for the day of the month if billing goes by the week, so it isn't filled in.
   claim result.usual_day is none or terms.schedule.period.unit == :months
   claim terms.schedule.period.unit == :days or result.usual_day == terms.schedule.usual_day
 
+  is_in_trial = terms.is_in_trial(today)
   Form {
     id: terms.id,
     name: terms.name,
@@ -46,7 +49,8 @@ pub fn Form.of(terms: Subscription) -> Form {
     period: terms.schedule.period,
     first: terms.schedule.first,
     usual_day: if terms.schedule.period.unit == :months { terms.schedule.usual_day } else { none },
-    has_trial: terms.has_trial,
+    has_trial: is_in_trial,
+    trial_ended_on: if terms.has_trial and not is_in_trial { terms.schedule.first } else { none },
     notice_length: terms.notice.length,
     notice_unit: terms.notice.unit,
     fee: terms.exit_fee.map(fee => amount_of(fee.amount)),
@@ -65,7 +69,10 @@ pub fn Form.of(terms: Subscription) -> Form {
 // Takes what has been typed since `start`, and everything else from `latest`, which another tab may
 // have changed. Fields that only make sense together go together.
 pub fn Form.merged(self, start: Form, latest: Form) -> Form {
-  claim if latest == start and @id == start.id { result == self }
+  claim if latest == start and @id == start.id and @trial_ended_on == start.trial_ended_on {
+    result == self
+  }
+
   claim if self == start { result == latest }
 
   var merged = latest
@@ -137,11 +144,22 @@ pub fn Form.subscription(self, others: [Id]) -> Subscription {
     price: price.units,
     schedule: @schedule(),
     notice: @notice(),
-    has_trial: @has_trial,
+    has_trial: @has_trial or @first == @trial_ended_on,
     exit_fee: @exit_fee(),
     discounts: @discounts.map(row => row.discount(others)),
     cheaper: @cheaper_plan(price),
     how_to_cancel: unicode.trim(@how_to_cancel),
+  }
+}
+
+// Once a trial has ended, its box opens unticked. Whatever else is typed, there's then a trial just
+// if the box is ticked again, or if the date is still the old trial's end.
+pub proof fn ended_trial_stays_ended(terms: Subscription, today: Date, typed: Form, others: [Id]) {
+  require terms.has_trial and terms.schedule.first <= today
+  claim if Form.of(terms, today) returns opened { not opened.has_trial }
+  claim if Form.of(terms, today) returns opened
+      and typed.merged(opened, opened).subscription(others) returns saved {
+    saved.has_trial == (typed.has_trial or saved.schedule.first == terms.schedule.first)
   }
 }
 

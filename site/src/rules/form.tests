@@ -18,8 +18,9 @@ test "a name, a price and a date are enough" {
 test "opening a subscription and saving it changes nothing" {
   var home = Household()
   add_example(edit home, date("2027-02-01"))
+  today = date(each("2027-02-01", "2027-06-01"))
   for entry in home.entries {
-    expect Form.of(entry.subscription).subscription([0, 1]) == entry.subscription
+    expect Form.of(entry.subscription, today).subscription([0, 1]) == entry.subscription
   }
 }
 

@@ -32,6 +32,7 @@ fn warn_of_dropped(name: Str, before: [Choice], after: [Choice]) {
 pub view Editor(start: Form, purpose: Purpose) {
   var draft = start
   var unedited = start
+  var opened_on = state.today  // Midnight mustn't untick a trial's box as it's being saved.
   var problem: Problem? = none
   live others = state.home.entries.map(entry => entry.subscription.id).filter(id => id != start.id)
   live title = match purpose {
@@ -43,7 +44,7 @@ pub view Editor(start: Form, purpose: Purpose) {
   // Another tab may have changed the terms while this form was open.
   fn catch_up() {
     entry = state.home.find(start.id else return) else return
-    latest = Form.of(entry.subscription)
+    latest = Form.of(entry.subscription, @opened_on)
     @draft = @draft.merged(@unedited, latest)
     @unedited = latest
   }
