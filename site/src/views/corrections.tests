@@ -1,0 +1,40 @@
+// Edits that would move the dates of a change that's ticked off.
+import test_tabs { BrowserTab, css, open_tab }
+import ../visits { begin, choose, show }
+
+with test_tabs
+
+// The change starts on April 20.
+fn with_phone_told(option: Str) -> BrowserTab {
+  tab = open_tab("/")
+  begin(tab, "Phone", "45", "2027-03-20")
+  tab.type("Notice needed", "30")
+  tab.type("Cheaper plan's price", "30")
+  tab.click("Save")
+  choose(tab, option)
+  show(tab, "To do")
+  tab.click("Done: Phone")
+  show(tab, "Review")
+  tab
+}
+
+fn try_edit(tab: BrowserTab, field: Str, text: Str) {
+  tab.click("Edit")
+  tab.type(field, text)
+  tab.click("Save")
+}
+
+test "an edit that moves a ticked cancellation is saved only once it's agreed to" {
+  tab = with_phone_told("Cancel")
+  try_edit(tab, "Notice needed", "14")
+  expect tab.texts(css(".saving")) == ["$495.00"]
+  expect tab.has_text(
+    css("dialog"),
+    "The provider was told to stop it on Apr 20, 2027. This edit would stop it on Mar 20, 2027.",
+  )
+  tab.click("Keep editing")
+  expect tab.texts(css(".saving")) == ["$495.00"] and tab.value("Notice needed") == "14"
+  tab.click("Save")
+  tab.click("Move the dates")
+  expect tab.texts(css(".saving")) == ["$540.00"] and tab.count(css("dialog")) == 0
+}
