@@ -38,3 +38,23 @@ test "an edit that moves a ticked cancellation is saved only once it's agreed to
   tab.click("Move the dates")
   expect tab.texts(css(".saving")) == ["$540.00"] and tab.count(css("dialog")) == 0
 }
+
+test "there's a question just when an edit would move a ticked change's dates" {
+  set_time_limit(240s)
+  option = each("Pause", "Downgrade", "Cancel")
+  (field, text, moves) = each(
+    ("Notice needed", "25", false),
+    ("Notice needed", "60", true),
+    ("Billed", "every 3 months", true),
+    ("Next charge, or a past one", "2027-03-21", true),
+    ("Next charge, or a past one", "2027-04-20", false),
+  )
+
+  tab = with_phone_told(option)
+  told = tab.texts(css(".outcome p"))
+  try_edit(tab, field, text)
+  expect tab.texts(css(".outcome p")) == told
+  expect tab.is_visible("Move the dates") == moves
+  if moves { tab.click("Move the dates") }
+  expect (tab.texts(css(".outcome p")) != told) == moves
+}
