@@ -8,6 +8,7 @@ import ./rules/example { add_example }
 import ./rules/forecast { Scope }
 import ./rules/household { Currency, Household }
 import ./rules/ledger { Ledger }
+import ./rules/moves { Move }
 import ./rules/queue { review_order }
 import ./rules/subscription { Id, Subscription }
 
@@ -81,13 +82,21 @@ pub fn set_done(id: Id, stage: Stage, is_done: Bool) {
   change((it, day) => it.set_notice_given(id, if is_done { day } else { none }, stage: stage))
 }
 
+pub type SaveResult = saved(Id) | needs_agreement(List<Move>)
+
 // A subscription that another tab removed while it was being edited is added again.
-pub fn save(terms: Subscription, is_new: Bool = false, choice: Choice? = none) -> Id {
+pub fn save(terms: Subscription, agreed: [Move], is_new: Bool = false, choice: Choice? = none) -> SaveResult {
   change((it, day) => {
     var id = terms.id
-    if is_new or it.find(id) is none { id = it.add(terms) } else { it.update(terms, day) }
+    if is_new or it.find(id) is none {
+      id = it.add(terms)
+    } else {
+      to_ask = it.correct(terms, agreed, day)
+      if not to_ask.is_empty() { return SaveResult.needs_agreement(to_ask) }
+    }
+
     if choice is some(chosen) { it.decide(id, chosen, day) }
-    id
+    SaveResult.saved(id)
   })
 }
 

@@ -5,6 +5,7 @@ import time { Date }
 import ./bill { account_of, has_effects, pay_the_same }
 import ./decision { Choice, Decision, Effect, Entry, Stage }
 import ./ledger { Ledger }
+import ./moves { Move, keeps_dates, moves_between }
 import ./settling { adopted, are_settled, has_ended, removed, reopened, settled, unbundled }
 import ./subscription { CheaperPlan, Id, Subscription, is_plausible }
 
@@ -50,14 +51,39 @@ pub fn Household.add(edit self, terms: Subscription) -> Id {
   id
 }
 
-// A decision is kept, unless it no longer makes sense under the new terms.
-pub fn Household.update(edit self, terms: Subscription, today: Date) {
-  claim if old @position_of(terms.id) is some(at) {
-    off_since = @entries[at].subscription.off_since
-    @entries == edited(old @entries, at, Subscription { ..terms, off_since }, today)
+// Saves an edit, unless it moves a ticked change's dates in a way that hasn't been agreed. Then it
+// returns all the moves to ask about.
+pub fn Household.correct(
+  edit self,
+  terms: Subscription,
+  agreed: [Move],
+  today: Date,
+) -> List<Move> {
+  // No edit moves the dates of a ticked change without agreement.
+  claim every i, was in old @entries { keeps_dates(was, @entries[i], agreed, today) }
+
+  // It's all saved or none of it is, and it's held back only for a move that wasn't agreed.
+  claim if result.is_empty() {
+    is_edit_of(@entries, old @entries, terms, today)
   } else {
-    @entries == old @entries
+    self == old self
   }
+
+  claim result.is_empty()
+    or any move in result { not agreed.has(move) and move.told != move.corrected }
+
+  position = @position_of(terms.id) else return []
+  var corrected = copy self
+  corrected.update(terms, today)
+  found = moves_between(@entries[position], corrected.entries[position], today)
+  if found.any(move => not agreed.has(move)) { return found }
+  self = corrected
+  []
+}
+
+// A decision is kept, unless it no longer makes sense under the new terms.
+fn Household.update(edit self, terms: Subscription, today: Date) {
+  claim is_edit_of(@entries, old @entries, terms, today)
 
   // A change that has begun never starts afresh at a later billing date.
   claim every i, was in old @entries {
@@ -209,6 +235,13 @@ spec fn has_lost_decision(now: Entry, was: Entry, today: Date) -> Bool {
 
 spec fn is_ended_after_pause(was: Entry, effect: Effect) -> Bool {
   was.cancellation is not none and effect is :stopped(_, _)
+}
+
+spec fn is_edit_of(now: [Entry], was: [Entry], terms: Subscription, today: Date) -> Bool {
+  at = was.find_where(entry => entry.subscription.id == terms.id) else return now == was
+  now.size == was.size
+    and now
+      == edited(was, at, Subscription { ..terms, off_since: now[at].subscription.off_since }, today)
 }
 
 // An edit replaces one subscription's terms. If it moves the billing date past a downgrade that has

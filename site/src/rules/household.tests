@@ -259,3 +259,16 @@ test "removing the fee that's being waited out drops the cancellation, and leave
   home.update(terms, today)
   expect home.entries[tv].is_paused() and home.entries[tv].cancellation is none
 }
+
+test "moving only a pause's end has to be agreed, and an unticked cancellation isn't asked about" {
+  var home = leaving_after_pause()
+  var terms = copy home.entries[tv].subscription
+  terms.schedule.period = :quarterly
+  (march, december) = (date("2027-03-10"), date("2027-12-10"))
+  asked = home.correct(terms, [], today)
+  expect asked
+    == [Move { told: :paused(march, date("2027-06-10")), corrected: :paused(march, december) }]
+  expect home == leaving_after_pause()
+  expect home.correct(terms, asked, today).is_empty()
+  expect home.entries[tv].latest(today).effect(today) == :stopped(december, 0)
+}

@@ -58,3 +58,32 @@ test "there's a question just when an edit would move a ticked change's dates" {
   if moves { tab.click("Move the dates") }
   expect (tab.texts(css(".outcome p")) != told) == moves
 }
+
+test "the question has both a pause and the cancellation behind it" {
+  tab = with_phone_told("Pause")
+  choose(tab, "Cancel")
+  show(tab, "To do")
+  tab.click("Done: cancel Phone")
+  show(tab, "Review")
+  try_edit(tab, "Notice needed", "14")
+  expect tab.has_text(
+    css("dialog"),
+    "The provider was told to pause it from Apr 20, 2027 until Jul 20, 2027. "
+      + "This edit would pause it from Mar 20, 2027 until Jun 20, 2027. "
+      + "The provider was told to stop it on Jul 20, 2027. "
+      + "This edit would stop it on Jun 20, 2027.",
+  )
+}
+
+test "agreeing covers only the dates that were shown, whatever another tab does meanwhile" {
+  tab = with_phone_told("Cancel")
+  try_edit(tab, "Notice needed", "14")
+  other = open_tab("/")
+  try_edit(other, "Next charge, or a past one", "2027-03-21")
+  other.click("Move the dates")
+  tab.click("Move the dates")
+  expect tab.has_text(css("dialog"), "on Apr 21, 2027. This edit would stop it on Mar 21, 2027.")
+  expect other.texts(css(".saving")) == ["$495.00"]
+  tab.click("Move the dates")
+  expect other.texts(css(".saving")) == ["$540.00"]
+}

@@ -1,10 +1,12 @@
 // The dialog in which a subscription is added or edited, or is given a plan to downgrade to.
+import locale
 import router
 import widgets/dialog
 import widgets/toasts
 import ../place { Purpose }
-import ../rules/decision { Choice }
+import ../rules/decision { Choice, Effect }
 import ../rules/form { Form, Problem }
+import ../rules/moves { Move }
 import ../rules/subscription { Id, Subscription }
 import ../state
 import ./term_fields { BillingFields, CheaperFields, DiscountFields, LeavingFields }
@@ -27,6 +29,27 @@ fn warn_of_dropped(name: Str, before: [Choice], after: [Choice]) {
   }
 
   toasts.show(warning, kind: :warning, duration: 15s)
+}
+
+fn dated(effect: Effect) -> Text {
+  match effect {
+    :unchanged => "keep it"
+    :paused(from, until) => "pause it from {locale.date(from)} until {locale.date(until)}"
+    :downgraded(from, _) => "downgrade it on {locale.date(from)}"
+    :stopped(from, _) => "stop it on {locale.date(from)}"
+  }
+}
+
+fn agrees_to(to_ask: List<Move>, name: Text) -> Bool {
+  sentences = to_ask.map(
+    move => "The provider was told to {dated(move.told)}. This edit would {dated(move.corrected)}."
+  )
+  await dialog.confirm(
+    "Move the dates for {name}?",
+    detail: "{sentences.join(" ")} Go ahead only if you're correcting a mistake.",
+    accept: "Move the dates",
+    decline: "Keep editing",
+  )
 }
 
 pub view Editor(start: Form, purpose: Purpose) {
@@ -58,23 +81,32 @@ pub view Editor(start: Form, purpose: Purpose) {
     @draft.subscription(@others)
   }
 
-  fn save() {
-    terms = checked_terms() catch found {
-      Window.focus("field-{found.field.name}")
-      @problem = found
-      return
+  // Another tab may change the dates while the question is open, and then it's asked again.
+  action save() {
+    skip if running
+
+    var agreed = List<Move>()
+    loop {
+      terms = checked_terms() catch found {
+        Window.focus("field-{found.field.name}")
+        @problem = found
+        return
+      }
+
+      before = changes_to(start.id)
+      choice: Choice? = if purpose == :downgrade { :downgrade } else { none }
+      match state.save(terms, agreed, is_new: purpose == :add, choice: choice) {
+        :saved(id) => {
+          warn_of_dropped(terms.name, before, changes_to(id))
+          place.close_editor()
+          return place.open(id)
+        }
+        :needs_agreement(to_ask) => {
+          if not await agrees_to(to_ask, terms.name) { return }
+          agreed = to_ask
+        }
+      }
     }
-
-    before = changes_to(start.id)
-    id = state.save(
-      terms,
-      is_new: purpose == :add,
-      choice: if purpose == :downgrade { :downgrade } else { none },
-    )
-
-    warn_of_dropped(terms.name, before, changes_to(id))
-    place.close_editor()
-    place.open(id)
   }
 
   task guard_typing {

@@ -1,0 +1,41 @@
+// How an edit moves the dates of changes that the provider has already been told about.
+import time { Date }
+import ./decision { Effect, Entry }
+
+pub data Move { told: Effect, corrected: Effect }
+
+// Each ticked change that's still there, in either place, has its old dates or ones that were
+// agreed.
+pub spec fn keeps_dates(was: Entry, now: Entry, agreed: [Move], today: Date) -> Bool {
+  keeps_dates_of(was, now, agreed, today)
+    and keeps_dates_of(was.after_pause(today), now, agreed, today)
+    and keeps_dates_of(was.after_pause(today), now.after_pause(today), agreed, today)
+}
+
+spec fn keeps_dates_of(was: Entry, now: Entry, agreed: [Move], today: Date) -> Bool {
+  if not was.is_done() or now.choice() != was.choice() { return true }
+
+  (told, corrected) = (was.effect(today), now.effect(today))
+  agreed.has(Move { told, corrected }) or match (told, corrected) {
+    (:paused(from, until), :paused(new_from, new_until)) => new_from == from and new_until == until
+    (:downgraded(from, _), :downgraded(new_from, _)) => new_from == from
+    (:stopped(from, _), :stopped(new_from, _)) => new_from == from
+    else => told == :unchanged or corrected == :unchanged
+  }
+}
+
+pub fn moves_between(was: Entry, now: Entry, today: Date) -> List<Move> {
+  var found = List<Move>()
+  if move_of(was, now, today) is some(move) { found.push(move) }
+  if move_of(was.after_pause(today), now.latest(today), today) is some(move) { found.push(move) }
+  found
+}
+
+fn move_of(was: Entry, now: Entry, today: Date) -> Move? {
+  if not was.is_done() or now.choice() != was.choice() { return none }
+
+  (told, corrected) = (was.effect(today), now.effect(today))
+  (from, new_from) = (try told.start(), try corrected.start())
+  has_moved = from != new_from or (told is :paused(_, _) and told != corrected)
+  if has_moved { Move { told, corrected } } else { none }
+}
