@@ -10,6 +10,16 @@ pub spec fn keeps_dates(was: Entry, now: Entry, agreed: [Move], today: Date) -> 
   keeps_dates_of(was, now, agreed, today)
     and keeps_dates_of(was.after_pause(today), now, agreed, today)
     and keeps_dates_of(was.after_pause(today), now.after_pause(today), agreed, today)
+    and resumes_as_told(was, now, agreed, today)
+}
+
+// A pause that gives way to a new billing date lasts until then, so that moves its end too.
+spec fn resumes_as_told(was: Entry, now: Entry, agreed: [Move], today: Date) -> Bool {
+  :paused(from, until) = was.effect(today) else return true
+  if not was.is_done() or until <= today or now.choice() == was.choice() { return true }
+
+  resumes = now.subscription.schedule.first
+  resumes == until or agreed.has(Move { told: :paused(from, until), corrected: :paused(from, resumes) })
 }
 
 spec fn keeps_dates_of(was: Entry, now: Entry, agreed: [Move], today: Date) -> Bool {
@@ -32,9 +42,15 @@ pub fn moves_between(was: Entry, now: Entry, today: Date) -> List<Move> {
 }
 
 fn move_of(was: Entry, now: Entry, today: Date) -> Move? {
-  if not was.is_done() or now.choice() != was.choice() { return none }
+  if not was.is_done() { return none }
 
-  (told, corrected) = (was.effect(today), now.effect(today))
+  told = was.effect(today)
+  corrected = match told {
+    _ if now.choice() == was.choice() => now.effect(today)
+    :paused(start, until) if today < until => Effect.paused(start, now.subscription.schedule.first)
+    else => return none
+  }
+
   (from, new_from) = (try told.start(), try corrected.start())
   has_moved = from != new_from or (told is :paused(_, _) and told != corrected)
   if has_moved { Move { told, corrected } } else { none }

@@ -87,3 +87,14 @@ test "agreeing covers only the dates that were shown, whatever another tab does 
   tab.click("Move the dates")
   expect other.texts(css(".saving")) == ["$540.00"]
 }
+
+test "a billing date that replaces a pause is asked about if it isn't the pause's end" {
+  tab = with_phone_told("Pause")
+  try_edit(tab, "Next charge, or a past one", "2027-08-20")
+  expect tab.has_text(
+    css("dialog"),
+    "until Jul 20, 2027. This edit would pause it from Apr 20, 2027 until Aug 20, 2027.",
+  )
+  tab.click("Move the dates")
+  expect tab.is_visible("Service is off from Apr 20, 2027 until Aug 20, 2027.")
+}
