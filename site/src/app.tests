@@ -1,4 +1,4 @@
-import test_tabs { css, open_tab, role }
+import test_tabs { BrowserTab, css, open_tab, role }
 import ./visits { choose, decide, open_example, review, show }
 
 with test_tabs
@@ -68,6 +68,29 @@ test "every screen fits a phone, even with a long name and a large price" {
   for screen in ["Review", "To do", "Charges"] {
     show(tab, screen)
     expect not tab.overflows_horizontally(css("html"))
+  }
+}
+
+test "a phone's first screen has the saving, the deadline and all four choices, uncovered" {
+  set_time_limit(120s)
+  tab = open_example()
+  tab.resize(390, 800)
+  expect tab.texts(css(".saving, .deadline strong, .choices small")) == [
+    "$0.00",
+    "Tuesday, Mar 2, 2027",
+    "$1,027.00 for the year",
+    "Saves $118.50",
+    "Enter a price",
+    "Saves $1,027.00",
+  ]
+  expect_choices_in_sight(tab)
+}
+
+fn expect_choices_in_sight(tab: BrowserTab) {
+  footer = tab.bounding_box(css(".subscription footer"))
+  for box in tab.bounding_boxes(css(".saving, .deadline, .choices .option")) {
+    expect box.y >= 0.0 and box.y + box.height <= 800.0
+    expect not box.overlaps(footer)
   }
 }
 
