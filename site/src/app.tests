@@ -86,6 +86,18 @@ test "a phone's first screen has the saving, the deadline and all four choices, 
   expect_choices_in_sight(tab)
 }
 
+test "on a phone, each card's choices stay in sight through a whole review" {
+  set_time_limit(120s)
+  tab = open_example()
+  tab.resize(390, 800)
+  for _ in 0..7 {
+    expect_choices_in_sight(tab)
+    tab.press("c")
+    expect_choices_in_sight(tab)
+    tab.press("n")
+  }
+}
+
 fn expect_choices_in_sight(tab: BrowserTab) {
   footer = tab.bounding_box(css(".subscription footer"))
   for box in tab.bounding_boxes(css(".saving, .deadline, .choices .option")) {
