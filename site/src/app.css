@@ -4,3 +4,9 @@ hgroup { display: grid; flex: 1; gap: 0; }
 h1 { font-size: 1.35rem; line-height: 1.1; }
 hgroup p { font-size: 0.8rem; }
 main { display: grid; grid-template-columns: minmax(0, 1fr); gap: 1rem; }
+
+@media screen and (max-width: 40rem) {
+  .page { padding-top: 0.6rem; }
+  header { margin-bottom: 0.6rem; }
+  main { gap: 0.5rem; }
+}

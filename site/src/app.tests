@@ -98,6 +98,15 @@ test "on a phone, each card's choices stay in sight through a whole review" {
   }
 }
 
+test "the chart folds away only on a phone, where a button brings it back" {
+  tab = open_example()
+  expect tab.is_visible(css(".chart")) and not tab.is_visible("Chart")
+  tab.resize(390, 800)
+  expect not tab.is_visible(css(".chart"))
+  tab.click("Chart")
+  expect tab.is_visible(css(".chart"))
+}
+
 fn expect_choices_in_sight(tab: BrowserTab) {
   footer = tab.bounding_box(css(".subscription footer"))
   for box in tab.bounding_boxes(css(".saving, .deadline, .choices .option")) {

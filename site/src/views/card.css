@@ -32,3 +32,8 @@ footer .onward { margin-inline-start: auto; }
 .deadline { padding: 0.7rem 1rem; border-radius: 0.6rem; background: var(--secondary); }
 .deadline.urgent { background: var(--destructive-soft); }
 .deadline.urgent strong { color: var(--destructive); }
+
+@media screen and (max-width: 40rem) {
+  .subscription { gap: 0.7rem; }
+  .deadline { padding-block: 0.5rem; }
+}

@@ -32,3 +32,7 @@
 .pause-length { display: flex; gap: 0.75rem; align-items: center; }
 .pause-length select { width: auto; }
 .take-back { grid-column: 2 / -1; place-self: center start; white-space: normal; }
+
+@media screen and (max-width: 40rem) {
+  .option { padding-block: 0.5rem; }
+}

@@ -98,7 +98,7 @@ pub view Settings() {
 }
 
 pub view ExampleNote() {
-  <p class="muted screen-only">
+  <p class="example-note muted screen-only">
     "This is a made-up household. "
     <button class="link" on.click={clear()}>"Clear it and start your own"</button>
   </p>

@@ -31,6 +31,30 @@ figcaption i { display: inline-block; width: 0.65rem; height: 0.65rem; margin-in
 .before { background: var(--faint); box-shadow: inset 0 0 0 1px rgb(255 255 255 / 0.35); }
 .after { background: var(--bright); }
 
+.fold { display: none; }
+
+/* On a phone the chart folds away, to leave room for the choices. */
+@media screen and (max-width: 40rem) {
+  .summary { display: grid; grid-template-columns: minmax(0, 1fr); padding-block: 0.75rem; }
+  .summary:not(.unfolded) .chart { display: none; }
+  .figures { grid-area: 1 / 1; gap: 0.15rem; }
+  .saving { font-size: 2rem; }
+  .totals { font-size: 0.85rem; }
+
+  .fold {
+    display: flex;
+    grid-area: 1 / 1;
+    gap: 0.2rem;
+    align-items: center;
+    place-self: end;
+    margin: -0.6rem;
+    padding: 0.6rem;
+    color: var(--bright);
+    font-size: 0.8rem;
+    outline-color: var(--bright);
+  }
+}
+
 @media (prefers-reduced-motion: no-preference) {
   .bars span, .meter span { transition: height 0.35s, width 0.35s; }
 }

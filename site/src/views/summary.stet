@@ -1,4 +1,5 @@
 // The saving from all the changes together, and the year's charges month by month.
+import icons { Icon }
 import locale
 import ../place
 import ../rules/breakdown { MonthTotal, by_month }
@@ -6,10 +7,11 @@ import ../rules/dates { last_day_of_year_from }
 import ../state { money }
 
 pub view Summary() {
+  var is_unfolded = false
   live saving = state.ledger.saving()
   live reviewed = state.items.size - place.undecided.size
 
-  <section class="summary" aria-label="The coming year">
+  <section class="summary" class.unfolded={@is_unfolded} aria-label="The coming year">
     <div class="figures">
       <h2>
         if @saving < 0 { "Extra cost in the coming year" } else { "True saving in the coming year" }
@@ -27,6 +29,9 @@ pub view Summary() {
         "{@reviewed} of {state.items.size} reviewed"
       </p>
     </div>
+    <button class="plain fold" aria-expanded={@is_unfolded} on.click={@is_unfolded = not @is_unfolded}>
+      "Chart"<Icon name={if @is_unfolded { icons.chevron_up } else { icons.chevron_down }}/>
+    </button>
     <Chart months={by_month(state.ledger, state.today)}/>
   </section>
 }
