@@ -19,7 +19,8 @@ pub table Shortcut | label: Str           | keys: Str     | is_decision: Bool {
 fn can_decide(shortcut: Shortcut) -> Bool {
   entry = place.current?.entry else return false
   place.screen == :review
-    and (not entry.is_done() or (shortcut is (:keep | :cancel) and entry.can_cancel_after_pause(state.today)))
+    and (not entry.is_done()
+      or (shortcut is (:keep | :cancel) and entry.can_cancel_after_pause(state.today)))
 }
 
 pub live commands = Shortcut.all

@@ -76,7 +76,9 @@ pub fn remove(id: Id) { change((it, _) => it.remove(id)) }
 pub fn settle(id: Id) { change((it, day) => it.settle(id, day)) }
 pub fn mark_running(id: Id) { change((it, _) => it.mark_running(id)) }
 
-pub fn set_done_on(id: Id, stage: Stage, day: Date) { change((it, _) => it.set_notice_given(id, day, stage: stage)) }
+pub fn set_done_on(id: Id, stage: Stage, day: Date) {
+  change((it, _) => it.set_notice_given(id, day, stage: stage))
+}
 
 pub fn set_done(id: Id, stage: Stage, is_done: Bool) {
   change((it, day) => it.set_notice_given(id, if is_done { day } else { none }, stage: stage))
@@ -85,7 +87,12 @@ pub fn set_done(id: Id, stage: Stage, is_done: Bool) {
 pub type SaveResult = saved(Id) | needs_agreement(List<Move>)
 
 // A subscription that another tab removed while it was being edited is added again.
-pub fn save(terms: Subscription, agreed: [Move], is_new: Bool = false, choice: Choice? = none) -> SaveResult {
+pub fn save(
+  terms: Subscription,
+  agreed: [Move],
+  is_new: Bool = false,
+  choice: Choice? = none,
+) -> SaveResult {
   change((it, day) => {
     var id = terms.id
     if is_new or it.find(id) is none {

@@ -57,8 +57,7 @@ pub fn outcome(errand: Errand) -> Text {
   entry = errand.entry
   match errand.effect {
     :unchanged => "It carries on as it is."
-    :paused(from, until) if entry.after_pause(state.today).effect(state.today).start() == until =>
-      "Service pauses on {locale.date(from)}, and stays off until it stops for good on {locale.date(until)}."
+    :paused(from, until) if entry.after_pause(state.today).effect(state.today).start() == until => "Service pauses on {locale.date(from)}, and stays off until it stops for good on {locale.date(until)}."
     :paused(from, until) =>
       "Service pauses on {locale.date(from)}, and billing resumes on {locale.date(until)}."
     :downgraded(from, plan) => "The {money(plan.price)} plan starts on {locale.date(from)}."

@@ -20,7 +20,9 @@ fn event(reminder: Reminder, today: Date) -> List<Text> {
     "DTSTART;VALUE=DATE:{digits(reminder.day)}",
     "SUMMARY:{escaped(reminder.title)}",
     "DESCRIPTION:{escaped(reminder.detail)}",
-  ] + alarm(reminder) + ["END:VEVENT"]
+  ]
+    + alarm(reminder)
+    + ["END:VEVENT"]
 }
 
 fn alarm(reminder: Reminder) -> List<Text> {

@@ -26,7 +26,9 @@ pub data Entry {
   subscription: Subscription,
   decision: Decision? = none,
   cancellation: Decision? = none,
-} where cancellation is not some(behind) or (behind.choice.is_cancellation() and is_booked_pause(decision))
+}
+  where cancellation is not some(behind)
+    or (behind.choice.is_cancellation() and is_booked_pause(decision))
 
 fn is_booked_pause(decision: Decision?) -> Bool {
   decision is some(made) and made.choice is :pause(_) and made.notice_given is not none
@@ -122,9 +124,13 @@ pub fn Entry.after_pause(self, today: Date) -> Entry {
   }
 
   if @cancellation is some(behind) and @effect(today) is :paused(_, until) {
-    Entry { subscription: @subscription, decision: Decision { ..behind, not_before: until } }
+    Entry {
+      subscription: @subscription,
+      decision: Decision { ..behind, not_before: until },
+      cancellation: none,
+    }
   } else {
-    Entry { subscription: @subscription }
+    Entry { subscription: @subscription, decision: none, cancellation: none }
   }
 }
 

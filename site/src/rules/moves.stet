@@ -19,7 +19,8 @@ spec fn resumes_as_told(was: Entry, now: Entry, agreed: [Move], today: Date) -> 
   if not was.is_done() or until <= today or now.choice() == was.choice() { return true }
 
   resumes = now.subscription.schedule.first
-  resumes == until or agreed.has(Move { told: :paused(from, until), corrected: :paused(from, resumes) })
+  resumes == until
+    or agreed.has(Move { told: :paused(from, until), corrected: :paused(from, resumes) })
 }
 
 spec fn keeps_dates_of(was: Entry, now: Entry, agreed: [Move], today: Date) -> Bool {

@@ -27,7 +27,11 @@ pub fn decided(
 }
 
 // It's paused for three renewals on March 1, 2027, and that's ticked off at once.
-pub fn canceled_after_pause(subscription: Subscription, on: Str, notice_given: Str? = none) -> Entry {
+pub fn canceled_after_pause(
+  subscription: Subscription,
+  on: Str,
+  notice_given: Str? = none,
+) -> Entry {
   Entry {
     ..decided(subscription, :pause(3), "2027-03-01", "2027-03-01"),
     cancellation: decided(subscription, :cancel, on, notice_given).decision,

@@ -113,7 +113,8 @@ view PauseLength(id: Id, skipped: Skipped) {
 view CancelTiming(entry: Entry) {
   terms = entry.subscription
   :stopped(soonest, fee) = effect_of(:cancel, terms, state.today, entry.not_before()) else return
-  :stopped(later, _) = effect_of(:cancel_at_term_end, terms, state.today, entry.not_before()) else return
+  :stopped(later, _) =
+    effect_of(:cancel_at_term_end, terms, state.today, entry.not_before()) else return
 
   if later == soonest { return }
 

@@ -29,7 +29,11 @@ pub view Summary() {
         "{@reviewed} of {state.items.size} reviewed"
       </p>
     </div>
-    <button class="plain fold" aria-expanded={@is_unfolded} on.click={@is_unfolded = not @is_unfolded}>
+    <button
+      class="plain fold"
+      aria-expanded={@is_unfolded}
+      on.click={@is_unfolded = not @is_unfolded}
+    >
       "Chart"<Icon name={if @is_unfolded { icons.chevron_up } else { icons.chevron_down }}/>
     </button>
     <Chart months={by_month(state.ledger, state.today)}/>
