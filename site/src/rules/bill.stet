@@ -11,9 +11,13 @@ pub data Account { terms: Subscription, effect: Effect, ending: Effect }
 
 // The bill's dates can be worked out, unless they run off the end of the calendar.
 pub spec fn has_effects(entries: [Entry], today: Date) -> Bool {
-  every entry in entries {
-    entry.effect(today) returns _ and entry.after_pause(today) returns _ and entry.after_pause(today).effect(today) returns _
-  }
+  every entry in entries { has_effect(entry, today) }
+}
+
+pub spec fn has_effect(entry: Entry, today: Date) -> Bool {
+  entry.effect(today) returns _
+    and entry.after_pause(today) returns _
+    and entry.after_pause(today).effect(today) returns _
 }
 
 pub spec fn is_defined(entries: [Entry], today: Date) -> Bool {
@@ -24,7 +28,11 @@ pub spec fn is_defined(entries: [Entry], today: Date) -> Bool {
 }
 
 pub spec fn account_of(entry: Entry, today: Date) -> Account {
-  Account { terms: entry.subscription, effect: entry.effect(today), ending: entry.after_pause(today).effect(today) }
+  Account {
+    terms: entry.subscription,
+    effect: entry.effect(today),
+    ending: entry.after_pause(today).effect(today),
+  }
 }
 
 pub spec fn accounts_of(entries: [Entry], today: Date) -> List<Account> {
@@ -42,10 +50,14 @@ pub spec fn without(accounts: [Account], scope: Scope) -> List<Account> {
   accounts.map(account => account.without(scope))
 }
 
-spec fn Account.has_ended_by(self, day: Date) -> Bool { @ending is :stopped(from, _) and from <= day }
+spec fn Account.has_ended_by(self, day: Date) -> Bool {
+  @ending is :stopped(from, _) and from <= day
+}
 
 // Only the last of an account's changes can have an exit fee.
-pub spec fn Account.last_effect(self) -> Effect { if @ending == :unchanged { @effect } else { @ending } }
+pub spec fn Account.last_effect(self) -> Effect {
+  if @ending == :unchanged { @effect } else { @ending }
+}
 
 // The price of a renewal on this day, before any discounts.
 pub spec fn Account.price_on(self, day: Date) -> Int {
@@ -102,9 +114,12 @@ pub spec fn years_charges(accounts: [Account], today: Date) -> Int {
   accounts.sum(account => account.years_charges(today, accounts))
 }
 
+pub spec fn Account.fee_on(self, day: Date) -> Int {
+  if @last_effect() is :stopped(from, amount) and from == day { amount } else { 0 }
+}
+
 pub spec fn Account.due_on(self, day: Date, accounts: [Account]) -> Int {
-  fee = if @last_effect() is :stopped(from, amount) and from == day { amount } else { 0 }
-  fee + if @terms.schedule.renews_on(day) { @charge_on(day, accounts) } else { 0 }
+  @fee_on(day) + if @terms.schedule.renews_on(day) { @charge_on(day, accounts) } else { 0 }
 }
 
 // All that the household has to pay on one day.

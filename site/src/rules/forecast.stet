@@ -45,14 +45,7 @@ pub fn Course.new(entry: Entry, today: Date) -> Course {
   claim (result.fee?.amount else 0) == result.account().fee_between(today, year_later(today))
 
   (terms, effect, until) = (entry.subscription, entry.effect(today), year_later(today))
-  rest = entry.after_pause(today)
-  last_effect = rest.effect(today)
-  ending = rest.not_before().map(pause_ends => Ending {
-    pause_ends,
-    notice_day: rest.notice_day(today),
-    effect: last_effect,
-  })
-
+  ending = ending_of(entry, today)
   fee: Fee? = match ending?.effect else effect {
     :stopped(day, amount) if amount > 0 and today <= day < until => Fee { day, amount }
     else => none
@@ -60,6 +53,20 @@ pub fn Course.new(entry: Entry, today: Date) -> Course {
 
   renewals = terms.schedule.between(today, until)
   Course { terms, notice_day: entry.notice_day(today), effect, ending, renewals, fee }
+}
+
+fn ending_of(entry: Entry, today: Date) -> Ending? {
+  claim if result is some(ending) {
+    entry.effect(today) is :paused(_, until)
+      and ending.pause_ends == until
+      and ending.effect is :stopped(from, _)
+      and until <= from
+      and entry.subscription.notice.is_in_time(ending.notice_day, from)
+  }
+
+  rest = entry.after_pause(today)
+  pause_ends = try rest.not_before()
+  Ending { pause_ends, notice_day: rest.notice_day(today), effect: rest.effect(today) }
 }
 
 pub spec fn Course.account(self) -> Account {
@@ -89,6 +96,7 @@ pub fn Course.is_unavoidable(self, renewal: Date) -> Bool {
 pub fn Course.without(self, scope: Scope) -> Course {
   claim result.terms == @terms and result.renewals == @renewals
   claim result.account() == @account().without(scope)
+  claim if scope is (:change_to(id) | :only(id, _)) and id != @terms.id { result == self }
   claim result.fee == if result.account().last_effect() is :stopped(_, _) { @fee } else { none }
 
   match scope {

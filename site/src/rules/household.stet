@@ -2,7 +2,7 @@
 // isn't there does nothing, since another tab may have just removed it.
 import json { Json }
 import time { Date }
-import ./bill { account_of, has_effects, pay_the_same }
+import ./bill { account_of, has_effect, has_effects, pay_the_same }
 import ./decision { Choice, Decision, Effect, Entry, Stage }
 import ./ledger { Ledger }
 import ./moves { Move, keeps_dates, moves_between }
@@ -60,7 +60,9 @@ pub fn Household.correct(
   today: Date,
 ) -> List<Move> {
   // No edit moves the dates of a ticked change without agreement.
-  claim every i, was in old @entries { keeps_dates(was, @entries[i], agreed, today) }
+  claim every i, was in old @entries {
+    if has_effect(was, today) { keeps_dates(was, @entries[i], agreed, today) }
+  }
 
   // It's all saved or none of it is, and it's held back only for a move that wasn't agreed.
   claim if result.is_empty() {
@@ -77,6 +79,15 @@ pub fn Household.correct(
   corrected.update(terms, today)
   found = moves_between(@entries[position], corrected.entries[position], today)
   if found.any(move => not agreed.has(move)) { return found }
+  prove keeps_dates(@entries[position], corrected.entries[position], agreed, today)
+  prove every i, was in @entries {
+    if i != position and has_effect(was, today) {
+      keeps_dates(was, corrected.entries[i], agreed, today)
+    }
+  } by {
+    moves.bystander_keeps_dates(was, corrected.entries[i], terms.id, agreed, today)
+  }
+
   self = corrected
   []
 }
@@ -84,6 +95,12 @@ pub fn Household.correct(
 // A decision is kept, unless it no longer makes sense under the new terms.
 fn Household.update(edit self, terms: Subscription, today: Date) {
   claim is_edit_of(@entries, old @entries, terms, today)
+
+  // The other subscriptions lose nothing but discounts.
+  claim @entries.size == old @entries.size
+  claim every i, was in old @entries {
+    was.subscription.id == terms.id or @entries[i] == was or @entries[i] == unbundled(was, terms.id)
+  }
 
   // A change that has begun never starts afresh at a later billing date.
   claim every i, was in old @entries {
@@ -95,19 +112,9 @@ fn Household.update(edit self, terms: Subscription, today: Date) {
     }
   }
 
-  // A cancellation that's still to come outlasts its pause, and never starts before that was to
-  // end.
+  // A cancellation that's still to come outlasts its pause, and still waits for that one's end.
   claim every i, was in old @entries {
-    if was.subscription.id == terms.id
-        and was.cancellation?.choice == :cancel
-        and was.effect(today) returns :paused(_, until)
-        and was.after_pause(today).effect(today).service_on(today) == :usual
-        and @entries[i].cancellation != was.cancellation
-        and @entries[i].effect(today) returns effect {
-      effect is :stopped(from, _)
-        and until <= from
-        and @entries[i].decision?.notice_given == was.cancellation?.notice_given
-    }
+    if was.subscription.id == terms.id { keeps_cancellation(was, @entries[i], today) }
   }
 
   // Once a pause is booked, a billing date after it is never counted as skipped.
@@ -135,35 +142,12 @@ fn Household.update(edit self, terms: Subscription, today: Date) {
 
   // Dropping a pause or a stop that's booked brings no discount back before the new billing date.
   claim every i, was in old @entries {
-    if was.subscription.id == terms.id
-        and was.is_done()
-        and was.effect(today) returns (:paused(_, _) | :stopped(_, _))
-        and has_lost_decision(@entries[i], was, today) {
-      is_stop_dropped = was.cancellation?.notice_given is not none and @entries[i].decision is none
-      account = account_of(was, today)
-      dropped = if is_stop_dropped {
-        account
-      } else {
-        account.without(:only(terms.id, :after_pause))
-      }
-
-      every day: Date {
-        if today <= day < terms.schedule.first and not dropped.earns_discounts(day) {
-          not account_of(@entries[i], today).earns_discounts(day)
-        }
-      }
-    }
+    if was.subscription.id == terms.id { stays_off_if_dropped(was, @entries[i], today) }
   }
 
   // A later edit doesn't forget that the service is off, and none turns a running service off.
-  claim if old @position_of(terms.id) is some(at) {
-    (was, now) = (old @entries[at], @entries[at].subscription)
-    is_running = account_of(was, today).earns_discounts(today)
-    not (is_running and now.is_off_on(today)) and every day: Date {
-      if today <= day < terms.schedule.first and was.subscription.is_off_on(day) {
-        now.is_off_on(day)
-      }
-    }
+  claim every i, was in old @entries {
+    if was.subscription.id == terms.id { is_off_as_before(was, @entries[i].subscription, today) }
   }
 
   // Someone who enters the price of a downgrade that has begun is never shown a lower one.
@@ -191,6 +175,7 @@ fn Household.update(edit self, terms: Subscription, today: Date) {
 
   position = @position_of(terms.id) else return
   prove every i, was in @entries { (was.subscription.id == terms.id) == (i == position) }
+  spec unedited = @entries
   edit entry = @entries[position]
 
   // A downgrade would start afresh at a later billing date, and earn its lost discounts until then.
@@ -205,10 +190,32 @@ fn Household.update(edit self, terms: Subscription, today: Date) {
   } else if is_on_cheaper_plan and terms.cheaper is some(plan) {
     @adopt(position, plan)
   }
+
+  spec saved = Subscription { ..terms, off_since: @entries[position].subscription.off_since }
+  prove @entries == edited(unedited, position, saved, today) by {
+    cases unedited[position].choice() == :downgrade
+  }
 }
 
 // If an edit drops a pause, the cancellation behind it takes its place.
 fn with_terms(entry: Entry, terms: Subscription, today: Date) -> Entry {
+  claim result.subscription == Subscription { ..terms, off_since: result.subscription.off_since }
+  claim entry.choice() == :downgrade or result == what_is_kept(entry, result.subscription, today)
+  claim if entry.choice() == :downgrade {
+    result.cancellation is none
+      and result.decision == if terms.cheaper is none { none } else { entry.decision }
+  }
+
+  claim if entry.effect(today) is :paused(_, until)
+      and until <= today
+      and result.effect(today) returns effect {
+    effect == :unchanged or is_ended_after_pause(entry, effect)
+  }
+
+  claim keeps_cancellation(entry, result, today)
+  claim stays_off_if_dropped(entry, result, today)
+  claim is_off_as_before(entry, result.subscription, today)
+
   rest = entry.after_pause(today)
   (is_dropped, is_rest_dropped) =
     (is_dropped_by(terms, entry, today), is_dropped_by(terms, rest, today))
@@ -225,8 +232,53 @@ fn with_terms(entry: Entry, terms: Subscription, today: Date) -> Entry {
 }
 
 fn is_dropped_by(terms: Subscription, entry: Entry, today: Date) -> Bool {
+  claim entry.choice() == :downgrade
+    or result == is_undone_by(terms, entry, entry.effect(today), today)
+
   would_repeat(entry, terms.schedule.first, today)
     or (entry.choice() is some(choice) and not is_offered(choice, terms))
+}
+
+spec fn keeps_cancellation(was: Entry, now: Entry, today: Date) -> Bool {
+  opaque
+
+  choice = was.cancellation?.choice else return true
+  if choice == :cancel_at_term_end and now.subscription.exit_fee?.term_ends is none { return true }
+
+  rest = was.after_pause(today)
+  rest.effect(today).service_on(today) == :off
+    or now.cancellation == was.cancellation
+    or now.decision == rest.decision
+}
+
+spec fn stays_off_if_dropped(was: Entry, now: Entry, today: Date) -> Bool {
+  opaque
+
+  is_booked = was.is_done() and was.effect(today) is (:paused(_, _) | :stopped(_, _))
+  if not is_booked or not has_lost_decision(now, was, today) { return true }
+
+  is_stop_dropped = was.cancellation?.notice_given is not none and now.decision is none
+  account = account_of(was, today)
+  dropped = if is_stop_dropped {
+    account
+  } else {
+    account.without(:only(was.subscription.id, :after_pause))
+  }
+
+  every day: Date {
+    if today <= day < now.subscription.schedule.first and not dropped.earns_discounts(day) {
+      now.subscription.is_off_on(day)
+    }
+  }
+}
+
+spec fn is_off_as_before(was: Entry, now: Subscription, today: Date) -> Bool {
+  opaque
+
+  is_running = account_of(was, today).earns_discounts(today)
+  not (is_running and now.is_off_on(today)) and every day: Date {
+    if today <= day < now.schedule.first and was.subscription.is_off_on(day) { now.is_off_on(day) }
+  }
 }
 
 spec fn has_lost_decision(now: Entry, was: Entry, today: Date) -> Bool {
@@ -248,23 +300,7 @@ spec fn is_edit_of(now: [Entry], was: [Entry], terms: Subscription, today: Date)
 // begun, or enters its price, that's settled.
 spec fn edited(entries: [Entry], at: Int, terms: Subscription, today: Date) -> List<Entry> {
   (entry, effect) = (entries[at], entries[at].effect(today))
-  rest = entry.after_pause(today)
-  keeps_rest = not is_undone_by(terms, rest, rest.effect(today), today)
-  kept = if is_undone_by(terms, entry, effect, today) {
-    Entry {
-      subscription: terms,
-      decision: if keeps_rest { rest.decision } else { none },
-      cancellation: none,
-    }
-  } else {
-    Entry {
-      subscription: terms,
-      decision: entry.decision,
-      cancellation: if keeps_rest { entry.cancellation } else { none },
-    }
-  }
-
-  replaced = entries.with_item_at(at, kept)
+  replaced = entries.with_item_at(at, what_is_kept(entry, terms, today))
   if plan_entered_as_price(entry, terms, today) is some(plan) {
     moved = adopted(replaced, at, plan)
     subscription = Subscription { ..moved[at].subscription, cheaper: terms.cheaper }
@@ -277,6 +313,24 @@ spec fn edited(entries: [Entry], at: Int, terms: Subscription, today: Date) -> L
     adopted(replaced, at, plan)
   } else {
     replaced
+  }
+}
+
+spec fn what_is_kept(entry: Entry, terms: Subscription, today: Date) -> Entry {
+  rest = entry.after_pause(today)
+  keeps_rest = not is_undone_by(terms, rest, rest.effect(today), today)
+  if is_undone_by(terms, entry, entry.effect(today), today) {
+    Entry {
+      subscription: terms,
+      decision: if keeps_rest { rest.decision } else { none },
+      cancellation: none,
+    }
+  } else {
+    Entry {
+      subscription: terms,
+      decision: entry.decision,
+      cancellation: if keeps_rest { entry.cancellation } else { none },
+    }
   }
 }
 
@@ -385,20 +439,17 @@ spec fn with_choice(entries: [Entry], id: Id, choice: Choice, today: Date) -> Li
   claim result.size == entries.size
 
   entries.map(entry => {
-    if entry.subscription.id != id
-        or not is_offered(choice, entry.subscription)
-        or not is_plausible(today) {
-      return entry
-    }
+    if entry.subscription.id != id or not is_offered(choice, entry.subscription) { return entry }
+    is_behind = entry.can_cancel_after_pause(today)
+    if is_behind and choice == :keep { return Entry { ..entry, cancellation: none } }
+    if not is_plausible(today) { return entry }
 
     if not entry.is_done() {
       not_before = if choice.is_cancellation() { entry.not_before() } else { none }
       return Entry { ..entry, decision: Decision { choice, decided_on: today, not_before } }
     }
 
-    if not entry.can_cancel_after_pause(today) { return entry }
-    if choice == :keep { return Entry { ..entry, cancellation: none } }
-    if not choice.is_cancellation() { return entry }
+    if not is_behind or not choice.is_cancellation() { return entry }
     Entry { ..entry, cancellation: Decision { choice, decided_on: today } }
   })
 }

@@ -153,18 +153,25 @@ pub proof fn saving_is_exact(entries: [Entry], today: Date, scope: Scope) {
 // Canceling after a pause takes nothing off a charge that its own notice was too late for, however
 // early the pause's notice was.
 pub proof fn late_cancellation_saves_nothing(
-  entries: [Entry],
   entry: Entry,
+  accounts: [Account],
   today: Date,
   day: Date,
 ) {
-  require bill.has_effects(entries, today) and entries.has(entry)
+  require bill.has_effect(entry, today)
   require entry.cancellation is some(behind)
     and not entry.subscription.notice.is_in_time(behind.notice_given else today, day)
 
   spec scope = Scope.only(entry.subscription.id, :after_pause)
   spec account = bill.account_of(entry, today)
-  spec accounts = accounts_of(entries, today)
-  claim account.charge_on(day, accounts)
-    >= account.without(scope).charge_on(day, bill.without(accounts, scope))
+  spec uncanceled = bill.without(accounts, scope)
+  claim account.charge_on(day, accounts) >= account.without(scope).charge_on(day, uncanceled)
+
+  // The price is the same, and leaving the cancellation out can only bring discounts back.
+  prove account.ending.service_on(day) == :usual
+  prove every id: Id {
+    if bill.has_in_bundles(accounts, id, day) { bill.has_in_bundles(uncanceled, id, day) }
+  }
+
+  prove account.discount_on(day, accounts) <= account.without(scope).discount_on(day, uncanceled)
 }

@@ -1,12 +1,17 @@
 // How an edit moves the dates of changes that the provider has already been told about.
 import time { Date }
+import ./bill { has_effect }
 import ./decision { Effect, Entry }
+import ./settling { discounts_move_no_date, unbundled }
+import ./subscription { Id }
 
 pub data Move { told: Effect, corrected: Effect }
 
 // Each ticked change that's still there, in either place, has its old dates or ones that were
 // agreed.
 pub spec fn keeps_dates(was: Entry, now: Entry, agreed: [Move], today: Date) -> Bool {
+  opaque
+
   keeps_dates_of(was, now, agreed, today)
     and keeps_dates_of(was.after_pause(today), now, agreed, today)
     and keeps_dates_of(was.after_pause(today), now.after_pause(today), agreed, today)
@@ -36,6 +41,12 @@ spec fn keeps_dates_of(was: Entry, now: Entry, agreed: [Move], today: Date) -> B
 }
 
 pub fn moves_between(was: Entry, now: Entry, today: Date) -> List<Move> {
+  claim every agreed: List<Move> {
+    if every move in result { agreed.has(move) } { keeps_dates(was, now, agreed, today) }
+  }
+
+  claim every move in result { move.told != move.corrected }
+
   var found = List<Move>()
   if move_of(was, now, today) is some(move) { found.push(move) }
   if move_of(was.after_pause(today), now.latest(today), today) is some(move) { found.push(move) }
@@ -55,4 +66,18 @@ fn move_of(was: Entry, now: Entry, today: Date) -> Move? {
   (from, new_from) = (try told.start(), try corrected.start())
   has_moved = from != new_from or (told is :paused(_, _) and told != corrected)
   if has_moved { Move { told, corrected } } else { none }
+}
+
+pub proof fn bystander_keeps_dates(
+  was: Entry,
+  now: Entry,
+  edited: Id,
+  agreed: [Move],
+  today: Date,
+) {
+  claim if has_effect(was, today) and (now == was or now == unbundled(was, edited)) {
+    keeps_dates(was, now, agreed, today)
+  }
+
+  if has_effect(was, today) { discounts_move_no_date(was, edited, today) }
 }

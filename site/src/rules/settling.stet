@@ -2,7 +2,7 @@
 // every charge to come as it was. None of this runs.
 import time { Date }
 import ./bill {
-  Account, account_of, accounts_of, due_on, has_effects, has_in_bundles, pay_the_same,
+  Account, account_of, accounts_of, due_on, has_effect, has_effects, has_in_bundles, pay_the_same,
 }
 import ./decision { Effect, Entry }
 import ./household { effect_to_settle, is_over }
@@ -42,16 +42,23 @@ pub spec fn reopened(entry: Entry) -> Entry {
 }
 
 pub spec fn has_ended(entry: Entry, today: Date) -> Bool {
-  (is_over(entry, today) and entry.effect(today) is :stopped(_, _)) or is_over(entry.after_pause(today), today)
+  (is_over(entry, today) and entry.effect(today) is :stopped(_, _))
+    or is_over(entry.after_pause(today), today)
 }
 
 // What's left of an entry's decision, before or after its turn to be settled.
 spec fn becomes(was: Entry, now: Entry, had_turn: Bool, today: Date) -> Bool {
   now.subscription.id == was.subscription.id
     and if had_turn and is_over(was, today) {
-      now.decision == was.after_pause(today).decision and now.cancellation is none and not is_over(now, today) and not has_ended(was, today)
+      now.decision == was.after_pause(today).decision
+        and now.cancellation is none
+        and not is_over(now, today)
+        and not has_ended(was, today)
     } else {
-      now.decision == was.decision and now.cancellation == was.cancellation and now.effect(today) == was.effect(today) and now.after_pause(today).effect(today) == was.after_pause(today).effect(today)
+      now.decision == was.decision
+        and now.cancellation == was.cancellation
+        and now.effect(today) == was.effect(today)
+        and now.after_pause(today).effect(today) == was.after_pause(today).effect(today)
     }
 }
 
@@ -89,7 +96,12 @@ pub proof fn settling_spares_the_rest(entries: [Entry], at: Int, today: Date) {
 
   spec id = entries[at].subscription.id
   claim if has_effects(entries, today) and is_over(entries[at], today) {
-    are_settled([id], entries, settled(entries, at, effect_to_settle(entries[at], today), today), today)
+    are_settled(
+      [id],
+      entries,
+      settled(entries, at, effect_to_settle(entries[at], today), today),
+      today,
+    )
   }
 
   if not has_effects(entries, today) or not is_over(entries[at], today) { return }
@@ -144,7 +156,8 @@ pub proof fn settling_changes_no_charge(entries: [Entry], at: Int, today: Date) 
   }
 
   settled_accounts(entries, at, effect, today)
-  (was, now) = (accounts_of(entries, today), accounts_of(settled(entries, at, effect, today), today))
+  (was, now) =
+    (accounts_of(entries, today), accounts_of(settled(entries, at, effect, today), today))
   prove was[at] == account_of(entries[at], today)
   prove every day: Date {
     if day >= today { due_on(was, day) == due_on(now, day) }
@@ -184,9 +197,15 @@ proof fn settled_accounts(entries: [Entry], at: Int, effect: Effect, today: Date
     }
   }
 
+  claim if effect is :paused(_, _) {
+    (was, now) = (account_of(entries[at], today), account_of(after[at], today))
+    now == Account { terms: was.terms, effect: was.ending, ending: :unchanged }
+  }
+
   claim if effect is :downgraded(_, plan) {
     (was, now) = (entries[at].subscription, account_of(after[at], today))
     now.effect == :unchanged
+      and now.ending == :unchanged
       and now.terms.price == plan.price
       and now.terms.id == id
       and now.terms.schedule == was.schedule
@@ -207,7 +226,8 @@ proof fn settled_accounts(entries: [Entry], at: Int, effect: Effect, today: Date
 }
 
 proof fn replaced_effects(entries: [Entry], at: Int, entry: Entry, today: Date) {
-  require 0 <= at < entries.size and has_effects(entries, today) and entry.decision is none
+  require 0 <= at < entries.size and has_effects(entries, today)
+  require entry.effect(today) returns _ and entry.cancellation is none
   claim has_effects(entries.with_item_at(at, entry), today)
 }
 
@@ -268,7 +288,8 @@ proof fn replacing_changes_no_charge(was: [Account], now: [Account], at: Int, da
   require now[at].terms
     == Subscription { ..was[at].terms, price: now[at].terms.price, cheaper: now[at].terms.cheaper }
   require now[at].price_on(day) == was[at].price_on(day)
-  require was[at].counts_in_bundles(day) and now[at].effect == :unchanged
+  require now[at].counts_in_bundles(day) == was[at].counts_in_bundles(day)
+  require now[at].fee_on(day) == was[at].fee_on(day)
   claim due_on(was, day) == due_on(now, day)
 
   prove every other: Id {
@@ -300,8 +321,10 @@ proof fn same_items_same_total(kept: [Account], now: [Account], was: [Account], 
   claim kept.sum(account => account.due_on(day, was)) == due_on(now, day)
 }
 
-proof fn discounts_move_no_date(entry: Entry, id: Id, today: Date) {
-  require entry.effect(today) returns _
-  claim unbundled(entry, id).effect(today) returns _
+pub proof fn discounts_move_no_date(entry: Entry, id: Id, today: Date) {
+  require has_effect(entry, today)
+  claim has_effect(unbundled(entry, id), today)
   claim unbundled(entry, id).effect(today) == entry.effect(today)
+  claim unbundled(entry, id).after_pause(today).effect(today)
+    == entry.after_pause(today).effect(today)
 }
