@@ -33,6 +33,37 @@ test "a backup from the first release can still be restored" {
   expect tab.texts(css(".saving")) == ["$408.00"]  // 12 × 49 - 180
 }
 
+// TV's pause is ticked off, and Gym is canceled at the end of its trial, which is today.
+const second_release = `{"entries":[{"subscription":{"id":0,"name":"TV","price":1000,`
+  + `"schedule":{"first":"2027-03-10","period":"monthly","usual_day":10},"off_since":"2027-01-10"},`
+  + `"decision":{"choice":{"pause":3},"decided_on":"2027-02-20","notice_given":"2027-02-20"}},`
+  + `{"subscription":{"id":1,"name":"Gym","price":4000,"has_trial":true,`
+  + `"schedule":{"first":"2027-03-01","period":"monthly","usual_day":1},`
+  + `"exit_fee":{"amount":10000,"is_per_renewal":false}},`
+  + `"decision":{"choice":"cancel","decided_on":"2027-02-20","notice_given":"2027-02-20"}}],`
+  + `"next_id":2,"currency":"usd","is_example":false}`
+
+test "a household from the second release opens with the same figures" {
+  tab = open_blank_tab()
+  tab.store(:local, "household", second_release)
+  tab.visit("/")
+  expect tab.has_text(css(".totals"), "You'll pay $90.00 instead of $600.00")
+}
+
+test "a backup keeps a cancellation behind a pause, and is refused if there's no such pause" {
+  tab = open_tab("/")
+  restore_from(tab, second_release.bytes)
+  decide(tab, "TV", "Cancel")
+  tab.click("Settings")
+  tab.click("Download a backup")
+  backup = tab.downloads()[0].text()
+  phone = open_tab("/", browser: "phone")
+  restore_from(phone, backup.bytes)
+  expect phone.texts(css(".saving")) == ["$600.00"]
+  restore_from(phone, backup.replace(`{"pause":3}`, `"keep"`).bytes)
+  expect phone.has_text(css(".toast"), "isn't a backup")
+}
+
 test "a file that isn't a backup changes nothing" {
   tab = open_example()
   restore_from(tab, each("hello", `{"name":"something else"}`, `{"entries":[{}]}`).bytes)
