@@ -64,6 +64,8 @@ fn ending_of(entry: Entry, today: Date) -> Ending? {
       and entry.subscription.notice.is_in_time(ending.notice_day, from)
   }
 
+  if entry.cancellation is none { return none }
+
   rest = entry.after_pause(today)
   pause_ends = try rest.not_before()
   Ending { pause_ends, notice_day: rest.notice_day(today), effect: rest.effect(today) }
