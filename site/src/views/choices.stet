@@ -65,6 +65,8 @@ pub view ChoicesAfterPause(entry: Entry) {
       <button class="take-back" on.click={take_back(entry.subscription.id)}>
         "Take back the cancellation"
       </button>
+    } else {
+      <small class="take-back muted">"If you take the pause back, untick it under To do."</small>
     }
   </div>
   if entry.has_change() { <CancelTiming entry={entry}/> }
