@@ -18,28 +18,41 @@ It's written in Stet, whose pages are experimental, and Chromium is the only bro
 
 ## Open questions
 
-The brief leaves these open, and a provider's contract may say otherwise. This is what the page does.
+- **Should an edit that drops a ticked change ask first?** It asks only if that ends a pause on another day. Otherwise there are no new dates to show, so the page says afterwards that the change is off the list, and Undo brings it back.
+- **Should a ticked pause be in the calendar?** It's there, marked as done and with no alarm, until the cancellation behind it is ticked off too. Other ticked changes are left out, and Copy has only what's left to do.
+- **Can a ticked downgrade be canceled?** Only by unticking it, or by reviewing it again once it has begun. Its card still shows the next deadline.
 
-- **Can a charge be stopped on its own day?** No. The shortest notice is one day. A month's notice for March 31 is due by the end of February.
-- **When does a change start?** At a renewal, with no refunds or part periods. A pause or a downgrade needs the same notice as a cancellation. A pause skips 1 to 12 renewals, and doesn't extend a contract.
-- **Who pays an exit fee?** Only a cancellation, on the day that service stops, and not one at the end of a free trial. If the fee lapses, you can choose to wait, and then leave at the first avoidable renewal that's free of it. That's the end of a free trial, while there's still time for it.
-- **When is a bundle discount lost?** On each charge that falls while the other service is stopped, paused, or on a cheaper plan that doesn't count in bundles. Discounts add up, but never take a charge below zero.
-- **What if terms are edited after notice is given?** The edit is taken as a correction, so the change's dates are worked out again from the day of notice. They may then differ from what the provider was told. If the provider has only now shortened its notice, entering that counts a charge as saved that will still be made. The alternative is to fix the dates at the tick, and then a mistyped term would keep its wrong dates.
-- **What is the coming year?** It runs from today to the day before the same date next year, so savings move with the days. From February 29 it runs through February 28, so on that one day it has 13 month-end charges. Ending it a day sooner would leave billing on the 28th with 11.
-- **Can a paused subscription be canceled?** Only once the pause is over, or by unticking it, which forgets the pause. Its card still shows the deadline for the first charge after the pause. The alternative is to allow a second change behind the first.
-- **Which day does the queue show while a fee is waited out?** The last day to avoid the next charge, though leaving then costs the fee. The card and the to-do list have the later day, which is the one to act on.
-- **Does a free trial need the usual notice?** Yes, so one that's shorter than its notice can't be left for free. Moving its date extends it, even after it has ended, unless its box is unticked.
+## How it's worked out
+
+A provider's contract may say otherwise.
+
+- **Notice.** The shortest is one day. A month's notice for March 31 is due by the end of February.
+- **Changes** start at a renewal, with no refunds or part periods. A pause or a downgrade needs the same notice as a cancellation. A pause skips 1 to 12 renewals, and doesn't extend a contract.
+- **An exit fee** is paid only by a cancellation, on the day that service stops, and not at the end of a free trial. If the fee lapses, you can choose to wait, and then leave at the first avoidable renewal that's free of it. That's the end of a free trial, while there's still time for it.
+- **While a fee is waited out,** the queue shows the last day to avoid the next charge, though leaving then costs the fee. The card and the to-do list have the later day, which is the one to act on.
+- **A bundle discount** is lost on each charge that falls while the other service is stopped, paused, or on a cheaper plan that doesn't count in bundles. Discounts add up, but never take a charge below zero.
+- **The coming year** runs from today to the day before the same date next year, so savings move with the days. From February 29 it runs through February 28, and has 13 month-end charges.
+- **A free trial** needs the usual notice, so one that's shorter than its notice can't be left for free. Until it ends, moving its date extends it. From the day that it ends, the editor opens with its box unticked, and a new date is an ordinary charge unless you tick the box again. Saving with the date untouched keeps the trial, so a cancellation at its end stays free.
+- **An edit after notice is a correction,** so the change's dates are worked out again from the day of notice. If that would move the day that a ticked change starts, or that a pause ends, the page shows the old and the new dates and asks first. Declining saves nothing. **If a provider changes its terms after your notice, don't enter them until your change is over,** or a charge that will still be made may count as saved.
+
+### Canceling after a pause
+
+- From when a pause is ticked off until it's over, you can cancel too, or wait out a fee. The pause keeps its dates. The subscription ends at the first renewal, on or after the pause's end, that the cancellation's own notice is in time for, and the exit fee is that day's.
+- Each of the two has its own deadline, tick and saving, worked out with the other in place on its dates.
+- You can take the cancellation back on its card, or with K, after unticking it if need be. Until then, the pause can't be unticked.
+- The cancellation outlasts the pause's end, a new review, and an edit that settles the pause. It still waits for the day that the pause was to end, even if you've entered an earlier billing date. To leave sooner then, choose Keep, and Cancel afresh.
 
 ## Other things you'll notice
 
 - Deciding isn't giving notice. If a deadline passes before you tick it off, the page says so and takes that charge out of the saving, unless you answer that you told them in time.
 - A change's saving is worked out with your other changes in place. Two in one bundle may not add up to the total, so the list shows their overlap.
 - A charge at the end of a short month could belong to several billing days, so the form asks which.
-- A subscription has one change at a time. Once that's ticked off, it's locked until you untick it or it has run its course.
+- A subscription has one change at a time, apart from a cancellation behind a pause. Once a change is ticked off, it's locked until you untick it or it has run its course.
 - An edit drops a decision if it removes the plan or the term's end that was chosen, or moves the billing date past a pause or a stop that has begun, or past all of a pause that's ticked off. Any edit settles a pause that's over. The page says when an edit has taken a change off the list.
 - Once a downgrade has begun, moving the billing date past it makes the cheaper plan the usual one. So does entering what you now pay as the price, which is any price as low as the plan's, or a lowered one with the plan cleared.
 - A paused or stopped service that's given a new billing date stays off until then, and earns no bundle discounts. Its card says so, and has a button for when it's already back.
 - If two tabs edit one subscription, each saves only the terms that it changed, and the later save wins where they clash. An editor that's open while another tab restores a backup saves to whichever subscription then has its id.
+- On a phone the chart is folded away, behind a button in the summary.
 - A household has one currency. Amounts go up to 1,000,000, and years run from 1970 to 2199.
 
 ## The rules, and how they're checked
@@ -48,18 +61,20 @@ The rules are in site/src/rules, which has no state or views. A proof covers eve
 
 | Rule | Proved | Where the proof stops |
 |-|-|-|
-| A saving is the difference between the year's charges without and with the change, to the cent. | The saving is that difference, for one change, for all of them, and for an option that isn't chosen yet. The charges are written out separately in bill.stet, with each price, each discount and whether an exit fee falls in the year. A fee has the amount that its terms give. Each month's total has just that month's charges, and the breakdown by cause adds up to the saving. | Which cause an amount is put under is only tested, and so is each charge's being listed just once. |
-| An unavoidable charge never counts as saved. | A charge is marked as unavoidable just when its deadline passed before notice was given, and no change, to that subscription or another, lowers it. Until it's given, notice is taken to be today. Ticking a change off records the day and keeps the dates that were shown, which then stay put as the days pass. | Reading today's date is only tested. An edit works the dates out again from the new terms, and so can change which charges are unavoidable. |
+| A saving is the difference between the year's charges without and with the change, to the cent. | The saving is that difference, for one change, for all of them, for a pause or the cancellation behind it with the other in place, and for an option that isn't chosen yet. The charges are written out separately in bill.stet, with each price, each discount and whether an exit fee falls in the year. A fee has the amount that its terms give. Each month's total has just that month's charges, and the breakdown by cause adds up to the saving. | Which cause an amount is put under is only tested, and so is each charge's being listed just once. |
+| An unavoidable charge never counts as saved. | A charge is marked as unavoidable just when its deadline passed before notice was given, and no change, to that subscription or another, lowers it. From a pause's end, that's the notice of the cancellation behind it, which never saves a charge that its own notice was too late for. Until it's given, notice is taken to be today. Ticking a change off records the day and keeps the dates that were shown, which then stay put as the days pass. | Reading today's date is only tested. An edit works the dates out again from the new terms, and so can change which charges are unavoidable. |
 | Month-end billing stays right through short months. | For every period in months, each billed month has one renewal: on the usual day, or on the last if the month is too short. That includes quarters on the 31st and years on February 29. Periods in weeks ignore months. The year has each renewal once, and the form never guesses a billing day that's in doubt. | That the form accepts good terms, and reads the other fields rightly, is only tested. |
-| A change starts as soon as it can. | A pause, a downgrade or a cancellation starts at the first avoidable renewal. A pause skips just as many renewals as were chosen. Waiting out a fee leaves at the first avoidable renewal that's free of it. | Which options the page offers is only tested. |
+| A change starts as soon as it can. | A pause, a downgrade or a cancellation starts at the first avoidable renewal, counting from a pause's end for a cancellation behind one. A pause skips just as many renewals as were chosen. Waiting out a fee leaves at the first avoidable renewal that's free of it. A ticked pause takes a cancellation on any day until it's over. | Which options the page offers is only tested. |
 | The queue goes by the last day to give notice. | It has each subscription once, in that order. Each deadline is for the first avoidable charge that notice hasn't already stopped. It's today or later, and counts back exactly the days or months of notice. | |
-| The result is a dated list. | It has each change once, in order of deadline. Each date is the last day in time for that change: notice on any day until then has the same effect, and after it the change starts later. A deadline counts as missed just when it's too late for the change as it was decided, and no notice was given. | The wording and the calendar file are only tested. The file hasn't been tried in a calendar app. |
-| Decisions aren't lost, and tidying up changes no charge. | Deciding and ticking off touch only that subscription. An edit keeps its decision, except as described above. Settling a change and starting a new review leave what's due on every day to come as it was. A new review removes only subscriptions that have stopped, and keeps just the changes that are under way. Only a change that's ticked off is ever over, and it is once its last date has passed. | Whether it's over on that date itself is only tested. So is keeping both of two tabs' edits. |
+| The result is a dated list. | It has each change once, in order of deadline. Each date is the last day in time for that change: notice on any day until then has the same effect, and after it the change starts later. A deadline counts as missed just when it's too late for the change as it was decided, and no notice was given. | The wording, the calendar file, and which of two changes a row's tick and saving belong to, are only tested. The file hasn't been tried in a calendar app. |
+| Decisions aren't lost, and tidying up changes no charge. | Deciding and ticking off touch only that subscription. An edit keeps its decision, except as described above. Settling a change and starting a new review leave what's due on every day to come as it was. A new review removes only subscriptions that have stopped, and keeps just the changes that are under way. A cancellation outlasts the settling of its pause and still waits for its end, and the pause can't be unticked from under it. Only a change that's ticked off is ever over, and it is once its last date has passed. | Whether it's over on that date itself is only tested. So is keeping both of two tabs' edits. |
 | An edit doesn't forget what has happened. | A pause that's over never skips another charge. Dropping a pause or a stop that's ticked off brings no discount back before the new billing date. Entering the price of a downgrade that has begun keeps that price, and the discounts that it cost other subscriptions stay lost. | When a service comes back, and what a typed price means, are assumed as described above. |
+| No edit moves a ticked change's dates without your agreeing. | This is checked on every save, by comparing the dates before and after. It's proved that the check misses no move, in that subscription or another, and that a refused edit saves nothing. | That the page asks just when it should, shows those dates, and passes on only a yes, is only tested. A change that an edit drops isn't covered, except for the end of a pause that isn't over. |
+| A trial that has ended stays ended. | Its box opens unticked, and what's saved has a trial just if the box is ticked again or the date is untouched. | That's for a form with no edits from another tab. |
 
 Savings are also compared with a slow model that lives through each day, for generated households (site/src/rules/model.tests). What the page passes to the rules, and all that it shows, is only tested, against figures worked out by hand. So are saving, undo, two tabs at once and backups.
 
-Whenever a saved household or a backup is read, its amounts, the years of its charges, terms and decisions, and its ids being distinct are checked. The year of a decision or a tick is also checked when it's made. A backup that's edited by hand can still hold what the form would refuse, such as a downgrade with no plan. That does nothing, and editing the subscription clears it.
+Whenever a saved household or a backup is read, its amounts, the years of its charges, terms and decisions, its ids being distinct, and a second change's being a cancellation behind a ticked pause, are checked. The year of a decision or a tick is also checked when it's made. A backup that's edited by hand can still hold what the form would refuse, such as a downgrade with no plan. That does nothing, and editing the subscription clears it. Older households and backups still open, but going back to an older release would drop a cancellation that's behind a pause, or start it too soon.
 
 ## Stet's parts
 
