@@ -2,7 +2,7 @@
 import time { Date }
 import ./bill { has_effect }
 import ./decision { Effect, Entry }
-import ./settling { discounts_move_no_date, unbundled }
+import ./settling { unbundled }
 import ./subscription { Id }
 
 pub data Move { told: Effect, corrected: Effect }
@@ -78,6 +78,4 @@ pub proof fn bystander_keeps_dates(
   claim if has_effect(was, today) and (now == was or now == unbundled(was, edited)) {
     keeps_dates(was, now, agreed, today)
   }
-
-  if has_effect(was, today) { discounts_move_no_date(was, edited, today) }
 }

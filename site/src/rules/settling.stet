@@ -174,7 +174,13 @@ pub proof fn settling_changes_no_charge(entries: [Entry], at: Int, today: Date) 
         prove now[at].charge_on(day, now) == plan.price
         leaving_bundles_changes_no_charge(was, now, at, day)
       }
-      else => replacing_changes_no_charge(was, now, at, day)
+      else => {
+        // A cancellation that takes its pause's place has the same day and the same fee.
+        prove now[at].price_on(day) == was[at].price_on(day)
+        prove now[at].counts_in_bundles(day) == was[at].counts_in_bundles(day)
+        prove now[at].fee_on(day) == was[at].fee_on(day)
+        replacing_changes_no_charge(was, now, at, day)
+      }
     }
   }
 }
@@ -321,7 +327,7 @@ proof fn same_items_same_total(kept: [Account], now: [Account], was: [Account], 
   claim kept.sum(account => account.due_on(day, was)) == due_on(now, day)
 }
 
-pub proof fn discounts_move_no_date(entry: Entry, id: Id, today: Date) {
+proof fn discounts_move_no_date(entry: Entry, id: Id, today: Date) {
   require has_effect(entry, today)
   claim has_effect(unbundled(entry, id), today)
   claim unbundled(entry, id).effect(today) == entry.effect(today)
