@@ -114,7 +114,8 @@ data Life {
 
 fn live_through(entry: Entry, today: Date, left_out: Stage?) -> Life {
   var first = live_with(entry.decision, entry.subscription, today, [])
-  if entry.cancellation is none or left_out == :after_pause {
+  is_past_the_calendar = first.changed.is_empty()
+  if entry.cancellation is none or left_out == :after_pause or is_past_the_calendar {
     if left_out == :first { first.changed.clear() }
     return first
   }
@@ -136,7 +137,8 @@ fn live_with(decision: Decision?, terms: Subscription, today: Date, paused: [Dat
       day.plus_months(-length)
     }
 
-    deadline is some(last_day) and given <= last_day and paused.all(skipped => skipped < day)
+    is_after_pause = paused.all(skipped => skipped < day) and day >= (decision?.not_before else day)
+    deadline is some(last_day) and given <= last_day and is_after_pause
   })
 
   match choice {
@@ -246,6 +248,7 @@ test "a new review doesn't change what will be paid" (samples: [Sample; 3], toda
   planned = model_total(home.entries, today)
   home.start_new_review(today)
   expect model_total(home.entries, today) == planned
+  expect Ledger(home.entries, today, :every_change).after() == planned
 }
 
 test "on any day of a booked pause, canceling avoids the charge that the queue warns of" (
