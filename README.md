@@ -18,9 +18,8 @@ It's written in Stet, whose pages are experimental, and Chromium is the only bro
 
 ## Open questions
 
-- **Should an edit that drops a ticked change ask first?** It asks only if that ends a pause on another day. Otherwise there are no new dates to show, so the page says afterwards that the change is off the list, and Undo brings it back.
-- **Should a ticked pause be in the calendar?** It's there, marked as done and with no alarm, until the cancellation behind it is ticked off too. Other ticked changes are left out, and Copy has only what's left to do.
-- **Can a ticked downgrade be canceled?** Only by unticking it, or by reviewing it again once it has begun. Its card still shows the next deadline.
+- **Should a ticked downgrade's card still show the next deadline?** It does, and says beside it how to cancel instead of downgrading. "Instead" could also have meant in place of the deadline.
+- **Which price should the queue show once a downgrade is ticked off?** It shows the plan's when that's what the next renewal costs. In an older household, that one figure used to be the usual price.
 
 ## How it's worked out
 
@@ -30,14 +29,31 @@ A provider's contract may say otherwise.
 - **Changes** start at a renewal, with no refunds or part periods. A pause or a downgrade needs the same notice as a cancellation. A pause skips 1 to 12 renewals, and doesn't extend a contract.
 - **An exit fee** is paid only by a cancellation, on the day that service stops, and not at the end of a free trial. If the fee lapses, you can choose to wait, and then leave at the first avoidable renewal that's free of it. That's the end of a free trial, while there's still time for it.
 - **While a fee is waited out,** the queue shows the last day to avoid the next charge, though leaving then costs the fee. The card and the to-do list have the later day, which is the one to act on.
-- **A bundle discount** is lost on each charge that falls while the other service is stopped, paused, or on a cheaper plan that doesn't count in bundles. Discounts add up, but never take a charge below zero.
+- **A bundle discount** is lost on each charge that falls while the other service is stopped, paused, or on a cheaper plan that doesn't count in bundles. Discounts add up, but never take a charge below zero. One can have an end day. Charges from that day on don't get it, so no change can lose it on those.
 - **The coming year** runs from today to the day before the same date next year, so savings move with the days. From February 29 it runs through February 28, and has 13 month-end charges.
 - **A free trial** needs the usual notice, so one that's shorter than its notice can't be left for free. Until it ends, moving its date extends it. From the day that it ends, the editor opens with its box unticked, and a new date is an ordinary charge unless you tick the box again. Saving with the date untouched keeps the trial, so a cancellation at its end stays free.
 - **An edit after notice is a correction,** so the change's dates are worked out again from the day of notice. If that would move the day that a ticked change starts, or that a pause ends, the page shows the old and the new dates and asks first. Declining saves nothing. **If a provider changes its terms after your notice, don't enter them until your change is over,** or a charge that will still be made may count as saved.
 
+### Later prices and rises
+
+- A subscription can have several later prices, each with its own day. A renewal costs the latest one dated on or before it, or else the usual price. Discounts come off that, and exit fees don't change.
+- The queue and the card show the next renewal's price, under the changes that you've ticked off. Once a price's day has come, the editor shows it as the usual price, and retyping it there corrects it from that day.
+- A cheaper plan keeps its own price, which need only be below one of the subscription's prices. One that has been superseded counts only for a plan that you haven't retyped. Settling a downgrade drops the old plan's later prices.
+- **A rise** is the first renewal at a higher price, or without a discount that has run out. The card gives each coming rise, and the last day to give notice for it, or says that it's too late. The queue marks a rise in the coming year, and keeps its order.
+- Rises follow the changes that you've ticked off, and no others. So there's none once the service has stopped, in the price of a plan that you've left, or for a discount that you'd already lost, and one that falls in a pause comes at its end.
+
+### Planning a change
+
+- A pause, a downgrade or a cancellation starts as soon as it can, unless you pick a later avoidable renewal, up to two years ahead. For Cancel, and for Downgrade once its price is known, the next avoidable rise in that time is one press.
+- A planned change starts at the first avoidable renewal on or after the day that you picked, and the exit fee is that renewal's. Neither editing prices nor ticking it off early moves it.
+- The card, To do, Copy and the calendar have that renewal's deadline, and tell you to ask the provider for that date. The queue keeps the earlier day, as when a fee is waited out.
+- Until it's ticked off, you can go back to the soonest date. Choosing a different option forgets the day, and so does waiting out a fee. Changing a pause's length doesn't.
+- A new review keeps a planned change while its renewal is still to come, ticked or not.
+- If waiting out a fee saves more than leaving at once, Cancel says so before you press it.
+
 ### Canceling after a pause
 
-- From when a pause is ticked off until it's over, you can cancel too, or wait out a fee. The pause keeps its dates. The subscription ends at the first renewal, on or after the pause's end, that the cancellation's own notice is in time for, and the exit fee is that day's.
+- From when a pause is ticked off until it's over, you can cancel too, or wait out a fee. The pause keeps its dates. The subscription ends at the first renewal, on or after the pause's end, that the cancellation's own notice is in time for, and the exit fee is that day's. The cancellation can be planned for later, but never starts before the pause's end.
 - Each of the two has its own deadline, tick and saving, worked out with the other in place on its dates.
 - You can take the cancellation back on its card, or with K, after unticking it if need be. Until then, the pause can't be unticked.
 - The cancellation outlasts the pause's end, a new review, and an edit that settles the pause. It still waits for the day that the pause was to end, even if you've entered an earlier billing date. To leave sooner then, choose Keep, and Cancel afresh.
@@ -47,9 +63,10 @@ A provider's contract may say otherwise.
 - Deciding isn't giving notice. If a deadline passes before you tick it off, the page says so and takes that charge out of the saving, unless you answer that you told them in time.
 - A change's saving is worked out with your other changes in place. Two in one bundle may not add up to the total, so the list shows their overlap.
 - A charge at the end of a short month could belong to several billing days, so the form asks which.
-- A subscription has one change at a time, apart from a cancellation behind a pause. Once a change is ticked off, it's locked until you untick it or it has run its course.
-- An edit drops a decision if it removes the plan or the term's end that was chosen, or moves the billing date past a pause or a stop that has begun, or past all of a pause that's ticked off. Any edit settles a pause that's over. The page says when an edit has taken a change off the list.
-- Once a downgrade has begun, moving the billing date past it makes the cheaper plan the usual one. So does entering what you now pay as the price, which is any price as low as the plan's, or a lowered one with the plan cleared.
+- A subscription has one change at a time, apart from a cancellation behind a pause. Once a change is ticked off, it's locked until you untick it or it has run its course. So to cancel a ticked downgrade, untick it, or review it again once it has begun. Its card says so.
+- A ticked pause is in the calendar, marked as done and with no alarm, until the cancellation behind it is ticked off too. Other ticked changes are left out, and Copy has only what's left to do.
+- An edit drops a decision if it removes the plan or the term's end that was chosen, or moves the billing date past a pause or a stop that has begun, or past all of a pause that's ticked off. Any edit settles a pause that's over. It asks first only if that ends a ticked pause on another day. Otherwise the page says afterwards that the change is off the list, and Undo brings it back.
+- Once a downgrade has begun, moving the billing date past it makes the cheaper plan the usual one. So does entering what you now pay as the price, which is any price as low as the plan's, or a lowered one with the plan cleared. A price that you haven't retyped never counts. Later prices that you type in that same edit are taken to be the new plan's.
 - A paused or stopped service that's given a new billing date stays off until then, and earns no bundle discounts. Its card says so, and has a button for when it's already back.
 - If two tabs edit one subscription, each saves only the terms that it changed, and the later save wins where they clash. An editor that's open while another tab restores a backup saves to whichever subscription then has its id.
 - On a phone the chart is folded away, behind a button in the summary.
