@@ -59,6 +59,12 @@ pub spec fn Account.last_effect(self) -> Effect {
   if @ending == :unchanged { @effect } else { @ending }
 }
 
+// The latest price that's dated on or before this day, or else the usual one.
+pub spec fn listed_price(terms: Subscription, day: Date) -> Int {
+  begun = terms.later_prices.filter(it => it.from <= day)
+  begun.first_where(it => begun.all(other => other.from <= it.from))?.price else terms.price
+}
+
 // The price of a renewal on this day, before any discounts.
 pub spec fn Account.price_on(self, day: Date) -> Int {
   if @has_ended_by(day) { return 0 }
@@ -67,7 +73,7 @@ pub spec fn Account.price_on(self, day: Date) -> Int {
     :paused(from, until) if from <= day < until => 0
     :stopped(from, _) if from <= day => 0
     :downgraded(from, plan) if from <= day => plan.price
-    else => @terms.price
+    else => listed_price(@terms, day)
   }
 }
 

@@ -132,7 +132,7 @@ pub fn Course.charge(self, day: Date, household: [Course]) -> Cents {
   claim result <= @account().price_on(day)
 
   match @service_on(day) {
-    :usual => less(@terms.price, discount_on(day, @terms.discounts, household))
+    :usual => less(@terms.price_on(day), discount_on(day, @terms.discounts, household))
     :cheaper(plan) if plan.keeps_bundles =>
       less(plan.price, discount_on(day, @terms.discounts, household))
     :cheaper(plan) => plan.price

@@ -7,7 +7,7 @@ import ./decision { Choice, Decision, Effect, Entry, Stage }
 import ./ledger { Ledger }
 import ./moves { Move, keeps_dates, moves_between }
 import ./settling { adopted, are_settled, has_ended, removed, reopened, settled, unbundled }
-import ./subscription { CheaperPlan, Id, Subscription, is_plausible }
+import ./subscription { Cents, CheaperPlan, Id, Subscription, is_plausible }
 
 // Each of these has a hundred cents to its unit.
 pub type Currency = usd | eur | gbp | cad | aud | nzd | chf | inr
@@ -155,8 +155,9 @@ fn Household.update(edit self, terms: Subscription, today: Date) {
     if was.subscription.id == terms.id
         and was.effect(today) returns :downgraded(from, plan)
         and from <= today
-        and terms.price <= plan.price {
-      @entries[i].decision is none and @entries[i].subscription.price == terms.price
+        and retyped_price(was.subscription, terms, today) is some(price)
+        and price <= plan.price {
+      @entries[i].decision is none and @entries[i].subscription.price_on(today) == price
     }
   }
 
@@ -168,7 +169,8 @@ fn Household.update(edit self, terms: Subscription, today: Date) {
         and from <= today
         and not (plan.keeps_bundles or terms.cheaper?.keeps_bundles == true)
         and @entries[i].decision is none
-        and @entries[i].subscription.price < was.subscription.price {
+        and terms.later_price_on(today)?.from == was.subscription.later_price_on(today)?.from
+        and @entries[i].subscription.price_on(today) < was.subscription.price_on(today) {
       every other in @entries { other.subscription.discounts.all(it => it.needs != terms.id) }
     }
   }
@@ -182,11 +184,13 @@ fn Household.update(edit self, terms: Subscription, today: Date) {
   is_on_cheaper_plan =
     entry.effect(today) is :downgraded(from, _) and from <= today and from < terms.schedule.first
   entered_plan = plan_entered_as_price(entry, terms, today)
+  old_terms = copy entry.subscription
   entry = with_terms(entry, terms, today)
 
   if entered_plan is some(plan) {
     @adopt(position, plan)
-    @entries[position].subscription.cheaper = terms.cheaper
+    @entries[position].subscription =
+      with_new_offers(@entries[position].subscription, old_terms, terms, today)
   } else if is_on_cheaper_plan and terms.cheaper is some(plan) {
     @adopt(position, plan)
   }
@@ -303,7 +307,7 @@ spec fn edited(entries: [Entry], at: Int, terms: Subscription, today: Date) -> L
   replaced = entries.with_item_at(at, what_is_kept(entry, terms, today))
   if plan_entered_as_price(entry, terms, today) is some(plan) {
     moved = adopted(replaced, at, plan)
-    subscription = Subscription { ..moved[at].subscription, cheaper: terms.cheaper }
+    subscription = with_new_offers(moved[at].subscription, entry.subscription, terms, today)
     return moved.with_item_at(at, Entry { subscription })
   }
 
@@ -366,19 +370,42 @@ fn plan_entered_as_price(entry: Entry, terms: Subscription, today: Date) -> Chea
   claim if result is some(entered) {
     entry.effect(today) is :downgraded(from, plan)
       and from <= today
-      and entered.price == terms.price
+      and retyped_price(entry.subscription, terms, today) == entered.price
       and entered.keeps_bundles == plan.keeps_bundles
-      and (terms.cheaper is none or terms.price <= plan.price)
+      and (terms.cheaper is none or entered.price <= plan.price)
   }
 
-  claim if entry.effect(today) is :downgraded(from, plan) and from <= today {
-    terms.price > plan.price or result is not none
+  claim if entry.effect(today) is :downgraded(from, plan)
+      and from <= today
+      and retyped_price(entry.subscription, terms, today) is some(price) {
+    price > plan.price or result is not none
   }
 
   :downgraded(from, plan) = entry.effect(today) else return none
+  price = try retyped_price(entry.subscription, terms, today)
   is_entered =
-    terms.price <= plan.price or (terms.price < entry.subscription.price and terms.cheaper is none)
-  if from <= today and is_entered { CheaperPlan { ..plan, price: terms.price } } else { none }
+    price <= plan.price or (price < entry.subscription.price_on(today) and terms.cheaper is none)
+  if from <= today and is_entered { CheaperPlan { ..plan, price } } else { none }
+}
+
+// Returns today's price, if an edit has typed over it. Moving a later price's day isn't that.
+fn retyped_price(was: Subscription, now: Subscription, today: Date) -> Cents? {
+  is_same_one = now.later_price_on(today)?.from == was.later_price_on(today)?.from
+  price = now.price_on(today)
+  if is_same_one and price != was.price_on(today) { price } else { none }
+}
+
+// The edit that enters a plan's price may give that plan's own later prices, and one cheaper still.
+fn with_new_offers(
+  adopted: Subscription,
+  was: Subscription,
+  typed: Subscription,
+  today: Date,
+) -> Subscription {
+  later_prices = typed.later_prices.filter(it => it.from > today and not was.later_prices.has(it))
+  is_cheaper = typed.cheaper is some(plan)
+    and (plan.price < adopted.price or later_prices.any(it => plan.price < it.price))
+  Subscription { ..adopted, later_prices, cheaper: if is_cheaper { typed.cheaper } else { none } }
 }
 
 // A provider that was told to pause or stop still does, even if an edit drops the decision.
@@ -604,7 +631,13 @@ fn Household.adopt(edit self, position: Size, plan: CheaperPlan) {
   claim @entries == adopted(old @entries, position, plan)
   claim @entries[position].decision is none and @entries[position].subscription.price == plan.price
 
-  var terms = Subscription { ..@entries[position].subscription, price: plan.price, cheaper: none }
+  var terms = Subscription {
+    ..@entries[position].subscription,
+    price: plan.price,
+    later_prices: [],
+    cheaper: none,
+  }
+
   if not plan.keeps_bundles {
     terms.discounts.clear()
     @drop_discounts_needing(terms.id)

@@ -1,5 +1,5 @@
-import ./samples { date, monthly }
-import ./subscription { Discount, ExitFee }
+import ./samples { date, later, monthly }
+import ./subscription { Discount, ExitFee, LaterPrice }
 
 const today = date("2027-03-01")
 const phone = 0
@@ -271,4 +271,46 @@ test "moving only a pause's end has to be agreed, and an unticked cancellation i
   expect home == leaving_after_pause()
   expect home.correct(terms, asked, today).is_empty()
   expect home.entries[tv].latest(today).effect(today) == :stopped(december, 0)
+}
+
+// Net is $30, and then $55 from August 20. It has been on its $40 plan since March 15.
+fn downgraded_before_a_rise() -> Household {
+  var home = Household()
+  id = home.add(Subscription {
+    ..monthly(0, "Net", 3000, "2027-03-15"),
+    later_prices: [later(5500, "2027-08-20")],
+    cheaper: CheaperPlan { price: 4000, keeps_bundles: true },
+  })
+
+  home.decide(id, :downgrade, today)
+  home.set_notice_given(id, today)
+  home
+}
+
+test "settling a downgrade drops the old plan's later prices" {
+  var home = downgraded_before_a_rise()
+  home.settle(0, date("2027-04-01"))
+  expect home.entries == [Entry { subscription: monthly(0, "Net", 4000, "2027-03-15") }]
+}
+
+test "a price that isn't retyped is never taken for the plan's, however low it is" {
+  var home = downgraded_before_a_rise()
+  april = date("2027-04-01")
+  row = each(later(5500, "2027-08-20"), later(3500, "2027-03-20"))
+  home.update(
+    Subscription { ..home.entries[0].subscription, name: "Web", later_prices: [row] },
+    april,
+  )
+  expect home.entries[0].is_done()
+  expect Ledger(home.entries, april, :every_change).after() == 12 * 4000
+}
+
+test "entering the plan's price keeps only the later prices that are typed with it" {
+  var home = downgraded_before_a_rise()
+  var terms = Subscription { ..home.entries[0].subscription, price: 4000 }
+  typed: List<LaterPrice> = if each(false, true) { [later(3800, "2028-01-01")] } else { [] }
+  terms.later_prices += typed
+  home.update(terms, date("2027-04-01"))
+  expected = Subscription { ..monthly(0, "Net", 4000, "2027-03-15"), later_prices: typed }
+  expect home.entries == [Entry { subscription: expected }]
 }

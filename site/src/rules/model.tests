@@ -8,7 +8,7 @@ import ./notice { Notice }
 import ./queue { deadline_of }
 import ./samples { date }
 import ./schedule { Period, Schedule }
-import ./subscription { CheaperPlan, Discount, ExitFee, Subscription }
+import ./subscription { CheaperPlan, Discount, ExitFee, LaterPrice, Subscription }
 
 // The model's days cover a leap year, and reach past the last term's end.
 const calendar: List<Date> = date("2026-12-01").through(date("2029-12-31"))
@@ -26,6 +26,7 @@ const notices = [
 
 data Sample {
   price: Amount,
+  later_prices: [(Amount, DayIndex)?; 3],
   first: DayIndex,
   is_near_month_end: Bool,
   period: Period,
@@ -47,6 +48,11 @@ fn Sample.entry(self, id: Size, today: Date) -> Entry {
     id,
     name: "Sample",
     price: @price,
+    // These are in no order, and each has a day of its own.
+    later_prices: [0, 1, 2].filter_map(i => @later_prices[i].map(((price, index)) => LaterPrice {
+      from: calendar[index / 2 * 3 + i],
+      price,
+    })),
     schedule: Schedule { first: calendar[@first].with_day(usual_day), period: @period, usual_day },
     notice: notices[@notice % 5],
     has_trial: @has_trial,
@@ -172,9 +178,18 @@ fn Life.fee(self, day: Date) -> Int {
   fee.amount * if fee.is_per_renewal { left } else { min(left, 1) }
 }
 
+fn Life.full_price(self, day: Date) -> Int {
+  var price = Int(@terms.price), since = calendar[0]
+  for later in @terms.later_prices {
+    if since <= later.from <= day { (price, since) = (later.price, later.from) }
+  }
+
+  price
+}
+
 fn Life.pays(self, day: Date, lives: [Life]) -> Int {
   if @paused.has(day) { return 0 }
-  var price = Int(@terms.price)
+  var price = @full_price(day)
   if @changed.has(day) {
     if @choice != :downgrade { return @fee(day) }
     price = @terms.cheaper?.price else price

@@ -2,7 +2,7 @@
 import time { Date }
 import ./decision { Choice, Decision, Entry }
 import ./schedule { Schedule }
-import ./subscription { Cents, Id, Subscription }
+import ./subscription { Cents, Id, LaterPrice, Subscription }
 
 pub fn date(text: Str) -> Date { Date.parse(text) else panic("that isn't a date") }
 
@@ -15,6 +15,8 @@ pub fn monthly(id: Id, name: Str, price: Cents, first_charge: Str) -> Subscripti
     schedule: Schedule { first, period: :monthly, usual_day: first.day },
   }
 }
+
+pub fn later(price: Cents, from: Str) -> LaterPrice { LaterPrice { from: date(from), price } }
 
 pub fn decided(
   subscription: Subscription,

@@ -7,6 +7,9 @@ import ./schedule { Schedule }
 pub type Id = Int where it >= 0
 pub type Cents = Int where 0 <= it <= 100_000_000
 
+// A price that takes the usual one's place, for renewals on or after its day.
+pub data LaterPrice { from: Date, price: Cents } where is_plausible(from)
+
 // `amount` comes off each charge, for as long as the household also has the subscription `needs`.
 pub data Discount { amount: Cents, needs: Id }
 
@@ -21,6 +24,7 @@ pub data Subscription {
   key id: Id,
   name: Text,
   price: Cents,
+  later_prices: List<LaterPrice> = [],
   schedule: Schedule,
   notice: Notice = Notice {},
   // A free trial lasts until the schedule's first charge.
@@ -33,6 +37,7 @@ pub data Subscription {
   how_to_cancel: Text = "",
 } where is_plausible(schedule.first)
 
+pub LaterPrice is Json
 pub Discount is Json
 pub CheaperPlan is Json
 pub ExitFee is Json
@@ -40,6 +45,13 @@ pub Subscription is Json
 
 // A year outside this range is a slip of the keyboard.
 pub fn is_plausible(day: Date?) -> Bool { day is not some(known) or 1970 <= known.year <= 2199 }
+
+// Returns the later price that applies on this day, or none while the usual one does.
+pub fn Subscription.later_price_on(self, day: Date) -> LaterPrice? {
+  @later_prices.filter(it => it.from <= day).max_by(it => it.from.day_number())
+}
+
+pub fn Subscription.price_on(self, day: Date) -> Cents { @later_price_on(day)?.price else @price }
 
 pub fn Subscription.is_in_trial(self, day: Date) -> Bool { @has_trial and day < @schedule.first }
 

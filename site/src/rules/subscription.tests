@@ -1,4 +1,4 @@
-import ./samples { date, monthly }
+import ./samples { date, later, monthly }
 
 const a_month = Notice { length: 1, unit: :months }
 
@@ -43,4 +43,14 @@ test "leaving at the end of a free trial costs nothing" {
   trial = Subscription { ..gym_with_fee(none), has_trial: true }
   expect trial.fee_to_leave_at(date("2027-01-31")) == 0
   expect trial.fee_to_leave_at(date("2027-02-28")) == 1000
+}
+
+test "the latest price whose day has come applies, whatever order they're in" {
+  terms = Subscription {
+    ..gym(),
+    later_prices: [later(3500, "2027-09-01"), later(4500, "2027-04-30")],
+  }
+
+  days = ["2027-04-29", "2027-04-30", "2027-08-31", "2027-09-01"]
+  expect days.map(day => Int(terms.price_on(date(day)))) == [4000, 4500, 4500, 3500]
 }
