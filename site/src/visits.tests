@@ -14,6 +14,45 @@ pub fn begin(tab: BrowserTab, name: Str, price: Str, charge: Str) {
   tab.type("Next charge, or a past one", charge)
 }
 
+// Fills in the editor's last row of later prices, once it has been added.
+pub fn add_later_price(tab: BrowserTab, price: Str, from: Str) {
+  tab.click("Add a later price")
+  row = ".later-price:nth-child({tab.count(css(".later-price"))} of .later-price)"
+  tab.type(css("{row} input[inputmode]"), price)
+  tab.type(css("{row} input[type=date]"), from)
+}
+
+// Net is $30 monthly from March 15, with 14 days' notice, and $55 from August 20.
+pub fn open_net() -> BrowserTab {
+  tab = open_tab("/")
+  begin(tab, "Net", "30", "2027-03-15")
+  tab.type("Notice needed", "14")
+  add_later_price(tab, "55", "2027-08-20")
+  tab.click("Save")
+  tab
+}
+
+pub fn try_edit(tab: BrowserTab, field: Str, text: Str) {
+  tab.click("Edit")
+  tab.type(field, text)
+  tab.click("Save")
+}
+
+pub fn tick(tab: BrowserTab, what: Str) {
+  show(tab, "To do")
+  tab.click("Done: {what}")
+  show(tab, "Review")
+}
+
+pub fn start_new_review(tab: BrowserTab) {
+  tab.click("Settings")
+  tab.click("Start a new review")
+  tab.click("Start it")
+}
+
+// Returns what the summary says the year costs.
+pub fn years_cost(tab: BrowserTab) -> Text { tab.texts(css(".totals"))[0].words().list()[2] }
+
 pub fn review(tab: BrowserTab, name: Str) { tab.click(css(".queue strong", text: name)) }
 pub fn choose(tab: BrowserTab, option: Str) { tab.click(css(".option strong", text: option)) }
 

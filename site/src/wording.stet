@@ -2,10 +2,10 @@
 import locale
 import time { Date }
 import ./rules/dates { days_later }
-import ./rules/decision { Choice }
+import ./rules/decision { Choice, Entry }
 import ./rules/notice { Notice }
 import ./rules/queue { Errand }
-import ./rules/subscription { ExitFee, Subscription }
+import ./rules/subscription { ExitFee }
 import ./state { money }
 
 pub fn days_left(last_day: Date, today: Date) -> Text {
@@ -33,8 +33,8 @@ pub fn saving(cents: Int) -> Text {
   if cents < 0 { "Costs {money(-cents)} more" } else { "Saves {money(cents)}" }
 }
 
-pub fn price_terms(terms: Subscription) -> Text {
-  "{money(terms.price)} {terms.schedule.period.label}"
+pub fn price_terms(entry: Entry) -> Text {
+  "{money(entry.next_price(state.today))} {entry.subscription.schedule.period.label}"
 }
 
 pub fn notice_terms(notice: Notice) -> Text {

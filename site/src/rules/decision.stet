@@ -1,7 +1,7 @@
 // What the household chose for a subscription, and when that takes effect.
 import json { Json }
 import time { Date }
-import ./subscription { CheaperPlan, Subscription, is_plausible }
+import ./subscription { Cents, CheaperPlan, Subscription, is_plausible }
 
 pub const longest_pause = 12
 
@@ -137,6 +137,22 @@ pub fn Entry.after_pause(self, today: Date) -> Entry {
 // The last thing that was decided, as an entry of its own.
 pub fn Entry.latest(self, today: Date) -> Entry {
   if @cancellation is none { self } else { @after_pause(today) }
+}
+
+// The entry with just the changes that the provider has been told about.
+pub fn Entry.as_arranged(self) -> Entry {
+  if not @is_done() { return Entry { subscription: @subscription, decision: none, cancellation: none } }
+  if @cancellation?.notice_given is none { Entry { ..self, cancellation: none } } else { self }
+}
+
+// Returns the price of the next renewal before discounts, under the changes that are ticked off.
+pub fn Entry.next_price(self, today: Date) -> Cents {
+  renewal = @subscription.schedule.next(today)
+  match @as_arranged().effect(today) {
+    :paused(from, until) if from <= renewal < until => @subscription.price_on(until)
+    :downgraded(from, plan) if from <= renewal => plan.price
+    else => @subscription.price_on(renewal)
+  }
 }
 
 // A cancellation that has been chosen can still be changed once its pause is over.

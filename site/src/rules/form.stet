@@ -3,10 +3,19 @@ import time { Date }
 import unicode
 import ./notice { Notice }
 import ./schedule { DayOfMonth, Period, Schedule, Unit }
-import ./subscription { Cents, CheaperPlan, Discount, ExitFee, Id, Subscription, is_plausible }
+import ./subscription {
+  Cents, CheaperPlan, Discount, ExitFee, Id, LaterPrice, Subscription, is_plausible,
+}
 
 pub type Money = Decimal(2)
 pub type Amount = Money where 0 <= it <= 1_000_000, "Enter an amount from 0 to 1,000,000."
+
+pub data PriceRow { key row: Int, price: Amount? = none, from: Date? = none }
+
+// The price that's shown as the usual one applies from `since`, and took the place of these.
+// They're kept so that an edit doesn't hide a rise that has yet to be charged, or refuse the `plan`
+// that was below one of them.
+pub data PastPrices { usual: Cents, later: List<LaterPrice>, since: Date, plan: Cents? }
 
 pub data DiscountRow { key row: Int, amount: Amount? = none, needs: Id? = none }
 
@@ -14,6 +23,8 @@ pub data Form {
   id: Id? = none,
   name: Text = "",
   price: Amount? = none,
+  later_prices: List<PriceRow> = [],
+  past_prices: PastPrices? = none,
   period: Period = :monthly,
   first: Date? = none,
   usual_day: DayOfMonth? = none,
@@ -31,7 +42,18 @@ pub data Form {
   how_to_cancel: Text = "",
 }
 
-pub type Field = title | price | first | usual_day | notice | fee | term_ends | discounts | cheaper
+pub type Field =
+  | title
+  | price
+  | later_prices
+  | first
+  | usual_day
+  | notice
+  | fee
+  | term_ends
+  | discounts
+  | cheaper
+
 pub data Problem { field: Field, message: Text }
 
 fn amount_of(cents: Cents) -> Amount { Money.units(cents) }
@@ -42,10 +64,15 @@ pub fn Form.of(terms: Subscription, today: Date) -> Form {
   claim terms.schedule.period.unit == :days or result.usual_day == terms.schedule.usual_day
 
   is_in_trial = terms.is_in_trial(today)
+  coming = terms.later_prices.filter(it => it.from > today)
   Form {
     id: terms.id,
     name: terms.name,
-    price: amount_of(terms.price),
+    price: amount_of(terms.price_on(today)),
+    later_prices: List.filled_by(coming.size, row => {
+      PriceRow { row, price: amount_of(coming[row].price), from: coming[row].from }
+    }),
+    past_prices: past_prices_of(terms, today),
     period: terms.schedule.period,
     first: terms.schedule.first,
     usual_day: if terms.schedule.period.unit == :months { terms.schedule.usual_day } else { none },
@@ -66,10 +93,19 @@ pub fn Form.of(terms: Subscription, today: Date) -> Form {
   }
 }
 
+fn past_prices_of(terms: Subscription, today: Date) -> PastPrices? {
+  since = try terms.later_price_on(today)?.from
+  later = terms.later_prices.filter(it => it.from < since)
+  PastPrices { usual: terms.price, later, since, plan: terms.cheaper?.price }
+}
+
 // Takes what has been typed since `start`, and everything else from `latest`, which another tab may
 // have changed. Fields that only make sense together go together.
 pub fn Form.merged(self, start: Form, latest: Form) -> Form {
-  claim if latest == start and @id == start.id and @trial_ended_on == start.trial_ended_on {
+  claim if latest == start
+      and @id == start.id
+      and @trial_ended_on == start.trial_ended_on
+      and @past_prices == start.past_prices {
     result == self
   }
 
@@ -78,6 +114,7 @@ pub fn Form.merged(self, start: Form, latest: Form) -> Form {
   var merged = latest
   if @name != start.name { merged.name = @name }
   if @price != start.price { merged.price = @price }
+  if @later_prices != start.later_prices { merged.later_prices = @later_prices }
   if @period != start.period { merged.period = @period }
   if @has_trial != start.has_trial { merged.has_trial = @has_trial }
   if @term_ends != start.term_ends { merged.term_ends = @term_ends }
@@ -101,6 +138,10 @@ pub fn Form.merged(self, start: Form, latest: Form) -> Form {
   }
 
   merged
+}
+
+pub fn Form.add_later_price(edit self) {
+  @later_prices.push(PriceRow { row: (@later_prices.last()?.row else 0) + 1 })
 }
 
 pub fn Form.add_discount(edit self) {
@@ -137,17 +178,22 @@ pub fn Form.subscription(self, others: [Id]) -> Subscription {
   name = unicode.trim(@name)
   if name.is_empty() { fail Problem { field: :title, message: "Give it a name." } }
   price = @price else fail Problem { field: :price, message: "Enter its price." }
+  typed = @typed_later_prices()
+  (usual, later_prices) = @with_past_prices(price.units, typed)
 
   Subscription {
     id: @id else 0,
     name,
-    price: price.units,
+    price: usual,
+    later_prices,
     schedule: @schedule(),
     notice: @notice(),
     has_trial: @has_trial or @first == @trial_ended_on,
     exit_fee: @exit_fee(),
     discounts: @discounts.map(row => row.discount(others)),
-    cheaper: @cheaper_plan(price),
+    cheaper: @cheaper_plan(
+      if @is_plan_untouched() { highest(usual, later_prices) } else { highest(price.units, typed) }
+    ),
     how_to_cancel: unicode.trim(@how_to_cancel),
   }
 }
@@ -160,6 +206,34 @@ pub proof fn ended_trial_stays_ended(terms: Subscription, today: Date, typed: Fo
   claim if Form.of(terms, today) returns opened
       and typed.merged(opened, opened).subscription(others) returns saved {
     saved.has_trial == (typed.has_trial or saved.schedule.first == terms.schedule.first)
+  }
+}
+
+fn Form.typed_later_prices(self) -> List<LaterPrice> {
+  var prices = List<LaterPrice>()
+  for row in @later_prices {
+    (some(price), some(from)) = (row.price, row.from) else fail Problem {
+      field: :later_prices,
+      message: "Give each later price an amount and a day.",
+    }
+
+    check_year(from, :later_prices)
+    if prices.any(it => it.from == from) {
+      fail Problem { field: :later_prices, message: "Two prices can't apply from the same day." }
+    }
+
+    prices.push(LaterPrice { from, price: price.units })
+  }
+
+  prices.sorted_by(it => it.from.day_number())
+}
+
+// Returns the usual price and the later ones. A price that can't be seen never overrides a row.
+fn Form.with_past_prices(self, shown: Cents, typed: [LaterPrice]) -> (Cents, List<LaterPrice>) {
+  if @past_prices is some(past) and typed.all(it => it.from > past.since) {
+    (past.usual, past.later + [LaterPrice { from: past.since, price: shown }] + typed)
+  } else {
+    (shown, typed)
   }
 }
 
@@ -212,10 +286,16 @@ fn DiscountRow.discount(self, others: [Id]) -> Discount {
   fail Problem { field: :discounts, message: "Give each discount an amount and a subscription." }
 }
 
-fn Form.cheaper_plan(self, usual_price: Amount) -> CheaperPlan? {
+fn Form.is_plan_untouched(self) -> Bool { @cheaper_price.map(it => it.units) == @past_prices?.plan }
+
+fn highest(usual: Cents, later: [LaterPrice]) -> Amount {
+  amount_of(max(usual, later.map(it => it.price).max() else usual))
+}
+
+fn Form.cheaper_plan(self, highest_price: Amount) -> CheaperPlan? {
   price = try @cheaper_price
-  if price >= usual_price {
-    fail Problem { field: :cheaper, message: "This has to be less than {usual_price}." }
+  if price >= highest_price {
+    fail Problem { field: :cheaper, message: "This has to be less than {highest_price}." }
   }
 
   CheaperPlan { price: price.units, keeps_bundles: @keeps_bundles }

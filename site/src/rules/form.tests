@@ -1,6 +1,6 @@
 import ./example { add_example }
 import ./household { Household }
-import ./samples { date }
+import ./samples { date, later }
 
 fn filled() -> Form {
   Form { name: " TV ", price: 17.99, first: date("2027-03-10") }
@@ -48,4 +48,37 @@ test "the end of a short month needs its usual day" {
   expect wrong_field(Form { ..april, usual_day: 10 }) == :usual_day
   expect wrong_field(Form { ..april, usual_day: 31 }) is none
   expect wrong_field(Form { ..april, period: :weekly }) is none
+}
+
+// It's $55, then $45 from May 1, $30 from August 20 and $35 from December 1, with a plan at $50.
+fn falling() -> Subscription {
+  Subscription {
+    ..samples.monthly(0, "Net", 5500, "2027-03-15"),
+    later_prices: [later(4500, "2027-05-01"), later(3000, "2027-08-20"), later(3500, "2027-12-01")],
+    cheaper: CheaperPlan { price: 5000, keeps_bundles: true },
+  }
+}
+
+test "whichever prices have come, opening and saving changes none of them" {
+  (day, shown, rows) = each(
+    ("2027-04-30", 5500, 3),
+    ("2027-05-01", 4500, 2),
+    ("2027-09-01", 3000, 1),
+    ("2028-01-01", 3500, 0),
+  )
+  form = Form.of(falling(), date(day))
+  expect form.price == amount_of(shown) and form.later_prices.size == rows
+  expect form.subscription([]) == falling()
+}
+
+test "a plan that's typed has to be below a price that's shown" {
+  form = Form.of(falling(), date("2027-09-01"))
+  expect wrong_field(Form { ..form, cheaper_price: 34.99 }) is none
+  expect wrong_field(Form { ..form, cheaper_price: 35 }) == :cheaper
+}
+
+test "a price that's no longer shown neither overrides a row nor clashes with it" {
+  row = PriceRow { row: 0, price: 60, from: date(each("2027-08-01", "2027-08-20", "2027-08-21")) }
+  form = Form { ..Form.of(falling(), date("2027-09-01")), later_prices: [row] }
+  expect form.subscription([]).price_on(date("2027-09-15")) == 6000
 }

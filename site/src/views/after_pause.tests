@@ -1,6 +1,6 @@
 // Canceling a subscription that's paused, through each screen that shows it.
 import test_tabs { BrowserTab, css, open_tab }
-import ../visits { begin, choose, decide, return_after, review, show }
+import ../visits { begin, choose, decide, return_after, review, show, start_new_review }
 
 with test_tabs
 
@@ -38,12 +38,6 @@ test "a paused subscription can be canceled before billing resumes" {
   expect tab.texts(css(".option")) == ["Cancel Saves $24.00"]
   choose(tab, "Cancel")
   expect tab.has_text(css(".totals"), "You'll pay $600.00 instead of $624.00")
-}
-
-fn start_new_review(tab: BrowserTab) {
-  tab.click("Settings")
-  tab.click("Start a new review")
-  tab.click("Start it")
 }
 
 test "the list has the pause and the cancellation, through a reload and a new review" {

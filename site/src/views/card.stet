@@ -34,7 +34,7 @@ pub view Card(item: Item) {
     <header>
       <h2>{terms.name}</h2>
       <p class="muted">
-        {wording.price_terms(terms)} if not terms.discounts.is_empty() { ", before discounts" }
+        {wording.price_terms(item.entry)} if not terms.discounts.is_empty() { ", before discounts" }
       </p>
     </header>
     <Terms terms={terms}/>

@@ -11,13 +11,24 @@ data Charge { number: Int, day: Date, name: Text, note: Text, before: Int, after
 
 Charge is fields.Fields
 
+// A cheaper plan can cost more than an offer that has yet to end.
+fn is_on_dearer_plan(line: Line) -> Bool {
+  entry = state.home.find(line.id) else return false
+  entry.effect(state.today).service_on(line.day) is :cheaper(plan)
+    and plan.price > entry.subscription.price_on(line.day)
+}
+
+fn note_for(line: Line) -> Str {
+  if line.kind == :exit_fee or line.saving() >= 0 { return mark_of(line).label }
+  if is_on_dearer_plan(line) { "Plan costs more" } else { "Discount lost" }
+}
+
 fn charge_for(number: Int, line: Line) -> Charge {
-  has_lost_discount = line.kind != :exit_fee and line.saving() < 0
   Charge {
     number,
     day: line.day,
     name: state.name_of(line.id),
-    note: if has_lost_discount { "Discount lost" } else { mark_of(line).label },
+    note: note_for(line),
     before: line.before,
     after: line.after,
     saved: line.saving(),

@@ -1,6 +1,6 @@
 // Edits that would move the dates of a change that's ticked off.
 import test_tabs { BrowserTab, css, open_tab }
-import ../visits { begin, choose, show }
+import ../visits { begin, choose, show, try_edit }
 
 with test_tabs
 
@@ -16,12 +16,6 @@ fn with_phone_told(option: Str) -> BrowserTab {
   tab.click("Done: Phone")
   show(tab, "Review")
   tab
-}
-
-fn try_edit(tab: BrowserTab, field: Str, text: Str) {
-  tab.click("Edit")
-  tab.type(field, text)
-  tab.click("Save")
 }
 
 test "an edit that moves a ticked cancellation is saved only once it's agreed to" {

@@ -9,7 +9,7 @@ import ../rules/form { Form, Problem }
 import ../rules/moves { Move }
 import ../rules/subscription { Id, Subscription }
 import ../state
-import ./term_fields { BillingFields, CheaperFields, DiscountFields, LeavingFields }
+import ./term_fields { BillingFields, CheaperFields, DiscountFields, LaterPriceFields, LeavingFields }
 
 fn changes_to(id: Id?) -> List<Choice> {
   state.errands
@@ -138,6 +138,8 @@ pub view Editor(start: Form, purpose: Purpose) {
         </p>
       } else {
         <BillingFields form={edit @draft} problem={@problem}/>
+        <h3 class="eyebrow">"Later prices (optional)"</h3>
+        <LaterPriceFields form={edit @draft} problem={@problem}/>
         <h3 class="eyebrow">"Leaving (optional)"</h3>
         <LeavingFields form={edit @draft} problem={@problem}/>
         <h3 class="eyebrow">"Bundle discounts (optional)"</h3>

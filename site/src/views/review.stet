@@ -46,7 +46,7 @@ view QueueRow(item: Item) {
     />
     <span class="about">
       <strong>{terms.name}</strong>
-      <small>{wording.price_terms(terms)}</small>
+      <small>{wording.price_terms(item.entry)}</small>
       if last_day is some(day) {
         <span class="sr-only">"Give notice by {locale.date(day)}"</span>
       }

@@ -66,6 +66,29 @@ pub view BillingFields(edit form: Form, problem: Problem?) {
   </div>
 }
 
+pub view LaterPriceFields(edit form: Form, problem: Problem?) {
+  for i, later in @form.later_prices {
+    <div class="joined later-price">
+      <label>"Later price" <input inputmode="decimal" value={edit @form.later_prices[i].price}/></label>
+      <label>"Applies from" <input type="date" value={edit @form.later_prices[i].from}/></label>
+      <button
+        type="button"
+        class="ghost icon"
+        aria-label="Remove later price {i + 1}"
+        on.click={@form.later_prices.retain(it => it.row != later.row)}
+      >
+        <Icon name={icons.x}/>
+      </button>
+    </div>
+  }
+  <Message field={:later_prices} problem={problem}/>
+  <div>
+    <button id="field-later_prices" type="button" class="small" on.click={@form.add_later_price()}>
+      <Icon name={icons.plus}/>"Add a later price"
+    </button>
+  </div>
+}
+
 pub view LeavingFields(edit form: Form, problem: Problem?) {
   <div class="fields">
     <div>
