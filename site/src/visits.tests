@@ -32,6 +32,20 @@ pub fn open_net() -> BrowserTab {
   tab
 }
 
+// TV is $10 from March 10. Fiber is $50 from March 15, with $8 off with TV, ending on July 15.
+pub fn open_tv_and_fiber() -> BrowserTab {
+  tab = open_tab("/")
+  begin(tab, "TV", "10", "2027-03-10")
+  tab.click("Save")
+  begin(tab, "Fiber", "50", "2027-03-15")
+  tab.click("Add a discount")
+  tab.type("Off each charge", "8")
+  tab.type("While you have", "TV")
+  tab.type("Ends on, if ever", "2027-07-15")
+  tab.click("Save")
+  tab
+}
+
 pub fn try_edit(tab: BrowserTab, field: Str, text: Str) {
   tab.click("Edit")
   tab.type(field, text)

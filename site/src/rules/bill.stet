@@ -4,7 +4,7 @@ import time { Date }
 import ./dates { year_later }
 import ./decision { Effect, Entry }
 import ./forecast { Scope }
-import ./subscription { Id, Subscription }
+import ./subscription { Discount, Id, Subscription }
 
 // A subscription, what its decision does to it, and the `ending` that's behind a pause, if any.
 pub data Account { terms: Subscription, effect: Effect, ending: Effect }
@@ -97,9 +97,13 @@ pub spec fn has_in_bundles(accounts: [Account], id: Id, day: Date) -> Bool {
   any other in accounts { other.terms.id == id and other.earns_discounts(day) }
 }
 
+pub spec fn is_given(discount: Discount, day: Date, accounts: [Account]) -> Bool {
+  (discount.ends is not some(end) or day < end) and has_in_bundles(accounts, discount.needs, day)
+}
+
 pub spec fn Account.discount_on(self, day: Date, accounts: [Account]) -> Int {
   if not @counts_in_bundles(day) { return 0 }
-  @terms.discounts.sum(it => if has_in_bundles(accounts, it.needs, day) { it.amount } else { 0 })
+  @terms.discounts.sum(it => if is_given(it, day, accounts) { it.amount } else { 0 })
 }
 
 pub spec fn Account.charge_on(self, day: Date, accounts: [Account]) -> Int {

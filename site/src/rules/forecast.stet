@@ -156,8 +156,9 @@ fn discount_on(day: Date, discounts: [Discount], household: [Course]) -> i128 {
 }
 
 fn is_earned(discount: Discount, day: Date, household: [Course]) -> Bool {
-  claim result == bill.has_in_bundles(accounts_in(household), discount.needs, day)
+  claim result == bill.is_given(discount, day, accounts_in(household))
 
+  if discount.has_run_out(day) { return false }
   household.any(other => other.terms.id == discount.needs and other.earns_discounts(day))
 }
 

@@ -17,7 +17,7 @@ pub data PriceRow { key row: Int, price: Amount? = none, from: Date? = none }
 // that was below one of them.
 pub data PastPrices { usual: Cents, later: List<LaterPrice>, since: Date, plan: Cents? }
 
-pub data DiscountRow { key row: Int, amount: Amount? = none, needs: Id? = none }
+pub data DiscountRow { key row: Int, amount: Amount? = none, needs: Id? = none, ends: Date? = none }
 
 pub data Form {
   id: Id? = none,
@@ -85,7 +85,12 @@ pub fn Form.of(terms: Subscription, today: Date) -> Form {
     is_fee_per_renewal: terms.exit_fee?.is_per_renewal else false,
     discounts: List.filled_by(terms.discounts.size, row => {
       discount = terms.discounts[row]
-      DiscountRow { row, amount: amount_of(discount.amount), needs: discount.needs }
+      DiscountRow {
+        row,
+        amount: amount_of(discount.amount),
+        needs: discount.needs,
+        ends: discount.ends,
+      }
     }),
     cheaper_price: terms.cheaper.map(plan => amount_of(plan.price)),
     keeps_bundles: terms.cheaper?.keeps_bundles else true,
@@ -279,8 +284,9 @@ fn Form.exit_fee(self) -> ExitFee? {
 }
 
 fn DiscountRow.discount(self, others: [Id]) -> Discount {
+  check_year(@ends, :discounts)
   if @amount is some(amount) and @needs is some(needs) and others.has(needs) {
-    return Discount { amount: amount.units, needs }
+    return Discount { amount: amount.units, needs, ends: @ends }
   }
 
   fail Problem { field: :discounts, message: "Give each discount an amount and a subscription." }

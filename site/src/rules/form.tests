@@ -39,6 +39,8 @@ test "each mistake is pinned on its field" {
   expect wrong_field(Form { ..filled(), cheaper_price: 17.99 }) == :cheaper
   gone = DiscountRow { row: 0, amount: 1, needs: 8 }
   expect wrong_field(Form { ..filled(), discounts: [gone] }) == :discounts
+  mistyped = DiscountRow { row: 0, amount: 1, needs: 7, ends: date("0027-07-15") }
+  expect wrong_field(Form { ..filled(), discounts: [mistyped] }) == :discounts
 }
 
 test "the end of a short month needs its usual day" {

@@ -34,7 +34,7 @@ data Sample {
   has_trial: Bool,
   days_off: u8?,
   fee: (Amount, DayIndex?, Bool)?,
-  discounts: [(Amount, u8); 2],
+  discounts: [(Amount, u8, DayIndex?); 2],
   cheaper: (Amount, Bool),
   choice: Choice,
   days_since_notice: u8?,
@@ -62,9 +62,10 @@ fn Sample.entry(self, id: Size, today: Date) -> Entry {
       term_ends: ends.map(index => calendar[index + 200]),
       is_per_renewal: is_per_renewal and ends is not none,
     }),
-    discounts: @discounts.map(((amount, other)) => Discount {
+    discounts: @discounts.map(((amount, other, ends)) => Discount {
       amount: amount / 8,
       needs: other % 4,
+      ends: ends.map(index => calendar[index + 100]),
     }),
     cheaper: CheaperPlan { price: @cheaper.0, keeps_bundles: @cheaper.1 },
   }
@@ -196,6 +197,7 @@ fn Life.pays(self, day: Date, lives: [Life]) -> Int {
   }
 
   for discount in @terms.discounts {
+    if day >= (discount.ends else calendar[calendar.size - 1]) { continue }
     other = lives.first_where(life => life.terms.id == discount.needs) else continue
     if @is_in_bundles(day) and other.is_in_bundles(day) { price -= discount.amount }
   }

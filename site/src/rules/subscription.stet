@@ -11,7 +11,8 @@ pub type Cents = Int where 0 <= it <= 100_000_000
 pub data LaterPrice { from: Date, price: Cents } where is_plausible(from)
 
 // `amount` comes off each charge, for as long as the household also has the subscription `needs`.
-pub data Discount { amount: Cents, needs: Id }
+// Charges from the day that it `ends` don't get it.
+pub data Discount { amount: Cents, needs: Id, ends: Date? = none } where is_plausible(ends)
 
 // Unless it `keeps_bundles`, a cheaper plan neither gets a bundle discount nor earns one elsewhere.
 pub data CheaperPlan { price: Cents, keeps_bundles: Bool }
@@ -45,6 +46,8 @@ pub Subscription is Json
 
 // A year outside this range is a slip of the keyboard.
 pub fn is_plausible(day: Date?) -> Bool { day is not some(known) or 1970 <= known.year <= 2199 }
+
+pub fn Discount.has_run_out(self, day: Date) -> Bool { @ends is some(end) and end <= day }
 
 // Returns the later price that applies on this day, or none while the usual one does.
 pub fn Subscription.later_price_on(self, day: Date) -> LaterPrice? {

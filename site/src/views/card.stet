@@ -6,7 +6,7 @@ import ../place
 import ../rules/decision { Entry }
 import ../rules/household { is_over }
 import ../rules/queue { Deadline, Item }
-import ../rules/subscription { Id, Subscription }
+import ../rules/subscription { Discount, Id, Subscription }
 import ../state { money }
 import ../wording
 import ./choices { Choices, ChoicesAfterPause }
@@ -34,7 +34,9 @@ pub view Card(item: Item) {
     <header>
       <h2>{terms.name}</h2>
       <p class="muted">
-        {wording.price_terms(item.entry)} if not terms.discounts.is_empty() { ", before discounts" }
+        {wording.price_terms(item.entry)} if not current_discounts(terms).is_empty() {
+          ", before discounts"
+        }
       </p>
     </header>
     <Terms terms={terms}/>
@@ -126,6 +128,14 @@ view Restart(entry: Entry) {
   </div>
 }
 
+fn current_discounts(terms: Subscription) -> List<Discount> {
+  terms.discounts.filter(discount => not discount.has_run_out(state.today))
+}
+
+fn ending(discount: Discount) -> Text {
+  if discount.ends is some(day) { ", ending {locale.date(day)}" } else { "" }
+}
+
 view Terms(terms: Subscription) {
   <ul class="terms">
     if terms.is_in_trial(state.today) {
@@ -138,15 +148,18 @@ view Terms(terms: Subscription) {
     if terms.exit_fee is some(fee) {
       <li><Icon name={icons.door_open}/>{wording.fee_terms(fee)}</li>
     }
-    for i, discount in terms.discounts key i {
+    for i, discount in current_discounts(terms) key i {
       <li>
-        <Icon name={icons.link}/>"{money(discount.amount)} off with {state.name_of(discount.needs)}"
+        <Icon name={icons.link}/>
+        "{money(discount.amount)} off with {state.name_of(discount.needs)}{ending(discount)}"
       </li>
     }
     for other in state.home.entries key other.subscription.id {
-      for i, discount in other.subscription.discounts.filter(it => it.needs == terms.id) key i {
+      for i, discount in current_discounts(other.subscription).filter(it => it.needs == terms.id)
+          key i {
         <li>
-          <Icon name={icons.link}/>"Earns {money(discount.amount)} off {other.subscription.name}"
+          <Icon name={icons.link}/>
+          "Earns {money(discount.amount)} off {other.subscription.name}{ending(discount)}"
         </li>
       }
     }

@@ -1,5 +1,8 @@
 import test_tabs { css }
-import ../visits { choose, decide, open_example, open_name, review }
+import ../visits {
+  choose, decide, open_example, open_name, open_tv_and_fiber, return_after, review, try_edit,
+  years_cost,
+}
 
 with test_tabs
 
@@ -73,4 +76,23 @@ test "a card gives the terms as they were entered" {
     "14 days' notice",
     "$180.00 to leave before Jun 30, 2027",
   ]
+}
+
+test "a discount is neither given nor lost from the day that it ends" {
+  tab = open_tv_and_fiber()
+  try_edit(tab, "Name", "Fiber")
+  expect years_cost(tab) == "$688.00"
+  expect tab.is_visible("$8.00 off with TV, ending Jul 15, 2027")
+  decide(tab, "TV", "Cancel")
+  expect tab.is_visible("Earns $8.00 off Fiber, ending Jul 15, 2027")
+  expect tab.texts(css(".outcome dd")) == ["$120.00", "-$32.00", "$88.00"]
+}
+
+test "a discount that has run out is no longer among the terms" {
+  tab = return_after(open_tv_and_fiber(), 136)  // July 15
+  for (name, price) in [("TV", "$10.00"), ("Fiber", "$50.00")] {
+    review(tab, name)
+    expect tab.texts(css(".subscription header p, .terms li"))
+      == ["{price} every month", "1 day's notice"]
+  }
 }

@@ -10,3 +10,5 @@
 .joined { display: flex; gap: 0.5rem; align-items: end; }
 .joined > label, .joined > select { flex: 1; min-width: 0; white-space: nowrap; }
 input:not([type="checkbox"]), select { width: 100%; }
+.discount { flex-wrap: wrap; }
+.discount > label { flex-basis: 8.5rem; }

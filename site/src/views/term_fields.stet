@@ -136,7 +136,7 @@ pub view LeavingFields(edit form: Form, problem: Problem?) {
 
 pub view DiscountFields(edit form: Form, problem: Problem?, others: [Id]) {
   for i, discount in @form.discounts {
-    <div class="joined">
+    <div class="joined discount">
       <label>
         "Off each charge" <input inputmode="decimal" value={edit @form.discounts[i].amount}/>
       </label>
@@ -147,6 +147,7 @@ pub view DiscountFields(edit form: Form, problem: Problem?, others: [Id]) {
           for id in others { <option value="{id}">{state.name_of(id)}</option> }
         </select>
       </label>
+      <label>"Ends on, if ever" <input type="date" value={edit @form.discounts[i].ends}/></label>
       <button
         type="button"
         class="ghost icon"
