@@ -17,9 +17,15 @@ pub data Decision {
   notice_given: Date? = none,
   // A cancellation that has outlasted a pause still waits for the day on which that was to end.
   not_before: Date? = none,
+  // The day that was picked, for a change that isn't to start as soon as it can.
+  planned_for: Date? = none,
 }
   where is_plausible(decided_on) and is_plausible(notice_given),
-    not_before is not some(day) or (choice.is_cancellation() and day.year <= last_year_of_a_pause)
+    not_before is not some(day) or (choice.is_cancellation() and day.year <= last_year_of_a_pause),
+    planned_for is none or (choice.can_be_planned() and is_plausible(planned_for))
+
+// When a choice is to start. `as_picked` keeps any day that was picked for the same option.
+pub type Timing = as_picked | soonest | from(Date)
 
 // A pause that's ticked off can have a `cancellation` behind it.
 pub data Entry {
@@ -53,6 +59,33 @@ pub type Service = usual | cheaper(CheaperPlan) | off
 
 pub fn Choice.is_cancellation(self) -> Bool { self is :cancel | :cancel_at_term_end }
 
+pub fn Choice.can_be_planned(self) -> Bool { self is :pause(_) | :downgrade | :cancel }
+
+// Returns the day to plan a choice for, as it takes the place of the `previous` decision.
+pub fn Timing.day_for(self, choice: Choice, previous: Decision?) -> Date? {
+  if not choice.can_be_planned() { return none }
+
+  match self {
+    :soonest => none
+    :from(day) => day
+    :as_picked => {
+      was = try previous
+      is_same_option = was.choice == choice or (was.choice is :pause(_) and choice is :pause(_))
+      if is_same_option { was.planned_for } else { none }
+    }
+  }
+}
+
+// A change waits both for a pause's end and for the day that was picked.
+pub fn Decision.earliest(self) -> Date? {
+  claim every day: Date {
+    (day >= (result else day)) == (day >= (@not_before else day) and day >= (@planned_for else day))
+  }
+
+  picked = @planned_for else return @not_before
+  if @not_before is some(pause_ends) and picked < pause_ends { pause_ends } else { picked }
+}
+
 pub fn Effect.start(self) -> Date? {
   match self {
     :unchanged => none
@@ -74,6 +107,8 @@ pub fn Entry.has_change(self) -> Bool { @choice() is some(choice) and choice != 
 pub fn Entry.is_done(self) -> Bool { @decision?.notice_given is not none }
 pub fn Entry.is_paused(self) -> Bool { is_booked_pause(@decision) }
 pub fn Entry.not_before(self) -> Date? { @decision?.not_before }
+pub fn Entry.planned_for(self) -> Date? { @decision?.planned_for }
+pub fn Entry.earliest(self) -> Date? { @decision?.earliest() }
 
 // Deciding isn't giving notice. Until that's been done, the earliest it can be done is today.
 pub fn Entry.notice_day(self, today: Date) -> Date {
@@ -90,22 +125,23 @@ pub fn Entry.effect(self, today: Date) -> Effect {
       and @subscription.notice.is_in_time(@notice_day(today), start)
   }
 
-  // Canceling stops every renewal that its notice is in time for, and no other. After a pause, it
-  // leaves alone those before the pause's end.
+  // Canceling stops every renewal that its notice is in time for, and no other. It leaves alone
+  // those before a pause's end, or before the day that was picked.
   claim if @choice() == :cancel {
     every day: Date {
       if @subscription.schedule.renews_on(day) {
         is_in_time = @subscription.notice.is_in_time(@notice_day(today), day)
-        (result.service_on(day) == :off) == (is_in_time and day >= (@not_before() else day))
+        (result.service_on(day) == :off)
+          == (is_in_time and day >= (@not_before() else day) and day >= (@planned_for() else day))
       }
     }
   }
 
   // Each choice starts on the right day, and has the right length, plan or fee.
-  claim result.carries_out(@choice() else :keep, @subscription, @notice_day(today), @not_before())
+  claim result.carries_out(@choice() else :keep, @subscription, @notice_day(today), @earliest())
 
   choice = @choice() else return :unchanged
-  effect_of(choice, @subscription, @notice_day(today), @not_before())
+  effect_of(choice, @subscription, @notice_day(today), @earliest())
 }
 
 // The entry as it will be once its pause is settled, when the cancellation behind that becomes its
@@ -118,6 +154,7 @@ pub fn Entry.after_pause(self, today: Date) -> Entry {
       and now.choice == behind.choice
       and now.decided_on == behind.decided_on
       and now.notice_given == behind.notice_given
+      and now.planned_for == behind.planned_for
       and now.not_before == until
   } else {
     result.decision is none
@@ -141,7 +178,10 @@ pub fn Entry.latest(self, today: Date) -> Entry {
 
 // The entry with just the changes that the provider has been told about.
 pub fn Entry.as_arranged(self) -> Entry {
-  if not @is_done() { return Entry { subscription: @subscription, decision: none, cancellation: none } }
+  if not @is_done() {
+    return Entry { subscription: @subscription, decision: none, cancellation: none }
+  }
+
   if @cancellation?.notice_given is none { Entry { ..self, cancellation: none } } else { self }
 }
 

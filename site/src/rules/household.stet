@@ -3,7 +3,7 @@
 import json { Json }
 import time { Date }
 import ./bill { account_of, has_effect, has_effects, pay_the_same }
-import ./decision { Choice, Decision, Effect, Entry, Stage }
+import ./decision { Choice, Decision, Effect, Entry, Stage, Timing }
 import ./ledger { Ledger }
 import ./moves { Move, keeps_dates, moves_between }
 import ./settling { adopted, are_settled, has_ended, removed, reopened, settled, unbundled }
@@ -462,27 +462,44 @@ fn Household.drop_discounts_needing(edit self, id: Id) {
 
 // Once a provider has been given notice, the decision stands until that's taken back. But until a
 // pause is over, a cancellation can go behind it, and keeping the subscription takes that back.
-spec fn with_choice(entries: [Entry], id: Id, choice: Choice, today: Date) -> List<Entry> {
+spec fn with_choice(
+  entries: [Entry],
+  id: Id,
+  choice: Choice,
+  timing: Timing,
+  today: Date,
+) -> List<Entry> {
   claim result.size == entries.size
 
   entries.map(entry => {
     if entry.subscription.id != id or not is_offered(choice, entry.subscription) { return entry }
     is_behind = entry.can_cancel_after_pause(today)
     if is_behind and choice == :keep { return Entry { ..entry, cancellation: none } }
-    if not is_plausible(today) { return entry }
+    planned_for =
+      timing.day_for(choice, if entry.is_done() { entry.cancellation } else { entry.decision })
+    if not is_plausible(today) or not is_plausible(planned_for) { return entry }
 
     if not entry.is_done() {
       not_before = if choice.is_cancellation() { entry.not_before() } else { none }
-      return Entry { ..entry, decision: Decision { choice, decided_on: today, not_before } }
+      return Entry {
+        ..entry,
+        decision: Decision { choice, decided_on: today, not_before, planned_for },
+      }
     }
 
     if not is_behind or not choice.is_cancellation() { return entry }
-    Entry { ..entry, cancellation: Decision { choice, decided_on: today } }
+    Entry { ..entry, cancellation: Decision { choice, decided_on: today, planned_for } }
   })
 }
 
-pub fn Household.decide(edit self, id: Id, choice: Choice, today: Date) {
-  claim @entries == with_choice(old @entries, id, choice, today)
+pub fn Household.decide(
+  edit self,
+  id: Id,
+  choice: Choice,
+  today: Date,
+  timing: Timing = :as_picked,
+) {
+  claim @entries == with_choice(old @entries, id, choice, timing, today)
 
   // Nobody has to sit out a pause before they can leave, and leaving doesn't disturb the pause.
   claim every i, was in old @entries {
@@ -500,10 +517,14 @@ pub fn Household.decide(edit self, id: Id, choice: Choice, today: Date) {
 
   if not entry.is_done() {
     not_before = if choice.is_cancellation() { entry.not_before() } else { none }
-    entry.decision = Decision { choice, decided_on: today, not_before }
+    planned_for = timing.day_for(choice, entry.decision)
+    entry.decision = Decision { choice, decided_on: today, not_before, planned_for }
   } else if entry.can_cancel_after_pause(today) {
     match choice {
-      :cancel | :cancel_at_term_end => entry.cancellation = Decision { choice, decided_on: today }
+      :cancel | :cancel_at_term_end => {
+        planned_for = timing.day_for(choice, entry.cancellation)
+        entry.cancellation = Decision { choice, decided_on: today, planned_for }
+      }
       :keep => entry.cancellation = none
       :pause(_) | :downgrade => {}
     }
@@ -511,17 +532,23 @@ pub fn Household.decide(edit self, id: Id, choice: Choice, today: Date) {
 }
 
 // What a choice would save, with the household's other decisions left as they are.
-pub fn Household.ledger_if(self, id: Id, choice: Choice, today: Date) -> Ledger {
+pub fn Household.ledger_if(
+  self,
+  id: Id,
+  choice: Choice,
+  today: Date,
+  timing: Timing = :as_picked,
+) -> Ledger {
   spec is_behind = any entry in @entries { entry.subscription.id == id and entry.is_paused() }
   claim result.is_for(
-    with_choice(@entries, id, choice, today),
+    with_choice(@entries, id, choice, timing, today),
     today,
     :only(id, if is_behind { :after_pause } else { :first }),
   )
 
   stage: Stage = if @find(id) is some(entry) and entry.is_paused() { :after_pause } else { :first }
   var imagined = copy self
-  imagined.decide(id, choice, today)
+  imagined.decide(id, choice, today, timing: timing)
   Ledger(imagined.entries, today, :only(id, stage))
 }
 
@@ -529,6 +556,7 @@ spec fn has_notice_on(day: Date?, now: Decision?, was: Decision?) -> Bool {
   now?.choice == was?.choice
     and now?.decided_on == was?.decided_on
     and now?.not_before == was?.not_before
+    and now?.planned_for == was?.planned_for
     and now?.notice_given == day
 }
 

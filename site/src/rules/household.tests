@@ -314,3 +314,47 @@ test "entering the plan's price keeps only the later prices that are typed with 
   expected = Subscription { ..monthly(0, "Net", 4000, "2027-03-15"), later_prices: typed }
   expect home.entries == [Entry { subscription: expected }]
 }
+
+fn start_of(home: Household, id: Id) -> Date? {
+  home.entries[id].latest(today).effect(today).start()
+}
+
+test "a picked day is kept by the same option, and forgotten by another" {
+  var home = phone_and_tv()
+  home.decide(phone, :pause(3), today, timing: :from(date("2027-06-20")))
+  home.decide(phone, :pause(1), today)
+  expect home.entries[phone].effect(today) == :paused(date("2027-06-20"), date("2027-07-20"))
+
+  (choice, timing) = each(
+    (Choice.keep, Timing.as_picked),
+    (Choice.downgrade, Timing.as_picked),
+    (Choice.cancel, Timing.as_picked),
+    (Choice.pause(1), Timing.soonest),
+  )
+
+  home.decide(phone, choice, today, timing: timing)
+  expect home.entries[phone].planned_for() is none
+  home.decide(phone, :pause(1), today)
+  expect start_of(home, phone) == date("2027-03-20")
+}
+
+test "once it's ticked off, a planned change can't be brought forward" {
+  var home = phone_and_tv()
+  home.decide(tv, :cancel, today, timing: :from(date("2027-06-10")))
+  home.set_notice_given(tv, today)
+  home.decide(tv, :cancel, today, timing: :soonest)
+  expect start_of(home, tv) == date("2027-06-10")
+}
+
+test "a cancellation behind a pause waits for the later of the pause's end and its own day" {
+  var home = leaving_after_pause()
+  (picked, start) = each(("2027-04-10", "2027-06-10"), ("2027-08-10", "2027-08-10"))
+  home.decide(tv, :cancel, today, timing: :from(date(picked)))
+  expect start_of(home, tv) == date(start)
+
+  // An edit settles the pause, and only the day that was picked can then be given up.
+  home.update(monthly(tv, "TV", 1500, "2027-05-10"), date("2027-04-01"))
+  expect start_of(home, tv) == date(start)
+  home.decide(tv, :cancel, date("2027-04-01"), timing: :soonest)
+  expect start_of(home, tv) == date("2027-06-10")
+}

@@ -1,7 +1,7 @@
 // Checks the ledger against a slow model, which lives through each day in turn. The model shares
 // no arithmetic with the rules, and has to stay that way.
 import time { Date }
-import ./decision { Choice, Decision, Entry, Skipped, Stage }
+import ./decision { Choice, Decision, Entry, Skipped, Stage, Timing }
 import ./household { Household }
 import ./ledger { Ledger }
 import ./notice { Notice }
@@ -37,9 +37,11 @@ data Sample {
   discounts: [(Amount, u8, DayIndex?); 2],
   cheaper: (Amount, Bool),
   choice: Choice,
+  planned_for: DayIndex?,
   days_since_notice: u8?,
-  // This makes the choice a booked pause, and says how to cancel it and how long ago that was done.
-  then_canceled: (Skipped, Bool, u8?)?,
+  // This makes the choice a booked pause, and says how to cancel it and how long ago that was done,
+  // and what day it's planned for.
+  then_canceled: (Skipped, Bool, u8?, DayIndex?)?,
 }
 
 fn Sample.entry(self, id: Size, today: Date) -> Entry {
@@ -71,20 +73,23 @@ fn Sample.entry(self, id: Size, today: Date) -> Entry {
   }
 
   notice_given = today.plus_days(-Int(@days_since_notice else 0))
+  planned_for = @planned_for.map(index => calendar[index + 150])
   decision = Decision {
     choice: @choice,
     decided_on: today,
+    planned_for: if @choice is :keep | :cancel_at_term_end { none } else { planned_for },
     notice_given: if @days_since_notice is none { none } else { notice_given },
   }
 
-  (skipped, is_waiting, days_since_canceled) = @then_canceled
+  (skipped, is_waiting, days_since_canceled, stop_index) = @then_canceled
     else return Entry { subscription, decision }
   Entry {
     subscription,
-    decision: Decision { choice: :pause(skipped), decided_on: today, notice_given },
+    decision: Decision { choice: :pause(skipped), decided_on: today, notice_given, planned_for },
     cancellation: Decision {
       choice: if is_waiting { :cancel_at_term_end } else { :cancel },
       decided_on: today,
+      planned_for: if is_waiting { none } else { stop_index.map(index => calendar[index + 300]) },
       notice_given: if days_since_canceled is some(days) {
         today.plus_days(-Int(days))
       } else {
@@ -145,7 +150,8 @@ fn live_with(decision: Decision?, terms: Subscription, today: Date, paused: [Dat
     }
 
     is_after_pause = paused.all(skipped => skipped < day) and day >= (decision?.not_before else day)
-    deadline is some(last_day) and given <= last_day and is_after_pause
+    is_late_enough = is_after_pause and day >= (decision?.planned_for else day)
+    deadline is some(last_day) and given <= last_day and is_late_enough
   })
 
   match choice {
@@ -249,19 +255,33 @@ test "every saving matches the model" (samples: [Sample; 3], today_index: DayInd
   }
 }
 
-test "a new review doesn't change what will be paid" (samples: [Sample; 3], today_index: DayIndex) {
-  today = calendar[today_index]
+fn timing_of(decision: Decision?) -> Timing {
+  if decision?.planned_for is some(day) { :from(day) } else { :soonest }
+}
+
+fn household_of(samples: [Sample], today: Date) -> Household {
   var home = Household()
   for id, sample in samples {
     entry = sample.entry(id, today)
-    home.decide(home.add(entry.subscription), entry.choice() else :keep, today)
+    home.decide(
+      home.add(entry.subscription),
+      entry.choice() else :keep,
+      today,
+      timing: timing_of(entry.decision),
+    )
     home.set_notice_given(id, entry.decision?.notice_given)
     if entry.cancellation is some(behind) {
-      home.decide(id, behind.choice, entry.notice_day(today))
+      home.decide(id, behind.choice, entry.notice_day(today), timing: timing_of(behind))
       home.set_notice_given(id, behind.notice_given, stage: :after_pause)
     }
   }
 
+  home
+}
+
+test "a new review doesn't change what will be paid" (samples: [Sample; 3], today_index: DayIndex) {
+  today = calendar[today_index]
+  var home = household_of(samples, today)
   planned = model_total(home.entries, today)
   home.start_new_review(today)
   expect model_total(home.entries, today) == planned

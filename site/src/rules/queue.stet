@@ -105,7 +105,7 @@ spec fn Errand.is_dated_right(self, today: Date) -> Bool {
 spec fn Errand.warns_if_missed(self, today: Date) -> Bool {
   decision = @entry.decision else return false
   terms = @entry.subscription
-  intended = effect_of(decision.choice, terms, decision.decided_on, decision.not_before).start()
+  intended = effect_of(decision.choice, terms, decision.decided_on, decision.earliest()).start()
     else return false
   if @entry.is_done() or terms.notice.is_in_time(today, intended) { return @missed is none }
   @missed is some(missed) and missed.renewal == intended and missed.is_exact(terms.notice)
@@ -128,7 +128,7 @@ fn errand_for(entry: Entry, stage: Stage, today: Date) -> Errand? {
   deadline = try deadline_for(entry, effect)
   intended = deadline_for(
     entry,
-    effect_of(decision.choice, entry.subscription, decision.decided_on, decision.not_before),
+    effect_of(decision.choice, entry.subscription, decision.decided_on, decision.earliest()),
   )
   is_missed = not entry.is_done() and intended is some(first) and first.last_day < today
   Errand { entry, stage, effect, deadline, missed: if is_missed { intended } else { none } }
