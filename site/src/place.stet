@@ -1,5 +1,5 @@
 // Where the person has got to on the page. None of this is saved.
-import ./rules/decision { Choice }
+import ./rules/decision { Choice, Timing }
 import ./rules/form { Form }
 import ./rules/subscription { Id, Subscription }
 import ./state
@@ -44,9 +44,9 @@ pub fn open(id: Id) {
 }
 
 // The subscription stays open, so that the person can see what their choice does.
-pub fn choose(id: Id, choice: Choice) {
+pub fn choose(id: Id, choice: Choice, timing: Timing = :as_picked) {
   @opened = id
-  state.decide(id, choice)
+  state.decide(id, choice, timing: timing)
 }
 
 pub fn settle(id: Id) {

@@ -3,7 +3,7 @@ import locale
 import storage
 import time { Date }
 import extra/undo { History }
-import ./rules/decision { Choice, Stage }
+import ./rules/decision { Choice, Stage, Timing }
 import ./rules/example { add_example }
 import ./rules/forecast { Scope }
 import ./rules/household { Currency, Household }
@@ -70,7 +70,10 @@ pub fn step_forward() {
   if @history.redo(edit version) { @saved.set(version) }
 }
 
-pub fn decide(id: Id, choice: Choice) { change((it, day) => it.decide(id, choice, day)) }
+pub fn decide(id: Id, choice: Choice, timing: Timing = :as_picked) {
+  change((it, day) => it.decide(id, choice, day, timing: timing))
+}
+
 pub fn remove(id: Id) { change((it, _) => it.remove(id)) }
 
 pub fn settle(id: Id) { change((it, day) => it.settle(id, day)) }

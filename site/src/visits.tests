@@ -46,6 +46,25 @@ pub fn open_tv_and_fiber() -> BrowserTab {
   tab
 }
 
+// Gym is $40 on the last day from March 31, with a month's notice, and $45 from April 30. Its $150
+// exit fee lapses on July 1.
+pub fn open_gym() -> BrowserTab {
+  tab = open_tab("/")
+  begin(tab, "Gym", "40", "2027-03-31")
+  tab.type("Notice needed", "1")
+  tab.type("Unit of notice", "months")
+  add_later_price(tab, "45", "2027-04-30")
+  tab.type("Exit fee", "150")
+  tab.type("Free to leave from", "2027-07-01")
+  tab.click("Save")
+  tab
+}
+
+pub fn plan(tab: BrowserTab, option: Str, day: Str) {
+  choose(tab, option)
+  tab.type("Takes effect", day)
+}
+
 pub fn try_edit(tab: BrowserTab, field: Str, text: Str) {
   tab.click("Edit")
   tab.type(field, text)

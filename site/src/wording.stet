@@ -29,6 +29,12 @@ pub table status(choice: Choice, is_done: Bool) -> Str {
   :cancel or :cancel_at_term_end | true  => "Canceled"
 }
 
+pub table later_status(choice: Choice) -> Str {
+  :pause(_)  => "Pausing later"
+  :downgrade => "Downgrading later"
+  _          => "Leaving later"
+}
+
 pub fn saving(cents: Int) -> Text {
   if cents < 0 { "Costs {money(-cents)} more" } else { "Saves {money(cents)}" }
 }
@@ -86,9 +92,22 @@ pub fn instruction(errand: Errand) -> Text {
   "{verb} {errand.entry.subscription.name} by {locale.date(errand.deadline.last_day)}"
 }
 
+// A provider that's told early would otherwise make a planned change at once.
+pub fn request(errand: Errand) -> Text {
+  if errand.entry.planned_for() is none or errand.entry.is_done() { return "" }
+
+  change = match errand.effect {
+    :paused(_, _) => "pause"
+    :downgraded(_, _) => "downgrade"
+    :stopped(_, _) | :unchanged => "stop"
+  }
+
+  "Ask the provider to {change} it on {locale.date(errand.deadline.renewal)}, and no sooner."
+}
+
 pub fn advice(errand: Errand) -> Text {
   how = errand.entry.subscription.how_to_cancel
-  if errand.entry.choice() != :cancel_at_term_end { return how }
+  if errand.entry.choice() != :cancel_at_term_end { return "{request(errand)} {how}".trim() }
   stop = locale.date(errand.deadline.renewal, :month_and_day)
   "Ask for it to stop on {stop} and no sooner, to avoid the exit fee. {how}".trim()
 }

@@ -110,6 +110,10 @@ pub fn Entry.not_before(self) -> Date? { @decision?.not_before }
 pub fn Entry.planned_for(self) -> Date? { @decision?.planned_for }
 pub fn Entry.earliest(self) -> Date? { @decision?.earliest() }
 
+pub fn Entry.is_planned(self) -> Bool {
+  @planned_for() is not none or @cancellation?.planned_for is not none
+}
+
 // Deciding isn't giving notice. Until that's been done, the earliest it can be done is today.
 pub fn Entry.notice_day(self, today: Date) -> Date {
   claim if not @is_done() { result == today }

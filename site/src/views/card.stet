@@ -5,6 +5,7 @@ import widgets/dialog
 import ../place
 import ../rules/decision { Entry }
 import ../rules/household { is_over }
+import ../rules/planning { soonest_start }
 import ../rules/queue { Deadline, Item }
 import ../rules/subscription { Discount, Id, Subscription }
 import ../state { money }
@@ -71,12 +72,15 @@ pub view Card(item: Item) {
   </article>
 }
 
-// Someone who is waiting out an exit fee mustn't be told to give notice any sooner.
+// Someone who has planned a change, or is waiting out a fee, mustn't be told to give notice sooner.
 fn deadline_to_meet(item: Item) -> Deadline? {
   latest = item.entry.latest(state.today)
-  if latest.choice() != :cancel_at_term_end { return item.deadline }
-  if latest.is_done() { return none }
-  state.errands.first_where(errand => errand.entry == latest)?.deadline
+  if latest.choice() != :cancel_at_term_end and not item.entry.is_planned() { return item.deadline }
+
+  effect = latest.effect(state.today)
+  if latest.is_done() and effect is :stopped(_, _) { return none }
+  renewal = max(try effect.start(), soonest_start(item.entry, state.today))
+  Deadline { last_day: item.entry.subscription.notice.last_day_for(renewal), renewal }
 }
 
 view DeadlineNote(deadline: Deadline) {

@@ -29,8 +29,9 @@
 .option .loss { color: var(--destructive); font-weight: 600; }
 .timings .option { padding-block: 0.5rem; }
 .timings strong { font-weight: 400; }
-.pause-length { display: flex; gap: 0.75rem; align-items: center; }
-.pause-length select { width: auto; }
+.details { display: flex; flex-wrap: wrap; gap: 0.5rem 1.5rem; }
+.details label { display: flex; gap: 0.75rem; align-items: center; }
+.details select { width: auto; }
 .take-back { grid-column: 2 / -1; place-self: center start; white-space: normal; }
 
 @media screen and (max-width: 40rem) {

@@ -1,8 +1,10 @@
 // The four things to do with a subscription, each with what it would save.
 import icons { Icon }
 import locale
+import time { Date }
 import ../place
-import ../rules/decision { Choice, Entry, Skipped, effect_of, longest_pause }
+import ../rules/decision { Choice, Entry, Skipped, Timing, effect_of, longest_pause }
+import ../rules/planning { soonest_start, start_days }
 import ../rules/subscription { Id, Subscription }
 import ../state { money }
 import ../wording
@@ -48,11 +50,7 @@ pub view Choices(entry: Entry) {
       <Icon name={icons.scissors}/>
     </Option>
   </div>
-  match entry.choice() {
-    some(:pause(skipped)) => <PauseLength id={terms.id} skipped={skipped}/>
-    some(:cancel) | some(:cancel_at_term_end) => <CancelTiming entry={entry}/>
-    else => {}
-  }
+  <Details entry={entry}/>
 }
 
 // `entry` is as it will be after the pause.
@@ -69,7 +67,18 @@ pub view ChoicesAfterPause(entry: Entry) {
       <small class="take-back muted">"If you take the pause back, untick it under To do."</small>
     }
   </div>
-  if entry.has_change() { <CancelTiming entry={entry}/> }
+  <Details entry={entry}/>
+}
+
+view Details(entry: Entry) {
+  choice = entry.choice() else return
+  start = entry.effect(state.today).start() else return
+
+  if choice.is_cancellation() { <CancelTiming entry={entry}/> }
+  <div class="details">
+    if choice is :pause(skipped) { <PauseLength id={entry.subscription.id} skipped={skipped}/> }
+    <StartDay entry={entry} choice={if choice.is_cancellation() { :cancel } else { choice }} start={start}/>
+  </div>
 }
 
 // The button goes, so the focus returns to the queue.
@@ -78,14 +87,14 @@ fn take_back(id: Id) {
   place.open(id)
 }
 
-view Option(label: Str, entry: Entry, choice: Choice, children: view()) {
+view Option(label: Str, entry: Entry, choice: Choice, timing: Timing = :as_picked, children: view()) {
   live id = entry.subscription.id
-  live ledger = state.home.ledger_if(@id, choice, state.today)
+  live ledger = state.home.ledger_if(@id, choice, state.today, timing: timing)
 
   <button
     class="plain option"
-    aria-pressed={entry.choice() == choice}
-    on.click={place.choose(@id, choice)}
+    aria-pressed={entry.choice() == choice and entry.planned_for() == timing.day_for(choice, entry.decision)}
+    on.click={place.choose(@id, choice, timing: timing)}
   >
     <strong>children() {label}</strong>
     if choice == :keep {
@@ -101,11 +110,32 @@ view Option(label: Str, entry: Entry, choice: Choice, children: view()) {
 }
 
 view PauseLength(id: Id, skipped: Skipped) {
-  <label class="pause-length">
+  <label>
     "Pause for"
     <select value={skipped} on.change={place.choose(id, :pause(value))}>
       for count in 1..=longest_pause {
         <option value="{count}">{count.with_noun("renewal", "renewals")}</option>
+      }
+    </select>
+  </label>
+}
+
+fn timing_for(picked: Date?) -> Timing { if picked is some(day) { :from(day) } else { :soonest } }
+
+view StartDay(entry: Entry, choice: Choice, start: Date) {
+  soonest = soonest_start(entry, state.today)
+  later = start_days(entry, state.today).filter(day => day > soonest)
+  picked: Date? = if start == soonest { none } else { start }
+
+  <label>
+    "Takes effect"
+    <select value={picked} on.change={place.choose(entry.subscription.id, choice, timing: timing_for(value))}>
+      <option value="">"{locale.date(soonest)} (soonest)"</option>
+      for day in later key day.day_number() { <option value="{day}">{locale.date(day)}</option> }
+
+      // A fee or an edit can put the start further off than any day that's offered.
+      if picked is some(day) and not later.has(day) {
+        <option value="{day}" disabled>{locale.date(day)}</option>
       }
     </select>
   </label>
@@ -125,6 +155,7 @@ view CancelTiming(entry: Entry) {
       label="Leave {locale.date(soonest)} and pay {money(fee)}"
       entry={entry}
       choice={:cancel}
+      timing={:soonest}
     />
     <Option
       label="Leave {locale.date(later)} with no fee"

@@ -44,6 +44,7 @@ pub view Outcome(entry: Entry) {
   for errand in state.errands.filter(it => it.entry.subscription.id == @id) key errand.stage {
     <section class="outcome" aria-label="What this saves">
       <p>{wording.outcome(errand)}</p>
+      if wording.request(errand) != "" { <span class="request">{wording.request(errand)}</span> }
       <Sums
         ledger={if entry.cancellation is none { @ledger } else { state.ledger_for(errand.scope()) }}
         id={@id}
