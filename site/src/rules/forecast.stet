@@ -110,7 +110,7 @@ pub fn Course.without(self, scope: Scope) -> Course {
   }
 }
 
-fn Course.service_on(self, day: Date) -> Service {
+pub fn Course.service_on(self, day: Date) -> Service {
   if @ending?.effect.service_on(day) == :off { :off } else { @effect.service_on(day) }
 }
 

@@ -6,6 +6,7 @@ import ./household { Household }
 import ./ledger { Ledger }
 import ./notice { Notice }
 import ./queue { deadline_of }
+import ./rises { coming_rises }
 import ./samples { date }
 import ./schedule { Period, Schedule }
 import ./subscription { CheaperPlan, Discount, ExitFee, LaterPrice, Subscription }
@@ -307,4 +308,47 @@ test "on any day of a booked pause, canceling avoids the charge that the queue w
   home.set_notice_given(id, today, stage: :after_pause)
   later = Ledger(home.entries, deadline.renewal, :every_change)
   expect later.lines.all(line => line.kind == :exit_fee or line.after == 0)
+}
+
+fn only_ticked(entry: Entry) -> Entry {
+  if entry.decision?.notice_given is none { return Entry { subscription: entry.subscription } }
+  if entry.cancellation?.notice_given is none {
+    Entry { ..entry, cancellation: none }
+  } else {
+    entry
+  }
+}
+
+fn Life.is_rise(self, before: Date, day: Date, lives: [Life]) -> Bool {
+  if not @changed.has(day) and @full_price(day) > @full_price(before) { return true }
+
+  @is_in_bundles(day) and @terms.discounts.any(it => {
+    is_last_one = it.ends is some(end) and before < end <= day
+    is_last_one
+      and it.amount > 0
+      and lives.any(other => other.terms.id == it.needs and other.is_in_bundles(before))
+  })
+}
+
+// The first renewal that's billed has none to be compared with, so rises.tests has its cases.
+test "the rises are those of the model" (samples: [Sample; 3], today_index: DayIndex) {
+  set_time_limit(120s)
+  today = calendar[today_index]
+  entries = List.filled_by(3, id => samples[id].entry(id, today))
+  lives = entries.map(entry => live_through(only_ticked(entry), today, none))
+  for id, life in lives {
+    billed = life.renewals.filter(
+      day => not life.paused.has(day) and (life.choice == :downgrade or not life.changed.has(day))
+    )
+    first = billed.first() else continue
+    var expected = List<Date>()
+    for i in 1..billed.size {
+      if billed[i] >= today and life.is_rise(billed[i - 1], billed[i], lives) {
+        expected.push(billed[i])
+      }
+    }
+
+    found = coming_rises(entries[id], entries, today).map(rise => rise.renewal)
+    expect found.filter(day => first < day <= calendar[calendar.size - 1]) == expected
+  }
 }

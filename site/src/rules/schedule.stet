@@ -60,6 +60,14 @@ pub fn Schedule.next(self, from: Date) -> Date {
   }
 }
 
+// Returns the renewal before this one, as if billing had always gone on.
+pub fn Schedule.period_before(self, renewal: Date) -> Date {
+  match @period.unit {
+    :days => days_later(renewal, -@period.length)
+    :months => months_later(renewal, -@period.length).with_day(@usual_day)
+  }
+}
+
 // Rounds a number of days or months up to a whole number of periods.
 fn Period.round_up(self, count: Int) -> Int {
   require count >= 0
