@@ -3,13 +3,14 @@ import locale
 import storage
 import time { Date }
 import extra/undo { History }
-import ./rules/decision { Choice, Stage, Timing }
+import ./rules/decision { Choice, Entry, Stage, Timing }
 import ./rules/example { add_example }
 import ./rules/forecast { Scope }
 import ./rules/household { Currency, Household }
 import ./rules/ledger { Ledger }
 import ./rules/moves { Move }
 import ./rules/queue { review_order }
+import ./rules/rises { Rise, coming_rises }
 import ./rules/subscription { Id, Subscription }
 
 var history = History<Household>.new(max_steps: 100)
@@ -44,6 +45,8 @@ pub fn name_of(id: Id) -> Text {
 }
 
 pub fn ledger_for(scope: Scope) -> Ledger { Ledger(@home.entries, @today, scope) }
+
+pub fn rises_of(entry: Entry) -> List<Rise> { coming_rises(entry, @home.entries, @today) }
 
 // A device that has just woken may not have noticed the date yet, so each change reads it afresh.
 fn change<R: Owned>(make_change: pure fn(edit Household, Date) -> R) -> R {

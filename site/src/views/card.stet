@@ -12,6 +12,7 @@ import ../state { money }
 import ../wording
 import ./choices { Choices, ChoicesAfterPause }
 import ./outcome { Outcome }
+import ./rises { Rises }
 
 action confirm_removal(id: Id, name: Text) {
   skip if running
@@ -50,6 +51,7 @@ pub view Card(item: Item) {
     } else {
       <Choices entry={item.entry}/>
     }
+    <Rises entry={item.entry}/>
     <Outcome entry={item.entry}/>
     <footer>
       <button class="ghost" on.click={place.start_editing(terms)}>

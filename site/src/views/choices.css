@@ -11,6 +11,7 @@
   padding: 0.75rem;
   border: 1px solid var(--input);
   border-radius: 0.75rem;
+  background: var(--card);
   text-align: start;
   transition: background-color 0.15s;
 }

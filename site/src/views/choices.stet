@@ -87,7 +87,7 @@ fn take_back(id: Id) {
   place.open(id)
 }
 
-view Option(label: Str, entry: Entry, choice: Choice, timing: Timing = :as_picked, children: view()) {
+pub view Option(label: Str, entry: Entry, choice: Choice, timing: Timing = :as_picked, children: view()) {
   live id = entry.subscription.id
   live ledger = state.home.ledger_if(@id, choice, state.today, timing: timing)
 

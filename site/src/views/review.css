@@ -36,6 +36,7 @@
 .hints { display: flex; flex-wrap: wrap; gap: 0.25rem 0.6rem; margin-top: 0.5rem; }
 .hints small { font-size: 0.75rem; }
 small { color: var(--muted-foreground); }
+.rise-mark { display: flex; gap: 0.3rem; align-items: center; color: var(--warning); font-weight: 600; }
 
 @media (max-width: 56rem) {
   .review { grid-template-columns: minmax(0, 1fr); gap: 0.5rem; }

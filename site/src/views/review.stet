@@ -1,4 +1,5 @@
 // The queue of subscriptions, most pressing first, beside the one that's being reviewed.
+import icons { Icon }
 import locale
 import widgets/shortcuts
 import ../keys
@@ -54,6 +55,11 @@ view QueueRow(item: Item) {
     <span class="about">
       <strong>{terms.name}</strong>
       <small>{wording.price_terms(item.entry)}</small>
+      if state.rises_of(item.entry).first() is some(rise) and rise.is_in_year_from(state.today) {
+        <small class="rise-mark">
+          <Icon name={icons.trending_up}/>"Rises {locale.date(rise.renewal, :month_and_day)}"
+        </small>
+      }
       if last_day is some(day) {
         <span class="sr-only">"Give notice by {locale.date(day)}"</span>
       }

@@ -1,0 +1,3 @@
+.rises { display: grid; gap: 0.5rem; padding: 0.7rem 1rem; border-radius: 0.6rem; background: var(--warning-soft); }
+.rise { display: grid; grid-template-columns: auto minmax(0, 1fr); gap: 0.5rem; align-items: baseline; overflow-wrap: anywhere; }
+.at-rise { display: grid; grid-template-columns: repeat(auto-fit, minmax(8rem, 1fr)); gap: 0.5rem; }
