@@ -39,6 +39,10 @@ pub fn saving(cents: Int) -> Text {
   if cents < 0 { "Costs {money(-cents)} more" } else { "Saves {money(cents)}" }
 }
 
+pub fn waiting(cents: Int) -> Text {
+  if cents < 0 { "Waiting costs {money(-cents)} more" } else { "Waiting saves {money(cents)}" }
+}
+
 pub fn price_terms(entry: Entry) -> Text {
   "{money(entry.next_price(state.today))} {entry.subscription.schedule.period.label}"
 }

@@ -106,9 +106,16 @@ view Paused(entry: Entry) {
 }
 
 view Arranged(entry: Entry) {
+  is_downgrade = entry.choice() == :downgrade
+
   <div class="row">
     if is_over(entry, state.today) {
-      <p>"This change has run its course."</p>
+      <p>
+        "This change has run its course."
+        if is_downgrade {
+          " To cancel instead, review it again, and then choose Cancel."
+        }
+      </p>
       <button on.click={place.settle(entry.subscription.id)}>
         if entry.effect(state.today) is :stopped(_, _) {
           "Take it off the list"
@@ -117,7 +124,12 @@ view Arranged(entry: Entry) {
         }
       </button>
     } else {
-      <p>"You've given notice. If you take it back, untick it under To do."</p>
+      <p>
+        "You've given notice. If you take it back, untick it under To do."
+        if is_downgrade {
+          " To cancel instead, untick it there, and then choose Cancel here."
+        }
+      </p>
     }
   </div>
 }

@@ -1,7 +1,7 @@
 import test_tabs { css }
 import ../visits {
-  choose, decide, open_example, open_name, open_tv_and_fiber, return_after, review, try_edit,
-  years_cost,
+  choose, decide, open_example, open_gym, open_name, open_tv_and_fiber, return_after, review, tick,
+  try_edit, years_cost,
 }
 
 with test_tabs
@@ -95,4 +95,38 @@ test "a discount that has run out is no longer among the terms" {
     expect tab.texts(css(".subscription header p, .terms li"))
       == ["{price} every month", "1 day's notice"]
   }
+}
+
+test "Cancel says that waiting out a fee saves more, just when it does" {
+  tab = open_gym()
+  expect tab.texts(css(".choices .option"))[3] == "Cancel Saves $345.00 Waiting saves $360.00"
+  (field, text) =
+    each(("Exit fee", "135"), ("Free to leave from", "2027-04-30"), ("Free to leave from", ""))
+  try_edit(tab, field, text)
+  expect tab.count(css(".waiting")) == 0
+}
+
+test "behind a pause, waiting is weighed against leaving at the pause's end" {
+  tab = open_gym()
+  choose(tab, "Pause")
+  tab.type("Pause for", "1 renewal")
+  tick(tab, "Gym")
+  expect tab.texts(css(".choices .option")) == ["Cancel Saves $300.00 Waiting saves $360.00"]
+}
+
+test "a ticked downgrade's card says how to cancel instead, before it begins and after" {
+  first = open_example()
+  decide(first, "Attic Cloud", "Downgrade")
+  tick(first, "Attic Cloud")
+  expect first.has_text(
+    css(".subscription"),
+    "To cancel instead, untick it there, and then choose Cancel here.",
+  )
+  expect first.texts(css(".deadline strong")) == ["Saturday, Apr 10, 2027"]
+  tab = return_after(first, 60)
+  review(tab, "Attic Cloud")
+  expect tab.has_text(
+    css(".subscription"),
+    "To cancel instead, review it again, and then choose Cancel.",
+  )
 }

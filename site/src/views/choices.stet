@@ -106,7 +106,17 @@ pub view Option(label: Str, entry: Entry, choice: Choice, timing: Timing = :as_p
         {wording.saving(@ledger.saving())}
       </small>
     }
+    if choice == :cancel and timing == :as_picked { <WaitingHint entry={entry} at_once={@ledger.saving()}/> }
   </button>
+}
+
+// Once Cancel has been pressed, both ways to leave are shown below it.
+view WaitingHint(entry: Entry, at_once: Int) {
+  terms = entry.subscription
+  if terms.exit_fee?.term_ends is none or entry.choice() == :cancel { return }
+  saving = state.home.ledger_if(terms.id, :cancel_at_term_end, state.today).saving()
+
+  if saving > at_once { <small class="waiting">{wording.waiting(saving)}</small> }
 }
 
 view PauseLength(id: Id, skipped: Skipped) {
