@@ -1,5 +1,8 @@
 import test_tabs { BrowserTab, css, open_tab, role }
-import ./visits { choose, decide, open_example, review, show }
+import ./visits {
+  add_later_price, choose, decide, open_example, open_gym, open_net, open_tv_and_fiber, review,
+  show,
+}
 
 with test_tabs
 
@@ -96,6 +99,38 @@ test "on a phone, each card's choices stay in sight through a whole review" {
     expect_choices_in_sight(tab)
     tab.press("n")
   }
+}
+
+// Its card has two rises, four lines of terms and a fee that's worth waiting out.
+fn open_crowded_card() -> BrowserTab {
+  tab = open_example()
+  review(tab, "Ironworks Gym")
+  tab.click("Edit")
+  add_later_price(tab, "55", "2027-08-20")
+  tab.click("Add a discount")
+  tab.type("Off each charge", "8")
+  tab.type("While you have", "Lantern TV")
+  tab.type("Ends on, if ever", "2027-07-15")
+  tab.click("Save")
+  expect tab.count(css(".waiting")) == 1
+  tab
+}
+
+test "on a phone, all four choices are in sight on a card with a rise" {
+  set_time_limit(120s)
+  tab = match each(0..4) {
+    0 => open_net()
+    1 => open_gym()
+    2 => open_tv_and_fiber()
+    else => open_crowded_card()
+  }
+
+  tab.resize(390, 800)
+  expect tab.count(css(".rise-mark")) == 1 and tab.count(css(".choices .option")) == 4
+  expect_choices_in_sight(tab)
+  tab.press("p")
+  expect_choices_in_sight(tab)
+  expect not tab.overflows_horizontally(css("html"))
 }
 
 test "the chart folds away only on a phone, where a button brings it back" {

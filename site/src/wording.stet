@@ -30,8 +30,8 @@ pub table status(choice: Choice, is_done: Bool) -> Str {
 }
 
 pub table later_status(choice: Choice) -> Str {
-  :pause(_)  => "Pausing later"
-  :downgrade => "Downgrading later"
+  :pause(_)  => "Pause later"
+  :downgrade => "Downgrade later"
   _          => "Leaving later"
 }
 

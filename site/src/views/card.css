@@ -34,6 +34,10 @@ footer .onward { margin-inline-start: auto; }
 .deadline.urgent strong { color: var(--destructive); }
 
 @media screen and (max-width: 40rem) {
-  .subscription { gap: 0.7rem; }
-  .deadline { padding-block: 0.5rem; }
+  .subscription { gap: 0.6rem; padding-top: 0.6rem; }
+  .terms { row-gap: 0; }
+  .deadline { padding-block: 0.4rem; }
+
+  /* A second row of buttons would cover the choices. */
+  footer .ghost { padding-inline: 0.4rem; }
 }

@@ -28,6 +28,7 @@
 .option small { color: var(--muted-foreground); font-size: 0.85rem; }
 .option .gain { color: var(--success); font-weight: 600; }
 .option .loss { color: var(--destructive); font-weight: 600; }
+.option .waiting { color: var(--foreground); font-size: 0.75rem; }
 .timings .option { padding-block: 0.5rem; }
 .timings strong { font-weight: 400; }
 .details { display: flex; flex-wrap: wrap; gap: 0.5rem 1.5rem; }
@@ -36,5 +37,5 @@
 .take-back { grid-column: 2 / -1; place-self: center start; white-space: normal; }
 
 @media screen and (max-width: 40rem) {
-  .option { padding-block: 0.5rem; }
+  .option { gap: 0; padding-block: 0.4rem; }
 }

@@ -9,8 +9,8 @@ with test_tabs
 
 test "the card, To do, Copy and the calendar have a planned change's deadline and date" {
   (option, verb, badge) = each(
-    ("Pause", "pause", "Pausing later"),
-    ("Downgrade", "downgrade", "Downgrading later"),
+    ("Pause", "pause", "Pause later"),
+    ("Downgrade", "downgrade", "Downgrade later"),
     ("Cancel", "stop", "Leaving later"),
   )
 

@@ -43,3 +43,8 @@ small { color: var(--muted-foreground); }
   .hints { display: none; }
   .queue { grid-auto-columns: min(20.5rem, 88%); grid-auto-flow: column; }
 }
+
+@media screen and (max-width: 40rem) {
+  .queue-row { gap: 0.5rem; height: 100%; padding-block: 0.35rem; }
+  .about, .about small { line-height: 1.25; }
+}

@@ -11,7 +11,9 @@ fn causes(rise: Rise) -> Text {
   var found = List<Text>()
   if rise.price is some(price) { found.push("the price goes up to {money(price)}") }
   for discount in rise.run_out {
-    found.push("the {money(discount.amount)} off with {state.name_of(discount.needs)} has ended")
+    found.push(
+      "the {money(discount.amount)} off with {state.name_of(discount.needs)} no longer applies"
+    )
   }
 
   found.join(", and ")
@@ -25,7 +27,7 @@ pub view Rises(entry: Entry) {
   <section class="rises" aria-label="Coming rises">
     for rise in rises key rise.renewal.day_number() {
       <p class="rise">
-        <Icon name={icons.trending_up}/>
+        <span class="icon-line"><Icon name={icons.trending_up}/></span>
         <span>
           <strong>"Rise on {locale.date(rise.renewal)}:"</strong>" {causes(rise)}. "
           if rise.last_day < state.today {

@@ -28,7 +28,7 @@ test "a discount that runs out is a rise, and the queue keeps its order" {
   tab = open_tv_and_fiber()
   expect tab.texts(css(".queue strong, .rise-mark")) == ["TV", "Fiber", "Rises Jul 15"]
   expect tab.texts(css(".rise")) == [
-    "Rise on Jul 15, 2027: the $8.00 off with TV has ended. Give notice by Jul 14, 2027 to avoid it.",
+    "Rise on Jul 15, 2027: the $8.00 off with TV no longer applies. Give notice by Jul 14, 2027 to avoid it.",
   ]
 }
 
