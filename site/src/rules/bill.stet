@@ -128,6 +128,14 @@ pub spec fn Account.fee_on(self, day: Date) -> Int {
   if @last_effect() is :stopped(from, amount) and from == day { amount } else { 0 }
 }
 
+// On this day, the two have the same price, the same fee and the same part in bundles.
+pub spec fn Account.is_alike_on(self, day: Date, other: Account) -> Bool {
+  @price_on(day) == other.price_on(day)
+    and @fee_on(day) == other.fee_on(day)
+    and @counts_in_bundles(day) == other.counts_in_bundles(day)
+    and @earns_discounts(day) == other.earns_discounts(day)
+}
+
 pub spec fn Account.due_on(self, day: Date, accounts: [Account]) -> Int {
   @fee_on(day) + if @terms.schedule.renews_on(day) { @charge_on(day, accounts) } else { 0 }
 }

@@ -402,6 +402,8 @@ fn with_new_offers(
   typed: Subscription,
   today: Date,
 ) -> Subscription {
+  claim result.price_on(today) == adopted.price
+
   later_prices = typed.later_prices.filter(it => it.from > today and not was.later_prices.has(it))
   is_cheaper = typed.cheaper is some(plan)
     and (plan.price < adopted.price or later_prices.any(it => plan.price < it.price))

@@ -1,8 +1,10 @@
 // The renewals at which a change can be made to start.
 import time { Date }
+import ./bill { accounts_of, has_effect, has_effects, has_in_bundles }
 import ./dates { days_later, months_later }
-import ./decision { Entry }
-import ./subscription { is_plausible }
+import ./decision { Entry, Stage }
+import ./forecast { Scope }
+import ./subscription { Id, Subscription, is_plausible }
 
 const months_ahead = 24
 
@@ -46,4 +48,50 @@ pub fn start_days(entry: Entry, today: Date) -> List<Date> {
   until = days_later(months_later(today, months_ahead), 1)
   entry.subscription.schedule.between(soonest_start(entry, today), until)
     .filter(day => is_plausible(day))
+}
+
+// Prices decide what a change saves, and never when it starts or what it costs to leave.
+pub proof fn prices_move_no_change(entry: Entry, priced: Subscription, today: Date) {
+  spec subscription = Subscription {
+    ..entry.subscription,
+    price: priced.price,
+    later_prices: priced.later_prices,
+  }
+
+  spec edited = Entry { ..entry, subscription }
+  claim if has_effect(entry, today) {
+    edited.effect(today) == entry.effect(today)
+      and edited.after_pause(today).effect(today) == entry.after_pause(today).effect(today)
+  }
+}
+
+spec fn is_planned_after(day: Date, entry: Entry, stage: Stage) -> Bool {
+  decision = if stage == :first { entry.decision } else { entry.cancellation }
+  decision?.planned_for is some(picked) and day < picked
+}
+
+// A planned change alters no charge before the day that was picked, on any subscription.
+pub proof fn planned_change_alters_nothing_sooner(
+  entries: [Entry],
+  id: Id,
+  stage: Stage,
+  today: Date,
+  day: Date,
+) {
+  require has_effects(entries, today)
+  require every entry in entries {
+    entry.subscription.id != id or is_planned_after(day, entry, stage)
+  }
+
+  spec scope = Scope.only(id, stage)
+  spec accounts = accounts_of(entries, today)
+  spec unchanged = bill.without(accounts, scope)
+  claim every account in accounts {
+    account.due_on(day, accounts) == account.without(scope).due_on(day, unchanged)
+  }
+
+  prove every account in accounts { account.is_alike_on(day, account.without(scope)) }
+  prove every other: Id {
+    has_in_bundles(accounts, other, day) == has_in_bundles(unchanged, other, day)
+  }
 }

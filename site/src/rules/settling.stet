@@ -20,7 +20,13 @@ pub spec fn removed(entries: [Entry], at: Int) -> List<Entry> {
 // The cheaper plan's price becomes the usual one. The old plan's later prices are gone, and so are
 // any bundles that the new one isn't in.
 pub spec fn adopted(entries: [Entry], at: Int, plan: CheaperPlan) -> List<Entry> {
-  terms = Subscription { ..entries[at].subscription, price: plan.price, later_prices: [], cheaper: none }
+  terms = Subscription {
+    ..entries[at].subscription,
+    price: plan.price,
+    later_prices: [],
+    cheaper: none,
+  }
+
   if plan.keeps_bundles {
     return entries.with_item_at(at, Entry { subscription: terms })
   }
@@ -293,8 +299,13 @@ proof fn leaving_bundles_changes_no_charge(was: [Account], now: [Account], at: I
 proof fn replacing_changes_no_charge(was: [Account], now: [Account], at: Int, day: Date) {
   require 0 <= at < was.size and was.size == now.size
   require every i in 0..was.size { i == at or now[i] == was[i] }
-  require now[at].terms
-    == Subscription { ..was[at].terms, price: now[at].terms.price, later_prices: now[at].terms.later_prices, cheaper: now[at].terms.cheaper }
+  require now[at].terms == Subscription {
+    ..was[at].terms,
+    price: now[at].terms.price,
+    later_prices: now[at].terms.later_prices,
+    cheaper: now[at].terms.cheaper,
+  }
+
   require now[at].price_on(day) == was[at].price_on(day)
   require now[at].counts_in_bundles(day) == was[at].counts_in_bundles(day)
   require now[at].fee_on(day) == was[at].fee_on(day)

@@ -1,6 +1,7 @@
 // A subscription's terms, as the household entered them.
 import json { Json }
 import time { Date }
+import ./bill
 import ./notice { Notice }
 import ./schedule { Schedule }
 
@@ -51,10 +52,16 @@ pub fn Discount.has_run_out(self, day: Date) -> Bool { @ends is some(end) and en
 
 // Returns the later price that applies on this day, or none while the usual one does.
 pub fn Subscription.later_price_on(self, day: Date) -> LaterPrice? {
+  claim (result is none) == @later_prices.all(it => it.from > day)
+
   @later_prices.filter(it => it.from <= day).max_by(it => it.from.day_number())
 }
 
-pub fn Subscription.price_on(self, day: Date) -> Cents { @later_price_on(day)?.price else @price }
+pub fn Subscription.price_on(self, day: Date) -> Cents {
+  claim result == bill.listed_price(self, day)
+
+  @later_price_on(day)?.price else @price
+}
 
 pub fn Subscription.is_in_trial(self, day: Date) -> Bool { @has_trial and day < @schedule.first }
 

@@ -76,8 +76,14 @@ view Details(entry: Entry) {
 
   if choice.is_cancellation() { <CancelTiming entry={entry}/> }
   <div class="details">
-    if choice is :pause(skipped) { <PauseLength id={entry.subscription.id} skipped={skipped}/> }
-    <StartDay entry={entry} choice={if choice.is_cancellation() { :cancel } else { choice }} start={start}/>
+    if choice is :pause(skipped) {
+      <PauseLength id={entry.subscription.id} skipped={skipped}/>
+    }
+    <StartDay
+      entry={entry}
+      choice={if choice.is_cancellation() { :cancel } else { choice }}
+      start={start}
+    />
   </div>
 }
 
@@ -87,13 +93,21 @@ fn take_back(id: Id) {
   place.open(id)
 }
 
-pub view Option(label: Str, entry: Entry, choice: Choice, timing: Timing = :as_picked, children: view()) {
+pub view Option(
+  label: Str,
+  entry: Entry,
+  choice: Choice,
+  timing: Timing = :as_picked,
+  children: view(),
+) {
   live id = entry.subscription.id
   live ledger = state.home.ledger_if(@id, choice, state.today, timing: timing)
 
   <button
     class="plain option"
-    aria-pressed={entry.choice() == choice and entry.planned_for() == timing.day_for(choice, entry.decision)}
+    aria-pressed={
+      entry.choice() == choice and entry.planned_for() == timing.day_for(choice, entry.decision)
+    }
     on.click={place.choose(@id, choice, timing: timing)}
   >
     <strong>children() {label}</strong>
@@ -106,14 +120,18 @@ pub view Option(label: Str, entry: Entry, choice: Choice, timing: Timing = :as_p
         {wording.saving(@ledger.saving())}
       </small>
     }
-    if choice == :cancel and timing == :as_picked { <WaitingHint entry={entry} at_once={@ledger.saving()}/> }
+    if choice == :cancel and timing == :as_picked {
+      <WaitingHint entry={entry} at_once={@ledger.saving()}/>
+    }
   </button>
 }
 
 // Once Cancel has been pressed, both ways to leave are shown below it.
 view WaitingHint(entry: Entry, at_once: Int) {
   terms = entry.subscription
+
   if terms.exit_fee?.term_ends is none or entry.choice() == :cancel { return }
+
   saving = state.home.ledger_if(terms.id, :cancel_at_term_end, state.today).saving()
 
   if saving > at_once { <small class="waiting">{wording.waiting(saving)}</small> }
@@ -130,7 +148,9 @@ view PauseLength(id: Id, skipped: Skipped) {
   </label>
 }
 
-fn timing_for(picked: Date?) -> Timing { if picked is some(day) { :from(day) } else { :soonest } }
+fn timing_for(picked: Date?) -> Timing {
+  if picked is some(day) { :from(day) } else { :soonest }
+}
 
 view StartDay(entry: Entry, choice: Choice, start: Date) {
   soonest = soonest_start(entry, state.today)
@@ -139,7 +159,10 @@ view StartDay(entry: Entry, choice: Choice, start: Date) {
 
   <label>
     "Takes effect"
-    <select value={picked} on.change={place.choose(entry.subscription.id, choice, timing: timing_for(value))}>
+    <select
+      value={picked}
+      on.change={place.choose(entry.subscription.id, choice, timing: timing_for(value))}
+    >
       <option value="">"{locale.date(soonest)} (soonest)"</option>
       for day in later key day.day_number() { <option value="{day}">{locale.date(day)}</option> }
 

@@ -9,7 +9,9 @@ import ../rules/form { Form, Problem }
 import ../rules/moves { Move }
 import ../rules/subscription { Id, Subscription }
 import ../state
-import ./term_fields { BillingFields, CheaperFields, DiscountFields, LaterPriceFields, LeavingFields }
+import ./term_fields {
+  BillingFields, CheaperFields, DiscountFields, LaterPriceFields, LeavingFields,
+}
 
 fn changes_to(id: Id?) -> List<Choice> {
   state.errands

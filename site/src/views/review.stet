@@ -32,7 +32,9 @@ pub view Review() {
 // There's nothing to do about a planned change until its deadline is the one in the queue.
 fn is_planned_for_later(item: Item) -> Bool {
   latest = item.entry.latest(state.today)
-  item.entry.is_planned() and not latest.is_done() and latest.effect(state.today).start() != item.deadline?.renewal
+  item.entry.is_planned()
+    and not latest.is_done()
+    and latest.effect(state.today).start() != item.deadline?.renewal
 }
 
 view QueueRow(item: Item) {
@@ -40,7 +42,9 @@ view QueueRow(item: Item) {
   last_day = item.deadline?.last_day
   latest = item.entry.latest(state.today)
   is_for_later = is_planned_for_later(item)
-  needs_action = latest.choice() is not some(:keep | :cancel_at_term_end) and not latest.is_done() and not is_for_later
+  needs_action = latest.choice() is not some(:keep | :cancel_at_term_end)
+    and not latest.is_done()
+    and not is_for_later
 
   <button
     id="queue-{terms.id}"
@@ -67,7 +71,11 @@ view QueueRow(item: Item) {
     <span class="standing">
       if latest.choice() is some(choice) {
         <span class="badge" class.success={latest.is_done()} class.warning={needs_action}>
-          if is_for_later { {wording.later_status(choice)} } else { {wording.status(choice, latest.is_done())} }
+          if is_for_later {
+            {wording.later_status(choice)}
+          } else {
+            {wording.status(choice, latest.is_done())}
+          }
         </span>
       } else if terms.is_in_trial(state.today) {
         <span class="badge hue-1">"Free trial"</span>

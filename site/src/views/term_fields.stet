@@ -69,7 +69,9 @@ pub view BillingFields(edit form: Form, problem: Problem?) {
 pub view LaterPriceFields(edit form: Form, problem: Problem?) {
   for i, later in @form.later_prices {
     <div class="joined later-price">
-      <label>"Later price" <input inputmode="decimal" value={edit @form.later_prices[i].price}/></label>
+      <label>
+        "Later price" <input inputmode="decimal" value={edit @form.later_prices[i].price}/>
+      </label>
       <label>"Applies from" <input type="date" value={edit @form.later_prices[i].from}/></label>
       <button
         type="button"
