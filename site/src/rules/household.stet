@@ -2,6 +2,7 @@
 // isn't there does nothing, since another tab may have just removed it.
 import json { Json }
 import time { Date }
+import ./arranged { is_billed_alike, pay_the_same_as_arranged }
 import ./bill { account_of, has_effect, has_effects, pay_the_same }
 import ./decision { Choice, Decision, Effect, Entry, Stage, Timing }
 import ./ledger { Ledger }
@@ -95,6 +96,13 @@ pub fn Household.correct(
 // A decision is kept, unless it no longer makes sense under the new terms.
 fn Household.update(edit self, terms: Subscription, today: Date) {
   claim is_edit_of(@entries, old @entries, terms, today)
+
+  // A new name settles no downgrade, so `renaming_changes_no_charge` covers all that it does.
+  claim every i, was in old @entries {
+    if was.subscription.id == terms.id and is_renaming(was, terms) {
+      @entries == (old @entries).with_item_at(i, with_terms(was, terms, today))
+    }
+  }
 
   // The other subscriptions lose nothing but discounts.
   claim @entries.size == old @entries.size
@@ -198,6 +206,66 @@ fn Household.update(edit self, terms: Subscription, today: Date) {
   spec saved = Subscription { ..terms, off_since: @entries[position].subscription.off_since }
   prove @entries == edited(unedited, position, saved, today) by {
     cases unedited[position].choice() == :downgrade
+  }
+}
+
+// Renaming changes nothing that's due on any day to come, with all the changes in place, or with
+// just those that are ticked off. Only a backup edited by hand has a choice that isn't offered.
+pub proof fn renaming_changes_no_charge(
+  entries: [Entry],
+  at: Int,
+  typed: Subscription,
+  today: Date,
+) {
+  require 0 <= at < entries.size and has_effects(entries, today)
+  require is_renaming(entries[at], typed)
+  claim if with_terms(entries[at], typed, today) returns renamed {
+    after = entries.with_item_at(at, renamed)
+    pay_the_same(entries, after, today) and pay_the_same_as_arranged(entries, after, today)
+  }
+
+  if with_terms(entries[at], typed, today) returns renamed {
+    renamed_entry_is_alike(entries[at], typed, today)
+    arranged.alike_entry_changes_no_charge(entries, at, renamed, today)
+    arranged.arranged_effects(entries, today)
+    ticked = arranged.arranged(entries)
+    arranged.alike_entry_changes_no_charge(ticked, at, renamed.as_arranged(), today)
+    prove arranged.arranged(entries.with_item_at(at, renamed))
+      == ticked.with_item_at(at, renamed.as_arranged())
+  }
+}
+
+spec fn is_renaming(entry: Entry, typed: Subscription) -> Bool {
+  typed == Subscription { ..entry.subscription, name: typed.name, off_since: typed.off_since }
+    and is_offered(entry.choice() else :keep, typed)
+    and is_offered(entry.cancellation?.choice else :keep, typed)
+}
+
+proof fn renamed_entry_is_alike(entry: Entry, typed: Subscription, today: Date) {
+  require has_effect(entry, today) and is_renaming(entry, typed)
+  claim if with_terms(entry, typed, today) returns renamed {
+    is_billed_alike(entry, renamed, today)
+      and is_billed_alike(entry.as_arranged(), renamed.as_arranged(), today)
+  }
+
+  if with_terms(entry, typed, today) returns renamed {
+    // All that it can do is settle a pause that's over, and forget an old gap in the service.
+    is_settled = entry.is_done() and entry.effect(today) is :paused(_, until) and until <= today
+    prove not is_dropped_by(typed, entry.after_pause(today), today)
+    prove is_dropped_by(typed, entry, today) == is_settled
+    kept = if is_settled { entry.after_pause(today) } else { entry }
+    prove renamed == Entry { ..kept, subscription: renamed.subscription }
+    prove renamed.subscription.off_since
+      == if entry.subscription.has_yet_to_restart(today) {
+        entry.subscription.off_since
+      } else {
+        none
+      }
+
+    arranged.new_name_changes_nothing(entry, renamed.subscription, is_settled, today)
+    arranged.new_name_changes_nothing(entry.as_arranged(), renamed.subscription, is_settled, today)
+    ticked = if is_settled { entry.as_arranged().after_pause(today) } else { entry.as_arranged() }
+    prove renamed.as_arranged() == Entry { ..ticked, subscription: renamed.subscription }
   }
 }
 
@@ -643,11 +711,14 @@ pub fn Household.settle(edit self, id: Id, today: Date) {
   }
 
   claim if has_effects(was, today) { pay_the_same(was, @entries, today) }
+  claim if has_effects(was, today) { pay_the_same_as_arranged(was, @entries, today) }
   claim if has_effects(was, today) { are_settled([id], was, @entries, today) }
 
+  proof arranged.arranged_effects(@entries, today)
   position = @position_of(id) else return
   if not is_over(@entries[position], today) { return }
   proof settling.settling_changes_no_charge(@entries, position, today)
+  proof arranged.settling_keeps_what_is_arranged(@entries, position, today)
   proof settling.settling_spares_the_rest(@entries, position, today)
 
   match effect_to_settle(@entries[position], today) {
@@ -680,6 +751,7 @@ fn Household.adopt(edit self, position: Size, plan: CheaperPlan) {
 pub fn Household.start_new_review(edit self, today: Date) {
   spec start = old @entries
   claim if has_effects(start, today) { pay_the_same(start, @entries, today) }
+  claim if has_effects(start, today) { pay_the_same_as_arranged(start, @entries, today) }
 
   // Only a subscription that has ended leaves the list, and only a change that's still under way
   // is still decided. That includes a cancellation whose pause is over.
@@ -702,18 +774,24 @@ pub fn Household.start_new_review(edit self, today: Date) {
     }
   }
 
+  proof arranged.arranged_effects(start, today)
   ids = @entries.map(entry => entry.subscription.id)
   for count, id in ids {
     invariant if has_effects(start, today) { pay_the_same(start, @entries, today) }
+    invariant if has_effects(start, today) { pay_the_same_as_arranged(start, @entries, today) }
     invariant if has_effects(start, today) { are_settled(ids[..count], start, @entries, today) }
 
     spec before = @entries
     @settle(id, today)
     proof settling.turns_add_up(ids[..count], id, start, before, @entries, today)
+    proof arranged.steps_add_up(start, before, @entries, today)
   }
 
   proof settling.reopening_changes_no_charge(@entries, today)
+  proof arranged.reopening_keeps_what_is_arranged(@entries, today)
+  spec tidied = @entries
   @reopen_kept()
+  proof arranged.steps_add_up(start, tidied, @entries, today)
 }
 
 fn Household.reopen_kept(edit self) {

@@ -2,6 +2,7 @@
 // no arithmetic with the rules, and has to stay that way.
 import time { Date }
 import ./decision { Choice, Decision, Entry, Skipped, Stage, Timing }
+import ./form { Form }
 import ./household { Household }
 import ./ledger { Ledger }
 import ./notice { Notice }
@@ -260,10 +261,9 @@ fn timing_of(decision: Decision?) -> Timing {
   if decision?.planned_for is some(day) { :from(day) } else { :soonest }
 }
 
-fn household_of(samples: [Sample], today: Date) -> Household {
+fn household_of(entries: [Entry], today: Date) -> Household {
   var home = Household()
-  for id, sample in samples {
-    entry = sample.entry(id, today)
+  for id, entry in entries {
     home.decide(
       home.add(entry.subscription),
       entry.choice() else :keep,
@@ -282,7 +282,7 @@ fn household_of(samples: [Sample], today: Date) -> Household {
 
 test "a new review doesn't change what will be paid" (samples: [Sample; 3], today_index: DayIndex) {
   today = calendar[today_index]
-  var home = household_of(samples, today)
+  var home = household_of(List.filled_by(3, id => samples[id].entry(id, today)), today)
   planned = model_total(home.entries, today)
   home.start_new_review(today)
   expect model_total(home.entries, today) == planned
@@ -350,5 +350,52 @@ test "the rises are those of the model" (samples: [Sample; 3], today_index: DayI
 
     found = coming_rises(entries[id], entries, today).map(rise => rise.renewal)
     expect found.filter(day => first < day <= calendar[calendar.size - 1]) == expected
+  }
+}
+
+// The form takes no plan that's as dear as every price, and saves a fee of nothing as no fee.
+fn as_entered(take entry: Entry) -> Entry {
+  edit terms = entry.subscription
+  plan_price = terms.cheaper?.price else 0
+  if plan_price >= terms.price and terms.later_prices.all(it => plan_price >= it.price) {
+    terms.cheaper = none
+  }
+
+  if terms.exit_fee?.amount == 0 { terms.exit_fee = none }
+  entry
+}
+
+// Lists each charge to come, under just the changes that are ticked off.
+fn ticked_charges(entries: [Entry], today: Date) -> List<(Int, Date, Int)> {
+  lives = entries.map(entry => live_through(only_ticked(entry), today, none))
+  charges = lives.flat_map(
+    life => life.renewals.map(day => (Int(life.terms.id), day, life.pays(day, lives)))
+  )
+  charges.filter(((_, day, amount)) => day >= today and amount > 0)
+}
+
+type Tidying = rename | settle | new_review
+
+test "renaming, settling and a new review alter no renewal's cost under the ticked changes" (
+  samples: [Sample; 3],
+  today_index: DayIndex,
+  steps: [(Tidying, u8); 3],
+) {
+  set_time_limit(240s)
+  today = calendar[today_index]
+  var home = household_of(List.filled_by(3, id => as_entered(samples[id].entry(id, today))), today)
+  expected = ticked_charges(home.entries, today)
+  for (step, number) in steps {
+    entry = home.find(number % 3) else continue
+    match step {
+      :rename => {
+        form = Form { ..Form.of(entry.subscription, today), name: "Renamed" }
+        expect home.correct(form.subscription([0, 1, 2, 3]), [], today).is_empty()
+      }
+      :settle => home.settle(entry.subscription.id, today)
+      :new_review => home.start_new_review(today)
+    }
+
+    expect ticked_charges(home.entries, today) == expected
   }
 }

@@ -129,7 +129,7 @@ pub proof fn settling_spares_the_rest(entries: [Entry], at: Int, today: Date) {
   }
 }
 
-spec fn is_only_one_with_its_id(entries: [Entry], at: Int) -> Bool {
+pub spec fn is_only_one_with_its_id(entries: [Entry], at: Int) -> Bool {
   0 <= at < entries.size and every i, entry in entries {
     i == at or entry.subscription.id != entries[at].subscription.id
   }
