@@ -1,5 +1,8 @@
 import test_tabs { BrowserTab, css, open_blank_tab, open_tab }
-import ../visits { decide, open_example, open_name, return_after, show }
+import ../visits {
+  add_later_price, decide, open_example, open_name, open_tv_and_fiber, plan, return_after, review,
+  show,
+}
 
 with test_tabs
 
@@ -61,6 +64,50 @@ test "a backup keeps a cancellation behind a pause, and is refused if there's no
   restore_from(phone, backup.bytes)
   expect phone.texts(css(".saving")) == ["$600.00"]
   restore_from(phone, backup.replace(`{"pause":3}`, `"keep"`).bytes)
+  expect phone.has_text(css(".toast"), "isn't a backup")
+}
+
+// TV is paused until June 10 and canceled then, Net loses its discount, and Cloud is downgraded.
+const third_release = `{"entries":[{"subscription":{"id":0,"name":"TV","price":1000,`
+  + `"schedule":{"first":"2027-03-10","period":"monthly","usual_day":10}},`
+  + `"decision":{"choice":{"pause":3},"decided_on":"2027-02-20","notice_given":"2027-02-20"},`
+  + `"cancellation":{"choice":"cancel","decided_on":"2027-02-21","not_before":null}},`
+  + `{"subscription":{"id":1,"name":"Net","price":5000,"discounts":[{"amount":800,"needs":0}],`
+  + `"schedule":{"first":"2027-03-15","period":"monthly","usual_day":15}}},`
+  + `{"subscription":{"id":2,"name":"Cloud","price":900,`
+  + `"cheaper":{"price":400,"keeps_bundles":true},`
+  + `"schedule":{"first":"2027-01-05","period":"monthly","usual_day":5}},`
+  + `"decision":{"choice":"downgrade","decided_on":"2027-01-20","notice_given":"2027-01-20"}}],`
+  + `"next_id":3,"currency":"usd","is_example":false}`
+
+test "a household from before later prices opens with the same figures, saved or backed up" {
+  tab = open_blank_tab()
+  is_backup = each(false, true)
+  if not is_backup { tab.store(:local, "household", third_release) }
+  tab.visit("/")
+  if is_backup { restore_from(tab, third_release.bytes) }
+  expect tab.has_text(css(".totals"), "You'll pay $648.00 instead of $732.00")
+  show(tab, "To do")
+  expect tab.texts(css(".errand .amount")) == ["Saves $60.00", "Saves $6.00", "Saves $18.00"]
+}
+
+test "a backup keeps later prices, a discount's end and a planned day, and checks their years" {
+  tab = open_tv_and_fiber()
+  tab.click("Edit")
+  add_later_price(tab, "60", "2028-01-01")
+  tab.click("Save")
+  review(tab, "TV")
+  plan(tab, "Cancel", "Jul 10, 2027")
+  tab.click("Settings")
+  tab.click("Download a backup")
+  backup = tab.downloads()[0].text()
+  phone = open_tab("/", browser: "phone")
+  restore_from(phone, backup.bytes)
+  expect phone.has_text(css(".totals"), "You'll pay $628.00 instead of $708.00")
+  restore_from(
+    phone,
+    backup.replace(each("2028-01-01", "2027-07-15", "2027-07-10"), "9999-01-01").bytes,
+  )
   expect phone.has_text(css(".toast"), "isn't a backup")
 }
 
