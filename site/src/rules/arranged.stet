@@ -79,7 +79,6 @@ pub proof fn alike_entry_changes_no_charge(entries: [Entry], at: Int, now: Entry
   claim pay_the_same(entries, entries.with_item_at(at, now), today)
 
   edited = entries.with_item_at(at, now)
-  prove has_effects(edited, today)
   (before, after) = (accounts_of(entries, today), accounts_of(edited, today))
   prove every day: Date {
     if day >= today { due_on(before, day) == due_on(after, day) }

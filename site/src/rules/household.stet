@@ -226,6 +226,8 @@ pub proof fn renaming_changes_no_charge(
 
   if with_terms(entries[at], typed, today) returns renamed {
     renamed_entry_is_alike(entries[at], typed, today)
+
+    // The same argument does for all the changes, and then for the ticked ones.
     arranged.alike_entry_changes_no_charge(entries, at, renamed, today)
     arranged.arranged_effects(entries, today)
     ticked = arranged.arranged(entries)
@@ -778,8 +780,10 @@ pub fn Household.start_new_review(edit self, today: Date) {
   ids = @entries.map(entry => entry.subscription.id)
   for count, id in ids {
     invariant if has_effects(start, today) { pay_the_same(start, @entries, today) }
-    invariant if has_effects(start, today) { pay_the_same_as_arranged(start, @entries, today) }
     invariant if has_effects(start, today) { are_settled(ids[..count], start, @entries, today) }
+
+    // No turn so far has changed what's due under the ticked changes alone, either.
+    invariant if has_effects(start, today) { pay_the_same_as_arranged(start, @entries, today) }
 
     spec before = @entries
     @settle(id, today)
@@ -789,9 +793,7 @@ pub fn Household.start_new_review(edit self, today: Date) {
 
   proof settling.reopening_changes_no_charge(@entries, today)
   proof arranged.reopening_keeps_what_is_arranged(@entries, today)
-  spec tidied = @entries
   @reopen_kept()
-  proof arranged.steps_add_up(start, tidied, @entries, today)
 }
 
 fn Household.reopen_kept(edit self) {

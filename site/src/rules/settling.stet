@@ -252,6 +252,11 @@ proof fn unbundled_accounts(entries: [Entry], id: Id, today: Date) {
   claim has_effects(after, today)
   claim accounts_of(after, today)
     == accounts_of(entries, today).map(it => without_discounts(it, id))
+
+  // Taking one entry at a time keeps the proof quick.
+  prove every i in 0..after.size { has_effect(after[i], today) } by {
+    discounts_move_no_date(entries[i], id, today)
+  }
 }
 
 spec fn without_discounts(account: Account, id: Id) -> Account {
