@@ -3,7 +3,7 @@
 A keep-or-cancel queue for a household's subscriptions. It works out the last day to give notice, and what you'd really save once exit fees and lost bundle discounts are counted. There's no server, and what you enter stays in your browser.
 
 1. **Add** your subscriptions, or try the example household.
-2. **Review** them in order of their deadlines. Keep, pause, downgrade or cancel each one, with its saving shown before you choose. The keys are K, P, D and C, with N for the next, A to add and Ctrl+Z (or ⌘Z) to undo.
+2. **Review** them in order of their deadlines. Keep, pause, downgrade or cancel each one, at once or at a later renewal, with its saving shown before you choose. The keys are K, P, D and C, with N for the next, A to add and Ctrl+Z (or ⌘Z) to undo.
 3. **To do** lists who to tell by when, and the day each service stops. Put it in your calendar, copy it or print it, and tick each one off once you've told the provider.
 4. **Charges** has every charge in the year, without and with your changes, so that you can check the sum.
 
@@ -38,7 +38,7 @@ A provider's contract may say otherwise.
 
 - A subscription can have several later prices, each with its own day. A renewal costs the latest one dated on or before it, or else the usual price. Discounts come off that, and exit fees don't change.
 - The queue and the card show the next renewal's price, under the changes that you've ticked off. Once a price's day has come, the editor shows it as the usual price, and retyping it there corrects it from that day.
-- A cheaper plan keeps its own price, which need only be below one of the subscription's prices. One that has been superseded counts only for a plan that you haven't retyped. Settling a downgrade drops the old plan's later prices.
+- A cheaper plan keeps its own price, which need only be below one of the subscription's prices. A past price counts for that only while you leave the plan's price as it is. Settling a downgrade drops the old plan's later prices.
 - **A rise** is the first renewal at a higher price, or without a discount that has run out. The card gives each coming rise, and the last day to give notice for it, or says that it's too late. The queue marks a rise in the coming year, and keeps its order.
 - Rises follow the changes that you've ticked off, and no others. So there's none once the service has stopped, in the price of a plan that you've left, or for a discount that you'd already lost, and one that falls in a pause comes at its end.
 
@@ -69,7 +69,8 @@ A provider's contract may say otherwise.
 - Once a downgrade has begun, moving the billing date past it makes the cheaper plan the usual one. So does entering what you now pay as the price, which is any price as low as the plan's, or a lowered one with the plan cleared. A price that you haven't retyped never counts. Later prices that you type in that same edit are taken to be the new plan's.
 - A paused or stopped service that's given a new billing date stays off until then, and earns no bundle discounts. Its card says so, and has a button for when it's already back.
 - If two tabs edit one subscription, each saves only the terms that it changed, and the later save wins where they clash. An editor that's open while another tab restores a backup saves to whichever subscription then has its id.
-- On a phone the chart is folded away, behind a button in the summary.
+- On a phone the chart is folded away, behind a button in the summary. A card's rises come below its four choices, so that those stay on the first screen.
+- A discount that has run out leaves the card, and stays in the editor until you remove it.
 - A household has one currency. Amounts go up to 1,000,000, and years run from 1970 to 2199.
 
 ## The rules, and how they're checked
@@ -78,27 +79,29 @@ The rules are in site/src/rules, which has no state or views. A proof covers eve
 
 | Rule | Proved | Where the proof stops |
 |-|-|-|
-| A saving is the difference between the year's charges without and with the change, to the cent. | The saving is that difference, for one change, for all of them, for a pause or the cancellation behind it with the other in place, and for an option that isn't chosen yet. The charges are written out separately in bill.stet, with each price, each discount and whether an exit fee falls in the year. A fee has the amount that its terms give. Each month's total has just that month's charges, and the breakdown by cause adds up to the saving. | Which cause an amount is put under is only tested, and so is each charge's being listed just once. |
+| A saving is the difference between the year's charges without and with the change, to the cent. | The saving is that difference, for one change, for all of them, for a pause or the cancellation behind it with the other in place, and for an option that isn't chosen yet. The charges are written out separately in bill.stet, each at its own day's price and discounts, and with whether an exit fee falls in the year. A fee has the amount that its terms give. Each month's total has just that month's charges, and the breakdown by cause adds up to the saving. | Which cause an amount is put under is only tested, and so is each charge's being listed just once. |
 | An unavoidable charge never counts as saved. | A charge is marked as unavoidable just when its deadline passed before notice was given, and no change, to that subscription or another, lowers it. From a pause's end, that's the notice of the cancellation behind it, which never saves a charge that its own notice was too late for. Until it's given, notice is taken to be today. Ticking a change off records the day and keeps the dates that were shown, which then stay put as the days pass. | Reading today's date is only tested. An edit works the dates out again from the new terms, and so can change which charges are unavoidable. |
 | Month-end billing stays right through short months. | For every period in months, each billed month has one renewal: on the usual day, or on the last if the month is too short. That includes quarters on the 31st and years on February 29. Periods in weeks ignore months. The year has each renewal once, and the form never guesses a billing day that's in doubt. | That the form accepts good terms, and reads the other fields rightly, is only tested. |
-| A change starts as soon as it can. | A pause, a downgrade or a cancellation starts at the first avoidable renewal, counting from a pause's end for a cancellation behind one. A pause skips just as many renewals as were chosen. Waiting out a fee leaves at the first avoidable renewal that's free of it. A ticked pause takes a cancellation on any day until it's over. | Which options the page offers is only tested. |
+| A change starts as soon as it can, unless it's planned for later. | A pause, a downgrade or a cancellation starts at the first avoidable renewal, counting from any day that was picked, and from a pause's end for a cancellation behind one. A pause skips just as many renewals as were chosen. Waiting out a fee leaves at the first avoidable renewal that's free of it. A ticked pause takes a cancellation on any day until it's over. | Which options the page offers is only tested, and so is when a picked day is kept or forgotten. |
+| A planned change alters no charge before the day that was picked. | It alters no earlier charge or fee, on any subscription, and the rule above about unavoidable charges covers it too. Prices have no part in its dates or its fee, and ticking it off keeps them. The days to pick from are just the avoidable renewals in the next two years, from any pause's end. | That the page offers those days, and passes on the one that's picked, is only tested. An edit that drops a change is as described above. |
+| A rise has its last day for notice. | Each one that's listed is on a renewal, today or later, and has just the last day that's in time for it. | Which renewals are rises is only tested, by hand and against the slow model. |
 | The queue goes by the last day to give notice. | It has each subscription once, in that order. Each deadline is for the first avoidable charge that notice hasn't already stopped. It's today or later, and counts back exactly the days or months of notice. | |
 | The result is a dated list. | It has each change once, in order of deadline. Each date is the last day in time for that change: notice on any day until then has the same effect, and after it the change starts later. A deadline counts as missed just when it's too late for the change as it was decided, and no notice was given. | The wording, the calendar file, and which of two changes a row's tick and saving belong to, are only tested. The file hasn't been tried in a calendar app. |
-| Decisions aren't lost, and tidying up changes no charge. | Deciding and ticking off touch only that subscription. An edit keeps its decision, except as described above. Settling a change and starting a new review leave what's due on every day to come as it was. A new review removes only subscriptions that have stopped, and keeps just the changes that are under way. A cancellation outlasts the settling of its pause and still waits for its end, and the pause can't be unticked from under it. Only a change that's ticked off is ever over, and it is once its last date has passed. | Whether it's over on that date itself is only tested. So is keeping both of two tabs' edits. |
-| An edit doesn't forget what has happened. | A pause that's over never skips another charge. Dropping a pause or a stop that's ticked off brings no discount back before the new billing date. Entering the price of a downgrade that has begun keeps that price, and the discounts that it cost other subscriptions stay lost. | When a service comes back, and what a typed price means, are assumed as described above. |
+| Decisions aren't lost, and tidying up changes no charge. | Deciding and ticking off touch only that subscription. An edit keeps its decision, except as described above. Renaming, settling a change and starting a new review leave the total that's due on every day to come as it was, both with all your changes and with just those that are ticked off. A new review removes only subscriptions that have stopped, and keeps just the changes that are under way. A cancellation outlasts the settling of its pause and still waits for its end, and the pause can't be unticked from under it. Only a change that's ticked off is ever over, and it is once its last date has passed. | Whether it's over on that date itself is only tested. So are keeping both of two tabs' edits, that each single renewal keeps its cost, and that the form changes no other term when you rename. A rename isn't covered if a backup was edited to hold a choice that its terms don't offer. |
+| An edit doesn't forget what has happened. | A pause that's over never skips another charge. Dropping a pause or a stop that's ticked off brings no discount back before the new billing date. Retyping the price as that of a downgrade that has begun keeps that price, and the discounts that it cost other subscriptions stay lost. | When a service comes back, and what a typed price means, are assumed as described above. Telling whether a price was retyped is only tested. |
 | No edit moves a ticked change's dates without your agreeing. | This is checked on every save, by comparing the dates before and after. It's proved that the check misses no move, in that subscription or another, and that a refused edit saves nothing. | That the page asks just when it should, shows those dates, and passes on only a yes, is only tested. A change that an edit drops isn't covered, except for the end of a pause that isn't over. |
 | A trial that has ended stays ended. | Its box opens unticked, and what's saved has a trial just if the box is ticked again or the date is untouched. | That's for a form with no edits from another tab. |
 
 Savings are also compared with a slow model that lives through each day, for generated households (site/src/rules/model.tests). What the page passes to the rules, and all that it shows, is only tested, against figures worked out by hand. So are saving, undo, two tabs at once and backups.
 
-Whenever a saved household or a backup is read, its amounts, the years of its charges, terms and decisions, its ids being distinct, and a second change's being a cancellation behind a ticked pause, are checked. The year of a decision or a tick is also checked when it's made. A backup that's edited by hand can still hold what the form would refuse, such as a downgrade with no plan. That does nothing, and editing the subscription clears it. Older households and backups still open, but going back to an older release would drop a cancellation that's behind a pause, or start it too soon.
+Whenever a saved household or a backup is read, its amounts, the years of its charges, terms and decisions, its ids being distinct, and a second change's being a cancellation behind a ticked pause, are checked. The year of a decision or a tick is also checked when it's made. A backup that's edited by hand can still hold what the form would refuse, such as a downgrade with no plan. That does nothing, and editing the subscription clears it. Of two prices on one day, the first counts. Older households and backups still open, but going back to an older release would drop later prices, the ends of discounts and the days that were picked, so a planned change would start at once. One that's older still would also drop a cancellation that's behind a pause, or start it too soon.
 
 ## Stet's parts
 
 The page uses the look, icons, data_table, undo, uploads' file button, and the dialog, tabs, toasts, tooltips and shortcuts widgets. It leaves out:
 
 - **menus,** since the four choices have to show their savings side by side, and the settings need their explanations;
-- **combobox,** since each list to pick from is short enough for a plain select;
+- **combobox,** since each list to pick from is short enough for a plain select, or is a run of dates in order;
 - **panes,** since the queue has no need to be resized, and becomes a strip on a phone;
 - **data_table for the queue and the to-do list,** which are lists in one fixed order. The charges use it.
 
