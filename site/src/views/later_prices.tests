@@ -18,7 +18,7 @@ test "the queue and the card show the next renewal's price, even before its day"
   (days, price) = each((167, "$30.00"), (168, "$55.00"))  // These are August 15 and 16.
   tab = return_after(open_net(), days)
   expect tab.texts(css(".about small, .subscription header p"))
-    == ["{price} every month", "{price} every month"]
+    == ["{price} every month", "Rises Sep 15", "{price} every month"]
 }
 
 test "a later price needs an amount, and a day of its own" {
