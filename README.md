@@ -18,8 +18,7 @@ It's written in Stet, whose pages are experimental, and Chromium is the only bro
 
 ## Open questions
 
-- **Should a ticked downgrade's card still show the next deadline?** It does, and says beside it how to cancel instead of downgrading. "Instead" could also have meant in place of the deadline.
-- **Which price should the queue show once a downgrade is ticked off?** It shows the plan's when that's what the next renewal costs. In an older household, that one figure used to be the usual price.
+- **Is a rise too late to avoid if the usual notice has been missed, but the trial can still be left?** The card says that it isn't, and gives the trial's deadline as the way to avoid it. The ticket for a trial's own notice didn't mention rises.
 
 ## How it's worked out
 
@@ -31,15 +30,22 @@ A provider's contract may say otherwise.
 - **While a fee is waited out,** the queue shows the last day to avoid the next charge, though leaving then costs the fee. The card and the to-do list have the later day, which is the one to act on.
 - **A bundle discount** is lost on each charge that falls while the other service is stopped, paused, or on a cheaper plan that doesn't count in bundles. Discounts add up, but never take a charge below zero. One can have an end day. Charges from that day on don't get it, so no change can lose it on those.
 - **The coming year** runs from today to the day before the same date next year, so savings move with the days. From February 29 it runs through February 28, and has 13 month-end charges.
-- **A free trial** needs the usual notice, so one that's shorter than its notice can't be left for free. Until it ends, moving its date extends it. From the day that it ends, the editor opens with its box unticked, and a new date is an ordinary charge unless you tick the box again. Saving with the date untouched keeps the trial, so a cancellation at its end stays free.
+- **A free trial** needs the usual notice, unless it has its own. One that's shorter than its notice can't be left for free. Until it ends, moving its date extends it. From the day that it ends, the editor opens with its box unticked, and a new date is an ordinary charge unless you tick the box again. Saving with the date untouched keeps the trial, so a cancellation at its end stays free.
 - **An edit after notice is a correction,** so the change's dates are worked out again from the day of notice. If that would move the day that a ticked change starts, or that a pause ends, the page shows the old and the new dates and asks first. Declining saves nothing. **If a provider changes its terms after your notice, don't enter them until your change is over,** or a charge that will still be made may count as saved.
+
+### A trial's own notice
+
+- "Notice during the trial" shows while the trial's box is ticked. It takes 0 to 365 days, and 0 counts as one. Left empty, the usual notice applies. Until the trial ends, the card gives both.
+- A pause, a downgrade or a cancellation that starts at the trial's end needs this notice in place of the usual one, whether it's shorter or longer. One that starts at a later renewal needs the usual notice, and so does a cancellation behind a pause.
+- A change at the trial's end also covers the renewals after it, even those that the usual notice is too late for. So they aren't unavoidable while the trial can still be left, but no change can be planned to start at one.
+- It's kept for as long as the trial is, so saving with the date untouched keeps it after the trial has ended. Unticking the box during the trial, or entering an ordinary charge after it, drops both. What's in the field while it's hidden is neither saved nor refused.
 
 ### Later prices and rises
 
 - A subscription can have several later prices, each with its own day. A renewal costs the latest one dated on or before it, or else the usual price. Discounts come off that, and exit fees don't change.
-- The queue and the card show the next renewal's price, under the changes that you've ticked off. Once a price's day has come, the editor shows it as the usual price, and retyping it there corrects it from that day.
+- The queue and the card show the next renewal's price, under the changes that you've ticked off. That's the plan's price when a ticked downgrade makes it what the next renewal costs. Once a price's day has come, the editor shows it as the usual price, and retyping it there corrects it from that day.
 - A cheaper plan keeps its own price, which need only be below one of the subscription's prices. A past price counts for that only while you leave the plan's price as it is. Settling a downgrade drops the old plan's later prices.
-- **A rise** is the first renewal at a higher price, or without a discount that has run out. The card gives each coming rise, and the last day to give notice for it, or says that it's too late. The queue marks a rise in the coming year, and keeps its order.
+- **A rise** is the first renewal at a higher price, or without a discount that has run out. The card gives each coming rise, and the last day to give notice for it, or says that it's too late. If only a change at the trial's end can still avoid it, the card says so, with that deadline. The queue marks a rise in the coming year, and keeps its order.
 - Rises follow the changes that you've ticked off, and no others. So there's none once the service has stopped, in the price of a plan that you've left, or for a discount that you'd already lost, and one that falls in a pause comes at its end.
 
 ### Planning a change
@@ -63,7 +69,7 @@ A provider's contract may say otherwise.
 - Deciding isn't giving notice. If a deadline passes before you tick it off, the page says so and takes that charge out of the saving, unless you answer that you told them in time.
 - A change's saving is worked out with your other changes in place. Two in one bundle may not add up to the total, so the list shows their overlap.
 - A charge at the end of a short month could belong to several billing days, so the form asks which.
-- A subscription has one change at a time, apart from a cancellation behind a pause. Once a change is ticked off, it's locked until you untick it or it has run its course. So to cancel a ticked downgrade, untick it, or review it again once it has begun. Its card says so.
+- A subscription has one change at a time, apart from a cancellation behind a pause. Once a change is ticked off, it's locked until you untick it or it has run its course. So to cancel a ticked downgrade, untick it, or review it again once it has begun. Its card says so, and keeps its next deadline.
 - A ticked pause is in the calendar, marked as done and with no alarm, until the cancellation behind it is ticked off too. Other ticked changes are left out, and Copy has only what's left to do.
 - An edit drops a decision if it removes the plan or the term's end that was chosen, or moves the billing date past a pause or a stop that has begun, or past all of a pause that's ticked off. Any edit settles a pause that's over. It asks first only if that ends a ticked pause on another day. Otherwise the page says afterwards that the change is off the list, and Undo brings it back.
 - Once a downgrade has begun, moving the billing date past it makes the cheaper plan the usual one. So does entering what you now pay as the price, which is any price as low as the plan's, or a lowered one with the plan cleared. A price that you haven't retyped never counts. Later prices that you type in that same edit are taken to be the new plan's.
