@@ -125,18 +125,17 @@ pub fn Entry.notice_day(self, today: Date) -> Date {
 pub fn Entry.effect(self, today: Date) -> Effect {
   // A change starts at a renewal that its notice is in time for.
   claim if result.start() is some(start) {
-    @subscription.schedule.renews_on(start)
-      and @subscription.notice.is_in_time(@notice_day(today), start)
+    @subscription.can_start_on(start, @notice_day(today), @not_before())
   }
 
-  // Canceling stops every renewal that its notice is in time for, and no other. It leaves alone
-  // those before a pause's end, or before the day that was picked.
+  // Canceling stops every renewal that its notice can avoid, and no other. It leaves alone those
+  // before a pause's end, or before the day that was picked.
   claim if @choice() == :cancel {
     every day: Date {
       if @subscription.schedule.renews_on(day) {
-        is_in_time = @subscription.notice.is_in_time(@notice_day(today), day)
+        is_avoidable = @subscription.is_avoidable(day, @notice_day(today), @earliest())
         (result.service_on(day) == :off)
-          == (is_in_time and day >= (@not_before() else day) and day >= (@planned_for() else day))
+          == (is_avoidable and day >= (@not_before() else day) and day >= (@planned_for() else day))
       }
     }
   }
@@ -205,12 +204,15 @@ pub fn Entry.can_cancel_after_pause(self, today: Date) -> Bool {
   @is_done() and @effect(today) is :paused(_, until) and today < until
 }
 
-// From a pause's end, it's the notice of the cancellation behind it that has to be in time.
-pub spec fn Entry.notice_day_for(self, renewal: Date, today: Date) -> Date {
+// From a pause's end, it's the notice of the cancellation behind it that has to be in time. One
+// that has outlasted its pause can be started afresh, until it's ticked off.
+pub spec fn Entry.is_avoidable(self, renewal: Date, today: Date) -> Bool {
   if @cancellation is some(behind) and @effect(today) is :paused(_, until) and until <= renewal {
-    behind.notice_given else today
+    @subscription.is_avoidable(renewal, behind.notice_given else today, until)
+  } else if @is_done() {
+    @subscription.is_avoidable(renewal, @notice_day(today), @not_before())
   } else {
-    @notice_day(today)
+    @subscription.is_avoidable(renewal, today, none)
   }
 }
 
@@ -247,23 +249,17 @@ pub spec fn Effect.carries_out(
   }
 }
 
-spec fn is_avoidable(day: Date, terms: Subscription, given: Date, not_before: Date?) -> Bool {
-  terms.schedule.renews_on(day)
-    and terms.notice.is_in_time(given, day)
-    and day >= (not_before else day)
-}
-
 spec fn is_first_avoidable(day: Date, terms: Subscription, given: Date, not_before: Date?) -> Bool {
-  is_avoidable(day, terms, given, not_before) and every other: Date {
-    if is_avoidable(other, terms, given, not_before) { day <= other }
+  terms.can_start_on(day, given, not_before) and every other: Date {
+    if terms.can_start_on(other, given, not_before) { day <= other }
   }
 }
 
 spec fn is_first_free_exit(day: Date, terms: Subscription, given: Date, not_before: Date?) -> Bool {
-  is_avoidable(day, terms, given, not_before)
+  terms.can_start_on(day, given, not_before)
     and terms.is_free_to_leave_at(day)
     and every other: Date {
-      if is_avoidable(other, terms, given, not_before) and terms.is_free_to_leave_at(other) {
+      if terms.can_start_on(other, given, not_before) and terms.is_free_to_leave_at(other) {
         day <= other
       }
     }
@@ -277,13 +273,7 @@ pub fn effect_of(
 ) -> Effect {
   claim result.carries_out(choice, terms, notice_day, not_before)
 
-  avoidable = terms.first_avoidable(notice_day)
-  soonest = if not_before is some(day) and avoidable < day {
-    terms.schedule.next(day)
-  } else {
-    avoidable
-  }
-
+  soonest = terms.first_avoidable(notice_day, not_before: not_before)
   match choice {
     :keep => :unchanged
     :pause(skipped) => :paused(soonest, terms.schedule.skip(soonest, skipped))

@@ -9,18 +9,19 @@ import ./subscription { Cents, Discount, Id, Subscription }
 pub type Course {
   pub readonly terms: Subscription,
   pub readonly notice_day: Date,
+  // The end of the pause that a ticked cancellation has outlasted.
+  not_before: Date?,
   pub readonly effect: Effect,
   pub readonly ending: Ending?,
   pub readonly renewals: List<Date>,
   pub readonly fee: Fee?,
 }
-  claim @effect.start() is not some(start) or @terms.notice.is_in_time(@notice_day, start)
+  claim @effect.start() is not some(start) or @terms.can_start_on(start, @notice_day, @not_before)
   claim every day in @renewals { @terms.schedule.renews_on(day) }
   claim @fee is not some(fee) or (@ending?.effect else @effect) == :stopped(fee.day, fee.amount)
   claim if @ending is some(ending) {
     ending.effect is :stopped(from, _)
-      and ending.pause_ends <= from
-      and @terms.notice.is_in_time(ending.notice_day, from)
+      and @terms.can_start_on(from, ending.notice_day, ending.pause_ends)
       and (@effect == :unchanged or (@effect is :paused(_, until) and until == ending.pause_ends))
   }
 
@@ -35,9 +36,7 @@ pub type Scope = every_change | change_to(Id) | only(Id, Stage)
 pub fn Course.new(entry: Entry, today: Date) -> Course {
   claim result.terms == entry.subscription and result.notice_day == entry.notice_day(today)
   claim result.account() == bill.account_of(entry, today)
-  claim every day: Date {
-    result.notice_day_for(day) == entry.notice_day_for(day, today)
-  }
+  claim every day: Date { result.is_unavoidable(day) != entry.is_avoidable(day, today) }
 
   claim result.renewals == entry.subscription.schedule.between(today, year_later(today))
 
@@ -52,7 +51,8 @@ pub fn Course.new(entry: Entry, today: Date) -> Course {
   }
 
   renewals = terms.schedule.between(today, until)
-  Course { terms, notice_day: entry.notice_day(today), effect, ending, renewals, fee }
+  not_before = if entry.is_done() { entry.not_before() } else { none }
+  Course { terms, notice_day: entry.notice_day(today), not_before, effect, ending, renewals, fee }
 }
 
 fn ending_of(entry: Entry, today: Date) -> Ending? {
@@ -60,8 +60,7 @@ fn ending_of(entry: Entry, today: Date) -> Ending? {
     entry.effect(today) is :paused(_, until)
       and ending.pause_ends == until
       and ending.effect is :stopped(from, _)
-      and until <= from
-      and entry.subscription.notice.is_in_time(ending.notice_day, from)
+      and entry.subscription.can_start_on(from, ending.notice_day, until)
   }
 
   if entry.cancellation is none { return none }
@@ -77,22 +76,30 @@ pub spec fn Course.account(self) -> Account {
 
 pub spec fn accounts_in(household: [Course]) -> List<Account> { household.map(it => it.account()) }
 
-pub fn Course.notice_day_for(self, renewal: Date) -> Date {
+// Returns the day of the notice that counts for a renewal, and any pause's end that it waits for.
+fn Course.notice_for(self, renewal: Date) -> (Date, Date?) {
   if @ending is some(ending) and ending.pause_ends <= renewal {
-    ending.notice_day
+    (ending.notice_day, ending.pause_ends)
   } else {
-    @notice_day
+    (@notice_day, @not_before)
   }
 }
 
 pub fn Course.is_unavoidable(self, renewal: Date) -> Bool {
-  claim if @terms.notice.last_day_for(renewal) returns last_day {
-    result == (last_day < @notice_day_for(renewal))
+  // Its deadline has passed, and so has that of any trial's end that a change could start at.
+  claim if @terms.last_day_for(renewal) returns last_day {
+    (given, not_before) = @notice_for(renewal)
+    first = @terms.schedule.first
+    can_leave_trial = @terms.is_in_trial(given)
+      and @terms.can_start_on(first, given, not_before)
+      and first <= renewal
+    result == (last_day < given and not can_leave_trial)
   }
 
-  claim if renewal <= @notice_day_for(renewal) { result }
+  claim if renewal <= @notice_for(renewal).0 { result }
 
-  not @terms.notice.is_in_time(@notice_day_for(renewal), renewal)
+  (given, not_before) = @notice_for(renewal)
+  not @terms.can_avoid(renewal, given, not_before)
 }
 
 pub fn Course.without(self, scope: Scope) -> Course {

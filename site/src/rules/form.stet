@@ -1,7 +1,7 @@
 // A subscription as it's being typed, and the checks that turn it into one that can be saved.
 import time { Date }
 import unicode
-import ./notice { Notice }
+import ./notice { Notice, NoticeLength }
 import ./schedule { DayOfMonth, Period, Schedule, Unit }
 import ./subscription {
   Cents, CheaperPlan, Discount, ExitFee, Id, LaterPrice, Subscription, is_plausible,
@@ -19,6 +19,8 @@ pub data PastPrices { usual: Cents, later: List<LaterPrice>, since: Date, plan: 
 
 pub data DiscountRow { key row: Int, amount: Amount? = none, needs: Id? = none, ends: Date? = none }
 
+pub data EndedTrial { on: Date, notice: NoticeLength? }
+
 pub data Form {
   id: Id? = none,
   name: Text = "",
@@ -29,8 +31,9 @@ pub data Form {
   first: Date? = none,
   usual_day: DayOfMonth? = none,
   has_trial: Bool = false,
+  trial_notice: Int? = none,
   // This isn't shown. A trial that has ended is kept for as long as the date stays on its end.
-  trial_ended_on: Date? = none,
+  ended_trial: EndedTrial? = none,
   notice_length: Int? = none,
   notice_unit: Unit = :days,
   fee: Amount? = none,
@@ -48,6 +51,7 @@ pub type Field =
   | later_prices
   | first
   | usual_day
+  | trial_notice
   | notice
   | fee
   | term_ends
@@ -77,7 +81,12 @@ pub fn Form.of(terms: Subscription, today: Date) -> Form {
     first: terms.schedule.first,
     usual_day: if terms.schedule.period.unit == :months { terms.schedule.usual_day } else { none },
     has_trial: is_in_trial,
-    trial_ended_on: if terms.has_trial and not is_in_trial { terms.schedule.first } else { none },
+    trial_notice: terms.trial_notice,
+    ended_trial: if terms.has_trial and not is_in_trial {
+      EndedTrial { on: terms.schedule.first, notice: terms.trial_notice }
+    } else {
+      none
+    },
     notice_length: terms.notice.length,
     notice_unit: terms.notice.unit,
     fee: terms.exit_fee.map(fee => amount_of(fee.amount)),
@@ -109,7 +118,7 @@ fn past_prices_of(terms: Subscription, today: Date) -> PastPrices? {
 pub fn Form.merged(self, start: Form, latest: Form) -> Form {
   claim if latest == start
       and @id == start.id
-      and @trial_ended_on == start.trial_ended_on
+      and @ended_trial == start.ended_trial
       and @past_prices == start.past_prices {
     result == self
   }
@@ -122,6 +131,7 @@ pub fn Form.merged(self, start: Form, latest: Form) -> Form {
   if @later_prices != start.later_prices { merged.later_prices = @later_prices }
   if @period != start.period { merged.period = @period }
   if @has_trial != start.has_trial { merged.has_trial = @has_trial }
+  if @trial_notice != start.trial_notice { merged.trial_notice = @trial_notice }
   if @term_ends != start.term_ends { merged.term_ends = @term_ends }
   if @discounts != start.discounts { merged.discounts = @discounts }
   if @how_to_cancel != start.how_to_cancel { merged.how_to_cancel = @how_to_cancel }
@@ -192,8 +202,9 @@ pub fn Form.subscription(self, others: [Id]) -> Subscription {
     price: usual,
     later_prices,
     schedule: @schedule(),
+    has_trial: @has_trial or @first == @ended_trial?.on,
+    trial_notice: @notice_in_trial(),
     notice: @notice(),
-    has_trial: @has_trial or @first == @trial_ended_on,
     exit_fee: @exit_fee(),
     discounts: @discounts.map(row => row.discount(others)),
     cheaper: @cheaper_plan(
@@ -258,11 +269,19 @@ fn Form.schedule(self) -> Schedule {
 }
 
 fn Form.notice(self) -> Notice {
-  match @notice_length else 1 {
-    0 => Notice {}
-    length if 1 <= length <= 365 => Notice { length, unit: @notice_unit }
-    else => fail Problem { field: :notice, message: "Enter a number from 0 to 365." }
-  }
+  typed = @notice_length else 1
+  Notice { length: length_of(typed, :notice), unit: if typed == 0 { :days } else { @notice_unit } }
+}
+
+// The field is hidden while the box is unticked, so what's in it is then neither saved nor refused.
+fn Form.notice_in_trial(self) -> NoticeLength? {
+  if @has_trial { return length_of(try @trial_notice, :trial_notice) }
+  if @first == @ended_trial?.on { @ended_trial?.notice } else { none }
+}
+
+fn length_of(typed: Int, field: Field) -> NoticeLength {
+  if typed == 0 { return 1 }
+  NoticeLength.of(typed) else fail Problem { field, message: "Enter a number from 0 to 365." }
 }
 
 fn Form.exit_fee(self) -> ExitFee? {

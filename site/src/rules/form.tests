@@ -84,3 +84,22 @@ test "a price that's no longer shown neither overrides a row nor clashes with it
   form = Form { ..Form.of(falling(), date("2027-09-01")), later_prices: [row] }
   expect form.subscription([]).price_on(date("2027-09-15")) == 6000
 }
+
+test "a trial's notice takes 0 to 365 days, whatever the usual one's unit" {
+  form = Form { ..filled(), has_trial: true, notice_unit: :months }
+  (typed, saved) = each((0, 1), (1, 1), (365, 365))
+  expect Form { ..form, trial_notice: typed }.subscription([]).notice_for(date("2027-03-10"))
+    == Notice { length: saved, unit: :days }
+  expect form.subscription([]).trial_notice is none
+  expect wrong_field(Form { ..form, trial_notice: each(-1, 366) }) == :trial_notice
+}
+
+test "a trial's notice that's hidden is neither saved nor refused" {
+  hidden = each(5, 366)
+  expect Form { ..filled(), trial_notice: hidden }.subscription([]).trial_notice is none
+
+  terms = Form { ..filled(), has_trial: true, trial_notice: 3 }.subscription([])
+  ended = Form { ..Form.of(terms, date("2027-03-10")), trial_notice: hidden }
+  expect ended.subscription([]) == terms
+  expect Form { ..ended, first: date("2027-04-10") }.subscription([]).trial_notice is none
+}

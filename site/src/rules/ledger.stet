@@ -14,11 +14,11 @@ pub data Line { id: Id, day: Date, kind: Kind, before: Int, after: Int }
 pub fn Line.saving(self) -> Int { @before - @after }
 
 // A line is one of this account's charges, at the bill's amounts, and is marked as unavoidable
-// just when notice on that day is too late for it.
+// just when it's too late to avoid.
 spec fn Line.is_from(
   self,
   account: Account,
-  given: Date,
+  is_avoidable: Bool,
   accounts: [Account],
   scope: Scope,
 ) -> Bool {
@@ -27,7 +27,7 @@ spec fn Line.is_from(
   if @kind == :exit_fee { return account.last_effect() == :stopped(@day, @after) }
 
   terms.schedule.renews_on(@day)
-    and (@kind == :renewal) == terms.notice.is_in_time(given, @day)
+    and (@kind == :renewal) == is_avoidable
     and @before == account.without(scope).charge_on(@day, bill.without(accounts, scope))
     and @after == account.charge_on(@day, accounts)
 }
@@ -47,7 +47,7 @@ pub spec fn Ledger.is_for(self, entries: [Entry], today: Date, scope: Scope) -> 
     and @lines.sum(line => line.after) == years_charges(accounts, today)
     and every line in @lines {
       any i in 0..entries.size {
-        line.is_from(accounts[i], entries[i].notice_day_for(line.day, today), accounts, scope)
+        line.is_from(accounts[i], entries[i].is_avoidable(line.day, today), accounts, scope)
       }
     }
 }
@@ -70,7 +70,12 @@ fn compare(household: [Course], scope: Scope) -> Ledger {
   claim result.lines.sum(line => line.after) == total_cost(household)
   claim every line in result.lines {
     any course in household {
-      line.is_from(course.account(), course.notice_day_for(line.day), accounts_in(household), scope)
+      line.is_from(
+        course.account(),
+        not course.is_unavoidable(line.day),
+        accounts_in(household),
+        scope,
+      )
     }
   }
 
@@ -107,7 +112,12 @@ fn lines_of(course: Course, scope: Scope, household: [Course], unchanged: [Cours
   }
 
   claim every line in result {
-    line.is_from(course.account(), course.notice_day_for(line.day), accounts_in(household), scope)
+    line.is_from(
+      course.account(),
+      not course.is_unavoidable(line.day),
+      accounts_in(household),
+      scope,
+    )
   }
 
   prove accounts_in(unchanged) == bill.without(accounts_in(household), scope)

@@ -26,6 +26,8 @@ const notices = [
   Notice { length: 3, unit: :months },
 ]
 
+const trial_notices = [1, 2, 14, 60, 365]
+
 data Sample {
   price: Amount,
   later_prices: [(Amount, DayIndex)?; 3],
@@ -34,6 +36,7 @@ data Sample {
   period: Period,
   notice: u8,
   has_trial: Bool,
+  trial_notice: u8?,
   days_off: u8?,
   fee: (Amount, DayIndex?, Bool)?,
   discounts: [(Amount, u8, DayIndex?); 2],
@@ -60,6 +63,7 @@ fn Sample.entry(self, id: Size, today: Date) -> Entry {
     schedule: Schedule { first: calendar[@first].with_day(usual_day), period: @period, usual_day },
     notice: notices[@notice % 5],
     has_trial: @has_trial,
+    trial_notice: @trial_notice.map(index => trial_notices[index % 5]),
     off_since: @days_off.map(days => calendar[max(@first - days, 0)]),
     exit_fee: @fee.map(((amount, ends, is_per_renewal)) => ExitFee {
       amount,
@@ -143,9 +147,11 @@ fn live_with(decision: Decision?, terms: Subscription, today: Date, paused: [Dat
   choice = decision?.choice else Choice.keep
   given = decision?.notice_given else today
   renewals = model_renewals(terms.schedule)
-  var changed = renewals.filter(day => {
+  start = renewals.first_where(day => {
     length = terms.notice.length
-    deadline = if terms.notice.unit == :days {
+    deadline = if terms.has_trial and renewals.first() == day and terms.trial_notice is some(days) {
+      day.plus_days(-days)
+    } else if terms.notice.unit == :days {
       day.plus_days(-length)
     } else {
       day.plus_months(-length)
@@ -156,6 +162,8 @@ fn live_with(decision: Decision?, terms: Subscription, today: Date, paused: [Dat
     deadline is some(last_day) and given <= last_day and is_late_enough
   })
 
+  // Once a change has started, the renewals after it need no notice of their own.
+  var changed = renewals.filter(day => start is some(from) and from <= day)
   match choice {
     :keep => changed.clear()
     :pause(skipped) => changed.truncate(skipped)
@@ -239,7 +247,25 @@ fn model_total(entries: [Entry], today: Date, without: (Int, Stage)? = none) -> 
 test "every saving matches the model" (samples: [Sample; 3], today_index: DayIndex) {
   set_time_limit(120s)
   today = calendar[today_index]
-  entries = List.filled_by(3, id => samples[id].entry(id, today))
+  expect_savings_of_model(List.filled_by(3, id => samples[id].entry(id, today)), today)
+}
+
+// Days that are drawn apart seldom fall within a notice of each other.
+test "every saving matches the model near the end of a trial with its own notice" (
+  samples: [Sample; 3],
+  trials: [(u8, u8); 3],
+) {
+  set_time_limit(120s)
+  today = calendar[90]
+  entries = List.filled_by(3, id => {
+    (days, trial_notice) = trials[id]
+    Sample { ..samples[id], first: 80 + days % 40, has_trial: true, trial_notice }.entry(id, today)
+  })
+
+  expect_savings_of_model(entries, today)
+}
+
+fn expect_savings_of_model(entries: [Entry], today: Date) {
   planned = model_total(entries, today)
   whole = Ledger(entries, today, :every_change)
   expect whole.after() == planned
@@ -247,7 +273,7 @@ test "every saving matches the model" (samples: [Sample; 3], today_index: DayInd
     == model_total(entries.map(entry => Entry { subscription: entry.subscription }), today)
 
   for id in 0..3 {
-    var others = copy entries
+    var others: List<Entry> = entries
     others[id] = Entry { subscription: entries[id].subscription }
     expect Ledger(entries, today, :change_to(id)).saving() == model_total(others, today) - planned
     for stage in Stage.all {

@@ -18,9 +18,7 @@ fn pause_end(entry: Entry, today: Date) -> Date? {
 }
 
 spec fn can_start_on(day: Date, entry: Entry, today: Date) -> Bool {
-  entry.subscription.schedule.renews_on(day)
-    and entry.subscription.notice.is_in_time(today, day)
-    and day >= (pause_end(entry, today) else day)
+  entry.subscription.can_start_on(day, today, pause_end(entry, today))
 }
 
 pub fn soonest_start(entry: Entry, today: Date) -> Date {
@@ -29,12 +27,7 @@ pub fn soonest_start(entry: Entry, today: Date) -> Date {
     if can_start_on(day, entry, today) { result <= day }
   }
 
-  avoidable = entry.subscription.first_avoidable(today)
-  if pause_end(entry, today) is some(day) and avoidable < day {
-    entry.subscription.schedule.next(day)
-  } else {
-    avoidable
-  }
+  entry.subscription.first_avoidable(today, not_before: pause_end(entry, today))
 }
 
 // Lists the renewals that can be picked, from the soonest to any that's two years from today.
@@ -47,7 +40,7 @@ pub fn start_days(entry: Entry, today: Date) -> List<Date> {
 
   until = days_later(months_later(today, months_ahead), 1)
   entry.subscription.schedule.between(soonest_start(entry, today), until)
-    .filter(day => is_plausible(day))
+    .filter(day => is_plausible(day) and entry.subscription.is_in_time(today, day))
 }
 
 // Prices decide what a change saves, and never when it starts or what it costs to leave.

@@ -2,7 +2,6 @@
 import time { Date }
 import ./decision { Choice, Effect, Entry, Stage, effect_of }
 import ./forecast { Scope }
-import ./notice { Notice }
 import ./subscription { Subscription }
 
 // Canceling on or before `last_day` avoids the charge on `renewal`.
@@ -13,7 +12,7 @@ pub data Item { entry: Entry, deadline: Deadline? }
 
 spec fn is_left_to_avoid(day: Date, entry: Entry, today: Date) -> Bool {
   entry.subscription.schedule.renews_on(day)
-    and entry.subscription.notice.is_in_time(today, day)
+    and entry.subscription.is_in_time(today, day)
     and not is_arranged_off(day, entry, today)
     and not is_arranged_off(day, entry.after_pause(today), today)
 }
@@ -27,9 +26,7 @@ pub fn deadline_of(entry: Entry, today: Date) -> Deadline? {
   claim entry.is_done() or result?.renewal == terms.first_avoidable(today)
 
   // A deadline hasn't passed, and it's neither too late nor earlier than it has to be.
-  claim if result is some(deadline) {
-    deadline.last_day >= today and deadline.is_exact(terms.notice)
-  }
+  claim if result is some(deadline) { deadline.last_day >= today and deadline.is_exact(terms) }
 
   // It's for the first charge that can be avoided, and that notice hasn't stopped already.
   claim if result is some(deadline) { is_left_to_avoid(deadline.renewal, entry, today) }
@@ -41,13 +38,14 @@ pub fn deadline_of(entry: Entry, today: Date) -> Deadline? {
   arranged = if entry.is_done() { entry.effect(today) } else { Effect.unchanged }
   renewal = match arranged {
     :stopped(from, _) if from <= soonest => return none
-    :paused(from, until) if from <= soonest < until => until
+    :paused(from, until) if from <= soonest < until =>
+      entry.subscription.first_avoidable(today, not_before: until)
     else => soonest
   }
 
   rest = entry.after_pause(today)
   if rest.is_done() and rest.effect(today).service_on(renewal) == :off { return none }
-  Deadline { last_day: entry.subscription.notice.last_day_for(renewal), renewal }
+  Deadline { last_day: entry.subscription.last_day_for(renewal), renewal }
 }
 
 pub fn review_order(entries: [Entry], today: Date) -> List<Item> {
@@ -89,15 +87,15 @@ spec fn needs_notice(entry: Entry) -> Bool {
   }
 }
 
-spec fn Deadline.is_exact(self, notice: Notice) -> Bool {
-  every day: Date { notice.is_in_time(day, @renewal) == (day <= @last_day) }
+spec fn Deadline.is_exact(self, terms: Subscription) -> Bool {
+  every day: Date { terms.is_in_time(day, @renewal) == (day <= @last_day) }
 }
 
 // An errand has the effect that the saving counts on, and the last day that's in time for it.
 spec fn Errand.is_dated_right(self, today: Date) -> Bool {
   @effect == @entry.effect(today)
     and @effect.start() == @deadline.renewal
-    and @deadline.is_exact(@entry.subscription.notice)
+    and @deadline.is_exact(@entry.subscription)
     and @deadline.last_day >= @entry.notice_day(today)
 }
 
@@ -107,8 +105,8 @@ spec fn Errand.warns_if_missed(self, today: Date) -> Bool {
   terms = @entry.subscription
   intended = effect_of(decision.choice, terms, decision.decided_on, decision.earliest()).start()
     else return false
-  if @entry.is_done() or terms.notice.is_in_time(today, intended) { return @missed is none }
-  @missed is some(missed) and missed.renewal == intended and missed.is_exact(terms.notice)
+  if @entry.is_done() or terms.is_in_time(today, intended) { return @missed is none }
+  @missed is some(missed) and missed.renewal == intended and missed.is_exact(terms)
 }
 
 fn errand_for(entry: Entry, stage: Stage, today: Date) -> Errand? {
@@ -136,7 +134,7 @@ fn errand_for(entry: Entry, stage: Stage, today: Date) -> Errand? {
 
 fn deadline_for(entry: Entry, effect: Effect) -> Deadline? {
   renewal = try effect.start()
-  Deadline { last_day: entry.subscription.notice.last_day_for(renewal), renewal }
+  Deadline { last_day: entry.subscription.last_day_for(renewal), renewal }
 }
 
 pub fn errands(entries: [Entry], today: Date) -> List<Errand> {
@@ -179,7 +177,7 @@ pub proof fn waiting_for_the_deadline_costs_nothing(
   require today <= later
   claim if effect_of(choice, terms, today, not_before) returns planned
       and planned.start() is some(start)
-      and terms.notice.last_day_for(start) returns last_day
+      and terms.last_day_for(start) returns last_day
       and effect_of(choice, terms, later, not_before) returns arranged {
     if later <= last_day {
       arranged == planned

@@ -14,7 +14,7 @@ pub fn Rise.is_in_year_from(self, today: Date) -> Bool { @renewal < year_later(t
 
 spec fn Rise.is_dated_right(self, terms: Subscription) -> Bool {
   terms.schedule.renews_on(@renewal)
-    and every day: Date { terms.notice.is_in_time(day, @renewal) == (day <= @last_day) }
+    and every day: Date { terms.is_in_time(day, @renewal) == (day <= @last_day) }
 }
 
 pub fn coming_rises(entry: Entry, entries: [Entry], today: Date) -> List<Rise> {
@@ -64,7 +64,7 @@ fn rise_at(renewal: Date, course: Course, entries: [Entry], today: Date) -> Rise
 
   Rise {
     renewal,
-    last_day: terms.notice.last_day_for(renewal),
+    last_day: terms.last_day_for(renewal),
     price: if is_dearer { price } else { none },
     run_out,
   }

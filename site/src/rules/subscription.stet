@@ -2,7 +2,8 @@
 import json { Json }
 import time { Date }
 import ./bill
-import ./notice { Notice }
+import ./dates { days_later }
+import ./notice { Notice, NoticeLength }
 import ./schedule { Schedule }
 
 pub type Id = Int where it >= 0
@@ -31,6 +32,8 @@ pub data Subscription {
   notice: Notice = Notice {},
   // A free trial lasts until the schedule's first charge.
   has_trial: Bool = false,
+  // The days of notice for a change that starts at the trial's end, in place of the usual notice.
+  trial_notice: NoticeLength? = none,
   // After a pause or a stop, the service is off from this day until the schedule's first charge.
   off_since: Date? = none,
   exit_fee: ExitFee? = none,
@@ -73,14 +76,66 @@ pub fn Subscription.has_yet_to_restart(self, today: Date) -> Bool {
   @off_since is some(since) and since < @schedule.first and today < @schedule.first
 }
 
-// Returns the first renewal that notice on this day is in time for.
-pub fn Subscription.first_avoidable(self, given: Date) -> Date {
-  claim @schedule.renews_on(result) and @notice.is_in_time(given, result)
+// Returns the notice that a change needs, to start at this renewal.
+pub fn Subscription.notice_for(self, renewal: Date) -> Notice {
+  if @has_trial and renewal == @schedule.first and @trial_notice is some(length) {
+    Notice { length, unit: :days }
+  } else {
+    @notice
+  }
+}
+
+// Whether a change can start at this renewal. Notice that's in time for a trial's end may be too
+// late for the renewals just after it.
+pub fn Subscription.is_in_time(self, given: Date, renewal: Date) -> Bool {
+  @notice_for(renewal).is_in_time(given, renewal)
+}
+
+pub fn Subscription.last_day_for(self, renewal: Date) -> Date {
+  claim every day: Date { @is_in_time(day, renewal) == (day <= result) }
+
+  @notice_for(renewal).last_day_for(renewal)
+}
+
+pub spec fn Subscription.can_start_on(self, day: Date, given: Date, not_before: Date?) -> Bool {
+  @schedule.renews_on(day) and @is_in_time(given, day) and day >= (not_before else day)
+}
+
+// Returns the first renewal, from any day that has to be waited for, that notice is in time for.
+pub fn Subscription.first_avoidable(self, given: Date, not_before: Date? = none) -> Date {
+  claim @can_start_on(result, given, not_before)
   claim every day: Date {
-    if @schedule.renews_on(day) { @notice.is_in_time(given, day) == (day >= result) }
+    if @can_start_on(day, given, not_before) { result <= day }
   }
 
-  @schedule.next(@notice.runs_out(given))
+  claim every day: Date {
+    if not_before is none and @schedule.renews_on(day) {
+      @is_avoidable(day, given, none) == (day >= result)
+    }
+  }
+
+  if @can_leave_at_first(given, not_before) { return @schedule.first }
+  day_after = days_later(@schedule.first, 1)
+  @schedule.next(max(@notice.runs_out(given), max(day_after, not_before else day_after)))
+}
+
+fn Subscription.can_leave_at_first(self, given: Date, not_before: Date?) -> Bool {
+  first = @schedule.first
+  first >= (not_before else first) and @is_in_time(given, first)
+}
+
+// A change that starts at a trial's end avoids the renewals after it too, whatever their notice.
+pub fn Subscription.can_avoid(self, renewal: Date, given: Date, not_before: Date?) -> Bool {
+  claim result == @is_avoidable(renewal, given, not_before)
+
+  @is_in_time(given, renewal)
+    or (@schedule.first <= renewal and @can_leave_at_first(given, not_before))
+}
+
+// A charge is avoidable if notice is in time for it, or for a change that starts before it.
+pub spec fn Subscription.is_avoidable(self, renewal: Date, given: Date, not_before: Date?) -> Bool {
+  @is_in_time(given, renewal)
+    or any start: Date { start <= renewal and @can_start_on(start, given, not_before) }
 }
 
 // Leaving is free if there's no fee, at the end of a free trial, and once the term has ended.

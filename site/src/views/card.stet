@@ -81,8 +81,10 @@ fn deadline_to_meet(item: Item) -> Deadline? {
 
   effect = latest.effect(state.today)
   if latest.is_done() and effect is :stopped(_, _) { return none }
-  renewal = max(try effect.start(), soonest_start(item.entry, state.today))
-  Deadline { last_day: item.entry.subscription.notice.last_day_for(renewal), renewal }
+  terms = item.entry.subscription
+  from = max(try effect.start(), soonest_start(item.entry, state.today))
+  renewal = terms.first_avoidable(state.today, not_before: from)
+  Deadline { last_day: terms.last_day_for(renewal), renewal }
 }
 
 view DeadlineNote(deadline: Deadline) {
