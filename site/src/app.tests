@@ -1,6 +1,6 @@
 import test_tabs { BrowserTab, css, open_tab, role }
 import ./visits {
-  add_later_price, choose, decide, open_example, open_gym, open_net, open_tv_and_fiber, review,
+  add_later_price, choose, decide, open_example, open_gym, open_gym_on_trial, open_net, open_tv_and_fiber, review,
   show,
 }
 
@@ -140,6 +140,17 @@ test "the chart folds away only on a phone, where a button brings it back" {
   expect not tab.is_visible(css(".chart"))
   tab.click("Chart")
   expect tab.is_visible(css(".chart"))
+}
+
+test "on a phone, all four choices are in sight on a card with two notices" {
+  set_time_limit(120s)
+  tab = open_gym_on_trial()
+  tab.resize(390, 800)
+  expect tab.count(css(".choices .option")) == 4
+  expect_choices_in_sight(tab)
+  tab.press("c")
+  expect_choices_in_sight(tab)
+  expect not tab.overflows_horizontally(css("html"))
 }
 
 fn expect_choices_in_sight(tab: BrowserTab) {

@@ -60,6 +60,19 @@ pub fn open_gym() -> BrowserTab {
   tab
 }
 
+// Gym is $40 monthly after a trial that ends on March 8. It has 30 days' notice, a day's during the
+// trial, and a $100 exit fee that never lapses.
+pub fn open_gym_on_trial() -> BrowserTab {
+  tab = open_tab("/")
+  begin(tab, "Gym", "40", "2027-03-08")
+  tab.click("It's a free trial until then")
+  tab.type("Notice during the trial", "1")
+  tab.type("Notice needed", "30")
+  tab.type("Exit fee", "100")
+  tab.click("Save")
+  tab
+}
+
 pub fn plan(tab: BrowserTab, option: Str, day: Str) {
   choose(tab, option)
   tab.type("Takes effect", day)
@@ -81,6 +94,12 @@ pub fn start_new_review(tab: BrowserTab) {
   tab.click("Settings")
   tab.click("Start a new review")
   tab.click("Start it")
+}
+
+pub fn restore_from(tab: BrowserTab, contents: [u8]) {
+  tab.click("Settings")
+  tab.add_file("backup.json", "application/json", contents)
+  tab.type(css("input[type=file]"), "backup.json")
 }
 
 // Returns what the summary says the year costs.

@@ -5,7 +5,7 @@ import ./rules/dates { days_later }
 import ./rules/decision { Choice, Entry }
 import ./rules/notice { Notice }
 import ./rules/queue { Errand }
-import ./rules/subscription { ExitFee }
+import ./rules/subscription { ExitFee, Subscription }
 import ./state { money }
 
 pub fn days_left(last_day: Date, today: Date) -> Text {
@@ -47,7 +47,13 @@ pub fn price_terms(entry: Entry) -> Text {
   "{money(entry.next_price(state.today))} {entry.subscription.schedule.period.label}"
 }
 
-pub fn notice_terms(notice: Notice) -> Text {
+pub fn notices(terms: Subscription) -> Text {
+  usual = notice_terms(terms.notice)
+  if terms.trial_notice is none or not terms.is_in_trial(state.today) { return usual }
+  "{notice_terms(terms.notice_for(terms.schedule.first))} during the trial, then {usual}"
+}
+
+fn notice_terms(notice: Notice) -> Text {
   unit = if notice.unit == :days { "day" } else { "month" }
   if notice.length == 1 { "1 {unit}'s notice" } else { "{notice.length} {unit}s' notice" }
 }

@@ -164,7 +164,7 @@ view Terms(terms: Subscription) {
     if terms.schedule.period.unit == :months and terms.schedule.usual_day == 31 {
       <li><Icon name={icons.calendar}/>"Billed on the last day of the month"</li>
     }
-    <li><Icon name={icons.bell}/>{wording.notice_terms(terms.notice)}</li>
+    <li><Icon name={icons.bell}/>{wording.notices(terms)}</li>
     if terms.exit_fee is some(fee) {
       <li><Icon name={icons.door_open}/>{wording.fee_terms(fee)}</li>
     }

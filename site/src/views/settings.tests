@@ -1,16 +1,10 @@
 import test_tabs { BrowserTab, css, open_blank_tab, open_tab }
 import ../visits {
-  add_later_price, decide, open_example, open_name, open_tv_and_fiber, plan, return_after, review,
-  show,
+  add_later_price, decide, open_example, open_name, open_tv_and_fiber, plan, restore_from,
+  return_after, review, show,
 }
 
 with test_tabs
-
-fn restore_from(tab: BrowserTab, contents: [u8]) {
-  tab.click("Settings")
-  tab.add_file("backup.json", "application/json", contents)
-  tab.type(css("input[type=file]"), "backup.json")
-}
 
 test "a backup brings the review to another browser" {
   tab = open_example()

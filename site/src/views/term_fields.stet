@@ -47,6 +47,24 @@ pub view BillingFields(edit form: Form, problem: Problem?) {
     <label class="beside">
       <input type="checkbox" checked={edit @form.has_trial}/>"It's a free trial until then"
     </label>
+    if @form.has_trial {
+      <div>
+        <div class="joined">
+          <label>
+            "Notice during the trial"
+            <input
+              id="field-trial_notice"
+              inputmode="numeric"
+              placeholder="The usual notice"
+              aria-describedby="trial-notice-unit"
+              value={edit @form.trial_notice}
+            />
+          </label>
+          <span id="trial-notice-unit" class="beside">"days"</span>
+        </div>
+        <Message field={:trial_notice} problem={problem}/>
+      </div>
+    }
     if not @form.possible_days().is_empty() {
       <div class="whole">
         <label>
