@@ -4,6 +4,7 @@ import time { Date }
 import ./dates { days_later, year_later }
 import ./decision { Entry }
 import ./forecast { Course }
+import ./queue { deadline_of }
 import ./subscription { Cents, Discount, Subscription }
 
 // `renewal` is the first at this higher `price`, or without the discounts that have `run_out`.
@@ -15,6 +16,26 @@ pub fn Rise.is_in_year_from(self, today: Date) -> Bool { @renewal < year_later(t
 spec fn Rise.is_dated_right(self, terms: Subscription) -> Bool {
   terms.schedule.renews_on(@renewal)
     and every day: Date { terms.is_in_time(day, @renewal) == (day <= @last_day) }
+}
+
+// A rise that's too late for its own notice may still be avoided by leaving at a trial's end.
+pub fn Rise.last_day_in_trial(self, entry: Entry, today: Date) -> Date? {
+  spec terms = entry.subscription
+  claim if @is_dated_right(terms) and result is some(last_day) {
+    terms.is_in_trial(today)
+      and terms.trial_notice is not none
+      and today <= last_day
+      and terms.is_in_time(last_day, terms.schedule.first)
+  }
+
+  // Until a change is ticked off, nobody is told that it's too late for a rise they can avoid.
+  claim if @is_dated_right(terms) and not entry.is_done() and @last_day < today {
+    (result is not none) == entry.is_avoidable(@renewal, today)
+  }
+
+  if today <= @last_day { return none }
+  deadline = try deadline_of(entry, today)
+  if deadline.renewal <= @renewal { deadline.last_day } else { none }
 }
 
 pub fn coming_rises(entry: Entry, entries: [Entry], today: Date) -> List<Rise> {

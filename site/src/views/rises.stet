@@ -30,7 +30,9 @@ pub view Rises(entry: Entry) {
         <span class="icon-line"><Icon name={icons.trending_up}/></span>
         <span>
           <strong>"Rise on {locale.date(rise.renewal)}:"</strong>" {causes(rise)}. "
-          if rise.last_day < state.today {
+          if rise.last_day_in_trial(entry, state.today) is some(day) {
+            "Give notice by {locale.date(day)} to avoid it, by leaving at the trial's end."
+          } else if rise.last_day < state.today {
             "It's too late to give notice for it."
           } else {
             "Give notice by {locale.date(rise.last_day)} to avoid it."

@@ -1,8 +1,8 @@
 // A free trial that has its own notice.
 import test_tabs { BrowserTab, css, open_tab }
 import ../visits {
-  begin, choose, open_gym_on_trial, plan, restore_from, return_after, review, show, tick, try_edit,
-  years_cost,
+  add_later_price, begin, choose, open_gym_on_trial, plan, restore_from, return_after, review, show,
+  tick, try_edit, years_cost,
 }
 
 with test_tabs
@@ -160,6 +160,43 @@ test "a ticked downgrade's card gives no deadline that has passed, while the tri
   tab = return_after(first, 5)
   expect deadline(tab) == "Give notice by Saturday, Apr 3, 2027 to avoid the charge on May 8, 2027."
   expect queue(tab)[1] == "Give notice by Mar 7, 2027"
+}
+
+fn with_rise(from: Str, notice: Str) -> BrowserTab {
+  tab = open_gym_on_trial()
+  tab.click("Edit")
+  tab.type("Notice needed", notice)
+  add_later_price(tab, "45", from)
+  tab.click("Save")
+  tab
+}
+
+test "a rise has the notice of its own renewal, or the trial's once only that can avoid it" {
+  (from, notice, days, advice, can_be_planned) = each(
+    ("2027-03-08", "30", 0, "Give notice by Mar 7, 2027 to avoid it.", true),
+    ("2027-04-08", "35", 3, "Give notice by Mar 4, 2027 to avoid it.", true),
+    (
+      "2027-04-08",
+      "35",
+      4,
+      "Give notice by Mar 7, 2027 to avoid it, by leaving at the trial's end.",
+      false,
+    ),
+    ("2027-04-08", "35", 7, "It's too late to give notice for it.", false),
+  )
+
+  tab = return_after(with_rise(from, notice), days)
+  expect tab.texts(css(".rise"))[0].ends_with("the price goes up to $45.00. {advice}")
+  expect tab.is_visible("Cancel at the rise") == can_be_planned
+}
+
+test "once a pause is ticked off at the trial's end, the trial is no way out of a rise" {
+  tab = with_rise("2027-04-08", "60")
+  choose(tab, "Pause")
+  tab.type("Pause for", "1 renewal")
+  tick(tab, "Gym")
+  expect tab.texts(css(".rise"))
+    == ["Rise on Apr 8, 2027: the price goes up to $45.00. It's too late to give notice for it."]
 }
 
 test "when two tabs edit the two notices, both are kept" {
