@@ -1,7 +1,7 @@
 import test_tabs { BrowserTab, css, open_tab, role }
 import ./visits {
-  add_later_price, choose, decide, open_example, open_gym, open_gym_on_trial, open_net, open_tv_and_fiber, review,
-  show,
+  add_later_price, choose, decide, open_example, open_gym, open_gym_on_trial, open_net,
+  open_tv_and_fiber, review, show,
 }
 
 with test_tabs

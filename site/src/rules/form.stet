@@ -124,6 +124,8 @@ pub fn Form.merged(self, start: Form, latest: Form) -> Form {
   }
 
   claim if self == start { result == latest }
+  claim result.ended_trial == latest.ended_trial
+  claim latest.has_trial != start.has_trial or result.has_trial == @has_trial
 
   var merged = latest
   if @name != start.name { merged.name = @name }
@@ -190,6 +192,13 @@ pub fn Form.subscription(self, others: [Id]) -> Subscription {
       }
   }
 
+  // With the box unticked, all that's saved of a trial is one that has ended, and its own notice.
+  claim if succeeds {
+    is_kept = @ended_trial?.on == result.schedule.first
+    result.has_trial == (@has_trial or is_kept)
+      and (@has_trial or result.trial_notice == if is_kept { @ended_trial?.notice } else { none })
+  }
+
   name = unicode.trim(@name)
   if name.is_empty() { fail Problem { field: :title, message: "Give it a name." } }
   price = @price else fail Problem { field: :price, message: "Enter its price." }
@@ -222,6 +231,18 @@ pub proof fn ended_trial_stays_ended(terms: Subscription, today: Date, typed: Fo
   claim if Form.of(terms, today) returns opened
       and typed.merged(opened, opened).subscription(others) returns saved {
     saved.has_trial == (typed.has_trial or saved.schedule.first == terms.schedule.first)
+  }
+
+  // A trial that's kept with its box unticked keeps its notice too.
+  claim if Form.of(terms, today) returns opened
+      and typed.merged(opened, opened).subscription(others) returns saved {
+    typed.has_trial or not saved.has_trial or saved.trial_notice == terms.trial_notice
+  }
+
+  if Form.of(terms, today) returns opened {
+    prove opened.ended_trial == EndedTrial { on: terms.schedule.first, notice: terms.trial_notice }
+    merged = typed.merged(opened, opened)
+    prove merged.has_trial == typed.has_trial and merged.ended_trial == opened.ended_trial
   }
 }
 

@@ -1,5 +1,6 @@
 // The order in which to review the subscriptions, and the order in which to act on the review.
 import time { Date }
+import ./bill { Account, account_of, has_effect }
 import ./decision { Choice, Effect, Entry, Stage, effect_of }
 import ./forecast { Scope }
 import ./subscription { Subscription }
@@ -185,4 +186,31 @@ pub proof fn waiting_for_the_deadline_costs_nothing(
       arranged.start() is some(day) and day > start
     }
   }
+
+  // Notice that's given later is in time for nothing more.
+  prove every day: Date {
+    if terms.can_start_on(day, later, not_before) { terms.can_start_on(day, today, not_before) }
+  }
+}
+
+// Someone who cancels at a trial's end, by the day that the queue or the list gives for it, pays
+// nothing for that subscription on any day, whatever its usual notice and its exit fee.
+pub proof fn canceling_a_trial_in_time_is_free(
+  entry: Entry,
+  deadline: Deadline,
+  accounts: [Account],
+  today: Date,
+  day: Date,
+) {
+  spec terms = entry.subscription
+  spec trial_ends = terms.schedule.first
+
+  require terms.has_trial and has_effect(entry, today)
+  require deadline.renewal == trial_ends and deadline.is_exact(terms)
+  require entry.choice() is some(:cancel | :cancel_at_term_end)
+  require (entry.earliest() else trial_ends) <= trial_ends
+  require entry.notice_day(today) <= deadline.last_day
+
+  claim entry.effect(today) == :stopped(trial_ends, 0)
+  claim account_of(entry, today).due_on(day, accounts) == 0
 }

@@ -168,3 +168,33 @@ pub fn Subscription.fee_to_leave_at(self, renewal: Date) -> Int {
   if not fee.is_per_renewal { return fee.amount }
   fee.amount * @schedule.between(renewal, term_ends).size
 }
+
+// A trial's own notice counts at its end, whether it's shorter or longer, and nowhere else.
+pub proof fn trial_notice_counts_at_its_end(terms: Subscription, given: Date, renewal: Date) {
+  claim if terms.has_trial and terms.trial_notice is some(days) {
+    terms.is_in_time(given, terms.schedule.first)
+      == (time.days_between(given, terms.schedule.first) >= days)
+  }
+
+  claim if renewal != terms.schedule.first {
+    terms.is_in_time(given, renewal) == terms.notice.is_in_time(given, renewal)
+  }
+}
+
+// Without one, the usual notice alone gives each deadline, start and unavoidable charge.
+pub proof fn usual_notice_applies_otherwise(
+  terms: Subscription,
+  given: Date,
+  renewal: Date,
+  not_before: Date?,
+) {
+  require terms.trial_notice is none or not terms.has_trial
+
+  claim terms.notice_for(renewal) == terms.notice
+  claim terms.is_avoidable(renewal, given, not_before) == terms.notice.is_in_time(given, renewal)
+  claim if terms.first_avoidable(given, not_before: not_before) returns start
+      and terms.notice.runs_out(given) returns soonest
+      and terms.schedule.next(max(soonest, not_before else soonest)) returns usual {
+    start == usual
+  }
+}
