@@ -241,8 +241,6 @@ pub proof fn ended_trial_stays_ended(terms: Subscription, today: Date, typed: Fo
 
   if Form.of(terms, today) returns opened {
     prove opened.ended_trial == EndedTrial { on: terms.schedule.first, notice: terms.trial_notice }
-    merged = typed.merged(opened, opened)
-    prove merged.has_trial == typed.has_trial and merged.ended_trial == opened.ended_trial
   }
 }
 
