@@ -81,28 +81,38 @@ A provider's contract may say otherwise.
 
 ## The rules, and how they're checked
 
-The rules are in site/src/rules, which has no state or views. A proof covers every call that returns. It isn't proved that none panics, as deciding would with a clock set past 2199.
+The rules are in site/src/rules, which has no state or views. These limits apply to all of them:
 
-| Rule | Proved | Where the proof stops |
+- **The page itself is only tested.** That's reading today's date, what it passes to the rules, and all that it shows, copies or puts in the calendar. So are saving, undo, backups and two tabs at once. The calendar file hasn't been tried in a calendar app.
+- **Reading the form is only tested,** apart from the billing day and an ended trial. It isn't proved that an edit saves all that you typed, and one that settles a downgrade can lose a price or a discount (see REVIEWS.md).
+- **The proofs trust the terms and the day of notice.** That's the day you tick a change off, or today until you do. "I told them in time" records the first deadline that you missed. An edit works the dates out again from the new terms, so it can change which charges are unavoidable.
+- **It isn't proved that nothing panics.** Deciding would, with a clock set past 2199.
+
+| Rule | What's proved | What isn't |
 |-|-|-|
-| A saving is the difference between the year's charges without and with the change, to the cent. | The saving is that difference, for one change, for all of them, for a pause or the cancellation behind it with the other in place, and for an option that isn't chosen yet. The charges are written out separately in bill.stet, each at its own day's price and discounts, and with whether an exit fee falls in the year. A fee has the amount that its terms give. Each month's total has just that month's charges, and the breakdown by cause adds up to the saving. | Which cause an amount is put under is only tested, and so is each charge's being listed just once. |
-| An unavoidable charge never counts as saved. | A charge is marked as unavoidable just when its deadline passed before notice was given, and so did that of any trial's end before it. No change, to that subscription or another, lowers such a charge. From a pause's end, that's the notice of the cancellation behind it, which never saves a charge that its own notice was too late for. Until it's given, notice is taken to be today. Ticking a change off records the day and keeps the dates that were shown, which then stay put as the days pass. | Reading today's date is only tested. An edit works the dates out again from the new terms, and so can change which charges are unavoidable. |
-| Month-end billing stays right through short months. | For every period in months, each billed month has one renewal: on the usual day, or on the last if the month is too short. That includes quarters on the 31st and years on February 29. Periods in weeks ignore months. The year has each renewal once, and the form never guesses a billing day that's in doubt. | That the form accepts good terms, and reads the other fields rightly, is only tested. |
-| Canceling at a trial's end, by the day that's shown, costs nothing. | With notice by the queue's or the list's deadline for the trial's end, the cancellation starts there, and that subscription has no charge or fee on any day. A trial's own notice counts at its end, whether it's shorter or longer, and at no other renewal. | That the page shows that deadline is only tested. Notice counts once it's ticked off. Other subscriptions can still lose discounts. |
-| Without a trial's own notice, every date and figure is as before. | The usual notice alone then gives each deadline, each change's start and which charges are unavoidable. | That an empty field, an older household and an older backup have no such notice is only tested. |
-| A change starts as soon as it can, unless it's planned for later. | A pause, a downgrade or a cancellation starts at the first renewal that its notice is in time for, counting from any day that was picked, and from a pause's end for a cancellation behind one. A pause skips just as many renewals as were chosen. Waiting out a fee leaves at the first such renewal that's free of it. A ticked pause takes a cancellation on any day until it's over. | Which options the page offers is only tested, and so is when a picked day is kept or forgotten. |
-| A planned change alters no charge before the day that was picked. | It alters no earlier charge or fee, on any subscription, and the rule above about unavoidable charges covers it too. Prices have no part in its dates or its fee, and ticking it off keeps them. The days to pick from are just the renewals in the next two years that notice is still in time for, from any pause's end. | That the page offers those days, and passes on the one that's picked, is only tested. An edit that drops a change is as described above. |
-| A rise has its last day for notice. | Each one that's listed is on a renewal, today or later, and has just the last day that's in time for a change to start there. Until a change is ticked off, a rise that's past that day is given the trial's deadline just when it can still be avoided. | Which renewals are rises is only tested, by hand and against the slow model. So is when the trial's deadline is given after a tick. |
-| The queue goes by the last day to give notice. | It has each subscription once, in that order. Each deadline is for the first avoidable charge that notice hasn't already stopped. It's today or later, and counts back exactly the days or months of notice. | |
-| The result is a dated list. | It has each change once, in order of deadline. Each date is the last day in time for that change: notice on any day until then has the same effect, and after it the change starts later. A deadline counts as missed just when it's too late for the change as it was decided, and no notice was given. | The wording, the calendar file, and which of two changes a row's tick and saving belong to, are only tested. The file hasn't been tried in a calendar app. |
-| Decisions aren't lost, and tidying up changes no charge. | Deciding and ticking off touch only that subscription. An edit keeps its decision, except as described above. Renaming, settling a change and starting a new review leave the total that's due on every day to come as it was, both with all your changes and with just those that are ticked off. A new review removes only subscriptions that have stopped, and keeps just the changes that are under way. A cancellation outlasts the settling of its pause and still waits for its end, and the pause can't be unticked from under it. Only a change that's ticked off is ever over, and it is once its last date has passed. | Whether it's over on that date itself is only tested. So are keeping both of two tabs' edits, that each single renewal keeps its cost, and that the form changes no other term when you rename. A rename isn't covered if a backup was edited to hold a choice that its terms don't offer. |
-| An edit doesn't forget what has happened. | A pause that's over never skips another charge. Dropping a pause or a stop that's ticked off brings no discount back before the new billing date. Retyping the price as that of a downgrade that has begun keeps that price, and the discounts that it cost other subscriptions stay lost. | When a service comes back, and what a typed price means, are assumed as described above. Telling whether a price was retyped is only tested. |
-| No edit moves a ticked change's dates without your agreeing. | This is checked on every save, by comparing the dates before and after. It's proved that the check misses no move, in that subscription or another, and that a refused edit saves nothing. | That the page asks just when it should, shows those dates, and passes on only a yes, is only tested. A change that an edit drops isn't covered, except for the end of a pause that isn't over. |
-| A trial that has ended stays ended. | Its box opens unticked, and what's saved has a trial just if the box is ticked again or the date is untouched. One that's kept with its box unticked keeps its own notice. | That's for a form with no edits from another tab. |
+| A saving is the difference between the year's charges without and with the change, to the cent. | This holds for one change, for all of them together, and for an option that you haven't chosen yet. Each charge has its own day's price and discounts, and each exit fee has the amount in its terms. The monthly totals and the breakdown of a saving add up. | Which heading an amount goes under in the breakdown, and that Charges lists each charge just once, are only tested. |
+| An unavoidable charge never counts as saved. | A charge is unavoidable just when notice is too late for it, and for any trial's end before it. No change to any subscription lowers it. A cancellation behind a pause goes by its own notice. Ticking a change off keeps its dates, which then stay put as the days pass. | |
+| Month-end billing stays right through short months. | Each billed month has one renewal: on the usual day, or on the last if the month is too short. That includes quarters on the 31st and years on February 29. Billing by the week ignores months. The form never guesses a billing day that's in doubt. | |
+| Canceling at a trial's end, by the day that's shown, costs nothing. | With notice by the trial's deadline, that subscription has no charge or fee on any day. A trial's own notice counts at its end, whether it's shorter or longer, and at no other renewal. | A cancellation that's planned for later, or is behind a pause, doesn't start at the trial's end, so it may cost something. Other subscriptions can still lose discounts. |
+| Without a trial's own notice, every date and figure is as before. | The usual notice alone then decides each deadline, when each change starts, and which charges are unavoidable. | That an empty field, an older household and an older backup have no such notice is only tested. |
+| A change starts as soon as it can, unless it's planned for later. | It starts at the first renewal that its notice is in time for, but not before a day that you picked, or the end of a pause that it's behind. A pause skips as many renewals as you chose. Waiting out a fee leaves at the first such renewal that has no fee. You can cancel behind a ticked pause on any day until it's over. | When a picked day is kept or forgotten is only tested. |
+| A planned change alters no charge before the day that was picked. | This holds for every subscription's charges and fees. Prices never move its dates or its fee. The days to pick from are the renewals in the next two years that notice is still in time for. | That those days begin at a pause's end is only tested. |
+| A rise has its last day for notice. | Each rise that's listed is on a renewal still to come, with the last day to give notice for that renewal. If that day has gone and nothing is ticked off, it points to the trial's end just when leaving then still avoids it. | Finding the rises and their prices is only tested. So is pointing to the trial's end after a tick. |
+| The queue goes by the last day to give notice. | It has each subscription once, in that order. Each deadline is today or later, and is the last day for the first charge that you can still avoid and haven't already stopped. | The card works out its own deadline for a planned change, or while a fee is waited out. That's only tested. |
+| The result is a dated list. | It has each change once, in order of deadline. Notice on any day up to the deadline has the same effect, and after it the change starts later. An unticked change is marked as missed just when it's too late to start it as you decided. | Only the first missed deadline is named. When a subscription has two changes, giving each row the right tick and saving is only tested. |
+| Decisions aren't lost, except by the edits described above. | Deciding and ticking off touch only that subscription. A new review keeps the changes that are under way, and removes only subscriptions that have stopped. A cancellation outlasts the pause that it's behind, and that pause can't be unticked from under it. A change is over only if it's ticked off, and always is once its last date has passed. | Whether it's over on that date itself is only tested. |
+| Tidying up changes no charge. | Renaming, settling a change that's over, and starting a new review leave each coming day's total as it was. That holds with all your changes, and with just the ticked ones. | That each single renewal keeps its cost is only tested. Renaming isn't covered if a backup was edited to hold a choice that its terms don't offer. |
+| An edit doesn't forget what has happened. | A pause that's over never skips another charge. If an edit drops a ticked pause or stop, no discount comes back before the new billing date. If you retype the price as that of a downgrade that has begun, that price is kept, and the discounts that other subscriptions lost stay lost. | Clearing the plan or the fee's date can still drop a change that has happened. Telling whether a price was retyped is only tested. |
+| No edit moves a ticked change's dates without your agreeing. | This is checked on every save. It's proved that the check misses no move, in any subscription, and that a refused edit saves nothing. | An edit can drop a ticked change without asking, unless that ends a pause on another day. |
+| A trial that has ended stays ended. | Its box opens unticked. Saving keeps the trial just if you tick the box again or leave the date alone. With the box unticked, a trial that's kept keeps its own notice. | This isn't proved if another tab edits it while the form is open. |
 
-Savings are also compared with a slow model that lives through each day, for generated households (site/src/rules/model.tests). What the page passes to the rules, and all that it shows, is only tested, against figures worked out by hand. So are saving, undo, two tabs at once and backups.
+Savings are proved against charges that are written out separately, in bill.stet. Savings and rises are also compared with a slow model that lives through each day, for generated households (site/src/rules/model.tests). The page's tests use figures that were worked out by hand.
 
-Whenever a saved household or a backup is read, its amounts, the years of its charges, terms and decisions, its ids being distinct, and a second change's being a cancellation behind a ticked pause, are checked. The year of a decision or a tick is also checked when it's made. A backup that's edited by hand can still hold what the form would refuse, such as a downgrade with no plan. That does nothing, and editing the subscription clears it. Of two prices on one day, the first counts. Older households and backups still open, but going back to an older release would drop a trial's own notice, so the usual one would apply. Still older ones would drop later prices, the ends of discounts and the days that were picked, so a planned change would start at once. The oldest would also drop a cancellation that's behind a pause, or start it too soon.
+### Saved households and backups
+
+Each is checked as it's read: amounts and years have to be in range, ids distinct, and any second change a cancellation behind a ticked pause. A backup that's edited by hand can still hold what the form would refuse. A downgrade with no plan does nothing, and editing the subscription clears it. Of two prices on one day, the first counts.
+
+Older households and backups still open. But going back to an older release would drop a trial's own notice, so the usual one would apply. Still older ones would drop later prices, the ends of discounts and the days that were picked, so a planned change would start at once. The oldest would also drop a cancellation that's behind a pause, or start it too soon.
 
 ## Stet's parts
 
