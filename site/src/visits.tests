@@ -22,6 +22,20 @@ pub fn add_later_price(tab: BrowserTab, price: Str, from: Str) {
   tab.type(css("{row} input[type=date]"), from)
 }
 
+pub fn add_discount(tab: BrowserTab, amount: Str, needs: Str) {
+  tab.click("Add a discount")
+  row = ".discount:nth-child({tab.count(css(".discount"))} of .discount)"
+  tab.type(css("{row} input[inputmode]"), amount)
+  tab.type(css("{row} select"), needs)
+}
+
+// TV is $40 monthly from March 10, with a cheaper plan at $25. It has yet to be saved.
+pub fn begin_tv(tab: BrowserTab) -> BrowserTab {
+  begin(tab, "TV", "40", "2027-03-10")
+  tab.type("Cheaper plan's price", "25")
+  tab
+}
+
 // Net is $30 monthly from March 15, with 14 days' notice, and $55 from August 20.
 pub fn open_net() -> BrowserTab {
   tab = open_tab("/")
