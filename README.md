@@ -48,6 +48,13 @@ A provider's contract may say otherwise.
 - **A rise** is the first renewal at a higher price, or without a discount that has run out. The card gives each coming rise, and the last day to give notice for it, or says that it's too late. If only a change at the trial's end can still avoid it, the card says so, with that deadline. The queue marks a rise in the coming year, and keeps its order.
 - Rises follow the changes that you've ticked off, and no others. So there's none once the service has stopped, in the price of a plan that you've left, or for a discount that you'd already lost, and one that falls in a pause comes at its end.
 
+### Editing a downgrade that has begun
+
+- Moving the billing date past it settles it, which makes the cheaper plan the usual one. So does entering what you now pay as the price, which is any price as low as the plan's, or a lowered one with the plan cleared. A price that you haven't retyped never counts.
+- That edit keeps all that you type in it. A retyped price is what you now pay. A plan's price that's retyped with it is a new cheaper plan, and has to be below that price or a later one that you type. Retyped alone, it's what you now pay. Left alone, it's no longer offered.
+- Later prices and discounts that you add or change are the new plan's. The later prices that you leave untouched are dropped. If the plan doesn't count in bundles, so are the untouched discounts, and those that it earned elsewhere.
+- "It still counts in bundles" describes the plan that's being settled, even with its price cleared. If you enter a new cheaper plan, it describes that one.
+
 ### Planning a change
 
 - A pause, a downgrade or a cancellation starts as soon as it can, unless you pick a later renewal that notice is still in time for, up to two years ahead. For Cancel, and for Downgrade once its price is known, the next rise that can be picked is one press.
@@ -72,7 +79,6 @@ A provider's contract may say otherwise.
 - A subscription has one change at a time, apart from a cancellation behind a pause. Once a change is ticked off, it's locked until you untick it or it has run its course. So to cancel a ticked downgrade, untick it, or review it again once it has begun. Its card says so, and keeps its next deadline.
 - A ticked pause is in the calendar, marked as done and with no alarm, until the cancellation behind it is ticked off too. Other ticked changes are left out, and Copy has only what's left to do.
 - An edit drops a decision if it removes the plan or the term's end that was chosen, or moves the billing date past a pause or a stop that has begun, or past all of a pause that's ticked off. Any edit settles a pause that's over. It asks first only if that ends a ticked pause on another day. Otherwise the page says afterwards that the change is off the list, and Undo brings it back.
-- Once a downgrade has begun, moving the billing date past it makes the cheaper plan the usual one. So does entering what you now pay as the price, which is any price as low as the plan's, or a lowered one with the plan cleared. A price that you haven't retyped never counts. Later prices that you type in that same edit are taken to be the new plan's.
 - A paused or stopped service that's given a new billing date stays off until then, and earns no bundle discounts. Its card says so, and has a button for when it's already back.
 - If two tabs edit one subscription, each saves only the terms that it changed, and the later save wins where they clash. An editor that's open while another tab restores a backup saves to whichever subscription then has its id.
 - On a phone the chart is folded away, behind a button in the summary. A card's rises come below its four choices, so that those stay on the first screen.
@@ -84,7 +90,7 @@ A provider's contract may say otherwise.
 The rules are in site/src/rules, which has no state or views. These limits apply to all of them:
 
 - **The page itself is only tested.** That's reading today's date, what it passes to the rules, and all that it shows, copies or puts in the calendar. So are saving, undo, backups and two tabs at once. The calendar file hasn't been tried in a calendar app.
-- **Reading the form is only tested,** apart from the billing day and an ended trial. It isn't proved that an edit saves all that you typed, and one that settles a downgrade can lose a price or a discount (see REVIEWS.md).
+- **Reading the form is only tested,** apart from the billing day and an ended trial. So is telling which of its rows you added or changed.
 - **The proofs trust the terms and the day of notice.** That's the day you tick a change off, or today until you do. "I told them in time" records the first deadline that you missed. An edit works the dates out again from the new terms, so it can change which charges are unavoidable.
 - **It isn't proved that nothing panics.** Deciding would, with a clock set past 2199.
 
@@ -102,7 +108,8 @@ The rules are in site/src/rules, which has no state or views. These limits apply
 | The result is a dated list. | It has each change once, in order of deadline. Notice on any day up to the deadline has the same effect, and after it the change starts later. An unticked change is marked as missed just when it's too late to start it as you decided. | Only the first missed deadline is named. When a subscription has two changes, giving each row the right tick and saving is only tested. |
 | Decisions aren't lost, except by the edits described above. | Deciding and ticking off touch only that subscription. A new review keeps the changes that are under way, and removes only subscriptions that have stopped. A cancellation outlasts the pause that it's behind, and that pause can't be unticked from under it. A change is over only if it's ticked off, and always is once its last date has passed. | Whether it's over on that date itself is only tested. |
 | Tidying up changes no charge. | Renaming, settling a change that's over, and starting a new review leave each coming day's total as it was. That holds with all your changes, and with just the ticked ones. | That each single renewal keeps its cost is only tested. Renaming isn't covered if a backup was edited to hold a choice that its terms don't offer. |
-| An edit doesn't forget what has happened. | A pause that's over never skips another charge. If an edit drops a ticked pause or stop, no discount comes back before the new billing date. If you retype the price as that of a downgrade that has begun, that price is kept, and the discounts that other subscriptions lost stay lost. | Clearing the plan or the fee's date can still drop a change that has happened. Telling whether a price was retyped is only tested. |
+| An edit doesn't forget what has happened. | A pause that's over never skips another charge. If an edit drops a ticked pause or stop, no discount comes back before the new billing date. If you retype the price as that of a downgrade that has begun, that price is kept, and the discounts that other subscriptions lost stay lost. | Clearing the plan or the fee's date can still drop a change that has happened. |
+| An edit saves every price and discount that you type, or is refused. | The terms that the form gives are saved as they are, unless the edit settles a downgrade. Then the retyped price, the retyped plan, and each later price and discount that was added or changed are all kept. | The way from the fields to those terms is only tested, with drawn edits. So is each refusal. |
 | No edit moves a ticked change's dates without your agreeing. | This is checked on every save. It's proved that the check misses no move, in any subscription, and that a refused edit saves nothing. | An edit can drop a ticked change without asking, unless that ends a pause on another day. |
 | A trial that has ended stays ended. | Its box opens unticked. Saving keeps the trial just if you tick the box again or leave the date alone. With the box unticked, a trial that's kept keeps its own notice. | This isn't proved if another tab edits it while the form is open. |
 

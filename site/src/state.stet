@@ -6,6 +6,7 @@ import extra/undo { History }
 import ./rules/decision { Choice, Entry, Stage, Timing }
 import ./rules/example { add_example }
 import ./rules/forecast { Scope }
+import ./rules/form { Typed }
 import ./rules/household { Currency, Household }
 import ./rules/ledger { Ledger }
 import ./rules/moves { Move }
@@ -95,6 +96,7 @@ pub type SaveResult = saved(Id) | needs_agreement(List<Move>)
 // A subscription that another tab removed while it was being edited is added again.
 pub fn save(
   terms: Subscription,
+  typed: Typed,
   agreed: [Move],
   is_new: Bool = false,
   choice: Choice? = none,
@@ -104,7 +106,7 @@ pub fn save(
     if is_new or it.find(id) is none {
       id = it.add(terms)
     } else {
-      to_ask = it.correct(terms, agreed, day)
+      to_ask = it.correct(terms, typed, agreed, day)
       if not to_ask.is_empty() { return SaveResult.needs_agreement(to_ask) }
     }
 

@@ -76,10 +76,11 @@ fn enter(edit form: Form, step: Entering) {
 }
 
 // Saves the form as the editor does, and agrees to any dates that it moves.
-fn save(edit home: Household, draft: Form) {
-  terms = draft.subscription(others)
-  asked = home.correct(terms, [], today)
-  if not asked.is_empty() { expect home.correct(terms, asked, today).is_empty() }
+fn save(edit home: Household, draft: Form, opened: Form) {
+  (terms, typed) = (draft.subscription(others), draft.typed_since(opened, others))
+  home.check_edit(terms, typed, today)
+  asked = home.correct(terms, typed, [], today)
+  if not asked.is_empty() { expect home.correct(terms, typed, asked, today).is_empty() }
 }
 
 test "every price and discount that's typed is saved, unless the edit is refused" (
@@ -90,7 +91,7 @@ test "every price and discount that's typed is saved, unless the edit is refused
   opened = Form.of(home.entries[tv].subscription, today)
   var draft = copy opened
   for step in steps { enter(edit draft, step) }
-  save(edit home, draft) catch _ { return }
+  save(edit home, draft, opened) catch _ { return }
   saved = home.entries[tv].subscription
 
   for row in draft.later_prices {

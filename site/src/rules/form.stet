@@ -60,6 +60,15 @@ pub type Field =
 
 pub data Problem { field: Field, message: Text }
 
+// What an edit has typed, as against what it left alone. Of the rows, it has those that were added
+// or changed.
+pub data Typed {
+  price: Cents? = none,
+  later_prices: List<LaterPrice> = [],
+  discounts: List<Discount> = [],
+  keeps_bundles: Bool? = none,
+}
+
 fn amount_of(cents: Cents) -> Amount { Money.units(cents) }
 
 pub fn Form.of(terms: Subscription, today: Date) -> Form {
@@ -158,11 +167,30 @@ pub fn Form.merged(self, start: Form, latest: Form) -> Form {
 }
 
 pub fn Form.add_later_price(edit self) {
-  @later_prices.push(PriceRow { row: (@later_prices.last()?.row else 0) + 1 })
+  @later_prices.push(PriceRow { row: new_row(@later_prices.map(it => it.row)) })
 }
 
 pub fn Form.add_discount(edit self) {
-  @discounts.push(DiscountRow { row: (@discounts.last()?.row else 0) + 1 })
+  @discounts.push(DiscountRow { row: new_row(@discounts.map(it => it.row)) })
+}
+
+// Rows that were saved count up from 0 and new ones count down, so neither is taken for the other.
+fn new_row(rows: [Int]) -> Int { min(rows.min() else 0, 0) - 1 }
+
+pub fn Form.typed_since(self, start: Form, others: [Id]) -> Typed {
+  claim if self == Form { ..start, name: @name } { succeeds and result == Typed {} }
+  claim if succeeds {
+    result.price == if @price == start.price { none } else { @price?.units }
+  }
+
+  Typed {
+    price: if @price == start.price { none } else { @price?.units },
+    later_prices: later_prices_in(@later_prices.filter(row => not start.later_prices.has(row))),
+    discounts: @discounts
+      .filter(row => not start.discounts.has(row))
+      .map(it => it.discount(others)),
+    keeps_bundles: if @keeps_bundles == start.keeps_bundles { none } else { @keeps_bundles },
+  }
 }
 
 // A charge at the end of a short month doesn't say when longer months are billed. This lists the
@@ -202,7 +230,7 @@ pub fn Form.subscription(self, others: [Id]) -> Subscription {
   name = unicode.trim(@name)
   if name.is_empty() { fail Problem { field: :title, message: "Give it a name." } }
   price = @price else fail Problem { field: :price, message: "Enter its price." }
-  typed = @typed_later_prices()
+  typed = later_prices_in(@later_prices)
   (usual, later_prices) = @with_past_prices(price.units, typed)
 
   Subscription {
@@ -244,9 +272,9 @@ pub proof fn ended_trial_stays_ended(terms: Subscription, today: Date, typed: Fo
   }
 }
 
-fn Form.typed_later_prices(self) -> List<LaterPrice> {
+fn later_prices_in(rows: [PriceRow]) -> List<LaterPrice> {
   var prices = List<LaterPrice>()
-  for row in @later_prices {
+  for row in rows {
     (some(price), some(from)) = (row.price, row.from) else fail Problem {
       field: :later_prices,
       message: "Give each later price an amount and a day.",
@@ -332,17 +360,20 @@ fn DiscountRow.discount(self, others: [Id]) -> Discount {
 
 fn Form.is_plan_untouched(self) -> Bool { @cheaper_price.map(it => it.units) == @past_prices?.plan }
 
-fn highest(usual: Cents, later: [LaterPrice]) -> Amount {
+pub fn highest(usual: Cents, later: [LaterPrice]) -> Amount {
   amount_of(max(usual, later.map(it => it.price).max() else usual))
 }
 
 fn Form.cheaper_plan(self, highest_price: Amount) -> CheaperPlan? {
-  price = try @cheaper_price
-  if price >= highest_price {
+  plan = CheaperPlan { price: try @cheaper_price?.units, keeps_bundles: @keeps_bundles }
+  check_plan(plan, highest_price)
+  plan
+}
+
+pub fn check_plan(plan: CheaperPlan, highest_price: Amount) {
+  if plan.price >= highest_price.units {
     fail Problem { field: :cheaper, message: "This has to be less than {highest_price}." }
   }
-
-  CheaperPlan { price: price.units, keeps_bundles: @keeps_bundles }
 }
 
 fn check_year(day: Date?, field: Field) {

@@ -5,10 +5,11 @@ import time { Date }
 import ./arranged { is_billed_alike, pay_the_same_as_arranged }
 import ./bill { account_of, has_effect, has_effects, pay_the_same }
 import ./decision { Choice, Decision, Effect, Entry, Stage, Timing }
+import ./form { Typed, check_plan, highest }
 import ./ledger { Ledger }
 import ./moves { Move, keeps_dates, moves_between }
 import ./settling { adopted, are_settled, has_ended, removed, reopened, settled, unbundled }
-import ./subscription { Cents, CheaperPlan, Id, Subscription, is_plausible }
+import ./subscription { CheaperPlan, Id, Subscription, is_plausible }
 
 // Each of these has a hundred cents to its unit.
 pub type Currency = usd | eur | gbp | cad | aud | nzd | chf | inr
@@ -52,11 +53,18 @@ pub fn Household.add(edit self, terms: Subscription) -> Id {
   id
 }
 
+// Refuses a new plan that's only below a price which the same edit drops.
+pub fn Household.check_edit(self, terms: Subscription, typed: Typed, today: Date) {
+  settlement = settlement_by(@find(terms.id) else return, terms, typed, today) else return
+  check_plan(settlement.cheaper else return, highest(settlement.plan.price, typed.later_prices))
+}
+
 // Saves an edit, unless it moves a ticked change's dates in a way that hasn't been agreed. Then it
 // returns all the moves to ask about.
 pub fn Household.correct(
   edit self,
   terms: Subscription,
+  typed: Typed,
   agreed: [Move],
   today: Date,
 ) -> List<Move> {
@@ -67,7 +75,7 @@ pub fn Household.correct(
 
   // It's all saved or none of it is, and it's held back only for a move that wasn't agreed.
   claim if result.is_empty() {
-    is_edit_of(@entries, old @entries, terms, today)
+    is_edit_of(@entries, old @entries, terms, typed, today)
   } else {
     self == old self
   }
@@ -77,7 +85,7 @@ pub fn Household.correct(
 
   position = @position_of(terms.id) else return []
   var corrected = copy self
-  corrected.update(terms, today)
+  corrected.update(terms, today, typed: typed)
   found = moves_between(@entries[position], corrected.entries[position], today)
   if found.any(move => not agreed.has(move)) { return found }
   prove keeps_dates(@entries[position], corrected.entries[position], agreed, today)
@@ -94,12 +102,19 @@ pub fn Household.correct(
 }
 
 // A decision is kept, unless it no longer makes sense under the new terms.
-fn Household.update(edit self, terms: Subscription, today: Date) {
-  claim is_edit_of(@entries, old @entries, terms, today)
+fn Household.update(edit self, terms: Subscription, today: Date, typed: Typed = Typed {}) {
+  claim is_edit_of(@entries, old @entries, terms, typed, today)
+
+  // No price or discount that was typed is lost, whatever else the edit does.
+  claim every i, was in old @entries {
+    if was.subscription.id == terms.id {
+      keeps_what_was_typed(was.subscription, @entries[i].subscription, terms, typed)
+    }
+  }
 
   // A new name settles no downgrade, so `renaming_changes_no_charge` covers all that it does.
   claim every i, was in old @entries {
-    if was.subscription.id == terms.id and is_renaming(was, terms) {
+    if was.subscription.id == terms.id and is_renaming(was, terms) and typed == Typed {} {
       @entries == (old @entries).with_item_at(i, with_terms(was, terms, today))
     }
   }
@@ -163,23 +178,26 @@ fn Household.update(edit self, terms: Subscription, today: Date) {
     if was.subscription.id == terms.id
         and was.effect(today) returns :downgraded(from, plan)
         and from <= today
-        and retyped_price(was.subscription, terms, today) is some(price)
-        and price <= plan.price {
+        and typed.price is some(price)
+        and price <= plan.price
+        and typed.later_prices.all(it => it.from > today) {
       @entries[i].decision is none and @entries[i].subscription.price_on(today) == price
     }
   }
 
-  // The discounts that a downgrade has lost come back only at the full price, unless the edit says
-  // that the plan counts in bundles after all.
+  // The discounts that others lost to a downgrade come back only at the full price, unless the edit
+  // says that the plan counts in bundles after all.
   claim every i, was in old @entries {
     if was.subscription.id == terms.id
         and was.effect(today) returns :downgraded(from, plan)
         and from <= today
-        and not (plan.keeps_bundles or terms.cheaper?.keeps_bundles == true)
+        and not (plan.keeps_bundles or typed.keeps_bundles == true)
         and @entries[i].decision is none
-        and terms.later_price_on(today)?.from == was.subscription.later_price_on(today)?.from
+        and terms.price_on(today) == (typed.price else was.subscription.price_on(today))
         and @entries[i].subscription.price_on(today) < was.subscription.price_on(today) {
-      every other in @entries { other.subscription.discounts.all(it => it.needs != terms.id) }
+      every j, other in @entries {
+        j == i or other.subscription.discounts.all(it => it.needs != terms.id)
+      }
     }
   }
 
@@ -187,24 +205,16 @@ fn Household.update(edit self, terms: Subscription, today: Date) {
   prove every i, was in @entries { (was.subscription.id == terms.id) == (i == position) }
   spec unedited = @entries
   edit entry = @entries[position]
-
-  // A downgrade would start afresh at a later billing date, and earn its lost discounts until then.
-  is_on_cheaper_plan =
-    entry.effect(today) is :downgraded(from, _) and from <= today and from < terms.schedule.first
-  entered_plan = plan_entered_as_price(entry, terms, today)
-  old_terms = copy entry.subscription
+  settlement = settlement_by(entry, terms, typed, today)
   entry = with_terms(entry, terms, today)
 
-  if entered_plan is some(plan) {
-    @adopt(position, plan)
-    @entries[position].subscription =
-      with_new_offers(@entries[position].subscription, old_terms, terms, today)
-  } else if is_on_cheaper_plan and terms.cheaper is some(plan) {
-    @adopt(position, plan)
+  if settlement is some(found) {
+    @adopt(position, found.plan)
+    @entries[position].subscription = with_new_offers(@entries[position].subscription, found, typed)
   }
 
   spec saved = Subscription { ..terms, off_since: @entries[position].subscription.off_since }
-  prove @entries == edited(unedited, position, saved, today) by {
+  prove @entries == edited(unedited, position, saved, typed, today) by {
     cases unedited[position].choice() == :downgrade
   }
 }
@@ -363,31 +373,52 @@ spec fn is_ended_after_pause(was: Entry, effect: Effect) -> Bool {
   was.cancellation is not none and effect is :stopped(_, _)
 }
 
-spec fn is_edit_of(now: [Entry], was: [Entry], terms: Subscription, today: Date) -> Bool {
-  at = was.find_where(entry => entry.subscription.id == terms.id) else return now == was
-  now.size == was.size
-    and now
-      == edited(was, at, Subscription { ..terms, off_since: now[at].subscription.off_since }, today)
+// Either the terms are saved just as they were entered, or else all that was typed is carried over.
+spec fn keeps_what_was_typed(
+  was: Subscription,
+  now: Subscription,
+  terms: Subscription,
+  typed: Typed,
+) -> Bool {
+  if now == Subscription { ..terms, off_since: now.off_since } { return true }
+
+  has_plan = terms.cheaper is not some(plan)
+    or plan.price == was.cheaper?.price
+    or if typed.price is none { now.price == plan.price } else { now.cheaper == plan }
+
+  has_plan
+    and now.price == (typed.price else now.price)
+    and now.later_prices == typed.later_prices
+    and (now.discounts == typed.discounts or now.discounts == terms.discounts)
 }
 
-// An edit replaces one subscription's terms. If it moves the billing date past a downgrade that has
-// begun, or enters its price, that's settled.
-spec fn edited(entries: [Entry], at: Int, terms: Subscription, today: Date) -> List<Entry> {
-  (entry, effect) = (entries[at], entries[at].effect(today))
-  replaced = entries.with_item_at(at, what_is_kept(entry, terms, today))
-  if plan_entered_as_price(entry, terms, today) is some(plan) {
-    moved = adopted(replaced, at, plan)
-    subscription = with_new_offers(moved[at].subscription, entry.subscription, terms, today)
-    return moved.with_item_at(at, Entry { subscription })
-  }
+spec fn is_edit_of(
+  now: [Entry],
+  was: [Entry],
+  terms: Subscription,
+  typed: Typed,
+  today: Date,
+) -> Bool {
+  at = was.find_where(entry => entry.subscription.id == terms.id) else return now == was
+  if now.size != was.size { return false }
 
-  if entry.choice() == :downgrade
-      and is_left_behind(effect, terms, today)
-      and terms.cheaper is some(plan) {
-    adopted(replaced, at, plan)
-  } else {
-    replaced
-  }
+  saved = Subscription { ..terms, off_since: now[at].subscription.off_since }
+  now == edited(was, at, saved, typed, today)
+}
+
+// An edit replaces one subscription's terms, and may settle a downgrade that has begun.
+spec fn edited(
+  entries: [Entry],
+  at: Int,
+  terms: Subscription,
+  typed: Typed,
+  today: Date,
+) -> List<Entry> {
+  replaced = entries.with_item_at(at, what_is_kept(entries[at], terms, today))
+  settlement = settlement_by(entries[at], terms, typed, today) else return replaced
+  moved = adopted(replaced, at, settlement.plan)
+  subscription = with_new_offers(moved[at].subscription, settlement, typed)
+  moved.with_item_at(at, Entry { subscription })
 }
 
 spec fn what_is_kept(entry: Entry, terms: Subscription, today: Date) -> Entry {
@@ -433,51 +464,57 @@ fn would_repeat(entry: Entry, first_charge: Date, today: Date) -> Bool {
   }
 }
 
-// Once a downgrade has begun, someone may enter what they now pay as the price. That can't be the
-// full price if it's as low as the plan's, or if it has fallen and there's no cheaper plan left.
-fn plan_entered_as_price(entry: Entry, terms: Subscription, today: Date) -> CheaperPlan? {
+// The `plan` that an edit makes the usual one, and any that's `cheaper` still.
+data Settlement { plan: CheaperPlan, cheaper: CheaperPlan? }
+
+fn settlement_by(entry: Entry, terms: Subscription, typed: Typed, today: Date) -> Settlement? {
   // It leaves alone a downgrade that's still to come, or whose plan is still on offer for less.
-  claim if result is some(entered) {
+  claim if result is some(settlement) {
     entry.effect(today) is :downgraded(from, plan)
       and from <= today
-      and retyped_price(entry.subscription, terms, today) == entered.price
-      and entered.keeps_bundles == plan.keeps_bundles
-      and (terms.cheaper is none or entered.price <= plan.price)
+      and settlement.plan.price == (typed.price else terms.cheaper?.price else plan.price)
+      and (terms.cheaper is none
+        or from < terms.schedule.first
+        or (typed.price is some(price) and price <= plan.price))
   }
 
-  claim if entry.effect(today) is :downgraded(from, plan)
-      and from <= today
-      and retyped_price(entry.subscription, terms, today) is some(price) {
-    price > plan.price or result is not none
+  claim if entry.effect(today) is :downgraded(from, plan) and from <= today {
+    is_plans_price = typed.price is some(price) and price <= plan.price
+    is_left = terms.cheaper is not none and from < terms.schedule.first
+    result is not none or not (is_plans_price or is_left)
   }
 
   :downgraded(from, plan) = entry.effect(today) else return none
-  price = try retyped_price(entry.subscription, terms, today)
-  is_entered =
-    price <= plan.price or (price < entry.subscription.price_on(today) and terms.cheaper is none)
-  if from <= today and is_entered { CheaperPlan { ..plan, price } } else { none }
+  if today < from { return none }
+
+  // Someone may enter what they now pay as the price. That can't be the full price if it's as low
+  // as the plan's, or if it has fallen and there's no cheaper plan left.
+  is_entered = typed.price is some(paid)
+    and (paid <= plan.price
+      or (paid < entry.subscription.price_on(today) and terms.cheaper is none))
+
+  // A downgrade would start afresh at a later billing date, and earn its lost discounts until then.
+  is_outgrown = terms.cheaper is not none and from < terms.schedule.first
+  if not is_entered and not is_outgrown { return none }
+
+  // The plan's price and box describe the plan that's being settled, unless both prices are new.
+  price = typed.price else try terms.cheaper?.price
+  if typed.price is not none and terms.cheaper is some(offer) and offer.price != plan.price {
+    return Settlement { plan: CheaperPlan { ..plan, price }, cheaper: offer }
+  }
+
+  keeps_bundles = typed.keeps_bundles else plan.keeps_bundles
+  Settlement { plan: CheaperPlan { price, keeps_bundles }, cheaper: none }
 }
 
-// Returns today's price, if an edit has typed over it. Moving a later price's day isn't that.
-fn retyped_price(was: Subscription, now: Subscription, today: Date) -> Cents? {
-  is_same_one = now.later_price_on(today)?.from == was.later_price_on(today)?.from
-  price = now.price_on(today)
-  if is_same_one and price != was.price_on(today) { price } else { none }
-}
-
-// The edit that enters a plan's price may give that plan's own later prices, and one cheaper still.
-fn with_new_offers(
-  adopted: Subscription,
-  was: Subscription,
-  typed: Subscription,
-  today: Date,
-) -> Subscription {
-  claim result.price_on(today) == adopted.price
-
-  later_prices = typed.later_prices.filter(it => it.from > today and not was.later_prices.has(it))
-  is_cheaper = typed.cheaper is some(plan)
-    and (plan.price < adopted.price or later_prices.any(it => plan.price < it.price))
-  Subscription { ..adopted, later_prices, cheaper: if is_cheaper { typed.cheaper } else { none } }
+// What's typed in the edit that settles a downgrade belongs to the new plan.
+fn with_new_offers(adopted: Subscription, settlement: Settlement, typed: Typed) -> Subscription {
+  Subscription {
+    ..adopted,
+    later_prices: typed.later_prices,
+    discounts: if settlement.plan.keeps_bundles { adopted.discounts } else { typed.discounts },
+    cheaper: settlement.cheaper,
+  }
 }
 
 // A provider that was told to pause or stop still does, even if an edit drops the decision.

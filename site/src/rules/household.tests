@@ -135,7 +135,7 @@ test "entering the price of a downgrade that has begun changes no charge" {
   // The form insists that a cheaper plan costs less, so the old one has to be cleared or replaced.
   cheaper = each(none, some(CheaperPlan { price: 900, keeps_bundles: false }))
   terms = monthly(phone, "Phone", 2000, each("2027-03-20", "2027-04-20"))
-  home.update(Subscription { ..terms, cheaper }, april)
+  home.update(Subscription { ..terms, cheaper }, april, typed: Typed { price: 2000 })
   expect Ledger(home.entries, april, :every_change).after() == 12 * 2000 + 12 * 1500
   expect home.entries[phone].subscription.cheaper == cheaper
 }
@@ -147,7 +147,7 @@ test "a downgrade that has begun outlasts corrected prices, and can be left for 
   april = date("2027-04-01")
   terms = monthly(phone, "Phone", each(2900, 3200), "2027-03-20")
   cheaper = CheaperPlan { price: 2100, keeps_bundles: false }
-  home.update(Subscription { ..terms, cheaper }, april)
+  home.update(Subscription { ..terms, cheaper }, april, typed: Typed { price: terms.price })
   expect home.entries[phone].is_done()
   expect Ledger(home.entries, april, :every_change).after() == 12 * 2100 + 12 * 1500
   home.update(terms, april)
@@ -265,11 +265,11 @@ test "moving only a pause's end has to be agreed, and an unticked cancellation i
   var terms = copy home.entries[tv].subscription
   terms.schedule.period = :quarterly
   (march, december) = (date("2027-03-10"), date("2027-12-10"))
-  asked = home.correct(terms, [], today)
+  asked = home.correct(terms, Typed {}, [], today)
   expect asked
     == [Move { told: :paused(march, date("2027-06-10")), corrected: :paused(march, december) }]
   expect home == leaving_after_pause()
-  expect home.correct(terms, asked, today).is_empty()
+  expect home.correct(terms, Typed {}, asked, today).is_empty()
   expect home.entries[tv].latest(today).effect(today) == :stopped(december, 0)
 }
 
@@ -310,7 +310,7 @@ test "entering the plan's price keeps only the later prices that are typed with 
   var terms = Subscription { ..home.entries[0].subscription, price: 4000 }
   typed: List<LaterPrice> = if each(false, true) { [later(3800, "2028-01-01")] } else { [] }
   terms.later_prices += typed
-  home.update(terms, date("2027-04-01"))
+  home.update(terms, date("2027-04-01"), typed: Typed { price: 4000, later_prices: typed })
   expected = Subscription { ..monthly(0, "Net", 4000, "2027-03-15"), later_prices: typed }
   expect home.entries == [Entry { subscription: expected }]
 }

@@ -415,8 +415,10 @@ test "renaming, settling and a new review alter no renewal's cost under the tick
     entry = home.find(number % 3) else continue
     match step {
       :rename => {
-        form = Form { ..Form.of(entry.subscription, today), name: "Renamed" }
-        expect home.correct(form.subscription([0, 1, 2, 3]), [], today).is_empty()
+        opened = Form.of(entry.subscription, today)
+        form = Form { ..opened, name: "Renamed" }
+        typed = form.typed_since(opened, [0, 1, 2, 3])
+        expect home.correct(form.subscription([0, 1, 2, 3]), typed, [], today).is_empty()
       }
       :settle => home.settle(entry.subscription.id, today)
       :new_review => home.start_new_review(today)

@@ -5,7 +5,7 @@ import widgets/dialog
 import widgets/toasts
 import ../place { Purpose }
 import ../rules/decision { Choice, Effect }
-import ../rules/form { Form, Problem }
+import ../rules/form { Form, Problem, Typed }
 import ../rules/moves { Move }
 import ../rules/subscription { Id, Subscription }
 import ../state
@@ -74,13 +74,16 @@ pub view Editor(start: Form, purpose: Purpose) {
     @unedited = latest
   }
 
-  fn checked_terms() -> Subscription {
+  fn checked_terms() -> (Subscription, Typed) {
     if purpose == :downgrade and @draft.cheaper_price is none {
       fail Problem { field: :cheaper, message: "Enter its price." }
     }
 
     catch_up()
-    @draft.subscription(@others)
+    terms = @draft.subscription(@others)
+    typed = @draft.typed_since(@unedited, @others)
+    if purpose != :add { state.home.check_edit(terms, typed, state.today) }
+    (terms, typed)
   }
 
   // Another tab may change the dates while the question is open, and then it's asked again.
@@ -89,7 +92,7 @@ pub view Editor(start: Form, purpose: Purpose) {
 
     var agreed = List<Move>()
     loop {
-      terms = checked_terms() catch found {
+      (terms, typed) = checked_terms() catch found {
         Window.focus("field-{found.field.name}")
         @problem = found
         return
@@ -97,7 +100,7 @@ pub view Editor(start: Form, purpose: Purpose) {
 
       before = changes_to(start.id)
       choice: Choice? = if purpose == :downgrade { :downgrade } else { none }
-      match state.save(terms, agreed, is_new: purpose == :add, choice: choice) {
+      match state.save(terms, typed, agreed, is_new: purpose == :add, choice: choice) {
         :saved(id) => {
           warn_of_dropped(terms.name, before, changes_to(id))
           place.close_editor()
