@@ -1,7 +1,8 @@
 // Edits to a subscription whose downgrade has begun.
 import test_tabs { BrowserTab, css, open_tab }
 import ../visits {
-  add_discount, add_later_price, begin, begin_tv, choose, return_after, review, tick, years_cost,
+  add_discount, add_later_price, begin, begin_tv, choose, return_after, review, start_new_review,
+  tick, years_cost,
 }
 
 with test_tabs
@@ -86,4 +87,41 @@ test "a discount that the plan lost comes back only if its box is ticked" {
   add_discount(tab, "5", "Net")
   tab.click("Save")
   expect years_cost(tab) == cost
+}
+
+test "a later price that's typed by itself is a rise in the plan that has begun" {
+  first = begin_tv(open_tab("/"))
+  if each(false, true) { add_later_price(first, "55", "2027-12-01") }
+  tab = edit_once_downgraded(first)
+  add_later_price(tab, "30", "2027-09-01")
+  tab.click("Save")
+  for _ in 0..2 {
+    expect years_cost(tab) == "$335.00"
+    expect tab.texts(css(".rise")) == [
+      "Rise on Sep 10, 2027: the price goes up to $30.00. Give notice by Sep 9, 2027 to avoid it.",
+    ]
+    start_new_review(tab)
+  }
+}
+
+test "changing one of the old plan's later prices makes it the new plan's" {
+  first = begin_tv(open_tab("/"))
+  add_later_price(first, "55", "2027-12-01")
+  tab = edit_once_downgraded(first)
+  tab.type("Later price", "35")
+  tab.click("Save")
+  expect years_cost(tab) == "$340.00"  // 8 × 25 + 4 × 35
+}
+
+test "until the downgrade begins, a later price is the old plan's" {
+  (days, cost, badges) = each((8, "$300.00", 1), (9, "$330.00", 0))
+  first = begin_tv(open_tab("/"))
+  first.click("Save")
+  choose(first, "Downgrade")
+  tick(first, "TV")
+  tab = return_after(first, days)
+  tab.click("Edit")
+  add_later_price(tab, "30", "2027-09-01")
+  tab.click("Save")
+  expect years_cost(tab) == cost and tab.count(css(".queue .badge")) == badges
 }
