@@ -2,6 +2,7 @@
 import time { Date }
 import ./decision { Choice }
 import ./form { DiscountRow, Form, Money, PriceRow }
+import ./forecast { Course }
 import ./household { Household }
 import ./samples { date, monthly }
 import ./subscription { Cents, CheaperPlan, Discount, Id, LaterPrice, Subscription }
@@ -114,5 +115,27 @@ test "every price and discount that's typed is saved, unless the edit is refused
   // A plan's price is still the plan's, unless it's typed alone and has become the usual one.
   if draft.cheaper_price != opened.cheaper_price and draft.cheaper_price is some(plan) {
     expect saved.cheaper?.price == plan.units or (not is_price_typed and paid == plan.units)
+  }
+}
+
+test "a later price that's typed for a running service is charged, even after a new review" (
+  start: Start,
+  steps: [Entering; 4],
+) {
+  var home = Start { ..start, choice: each(Choice.downgrade, :keep) }.household()
+  opened = Form.of(home.entries[tv].subscription, today)
+  var draft = copy opened
+  for step in steps { enter(edit draft, step) }
+  save(edit home, draft, opened) catch _ { return }
+
+  for _ in 0..2 {
+    // With no other subscription beside it, nothing comes off its price.
+    course = Course(home.entries[tv], today)
+    for row in draft.later_prices {
+      if opened.later_prices.has(row) { continue }
+      expect row.from.map(day => course.charge(day, [])) == row.price?.units
+    }
+
+    home.start_new_review(today)
   }
 }
