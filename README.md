@@ -50,10 +50,12 @@ A provider's contract may say otherwise.
 
 ### Editing a downgrade that has begun
 
-- Moving the billing date past it settles it, which makes the cheaper plan the usual one. So does entering what you now pay as the price, which is any price as low as the plan's, or a lowered one with the plan cleared. A price that you haven't retyped never counts.
+- Moving the billing date past it, or adding or changing a later price, settles it, which makes the cheaper plan the usual one. So does entering what you now pay as the price, which is any price as low as the plan's, or a lowered one with the plan cleared. A price that you haven't retyped never counts.
 - That edit keeps all that you type in it. A retyped price is what you now pay. A plan's price that's retyped with it is a new cheaper plan, and has to be below that price or a later one that you type. Retyped alone, it's what you now pay. Left alone, it's no longer offered.
 - Later prices and discounts that you add or change are the new plan's. The later prices that you leave untouched are dropped. If the plan doesn't count in bundles, so are the untouched discounts, and those that it earned elsewhere.
 - "It still counts in bundles" describes the plan that's being settled, even with its price cleared. If you enter a new cheaper plan, it describes that one.
+- Clearing the plan without lowering the price doesn't settle it. You're then back on the old plan, with any later prices that you typed.
+- Until it begins, later prices are the old plan's. So is a discount that you type in an edit that doesn't settle it, and settling drops that if the plan doesn't count in bundles.
 
 ### Planning a change
 
@@ -109,7 +111,7 @@ The rules are in site/src/rules, which has no state or views. These limits apply
 | Decisions aren't lost, except by the edits described above. | Deciding and ticking off touch only that subscription. A new review keeps the changes that are under way, and removes only subscriptions that have stopped. A cancellation outlasts the pause that it's behind, and that pause can't be unticked from under it. A change is over only if it's ticked off, and always is once its last date has passed. | Whether it's over on that date itself is only tested. |
 | Tidying up changes no charge. | Renaming, settling a change that's over, and starting a new review leave each coming day's total as it was. That holds with all your changes, and with just the ticked ones. | That each single renewal keeps its cost is only tested. Renaming isn't covered if a backup was edited to hold a choice that its terms don't offer. |
 | An edit doesn't forget what has happened. | A pause that's over never skips another charge. If an edit drops a ticked pause or stop, no discount comes back before the new billing date. If you retype the price as that of a downgrade that has begun, that price is kept, and the discounts that other subscriptions lost stay lost. | Clearing the plan or the fee's date can still drop a change that has happened. |
-| An edit saves every price and discount that you type, or is refused. | The terms that the form gives are saved as they are, unless the edit settles a downgrade. Then the retyped price, the retyped plan, and each later price and discount that was added or changed are all kept. | The way from the fields to those terms is only tested, with drawn edits. So is each refusal. |
+| An edit saves every price and discount that you type, or is refused. | The terms that the form gives are saved as they are, unless the edit settles a downgrade. Then the retyped price, the retyped plan, and each later price and discount that was added or changed are all kept. A downgrade that has begun never outlasts a later price that's typed. | The way from the fields to those terms is only tested, with drawn edits. So is each refusal. |
 | No edit moves a ticked change's dates without your agreeing. | This is checked on every save. It's proved that the check misses no move, in any subscription, and that a refused edit saves nothing. | An edit can drop a ticked change without asking, unless that ends a pause on another day. |
 | A trial that has ended stays ended. | Its box opens unticked. Saving keeps the trial just if you tick the box again or leave the date alone. With the box unticked, a trial that's kept keeps its own notice. | This isn't proved if another tab edits it while the form is open. |
 

@@ -185,6 +185,16 @@ fn Household.update(edit self, terms: Subscription, today: Date, typed: Typed = 
     }
   }
 
+  // A downgrade that has begun never hides a later price that's typed.
+  claim every i, was in old @entries {
+    if was.subscription.id == terms.id
+        and was.effect(today) returns :downgraded(from, _)
+        and from <= today
+        and not typed.later_prices.is_empty() {
+      @entries[i].decision is none
+    }
+  }
+
   // The discounts that others lost to a downgrade come back only at the full price, unless the edit
   // says that the plan counts in bundles after all.
   claim every i, was in old @entries {
@@ -475,6 +485,7 @@ fn settlement_by(entry: Entry, terms: Subscription, typed: Typed, today: Date) -
       and settlement.plan.price == (typed.price else terms.cheaper?.price else plan.price)
       and (terms.cheaper is none
         or from < terms.schedule.first
+        or not typed.later_prices.is_empty()
         or (typed.price is some(price) and price <= plan.price))
   }
 
@@ -494,7 +505,9 @@ fn settlement_by(entry: Entry, terms: Subscription, typed: Typed, today: Date) -
       or (paid < entry.subscription.price_on(today) and terms.cheaper is none))
 
   // A downgrade would start afresh at a later billing date, and earn its lost discounts until then.
-  is_outgrown = terms.cheaper is not none and from < terms.schedule.first
+  // It would also hide a later price, since a cheaper plan has none of its own.
+  is_outgrown =
+    terms.cheaper is not none and (from < terms.schedule.first or not typed.later_prices.is_empty())
   if not is_entered and not is_outgrown { return none }
 
   // The plan's price and box describe the plan that's being settled, unless both prices are new.

@@ -296,13 +296,15 @@ test "settling a downgrade drops the old plan's later prices" {
 test "a price that isn't retyped is never taken for the plan's, however low it is" {
   var home = downgraded_before_a_rise()
   april = date("2027-04-01")
-  row = each(later(5500, "2027-08-20"), later(3500, "2027-03-20"))
-  home.update(
-    Subscription { ..home.entries[0].subscription, name: "Web", later_prices: [row] },
-    april,
-  )
+  terms = Subscription { ..home.entries[0].subscription, name: "Web" }
+  home.update(terms, april)
   expect home.entries[0].is_done()
   expect Ledger(home.entries, april, :every_change).after() == 12 * 4000
+
+  later_prices: List<LaterPrice> = [later(3500, "2027-03-20")]
+  home.update(Subscription { ..terms, later_prices }, april, typed: Typed { later_prices })
+  expect home.entries[0].subscription.price == 4000
+  expect Ledger(home.entries, april, :every_change).after() == 12 * 3500
 }
 
 test "entering the plan's price keeps only the later prices that are typed with it" {
