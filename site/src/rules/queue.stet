@@ -110,6 +110,27 @@ spec fn Errand.warns_if_missed(self, today: Date) -> Bool {
   @missed is some(missed) and missed.renewal == intended and missed.is_exact(terms)
 }
 
+// Returns the day of notice for someone who met a deadline that has passed, if there's no need to
+// ask them which day it was.
+pub fn Errand.day_told(self, today: Date) -> Date? {
+  spec terms = @entry.subscription
+
+  // Whichever deadline they met, the change has the dates and the fee that it had on that day.
+  claim if @warns_if_missed(today) and result is some(day) and @entry.decision is some(made) {
+    every told: Date {
+      if made.decided_on <= told
+          and effect_of(made.choice, terms, told, made.earliest()) returns real
+          and effect_of(made.choice, terms, day, made.earliest()) returns recorded
+          and real.start() is some(start)
+          and not terms.is_in_time(today, start) {
+        recorded == real
+      }
+    }
+  }
+
+  @missed?.last_day
+}
+
 fn errand_for(entry: Entry, stage: Stage, today: Date) -> Errand? {
   claim (result is not none) == needs_notice(entry)
   claim if result is some(errand) {

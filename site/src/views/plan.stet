@@ -103,7 +103,7 @@ view Missed(errand: Errand, missed: Deadline) {
     </p>
     <button
       class="small screen-only"
-      on.click={state.set_done_on(terms.id, errand.stage, missed.last_day)}
+      on.click={state.set_done_on(terms.id, errand.stage, errand.day_told(state.today) else return)}
     >
       "I told them in time"
     </button>
