@@ -75,7 +75,7 @@ A provider's contract may say otherwise.
 
 ## Other things you'll notice
 
-- Deciding isn't giving notice. If a deadline passes before you tick it off, the page says so and takes that charge out of the saving, unless you answer that you told them in time.
+- Deciding isn't giving notice. If a deadline passes before you tick it off, the page says so and takes that charge out of the saving, unless you answer that you told them in time. With one missed deadline, that's one press. With more, it asks which day you told them, from the day that you decided to today, and takes that as the day of notice.
 - A change's saving is worked out with your other changes in place. Two in one bundle may not add up to the total, so the list shows their overlap.
 - A charge at the end of a short month could belong to several billing days, so the form asks which.
 - A subscription has one change at a time, apart from a cancellation behind a pause. Once a change is ticked off, it's locked until you untick it or it has run its course. So to cancel a ticked downgrade, untick it, or review it again once it has begun. Its card says so, and keeps its next deadline.
@@ -93,7 +93,7 @@ The rules are in site/src/rules, which has no state or views. These limits apply
 
 - **The page itself is only tested.** That's reading today's date, what it passes to the rules, and all that it shows, copies or puts in the calendar. So are saving, undo, backups and two tabs at once. The calendar file hasn't been tried in a calendar app.
 - **Reading the form is only tested,** apart from the billing day and an ended trial. So is telling which of its rows you added or changed.
-- **The proofs trust the terms and the day of notice.** That's the day you tick a change off, or today until you do. "I told them in time" records the first deadline that you missed. An edit works the dates out again from the new terms, so it can change which charges are unavoidable.
+- **The proofs trust the terms and the day of notice.** That's the day you tick a change off, or today until you do. "I told them in time" records the deadline that you missed, or the day that you enter if you missed several. An edit works the dates out again from the new terms, so it can change which charges are unavoidable.
 - **It isn't proved that nothing panics.** Deciding would, with a clock set past 2199.
 
 | Rule | What's proved | What isn't |
@@ -108,6 +108,7 @@ The rules are in site/src/rules, which has no state or views. These limits apply
 | A rise has its last day for notice. | Each rise that's listed is on a renewal still to come, with the last day to give notice for that renewal. If that day has gone and nothing is ticked off, it points to the trial's end just when leaving then still avoids it. | Finding the rises and their prices is only tested. So is pointing to the trial's end after a tick. |
 | The queue goes by the last day to give notice. | It has each subscription once, in that order. Each deadline is today or later, and is the last day for the first charge that you can still avoid and haven't already stopped. | The card works out its own deadline for a planned change, or while a fee is waited out. That's only tested. |
 | The result is a dated list. | It has each change once, in order of deadline. Notice on any day up to the deadline has the same effect, and after it the change starts later. An unticked change is marked as missed just when it's too late to start it as you decided. | Only the first missed deadline is named. When a subscription has two changes, giving each row the right tick and saving is only tested. |
+| "I told them in time" never guesses which deadline you met. | If it doesn't ask, the day that it records gives the dates and the fee that notice for any passed deadline would have. Charges are unavoidable or not by the day that's recorded, as above. | That it's one press after one deadline, which days are refused, and passing on the day that you enter are only tested. |
 | Decisions aren't lost, except by the edits described above. | Deciding and ticking off touch only that subscription. A new review keeps the changes that are under way, and removes only subscriptions that have stopped. A cancellation outlasts the pause that it's behind, and that pause can't be unticked from under it. A change is over only if it's ticked off, and always is once its last date has passed. | Whether it's over on that date itself is only tested. |
 | Tidying up changes no charge. | Renaming, settling a change that's over, and starting a new review leave each coming day's total as it was. That holds with all your changes, and with just the ticked ones. | That each single renewal keeps its cost is only tested. Renaming isn't covered if a backup was edited to hold a choice that its terms don't offer. |
 | An edit doesn't forget what has happened. | A pause that's over never skips another charge. If an edit drops a ticked pause or stop, no discount comes back before the new billing date. If you retype the price as that of a downgrade that has begun, that price is kept, and the discounts that other subscriptions lost stay lost. | Clearing the plan or the fee's date can still drop a change that has happened. |

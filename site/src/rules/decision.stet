@@ -86,6 +86,8 @@ pub fn Decision.earliest(self) -> Date? {
   if @not_before is some(pause_ends) and picked < pause_ends { pause_ends } else { picked }
 }
 
+pub fn Decision.can_be_told_on(self, day: Date, today: Date) -> Bool { @decided_on <= day <= today }
+
 pub fn Effect.start(self) -> Date? {
   match self {
     :unchanged => none

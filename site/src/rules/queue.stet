@@ -1,6 +1,7 @@
 // The order in which to review the subscriptions, and the order in which to act on the review.
 import time { Date }
 import ./bill { Account, account_of, has_effect }
+import ./dates { days_later }
 import ./decision { Choice, Effect, Entry, Stage, effect_of }
 import ./forecast { Scope }
 import ./subscription { Subscription }
@@ -128,7 +129,49 @@ pub fn Errand.day_told(self, today: Date) -> Date? {
     }
   }
 
-  @missed?.last_day
+  (last_day, decision) = (try @missed?.last_day, try @entry.decision)
+  (choice, earliest, day_after) = (decision.choice, decision.earliest(), days_later(last_day, 1))
+  next = effect_of(choice, @entry.subscription, day_after, earliest)
+  if not @entry.subscription.is_in_time(today, try next.start()) { return none }
+
+  // Notice up to the missed deadline has one effect, and any later notice is still in time today.
+  prove every told: Date {
+    if @warns_if_missed(today)
+        and decision.decided_on <= told
+        and effect_of(choice, terms, told, earliest) returns real
+        and effect_of(choice, terms, last_day, earliest) returns recorded
+        and real.start() is some(start) {
+      if told <= last_day { recorded == real } else { terms.is_in_time(today, start) }
+    }
+  } by {
+    notice_in_time_is_alike(choice, terms, decision.decided_on, told, earliest)
+    notice_in_time_is_alike(choice, terms, decision.decided_on, last_day, earliest)
+    notice_in_time_is_alike(choice, terms, day_after, told, earliest)
+  }
+
+  last_day
+}
+
+proof fn notice_in_time_is_alike(
+  choice: Choice,
+  terms: Subscription,
+  sooner: Date,
+  later: Date,
+  not_before: Date?,
+) {
+  claim if sooner <= later
+      and effect_of(choice, terms, sooner, not_before) returns planned
+      and planned.start() is some(start)
+      and terms.is_in_time(later, start)
+      and effect_of(choice, terms, later, not_before) returns arranged {
+    arranged == planned
+  }
+
+  prove every day: Date {
+    if sooner <= later and terms.can_start_on(day, later, not_before) {
+      terms.can_start_on(day, sooner, not_before)
+    }
+  }
 }
 
 fn errand_for(entry: Entry, stage: Stage, today: Date) -> Errand? {

@@ -31,6 +31,7 @@ ol { margin: 0; padding: 0; list-style: none; }
 }
 
 .missed p { flex: 1 1 24rem; overflow-wrap: anywhere; }
+.day-told h2 { overflow-wrap: anywhere; }
 
 @media screen and (max-width: 40rem) {
   .errand { grid-template-columns: auto minmax(0, 1fr) auto; column-gap: 0.75rem; align-items: start; }

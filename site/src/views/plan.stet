@@ -1,6 +1,9 @@
 // The result of the review: who to tell by when, and the day on which each service stops.
 import locale
+import time { Date }
+import widgets/dialog
 import ../place
+import ../rules/decision { Decision }
 import ../rules/queue { Deadline, Errand }
 import ../state { money }
 import ../wording
@@ -93,8 +96,10 @@ pub view MissedDeadlines() {
 }
 
 view Missed(errand: Errand, missed: Deadline) {
+  var is_asking = false
+
   terms = errand.entry.subscription
-  choice = errand.entry.choice() else return
+  decision = errand.entry.decision else return
 
   <div class="missed" role="group" aria-label="Missed deadline for {terms.name}">
     <p>
@@ -103,12 +108,60 @@ view Missed(errand: Errand, missed: Deadline) {
     </p>
     <button
       class="small screen-only"
-      on.click={state.set_done_on(terms.id, errand.stage, errand.day_told(state.today) else return)}
+      on.click={
+        if errand.day_told(state.today) is some(day) {
+          state.set_done_on(terms.id, errand.stage, day)
+        } else {
+          @is_asking = true
+        }
+      }
     >
       "I told them in time"
     </button>
-    <button class="small screen-only" on.click={state.decide(terms.id, choice)}>
+    <button class="small screen-only" on.click={state.decide(terms.id, decision.choice)}>
       "I'll use the new date"
     </button>
   </div>
+  if @is_asking {
+    <DayTold
+      name={terms.name}
+      decision={decision}
+      on.answer={state.set_done_on(terms.id, errand.stage, value)}
+      on.close={@is_asking = false}
+    />
+  }
+}
+
+view DayTold(name: Str, decision: Decision, on.answer: Date, on.close) {
+  var day: Date? = none
+  var is_refused = false
+
+  fn answer() {
+    if @day is some(day) and decision.can_be_told_on(day, state.today) { return on.answer(day) }
+    @is_refused = true
+    Window.focus("field-day_told")
+  }
+
+  <dialog.Dialog class="day-told" aria-labelledby="day-told-title" on.close={on.close()}>
+    <form on.submit={answer()} on.input={@is_refused = false}>
+      <h2 id="day-told-title">"When did you tell {name}?"</h2>
+      <p class="muted">
+        "More than one deadline has passed, so the day decides what you still pay."
+      </p>
+      <div>
+        <label>
+          "Day you told them" <input id="field-day_told" type="date" autofocus value={edit @day}/>
+        </label>
+        if @is_refused {
+          <small class="field-error" role="alert">
+            "Enter a day from {locale.date(decision.decided_on)}, when you decided, to today."
+          </small>
+        }
+      </div>
+      <footer>
+        <button type="button" on.click={on.close()}>"Close"</button>
+        <button class="primary">"Save"</button>
+      </footer>
+    </form>
+  </dialog.Dialog>
 }
