@@ -76,6 +76,7 @@ A provider's contract may say otherwise.
 ## Other things you'll notice
 
 - Deciding isn't giving notice. If a deadline passes before you tick it off, the page says so and takes that charge out of the saving, unless you answer that you told them in time. With one missed deadline, that's one press. With more, it asks which day you told them, from the day that you decided to today, and takes that as the day of notice.
+- The shortcuts' letters do their usual jobs while a closed list on the card has the focus, and never pick from it. The arrow keys still pick, and so does any letter once the list is open.
 - A change's saving is worked out with your other changes in place. Two in one bundle may not add up to the total, so the list shows their overlap.
 - A charge at the end of a short month could belong to several billing days, so the form asks which.
 - A subscription has one change at a time, apart from a cancellation behind a pause. Once a change is ticked off, it's locked until you untick it or it has run its course. So to cancel a ticked downgrade, untick it, or review it again once it has begun. Its card says so, and keeps its next deadline.

@@ -1,7 +1,6 @@
 // A keep-or-cancel queue for a household's subscriptions.
 import locale
 import widgets/dialog
-import widgets/shortcuts
 import widgets/tabs
 import widgets/toasts
 import widgets/tooltips
@@ -18,12 +17,7 @@ import ./views/toolbar { Toolbar }
 import ./views/welcome { Welcome }
 
 view Page() {
-  var listener = shortcuts.Listener()
-
-  <div
-    class="page"
-    on.keydown={if @listener.press(event, keys.commands) is some(id) { keys.run(id) }}
-  >
+  <div class="page" on.keydown={keys.press(event)}>
     <header>
       <img src="/icon.svg" alt="" width="36" height="36"/>
       <hgroup>

@@ -23,11 +23,28 @@ fn can_decide(shortcut: Shortcut) -> Bool {
       or (shortcut is (:keep | :cancel) and entry.can_cancel_after_pause(state.today)))
 }
 
-pub live commands = Shortcut.all
+live commands = Shortcut.all
   .filter(shortcut => can_decide(shortcut) or not shortcut.is_decision)
   .map(shortcut => Command { id: shortcut, label: shortcut.label, keys: shortcut.keys })
 
-pub fn run(shortcut: Shortcut) {
+var listener = shortcuts.Listener()
+
+pub fn press(key: KeyEvent) {
+  if @listener.press(key, @commands) is some(shortcut) { run(shortcut) }
+}
+
+// A closed list counts as a text field, and would pick the option that begins with a letter. It
+// mustn't do that for a shortcut's letter, even one that has no job just now.
+pub fn press_in_list(key: KeyEvent) {
+  is_shortcut = Shortcut.all.any(shortcut => shortcut.keys == key.key.lower_ascii())
+  if not is_shortcut or not key.target_is_self or key.ctrl or key.meta or key.alt { return }
+
+  key.prevent_default()
+  key.stop_propagation()
+  press(KeyEvent { ..key, in_text_field: false })
+}
+
+fn run(shortcut: Shortcut) {
   match shortcut {
     :next => place.move_on()
     :add => place.start_adding()

@@ -2,6 +2,7 @@
 import icons { Icon }
 import locale
 import time { Date }
+import ../keys
 import ../place
 import ../rules/decision { Choice, Entry, Skipped, Timing, effect_of, longest_pause }
 import ../rules/planning { soonest_start, start_days }
@@ -140,7 +141,7 @@ view WaitingHint(entry: Entry, at_once: Int) {
 view PauseLength(id: Id, skipped: Skipped) {
   <label>
     "Pause for"
-    <select value={skipped} on.change={place.choose(id, :pause(value))}>
+    <select value={skipped} on.change={place.choose(id, :pause(value))} on.keydown={keys.press_in_list(event)}>
       for count in 1..=longest_pause {
         <option value="{count}">{count.with_noun("renewal", "renewals")}</option>
       }
@@ -162,6 +163,7 @@ view StartDay(entry: Entry, choice: Choice, start: Date) {
     <select
       value={picked}
       on.change={place.choose(entry.subscription.id, choice, timing: timing_for(value))}
+      on.keydown={keys.press_in_list(event)}
     >
       <option value="">"{locale.date(soonest)} (soonest)"</option>
       for day in later key day.day_number() { <option value="{day}">{locale.date(day)}</option> }
