@@ -1,11 +1,11 @@
 // Drawn edits, from the form to the household. Few amounts and days are used, so that they overlap.
 import time { Date }
 import ./decision { Choice }
-import ./form { DiscountRow, Form, Money, PriceRow }
+import ./form { Amount, Form, Money }
 import ./forecast { Course }
 import ./household { Household }
 import ./samples { date, monthly }
-import ./subscription { Cents, CheaperPlan, Discount, Id, LaterPrice, Subscription }
+import ./subscription { Cents, CheaperPlan, Discount, ExitFee, Id, LaterPrice, Subscription }
 
 const decided_on = date("2027-03-01")
 const today = date("2027-03-15")
@@ -15,6 +15,7 @@ const prices = [1500, 2500, 2700, 3000, 4000, 5500]
 const days = [date("2027-03-05"), date("2027-03-12"), today, date("2027-09-01"), date("2027-12-01")]
 
 fn price_at(index: u8) -> Cents { prices[index % 6] }
+fn amount_at(index: u8) -> Amount { Money.units(price_at(index)) }
 fn day_at(index: u8) -> Date { days[index % 5] }
 
 data Start { choice: Choice, later_prices: [u8?; 5], discounts: [u8?; 2], keeps_bundles: Bool }
@@ -33,6 +34,7 @@ fn Start.household(self) -> Household {
       amount: price_at(it / 2),
       needs: it % 2,
     })),
+    exit_fee: ExitFee { amount: 1000, term_ends: days[3], is_per_renewal: false },
     cheaper: CheaperPlan { price: 2500, keeps_bundles: @keeps_bundles },
   })
 
@@ -48,37 +50,53 @@ type Entering =
   | bundles
   | add_price(u8, u8)
   | change_price(u8, u8)
+  | move_price(u8, u8)
+  | remove_price(u8)
   | add_discount(u8, u8)
   | change_discount(u8, u8)
+  | remove_discount(u8)
+  | fee(u8)
+  | per_renewal
+
+// Returns the row at this place, if it's one that was saved. Each has its place as its key.
+fn place_of(row: u8, rows: [Int]) -> Size? { rows.find(row % 2) }
 
 fn enter(edit form: Form, step: Entering) {
+  price_rows = form.later_prices.map(it => it.row)
+  discount_rows = form.discounts.map(it => it.row)
   match step {
     :next_charge => form.first = date("2027-04-10")
-    :price(price) => form.price = Money.units(price_at(price))
-    :plan(price) => form.cheaper_price = price.map(it => Money.units(price_at(it)))
+    :price(price) => form.price = amount_at(price)
+    :plan(price) => form.cheaper_price = price.map(it => amount_at(it))
     :bundles => form.keeps_bundles = not form.keeps_bundles
     :add_price(price, day) => {
       form.add_later_price()
       edit row = form.later_prices[form.later_prices.size - 1]
-      (row.price, row.from) = (Money.units(price_at(price)), day_at(day))
+      (row.price, row.from) = (amount_at(price), day_at(day))
     }
-    :change_price(at, price) => if at < form.later_prices.size {
-      form.later_prices[at].price = Money.units(price_at(price))
-    }
+    :change_price(row, price) =>
+      form.later_prices[place_of(row, price_rows) else return].price = amount_at(price)
+    :move_price(row, day) =>
+      form.later_prices[place_of(row, price_rows) else return].from = day_at(day)
+    :remove_price(row) => _ = form.later_prices.remove(place_of(row, price_rows) else return)
     :add_discount(amount, needs) => {
       form.add_discount()
       edit row = form.discounts[form.discounts.size - 1]
-      (row.amount, row.needs) = (Money.units(price_at(amount)), needs % 2)
+      (row.amount, row.needs) = (amount_at(amount), needs % 2)
     }
-    :change_discount(at, amount) => if at < form.discounts.size {
-      form.discounts[at].amount = Money.units(price_at(amount))
-    }
+    :change_discount(row, amount) =>
+      form.discounts[place_of(row, discount_rows) else return].amount = amount_at(amount)
+    :remove_discount(row) => _ = form.discounts.remove(place_of(row, discount_rows) else return)
+    :fee(amount) => form.fee = amount_at(amount)
+    :per_renewal => form.is_fee_per_renewal = not form.is_fee_per_renewal
   }
 }
 
 // Saves the form as the editor does, and agrees to any dates that it moves.
 fn save(edit home: Household, draft: Form, opened: Form) {
-  (terms, typed) = (draft.subscription(others), draft.typed_since(opened, others))
+  latest = Form.of(home.entries[tv].subscription, today)
+  merged = draft.merged(opened, latest)
+  (terms, typed) = (merged.subscription(others), merged.typed_since(latest, others))
   home.check_edit(terms, typed, today)
   asked = home.correct(terms, typed, [], today)
   if not asked.is_empty() { expect home.correct(terms, typed, asked, today).is_empty() }
@@ -138,4 +156,58 @@ test "a later price that's typed for a running service is charged, even after a 
 
     home.start_new_review(today)
   }
+}
+
+// Says which tab takes a step, so that no row, amount or box is changed in both.
+fn Entering.tab(self, tabs: [Bool; 12]) -> Bool {
+  tabs[
+    match self {
+      :next_charge => 0
+      :price(_) => 1
+      :plan(_) => 2
+      :bundles => 3
+      :fee(_) => 4
+      :per_renewal => 5
+      :change_price(row, _) | :move_price(row, _) | :remove_price(row) => 6 + row % 2
+      :change_discount(row, _) | :remove_discount(row) => 8 + row % 2
+      :add_price(price, _) => 10 + price % 2
+      :add_discount(_, needs) => 10 + needs % 2
+    }
+  ]
+}
+
+// Returns the terms that still matter, with the discounts in one order.
+fn coming_terms(home: Household) -> Subscription {
+  terms = home.entries[tv].subscription
+  Subscription {
+    ..terms,
+    price: terms.price_on(today),
+    later_prices: terms.later_prices.filter(it => it.from > today),
+    discounts: terms.discounts.sorted_by(it => (it.needs, it.amount)),
+  }
+}
+
+test "different edits in two tabs come to the same as making them all in one" (
+  start: Start,
+  steps: [Entering; 6],
+  tabs: [Bool; 12],
+) {
+  var home = Start { ..start, choice: :keep }.household()
+  opened = Form.of(home.entries[tv].subscription, today)
+  var first = copy opened, second = copy opened, both = copy opened
+  for step in steps {
+    if step.tab(tabs) { enter(edit first, step) } else { enter(edit second, step) }
+    enter(edit both, step)
+  }
+
+  var in_one = copy home
+  save(edit in_one, both, opened) catch _ { return }
+  save(edit home, first, opened) catch _ { return }
+  save(edit home, second, opened) catch _ {
+    // A price whose day has come takes the usual one's place, so it may clash with any other.
+    expect first.later_prices.any(row => row.from is some(day) and day <= today)
+    return
+  }
+
+  expect coming_terms(home) == coming_terms(in_one)
 }
