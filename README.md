@@ -73,6 +73,17 @@ A provider's contract may say otherwise.
 - You can take the cancellation back on its card, or with K, after unticking it if need be. Until then, the pause can't be unticked.
 - The cancellation outlasts the pause's end, a new review, and an edit that settles the pause. It still waits for the day that the pause was to end, even if you've entered an earlier billing date. To leave sooner then, choose Keep, and Cancel afresh.
 
+### Two tabs that edit one subscription
+
+- Each saves only what it changed. Each later price, discount, amount and box counts separately. A notice goes with its unit, and a billing date with its usual day.
+- Where both changed the same one, the later save wins. For a later price or a discount that's the whole row, and removing it counts as a change. One that both add counts once.
+- **If the edits can't be combined, the second is refused, and says why.** Its form then has both, to put right and save again. That happens when:
+  - together they break one of the form's rules, such as two prices from one day, or a plan that's no longer cheaper;
+  - a row that you changed can't be recognized, since the other tab has changed both its amount and its day or service, or has removed it and added another;
+  - you'd replace a later price that the other tab has saved, and whose day has already come.
+- Removing a row and adding one with the same day, service or amount looks like changing it.
+- An editor that's open while another tab restores a backup saves to whichever subscription then has its id.
+
 ## Other things you'll notice
 
 - Deciding isn't giving notice. If a deadline passes before you tick it off, the page says so and takes that charge out of the saving, unless you answer that you told them in time. With one missed deadline, that's one press. With more, it asks which day you told them, from the day that you decided to today, and takes that as the day of notice.
@@ -83,7 +94,6 @@ A provider's contract may say otherwise.
 - A ticked pause is in the calendar, marked as done and with no alarm, until the cancellation behind it is ticked off too. Other ticked changes are left out, and Copy has only what's left to do.
 - An edit drops a decision if it removes the plan or the term's end that was chosen, or moves the billing date past a pause or a stop that has begun, or past all of a pause that's ticked off. Any edit settles a pause that's over. It asks first only if that ends a ticked pause on another day. Otherwise the page says afterwards that the change is off the list, and Undo brings it back.
 - A paused or stopped service that's given a new billing date stays off until then, and earns no bundle discounts. Its card says so, and has a button for when it's already back.
-- If two tabs edit one subscription, each saves only the terms that it changed, and the later save wins where they clash. An editor that's open while another tab restores a backup saves to whichever subscription then has its id.
 - On a phone the chart is folded away, behind a button in the summary. A card's rises come below its four choices, so that those stay on the first screen.
 - A discount that has run out leaves the card, and stays in the editor until you remove it.
 - A household has one currency. Amounts go up to 1,000,000, and years run from 1970 to 2199.
@@ -114,6 +124,7 @@ The rules are in site/src/rules, which has no state or views. These limits apply
 | Tidying up changes no charge. | Renaming, settling a change that's over, and starting a new review leave each coming day's total as it was. That holds with all your changes, and with just the ticked ones. | That each single renewal keeps its cost is only tested. Renaming isn't covered if a backup was edited to hold a choice that its terms don't offer. |
 | An edit doesn't forget what has happened. | A pause that's over never skips another charge. If an edit drops a ticked pause or stop, no discount comes back before the new billing date. If you retype the price as that of a downgrade that has begun, that price is kept, and the discounts that other subscriptions lost stay lost. | Clearing the plan or the fee's date can still drop a change that has happened. |
 | An edit saves every price and discount that you type, or is refused. | The terms that the form gives are saved as they are, unless the edit settles a downgrade. Then the retyped price, the retyped plan, and each later price and discount that was added or changed are all kept. A downgrade that has begun never outlasts a later price that's typed. | The way from the fields to those terms is only tested, with drawn edits. So is each refusal. |
+| One tab's save doesn't undo another's different edit. | The price, the fee, the plan's price and those two's boxes each take the later tab's value if it changed that one, and otherwise keep what's saved. | Combining later prices and discounts is only tested, with drawn edits against making them all in one tab. So are the other fields, the refusals, and a box whose amount the other tab has cleared. |
 | No edit moves a ticked change's dates without your agreeing. | This is checked on every save. It's proved that the check misses no move, in any subscription, and that a refused edit saves nothing. | An edit can drop a ticked change without asking, unless that ends a pause on another day. |
 | A trial that has ended stays ended. | Its box opens unticked. Saving keeps the trial just if you tick the box again or leave the date alone. With the box unticked, a trial that's kept keeps its own notice. | This isn't proved if another tab edits it while the form is open. |
 

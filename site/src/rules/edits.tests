@@ -1,7 +1,7 @@
 // Drawn edits, from the form to the household. Few amounts and days are used, so that they overlap.
 import time { Date }
 import ./decision { Choice }
-import ./form { Amount, Form, Money }
+import ./form { Amount, Form, Money, PriceRow }
 import ./forecast { Course }
 import ./household { Household }
 import ./samples { date, monthly }
@@ -92,11 +92,18 @@ fn enter(edit form: Form, step: Entering) {
   }
 }
 
+fn past_rows(form: Form) -> List<PriceRow> {
+  form.later_prices.filter(row => row.from is some(day) and day <= today)
+}
+
+fn has_past_row(form: Form) -> Bool { not past_rows(form).is_empty() }
+
 // Saves the form as the editor does, and agrees to any dates that it moves.
 fn save(edit home: Household, draft: Form, opened: Form) {
   latest = Form.of(home.entries[tv].subscription, today)
-  merged = draft.merged(opened, latest)
-  (terms, typed) = (merged.subscription(others), merged.typed_since(latest, others))
+  draft.check_merge(opened, latest)
+  terms = draft.merged(opened, latest).subscription(others)
+  typed = draft.typed_since(opened, others)
   home.check_edit(terms, typed, today)
   asked = home.correct(terms, typed, [], today)
   if not asked.is_empty() { expect home.correct(terms, typed, asked, today).is_empty() }
@@ -125,10 +132,9 @@ test "every price and discount that's typed is saved, unless the edit is refused
   }
 
   // A row whose day has come takes the place of the price above it.
-  has_past_row = draft.later_prices.any(row => row.from is some(day) and day <= today)
-  paid = if has_past_row { saved.price } else { saved.price_on(today) }
+  paid = if has_past_row(draft) { saved.price } else { saved.price_on(today) }
   is_price_typed = draft.price != opened.price
-  if is_price_typed and not has_past_row { expect paid == draft.price?.units }
+  if is_price_typed and not has_past_row(draft) { expect paid == draft.price?.units }
 
   // A plan's price is still the plan's, unless it's typed alone and has become the usual one.
   if draft.cheaper_price != opened.cheaper_price and draft.cheaper_price is some(plan) {
@@ -200,14 +206,30 @@ test "different edits in two tabs come to the same as making them all in one" (
     enter(edit both, step)
   }
 
+  // Once a discount has gone, one that was changed looks like one that was added. If the second tab
+  // adds just the same, those aren't different edits, and it counts once.
+  is_added_twice = second.discounts.any(
+    row => row.row < 0 and first.discounts.any(it => it.likeness(row) == :same)
+  )
+  is_removed = opened.discounts.any(row => first.discounts.all(it => it.row != row.row))
+  if is_added_twice and is_removed { return }
+
   var in_one = copy home
   save(edit in_one, both, opened) catch _ { return }
   save(edit home, first, opened) catch _ { return }
   save(edit home, second, opened) catch _ {
     // A price whose day has come takes the usual one's place, so it may clash with any other.
-    expect first.later_prices.any(row => row.from is some(day) and day <= today)
+    expect has_past_row(first) or (has_past_row(second) and first.price != opened.price)
     return
   }
 
-  expect coming_terms(home) == coming_terms(in_one)
+  // A row for the day of the price that's shown changes that same price, so the later save wins.
+  var expected = coming_terms(in_one)
+  is_shown_one = first.later_prices.any(row => row.from == opened.past_prices?.since)
+  if is_shown_one and (second.price != opened.price or has_past_row(second)) {
+    latest = past_rows(second).max_by(row => row.from?.day_number() else 0)
+    expected.price = (latest?.price else second.price)?.units else panic("it has no price")
+  }
+
+  expect coming_terms(home) == expected
 }

@@ -108,7 +108,7 @@ fn Household.update(edit self, terms: Subscription, today: Date, typed: Typed = 
   // No price or discount that was typed is lost, whatever else the edit does.
   claim every i, was in old @entries {
     if was.subscription.id == terms.id {
-      keeps_what_was_typed(was.subscription, @entries[i].subscription, terms, typed)
+      keeps_what_was_typed(@entries[i].subscription, terms, typed)
     }
   }
 
@@ -384,16 +384,11 @@ spec fn is_ended_after_pause(was: Entry, effect: Effect) -> Bool {
 }
 
 // Either the terms are saved just as they were entered, or else all that was typed is carried over.
-spec fn keeps_what_was_typed(
-  was: Subscription,
-  now: Subscription,
-  terms: Subscription,
-  typed: Typed,
-) -> Bool {
+spec fn keeps_what_was_typed(now: Subscription, terms: Subscription, typed: Typed) -> Bool {
   if now == Subscription { ..terms, off_since: now.off_since } { return true }
 
   has_plan = terms.cheaper is not some(plan)
-    or plan.price == was.cheaper?.price
+    or not typed.has_plan_price
     or if typed.price is none { now.price == plan.price } else { now.cheaper == plan }
 
   has_plan
@@ -512,8 +507,8 @@ fn settlement_by(entry: Entry, terms: Subscription, typed: Typed, today: Date) -
 
   // The plan's price and box describe the plan that's being settled, unless both prices are new.
   price = typed.price else try terms.cheaper?.price
-  if typed.price is not none and terms.cheaper is some(offer) and offer.price != plan.price {
-    return Settlement { plan: CheaperPlan { ..plan, price }, cheaper: offer }
+  if typed.price is not none and typed.has_plan_price {
+    return Settlement { plan: CheaperPlan { ..plan, price }, cheaper: terms.cheaper }
   }
 
   keeps_bundles = typed.keeps_bundles else plan.keeps_bundles

@@ -135,7 +135,8 @@ test "entering the price of a downgrade that has begun changes no charge" {
   // The form insists that a cheaper plan costs less, so the old one has to be cleared or replaced.
   cheaper = each(none, some(CheaperPlan { price: 900, keeps_bundles: false }))
   terms = monthly(phone, "Phone", 2000, each("2027-03-20", "2027-04-20"))
-  home.update(Subscription { ..terms, cheaper }, april, typed: Typed { price: 2000 })
+  typed = Typed { price: 2000, has_plan_price: cheaper is not none }
+  home.update(Subscription { ..terms, cheaper }, april, typed: typed)
   expect Ledger(home.entries, april, :every_change).after() == 12 * 2000 + 12 * 1500
   expect home.entries[phone].subscription.cheaper == cheaper
 }
@@ -147,7 +148,11 @@ test "a downgrade that has begun outlasts corrected prices, and can be left for 
   april = date("2027-04-01")
   terms = monthly(phone, "Phone", each(2900, 3200), "2027-03-20")
   cheaper = CheaperPlan { price: 2100, keeps_bundles: false }
-  home.update(Subscription { ..terms, cheaper }, april, typed: Typed { price: terms.price })
+  home.update(Subscription { ..terms, cheaper }, april, typed: Typed {
+    price: terms.price,
+    has_plan_price: true,
+  })
+
   expect home.entries[phone].is_done()
   expect Ledger(home.entries, april, :every_change).after() == 12 * 2100 + 12 * 1500
   home.update(terms, april)

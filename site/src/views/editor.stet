@@ -66,12 +66,14 @@ pub view Editor(start: Form, purpose: Purpose) {
     :downgrade => "Downgrade {start.name}"
   }
 
-  // Another tab may have changed the terms while this form was open.
+  // Another tab may have changed the terms while this form was open. If the two edits can't be
+  // combined, the form has both, and can be saved once the person has looked at it.
   fn catch_up() {
     entry = state.home.find(start.id else return) else return
-    latest = Form.of(entry.subscription, @opened_on)
-    @draft = @draft.merged(@unedited, latest)
+    (own, was, latest) = (copy @draft, copy @unedited, Form.of(entry.subscription, @opened_on))
+    @draft = own.merged(was, latest)
     @unedited = latest
+    own.check_merge(was, latest)
   }
 
   fn checked_terms() -> (Subscription, Typed) {
@@ -79,9 +81,10 @@ pub view Editor(start: Form, purpose: Purpose) {
       fail Problem { field: :cheaper, message: "Enter its price." }
     }
 
+    // What was typed here counts as typed, even if another tab has saved the same.
+    (own, was) = (copy @draft, copy @unedited)
     catch_up()
-    terms = @draft.subscription(@others)
-    typed = @draft.typed_since(@unedited, @others)
+    (terms, typed) = (@draft.subscription(@others), own.typed_since(was, @others))
     if purpose != :add { state.home.check_edit(terms, typed, state.today) }
     (terms, typed)
   }
