@@ -16,10 +16,6 @@ It's written in Stet, whose pages are experimental, and Chromium is the only bro
     stet prove          # proves the claims
     stet release        # writes the site to site/dist
 
-## Open questions
-
-- **Is a rise too late to avoid if the usual notice has been missed, but the trial can still be left?** The card says that it isn't, and gives the trial's deadline as the way to avoid it. The ticket for a trial's own notice didn't mention rises.
-
 ## How it's worked out
 
 A provider's contract may say otherwise.
@@ -45,7 +41,7 @@ A provider's contract may say otherwise.
 - A subscription can have several later prices, each with its own day. A renewal costs the latest one dated on or before it, or else the usual price. Discounts come off that, and exit fees don't change.
 - The queue and the card show the next renewal's price, under the changes that you've ticked off. That's the plan's price when a ticked downgrade makes it what the next renewal costs. Once a price's day has come, the editor shows it as the usual price, and retyping it there corrects it from that day.
 - A cheaper plan keeps its own price, which need only be below one of the subscription's prices. A past price counts for that only while you leave the plan's price as it is. Settling a downgrade drops the old plan's later prices.
-- **A rise** is the first renewal at a higher price, or without a discount that has run out. The card gives each coming rise, and the last day to give notice for it, or says that it's too late. If only a change at the trial's end can still avoid it, the card says so, with that deadline. The queue marks a rise in the coming year, and keeps its order.
+- **A rise** is the first renewal at a higher price, or without a discount that has run out. The card gives each coming rise, and the last day to give notice for it, or says that it's too late. If its usual notice has been missed but the trial can still be left, it isn't too late, and the card gives the trial's deadline. The queue marks a rise in the coming year, and keeps its order.
 - Rises follow the changes that you've ticked off, and no others. So there's none once the service has stopped, in the price of a plan that you've left, or for a discount that you'd already lost, and one that falls in a pause comes at its end.
 
 ### Editing a downgrade that has begun
@@ -98,12 +94,26 @@ A provider's contract may say otherwise.
 - A discount that has run out leaves the card, and stays in the editor until you remove it.
 - A household has one currency. Amounts go up to 1,000,000, and years run from 1970 to 2199.
 
+## Known limits
+
+- Unticking a change forgets its day of notice, so ticking it again later can move it. Undo brings the day back.
+- Pressing a choice that's already chosen decides it afresh. That clears a missed deadline's warning, and "I told them in time" with it.
+- Once a change that's planned for later is ticked off, the card no longer gives a trial's deadline, though the queue does. Nothing says that unticking it would let you leave for free.
+- Entering the day that a pause ends, with the trial's box still ticked, extends the trial. That waives the exit fee, without asking.
+- Some edits forget a ticked change, and only say so afterwards: moving the date past a stop that has happened, clearing the plan of a downgrade that has begun, or clearing a fee that's being waited out.
+- Once a downgrade has begun, typing just the plan's price as the price is refused until you clear the plan too. So is any other edit that leaves no price above the plan's.
+- To do doesn't tell you to ask for "no sooner" when a cancellation is behind a pause. A provider may stop it at once, and charge a fee that the saving doesn't count on.
+- Moving the billing date a day earlier can put a planned change a whole period later. Unless it's ticked off, the page doesn't ask.
+- A fee that's being waited out never turns urgent in the queue, even on the last day for notice.
+- Discarding a mistyped amount, such as "$45", leaves a false "This page has changed" bar. It can cover Save until you dismiss it.
+- With 40 weekly subscriptions whose fees per renewal run until 2199, a tick under To do takes seconds.
+
 ## The rules, and how they're checked
 
 The rules are in site/src/rules, which has no state or views. These limits apply to all of them:
 
-- **The page itself is only tested.** That's reading today's date, what it passes to the rules, and all that it shows, copies or puts in the calendar. So are saving, undo, backups and two tabs at once. The calendar file hasn't been tried in a calendar app.
-- **Reading the form is only tested,** apart from the billing day and an ended trial. So is telling which of its rows you added or changed.
+- **The page itself is only tested.** That's reading today's date, what it passes to the rules, and all that it shows, copies or puts in the calendar. So are saving, undo, backups, the keys and hearing of another tab's changes. The calendar file hasn't been tried in a calendar app.
+- **Reading the form is only tested,** apart from the billing day, an ended trial and whether the price was retyped.
 - **The proofs trust the terms and the day of notice.** That's the day you tick a change off, or today until you do. "I told them in time" records the deadline that you missed, or the day that you enter if you missed several. An edit works the dates out again from the new terms, so it can change which charges are unavoidable.
 - **It isn't proved that nothing panics.** Deciding would, with a clock set past 2199.
 
