@@ -48,9 +48,10 @@ pub fn by_month(ledger: Ledger, today: Date) -> List<MonthTotal> {
   last_month = last_day_of_year_from(today).year_month()
   var totals = today.year_month().through(last_month).map(month => MonthTotal { month })
   for i, line in ledger.lines {
+    // The months hold just the lines so far.
     invariant totals.sum(it => it.before) == ledger.lines[..i].sum(it => it.before)
 
-    // In both columns, the months hold just the lines so far.
+    // So they do in the other column.
     invariant totals.sum(it => it.after) == ledger.lines[..i].sum(it => it.after)
     invariant every at, total in totals {
       total.month.year * 12 + total.month.month == month_number(today) + at

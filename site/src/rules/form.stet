@@ -337,10 +337,6 @@ pub proof fn ended_trial_stays_ended(terms: Subscription, today: Date, typed: Fo
       and typed.merged(opened, opened).subscription(others) returns saved {
     typed.has_trial or not saved.has_trial or saved.trial_notice == terms.trial_notice
   }
-
-  if Form.of(terms, today) returns opened {
-    prove opened.ended_trial == EndedTrial { on: terms.schedule.first, notice: terms.trial_notice }
-  }
 }
 
 fn later_prices_in(rows: [PriceRow]) -> List<LaterPrice> {

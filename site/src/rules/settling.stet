@@ -123,9 +123,7 @@ pub proof fn settling_spares_the_rest(entries: [Entry], at: Int, today: Date) {
     }
   } else {
     // Nothing is removed, so every entry keeps its place.
-    prove every i in 0..entries.size { becomes(entries[i], after[i], i == at, today) } by {
-      discounts_move_no_date(entries[i], id, today)
-    }
+    prove every i in 0..entries.size { becomes(entries[i], after[i], i == at, today) }
   }
 }
 
