@@ -132,9 +132,9 @@ The rules are in site/src/rules, which has no state or views. These limits apply
 | "I told them in time" never guesses which deadline you met. | If it doesn't ask, the day that it records gives the dates and the fee that notice for any passed deadline would have. Charges are unavoidable or not by the day that's recorded, as above. | That it's one press after one deadline, which days are refused, and passing on the day that you enter are only tested. |
 | Decisions aren't lost, except by the edits described above. | Deciding and ticking off touch only that subscription. A new review keeps the changes that are under way, and removes only subscriptions that have stopped. A cancellation outlasts the pause that it's behind, and that pause can't be unticked from under it. A change is over only if it's ticked off, and always is once its last date has passed. | Whether it's over on that date itself is only tested. |
 | Tidying up changes no charge. | Renaming, settling a change that's over, and starting a new review leave each coming day's total as it was. That holds with all your changes, and with just the ticked ones. | That each single renewal keeps its cost is only tested. Renaming isn't covered if a backup was edited to hold a choice that its terms don't offer. |
-| An edit doesn't forget what has happened. | A pause that's over never skips another charge. If an edit drops a ticked pause or stop, no discount comes back before the new billing date. If you retype the price as that of a downgrade that has begun, that price is kept, and the discounts that other subscriptions lost stay lost. | Clearing the plan or the fee's date can still drop a change that has happened. |
+| An edit doesn't forget what has happened. | A pause that's over never skips another charge. If an edit drops a ticked pause or stop, no discount comes back before the new billing date. If you retype the price as that of a downgrade that has begun, that price is kept, and the discounts that other subscriptions lost stay lost, unless you tick that it counts in bundles. | Clearing the plan or the fee's date can still drop a change that has happened. |
 | An edit saves every price and discount that you type, or is refused. | The terms that the form gives are saved as they are, unless the edit settles a downgrade. Then the retyped price, the retyped plan, and each later price and discount that was added or changed are all kept. A downgrade that has begun never outlasts a later price that's typed. | The way from the fields to those terms is only tested, with drawn edits. So is each refusal. |
-| One tab's save doesn't undo another's different edit. | The price, the fee, the plan's price and those two's boxes each take the later tab's value if it changed that one, and otherwise keep what's saved. | Combining later prices and discounts is only tested, with drawn edits against making them all in one tab. So are the other fields, the refusals, and a box whose amount the other tab has cleared. |
+| One tab's save doesn't undo another's different edit. | The price, the fee, the fee's box, the plan's price and the plan's box each take the later tab's value if it changed that one, and otherwise keep what's saved. | Combining later prices and discounts is only tested, with drawn edits against making them all in one tab. So are the other fields, the refusals, and a box whose amount the other tab has cleared. |
 | No edit moves a ticked change's dates without your agreeing. | This is checked on every save. It's proved that the check misses no move, in any subscription, and that a refused edit saves nothing. | An edit can drop a ticked change without asking, unless that ends a pause on another day. |
 | A trial that has ended stays ended. | Its box opens unticked. Saving keeps the trial just if you tick the box again or leave the date alone. With the box unticked, a trial that's kept keeps its own notice. | This isn't proved if another tab edits it while the form is open. |
 

@@ -478,6 +478,7 @@ fn settlement_by(entry: Entry, terms: Subscription, typed: Typed, today: Date) -
     entry.effect(today) is :downgraded(from, plan)
       and from <= today
       and settlement.plan.price == (typed.price else terms.cheaper?.price else plan.price)
+      and (settlement.plan.keeps_bundles == plan.keeps_bundles or typed.keeps_bundles is not none)
       and (terms.cheaper is none
         or from < terms.schedule.first
         or not typed.later_prices.is_empty()

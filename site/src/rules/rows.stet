@@ -23,6 +23,7 @@ pub fn combined<R: Row + Equal + Copy + Owned>(own: [R], start: [R], latest: [R]
   // Of two rows that are just alike, the other tab is taken to have changed the one that's left.
   touched = start.filter(row => not own.has(row))
   origins = origins_of(latest, touched + start.filter(row => own.has(row)))
+  traced = origins.values().map(row => row.number())
 
   var rows = List<R>(), unplaced = own.filter(row => not start.has(row))
   var has_unknown_row = false
@@ -32,9 +33,7 @@ pub fn combined<R: Row + Equal + Copy + Owned>(own: [R], start: [R], latest: [R]
       unplaced.find_where(it => it.number() == was.number())
     } else {
       // A row that both tabs have entered counts once, unless this one belongs elsewhere.
-      unplaced.find_where(
-        it => it.likeness(row) == :same and origins.all((_, old_row) => old_row.number() != it.number())
-      )
+      unplaced.find_where(it => it.likeness(row) == :same and not traced.has(it.number()))
     }
 
     if at is some(found) {

@@ -141,7 +141,11 @@ view WaitingHint(entry: Entry, at_once: Int) {
 view PauseLength(id: Id, skipped: Skipped) {
   <label>
     "Pause for"
-    <select value={skipped} on.change={place.choose(id, :pause(value))} on.keydown={keys.press_in_list(event)}>
+    <select
+      value={skipped}
+      on.change={place.choose(id, :pause(value))}
+      on.keydown={keys.press_in_list(event)}
+    >
       for count in 1..=longest_pause {
         <option value="{count}">{count.with_noun("renewal", "renewals")}</option>
       }
