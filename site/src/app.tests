@@ -1,7 +1,7 @@
 import test_tabs { BrowserTab, css, open_tab, role }
 import ./visits {
-  add_later_price, choose, decide, open_example, open_gym, open_gym_on_trial, open_net,
-  open_tv_and_fiber, review, show,
+  add_discount, add_later_price, choose, decide, open_example, open_gym, open_gym_on_trial,
+  open_net, open_tv_and_fiber, review, show,
 }
 
 with test_tabs
@@ -78,13 +78,13 @@ test "a phone's first screen has the saving, the deadline and all four choices, 
   set_time_limit(120s)
   tab = open_example()
   tab.resize(390, 800)
-  expect tab.texts(css(".saving, .deadline strong, .choices small")) == [
+  expect tab.texts(css(".saving, .deadline strong, .choices .option")) == [
     "$0.00",
     "Tuesday, Mar 2, 2027",
-    "$1,027.00 for the year",
-    "Saves $118.50",
-    "Enter a price",
-    "Saves $1,027.00",
+    "Keep $1,027.00 for the year",
+    "Pause Saves $118.50",
+    "Downgrade Enter a price",
+    "Cancel Saves $1,027.00",
   ]
   expect_choices_in_sight(tab)
 }
@@ -107,9 +107,7 @@ fn open_crowded_card() -> BrowserTab {
   review(tab, "Ironworks Gym")
   tab.click("Edit")
   add_later_price(tab, "55", "2027-08-20")
-  tab.click("Add a discount")
-  tab.type("Off each charge", "8")
-  tab.type("While you have", "Lantern TV")
+  add_discount(tab, "8", "Lantern TV")
   tab.type("Ends on, if ever", "2027-07-15")
   tab.click("Save")
   expect tab.count(css(".waiting")) == 1

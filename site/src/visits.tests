@@ -1,6 +1,8 @@
 // Helpers that the page's tests share. Their clock starts on March 1, 2027.
 import test_tabs { BrowserTab, css, open_tab, wait }
 
+pub const trial_box = "It's a free trial until then"
+
 pub fn open_example() -> BrowserTab {
   tab = open_tab("/")
   tab.click("Try an example household")
@@ -52,9 +54,7 @@ pub fn open_tv_and_fiber() -> BrowserTab {
   begin(tab, "TV", "10", "2027-03-10")
   tab.click("Save")
   begin(tab, "Fiber", "50", "2027-03-15")
-  tab.click("Add a discount")
-  tab.type("Off each charge", "8")
-  tab.type("While you have", "TV")
+  add_discount(tab, "8", "TV")
   tab.type("Ends on, if ever", "2027-07-15")
   tab.click("Save")
   tab
@@ -79,7 +79,7 @@ pub fn open_gym() -> BrowserTab {
 pub fn open_gym_on_trial() -> BrowserTab {
   tab = open_tab("/")
   begin(tab, "Gym", "40", "2027-03-08")
-  tab.click("It's a free trial until then")
+  tab.click(trial_box)
   tab.type("Notice during the trial", "1")
   tab.type("Notice needed", "30")
   tab.type("Exit fee", "100")
@@ -110,6 +110,26 @@ pub fn start_new_review(tab: BrowserTab) {
   tab.click("Start it")
 }
 
+pub fn backup_of(tab: BrowserTab) -> Text {
+  tab.click("Settings")
+  tab.click("Download a backup")
+  last_download(tab)
+}
+
+// Downloads the calendar, and returns its lines that begin with this, unfolded.
+pub fn calendar_lines(tab: BrowserTab, prefix: Str) -> List<Text> {
+  show(tab, "To do")
+  tab.click("Add to calendar")
+  show(tab, "Review")
+  lines = last_download(tab).replace("\r\n ", "").split_text("\r\n").list()
+  lines.filter(line => line.starts_with(prefix)).map(line => "{line}")
+}
+
+fn last_download(tab: BrowserTab) -> Text {
+  file = tab.downloads().last() else panic("nothing was downloaded")
+  file.text()
+}
+
 pub fn restore_from(tab: BrowserTab, contents: [u8]) {
   tab.click("Settings")
   tab.add_file("backup.json", "application/json", contents)
@@ -118,6 +138,12 @@ pub fn restore_from(tab: BrowserTab, contents: [u8]) {
 
 // Returns what the summary says the year costs.
 pub fn years_cost(tab: BrowserTab) -> Text { tab.texts(css(".totals"))[0].words().list()[2] }
+
+// Returns all that an option on the card says below its label.
+pub fn saving_of(tab: BrowserTab, option: Str) -> Text {
+  at = tab.texts(css(".option strong")).find(option) else panic("there's no such option")
+  tab.texts(css(".option"))[at][option.size..].trim()
+}
 
 pub fn review(tab: BrowserTab, name: Str) { tab.click(css(".queue strong", text: name)) }
 pub fn choose(tab: BrowserTab, option: Str) { tab.click(css(".option strong", text: option)) }

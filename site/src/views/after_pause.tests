@@ -1,15 +1,11 @@
 // Canceling a subscription that's paused, through each screen that shows it.
 import test_tabs { BrowserTab, css, open_tab }
-import ../visits { begin, choose, decide, return_after, review, show, start_new_review }
+import ../visits {
+  add_discount, begin, calendar_lines, choose, decide, return_after, review, show, start_new_review,
+  tick, try_edit,
+}
 
 with test_tabs
-
-fn book_pause(tab: BrowserTab) {
-  decide(tab, "TV", "Pause")
-  show(tab, "To do")
-  tab.click("Done: TV")
-  show(tab, "Review")
-}
 
 // It's March 1. TV is paused from March 10 until June 10, and earns a discount on Net.
 fn with_tv_paused() -> BrowserTab {
@@ -17,11 +13,10 @@ fn with_tv_paused() -> BrowserTab {
   begin(tab, "TV", "10", "2027-03-10")
   tab.click("Save")
   begin(tab, "Net", "50", "2027-03-15")
-  tab.click("Add a discount")
-  tab.type("Off each charge", "8")
-  tab.type("While you have", "TV")
+  add_discount(tab, "8", "TV")
   tab.click("Save")
-  book_pause(tab)
+  decide(tab, "TV", "Pause")
+  tick(tab, "TV")
   tab
 }
 
@@ -44,8 +39,7 @@ test "the list has the pause and the cancellation, through a reload and a new re
   tab = on_june_1()
   choose(tab, "Cancel")
   expect tab.texts(css(".queue .badge")) == ["To cancel"]
-  show(tab, "To do")
-  tab.click("Done: cancel TV")
+  tick(tab, "cancel TV")
   tab.reload()
   start_new_review(tab)
   review(tab, "TV")
@@ -66,7 +60,7 @@ test "each has its own saving, and taking the cancellation back leaves the pause
   expect tab.has_text(css(".totals"), "You'll pay $618.00 instead of $624.00")
   choose(tab, "Cancel")
   expect tab.has_text(css(".totals"), "You'll pay $600.00 instead of $624.00")
-  expect tab.texts(css(".option small")) == ["Saves $18.00"]
+  expect tab.texts(css(".option")) == ["Cancel Saves $18.00"]
   expect tab.texts(css(".outcome .total dd")) == ["$6.00", "$18.00"]
   expect tab.texts(css(".timeline .legend span")) == ["12 avoided"]
   show(tab, "To do")
@@ -117,7 +111,8 @@ fn with_fee_and_notice(free_from: Str) -> BrowserTab {
   tab.type("Exit fee", "25")
   tab.type("Free to leave from", free_from)
   tab.click("Save")
-  book_pause(tab)
+  decide(tab, "TV", "Pause")
+  tick(tab, "TV")
   tab
 }
 
@@ -130,7 +125,7 @@ test "the cancellation needs its own notice, and pays the exit fee" {
     "Service pauses on Apr 10, 2027, and billing resumes on Jul 10, 2027.",
     "Service runs through Aug 9 and stops on Aug 10, 2027. The exit fee is $25.00.",
   ]
-  expect tab.texts(css(".option small")) == ["Saves $85.00"]
+  expect tab.texts(css(".option")) == ["Cancel Saves $85.00"]
 }
 
 test "a fee can be waited out behind a pause" {
@@ -155,20 +150,11 @@ test "while it's paused, the keys can only cancel it and take that back" {
 test "once it has stopped, one click takes it off the list" {
   first = on_june_1()
   choose(first, "Cancel")
-  show(first, "To do")
-  first.click("Done: cancel TV")
+  tick(first, "cancel TV")
   tab = return_after(first, 10)
   review(tab, "TV")
   tab.click("Take it off the list")
   expect tab.texts(css(".queue strong")) == ["Net"]
-}
-
-fn calendar_lines(tab: BrowserTab, prefix: Str) -> List<Text> {
-  show(tab, "To do")
-  tab.click("Add to calendar")
-  file = tab.downloads().last() else panic("nothing was downloaded")
-  unfolded = file.text().replace("\r\n ", "")
-  unfolded.lines().filter(line => line.starts_with(prefix)).map(line => "{line}")
 }
 
 test "the calendar has an event for each, and the cancellation's outlasts the pause" {
@@ -190,12 +176,8 @@ test "the calendar has an event for each, and the cancellation's outlasts the pa
 test "entering the next charge settles the pause, says so, and leaves the cancellation" {
   tab = on_june_1()
   choose(tab, "Cancel")
-  show(tab, "To do")
-  tab.click("Done: cancel TV")
-  show(tab, "Review")
-  tab.click("Edit")
-  tab.type("Next charge, or a past one", "2027-06-10")
-  tab.click("Save")
+  tick(tab, "cancel TV")
+  try_edit(tab, "Next charge, or a past one", "2027-06-10")
   expect tab.has_text(css(".toast"), "took the pause of TV off your to-do list")
   expect tab.is_visible("Service is off from Mar 10, 2027.")
   expect tab.texts(css(".outcome p")) == ["The subscription stops on Jun 10, 2027."]
@@ -206,9 +188,7 @@ test "an edit that drops just the cancellation says so" {
   tab = with_fee_and_notice("2027-08-01")
   choose(tab, "Cancel")
   choose(tab, "Leave Aug 10, 2027 with no fee")
-  tab.click("Edit")
-  tab.type("Exit fee", "0")
-  tab.click("Save")
+  try_edit(tab, "Exit fee", "0")
   expect tab.has_text(css(".toast"), "took the cancellation of TV off your to-do list")
   expect tab.texts(css(".queue .badge")) == ["Pause booked"]
 }

@@ -1,7 +1,7 @@
 import test_tabs { css }
 import ../visits {
-  choose, decide, open_example, open_gym, open_name, open_tv_and_fiber, return_after, review, tick,
-  try_edit, years_cost,
+  choose, decide, open_example, open_gym, open_name, open_tv_and_fiber, return_after, review,
+  saving_of, tick, try_edit, years_cost,
 }
 
 with test_tabs
@@ -16,11 +16,11 @@ test "each option says what it would save before it's chosen" {
     "$10.00 to leave, for each renewal left before Nov 1, 2027",
     "Earns $8.00 off Lantern TV",
   ]
-  expect tab.texts(css(".choices small")) == [
-    "$540.00 for the year",
-    "Saves $111.00",      // 3 × 45 - 3 × 8
-    "Costs $14.00 more",  // 11 × 6 - 10 × 8
-    "Saves $345.00",      // 11 × 45 - 7 × 10 - 10 × 8
+  expect tab.texts(css(".choices .option")) == [
+    "Keep $540.00 for the year",
+    "Pause Saves $111.00",          // 3 × 45 - 3 × 8
+    "Downgrade Costs $14.00 more",  // 11 × 6 - 10 × 8
+    "Cancel Saves $345.00",         // 11 × 45 - 7 × 10 - 10 × 8
   ]
 }
 
@@ -28,7 +28,9 @@ test "one decision changes what another would save" {
   tab = open_example()
   decide(tab, "Lantern TV", "Cancel")
   review(tab, "Kestrel Mobile")
-  expect tab.texts(css(".choices small"))[1..] == ["Saves $135.00", "Saves $66.00", "Saves $425.00"]
+  expect saving_of(tab, "Pause") == "Saves $135.00"
+  expect saving_of(tab, "Downgrade") == "Saves $66.00"
+  expect saving_of(tab, "Cancel") == "Saves $425.00"
 }
 
 test "a pause can be made longer, and pressing Pause again doesn't shorten it" {
@@ -99,7 +101,7 @@ test "a discount that has run out is no longer among the terms" {
 
 test "Cancel says that waiting out a fee saves more, just when it does" {
   tab = open_gym()
-  expect tab.texts(css(".choices .option"))[3] == "Cancel Saves $345.00 Waiting saves $360.00"
+  expect saving_of(tab, "Cancel") == "Saves $345.00 Waiting saves $360.00"
   (field, text) =
     each(("Exit fee", "135"), ("Free to leave from", "2027-04-30"), ("Free to leave from", ""))
   try_edit(tab, field, text)

@@ -1,6 +1,6 @@
 // Edits that would move the dates of a change that's ticked off.
 import test_tabs { BrowserTab, css, open_tab }
-import ../visits { begin, choose, show, try_edit }
+import ../visits { begin, choose, tick, try_edit }
 
 with test_tabs
 
@@ -12,9 +12,7 @@ fn with_phone_told(option: Str) -> BrowserTab {
   tab.type("Cheaper plan's price", "30")
   tab.click("Save")
   choose(tab, option)
-  show(tab, "To do")
-  tab.click("Done: Phone")
-  show(tab, "Review")
+  tick(tab, "Phone")
   tab
 }
 
@@ -56,9 +54,7 @@ test "there's a question just when an edit would move a ticked change's dates" {
 test "the question has both a pause and the cancellation behind it" {
   tab = with_phone_told("Pause")
   choose(tab, "Cancel")
-  show(tab, "To do")
-  tab.click("Done: cancel Phone")
-  show(tab, "Review")
+  tick(tab, "cancel Phone")
   try_edit(tab, "Notice needed", "14")
   expect tab.has_text(
     css("dialog"),

@@ -1,5 +1,8 @@
 import test_tabs { BrowserTab, css, open_tab, role }
-import ../visits { begin, choose, decide, open_example, open_name, return_after, review, show }
+import ../visits {
+  add_discount, begin, choose, decide, open_example, open_name, return_after, review, show, tick,
+  trial_box, try_edit,
+}
 
 with test_tabs
 
@@ -7,8 +10,7 @@ with test_tabs
 fn after_phone_change(option: Str) -> BrowserTab {
   first = open_example()
   decide(first, "Kestrel Mobile", option)
-  show(first, "To do")
-  first.click("Done: Kestrel Mobile")
+  tick(first, "Kestrel Mobile")
   tab = return_after(first, 55)
   review(tab, "Kestrel Mobile")
   tab
@@ -36,10 +38,8 @@ test "a discount and an exit fee count as they were entered" {
   tab.click("The fee is for each renewal left before that day")
   tab.click("Save")
   begin(tab, "Films", "10", "2027-03-04")
-  tab.click("It's a free trial until then")
-  tab.click("Add a discount")
-  tab.type("Off each charge", "2.50")
-  tab.type("While you have", "Broadband")
+  tab.click(trial_box)
+  add_discount(tab, "2.50", "Broadband")
   tab.click("Save")
   expect tab.is_visible("Free trial ends Mar 4, 2027")
   decide(tab, "Broadband", "Cancel")
@@ -107,13 +107,9 @@ test "editing a price keeps the decision, and works its saving out again" {
 test "a booked pause outlasts a corrected date, but doesn't move to the day that it ends" {
   tab = open_example()
   decide(tab, "Cadence Music", "Pause")
-  show(tab, "To do")
-  tab.click("Done: Cadence Music")
-  show(tab, "Review")
+  tick(tab, "Cadence Music")
   for (charge, saving) in [("2027-03-16", "$26.97"), ("2027-06-16", "$0.00")] {
-    tab.click("Edit")
-    tab.type("Next charge, or a past one", charge)
-    tab.click("Save")
+    try_edit(tab, "Next charge, or a past one", charge)
     if charge == "2027-03-16" { tab.click("Move the dates") }
     expect tab.texts(css(".saving")) == [saving]
   }
@@ -121,9 +117,7 @@ test "a booked pause outlasts a corrected date, but doesn't move to the day that
 
 test "a stopped service is off until its new billing date, unless it's said to be running" {
   tab = after_phone_change("Cancel")
-  tab.click("Edit")
-  tab.type("Next charge, or a past one", "2027-07-20")
-  tab.click("Save")
+  try_edit(tab, "Next charge, or a past one", "2027-07-20")
   expect tab.is_visible("Service is off from Apr 20, 2027 until Jul 20, 2027.")
 
   // That's 2,718.64 less 2 × 45 for the phone, and 3 × 8 more for the TV.
@@ -138,7 +132,7 @@ test "waiting out a fee leaves at the end of a free trial that's entered later" 
   decide(tab, "Ironworks Gym", "Cancel")
   choose(tab, "Leave Jun 30, 2027 with no fee")
   tab.click("Edit")
-  tab.click("It's a free trial until then")
+  tab.click(trial_box)
   tab.click("Save")
   expect tab.texts(css(".deadline strong")) == ["Wednesday, Mar 17, 2027"]
   expect tab.texts(css(".saving")) == ["$588.00"]  // 12 × 49
@@ -148,9 +142,7 @@ test "an edit that takes a cancellation off the list says so" {
   tab = open_example()
   decide(tab, "Ironworks Gym", "Cancel")
   choose(tab, "Leave Jun 30, 2027 with no fee")
-  tab.click("Edit")
-  tab.type("Exit fee", "0")
-  tab.click("Save")
+  try_edit(tab, "Exit fee", "0")
   expect tab.has_text(css(".toast"), "That edit took Ironworks Gym off your to-do list")
   tab.click("Undo")
   expect tab.is_visible("Leaving later")
@@ -165,9 +157,7 @@ test "there's a warning just when an edit takes a change off the list" {
     ("Cheaper plan's price", ""),
   )
 
-  tab.click("Edit")
-  tab.type(field, text)
-  tab.click("Save")
+  try_edit(tab, field, text)
   show(tab, "To do")
   expect tab.count(css(".toast")) == 1 - tab.count(css(".errand"))
 }
@@ -204,9 +194,7 @@ test "saving an edit doesn't undo what another tab has changed meanwhile" {
   tab.click("Edit")
   tab.type("Name", "Dinner Box")
   other = open_tab("/")
-  other.click("Edit")
-  other.type("Price before discounts", "50")
-  other.click("Save")
+  try_edit(other, "Price before discounts", "50")
   tab.click("Save")
   expect other.texts(css(".subscription header")) == ["Dinner Box $50.00 every 2 weeks"]
 }
@@ -235,17 +223,15 @@ test "whichever term one tab edits, another tab's edits to all the rest are kept
     if field != own_field { other.type(field, text) }
   }
 
-  other.click("It's a free trial until then")
-  other.click("Add a discount")
-  other.type("Off each charge", "2.50")
-  other.type("While you have", "Lantern TV")
+  other.click(trial_box)
+  add_discount(other, "2.50", "Lantern TV")
   other.click("Save")
 
   tab.click("Save")
   tab.click("Edit")
   expect tab.value("Off each charge") == "2.50"
-  expect not tab.is_checked("It's a free trial until then")
-  tab.click("It's a free trial until then")  // This gives the date its label back.
+  expect not tab.is_checked(trial_box)
+  tab.click(trial_box)  // This gives the date its label back.
   for (field, text) in edits { expect tab.value(field) == text }
 }
 
@@ -264,9 +250,7 @@ test "a downgrade is saved even if another tab has removed its bundle meanwhile"
 test "moving a charge to the end of a short month asks for its usual day afresh" {
   tab = open_example()
   review(tab, "Ironworks Gym")
-  tab.click("Edit")
-  tab.type("Next charge, or a past one", "2027-04-30")
-  tab.click("Save")
+  try_edit(tab, "Next charge, or a past one", "2027-04-30")
   expect tab.is_visible("Choose the day, since it decides your deadlines.")
 }
 
@@ -275,8 +259,6 @@ test "going from weekly to monthly billing at the end of a short month asks for 
   begin(tab, "Gym", "10", "2027-02-28")
   tab.type("Billed", "every week")
   tab.click("Save")
-  tab.click("Edit")
-  tab.type("Billed", "every month")
-  tab.click("Save")
+  try_edit(tab, "Billed", "every month")
   expect tab.is_visible("Choose the day, since it decides your deadlines.")
 }

@@ -10,8 +10,12 @@ test "the year and each saving count a later price" {
   tab = open_net()
   tab.reload()
   expect years_cost(tab) == "$510.00"
-  expect tab.texts(css(".choices small"))
-    == ["$510.00 for the year", "Saves $90.00", "Enter a price", "Saves $510.00"]
+  expect tab.texts(css(".choices .option")) == [
+    "Keep $510.00 for the year",
+    "Pause Saves $90.00",
+    "Downgrade Enter a price",
+    "Cancel Saves $510.00",
+  ]
 }
 
 test "the queue and the card show the next renewal's price, even before its day" {

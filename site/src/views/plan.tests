@@ -1,6 +1,6 @@
 import test_tabs { BrowserTab, css, open_tab, wait }
 import time
-import ../visits { choose, decide, open_example, open_name, return_after, review, show }
+import ../visits { choose, decide, open_example, open_name, return_after, review, show, tick }
 
 with test_tabs
 
@@ -100,9 +100,7 @@ test "once notice is given for the term's end, no earlier deadline is shown" {
   decide(tab, "Ironworks Gym", "Cancel")
   choose(tab, "Leave Jun 30, 2027 with no fee")
   expect tab.count(css(".deadline")) == 1
-  show(tab, "To do")
-  tab.click("Done: Ironworks Gym")
-  show(tab, "Review")
+  tick(tab, "Ironworks Gym")
   expect open_name(tab) == "Ironworks Gym" and tab.count(css(".deadline")) == 0
 }
 
@@ -130,8 +128,7 @@ test "ticking a cancellation off fixes its dates, and locks the decision" {
 test "a downgrade that has begun can be reviewed again at its new price" {
   first = open_example()
   decide(first, "Attic Cloud", "Downgrade")
-  show(first, "To do")
-  first.click("Done: Attic Cloud")
+  tick(first, "Attic Cloud")
   tab = return_after(first, 60)
   review(tab, "Attic Cloud")
   tab.click("Review it again")

@@ -1,8 +1,8 @@
 // Planning a change for a later renewal, through each screen that shows it.
 import test_tabs { BrowserTab, css, open_tab }
 import ../visits {
-  add_later_price, begin, choose, open_gym, open_net, open_tv_and_fiber, plan, return_after, review,
-  show, start_new_review, tick, try_edit, years_cost,
+  add_later_price, begin, calendar_lines, choose, open_gym, open_net, open_tv_and_fiber, plan,
+  return_after, review, show, start_new_review, tick, try_edit, years_cost,
 }
 
 with test_tabs
@@ -28,9 +28,8 @@ test "the card, To do, Copy and the calendar have a planned change's deadline an
   tab.click("Copy")
   copied = tab.copied() else panic("nothing was copied")
   expect copied.starts_with("{option} Net by Jun 1, 2027.") and copied.ends_with(request)
-  tab.click("Add to calendar")
-  calendar = tab.downloads()[0].text().replace("\r\n ", "").replace(`\,`, ",")
-  expect calendar.contains("DTSTART;VALUE=DATE:20270601") and calendar.contains(request)
+  expect calendar_lines(tab, "DTSTART") == ["DTSTART;VALUE=DATE:20270601"]
+  expect calendar_lines(tab, "DESCRIPTION")[0].replace(`\,`, ",").contains(request)
 }
 
 test "a planned change is flagged once its deadline is the next one" {

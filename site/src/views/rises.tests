@@ -1,7 +1,7 @@
 // Rises, and leaving at one. Most of these follow Net, whose price rises on September 15.
 import test_tabs { BrowserTab, css }
 import ../visits {
-  add_later_price, choose, open_gym, open_net, open_tv_and_fiber, return_after, show,
+  add_later_price, choose, open_gym, open_net, open_tv_and_fiber, return_after, saving_of, show,
   start_new_review, tick, try_edit, years_cost,
 }
 
@@ -112,7 +112,7 @@ fn with_second_rise_and_plan() -> BrowserTab {
 test "a downgrade at the rise keeps its plan's price through a rename and a new review" {
   first = with_second_rise_and_plan()
   expect years_cost(first) == "$520.00" and first.count(css(".rise")) == 2
-  expect first.texts(css(".choices small"))[2] == "Saves $40.00"
+  expect saving_of(first, "Downgrade") == "Saves $40.00"
   expect first.texts(css(".at-rise small")) == ["Saves $100.00", "Saves $340.00"]
   choose(first, "Downgrade at the Sep 15, 2027 rise")
   tick(first, "Net")
@@ -128,7 +128,7 @@ test "a downgrade at the rise keeps its plan's price through a rename and a new 
 
 test "once it's too late for one rise, the next is offered" {
   tab = return_after(with_second_rise_and_plan(), 185)
-  expect tab.texts(css(".at-rise .option"))[1] == "Cancel at the Jan 15, 2028 rise Saves $480.00"
+  expect saving_of(tab, "Cancel at the Jan 15, 2028 rise") == "Saves $480.00"
 }
 
 test "behind a pause, only Cancel is offered at the rise" {

@@ -1,7 +1,7 @@
 import test_tabs { BrowserTab, css, open_blank_tab, open_tab }
 import ../visits {
-  add_later_price, decide, open_example, open_name, open_tv_and_fiber, plan, restore_from,
-  return_after, review, show,
+  add_later_price, backup_of, begin, decide, open_example, open_name, open_tv_and_fiber, plan,
+  restore_from, return_after, review, show, start_new_review, tick,
 }
 
 with test_tabs
@@ -51,9 +51,7 @@ test "a backup keeps a cancellation behind a pause, and is refused if there's no
   tab = open_tab("/")
   restore_from(tab, second_release.bytes)
   decide(tab, "TV", "Cancel")
-  tab.click("Settings")
-  tab.click("Download a backup")
-  backup = tab.downloads()[0].text()
+  backup = backup_of(tab)
   phone = open_tab("/", browser: "phone")
   restore_from(phone, backup.bytes)
   expect phone.texts(css(".saving")) == ["$600.00"]
@@ -92,9 +90,7 @@ test "a backup keeps later prices, a discount's end and a planned day, and check
   tab.click("Save")
   review(tab, "TV")
   plan(tab, "Cancel", "Jul 10, 2027")
-  tab.click("Settings")
-  tab.click("Download a backup")
-  backup = tab.downloads()[0].text()
+  backup = backup_of(tab)
   phone = open_tab("/", browser: "phone")
   restore_from(phone, backup.bytes)
   expect phone.has_text(css(".totals"), "You'll pay $628.00 instead of $708.00")
@@ -117,12 +113,9 @@ test "a new review drops what has stopped, and asks again about what was kept" {
   decide(first, "Supper Box", "Cancel")
   decide(first, "Lantern TV", "Keep")
   decide(first, "Attic Cloud", "Downgrade")
-  show(first, "To do")
-  first.click("Done: Supper Box")
+  tick(first, "Supper Box")
   tab = return_after(first, 5)
-  tab.click("Settings")
-  tab.click("Start a new review")
-  tab.click("Start it")
+  start_new_review(tab)
   expect tab.is_visible("1 of 6 reviewed") and open_name(tab) == "Lantern TV"
   expect tab.texts(css(".saving")) == ["$84.00"]
 }
@@ -138,10 +131,7 @@ test "the example can be cleared, and that can be undone" {
 
 test "clearing the example warns that the household's own subscriptions go too" {
   tab = open_example()
-  tab.click("Add a subscription")
-  tab.type("Name", "Our own")
-  tab.type("Price before discounts", "10")
-  tab.type("Next charge, or a past one", "2027-03-05")
+  begin(tab, "Our own", "10", "2027-03-05")
   tab.click("Save")
   tab.click("Clear it and start your own")
   expect tab.has_text(css("dialog"), "That includes any that you've added or edited yourself.")

@@ -1,8 +1,8 @@
 // Edits to a subscription whose downgrade has begun.
 import test_tabs { BrowserTab, css, open_tab }
 import ../visits {
-  add_discount, add_later_price, begin, begin_tv, choose, return_after, review, start_new_review,
-  tick, try_edit, years_cost,
+  add_discount, add_later_price, begin, begin_tv, choose, return_after, review, saving_of,
+  start_new_review, tick, try_edit, years_cost,
 }
 
 with test_tabs
@@ -43,7 +43,7 @@ test "a retyped price is what's now paid, and a plan that's retyped with it is a
   tab.type("Price before discounts", price)
   tab.type("Cheaper plan's price", plan)
   tab.click("Save")
-  expect years_cost(tab) == cost and tab.texts(css(".choices small"))[2] == downgrade
+  expect years_cost(tab) == cost and saving_of(tab, "Downgrade") == downgrade
 }
 
 test "a new plan that's below only the old plan's later price is refused" {

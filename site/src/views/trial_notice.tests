@@ -1,18 +1,16 @@
 // A free trial that has its own notice.
 import test_tabs { BrowserTab, css, open_tab }
 import ../visits {
-  add_later_price, begin, choose, open_gym_on_trial, plan, restore_from, return_after, review, show,
-  tick, try_edit, years_cost,
+  add_later_price, backup_of, begin, calendar_lines, choose, open_gym_on_trial, plan, restore_from,
+  return_after, review, saving_of, show, tick, trial_box, try_edit, years_cost,
 }
 
 with test_tabs
 
 const field = "Notice during the trial"
-const trial_box = "It's a free trial until then"
 
 fn queue(tab: BrowserTab) -> List<Text> { tab.texts(css(".about strong, .about .sr-only")) }
 fn deadline(tab: BrowserTab) -> Text { tab.texts(css(".deadline"))[0] }
-fn savings(tab: BrowserTab) -> List<Text> { tab.texts(css(".choices small"))[1..] }
 fn outcome(tab: BrowserTab) -> List<Text> { tab.texts(css(".outcome p")) }
 
 test "the trial can be left for free by its own deadline, after a reload and from a backup too" {
@@ -21,9 +19,7 @@ test "the trial can be left for free by its own deadline, after a reload and fro
     0 => {}
     1 => tab.reload()
     else => {
-      tab.click("Settings")
-      tab.click("Download a backup")
-      backup = tab.downloads()[0].text()
+      backup = backup_of(tab)
       tab = open_tab("/", browser: "phone")
       restore_from(tab, backup.bytes)
     }
@@ -36,7 +32,7 @@ test "the trial can be left for free by its own deadline, after a reload and fro
     "1 day's notice during the trial, then 30 days' notice",
     "$100.00 to leave",
   ]
-  expect savings(tab)[2] == "Saves $480.00"
+  expect saving_of(tab, "Cancel") == "Saves $480.00"
   choose(tab, "Cancel")
   expect outcome(tab) == ["Service runs through Mar 7 and stops on Mar 8, 2027."]
   expect years_cost(tab) == "$0.00"
@@ -46,7 +42,7 @@ test "with the field empty, the usual notice applies" {
   tab = open_gym_on_trial()
   try_edit(tab, field, "")
   expect deadline(tab) == "Give notice by Tuesday, Mar 9, 2027 to avoid the charge on Apr 8, 2027."
-  expect savings(tab)[2] == "Saves $340.00"
+  expect saving_of(tab, "Cancel") == "Saves $340.00"
   expect tab.texts(css(".terms li"))[1] == "30 days' notice"
 }
 
@@ -74,7 +70,9 @@ test "the trial's deadline can be missed, or met without being ticked off" {
 test "a downgrade and a pause start at the trial's end too" {
   tab = open_gym_on_trial()
   try_edit(tab, "Cheaper plan's price", "25")
-  expect savings(tab) == ["Saves $120.00", "Saves $180.00", "Saves $480.00"]
+  expect saving_of(tab, "Pause") == "Saves $120.00"
+  expect saving_of(tab, "Downgrade") == "Saves $180.00"
+  expect saving_of(tab, "Cancel") == "Saves $480.00"
   choose(tab, "Downgrade")
   expect outcome(tab) == ["The $25.00 plan starts on Mar 8, 2027."]
   choose(tab, "Pause")
@@ -102,13 +100,13 @@ test "a trial's notice can be longer than the usual one" {
   first.type(field, "14")
   first.click("Save")
   expect queue(first) == ["TV", "Give notice by Mar 6, 2027", "Gym", "Give notice by Mar 7, 2027"]
-  expect savings(first)[2] == "Saves $120.00"
+  expect saving_of(first, "Cancel") == "Saves $120.00"
 
   tab = return_after(first, 6)
   expect queue(tab) == ["Gym", "Give notice by Mar 7, 2027", "TV", "Give notice by Apr 19, 2027"]
   review(tab, "TV")
   expect deadline(tab) == "Give notice by Monday, Apr 19, 2027 to avoid the charge on Apr 20, 2027."
-  expect savings(tab)[2] == "Saves $110.00"
+  expect saving_of(tab, "Cancel") == "Saves $110.00"
 }
 
 test "the field takes 0 as a day, and refuses what isn't from 0 to 365" {
@@ -147,8 +145,7 @@ test "To do, Copy and the calendar have the notice of the renewal that the chang
   expect tab.texts(css(".errand h3")) == ["Cancel Gym by {due}, 2027"]
   tab.click("Copy")
   expect tab.copied()?.starts_with("Cancel Gym by {due}, 2027. ") == true
-  tab.click("Add to calendar")
-  expect tab.downloads()[0].text().contains("DTSTART;VALUE=DATE:{digits}\r\n")
+  expect calendar_lines(tab, "DTSTART") == ["DTSTART;VALUE=DATE:{digits}"]
 }
 
 test "a ticked downgrade's card gives no deadline that has passed, while the trial's is to come" {
@@ -212,10 +209,7 @@ test "when two tabs edit the two notices, both are kept" {
 
 test "a backup is refused if its trial's notice is out of range" {
   tab = open_gym_on_trial()
-  tab.click("Settings")
-  tab.click("Download a backup")
-  backup =
-    tab.downloads()[0].text().replace(`"trial_notice":1`, `"trial_notice":` + each("0", "366"))
+  backup = backup_of(tab).replace(`"trial_notice":1`, `"trial_notice":` + each("0", "366"))
   phone = open_tab("/", browser: "phone")
   restore_from(phone, backup.bytes)
   expect phone.has_text(css(".toast"), "isn't a backup")

@@ -1,10 +1,8 @@
 // Editing a subscription whose free trial has ended.
 import test_tabs { BrowserTab, css, open_tab }
-import ../visits { begin, choose, return_after, show }
+import ../visits { begin, choose, return_after, saving_of, tick, trial_box, try_edit }
 
 with test_tabs
-
-const trial_box = "It's a free trial until then"
 
 fn with_trial_until_march_8() -> BrowserTab {
   tab = open_tab("/")
@@ -17,28 +15,23 @@ fn with_trial_until_march_8() -> BrowserTab {
 
 test "a new date after a trial is an ordinary charge, unless the box is ticked again" {
   tab = return_after(with_trial_until_march_8(), 92)
-  tab.click("Edit")
-  tab.type(css("#field-first"), "2027-06-08")
-  tab.click("Save")
-  expect tab.texts(css(".choices small"))[3] == "Saves $380.00"
+  try_edit(tab, css("#field-first"), "2027-06-08")
+  expect saving_of(tab, "Cancel") == "Saves $380.00"
   expect not tab.is_visible("Free trial ends Jun 8, 2027")
 
   tab.click("Edit")
   tab.click(trial_box)
   tab.click("Save")
-  expect tab.texts(css(".choices small"))[3] == "Saves $480.00"
+  expect saving_of(tab, "Cancel") == "Saves $480.00"
   expect tab.is_visible("Free trial ends Jun 8, 2027")
 }
 
 test "a cancellation at a trial's end stays free when the date isn't touched" {
   first = with_trial_until_march_8()
   choose(first, "Cancel")
-  show(first, "To do")
-  first.click("Done: Gym")
+  tick(first, "Gym")
   tab = return_after(first, 7)
-  tab.click("Edit")
-  tab.type("Name", "Old gym")
-  tab.click("Save")
+  try_edit(tab, "Name", "Old gym")
   expect tab.count(css("dialog")) == 0
   expect tab.texts(css(".outcome p")) == ["Service runs through Mar 7 and stops on Mar 8, 2027."]
   expect tab.has_text(css(".totals"), "You'll pay $0.00 ")

@@ -1,6 +1,6 @@
 // One subscription's editor, open in two tabs at once.
 import test_tabs { BrowserTab, css, open_tab }
-import ../visits { add_discount, add_later_price, begin, begin_tv, review, years_cost }
+import ../visits { add_discount, add_later_price, begin, begin_tv, review, saving_of, years_cost }
 
 with test_tabs
 
@@ -21,8 +21,6 @@ fn save_in_turn(first: BrowserTab, second: BrowserTab) {
   second.click("Save")
 }
 
-fn choices(tab: BrowserTab) -> List<Text> { tab.texts(css(".choices small:first-of-type")) }
-
 test "a later price from each tab is kept" {
   (first, second) = edit_twice(begin_tv(open_tab("/")), "TV")
   add_later_price(first, "50", "2027-06-01")
@@ -40,7 +38,7 @@ test "a fee and its box count separately" {
   first.type("Exit fee", "30")
   second.click("The fee is for each renewal left before that day")
   if each(true, false) { save_in_turn(first, second) } else { save_in_turn(second, first) }
-  expect choices(first)[3] == "Saves $300.00"
+  expect saving_of(first, "Cancel") == "Saves $300.00"
 }
 
 test "a plan and its box count separately" {
@@ -48,7 +46,7 @@ test "a plan and its box count separately" {
   first.type("Cheaper plan's price", "30")
   second.click("It still counts in bundles")
   if each(true, false) { save_in_turn(first, second) } else { save_in_turn(second, first) }
-  expect choices(first)[2] == "Saves $120.00"
+  expect saving_of(first, "Downgrade") == "Saves $120.00"
   first.click("Edit")
   expect not first.is_checked("It still counts in bundles")
 }
@@ -75,7 +73,7 @@ test "each discount counts separately, and the later save wins on the same one" 
   change_discount(first, 1, "12")
   change_discount(second, row, amount)
   save_in_turn(first, second)
-  expect choices(first)[0] == "{cost} for the year"
+  expect saving_of(first, "Keep") == "{cost} for the year"
 }
 
 test "a discount that's added in each tab is kept, but the same one counts once" {
@@ -84,7 +82,7 @@ test "a discount that's added in each tab is kept, but the same one counts once"
   add_discount(first, "2", "TV")
   add_discount(second, amount, "TV")
   save_in_turn(first, second)
-  expect choices(first)[0] == "{cost} for the year"
+  expect saving_of(first, "Keep") == "{cost} for the year"
 }
 
 test "removing a discount leaves another tab's edit to the next, and the later save wins on it" {
@@ -95,7 +93,7 @@ test "removing a discount leaves another tab's edit to the next, and the later s
   first.click("Remove discount 1")
   change_discount(second, row, "6")
   if is_removed_first { save_in_turn(first, second) } else { save_in_turn(second, first) }
-  expect choices(first)[0] == "{cost} for the year"
+  expect saving_of(first, "Keep") == "{cost} for the year"
 }
 
 // TV is $50 from June 1.
@@ -180,5 +178,5 @@ test "two discounts with one service are told apart, though the other tab has ch
   change_discount(first, 3, "4")
   change_discount(second, row, "6")
   save_in_turn(first, second)
-  expect choices(first)[0] == "{cost} for the year"
+  expect saving_of(first, "Keep") == "{cost} for the year"
 }
