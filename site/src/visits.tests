@@ -87,6 +87,35 @@ pub fn open_gym_on_trial() -> BrowserTab {
   tab
 }
 
+// Saves TV, and ticks off its downgrade. It's then March 15, and TV's editor is open.
+pub fn edit_once_downgraded(first: BrowserTab) -> BrowserTab {
+  first.click("Save")
+  choose(first, "Downgrade")
+  tick(first, "TV")
+  tab = return_after(first, 14)
+  review(tab, "TV")
+  tab.click("Edit")
+  tab
+}
+
+pub fn with_next_charge_entered(first: BrowserTab) -> BrowserTab {
+  tab = edit_once_downgraded(first)
+  tab.type("Next charge, or a past one", "2027-04-10")
+  tab
+}
+
+// Phone is $45 from March 20, with 30 days' notice and a $30 plan. Its change starts on April 20.
+pub fn with_phone_ticked(option: Str) -> BrowserTab {
+  tab = open_tab("/")
+  begin(tab, "Phone", "45", "2027-03-20")
+  tab.type("Notice needed", "30")
+  tab.type("Cheaper plan's price", "30")
+  tab.click("Save")
+  choose(tab, option)
+  tick(tab, "Phone")
+  tab
+}
+
 pub fn plan(tab: BrowserTab, option: Str, day: Str) {
   choose(tab, option)
   tab.type("Takes effect", day)

@@ -1,23 +1,11 @@
 // Edits that would move the dates of a change that's ticked off.
 import test_tabs { BrowserTab, css, open_tab }
-import ../visits { begin, choose, tick, try_edit }
+import ../visits { choose, tick, try_edit, with_phone_ticked }
 
 with test_tabs
 
-// The change starts on April 20.
-fn with_phone_told(option: Str) -> BrowserTab {
-  tab = open_tab("/")
-  begin(tab, "Phone", "45", "2027-03-20")
-  tab.type("Notice needed", "30")
-  tab.type("Cheaper plan's price", "30")
-  tab.click("Save")
-  choose(tab, option)
-  tick(tab, "Phone")
-  tab
-}
-
 test "an edit that moves a ticked cancellation is saved only once it's agreed to" {
-  tab = with_phone_told("Cancel")
+  tab = with_phone_ticked("Cancel")
   try_edit(tab, "Notice needed", "14")
   expect tab.texts(css(".saving")) == ["$495.00"]
   expect tab.has_text(
@@ -42,7 +30,7 @@ test "there's a question just when an edit would move a ticked change's dates" {
     ("Next charge, or a past one", "2027-04-20", false),
   )
 
-  tab = with_phone_told(option)
+  tab = with_phone_ticked(option)
   told = tab.texts(css(".outcome p"))
   try_edit(tab, field, text)
   expect tab.texts(css(".outcome p")) == told
@@ -52,7 +40,7 @@ test "there's a question just when an edit would move a ticked change's dates" {
 }
 
 test "the question has both a pause and the cancellation behind it" {
-  tab = with_phone_told("Pause")
+  tab = with_phone_ticked("Pause")
   choose(tab, "Cancel")
   tick(tab, "cancel Phone")
   try_edit(tab, "Notice needed", "14")
@@ -65,21 +53,8 @@ test "the question has both a pause and the cancellation behind it" {
   )
 }
 
-test "agreeing covers only the dates that were shown, whatever another tab does meanwhile" {
-  tab = with_phone_told("Cancel")
-  try_edit(tab, "Notice needed", "14")
-  other = open_tab("/")
-  try_edit(other, "Next charge, or a past one", "2027-03-21")
-  other.click("Move the dates")
-  tab.click("Move the dates")
-  expect tab.has_text(css("dialog"), "on Apr 21, 2027. This edit would stop it on Mar 21, 2027.")
-  expect other.texts(css(".saving")) == ["$495.00"]
-  tab.click("Move the dates")
-  expect other.texts(css(".saving")) == ["$540.00"]
-}
-
 test "a billing date that replaces a pause is asked about if it isn't the pause's end" {
-  tab = with_phone_told("Pause")
+  tab = with_phone_ticked("Pause")
   try_edit(tab, "Next charge, or a past one", "2027-08-20")
   expect tab.has_text(
     css("dialog"),

@@ -1,7 +1,7 @@
 import test_tabs { BrowserTab, css, open_tab, role }
 import ../visits {
-  add_discount, begin, choose, decide, open_example, open_name, return_after, review, show, tick,
-  trial_box, try_edit,
+  add_discount, begin, choose, decide, open_example, return_after, review, show, tick, trial_box,
+  try_edit,
 }
 
 with test_tabs
@@ -173,78 +173,6 @@ test "Downgrade asks for a price when none is known" {
 
   // It cost 9.99 with its discount, and the music loses 3.00 a month.
   expect tab.texts(css(".outcome dd")) == ["$24.00", "-$36.00", "-$12.00"]
-}
-
-test "an edit isn't lost if another tab removes the subscription meanwhile" {
-  tab = open_example()
-  tab.click("Edit")
-  tab.type("Name", "Dinner Box")
-  other = open_tab("/")
-  other.click("Remove")
-  other.click("Remove it")
-  review(other, "Lantern TV")
-  choose(other, "Keep")
-  tab.click("Save")
-  expect open_name(tab) == "Dinner Box"
-  expect other.is_visible("1 of 7 reviewed")
-}
-
-test "saving an edit doesn't undo what another tab has changed meanwhile" {
-  tab = open_example()
-  tab.click("Edit")
-  tab.type("Name", "Dinner Box")
-  other = open_tab("/")
-  try_edit(other, "Price before discounts", "50")
-  tab.click("Save")
-  expect other.texts(css(".subscription header")) == ["Dinner Box $50.00 every 2 weeks"]
-}
-
-const edits = [
-  ("Name", "Dinner Box"),
-  ("Price before discounts", "50.00"),
-  ("Billed", "monthly"),
-  ("Trial ends and billing starts", "2027-03-05"),
-  ("Notice needed", "3"),
-  ("How to cancel", "Write to them."),
-  ("Exit fee", "5.00"),
-  ("Cheaper plan's price", "20.00"),
-]
-
-test "whichever term one tab edits, another tab's edits to all the rest are kept" {
-  set_time_limit(120s)
-  (own_field, own_text) = edits[each(0..edits.size)]
-  tab = open_example()
-  tab.click("Edit")
-  tab.type(own_field, own_text)
-
-  other = open_tab("/")
-  other.click("Edit")
-  for (field, text) in edits {
-    if field != own_field { other.type(field, text) }
-  }
-
-  other.click(trial_box)
-  add_discount(other, "2.50", "Lantern TV")
-  other.click("Save")
-
-  tab.click("Save")
-  tab.click("Edit")
-  expect tab.value("Off each charge") == "2.50"
-  expect not tab.is_checked(trial_box)
-  tab.click(trial_box)  // This gives the date its label back.
-  for (field, text) in edits { expect tab.value(field) == text }
-}
-
-test "a downgrade is saved even if another tab has removed its bundle meanwhile" {
-  tab = open_example()
-  decide(tab, "Cadence Music", "Downgrade")
-  tab.type("Cheaper plan's price", "5.99")
-  other = open_tab("/")
-  review(other, "Lantern TV")
-  other.click("Remove")
-  other.click("Remove it")
-  tab.click("Save")
-  expect other.texts(css(".saving")) == ["$72.00"]
 }
 
 test "moving a charge to the end of a short month asks for its usual day afresh" {

@@ -78,13 +78,3 @@ test "a downgrade outlasts a rename, though the price has fallen below its plan'
     expect years_cost(tab) == "$480.00"
   }
 }
-
-test "one tab's later price outlasts another tab's edit, whichever is saved first" {
-  (first, second) = (open_net(), open_tab("/"))
-  first.click("Edit")
-  first.type("Price before discounts", "20")
-  second.click("Edit")
-  add_later_price(second, "60", "2028-01-01")
-  for tab in if each(true, false) { [first, second] } else { [second, first] } { tab.click("Save") }
-  expect years_cost(first) == "$460.00"  // 6 × 20 + 4 × 55 + 2 × 60
-}

@@ -1,28 +1,11 @@
 // Edits to a subscription whose downgrade has begun.
 import test_tabs { BrowserTab, css, open_tab }
 import ../visits {
-  add_discount, add_later_price, begin, begin_tv, choose, return_after, review, saving_of,
-  start_new_review, tick, try_edit, years_cost,
+  add_discount, add_later_price, begin, begin_tv, choose, edit_once_downgraded, return_after,
+  saving_of, start_new_review, tick, with_next_charge_entered, years_cost,
 }
 
 with test_tabs
-
-// Saves TV, and ticks off its downgrade. It's then March 15, and TV's editor is open.
-fn edit_once_downgraded(first: BrowserTab) -> BrowserTab {
-  first.click("Save")
-  choose(first, "Downgrade")
-  tick(first, "TV")
-  tab = return_after(first, 14)
-  review(tab, "TV")
-  tab.click("Edit")
-  tab
-}
-
-fn with_next_charge_entered(first: BrowserTab) -> BrowserTab {
-  tab = edit_once_downgraded(first)
-  tab.type("Next charge, or a past one", "2027-04-10")
-  tab
-}
 
 test "a later price that's typed with the next charge is the new plan's" {
   tab = with_next_charge_entered(begin_tv(open_tab("/")))
@@ -124,22 +107,4 @@ test "until the downgrade begins, a later price is the old plan's" {
   add_later_price(tab, "30", "2027-09-01")
   tab.click("Save")
   expect years_cost(tab) == cost and tab.count(css(".queue .badge")) == badges
-}
-
-test "two tabs can each give the new plan a later price, though the first one settles it" {
-  first = edit_once_downgraded(begin_tv(open_tab("/")))
-  second = open_tab("/")
-  second.click("Edit")
-  add_later_price(first, "30", "2027-09-01")
-  add_later_price(second, "35", "2027-12-01")
-  for tab in [first, second] { tab.click("Save") }
-  expect years_cost(first) == "$355.00"  // 5 × 25 + 3 × 30 + 4 × 35
-}
-
-test "a retyped price is what's now paid, even if another tab has just saved the same" {
-  tab = with_next_charge_entered(begin_tv(open_tab("/")))
-  tab.type("Price before discounts", "27")
-  try_edit(open_tab("/"), "Price before discounts", "27")
-  tab.click("Save")
-  expect years_cost(tab) == "$324.00"
 }

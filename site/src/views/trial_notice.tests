@@ -196,17 +196,6 @@ test "once a pause is ticked off at the trial's end, the trial is no way out of 
     == ["Rise on Apr 8, 2027: the price goes up to $45.00. It's too late to give notice for it."]
 }
 
-test "when two tabs edit the two notices, both are kept" {
-  (own, others) = each((field, "Notice needed"), ("Notice needed", field))
-  tab = open_gym_on_trial()
-  tab.click("Edit")
-  tab.type(own, "3")
-  try_edit(open_tab("/"), others, "5")
-  tab.click("Save")
-  tab.click("Edit")
-  expect tab.value(own) == "3" and tab.value(others) == "5"
-}
-
 test "a backup is refused if its trial's notice is out of range" {
   tab = open_gym_on_trial()
   backup = backup_of(tab).replace(`"trial_notice":1`, `"trial_notice":` + each("0", "366"))

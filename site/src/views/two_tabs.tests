@@ -1,6 +1,10 @@
-// One subscription's editor, open in two tabs at once.
+// Saving an edit after another tab has changed the household.
 import test_tabs { BrowserTab, css, open_tab }
-import ../visits { add_discount, add_later_price, begin, begin_tv, review, saving_of, years_cost }
+import ../visits {
+  add_discount, add_later_price, begin, begin_tv, choose, decide, edit_once_downgraded,
+  open_example, open_gym_on_trial, open_name, open_net, review, saving_of, trial_box, try_edit,
+  with_next_charge_entered, with_phone_ticked, years_cost,
+}
 
 with test_tabs
 
@@ -179,4 +183,129 @@ test "two discounts with one service are told apart, though the other tab has ch
   change_discount(second, row, "6")
   save_in_turn(first, second)
   expect saving_of(first, "Keep") == "{cost} for the year"
+}
+
+test "saving an edit doesn't undo what another tab has changed meanwhile" {
+  tab = open_example()
+  tab.click("Edit")
+  tab.type("Name", "Dinner Box")
+  other = open_tab("/")
+  try_edit(other, "Price before discounts", "50")
+  tab.click("Save")
+  expect other.texts(css(".subscription header")) == ["Dinner Box $50.00 every 2 weeks"]
+}
+
+const edits = [
+  ("Name", "Dinner Box"),
+  ("Price before discounts", "50.00"),
+  ("Billed", "monthly"),
+  ("Trial ends and billing starts", "2027-03-05"),
+  ("Notice needed", "3"),
+  ("How to cancel", "Write to them."),
+  ("Exit fee", "5.00"),
+  ("Cheaper plan's price", "20.00"),
+]
+
+test "whichever term one tab edits, another tab's edits to all the rest are kept" {
+  set_time_limit(120s)
+  (own_field, own_text) = edits[each(0..edits.size)]
+  tab = open_example()
+  tab.click("Edit")
+  tab.type(own_field, own_text)
+
+  other = open_tab("/")
+  other.click("Edit")
+  for (field, text) in edits {
+    if field != own_field { other.type(field, text) }
+  }
+
+  other.click(trial_box)
+  add_discount(other, "2.50", "Lantern TV")
+  other.click("Save")
+
+  tab.click("Save")
+  tab.click("Edit")
+  expect tab.value("Off each charge") == "2.50"
+  expect not tab.is_checked(trial_box)
+  tab.click(trial_box)  // This gives the date its label back.
+  for (field, text) in edits { expect tab.value(field) == text }
+}
+
+test "one tab's later price outlasts another tab's edit, whichever is saved first" {
+  (first, second) = (open_net(), open_tab("/"))
+  first.click("Edit")
+  first.type("Price before discounts", "20")
+  second.click("Edit")
+  add_later_price(second, "60", "2028-01-01")
+  for tab in if each(true, false) { [first, second] } else { [second, first] } { tab.click("Save") }
+  expect years_cost(first) == "$460.00"  // 6 × 20 + 4 × 55 + 2 × 60
+}
+
+test "when two tabs edit the two notices, both are kept" {
+  (trials, usual) = ("Notice during the trial", "Notice needed")
+  (own, others) = each((trials, usual), (usual, trials))
+  tab = open_gym_on_trial()
+  tab.click("Edit")
+  tab.type(own, "3")
+  try_edit(open_tab("/"), others, "5")
+  tab.click("Save")
+  tab.click("Edit")
+  expect tab.value(own) == "3" and tab.value(others) == "5"
+}
+
+test "an edit isn't lost if another tab removes the subscription meanwhile" {
+  tab = open_example()
+  tab.click("Edit")
+  tab.type("Name", "Dinner Box")
+  other = open_tab("/")
+  other.click("Remove")
+  other.click("Remove it")
+  review(other, "Lantern TV")
+  choose(other, "Keep")
+  tab.click("Save")
+  expect open_name(tab) == "Dinner Box"
+  expect other.is_visible("1 of 7 reviewed")
+}
+
+test "a downgrade is saved even if another tab has removed its bundle meanwhile" {
+  tab = open_example()
+  decide(tab, "Cadence Music", "Downgrade")
+  tab.type("Cheaper plan's price", "5.99")
+  other = open_tab("/")
+  review(other, "Lantern TV")
+  other.click("Remove")
+  other.click("Remove it")
+  tab.click("Save")
+  expect other.texts(css(".saving")) == ["$72.00"]
+}
+
+test "two tabs can each give the new plan a later price, though the first one settles it" {
+  first = edit_once_downgraded(begin_tv(open_tab("/")))
+  second = open_tab("/")
+  second.click("Edit")
+  add_later_price(first, "30", "2027-09-01")
+  add_later_price(second, "35", "2027-12-01")
+  for tab in [first, second] { tab.click("Save") }
+  expect years_cost(first) == "$355.00"  // 5 × 25 + 3 × 30 + 4 × 35
+}
+
+test "a retyped price is what's now paid, even if another tab has just saved the same" {
+  tab = with_next_charge_entered(begin_tv(open_tab("/")))
+  tab.type("Price before discounts", "27")
+  try_edit(open_tab("/"), "Price before discounts", "27")
+  tab.click("Save")
+  expect years_cost(tab) == "$324.00"
+}
+
+test "agreeing covers only the dates that were shown, whatever another tab does meanwhile" {
+  tab = with_phone_ticked("Cancel")
+  try_edit(tab, "Notice needed", "14")
+  other = open_tab("/")
+  try_edit(other, "Next charge, or a past one", "2027-03-21")
+  other.click("Move the dates")
+  tab.click("Move the dates")
+  expect tab.has_text(css("dialog"), "on Apr 21, 2027. This edit would stop it on Mar 21, 2027.")
+  expect other.texts(css(".saving")) == ["$495.00"]
+  tab.click("Move the dates")
+  expect other.texts(css(".saving")) == ["$540.00"]
 }
