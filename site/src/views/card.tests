@@ -1,7 +1,7 @@
-import test_tabs { css }
+import test_tabs { css, open_tab }
 import ../visits {
-  choose, decide, open_example, open_gym, open_name, open_tv_and_fiber, return_after, review,
-  saving_of, tick, try_edit, years_cost,
+  add_discount, begin, choose, decide, open_example, open_gym, open_name, open_tv_and_fiber,
+  return_after, review, saving_of, tick, try_edit, years_cost,
 }
 
 with test_tabs
@@ -131,4 +131,19 @@ test "a ticked downgrade's card says how to cancel instead, before it begins and
     css(".subscription"),
     "To cancel instead, review it again, and then choose Cancel.",
   )
+}
+
+test "Cancel and waiting can both cost more, once a fee and a lost discount are counted" {
+  tab = open_tab("/")
+  begin(tab, "Phone", "10", "2027-03-10")
+  tab.type("Exit fee", "200")
+  tab.type("Free to leave from", "2027-07-01")
+  tab.click("Save")
+  begin(tab, "Net", "50", "2027-03-15")
+  add_discount(tab, "20", "Phone")
+  tab.click("Save")
+  review(tab, "Phone")
+
+  // That's 12 × (20 - 10) + 200 at once, and 8 × (20 - 10) from July 10.
+  expect saving_of(tab, "Cancel") == "Costs $320.00 more Waiting costs $80.00 more"
 }

@@ -1,7 +1,7 @@
 import test_tabs { BrowserTab, css, open_blank_tab, open_tab }
 import ../visits {
-  add_later_price, backup_of, begin, decide, open_example, open_name, open_tv_and_fiber, plan,
-  restore_from, return_after, review, show, start_new_review, tick,
+  add_later_price, backup_of, begin, choose, decide, open_example, open_name, open_tv_and_fiber,
+  plan, restore_from, return_after, review, show, start_new_review, tick, years_cost,
 }
 
 with test_tabs
@@ -144,4 +144,48 @@ test "a saved list that can't be read is reported, and isn't erased" {
   expect tab.has_text(css(".alert"), "couldn't be read")
   tab.click("Try an example household")
   expect tab.stored(:local, "household.unread") == "damaged"
+}
+
+test "removing everything asks first, and Undo brings back the decisions but keeps the currency" {
+  tab = open_tab("/")
+  begin(tab, "TV", "40", "2027-03-10")
+  tab.click("Save")
+  choose(tab, "Cancel")
+  tab.click("Settings")
+  tab.type("Currency", "EUR")
+  tab.click("Remove everything")
+  expect tab.is_visible("Remove every subscription?")
+  tab.click("Remove them all")
+  expect tab.is_visible("Try an example household")
+  tab.click("Undo")
+  expect tab.texts(css(".queue strong, .queue .badge")) == ["TV", "To cancel"]
+  expect tab.has_text(css(".totals"), "You'll pay €0.00 instead of €480.00")
+}
+
+test "a refused edit leaves a saved list that can't be read as it is" {
+  tab = open_blank_tab()
+  tab.store(:local, "household", "damaged")
+  tab.visit("/")
+  begin(tab, "TV", "", "2027-03-10")
+  tab.click("Save")
+  expect tab.is_visible("Enter its price.") and tab.stored(:local, "household") == "damaged"
+}
+
+// TV's cancellation has outlasted a pause that was to end on June 10, and Net's is for July 15.
+const with_both_days = `{"entries":[{"subscription":{"id":0,"name":"TV","price":1000,`
+  + `"schedule":{"first":"2027-03-10","period":"monthly","usual_day":10}},`
+  + `"decision":{"choice":"cancel","decided_on":"2027-02-21","not_before":"2027-06-10"}},`
+  + `{"subscription":{"id":1,"name":"Net","price":5000,`
+  + `"schedule":{"first":"2027-03-15","period":"monthly","usual_day":15}},`
+  + `"decision":{"choice":"cancel","decided_on":"2027-02-21","planned_for":"2027-07-15"}}],`
+  + `"next_id":2,"currency":"usd","is_example":false}`
+
+test "a pause's end and a picked day are read and written under the names that backups have" {
+  tab = open_tab("/")
+  restore_from(tab, with_both_days.bytes)
+  expect years_cost(tab) == "$230.00"  // 3 × 10 + 4 × 50
+  for text in [backup_of(tab), tab.stored(:local, "household") else panic("nothing is saved")] {
+    expect text.contains(`"not_before":"2027-06-10"`)
+    expect text.contains(`"planned_for":"2027-07-15"`)
+  }
 }

@@ -108,3 +108,23 @@ test "until the downgrade begins, a later price is the old plan's" {
   tab.click("Save")
   expect years_cost(tab) == cost and tab.count(css(".queue .badge")) == badges
 }
+
+test "clearing the plan goes back to the old one, with a later price that's typed" {
+  tab = edit_once_downgraded(begin_tv(open_tab("/")))
+  tab.type("Cheaper plan's price", "")
+  add_later_price(tab, "50", "2027-09-01")
+  tab.click("Save")
+  expect tab.texts(css(".subscription header p")) == ["$40.00 every month"]
+  expect years_cost(tab) == "$550.00"  // 5 × 40 + 7 × 50
+  expect tab.texts(css(".rise strong")) == ["Rise on Sep 10, 2027:"]
+}
+
+test "a discount that's typed by itself is the old plan's, so settling drops it" {
+  tab = edit_once_downgraded(begin_tv_beside_net())
+  add_discount(tab, "5", "Net")
+  tab.click("Save")
+  expect tab.is_visible("$5.00 off with Net")
+  expect tab.has_text(css(".totals"), "You'll pay $900.00 instead of $1,020.00")
+  tab.click("Review it again")
+  expect not tab.is_visible("$5.00 off with Net") and years_cost(tab) == "$900.00"
+}

@@ -203,3 +203,13 @@ test "a backup is refused if its trial's notice is out of range" {
   restore_from(phone, backup.bytes)
   expect phone.has_text(css(".toast"), "isn't a backup")
 }
+
+test "once a later downgrade is ticked off, only the queue has the trial's deadline" {
+  tab = open_gym_on_trial()
+  try_edit(tab, "Cheaper plan's price", "25")
+  plan(tab, "Downgrade", "Sep 8, 2027")
+  tick(tab, "Gym")
+  expect deadline(tab) == "Give notice by Monday, Aug 9, 2027 to avoid the charge on Sep 8, 2027."
+  expect queue(tab) == ["Gym", "Give notice by Mar 7, 2027"]
+  expect years_cost(tab) == "$390.00"  // 6 × 40 + 6 × 25
+}
