@@ -2,7 +2,6 @@
 import widgets/shortcuts { Command }
 import ./place
 import ./state
-import ./views/choices { cancel_for, pause_for }
 
 pub table Shortcut | label: Str           | keys: Str     | is_decision: Bool {
   keep             | "Keep"               | "k"           | true
@@ -58,9 +57,9 @@ fn decide(shortcut: Shortcut) {
   entry = place.current?.entry else return
   id = entry.subscription.id
   match shortcut {
-    :pause => place.choose(id, pause_for(entry))
+    :pause => place.choose(id, entry.pause_to_offer())
     :downgrade => place.downgrade(entry.subscription)
-    :cancel => place.choose(id, cancel_for(entry.latest(state.today)))
+    :cancel => place.choose(id, entry.latest(state.today).cancel_to_offer())
     else => place.choose(id, :keep)
   }
 }

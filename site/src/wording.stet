@@ -4,7 +4,7 @@ import time { Date }
 import ./rules/dates { days_later }
 import ./rules/decision { Choice, Entry }
 import ./rules/notice { Notice }
-import ./rules/queue { Errand }
+import ./rules/queue { Errand, Standing }
 import ./rules/subscription { ExitFee, Subscription }
 import ./state { money }
 
@@ -16,23 +16,17 @@ pub fn days_left(last_day: Date, today: Date) -> Text {
   }
 }
 
-pub fn is_urgent(last_day: Date, today: Date) -> Bool { time.days_between(today, last_day) <= 7 }
-
-pub table status(choice: Choice, is_done: Bool) -> Str {
-  :keep                          | _     => "Keeping"
-  :pause(_)                      | false => "To pause"
-  :downgrade                     | false => "To downgrade"
-  :cancel                        | false => "To cancel"
-  :cancel_at_term_end            | false => "Leaving later"
-  :pause(_)                      | true  => "Pause booked"
-  :downgrade                     | true  => "Downgraded"
-  :cancel or :cancel_at_term_end | true  => "Canceled"
-}
-
-pub table later_status(choice: Choice) -> Str {
-  :pause(_)  => "Pause later"
-  :downgrade => "Downgrade later"
-  _          => "Leaving later"
+pub table status(choice: Choice, standing: Standing) -> Str {
+  :keep                          | _          => "Keeping"
+  :pause(_)                      | :ticked    => "Pause booked"
+  :pause(_)                      | :for_later => "Pause later"
+  :pause(_)                      | _          => "To pause"
+  :downgrade                     | :ticked    => "Downgraded"
+  :downgrade                     | :for_later => "Downgrade later"
+  :downgrade                     | _          => "To downgrade"
+  :cancel or :cancel_at_term_end | :ticked    => "Canceled"
+  :cancel or :cancel_at_term_end | :for_later => "Leaving later"
+  :cancel or :cancel_at_term_end | _          => "To cancel"
 }
 
 pub fn saving(cents: Int) -> Text {
@@ -117,7 +111,7 @@ pub fn request(errand: Errand) -> Text {
 
 pub fn advice(errand: Errand) -> Text {
   how = errand.entry.subscription.how_to_cancel
-  if errand.entry.choice() != :cancel_at_term_end { return "{request(errand)} {how}".trim() }
+  if not errand.entry.is_waiting_out_fee() { return "{request(errand)} {how}".trim() }
   stop = locale.date(errand.deadline.renewal, :month_and_day)
   "Ask for it to stop on {stop} and no sooner, to avoid the exit fee. {how}".trim()
 }

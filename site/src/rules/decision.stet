@@ -108,12 +108,27 @@ pub fn Entry.choice(self) -> Choice? { @decision?.choice }
 pub fn Entry.has_change(self) -> Bool { @choice() is some(choice) and choice != :keep }
 pub fn Entry.is_done(self) -> Bool { @decision?.notice_given is not none }
 pub fn Entry.is_paused(self) -> Bool { is_booked_pause(@decision) }
+pub fn Entry.is_waiting_out_fee(self) -> Bool { @choice() == :cancel_at_term_end }
 pub fn Entry.not_before(self) -> Date? { @decision?.not_before }
 pub fn Entry.planned_for(self) -> Date? { @decision?.planned_for }
 pub fn Entry.earliest(self) -> Date? { @decision?.earliest() }
 
 pub fn Entry.is_planned(self) -> Bool {
   @planned_for() is not none or @cancellation?.planned_for is not none
+}
+
+// Pressing Pause a second time keeps the length that was picked. At first it's three renewals, or
+// one if they're far apart.
+pub fn Entry.pause_to_offer(self) -> Choice {
+  if @choice() is some(:pause(skipped)) { return :pause(skipped) }
+
+  period = @subscription.schedule.period
+  if period.unit == :months and period.length > 1 { :pause(1) } else { :pause(3) }
+}
+
+// Pressing Cancel a second time goes on waiting out a fee.
+pub fn Entry.cancel_to_offer(self) -> Choice {
+  if @is_waiting_out_fee() { :cancel_at_term_end } else { :cancel }
 }
 
 // Deciding isn't giving notice. Until that's been done, the earliest it can be done is today.

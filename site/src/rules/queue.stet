@@ -4,10 +4,18 @@ import ./bill { Account, account_of, has_effect }
 import ./dates { days_later }
 import ./decision { Choice, Effect, Entry, Stage, effect_of }
 import ./forecast { Scope }
+import ./planning { soonest_start }
 import ./subscription { Subscription }
 
 // Canceling on or before `last_day` avoids the charge on `renewal`.
 pub data Deadline { last_day: Date, renewal: Date }
+
+fn Deadline.new(terms: Subscription, renewal: Date) -> Deadline {
+  Deadline { last_day: terms.last_day_for(renewal), renewal }
+}
+
+// The card marks any such deadline as urgent. The queue and To do also ask what's left to do.
+pub fn Deadline.is_near(self, today: Date) -> Bool { time.days_between(today, @last_day) <= 7 }
 
 // A subscription that has been canceled has no deadline once there's no charge left to avoid.
 pub data Item { entry: Entry, deadline: Deadline? }
@@ -23,6 +31,8 @@ spec fn is_arranged_off(day: Date, entry: Entry, today: Date) -> Bool {
   entry.is_done() and entry.effect(today).service_on(day) == :off
 }
 
+// The queue's deadline goes by the ticked changes alone, so that deciding neither reorders the
+// queue nor hides a charge that can still be avoided.
 pub fn deadline_of(entry: Entry, today: Date) -> Deadline? {
   spec terms = entry.subscription
   claim entry.is_done() or result?.renewal == terms.first_avoidable(today)
@@ -47,7 +57,40 @@ pub fn deadline_of(entry: Entry, today: Date) -> Deadline? {
 
   rest = entry.after_pause(today)
   if rest.is_done() and rest.effect(today).service_on(renewal) == :off { return none }
-  Deadline { last_day: entry.subscription.last_day_for(renewal), renewal }
+  Deadline(entry.subscription, renewal)
+}
+
+// The card's deadline is the one to act on. It's later than the queue's for someone who has picked
+// a day or is waiting out a fee, since notice by the queue's would start the change too soon. It
+// stays later after a tick, so only the queue then has a trial's deadline. That's a known limit.
+pub fn Item.deadline_to_meet(self, today: Date) -> Deadline? {
+  (terms, latest) = (@entry.subscription, @entry.latest(today))
+  if not latest.is_waiting_out_fee() and not @entry.is_planned() { return @deadline }
+
+  effect = latest.effect(today)
+  if latest.is_done() and effect is :stopped(_, _) { return none }
+  from = max(try effect.start(), soonest_start(@entry, today))
+  Deadline(terms, terms.first_avoidable(today, not_before: from))
+}
+
+// Whether the queue's deadline is one to act on, or else why it isn't. One that's undecided is.
+pub type Standing = needs_action | kept | for_later | ticked
+
+// A change with a picked day is for later until the queue's deadline is its own. Waiting out a fee
+// is for later even then, so it never turns urgent here, though it does on the card and in To do.
+// No rule calls for that difference, and README.md gives it as a known limit.
+pub fn Item.standing(self, today: Date) -> Standing {
+  latest = @entry.latest(today)
+  if latest.is_done() { return :ticked }
+  if latest.choice() == :keep { return :kept }
+  if latest.is_waiting_out_fee() { return :for_later }
+
+  is_further_off = @entry.is_planned() and latest.effect(today).start() != @deadline?.renewal
+  if is_further_off { :for_later } else { :needs_action }
+}
+
+pub fn Item.is_urgent(self, today: Date) -> Bool {
+  @deadline is some(deadline) and deadline.is_near(today) and @standing(today) == :needs_action
 }
 
 pub fn review_order(entries: [Entry], today: Date) -> List<Item> {
@@ -79,6 +122,10 @@ pub data Errand {
 }
 
 pub fn Errand.scope(self) -> Scope { :only(@entry.subscription.id, @stage) }
+
+pub fn Errand.is_urgent(self, today: Date) -> Bool {
+  not @entry.is_done() and @deadline.is_near(today)
+}
 
 // A downgrade with no plan to go to changes nothing. Only a backup edited by hand could have one.
 spec fn needs_notice(entry: Entry) -> Bool {
@@ -199,7 +246,7 @@ fn errand_for(entry: Entry, stage: Stage, today: Date) -> Errand? {
 
 fn deadline_for(entry: Entry, effect: Effect) -> Deadline? {
   renewal = try effect.start()
-  Deadline { last_day: entry.subscription.last_day_for(renewal), renewal }
+  Deadline(entry.subscription, renewal)
 }
 
 pub fn errands(entries: [Entry], today: Date) -> List<Errand> {

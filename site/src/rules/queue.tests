@@ -1,3 +1,4 @@
+import ./decision { Decision }
 import ./notice { Notice }
 import ./samples { canceled_after_pause, date, decided, monthly }
 import ./subscription { CheaperPlan, ExitFee }
@@ -76,4 +77,42 @@ test "a cancellation behind a pause has its own deadline, which is missed only o
 test "a paused subscription has a deadline until its cancellation is ticked off" {
   expect order([canceled_after_pause(tv(), "2027-03-01")]) == ["TV 2027-06-09"]
   expect order([canceled_after_pause(tv(), "2027-03-01", "2027-03-01")]) == ["TV"]
+}
+
+// TV can be left for free from July 10, and for a fee until then.
+fn tv_in_term() -> Subscription {
+  fee = ExitFee { amount: 30000, term_ends: date("2027-07-01"), is_per_renewal: false }
+  Subscription { ..tv(), exit_fee: fee }
+}
+
+test "the card has the deadline of a change for later, and the queue has the next one" {
+  (choice, picked, standing) = each<(Choice, Date?, Standing)>(
+    (:cancel, date("2027-07-10"), :needs_action),
+    (:cancel_at_term_end, none, :for_later),
+  )
+
+  decision = Decision { choice, decided_on: today, planned_for: picked }
+  entries = [Entry { subscription: tv_in_term(), decision }]
+  (march, july) = (date("2027-03-09"), date("2027-07-09"))
+  early = review_order(entries, march)[0]
+  expect early.deadline?.last_day == march and early.deadline_to_meet(march)?.last_day == july
+  expect early.standing(march) == :for_later and not early.is_urgent(march)
+
+  late = review_order(entries, july)[0]
+  expect late.deadline_to_meet(july) == late.deadline and late.standing(july) == standing
+  expect late.is_urgent(july) == (standing == :needs_action)
+  expect errands(entries, july)[0].is_urgent(july)
+}
+
+test "a deadline is urgent for its last week, unless it's kept or ticked off" {
+  (day, is_near) = each((date("2027-03-01"), false), (date("2027-03-02"), true))
+  entries = [
+    Entry { subscription: tv() },
+    decided(tv(), :cancel, "2027-03-01"),
+    decided(tv(), :keep, "2027-03-01"),
+    decided(tv_in_term(), :cancel_at_term_end, "2027-03-01", "2027-03-01"),
+  ]
+
+  expect review_order(entries, day).map(item => item.is_urgent(day))
+    == [is_near, is_near, false, false]
 }

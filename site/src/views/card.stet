@@ -5,7 +5,6 @@ import widgets/dialog
 import ../place
 import ../rules/decision { Entry }
 import ../rules/household { is_over }
-import ../rules/planning { soonest_start }
 import ../rules/queue { Deadline, Item }
 import ../rules/subscription { Discount, Id, Subscription }
 import ../state { money }
@@ -43,7 +42,7 @@ pub view Card(item: Item) {
     </header>
     <Terms terms={terms}/>
     if terms.has_yet_to_restart(state.today) { <Restart entry={item.entry}/> }
-    if deadline_to_meet(item) is some(deadline) { <DeadlineNote deadline={deadline}/> }
+    if item.deadline_to_meet(state.today) is some(deadline) { <DeadlineNote deadline={deadline}/> }
     if item.entry.can_cancel_after_pause(state.today) {
       <Paused entry={item.entry}/>
     } else if item.entry.is_done() {
@@ -74,21 +73,8 @@ pub view Card(item: Item) {
   </article>
 }
 
-// Someone who has planned a change, or is waiting out a fee, mustn't be told to give notice sooner.
-fn deadline_to_meet(item: Item) -> Deadline? {
-  latest = item.entry.latest(state.today)
-  if latest.choice() != :cancel_at_term_end and not item.entry.is_planned() { return item.deadline }
-
-  effect = latest.effect(state.today)
-  if latest.is_done() and effect is :stopped(_, _) { return none }
-  terms = item.entry.subscription
-  from = max(try effect.start(), soonest_start(item.entry, state.today))
-  renewal = terms.first_avoidable(state.today, not_before: from)
-  Deadline { last_day: terms.last_day_for(renewal), renewal }
-}
-
 view DeadlineNote(deadline: Deadline) {
-  <p class="deadline" class.urgent={wording.is_urgent(deadline.last_day, state.today)}>
+  <p class="deadline" class.urgent={deadline.is_near(state.today)}>
     "Give notice by "
     <strong>"{locale.date(deadline.last_day, :weekday)}, {locale.date(deadline.last_day)}"</strong>
     " to avoid the charge on {locale.date(deadline.renewal)}."

@@ -10,31 +10,12 @@ import ../rules/subscription { Id, Subscription }
 import ../state { money }
 import ../wording
 
-// A pause is offered at three renewals, or at one if they're far apart.
-fn usual_pause(terms: Subscription) -> Choice {
-  period = terms.schedule.period
-  if period.unit == :months and period.length > 1 { :pause(1) } else { :pause(3) }
-}
-
-// Pressing Pause or Cancel a second time keeps the length or the timing that was picked.
-pub fn pause_for(entry: Entry) -> Choice {
-  if entry.choice() is some(:pause(skipped)) {
-    :pause(skipped)
-  } else {
-    usual_pause(entry.subscription)
-  }
-}
-
-pub fn cancel_for(entry: Entry) -> Choice {
-  if entry.choice() == :cancel_at_term_end { :cancel_at_term_end } else { :cancel }
-}
-
 pub view Choices(entry: Entry) {
   terms = entry.subscription
 
   <div class="choices" role="group" aria-label="Decision">
     <Option label="Keep" entry={entry} choice={:keep}><Icon name={icons.heart}/></Option>
-    <Option label="Pause" entry={entry} choice={pause_for(entry)}>
+    <Option label="Pause" entry={entry} choice={entry.pause_to_offer()}>
       <Icon name={icons.pause}/>
     </Option>
     if terms.cheaper is not none {
@@ -47,7 +28,7 @@ pub view Choices(entry: Entry) {
         <small>"Enter a price"</small>
       </button>
     }
-    <Option label="Cancel" entry={entry} choice={cancel_for(entry)}>
+    <Option label="Cancel" entry={entry} choice={entry.cancel_to_offer()}>
       <Icon name={icons.scissors}/>
     </Option>
   </div>
@@ -57,7 +38,7 @@ pub view Choices(entry: Entry) {
 // `entry` is as it will be after the pause.
 pub view ChoicesAfterPause(entry: Entry) {
   <div class="choices" role="group" aria-label="Decision">
-    <Option label="Cancel" entry={entry} choice={cancel_for(entry)}>
+    <Option label="Cancel" entry={entry} choice={entry.cancel_to_offer()}>
       <Icon name={icons.scissors}/>
     </Option>
     if entry.has_change() {

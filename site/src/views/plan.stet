@@ -42,7 +42,7 @@ view ErrandRow(errand: Errand) {
   is_locked = errand.entry.cancellation is not none
 
   <li class="errand" class.done={is_done}>
-    <DateTile day={last_day} is_urgent={not is_done and wording.is_urgent(last_day, state.today)}/>
+    <DateTile day={last_day} is_urgent={errand.is_urgent(state.today)}/>
     <div class="what">
       <h3>{wording.instruction(errand)}</h3>
       <p>{wording.outcome(errand)}</p>

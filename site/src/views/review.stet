@@ -29,22 +29,10 @@ pub view Review() {
   </div>
 }
 
-// There's nothing to do about a planned change until its deadline is the one in the queue.
-fn is_planned_for_later(item: Item) -> Bool {
-  latest = item.entry.latest(state.today)
-  item.entry.is_planned()
-    and not latest.is_done()
-    and latest.effect(state.today).start() != item.deadline?.renewal
-}
-
 view QueueRow(item: Item) {
   terms = item.entry.subscription
   last_day = item.deadline?.last_day
-  latest = item.entry.latest(state.today)
-  is_for_later = is_planned_for_later(item)
-  needs_action = latest.choice() is not some(:keep | :cancel_at_term_end)
-    and not latest.is_done()
-    and not is_for_later
+  standing = item.standing(state.today)
 
   <button
     id="queue-{terms.id}"
@@ -52,10 +40,7 @@ view QueueRow(item: Item) {
     aria-current={place.current_id == terms.id}
     on.click={place.open(terms.id)}
   >
-    <DateTile
-      day={last_day}
-      is_urgent={needs_action and last_day is some(day) and wording.is_urgent(day, state.today)}
-    />
+    <DateTile day={last_day} is_urgent={item.is_urgent(state.today)}/>
     <span class="about">
       <strong>{terms.name}</strong>
       <small>{wording.price_terms(item.entry)}</small>
@@ -69,13 +54,13 @@ view QueueRow(item: Item) {
       }
     </span>
     <span class="standing">
-      if latest.choice() is some(choice) {
-        <span class="badge" class.success={latest.is_done()} class.warning={needs_action}>
-          if is_for_later {
-            {wording.later_status(choice)}
-          } else {
-            {wording.status(choice, latest.is_done())}
-          }
+      if item.entry.latest(state.today).choice() is some(choice) {
+        <span
+          class="badge"
+          class.success={standing == :ticked}
+          class.warning={standing == :needs_action}
+        >
+          {wording.status(choice, standing)}
         </span>
       } else if terms.is_in_trial(state.today) {
         <span class="badge hue-1">"Free trial"</span>
