@@ -5,8 +5,7 @@ import ./bill {
   account_of, accounts_of, due_on, has_effect, has_effects, has_in_bundles, pay_the_same,
 }
 import ./decision { Entry }
-import ./household { effect_to_settle, is_over }
-import ./settling { is_only_one_with_its_id, reopened, settled }
+import ./settling_proofs { is_only_one_with_its_id, reopened, settled }
 import ./subscription { Id, Subscription }
 
 pub spec fn arranged(entries: [Entry]) -> List<Entry> { entries.map(entry => entry.as_arranged()) }
@@ -30,22 +29,22 @@ pub proof fn steps_add_up(a: [Entry], b: [Entry], c: [Entry], today: Date) {
 
 pub proof fn settling_keeps_what_is_arranged(entries: [Entry], at: Int, today: Date) {
   require is_only_one_with_its_id(entries, at)
-  claim if has_effects(entries, today) and is_over(entries[at], today) {
+  claim if has_effects(entries, today) and entries[at].is_over(today) {
     pay_the_same_as_arranged(
       entries,
-      settled(entries, at, effect_to_settle(entries[at], today), today),
+      settled(entries, at, entries[at].effect_to_settle(today), today),
       today,
     )
   }
 
-  if not has_effects(entries, today) or not is_over(entries[at], today) { return }
+  if not has_effects(entries, today) or not entries[at].is_over(today) { return }
 
   // It's the same to settle first as to leave out the unticked changes first.
-  (ticked, effect) = (arranged(entries), effect_to_settle(entries[at], today))
+  (ticked, effect) = (arranged(entries), entries[at].effect_to_settle(today))
   arranged_effects(entries, today)
-  prove is_over(ticked[at], today) and effect_to_settle(ticked[at], today) == effect
+  prove ticked[at].is_over(today) and ticked[at].effect_to_settle(today) == effect
   prove settled(ticked, at, effect, today) == arranged(settled(entries, at, effect, today))
-  settling.settling_changes_no_charge(ticked, at, today)
+  settling_proofs.settling_changes_no_charge(ticked, at, today)
 }
 
 pub proof fn reopening_keeps_what_is_arranged(entries: [Entry], today: Date) {
@@ -54,7 +53,7 @@ pub proof fn reopening_keeps_what_is_arranged(entries: [Entry], today: Date) {
 
   arranged_effects(entries, today)
   prove arranged(after) == arranged(entries).map(entry => reopened(entry))
-  settling.reopening_changes_no_charge(arranged(entries), today)
+  settling_proofs.reopening_changes_no_charge(arranged(entries), today)
 }
 
 // From today on, the one is charged just as the other is, and earns the same discounts elsewhere.

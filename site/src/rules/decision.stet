@@ -61,6 +61,14 @@ pub fn Choice.is_cancellation(self) -> Bool { self is :cancel | :cancel_at_term_
 
 pub fn Choice.can_be_planned(self) -> Bool { self is :pause(_) | :downgrade | :cancel }
 
+pub fn Choice.is_offered_by(self, terms: Subscription) -> Bool {
+  match self {
+    :downgrade => terms.cheaper is not none
+    :cancel_at_term_end => terms.exit_fee?.term_ends is not none
+    :keep | :pause(_) | :cancel => true
+  }
+}
+
 // Returns the day to plan a choice for, as it takes the place of the `previous` decision.
 pub fn Timing.day_for(self, choice: Choice, previous: Decision?) -> Date? {
   if not choice.can_be_planned() { return none }
@@ -213,6 +221,31 @@ pub fn Entry.next_price(self, today: Date) -> Cents {
     :downgraded(from, plan) if from <= renewal => plan.price
     else => @subscription.price_on(renewal)
   }
+}
+
+// Whether a change has been made and has run its course, so that there's something new to decide.
+pub fn Entry.is_over(self, today: Date) -> Bool {
+  // A change that the provider hasn't been told about is never taken as made.
+  claim if result { @is_done() and @has_change() }
+
+  // Nobody is locked out for good: once a ticked change's last date has passed, it's over.
+  claim if @is_done() and @effect(today).start() is some(start) {
+    last_date = if @effect(today) is :paused(_, until) { until } else { start }
+    result or today <= last_date
+  }
+
+  @is_done() and match @effect(today) {
+    :unchanged => false
+    :paused(_, until) => until <= today
+    :downgraded(from, _) => from <= today
+    :stopped(from, _) => from < today  // An exit fee that's due today is still to be paid.
+  }
+}
+
+// A cancellation behind a pause is settled along with it, if that's over too.
+pub fn Entry.effect_to_settle(self, today: Date) -> Effect {
+  rest = @after_pause(today)
+  if rest.is_over(today) { rest.effect(today) } else { @effect(today) }
 }
 
 // A cancellation that has been chosen can still be changed once its pause is over.

@@ -8,8 +8,10 @@ import ./decision { Choice, Decision, Effect, Entry, Stage, Timing }
 import ./form { Typed, check_plan, highest }
 import ./ledger { Ledger }
 import ./moves { Move, keeps_dates, moves_between }
-import ./settling { adopted, are_settled, has_ended, removed, reopened, settled, unbundled }
+import ./settling_proofs { adopted, are_settled, has_ended, removed, reopened, settled, unbundled }
 import ./subscription { CheaperPlan, Id, Subscription, is_plausible }
+
+part deciding, settling
 
 // Each of these has a hundred cents to its unit.
 pub type Currency = usd | eur | gbp | cad | aud | nzd | chf | inr
@@ -259,8 +261,8 @@ pub proof fn renaming_changes_no_charge(
 
 spec fn is_renaming(entry: Entry, typed: Subscription) -> Bool {
   typed == Subscription { ..entry.subscription, name: typed.name, off_since: typed.off_since }
-    and is_offered(entry.choice() else :keep, typed)
-    and is_offered(entry.cancellation?.choice else :keep, typed)
+    and (entry.choice() else :keep).is_offered_by(typed)
+    and (entry.cancellation?.choice else :keep).is_offered_by(typed)
 }
 
 proof fn renamed_entry_is_alike(entry: Entry, typed: Subscription, today: Date) {
@@ -330,7 +332,7 @@ fn is_dropped_by(terms: Subscription, entry: Entry, today: Date) -> Bool {
     or result == is_undone_by(terms, entry, entry.effect(today), today)
 
   would_repeat(entry, terms.schedule.first, today)
-    or (entry.choice() is some(choice) and not is_offered(choice, terms))
+    or (entry.choice() is some(choice) and not choice.is_offered_by(terms))
 }
 
 spec fn keeps_cancellation(was: Entry, now: Entry, today: Date) -> Bool {
@@ -548,14 +550,6 @@ pub fn Household.mark_running(edit self, id: Id) {
   @entries[@position_of(id) else return].subscription.off_since = none
 }
 
-fn is_offered(choice: Choice, terms: Subscription) -> Bool {
-  match choice {
-    :downgrade => terms.cheaper is not none
-    :cancel_at_term_end => terms.exit_fee?.term_ends is not none
-    :keep | :pause(_) | :cancel => true
-  }
-}
-
 pub fn Household.remove(edit self, id: Id) {
   claim @entries
     == if old @position_of(id) is some(at) { removed(old @entries, at) } else { old @entries }
@@ -575,277 +569,5 @@ fn Household.drop_discounts_needing(edit self, id: Id) {
 
   for edit entry in @entries {
     entry.subscription.discounts.retain(discount => discount.needs != id)
-  }
-}
-
-// Once a provider has been given notice, the decision stands until that's taken back. But until a
-// pause is over, a cancellation can go behind it, and keeping the subscription takes that back.
-spec fn with_choice(
-  entries: [Entry],
-  id: Id,
-  choice: Choice,
-  timing: Timing,
-  today: Date,
-) -> List<Entry> {
-  claim result.size == entries.size
-
-  entries.map(entry => {
-    if entry.subscription.id != id or not is_offered(choice, entry.subscription) { return entry }
-    is_behind = entry.can_cancel_after_pause(today)
-    if is_behind and choice == :keep { return Entry { ..entry, cancellation: none } }
-    planned_for =
-      timing.day_for(choice, if entry.is_done() { entry.cancellation } else { entry.decision })
-    if not is_plausible(today) or not is_plausible(planned_for) { return entry }
-
-    if not entry.is_done() {
-      not_before = if choice.is_cancellation() { entry.not_before() } else { none }
-      return Entry {
-        ..entry,
-        decision: Decision { choice, decided_on: today, not_before, planned_for },
-      }
-    }
-
-    if not is_behind or not choice.is_cancellation() { return entry }
-    Entry { ..entry, cancellation: Decision { choice, decided_on: today, planned_for } }
-  })
-}
-
-pub fn Household.decide(
-  edit self,
-  id: Id,
-  choice: Choice,
-  today: Date,
-  timing: Timing = :as_picked,
-) {
-  claim @entries == with_choice(old @entries, id, choice, timing, today)
-
-  // Nobody has to sit out a pause before they can leave, and leaving doesn't disturb the pause.
-  claim every i, was in old @entries {
-    if was.subscription.id == id
-        and choice == :cancel
-        and was.is_done()
-        and was.effect(today) returns :paused(_, until)
-        and today < until {
-      @entries[i].cancellation is not none and @entries[i].decision == was.decision
-    }
-  }
-
-  edit entry = @entries[@position_of(id) else return]
-  if not is_offered(choice, entry.subscription) { return }
-
-  if not entry.is_done() {
-    not_before = if choice.is_cancellation() { entry.not_before() } else { none }
-    planned_for = timing.day_for(choice, entry.decision)
-    entry.decision = Decision { choice, decided_on: today, not_before, planned_for }
-  } else if entry.can_cancel_after_pause(today) {
-    match choice {
-      :cancel | :cancel_at_term_end => {
-        planned_for = timing.day_for(choice, entry.cancellation)
-        entry.cancellation = Decision { choice, decided_on: today, planned_for }
-      }
-      :keep => entry.cancellation = none
-      :pause(_) | :downgrade => {}
-    }
-  }
-}
-
-// What a choice would save, with the household's other decisions left as they are.
-pub fn Household.ledger_if(
-  self,
-  id: Id,
-  choice: Choice,
-  today: Date,
-  timing: Timing = :as_picked,
-) -> Ledger {
-  spec is_behind = any entry in @entries { entry.subscription.id == id and entry.is_paused() }
-  claim result.is_for(
-    with_choice(@entries, id, choice, timing, today),
-    today,
-    :only(id, if is_behind { :after_pause } else { :first }),
-  )
-
-  stage: Stage = if @find(id) is some(entry) and entry.is_paused() { :after_pause } else { :first }
-  var imagined = copy self
-  imagined.decide(id, choice, today, timing: timing)
-  Ledger(imagined.entries, today, :only(id, stage))
-}
-
-spec fn has_notice_on(day: Date?, now: Decision?, was: Decision?) -> Bool {
-  now?.choice == was?.choice
-    and now?.decided_on == was?.decided_on
-    and now?.not_before == was?.not_before
-    and now?.planned_for == was?.planned_for
-    and now?.notice_given == day
-}
-
-pub fn Household.set_notice_given(edit self, id: Id, day: Date?, stage: Stage = :first) {
-  // The day is recorded on that change, if there is one, and nothing else is touched. A pause stays
-  // as it was ticked for as long as there's a cancellation behind it.
-  claim @entries.size == old @entries.size
-  claim every i, was in old @entries {
-    (now, is_meant) = (@entries[i], was.subscription.id == id)
-    now.subscription == was.subscription
-      and if is_meant and stage == :first and was.has_change() and was.cancellation is none {
-        has_notice_on(day, now.decision, was.decision) and now.cancellation is none
-      } else if is_meant and stage == :after_pause and was.cancellation is not none {
-        has_notice_on(day, now.cancellation, was.cancellation) and now.decision == was.decision
-      } else {
-        now == was
-      }
-  }
-
-  // So ticking a change off today leaves its dates and its fee as they were shown.
-  claim every i, was in old @entries {
-    if day is some(today)
-        and not was.is_done()
-        and was.effect(today) returns shown
-        and @entries[i].effect(today) returns arranged {
-      arranged == shown
-    }
-  }
-
-  claim every i, was in old @entries {
-    if day is some(today)
-        and was.cancellation?.notice_given is none
-        and was.after_pause(today) returns behind
-        and behind.effect(today) returns shown
-        and @entries[i].after_pause(today) returns ticked
-        and ticked.effect(today) returns arranged {
-      arranged == shown
-    }
-  }
-
-  edit entry = @entries[@position_of(id) else return]
-  if edit entry.cancellation is some(behind) {
-    if stage == :after_pause { behind.notice_given = day }
-  } else if stage == :first and entry.has_change() and edit entry.decision is some(decision) {
-    decision.notice_given = day
-  }
-}
-
-// Whether a change has been made and has run its course, so that there's something new to decide.
-pub fn is_over(entry: Entry, today: Date) -> Bool {
-  // A change that the provider hasn't been told about is never taken as made.
-  claim if result { entry.is_done() and entry.has_change() }
-
-  // Nobody is locked out for good: once a ticked change's last date has passed, it's over.
-  claim if entry.is_done() and entry.effect(today).start() is some(start) {
-    last_date = if entry.effect(today) is :paused(_, until) { until } else { start }
-    result or today <= last_date
-  }
-
-  entry.is_done() and match entry.effect(today) {
-    :unchanged => false
-    :paused(_, until) => until <= today
-    :downgraded(from, _) => from <= today
-    :stopped(from, _) => from < today  // An exit fee that's due today is still to be paid.
-  }
-}
-
-// A cancellation behind a pause is settled along with it, if that's over too.
-pub fn effect_to_settle(entry: Entry, today: Date) -> Effect {
-  rest = entry.after_pause(today)
-  if is_over(rest, today) { rest.effect(today) } else { entry.effect(today) }
-}
-
-// Makes a change that's over part of the subscription's terms, so it no longer counts as a saving.
-pub fn Household.settle(edit self, id: Id, today: Date) {
-  spec was = old @entries
-  claim if was.find_where(entry => entry.subscription.id == id) is some(at)
-      and is_over(was[at], today) {
-    @entries == settled(was, at, effect_to_settle(was[at], today), today)
-  } else {
-    @entries == was
-  }
-
-  claim if has_effects(was, today) { pay_the_same(was, @entries, today) }
-  claim if has_effects(was, today) { pay_the_same_as_arranged(was, @entries, today) }
-  claim if has_effects(was, today) { are_settled([id], was, @entries, today) }
-
-  proof arranged.arranged_effects(@entries, today)
-  position = @position_of(id) else return
-  if not is_over(@entries[position], today) { return }
-  proof settling.settling_changes_no_charge(@entries, position, today)
-  proof arranged.settling_keeps_what_is_arranged(@entries, position, today)
-  proof settling.settling_spares_the_rest(@entries, position, today)
-
-  match effect_to_settle(@entries[position], today) {
-    :stopped(_, _) => @remove(id)
-    :downgraded(_, plan) => @adopt(position, plan)
-    :paused(_, _) | :unchanged => @entries[position] = @entries[position].after_pause(today)
-  }
-}
-
-fn Household.adopt(edit self, position: Size, plan: CheaperPlan) {
-  claim @entries == adopted(old @entries, position, plan)
-  claim @entries[position].decision is none and @entries[position].subscription.price == plan.price
-
-  var terms = Subscription {
-    ..@entries[position].subscription,
-    price: plan.price,
-    later_prices: [],
-    cheaper: none,
-  }
-
-  if not plan.keeps_bundles {
-    terms.discounts.clear()
-    @drop_discounts_needing(terms.id)
-  }
-
-  @entries[position] = Entry { subscription: terms }
-}
-
-// Puts what was kept back in the queue, and settles what's over. Other changes carry on.
-pub fn Household.start_new_review(edit self, today: Date) {
-  spec start = old @entries
-  claim if has_effects(start, today) { pay_the_same(start, @entries, today) }
-  claim if has_effects(start, today) { pay_the_same_as_arranged(start, @entries, today) }
-
-  // Only a subscription that has ended leaves the list, and only a change that's still under way
-  // is still decided. That includes a cancellation whose pause is over.
-  claim if has_effects(start, today) {
-    every was in start {
-      has_ended(was, today) or any now in @entries { now.subscription.id == was.subscription.id }
-    }
-  }
-
-  claim if has_effects(start, today) {
-    every now in @entries {
-      any was in start {
-        is_under_way = was.has_change() and not is_over(was, today)
-        now.subscription.id == was.subscription.id
-          and not has_ended(was, today)
-          and now.decision
-            == if is_under_way { was.decision } else { was.after_pause(today).decision }
-          and now.cancellation == if is_under_way { was.cancellation } else { none }
-      }
-    }
-  }
-
-  proof arranged.arranged_effects(start, today)
-  ids = @entries.map(entry => entry.subscription.id)
-  for count, id in ids {
-    invariant if has_effects(start, today) { pay_the_same(start, @entries, today) }
-    invariant if has_effects(start, today) { are_settled(ids[..count], start, @entries, today) }
-
-    // No turn so far has changed what's due under the ticked changes alone, either.
-    invariant if has_effects(start, today) { pay_the_same_as_arranged(start, @entries, today) }
-
-    spec before = @entries
-    @settle(id, today)
-    proof settling.turns_add_up(ids[..count], id, start, before, @entries, today)
-    proof arranged.steps_add_up(start, before, @entries, today)
-  }
-
-  proof settling.reopening_changes_no_charge(@entries, today)
-  proof arranged.reopening_keeps_what_is_arranged(@entries, today)
-  @reopen_kept()
-}
-
-fn Household.reopen_kept(edit self) {
-  claim @entries == old @entries.map(entry => reopened(entry))
-
-  for edit entry in @entries {
-    if entry.choice() == :keep { entry.decision = none }
   }
 }

@@ -22,52 +22,6 @@ test "removing a subscription takes its discounts with it, and its id isn't used
   expect home.add(monthly(0, "Gym", 100, "2027-03-01")) == 2
 }
 
-test "a downgrade needs a cheaper plan" {
-  var home = phone_and_tv()
-  home.decide(tv, :downgrade, today)
-  home.decide(phone, :downgrade, today)
-  expect home.entries.map(entry => entry.has_change()) == [true, false]
-  home.update(monthly(phone, "Phone", 3000, "2027-03-20"), today)
-  expect home.entries[0].decision is none
-}
-
-test "an option is weighed in place of its subscription's decision, and beside the others'" {
-  var home = phone_and_tv()
-  home.decide(phone, :pause(1), today)
-  expect home.ledger_if(phone, :cancel, today).saving() == 12 * 3000 - 11 * 500
-  expect home.ledger_if(phone, :keep, today).saving() == 0
-  home.decide(tv, :cancel, today)
-  expect home.ledger_if(phone, :cancel, today).saving() == 12 * 3000
-}
-
-test "a decision stands once notice has been given" {
-  var home = phone_and_tv()
-  home.decide(tv, :cancel, today)
-  home.set_notice_given(tv, today)
-  home.decide(tv, :keep, today)
-  expect home.entries[1].choice() == :cancel
-}
-
-test "a new review makes a finished downgrade the usual price, and asks again about the rest" {
-  var home = phone_and_tv()
-  home.decide(phone, :downgrade, today)
-  home.set_notice_given(phone, today)
-  home.decide(tv, :keep, today)
-  home.start_new_review(date("2027-03-19"))
-  expect home.entries.map(entry => entry.decision is none) == [false, true]
-
-  home.start_new_review(date("2027-03-20"))
-  expect home.entries[0] == Entry { subscription: monthly(phone, "Phone", 2000, "2027-03-20") }
-  expect home.entries[1].subscription.discounts.is_empty()
-}
-
-test "a cancellation that was never made outlasts a new review" {
-  var home = phone_and_tv()
-  home.decide(phone, :cancel, today)
-  home.start_new_review(date("2028-01-01"))
-  expect home.entries[0].choice() == :cancel
-}
-
 test "a pause that has begun isn't taken again from a new billing date" {
   var home = phone_and_tv()
   home.decide(tv, :pause(2), today)
@@ -159,24 +113,6 @@ test "a downgrade that has begun outlasts corrected prices, and can be left for 
   expect Ledger(home.entries, april, :every_change).after() == 12 * terms.price + 12 * 1000
 }
 
-test "a pause is over on the day that billing resumes" {
-  var home = phone_and_tv()
-  home.decide(tv, :pause(2), today)
-  home.set_notice_given(tv, today)
-  expect not is_over(home.entries[1], date("2027-05-09"))
-  expect is_over(home.entries[1], date("2027-05-10"))
-}
-
-test "a cancellation is settled only after the day that it stops, when any fee is due" {
-  var home = phone_and_tv()
-  home.decide(phone, :cancel, today)
-  home.set_notice_given(phone, today)
-  home.settle(phone, date("2027-03-20"))
-  expect home.entries.size == 2
-  home.settle(phone, date("2027-03-21"))
-  expect home.entries == [Entry { subscription: monthly(tv, "TV", 1500, "2027-03-10") }]
-}
-
 // TV is paused from March 10 until June 10, and is to be canceled then.
 fn leaving_after_pause() -> Household {
   var home = phone_and_tv()
@@ -184,43 +120,6 @@ fn leaving_after_pause() -> Household {
   home.set_notice_given(tv, today)
   home.decide(tv, :cancel, today)
   home
-}
-
-test "a pause can't be unticked until the cancellation behind it is taken back" {
-  var home = leaving_after_pause()
-  home.set_notice_given(tv, none)
-  home.decide(tv, :pause(1), today)
-  expect home == leaving_after_pause()
-
-  home.set_notice_given(tv, today, stage: :after_pause)
-  home.decide(tv, :keep, today)
-  expect home.entries[tv].cancellation?.notice_given == today
-
-  home.set_notice_given(tv, none, stage: :after_pause)
-  home.decide(tv, :keep, today)
-  expect home.entries[tv].cancellation is none and home.entries[tv].is_done()
-  home.set_notice_given(tv, none)
-  expect not home.entries[tv].is_done()
-}
-
-test "a pause that's over takes no new cancellation" {
-  var home = leaving_after_pause()
-  home.decide(tv, :keep, date("2027-06-10"))
-  home.decide(tv, :cancel, date("2027-06-10"))
-  expect home.entries[tv].cancellation is none
-}
-
-test "a new review settles a pause, and keeps its cancellation until that's over too" {
-  var home = leaving_after_pause()
-  home.set_notice_given(tv, today, stage: :after_pause)
-  june = date("2027-06-10")
-  if each(true, false) {
-    home.start_new_review(june)
-    expect home.entries[tv].is_done() and home.entries[tv].effect(june) == :stopped(june, 0)
-  }
-
-  home.start_new_review(date("2027-06-11"))
-  expect home.find(tv) is none
 }
 
 test "an edit that settles a pause leaves its cancellation on the same day" {
@@ -233,17 +132,6 @@ test "an edit that settles a pause leaves its cancellation on the same day" {
     expect home.entries[tv].is_done()
     expect home.entries[tv].effect(date(day)) == :stopped(date("2027-06-10"), 0)
   }
-}
-
-test "a cancellation that has outlasted its pause starts sooner only if it's decided afresh" {
-  var home = leaving_after_pause()
-  april = date("2027-04-01")
-  home.update(monthly(tv, "TV", 1500, "2027-05-10"), april)
-  home.decide(tv, :cancel, april)
-  expect home.entries[tv].effect(april) == :stopped(date("2027-06-10"), 0)
-  home.decide(tv, :keep, april)
-  home.decide(tv, :cancel, april)
-  expect home.entries[tv].effect(april) == :stopped(date("2027-05-10"), 0)
 }
 
 test "coming back after a pause and a cancellation drops both, and it's off until then" {
@@ -292,12 +180,6 @@ fn downgraded_before_a_rise() -> Household {
   home
 }
 
-test "settling a downgrade drops the old plan's later prices" {
-  var home = downgraded_before_a_rise()
-  home.settle(0, date("2027-04-01"))
-  expect home.entries == [Entry { subscription: monthly(0, "Net", 4000, "2027-03-15") }]
-}
-
 test "a price that isn't retyped is never taken for the plan's, however low it is" {
   var home = downgraded_before_a_rise()
   april = date("2027-04-01")
@@ -320,48 +202,4 @@ test "entering the plan's price keeps only the later prices that are typed with 
   home.update(terms, date("2027-04-01"), typed: Typed { price: 4000, later_prices: typed })
   expected = Subscription { ..monthly(0, "Net", 4000, "2027-03-15"), later_prices: typed }
   expect home.entries == [Entry { subscription: expected }]
-}
-
-fn start_of(home: Household, id: Id) -> Date? {
-  home.entries[id].latest(today).effect(today).start()
-}
-
-test "a picked day is kept by the same option, and forgotten by another" {
-  var home = phone_and_tv()
-  home.decide(phone, :pause(3), today, timing: :from(date("2027-06-20")))
-  home.decide(phone, :pause(1), today)
-  expect home.entries[phone].effect(today) == :paused(date("2027-06-20"), date("2027-07-20"))
-
-  (choice, timing) = each(
-    (Choice.keep, Timing.as_picked),
-    (Choice.downgrade, Timing.as_picked),
-    (Choice.cancel, Timing.as_picked),
-    (Choice.pause(1), Timing.soonest),
-  )
-
-  home.decide(phone, choice, today, timing: timing)
-  expect home.entries[phone].planned_for() is none
-  home.decide(phone, :pause(1), today)
-  expect start_of(home, phone) == date("2027-03-20")
-}
-
-test "once it's ticked off, a planned change can't be brought forward" {
-  var home = phone_and_tv()
-  home.decide(tv, :cancel, today, timing: :from(date("2027-06-10")))
-  home.set_notice_given(tv, today)
-  home.decide(tv, :cancel, today, timing: :soonest)
-  expect start_of(home, tv) == date("2027-06-10")
-}
-
-test "a cancellation behind a pause waits for the later of the pause's end and its own day" {
-  var home = leaving_after_pause()
-  (picked, start) = each(("2027-04-10", "2027-06-10"), ("2027-08-10", "2027-08-10"))
-  home.decide(tv, :cancel, today, timing: :from(date(picked)))
-  expect start_of(home, tv) == date(start)
-
-  // An edit settles the pause, and only the day that was picked can then be given up.
-  home.update(monthly(tv, "TV", 1500, "2027-05-10"), date("2027-04-01"))
-  expect start_of(home, tv) == date(start)
-  home.decide(tv, :cancel, date("2027-04-01"), timing: :soonest)
-  expect start_of(home, tv) == date("2027-06-10")
 }

@@ -2,7 +2,7 @@
 import time { Date }
 import ./bill { has_effect }
 import ./decision { Effect, Entry }
-import ./settling { unbundled }
+import ./settling_proofs { unbundled }
 import ./subscription { Id }
 
 pub data Move { told: Effect, corrected: Effect }

@@ -4,7 +4,6 @@ import locale
 import widgets/dialog
 import ../place
 import ../rules/decision { Entry }
-import ../rules/household { is_over }
 import ../rules/queue { Deadline, Item }
 import ../rules/subscription { Discount, Id, Subscription }
 import ../state { money }
@@ -83,7 +82,7 @@ view DeadlineNote(deadline: Deadline) {
 
 view Paused(entry: Entry) {
   <div class="row">
-    if is_over(entry, state.today) {
+    if entry.is_over(state.today) {
       <p>"The pause has run its course."</p>
       <button on.click={place.settle(entry.subscription.id)}>"Review it again"</button>
     } else {
@@ -97,7 +96,7 @@ view Arranged(entry: Entry) {
   is_downgrade = entry.choice() == :downgrade
 
   <div class="row">
-    if is_over(entry, state.today) {
+    if entry.is_over(state.today) {
       <p>
         "This change has run its course."
         if is_downgrade {
