@@ -1,6 +1,6 @@
 // Where the person has got to on the page. None of this is saved.
 import ./rules/decision { Choice, Timing }
-import ./rules/form { Form }
+import ./rules/edits/form { Form }
 import ./rules/subscription { Id, Subscription }
 import ./state
 

@@ -4,12 +4,12 @@ import storage
 import time { Date }
 import extra/undo { History }
 import ./rules/decision { Choice, Entry, Stage, Timing }
+import ./rules/edits/form { Typed }
+import ./rules/edits/moves { Move }
 import ./rules/example { add_example }
 import ./rules/forecast { Scope }
-import ./rules/form { Typed }
 import ./rules/household { Currency, Household }
 import ./rules/ledger { Ledger }
-import ./rules/moves { Move }
 import ./rules/queue { review_order }
 import ./rules/rises { Rise, coming_rises }
 import ./rules/subscription { Id, Subscription }

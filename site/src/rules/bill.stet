@@ -153,3 +153,17 @@ pub spec fn pay_the_same(a: [Entry], b: [Entry], today: Date) -> Bool {
     }
   }
 }
+
+pub spec fn arranged(entries: [Entry]) -> List<Entry> { entries.map(entry => entry.as_arranged()) }
+
+// They pay the same under the changes that are ticked off, whatever else has only been decided.
+pub spec fn pay_the_same_as_arranged(a: [Entry], b: [Entry], today: Date) -> Bool {
+  opaque
+
+  pay_the_same(arranged(a), arranged(b), today)
+}
+
+pub proof fn arranged_effects(entries: [Entry], today: Date) {
+  claim if has_effects(entries, today) { has_effects(arranged(entries), today) }
+  claim if has_effects(entries, today) { pay_the_same_as_arranged(entries, entries, today) }
+}

@@ -2,7 +2,7 @@
 // no arithmetic with the rules, and has to stay that way.
 import time { Date }
 import ./decision { Choice, Decision, Entry, Skipped, Stage, Timing }
-import ./form { Form }
+import ./edits/form { Form }
 import ./household { Household }
 import ./ledger { Ledger }
 import ./notice { Notice }

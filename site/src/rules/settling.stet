@@ -15,11 +15,11 @@ pub fn Household.settle(edit self, id: Id, today: Date) {
   claim if has_effects(was, today) { pay_the_same_as_arranged(was, @entries, today) }
   claim if has_effects(was, today) { are_settled([id], was, @entries, today) }
 
-  proof arranged.arranged_effects(@entries, today)
+  proof bill.arranged_effects(@entries, today)
   position = @position_of(id) else return
   if not @entries[position].is_over(today) { return }
   proof settling_proofs.settling_changes_no_charge(@entries, position, today)
-  proof arranged.settling_keeps_what_is_arranged(@entries, position, today)
+  proof settling_proofs.settling_keeps_what_is_arranged(@entries, position, today)
   proof settling_proofs.settling_spares_the_rest(@entries, position, today)
 
   match @entries[position].effect_to_settle(today) {
@@ -75,7 +75,7 @@ pub fn Household.start_new_review(edit self, today: Date) {
     }
   }
 
-  proof arranged.arranged_effects(start, today)
+  proof bill.arranged_effects(start, today)
   ids = @entries.map(entry => entry.subscription.id)
   for count, id in ids {
     invariant if has_effects(start, today) { pay_the_same(start, @entries, today) }
@@ -87,11 +87,11 @@ pub fn Household.start_new_review(edit self, today: Date) {
     spec before = @entries
     @settle(id, today)
     proof settling_proofs.turns_add_up(ids[..count], id, start, before, @entries, today)
-    proof arranged.steps_add_up(start, before, @entries, today)
+    proof settling_proofs.steps_add_up(start, before, @entries, today)
   }
 
   proof settling_proofs.reopening_changes_no_charge(@entries, today)
-  proof arranged.reopening_keeps_what_is_arranged(@entries, today)
+  proof settling_proofs.reopening_keeps_what_is_arranged(@entries, today)
   @reopen_kept()
 }
 

@@ -5,8 +5,8 @@ import widgets/dialog
 import widgets/toasts
 import ../place { Purpose }
 import ../rules/decision { Choice, Effect }
-import ../rules/form { Form, Problem, Typed }
-import ../rules/moves { Move }
+import ../rules/edits/form { Form, Problem, Typed }
+import ../rules/edits/moves { Move }
 import ../rules/subscription { Id, Subscription }
 import ../state
 import ./term_fields {

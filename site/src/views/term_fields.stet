@@ -1,6 +1,6 @@
 // The groups of fields that make up a subscription's terms.
 import icons { Icon }
-import ../rules/form { Field, Form, Problem }
+import ../rules/edits/form { Field, Form, Problem }
 import ../rules/schedule { Period }
 import ../rules/subscription { Id }
 import ../state

@@ -1,6 +1,6 @@
-import ./example { add_example }
-import ./household { Household }
-import ./samples { date, later }
+import ../example { add_example }
+import ../household { Household }
+import ../samples { date, later }
 
 fn filled() -> Form {
   Form { name: " TV ", price: 17.99, first: date("2027-03-10") }

@@ -1,12 +1,12 @@
 // A subscription as it's being typed, and the checks that turn it into one that can be saved.
 import time { Date }
 import unicode
-import ./notice { Notice, NoticeLength }
-import ./rows { Likeness, Row, combined, new_number }
-import ./schedule { DayOfMonth, Period, Schedule, Unit }
-import ./subscription {
+import ../notice { Notice, NoticeLength }
+import ../schedule { DayOfMonth, Period, Schedule, Unit }
+import ../subscription {
   Cents, CheaperPlan, Discount, ExitFee, Id, LaterPrice, Subscription, is_plausible,
 }
+import ./rows { Likeness, Row, combined, new_number }
 
 pub type Money = Decimal(2)
 pub type Amount = Money where 0 <= it <= 1_000_000, "Enter an amount from 0 to 1,000,000."

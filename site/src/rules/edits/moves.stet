@@ -1,9 +1,9 @@
 // How an edit moves the dates of changes that the provider has already been told about.
 import time { Date }
-import ./bill { has_effect }
-import ./decision { Effect, Entry }
-import ./settling_proofs { unbundled }
-import ./subscription { Id }
+import ../bill { has_effect }
+import ../decision { Effect, Entry }
+import ../settling_proofs { unbundled }
+import ../subscription { Id }
 
 pub data Move { told: Effect, corrected: Effect }
 

@@ -1,11 +1,11 @@
 // Drawn edits, from the form to the household. Few amounts and days are used, so that they overlap.
 import time { Date }
-import ./decision { Choice }
+import ../decision { Choice }
+import ../forecast { Course }
+import ../household { Household }
+import ../samples { date, monthly }
+import ../subscription { Cents, CheaperPlan, Discount, ExitFee, Id, LaterPrice, Subscription }
 import ./form { Amount, Form, Money, PriceRow }
-import ./forecast { Course }
-import ./household { Household }
-import ./samples { date, monthly }
-import ./subscription { Cents, CheaperPlan, Discount, ExitFee, Id, LaterPrice, Subscription }
 
 const decided_on = date("2027-03-01")
 const today = date("2027-03-15")
