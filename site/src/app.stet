@@ -41,7 +41,7 @@ view Page() {
         <Screens/>
       }
     </main>
-    if place.editor is some((start, purpose)) { <Editor start={start} purpose={purpose}/> }
+    if place.editor is some(opened) { <Editor opened={opened}/> }
     if place.is_in_settings { <Settings/> }
     <dialog.ConfirmDialog/>
     <toasts.ToastList/>

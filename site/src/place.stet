@@ -1,6 +1,6 @@
 // Where the person has got to on the page. None of this is saved.
 import ./rules/decision { Choice, Timing }
-import ./rules/edits/form { Form }
+import ./rules/edits/draft { Draft }
 import ./rules/subscription { Id, Subscription }
 import ./state
 
@@ -10,12 +10,10 @@ pub table Screen | label: Str {
   charges        | "Charges"
 }
 
-pub type Purpose = add | change | downgrade
-
 pub var screen = Screen.review
 var opened: Id? = none
 pub var is_in_settings = false
-pub var editor: (Form, Purpose)? = none
+pub var editor: Draft? = none
 
 pub live undecided = state.items.filter(item => item.entry.decision is none)
 
@@ -56,14 +54,14 @@ pub fn settle(id: Id) {
 
 pub fn downgrade(terms: Subscription) {
   if terms.cheaper is none {
-    @editor = (Form.of(terms, state.today), :downgrade)
+    @editor = Draft.of(terms, :downgrade, state.today)
   } else {
     choose(terms.id, :downgrade)
   }
 }
 
-pub fn start_adding() { @editor = (Form {}, :add) }
-pub fn start_editing(terms: Subscription) { @editor = (Form.of(terms, state.today), :change) }
+pub fn start_adding() { @editor = Draft.adding(state.today) }
+pub fn start_editing(terms: Subscription) { @editor = Draft.of(terms, :change, state.today) }
 pub fn close_editor() { @editor = none }
 
 pub fn move_on() {

@@ -4,15 +4,14 @@ import storage
 import time { Date }
 import extra/undo { History }
 import ./rules/decision { Choice, Entry, Stage, Timing }
-import ./rules/edits/form { Typed }
 import ./rules/edits/moves { Move }
 import ./rules/example { add_example }
 import ./rules/forecast { Scope }
-import ./rules/household { Currency, Household }
+import ./rules/household { CheckedEdit, Currency, Household, SaveResult }
 import ./rules/ledger { Ledger }
 import ./rules/queue { review_order }
 import ./rules/rises { Rise, coming_rises }
-import ./rules/subscription { Id, Subscription }
+import ./rules/subscription { Id }
 
 var history = History<Household>.new(max_steps: 100)
 
@@ -91,28 +90,8 @@ pub fn set_done(id: Id, stage: Stage, is_done: Bool) {
   change((it, day) => it.set_notice_given(id, if is_done { day } else { none }, stage: stage))
 }
 
-pub type SaveResult = saved(Id) | needs_agreement(List<Move>)
-
-// A subscription that another tab removed while it was being edited is added again.
-pub fn save(
-  terms: Subscription,
-  typed: Typed,
-  agreed: [Move],
-  is_new: Bool = false,
-  choice: Choice? = none,
-) -> SaveResult {
-  change((it, day) => {
-    var id = terms.id
-    if is_new or it.find(id) is none {
-      id = it.add(terms)
-    } else {
-      to_ask = it.correct(terms, typed, agreed, day)
-      if not to_ask.is_empty() { return SaveResult.needs_agreement(to_ask) }
-    }
-
-    if choice is some(chosen) { it.decide(id, chosen, day) }
-    SaveResult.saved(id)
-  })
+pub fn save(checked: CheckedEdit, agreed: [Move]) -> SaveResult {
+  change((it, day) => it.save(checked, agreed, day))
 }
 
 pub fn start_new_review() { change((it, day) => it.start_new_review(day)) }

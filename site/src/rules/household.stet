@@ -4,7 +4,8 @@ import json { Json }
 import time { Date }
 import ./bill { has_effect, has_effects, pay_the_same, pay_the_same_as_arranged }
 import ./decision { Choice, Decision, Entry, Stage, Timing }
-import ./edits/form { Typed, check_plan, highest }
+import ./edits/draft { Draft, Purpose }
+import ./edits/form { Problem, Typed }
 import ./edits/moves { Move, keeps_dates, moves_between }
 import ./edits/new_terms { with_terms }
 import ./edits/promises {
@@ -12,7 +13,7 @@ import ./edits/promises {
   keeps_what_was_typed, stays_off_if_dropped,
 }
 import ./edits/renaming { is_renaming }
-import ./edits/settlement { settlement_by, with_new_offers }
+import ./edits/settlement { check_new_plan, settlement_by, with_new_offers }
 import ./ledger { Ledger }
 import ./settling_proofs { adopted, are_settled, has_ended, removed, reopened, settled, unbundled }
 import ./subscription { CheaperPlan, Id, Subscription, is_plausible }
@@ -45,6 +46,11 @@ pub fn Household.new() -> Household { Household {} }
 
 pub fn Household.find(self, id: Id) -> Entry? {
   @entries.first_where(entry => entry.subscription.id == id)
+}
+
+// These are the subscriptions that one's discounts may depend on.
+pub fn Household.ids_other_than(self, own: Id?) -> List<Id> {
+  @entries.map(entry => entry.subscription.id).filter(id => id != own)
 }
 
 fn Household.position_of(self, id: Id) -> Size? {

@@ -5,6 +5,11 @@ const today = date("2027-03-01")
 const phone = 0
 const tv = 1
 
+// This is for terms that a test has made itself, or that the editor would refuse.
+pub fn as_checked(terms: Subscription, typed: Typed = Typed {}) -> CheckedEdit {
+  CheckedEdit { purpose: :change, terms, typed }
+}
+
 fn phone_and_tv() -> Household {
   var home = Household()
   cheaper = CheaperPlan { price: 2000, keeps_bundles: false }

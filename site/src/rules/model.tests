@@ -3,7 +3,7 @@
 import time { Date }
 import ./decision { Choice, Decision, Entry, Skipped, Stage, Timing }
 import ./edits/form { Form }
-import ./household { Household }
+import ./household { Household, as_checked }
 import ./ledger { Ledger }
 import ./notice { Notice }
 import ./queue { deadline_of }
@@ -415,10 +415,12 @@ test "renaming, settling and a new review alter no renewal's cost under the tick
     entry = home.find(number % 3) else continue
     match step {
       :rename => {
+        // The editor would refuse a drawn discount that needs its own service, or a missing one.
         opened = Form.of(entry.subscription, today)
         form = Form { ..opened, name: "Renamed" }
         typed = form.typed_since(opened, [0, 1, 2, 3])
-        expect home.correct(form.subscription([0, 1, 2, 3]), typed, [], today).is_empty()
+        renamed = as_checked(form.subscription([0, 1, 2, 3]), typed: typed)
+        expect home.save(renamed, [], today) == :saved(entry.subscription.id)
       }
       :settle => home.settle(entry.subscription.id, today)
       :new_review => home.start_new_review(today)

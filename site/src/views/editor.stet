@@ -3,11 +3,12 @@ import locale
 import router
 import widgets/dialog
 import widgets/toasts
-import ../place { Purpose }
+import ../place
 import ../rules/decision { Choice, Effect }
-import ../rules/edits/form { Form, Problem, Typed }
+import ../rules/edits/draft { Draft }
+import ../rules/edits/form { Problem }
 import ../rules/edits/moves { Move }
-import ../rules/subscription { Id, Subscription }
+import ../rules/subscription { Id }
 import ../state
 import ./term_fields {
   BillingFields, CheaperFields, DiscountFields, LaterPriceFields, LeavingFields,
@@ -54,39 +55,14 @@ fn agrees_to(to_ask: List<Move>, name: Text) -> Bool {
   )
 }
 
-pub view Editor(start: Form, purpose: Purpose) {
-  var draft = start
-  var unedited = start
-  var opened_on = state.today  // Midnight mustn't untick a trial's box as it's being saved.
+pub view Editor(opened: Draft) {
+  var draft = opened
   var problem: Problem? = none
-  live others = state.home.entries.map(entry => entry.subscription.id).filter(id => id != start.id)
-  live title = match purpose {
+  live others = state.home.ids_other_than(opened.form.id)
+  live title = match opened.purpose {
     :add => "Add a subscription"
-    :change => "Edit {start.name}"
-    :downgrade => "Downgrade {start.name}"
-  }
-
-  // Another tab may have changed the terms while this form was open. If the two edits can't be
-  // combined, the form has both, and can be saved once the person has looked at it.
-  fn catch_up() {
-    entry = state.home.find(start.id else return) else return
-    (own, was, latest) = (copy @draft, copy @unedited, Form.of(entry.subscription, @opened_on))
-    @draft = own.merged(was, latest)
-    @unedited = latest
-    own.check_merge(was, latest)
-  }
-
-  fn checked_terms() -> (Subscription, Typed) {
-    if purpose == :downgrade and @draft.cheaper_price is none {
-      fail Problem { field: :cheaper, message: "Enter its price." }
-    }
-
-    // What was typed here counts as typed, even if another tab has saved the same.
-    (own, was) = (copy @draft, copy @unedited)
-    catch_up()
-    (terms, typed) = (@draft.subscription(@others), own.typed_since(was, @others))
-    if purpose != :add { state.home.check_edit(terms, typed, state.today) }
-    (terms, typed)
+    :change => "Edit {opened.form.name}"
+    :downgrade => "Downgrade {opened.form.name}"
   }
 
   // Another tab may change the dates while the question is open, and then it's asked again.
@@ -95,22 +71,21 @@ pub view Editor(start: Form, purpose: Purpose) {
 
     var agreed = List<Move>()
     loop {
-      (terms, typed) = checked_terms() catch found {
+      checked = state.home.check_edit(edit @draft, state.today) catch found {
         Window.focus("field-{found.field.name}")
         @problem = found
         return
       }
 
-      before = changes_to(start.id)
-      choice: Choice? = if purpose == :downgrade { :downgrade } else { none }
-      match state.save(terms, typed, agreed, is_new: purpose == :add, choice: choice) {
+      (name, before) = (checked.terms.name, changes_to(opened.form.id))
+      match state.save(checked, agreed) {
         :saved(id) => {
-          warn_of_dropped(terms.name, before, changes_to(id))
+          warn_of_dropped(name, before, changes_to(id))
           place.close_editor()
           return place.open(id)
         }
         :needs_agreement(to_ask) => {
-          if not await agrees_to(to_ask, terms.name) { return }
+          if not await agrees_to(to_ask, name) { return }
           agreed = to_ask
         }
       }
@@ -118,7 +93,7 @@ pub view Editor(start: Form, purpose: Purpose) {
   }
 
   task guard_typing {
-    run while @draft != @unedited
+    run while @draft.is_edited()
 
     await router.ask_before_leaving("Discard what you've entered?")
   }
@@ -127,7 +102,7 @@ pub view Editor(start: Form, purpose: Purpose) {
   action dismiss() {
     skip if running
 
-    if @draft == @unedited
+    if not @draft.is_edited()
         or await dialog.confirm(
           "Discard what you've entered?",
           accept: "Discard",
@@ -140,21 +115,21 @@ pub view Editor(start: Form, purpose: Purpose) {
   <dialog.Dialog class="editor" aria-label={@title} on.close={dismiss()}>
     <form on.submit={save()} on.input={@problem = none}>
       <h2>{@title}</h2>
-      if purpose == :downgrade {
+      if opened.purpose == :downgrade {
         <p class="muted">
-          "What would the cheaper plan cost {start.period.label}, before discounts?"
+          "What would the cheaper plan cost {opened.form.period.label}, before discounts?"
         </p>
       } else {
-        <BillingFields form={edit @draft} problem={@problem}/>
+        <BillingFields form={edit @draft.form} problem={@problem}/>
         <h3 class="eyebrow">"Later prices (optional)"</h3>
-        <LaterPriceFields form={edit @draft} problem={@problem}/>
+        <LaterPriceFields form={edit @draft.form} problem={@problem}/>
         <h3 class="eyebrow">"Leaving (optional)"</h3>
-        <LeavingFields form={edit @draft} problem={@problem}/>
+        <LeavingFields form={edit @draft.form} problem={@problem}/>
         <h3 class="eyebrow">"Bundle discounts (optional)"</h3>
-        <DiscountFields form={edit @draft} problem={@problem} others={@others}/>
+        <DiscountFields form={edit @draft.form} problem={@problem} others={@others}/>
         <h3 class="eyebrow">"Downgrading (optional)"</h3>
       }
-      <CheaperFields form={edit @draft} problem={@problem}/>
+      <CheaperFields form={edit @draft.form} problem={@problem}/>
       <footer>
         // This isn't called Cancel, which means something else on this page.
         <button type="button" on.click={dismiss()}>"Close"</button>

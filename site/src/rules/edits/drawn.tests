@@ -5,6 +5,7 @@ import ../forecast { Course }
 import ../household { Household }
 import ../samples { date, monthly }
 import ../subscription { Cents, CheaperPlan, Discount, ExitFee, Id, LaterPrice, Subscription }
+import ./draft { Draft }
 import ./form { Amount, Form, Money, PriceRow }
 
 const decided_on = date("2027-03-01")
@@ -98,15 +99,15 @@ fn past_rows(form: Form) -> List<PriceRow> {
 
 fn has_past_row(form: Form) -> Bool { not past_rows(form).is_empty() }
 
-// Saves the form as the editor does, and agrees to any dates that it moves.
-fn save(edit home: Household, draft: Form, opened: Form) {
-  latest = Form.of(home.entries[tv].subscription, today)
-  draft.check_merge(opened, latest)
-  terms = draft.merged(opened, latest).subscription(others)
-  typed = draft.typed_since(opened, others)
-  home.check_edit(terms, typed, today)
-  asked = home.correct(terms, typed, [], today)
-  if not asked.is_empty() { expect home.correct(terms, typed, asked, today).is_empty() }
+fn open_editor(home: Household) -> Draft { Draft.of(home.entries[tv].subscription, :change, today) }
+
+// Saves the form from an editor that was opened earlier, and agrees to any dates that it moves.
+fn save(edit home: Household, form: Form, editor: Draft) {
+  var draft = Draft { ..editor, form }
+  checked = home.check_edit(edit draft, today)
+  if home.save(checked, [], today) is :needs_agreement(asked) {
+    expect home.save(checked, asked, today) == :saved(tv)
+  }
 }
 
 test "every price and discount that's typed is saved, unless the edit is refused" (
@@ -114,30 +115,31 @@ test "every price and discount that's typed is saved, unless the edit is refused
   steps: [Entering; 4],
 ) {
   var home = Start { ..start, choice: each(:downgrade, start.choice) }.household()
-  opened = Form.of(home.entries[tv].subscription, today)
-  var draft = copy opened
-  for step in steps { enter(edit draft, step) }
-  save(edit home, draft, opened) catch _ { return }
+  editor = open_editor(home)
+  opened = editor.form
+  var form = copy opened
+  for step in steps { enter(edit form, step) }
+  save(edit home, form, editor) catch _ { return }
   saved = home.entries[tv].subscription
 
-  for row in draft.later_prices {
+  for row in form.later_prices {
     if opened.later_prices.has(row) { continue }
     expect row.from.map(day => saved.price_on(day)) == row.price?.units
   }
 
-  typed = draft.discounts.filter(row => not opened.discounts.has(row))
+  typed = form.discounts.filter(row => not opened.discounts.has(row))
   for row in typed {
     expect saved.discounts.count(it => it.amount == row.amount?.units and it.needs == row.needs)
       >= typed.count(it => it.amount == row.amount and it.needs == row.needs)
   }
 
   // A row whose day has come takes the place of the price above it.
-  paid = if has_past_row(draft) { saved.price } else { saved.price_on(today) }
-  is_price_typed = draft.price != opened.price
-  if is_price_typed and not has_past_row(draft) { expect paid == draft.price?.units }
+  paid = if has_past_row(form) { saved.price } else { saved.price_on(today) }
+  is_price_typed = form.price != opened.price
+  if is_price_typed and not has_past_row(form) { expect paid == form.price?.units }
 
   // A plan's price is still the plan's, unless it's typed alone and has become the usual one.
-  if draft.cheaper_price != opened.cheaper_price and draft.cheaper_price is some(plan) {
+  if form.cheaper_price != opened.cheaper_price and form.cheaper_price is some(plan) {
     expect saved.cheaper?.price == plan.units or (not is_price_typed and paid == plan.units)
   }
 }
@@ -147,15 +149,16 @@ test "a later price that's typed for a running service is charged, even after a 
   steps: [Entering; 4],
 ) {
   var home = Start { ..start, choice: each(Choice.downgrade, :keep) }.household()
-  opened = Form.of(home.entries[tv].subscription, today)
-  var draft = copy opened
-  for step in steps { enter(edit draft, step) }
-  save(edit home, draft, opened) catch _ { return }
+  editor = open_editor(home)
+  opened = editor.form
+  var form = copy opened
+  for step in steps { enter(edit form, step) }
+  save(edit home, form, editor) catch _ { return }
 
   for _ in 0..2 {
     // With no other subscription beside it, nothing comes off its price.
     course = Course(home.entries[tv], today)
-    for row in draft.later_prices {
+    for row in form.later_prices {
       if opened.later_prices.has(row) { continue }
       expect row.from.map(day => course.charge(day, [])) == row.price?.units
     }
@@ -199,7 +202,8 @@ test "different edits in two tabs come to the same as making them all in one" (
   tabs: [Bool; 12],
 ) {
   var home = Start { ..start, choice: :keep }.household()
-  opened = Form.of(home.entries[tv].subscription, today)
+  editor = open_editor(home)
+  opened = editor.form
   var first = copy opened, second = copy opened, both = copy opened
   for step in steps {
     if step.tab(tabs) { enter(edit first, step) } else { enter(edit second, step) }
@@ -215,9 +219,9 @@ test "different edits in two tabs come to the same as making them all in one" (
   if is_added_twice and is_removed { return }
 
   var in_one = copy home
-  save(edit in_one, both, opened) catch _ { return }
-  save(edit home, first, opened) catch _ { return }
-  save(edit home, second, opened) catch _ {
+  save(edit in_one, both, editor) catch _ { return }
+  save(edit home, first, editor) catch _ { return }
+  save(edit home, second, editor) catch _ {
     // A price whose day has come takes the usual one's place, so it may clash with any other.
     expect has_past_row(first) or (has_past_row(second) and first.price != opened.price)
     return

@@ -322,23 +322,6 @@ pub fn Form.subscription(self, others: [Id]) -> Subscription {
   }
 }
 
-// Once a trial has ended, its box opens unticked. Whatever else is typed, there's then a trial just
-// if the box is ticked again, or if the date is still the old trial's end.
-pub proof fn ended_trial_stays_ended(terms: Subscription, today: Date, typed: Form, others: [Id]) {
-  require terms.has_trial and terms.schedule.first <= today
-  claim if Form.of(terms, today) returns opened { not opened.has_trial }
-  claim if Form.of(terms, today) returns opened
-      and typed.merged(opened, opened).subscription(others) returns saved {
-    saved.has_trial == (typed.has_trial or saved.schedule.first == terms.schedule.first)
-  }
-
-  // A trial that's kept with its box unticked keeps its notice too.
-  claim if Form.of(terms, today) returns opened
-      and typed.merged(opened, opened).subscription(others) returns saved {
-    typed.has_trial or not saved.has_trial or saved.trial_notice == terms.trial_notice
-  }
-}
-
 fn later_prices_in(rows: [PriceRow]) -> List<LaterPrice> {
   var prices = List<LaterPrice>()
   for row in rows {

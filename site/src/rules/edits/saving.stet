@@ -1,21 +1,47 @@
-// Saving an edit.
+// The one way from the editor to the household: `check_edit` reads a draft, and `save` takes what
+// that returns. They're two steps so that a refused edit never gets as far as the browser's
+// storage.
 part of household
 
-// Refuses a new plan that's only below a price which the same edit drops.
-pub fn Household.check_edit(self, terms: Subscription, typed: Typed, today: Date) {
-  settlement = settlement_by(@find(terms.id) else return, terms, typed, today) else return
-  check_plan(settlement.cheaper else return, highest(settlement.plan.price, typed.later_prices))
+// Other modules can get one of these only from `check_edit`, so they can't save without it.
+pub type CheckedEdit { purpose: Purpose, pub readonly terms: Subscription, typed: Typed }
+
+pub type SaveResult = saved(Id) | needs_agreement(List<Move>)
+
+// Brings another tab's changes into the draft, and fails with the first Problem that it then has.
+pub fn Household.check_edit(self, edit draft: Draft, today: Date) -> CheckedEdit {
+  if draft.purpose == :downgrade and draft.form.cheaper_price is none {
+    fail Problem { field: :cheaper, message: "Enter its price." }
+  }
+
+  // What was typed here counts as typed, even if another tab has saved the same.
+  (own, start) = (copy draft.form, copy draft.unedited)
+  entry = if start.id is some(id) { @find(id) } else { none }
+  if entry is some(saved) { draft.catch_up(saved.subscription) }
+
+  others = @ids_other_than(start.id)
+  (terms, typed) = (draft.form.subscription(others), own.typed_since(start, others))
+  if entry is some(saved) { check_new_plan(saved, terms, typed, today) }
+  CheckedEdit { purpose: draft.purpose, terms, typed }
+}
+
+// A subscription that another tab removed while it was being edited is added again.
+pub fn Household.save(edit self, checked: CheckedEdit, agreed: [Move], today: Date) -> SaveResult {
+  var id = checked.terms.id
+  if checked.purpose == :add or @find(id) is none {
+    id = @add(checked.terms)
+  } else {
+    to_ask = @correct(checked, agreed, today)
+    if not to_ask.is_empty() { return :needs_agreement(to_ask) }
+  }
+
+  if checked.purpose == :downgrade { @decide(id, :downgrade, today) }
+  :saved(id)
 }
 
 // Saves an edit, unless it moves a ticked change's dates in a way that hasn't been agreed. Then it
 // returns all the moves to ask about.
-pub fn Household.correct(
-  edit self,
-  terms: Subscription,
-  typed: Typed,
-  agreed: [Move],
-  today: Date,
-) -> List<Move> {
+fn Household.correct(edit self, checked: CheckedEdit, agreed: [Move], today: Date) -> List<Move> {
   // No edit moves the dates of a ticked change without agreement.
   claim every i, was in old @entries {
     if has_effect(was, today) { keeps_dates(was, @entries[i], agreed, today) }
@@ -23,7 +49,7 @@ pub fn Household.correct(
 
   // It's all saved or none of it is, and it's held back only for a move that wasn't agreed.
   claim if result.is_empty() {
-    is_edit_of(@entries, old @entries, terms, typed, today)
+    is_edit_of(@entries, old @entries, checked.terms, checked.typed, today)
   } else {
     self == old self
   }
@@ -31,6 +57,7 @@ pub fn Household.correct(
   claim result.is_empty()
     or any move in result { not agreed.has(move) and move.told != move.corrected }
 
+  (terms, typed) = (checked.terms, checked.typed)
   position = @position_of(terms.id) else return []
   var corrected = copy self
   corrected.update(terms, today, typed: typed)

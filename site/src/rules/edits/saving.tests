@@ -128,11 +128,11 @@ test "moving only a pause's end has to be agreed, and an unticked cancellation i
   var terms = copy home.entries[tv].subscription
   terms.schedule.period = :quarterly
   (march, december) = (date("2027-03-10"), date("2027-12-10"))
-  asked = home.correct(terms, Typed {}, [], today)
+  asked = home.correct(as_checked(terms), [], today)
   expect asked
     == [Move { told: :paused(march, date("2027-06-10")), corrected: :paused(march, december) }]
   expect home == leaving_after_pause()
-  expect home.correct(terms, Typed {}, asked, today).is_empty()
+  expect home.correct(as_checked(terms), asked, today).is_empty()
   expect home.entries[tv].latest(today).effect(today) == :stopped(december, 0)
 }
 

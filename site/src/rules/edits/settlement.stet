@@ -2,7 +2,7 @@
 import time { Date }
 import ../decision { Entry }
 import ../subscription { CheaperPlan, Subscription }
-import ./form { Typed }
+import ./form { Typed, check_plan, highest }
 
 // The `plan` that an edit makes the usual one, and any that's `cheaper` still.
 pub data Settlement { plan: CheaperPlan, cheaper: CheaperPlan? }
@@ -49,6 +49,12 @@ pub fn settlement_by(entry: Entry, terms: Subscription, typed: Typed, today: Dat
 
   keeps_bundles = typed.keeps_bundles else plan.keeps_bundles
   Settlement { plan: CheaperPlan { price, keeps_bundles }, cheaper: none }
+}
+
+// Refuses a new plan that's only below a price which the same edit drops.
+pub fn check_new_plan(entry: Entry, terms: Subscription, typed: Typed, today: Date) {
+  settlement = settlement_by(entry, terms, typed, today) else return
+  check_plan(settlement.cheaper else return, highest(settlement.plan.price, typed.later_prices))
 }
 
 // What's typed in the edit that settles a downgrade belongs to the new plan.
