@@ -2,6 +2,7 @@
 import time { Date }
 import ../subscription { Id, Subscription }
 import ./form { Form }
+import ./merging { check_merge, merged }
 
 pub type Purpose = add | change | downgrade
 
@@ -24,9 +25,9 @@ pub fn Draft.is_edited(self) -> Bool { @form != @unedited }
 pub fn Draft.catch_up(edit self, saved: Subscription) {
   // Going by the day it was opened stops midnight from unticking a trial's box.
   (own, start, latest) = (copy @form, copy @unedited, Form.of(saved, @opened_on))
-  @form = own.merged(start, latest)
+  @form = merged(own, start, latest)
   @unedited = latest
-  own.check_merge(start, latest)
+  check_merge(own, start, latest)
 }
 
 // Once a trial has ended, its box opens unticked. Whatever else is typed, there's then a trial just
@@ -35,13 +36,13 @@ pub proof fn ended_trial_stays_ended(terms: Subscription, today: Date, typed: Fo
   require terms.has_trial and terms.schedule.first <= today
   claim if Form.of(terms, today) returns opened { not opened.has_trial }
   claim if Form.of(terms, today) returns opened
-      and typed.merged(opened, opened).subscription(others) returns saved {
+      and merged(typed, opened, opened).subscription(others) returns saved {
     saved.has_trial == (typed.has_trial or saved.schedule.first == terms.schedule.first)
   }
 
   // A trial that's kept with its box unticked keeps its notice too.
   claim if Form.of(terms, today) returns opened
-      and typed.merged(opened, opened).subscription(others) returns saved {
+      and merged(typed, opened, opened).subscription(others) returns saved {
     typed.has_trial or not saved.has_trial or saved.trial_notice == terms.trial_notice
   }
 }

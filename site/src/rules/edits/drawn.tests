@@ -6,7 +6,7 @@ import ../household { Household }
 import ../samples { date, monthly }
 import ../subscription { Cents, CheaperPlan, Discount, ExitFee, Id, LaterPrice, Subscription }
 import ./draft { Draft }
-import ./form { Amount, Form, Money, PriceRow }
+import ./form { Amount, DiscountRow, Form, Money, PriceRow }
 
 const decided_on = date("2027-03-01")
 const today = date("2027-03-15")
@@ -213,7 +213,7 @@ test "different edits in two tabs come to the same as making them all in one" (
   // Once a discount has gone, one that was changed looks like one that was added. If the second tab
   // adds just the same, those aren't different edits, and it counts once.
   is_added_twice = second.discounts.any(
-    row => row.row < 0 and first.discounts.any(it => it.likeness(row) == :same)
+    row => row.row < 0 and first.discounts.any(it => DiscountRow { ..it, row: row.row } == row)
   )
   is_removed = opened.discounts.any(row => first.discounts.all(it => it.row != row.row))
   if is_added_twice and is_removed { return }

@@ -6,23 +6,11 @@ import ../schedule { DayOfMonth, Period, Schedule, Unit }
 import ../subscription {
   Cents, CheaperPlan, Discount, ExitFee, Id, LaterPrice, Subscription, is_plausible,
 }
-import ./rows { Likeness, Row, combined, new_number }
 
 pub type Money = Decimal(2)
 pub type Amount = Money where 0 <= it <= 1_000_000, "Enter an amount from 0 to 1,000,000."
 
 pub data PriceRow { key row: Int, price: Amount? = none, from: Date? = none }
-
-pub PriceRow is Row {
-  fn number(self) -> Int { @row }
-  fn numbered(self, number: Int) -> PriceRow { PriceRow { ..self, row: number } }
-
-  fn likeness(self, other: PriceRow) -> Likeness {
-    if @numbered(other.row) == other { return :same }
-    if @from == other.from { return :same_subject }
-    if @price == other.price { :same_amount } else { :unlike }
-  }
-}
 
 // The price that's shown as the usual one applies from `since`, and took the place of these.
 // They're kept so that an edit doesn't hide a rise that has yet to be charged, or refuse the `plan`
@@ -30,17 +18,6 @@ pub PriceRow is Row {
 pub data PastPrices { usual: Cents, later: List<LaterPrice>, since: Date, plan: Cents? }
 
 pub data DiscountRow { key row: Int, amount: Amount? = none, needs: Id? = none, ends: Date? = none }
-
-pub DiscountRow is Row {
-  fn number(self) -> Int { @row }
-  fn numbered(self, number: Int) -> DiscountRow { DiscountRow { ..self, row: number } }
-
-  fn likeness(self, other: DiscountRow) -> Likeness {
-    if @numbered(other.row) == other { return :same }
-    if @needs == other.needs { return :same_subject }
-    if @amount == other.amount { :same_amount } else { :unlike }
-  }
-}
 
 pub data EndedTrial { on: Date, notice: NoticeLength? }
 
@@ -146,106 +123,16 @@ fn past_prices_of(terms: Subscription, today: Date) -> PastPrices? {
   PastPrices { usual: terms.price, later, since, plan: terms.cheaper?.price }
 }
 
-// Takes what has been typed since `start`, and everything else from `latest`, which another tab may
-// have changed. Fields that only make sense together go together.
-pub fn Form.merged(self, start: Form, latest: Form) -> Form {
-  claim if latest == start
-      and @id == start.id
-      and @ended_trial == start.ended_trial
-      and @past_prices == start.past_prices {
-    result == self
-  }
-
-  claim if self == start { result == latest }
-  claim result.ended_trial == latest.ended_trial
-  claim latest.has_trial != start.has_trial or result.has_trial == @has_trial
-
-  // An amount or a box is this tab's if it was changed here. Otherwise the other tab's stays.
-  claim result.price == if @price == start.price { latest.price } else { @price }
-  claim result.fee == if @fee == start.fee { latest.fee } else { @fee }
-  claim result.cheaper_price
-    == if @cheaper_price == start.cheaper_price { latest.cheaper_price } else { @cheaper_price }
-  claim latest.fee is none
-    or result.is_fee_per_renewal
-      == if @is_fee_per_renewal == start.is_fee_per_renewal {
-        latest.is_fee_per_renewal
-      } else {
-        @is_fee_per_renewal
-      }
-
-  claim latest.cheaper_price is none
-    or result.keeps_bundles
-      == if @keeps_bundles == start.keeps_bundles { latest.keeps_bundles } else { @keeps_bundles }
-
-  var merged = latest
-  if @name != start.name { merged.name = @name }
-  if @price != start.price { merged.price = @price }
-  if @period != start.period { merged.period = @period }
-  if @has_trial != start.has_trial { merged.has_trial = @has_trial }
-  if @trial_notice != start.trial_notice { merged.trial_notice = @trial_notice }
-  if @term_ends != start.term_ends { merged.term_ends = @term_ends }
-  if @fee != start.fee { merged.fee = @fee }
-  if @cheaper_price != start.cheaper_price { merged.cheaper_price = @cheaper_price }
-  if @how_to_cancel != start.how_to_cancel { merged.how_to_cancel = @how_to_cancel }
-
-  if @first != start.first or @usual_day != start.usual_day {
-    (merged.first, merged.usual_day) = (@first, @usual_day)
-  }
-
-  if @notice_length != start.notice_length or @notice_unit != start.notice_unit {
-    (merged.notice_length, merged.notice_unit) = (@notice_length, @notice_unit)
-  }
-
-  // A box isn't saved without its amount, so it's as it was here if this edit brings that back.
-  is_fee_back = latest.fee is none and @fee != start.fee
-  if @is_fee_per_renewal != start.is_fee_per_renewal or is_fee_back {
-    merged.is_fee_per_renewal = @is_fee_per_renewal
-  }
-
-  is_plan_back = latest.cheaper_price is none and @cheaper_price != start.cheaper_price
-  if @keeps_bundles != start.keeps_bundles or is_plan_back { merged.keeps_bundles = @keeps_bundles }
-
-  if @later_prices != start.later_prices {
-    merged.later_prices = combined(@later_prices, start.later_prices, latest.later_prices).rows
-  }
-
-  if @discounts != start.discounts {
-    merged.discounts = combined(@discounts, start.discounts, latest.discounts).rows
-  }
-
-  merged
-}
-
-// Refuses an edit that could undo another tab's different one, or count one change as two.
-pub fn Form.check_merge(self, start: Form, latest: Form) {
-  message = "Another tab has changed these too, and the edits can't be matched up. "
-    + "Both are shown here, so remove any that you don't want, and save again."
-  if combined(@later_prices, start.later_prices, latest.later_prices).is_in_doubt {
-    fail Problem { field: :later_prices, message }
-  }
-
-  if combined(@discounts, start.discounts, latest.discounts).is_in_doubt {
-    fail Problem { field: :discounts, message }
-  }
-
-  // A later price whose day has come isn't a row, and is shown in place of the usual price.
-  (some(since), some(price)) = (latest.past_prices?.since, latest.price) else return
-  is_new = since != start.past_prices?.since
-  has_earlier_row = @later_prices.any(row => row.from is some(day) and day <= since)
-  if (is_new and @price != start.price) or (has_earlier_row and (is_new or price != start.price)) {
-    fail Problem {
-      field: :price,
-      message: "Another tab has saved a price of {price} that already applies. "
-        + "Save again to replace it.",
-    }
-  }
-}
+// Rows that were saved count up from 0 and new ones count down, so neither is taken for the other.
+pub fn new_row_number(taken: [Int]) -> Int { min(taken.min() else 0, 0) - 1 }
 
 pub fn Form.add_later_price(edit self) {
-  @later_prices.push(PriceRow { row: new_number(@later_prices) })
+  @later_prices.push(PriceRow { row: new_row_number(@later_prices.map(it => it.row)) })
 }
 
-pub fn Form.add_discount(edit self) { @discounts.push(DiscountRow { row: new_number(@discounts) }) }
+pub fn Form.add_discount(edit self) {
+  @discounts.push(DiscountRow { row: new_row_number(@discounts.map(it => it.row)) })
+}
 
 pub fn Form.typed_since(self, start: Form, others: [Id]) -> Typed {
   claim if self == Form { ..start, name: @name } { succeeds and result == Typed {} }

@@ -103,12 +103,3 @@ test "a trial's notice that's hidden is neither saved nor refused" {
   expect ended.subscription([]) == terms
   expect Form { ..ended, first: date("2027-04-10") }.subscription([]).trial_notice is none
 }
-
-test "a discount that's changed to match one that another tab has added is still its own" {
-  (eight, six) =
-    (DiscountRow { row: 0, amount: 8, needs: 7 }, DiscountRow { row: 0, amount: 6, needs: 7 })
-  start = Form { ..filled(), discounts: [eight] }
-  latest = Form { ..start, discounts: [six, eight.numbered(1)] }
-  merged = Form { ..start, discounts: [six] }.merged(start, latest)
-  expect merged.subscription([7]).discounts.map(it => it.amount) == [600, 600]
-}
