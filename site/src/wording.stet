@@ -73,7 +73,7 @@ pub fn outcome(errand: Errand) -> Text {
     :downgraded(from, plan) => "The {money(plan.price)} plan starts on {locale.date(from)}."
     :stopped(from, fee) => {
       last_day = days_later(from, -1)
-      is_already_off = entry.not_before() == from or entry.subscription.is_off_on(last_day)
+      is_already_off = entry.prior_pause_ends() == from or entry.subscription.is_off_on(last_day)
       stop = if is_already_off {
         "The subscription stops on {locale.date(from)}."
       } else {

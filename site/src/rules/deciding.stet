@@ -21,10 +21,10 @@ spec fn with_choice(
     if not is_plausible(today) or not is_plausible(planned_for) { return entry }
 
     if not entry.is_done() {
-      not_before = if choice.is_cancellation() { entry.not_before() } else { none }
+      prior_pause_ends = if choice.is_cancellation() { entry.prior_pause_ends() } else { none }
       return Entry {
         ..entry,
-        decision: Decision { choice, decided_on: today, not_before, planned_for },
+        decision: Decision { choice, decided_on: today, prior_pause_ends, planned_for },
       }
     }
 
@@ -57,9 +57,9 @@ pub fn Household.decide(
   if not choice.is_offered_by(entry.subscription) { return }
 
   if not entry.is_done() {
-    not_before = if choice.is_cancellation() { entry.not_before() } else { none }
+    prior_pause_ends = if choice.is_cancellation() { entry.prior_pause_ends() } else { none }
     planned_for = timing.day_for(choice, entry.decision)
-    entry.decision = Decision { choice, decided_on: today, not_before, planned_for }
+    entry.decision = Decision { choice, decided_on: today, prior_pause_ends, planned_for }
   } else if entry.can_cancel_after_pause(today) {
     match choice {
       :cancel | :cancel_at_term_end => {
@@ -96,7 +96,7 @@ pub fn Household.ledger_if(
 spec fn has_notice_on(day: Date?, now: Decision?, was: Decision?) -> Bool {
   now?.choice == was?.choice
     and now?.decided_on == was?.decided_on
-    and now?.not_before == was?.not_before
+    and now?.prior_pause_ends == was?.prior_pause_ends
     and now?.planned_for == was?.planned_for
     and now?.notice_given == day
 }

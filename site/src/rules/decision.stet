@@ -16,12 +16,13 @@ pub data Decision {
   decided_on: Date,
   notice_given: Date? = none,
   // A cancellation that has outlasted a pause still waits for the day on which that was to end.
-  not_before: Date? = none,
+  prior_pause_ends: Date? = none,
   // The day that was picked, for a change that isn't to start as soon as it can.
   planned_for: Date? = none,
 }
   where is_plausible(decided_on) and is_plausible(notice_given),
-    not_before is not some(day) or (choice.is_cancellation() and day.year <= last_year_of_a_pause),
+    prior_pause_ends is not some(day)
+      or (choice.is_cancellation() and day.year <= last_year_of_a_pause),
     planned_for is none or (choice.can_be_planned() and is_plausible(planned_for))
 
 // When a choice is to start. `as_picked` keeps any day that was picked for the same option.
@@ -44,7 +45,10 @@ fn is_booked_pause(decision: Decision?) -> Bool {
 pub type Stage = first | after_pause
 
 pub Choice is Json
-pub Decision is Json
+
+// Saved households and backups have their own name for this field.
+pub Decision is Json { prior_pause_ends as "not_before" }
+
 pub Entry is Json
 
 // Every change starts at a renewal, so what has been paid for is used up and nothing is refunded.
@@ -87,11 +91,12 @@ pub fn Timing.day_for(self, choice: Choice, previous: Decision?) -> Date? {
 // A change waits both for a pause's end and for the day that was picked.
 pub fn Decision.earliest(self) -> Date? {
   claim every day: Date {
-    (day >= (result else day)) == (day >= (@not_before else day) and day >= (@planned_for else day))
+    (day >= (result else day))
+      == (day >= (@prior_pause_ends else day) and day >= (@planned_for else day))
   }
 
-  picked = @planned_for else return @not_before
-  if @not_before is some(pause_ends) and picked < pause_ends { pause_ends } else { picked }
+  picked = @planned_for else return @prior_pause_ends
+  if @prior_pause_ends is some(pause_ends) and picked < pause_ends { pause_ends } else { picked }
 }
 
 pub fn Decision.can_be_told_on(self, day: Date, today: Date) -> Bool { @decided_on <= day <= today }
@@ -117,7 +122,7 @@ pub fn Entry.has_change(self) -> Bool { @choice() is some(choice) and choice != 
 pub fn Entry.is_done(self) -> Bool { @decision?.notice_given is not none }
 pub fn Entry.is_paused(self) -> Bool { is_booked_pause(@decision) }
 pub fn Entry.is_waiting_out_fee(self) -> Bool { @choice() == :cancel_at_term_end }
-pub fn Entry.not_before(self) -> Date? { @decision?.not_before }
+pub fn Entry.prior_pause_ends(self) -> Date? { @decision?.prior_pause_ends }
 pub fn Entry.planned_for(self) -> Date? { @decision?.planned_for }
 pub fn Entry.earliest(self) -> Date? { @decision?.earliest() }
 
@@ -150,7 +155,7 @@ pub fn Entry.notice_day(self, today: Date) -> Date {
 pub fn Entry.effect(self, today: Date) -> Effect {
   // A change starts at a renewal that its notice is in time for.
   claim if result.start() is some(start) {
-    @subscription.can_start_on(start, @notice_day(today), @not_before())
+    @subscription.can_start_on(start, @notice_day(today), @prior_pause_ends())
   }
 
   // Canceling stops every renewal that its notice can avoid, and no other. It leaves alone those
@@ -160,7 +165,9 @@ pub fn Entry.effect(self, today: Date) -> Effect {
       if @subscription.schedule.renews_on(day) {
         is_avoidable = @subscription.is_avoidable(day, @notice_day(today), @earliest())
         (result.service_on(day) == :off)
-          == (is_avoidable and day >= (@not_before() else day) and day >= (@planned_for() else day))
+          == (is_avoidable
+            and day >= (@prior_pause_ends() else day)
+            and day >= (@planned_for() else day))
       }
     }
   }
@@ -183,7 +190,7 @@ pub fn Entry.after_pause(self, today: Date) -> Entry {
       and now.decided_on == behind.decided_on
       and now.notice_given == behind.notice_given
       and now.planned_for == behind.planned_for
-      and now.not_before == until
+      and now.prior_pause_ends == until
   } else {
     result.decision is none
   }
@@ -191,7 +198,7 @@ pub fn Entry.after_pause(self, today: Date) -> Entry {
   if @cancellation is some(behind) and @effect(today) is :paused(_, until) {
     Entry {
       subscription: @subscription,
-      decision: Decision { ..behind, not_before: until },
+      decision: Decision { ..behind, prior_pause_ends: until },
       cancellation: none,
     }
   } else {
@@ -260,7 +267,7 @@ pub spec fn Entry.is_avoidable(self, renewal: Date, today: Date) -> Bool {
   if @cancellation is some(behind) and @effect(today) is :paused(_, until) and until <= renewal {
     @subscription.is_avoidable(renewal, behind.notice_given else today, until)
   } else if @is_done() {
-    @subscription.is_avoidable(renewal, @notice_day(today), @not_before())
+    @subscription.is_avoidable(renewal, @notice_day(today), @prior_pause_ends())
   } else {
     @subscription.is_avoidable(renewal, today, none)
   }
@@ -278,52 +285,47 @@ pub spec fn Effect.carries_out(
   choice: Choice,
   terms: Subscription,
   given: Date,
-  not_before: Date?,
+  earliest: Date?,
 ) -> Bool {
   match self {
     :unchanged => choice == :keep or (choice == :downgrade and terms.cheaper is none)
     :paused(from, until) => choice is :pause(count)
-      and is_first_avoidable(from, terms, given, not_before)
+      and is_first_avoidable(from, terms, given, earliest)
       and from < until
       and terms.schedule.renews_on(until)
       and if terms.schedule.between(from, until) returns skipped { skipped.size == count }
     :downgraded(from, plan) => choice == :downgrade
       and terms.cheaper == plan
-      and is_first_avoidable(from, terms, given, not_before)
+      and is_first_avoidable(from, terms, given, earliest)
     :stopped(from, fee)
       if choice == :cancel_at_term_end and terms.exit_fee?.term_ends is not none =>
-        is_first_free_exit(from, terms, given, not_before) and fee == 0
+        is_first_free_exit(from, terms, given, earliest) and fee == 0
     :stopped(from, fee) => choice is (:cancel | :cancel_at_term_end)
-      and is_first_avoidable(from, terms, given, not_before)
+      and is_first_avoidable(from, terms, given, earliest)
       and if terms.fee_to_leave_at(from) returns owed { fee == owed }
   }
 }
 
-spec fn is_first_avoidable(day: Date, terms: Subscription, given: Date, not_before: Date?) -> Bool {
-  terms.can_start_on(day, given, not_before) and every other: Date {
-    if terms.can_start_on(other, given, not_before) { day <= other }
+spec fn is_first_avoidable(day: Date, terms: Subscription, given: Date, earliest: Date?) -> Bool {
+  terms.can_start_on(day, given, earliest) and every other: Date {
+    if terms.can_start_on(other, given, earliest) { day <= other }
   }
 }
 
-spec fn is_first_free_exit(day: Date, terms: Subscription, given: Date, not_before: Date?) -> Bool {
-  terms.can_start_on(day, given, not_before)
+spec fn is_first_free_exit(day: Date, terms: Subscription, given: Date, earliest: Date?) -> Bool {
+  terms.can_start_on(day, given, earliest)
     and terms.is_free_to_leave_at(day)
     and every other: Date {
-      if terms.can_start_on(other, given, not_before) and terms.is_free_to_leave_at(other) {
+      if terms.can_start_on(other, given, earliest) and terms.is_free_to_leave_at(other) {
         day <= other
       }
     }
 }
 
-pub fn effect_of(
-  choice: Choice,
-  terms: Subscription,
-  notice_day: Date,
-  not_before: Date?,
-) -> Effect {
-  claim result.carries_out(choice, terms, notice_day, not_before)
+pub fn effect_of(choice: Choice, terms: Subscription, notice_day: Date, earliest: Date?) -> Effect {
+  claim result.carries_out(choice, terms, notice_day, earliest)
 
-  soonest = terms.first_avoidable(notice_day, not_before: not_before)
+  soonest = terms.first_avoidable(notice_day, earliest: earliest)
   match choice {
     :keep => :unchanged
     :pause(skipped) => :paused(soonest, terms.schedule.skip(soonest, skipped))

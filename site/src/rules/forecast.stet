@@ -10,13 +10,14 @@ pub type Course {
   pub readonly terms: Subscription,
   pub readonly notice_day: Date,
   // The end of the pause that a ticked cancellation has outlasted.
-  not_before: Date?,
+  prior_pause_ends: Date?,
   pub readonly effect: Effect,
   pub readonly ending: Ending?,
   pub readonly renewals: List<Date>,
   pub readonly fee: Fee?,
 }
-  claim @effect.start() is not some(start) or @terms.can_start_on(start, @notice_day, @not_before)
+  claim @effect.start() is not some(start)
+    or @terms.can_start_on(start, @notice_day, @prior_pause_ends)
   claim every day in @renewals { @terms.schedule.renews_on(day) }
   claim @fee is not some(fee) or (@ending?.effect else @effect) == :stopped(fee.day, fee.amount)
   claim if @ending is some(ending) {
@@ -51,8 +52,16 @@ pub fn Course.new(entry: Entry, today: Date) -> Course {
   }
 
   renewals = terms.schedule.between(today, until)
-  not_before = if entry.is_done() { entry.not_before() } else { none }
-  Course { terms, notice_day: entry.notice_day(today), not_before, effect, ending, renewals, fee }
+  prior_pause_ends = if entry.is_done() { entry.prior_pause_ends() } else { none }
+  Course {
+    terms,
+    notice_day: entry.notice_day(today),
+    prior_pause_ends,
+    effect,
+    ending,
+    renewals,
+    fee,
+  }
 }
 
 fn ending_of(entry: Entry, today: Date) -> Ending? {
@@ -66,7 +75,7 @@ fn ending_of(entry: Entry, today: Date) -> Ending? {
   if entry.cancellation is none { return none }
 
   rest = entry.after_pause(today)
-  pause_ends = try rest.not_before()
+  pause_ends = try rest.prior_pause_ends()
   Ending { pause_ends, notice_day: rest.notice_day(today), effect: rest.effect(today) }
 }
 
@@ -77,29 +86,28 @@ pub spec fn Course.account(self) -> Account {
 pub spec fn accounts_in(household: [Course]) -> List<Account> { household.map(it => it.account()) }
 
 // Returns the day of the notice that counts for a renewal, and any pause's end that it waits for.
-fn Course.notice_for(self, renewal: Date) -> (Date, Date?) {
+fn Course.given_and_earliest_for(self, renewal: Date) -> (Date, Date?) {
   if @ending is some(ending) and ending.pause_ends <= renewal {
     (ending.notice_day, ending.pause_ends)
   } else {
-    (@notice_day, @not_before)
+    (@notice_day, @prior_pause_ends)
   }
 }
 
 pub fn Course.is_unavoidable(self, renewal: Date) -> Bool {
   // Its deadline has passed, and so has that of any trial's end that a change could start at.
   claim if @terms.last_day_for(renewal) returns last_day {
-    (given, not_before) = @notice_for(renewal)
+    (given, earliest) = @given_and_earliest_for(renewal)
     first = @terms.schedule.first
-    can_leave_trial = @terms.is_in_trial(given)
-      and @terms.can_start_on(first, given, not_before)
-      and first <= renewal
+    can_leave_trial =
+      @terms.is_in_trial(given) and @terms.can_start_on(first, given, earliest) and first <= renewal
     result == (last_day < given and not can_leave_trial)
   }
 
-  claim if renewal <= @notice_for(renewal).0 { result }
+  claim if renewal <= @given_and_earliest_for(renewal).0 { result }
 
-  (given, not_before) = @notice_for(renewal)
-  not @terms.can_avoid(renewal, given, not_before)
+  (given, earliest) = @given_and_earliest_for(renewal)
+  not @terms.can_avoid(renewal, given, earliest)
 }
 
 pub fn Course.without(self, scope: Scope) -> Course {

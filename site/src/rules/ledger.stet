@@ -170,7 +170,7 @@ pub proof fn late_cancellation_saves_nothing(
 ) {
   require bill.has_effect(entry, today)
   require entry.cancellation is some(behind)
-    and not entry.subscription.notice.is_in_time(behind.notice_given else today, day)
+    and not entry.subscription.notice.is_in_time_for(day, behind.notice_given else today)
 
   spec scope = Scope.only(entry.subscription.id, :after_pause)
   spec account = bill.account_of(entry, today)

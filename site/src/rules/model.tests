@@ -157,7 +157,8 @@ fn live_with(decision: Decision?, terms: Subscription, today: Date, paused: [Dat
       day.plus_months(-length)
     }
 
-    is_after_pause = paused.all(skipped => skipped < day) and day >= (decision?.not_before else day)
+    is_after_pause =
+      paused.all(skipped => skipped < day) and day >= (decision?.prior_pause_ends else day)
     is_late_enough = is_after_pause and day >= (decision?.planned_for else day)
     deadline is some(last_day) and given <= last_day and is_late_enough
   })

@@ -12,7 +12,7 @@ pub data Notice { length: NoticeLength = 1, unit: Unit = :days }
 pub Notice is Json
 
 // This defines when notice is early enough to avoid a renewal.
-pub fn Notice.is_in_time(self, given: Date, renewal: Date) -> Bool {
+pub fn Notice.is_in_time_for(self, renewal: Date, given: Date) -> Bool {
   claim if result { given < renewal }
 
   match @unit {
@@ -26,7 +26,7 @@ pub fn Notice.is_in_time(self, given: Date, renewal: Date) -> Bool {
 
 // Returns the last day on which notice avoids this renewal.
 pub fn Notice.last_day_for(self, renewal: Date) -> Date {
-  claim every day: Date { @is_in_time(day, renewal) == (day <= result) }
+  claim every day: Date { @is_in_time_for(renewal, day) == (day <= result) }
 
   // It counts back just the notice that's asked for. A month that's too short gives its last day.
   claim if @unit == :days { time.days_between(result, renewal) == @length }
@@ -43,7 +43,7 @@ pub fn Notice.last_day_for(self, renewal: Date) -> Date {
 
 // Returns the first day on which a renewal is avoided by notice that was given on this day.
 pub fn Notice.runs_out(self, given: Date) -> Date {
-  claim every day: Date { @is_in_time(given, day) == (day >= result) }
+  claim every day: Date { @is_in_time_for(day, given) == (day >= result) }
 
   match @unit {
     :days => days_later(given, @length)

@@ -13,7 +13,7 @@ fn pause_end(entry: Entry, today: Date) -> Date? {
   if entry.is_done() and entry.effect(today) is :paused(_, until) {
     until
   } else {
-    entry.not_before()
+    entry.prior_pause_ends()
   }
 }
 
@@ -27,7 +27,7 @@ pub fn soonest_start(entry: Entry, today: Date) -> Date {
     if can_start_on(day, entry, today) { result <= day }
   }
 
-  entry.subscription.first_avoidable(today, not_before: pause_end(entry, today))
+  entry.subscription.first_avoidable(today, earliest: pause_end(entry, today))
 }
 
 // Lists the renewals that can be picked, from the soonest to any that's two years from today.
@@ -40,7 +40,7 @@ pub fn start_days(entry: Entry, today: Date) -> List<Date> {
 
   until = days_later(months_later(today, months_ahead), 1)
   entry.subscription.schedule.between(soonest_start(entry, today), until)
-    .filter(day => is_plausible(day) and entry.subscription.is_in_time(today, day))
+    .filter(day => is_plausible(day) and entry.subscription.is_in_time_for(day, today))
 }
 
 // Prices decide what a change saves, and never when it starts or what it costs to leave.

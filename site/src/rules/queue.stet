@@ -22,7 +22,7 @@ pub data Item { entry: Entry, deadline: Deadline? }
 
 spec fn is_left_to_avoid(day: Date, entry: Entry, today: Date) -> Bool {
   entry.subscription.schedule.renews_on(day)
-    and entry.subscription.is_in_time(today, day)
+    and entry.subscription.is_in_time_for(day, today)
     and not is_arranged_off(day, entry, today)
     and not is_arranged_off(day, entry.after_pause(today), today)
 }
@@ -51,7 +51,7 @@ pub fn deadline_of(entry: Entry, today: Date) -> Deadline? {
   renewal = match arranged {
     :stopped(from, _) if from <= soonest => return none
     :paused(from, until) if from <= soonest < until =>
-      entry.subscription.first_avoidable(today, not_before: until)
+      entry.subscription.first_avoidable(today, earliest: until)
     else => soonest
   }
 
@@ -70,7 +70,7 @@ pub fn Item.deadline_to_meet(self, today: Date) -> Deadline? {
   effect = latest.effect(today)
   if latest.is_done() and effect is :stopped(_, _) { return none }
   from = max(try effect.start(), soonest_start(@entry, today))
-  Deadline(terms, terms.first_avoidable(today, not_before: from))
+  Deadline(terms, terms.first_avoidable(today, earliest: from))
 }
 
 // Whether the queue's deadline is one to act on, or else why it isn't. One that's undecided is.
@@ -137,7 +137,7 @@ spec fn needs_notice(entry: Entry) -> Bool {
 }
 
 spec fn Deadline.is_exact(self, terms: Subscription) -> Bool {
-  every day: Date { terms.is_in_time(day, @renewal) == (day <= @last_day) }
+  every day: Date { terms.is_in_time_for(@renewal, day) == (day <= @last_day) }
 }
 
 // An errand has the effect that the saving counts on, and the last day that's in time for it.
@@ -154,7 +154,7 @@ spec fn Errand.warns_if_missed(self, today: Date) -> Bool {
   terms = @entry.subscription
   intended = effect_of(decision.choice, terms, decision.decided_on, decision.earliest()).start()
     else return false
-  if @entry.is_done() or terms.is_in_time(today, intended) { return @missed is none }
+  if @entry.is_done() or terms.is_in_time_for(intended, today) { return @missed is none }
   @missed is some(missed) and missed.renewal == intended and missed.is_exact(terms)
 }
 
@@ -170,7 +170,7 @@ pub fn Errand.day_told(self, today: Date) -> Date? {
           and effect_of(made.choice, terms, told, made.earliest()) returns real
           and effect_of(made.choice, terms, day, made.earliest()) returns recorded
           and real.start() is some(start)
-          and not terms.is_in_time(today, start) {
+          and not terms.is_in_time_for(start, today) {
         recorded == real
       }
     }
@@ -179,7 +179,7 @@ pub fn Errand.day_told(self, today: Date) -> Date? {
   (last_day, decision) = (try @missed?.last_day, try @entry.decision)
   (choice, earliest, day_after) = (decision.choice, decision.earliest(), days_later(last_day, 1))
   next = effect_of(choice, @entry.subscription, day_after, earliest)
-  if not @entry.subscription.is_in_time(today, try next.start()) { return none }
+  if not @entry.subscription.is_in_time_for(try next.start(), today) { return none }
 
   // Notice up to the missed deadline has one effect, and any later notice is still in time today.
   prove every told: Date {
@@ -188,7 +188,7 @@ pub fn Errand.day_told(self, today: Date) -> Date? {
         and effect_of(choice, terms, told, earliest) returns real
         and effect_of(choice, terms, last_day, earliest) returns recorded
         and real.start() is some(start) {
-      if told <= last_day { recorded == real } else { terms.is_in_time(today, start) }
+      if told <= last_day { recorded == real } else { terms.is_in_time_for(start, today) }
     }
   } by {
     notice_in_time_is_alike(choice, terms, decision.decided_on, told, earliest)
@@ -204,19 +204,19 @@ proof fn notice_in_time_is_alike(
   terms: Subscription,
   sooner: Date,
   later: Date,
-  not_before: Date?,
+  earliest: Date?,
 ) {
   claim if sooner <= later
-      and effect_of(choice, terms, sooner, not_before) returns planned
+      and effect_of(choice, terms, sooner, earliest) returns planned
       and planned.start() is some(start)
-      and terms.is_in_time(later, start)
-      and effect_of(choice, terms, later, not_before) returns arranged {
+      and terms.is_in_time_for(start, later)
+      and effect_of(choice, terms, later, earliest) returns arranged {
     arranged == planned
   }
 
   prove every day: Date {
-    if sooner <= later and terms.can_start_on(day, later, not_before) {
-      terms.can_start_on(day, sooner, not_before)
+    if sooner <= later and terms.can_start_on(day, later, earliest) {
+      terms.can_start_on(day, sooner, earliest)
     }
   }
 }
@@ -284,13 +284,13 @@ pub proof fn waiting_for_the_deadline_costs_nothing(
   terms: Subscription,
   today: Date,
   later: Date,
-  not_before: Date?,
+  earliest: Date?,
 ) {
   require today <= later
-  claim if effect_of(choice, terms, today, not_before) returns planned
+  claim if effect_of(choice, terms, today, earliest) returns planned
       and planned.start() is some(start)
       and terms.last_day_for(start) returns last_day
-      and effect_of(choice, terms, later, not_before) returns arranged {
+      and effect_of(choice, terms, later, earliest) returns arranged {
     if later <= last_day {
       arranged == planned
     } else {
@@ -300,7 +300,7 @@ pub proof fn waiting_for_the_deadline_costs_nothing(
 
   // Notice that's given later is in time for nothing more.
   prove every day: Date {
-    if terms.can_start_on(day, later, not_before) { terms.can_start_on(day, today, not_before) }
+    if terms.can_start_on(day, later, earliest) { terms.can_start_on(day, today, earliest) }
   }
 }
 

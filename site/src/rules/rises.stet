@@ -15,7 +15,7 @@ pub fn Rise.is_in_year_from(self, today: Date) -> Bool { @renewal < year_later(t
 
 spec fn Rise.is_dated_right(self, terms: Subscription) -> Bool {
   terms.schedule.renews_on(@renewal)
-    and every day: Date { terms.is_in_time(day, @renewal) == (day <= @last_day) }
+    and every day: Date { terms.is_in_time_for(@renewal, day) == (day <= @last_day) }
 }
 
 // A rise that's too late for its own notice may still be avoided by leaving at a trial's end.
@@ -25,7 +25,7 @@ pub fn Rise.last_day_in_trial(self, entry: Entry, today: Date) -> Date? {
     terms.is_in_trial(today)
       and terms.trial_notice is not none
       and today <= last_day
-      and terms.is_in_time(last_day, terms.schedule.first)
+      and terms.is_in_time_for(terms.schedule.first, last_day)
   }
 
   // Until a change is ticked off, nobody is told that it's too late for a rise they can avoid.

@@ -87,55 +87,56 @@ pub fn Subscription.notice_for(self, renewal: Date) -> Notice {
 
 // Whether a change can start at this renewal. Notice that's in time for a trial's end may be too
 // late for the renewals just after it.
-pub fn Subscription.is_in_time(self, given: Date, renewal: Date) -> Bool {
-  @notice_for(renewal).is_in_time(given, renewal)
+pub fn Subscription.is_in_time_for(self, renewal: Date, given: Date) -> Bool {
+  @notice_for(renewal).is_in_time_for(renewal, given)
 }
 
 pub fn Subscription.last_day_for(self, renewal: Date) -> Date {
-  claim every day: Date { @is_in_time(day, renewal) == (day <= result) }
+  claim every day: Date { @is_in_time_for(renewal, day) == (day <= result) }
 
   @notice_for(renewal).last_day_for(renewal)
 }
 
-pub spec fn Subscription.can_start_on(self, day: Date, given: Date, not_before: Date?) -> Bool {
-  @schedule.renews_on(day) and @is_in_time(given, day) and day >= (not_before else day)
+pub spec fn Subscription.can_start_on(self, day: Date, given: Date, earliest: Date?) -> Bool {
+  @schedule.renews_on(day) and @is_in_time_for(day, given) and day >= (earliest else day)
 }
 
-// Returns the first renewal, from any day that has to be waited for, that notice is in time for.
-pub fn Subscription.first_avoidable(self, given: Date, not_before: Date? = none) -> Date {
-  claim @can_start_on(result, given, not_before)
+// Returns the first renewal that notice is in time for. `earliest` is any day that has to be waited
+// for, such as a pause's end or a day that was picked.
+pub fn Subscription.first_avoidable(self, given: Date, earliest: Date? = none) -> Date {
+  claim @can_start_on(result, given, earliest)
   claim every day: Date {
-    if @can_start_on(day, given, not_before) { result <= day }
+    if @can_start_on(day, given, earliest) { result <= day }
   }
 
   claim every day: Date {
-    if not_before is none and @schedule.renews_on(day) {
+    if earliest is none and @schedule.renews_on(day) {
       @is_avoidable(day, given, none) == (day >= result)
     }
   }
 
-  if @can_leave_at_first(given, not_before) { return @schedule.first }
+  if @can_leave_at_first(given, earliest) { return @schedule.first }
   day_after = days_later(@schedule.first, 1)
-  @schedule.next(max(@notice.runs_out(given), max(day_after, not_before else day_after)))
+  @schedule.next(max(@notice.runs_out(given), max(day_after, earliest else day_after)))
 }
 
-fn Subscription.can_leave_at_first(self, given: Date, not_before: Date?) -> Bool {
+fn Subscription.can_leave_at_first(self, given: Date, earliest: Date?) -> Bool {
   first = @schedule.first
-  first >= (not_before else first) and @is_in_time(given, first)
+  first >= (earliest else first) and @is_in_time_for(first, given)
 }
 
 // A change that starts at a trial's end avoids the renewals after it too, whatever their notice.
-pub fn Subscription.can_avoid(self, renewal: Date, given: Date, not_before: Date?) -> Bool {
-  claim result == @is_avoidable(renewal, given, not_before)
+pub fn Subscription.can_avoid(self, renewal: Date, given: Date, earliest: Date?) -> Bool {
+  claim result == @is_avoidable(renewal, given, earliest)
 
-  @is_in_time(given, renewal)
-    or (@schedule.first <= renewal and @can_leave_at_first(given, not_before))
+  @is_in_time_for(renewal, given)
+    or (@schedule.first <= renewal and @can_leave_at_first(given, earliest))
 }
 
 // A charge is avoidable if notice is in time for it, or for a change that starts before it.
-pub spec fn Subscription.is_avoidable(self, renewal: Date, given: Date, not_before: Date?) -> Bool {
-  @is_in_time(given, renewal)
-    or any start: Date { start <= renewal and @can_start_on(start, given, not_before) }
+pub spec fn Subscription.is_avoidable(self, renewal: Date, given: Date, earliest: Date?) -> Bool {
+  @is_in_time_for(renewal, given)
+    or any start: Date { start <= renewal and @can_start_on(start, given, earliest) }
 }
 
 // Leaving is free if there's no fee, at the end of a free trial, and once the term has ended.
@@ -172,12 +173,12 @@ pub fn Subscription.fee_to_leave_at(self, renewal: Date) -> Int {
 // A trial's own notice counts at its end, whether it's shorter or longer, and nowhere else.
 pub proof fn trial_notice_counts_at_its_end(terms: Subscription, given: Date, renewal: Date) {
   claim if terms.has_trial and terms.trial_notice is some(days) {
-    terms.is_in_time(given, terms.schedule.first)
+    terms.is_in_time_for(terms.schedule.first, given)
       == (time.days_between(given, terms.schedule.first) >= days)
   }
 
   claim if renewal != terms.schedule.first {
-    terms.is_in_time(given, renewal) == terms.notice.is_in_time(given, renewal)
+    terms.is_in_time_for(renewal, given) == terms.notice.is_in_time_for(renewal, given)
   }
 }
 
@@ -186,15 +187,15 @@ pub proof fn usual_notice_applies_otherwise(
   terms: Subscription,
   given: Date,
   renewal: Date,
-  not_before: Date?,
+  earliest: Date?,
 ) {
   require terms.trial_notice is none or not terms.has_trial
 
   claim terms.notice_for(renewal) == terms.notice
-  claim terms.is_avoidable(renewal, given, not_before) == terms.notice.is_in_time(given, renewal)
-  claim if terms.first_avoidable(given, not_before: not_before) returns start
+  claim terms.is_avoidable(renewal, given, earliest) == terms.notice.is_in_time_for(renewal, given)
+  claim if terms.first_avoidable(given, earliest: earliest) returns start
       and terms.notice.runs_out(given) returns soonest
-      and terms.schedule.next(max(soonest, not_before else soonest)) returns usual {
+      and terms.schedule.next(max(soonest, earliest else soonest)) returns usual {
     start == usual
   }
 }

@@ -164,9 +164,10 @@ view StartDay(entry: Entry, choice: Choice, start: Date) {
 // There's only a choice to make while leaving at once would cost a fee that waiting avoids.
 view CancelTiming(entry: Entry) {
   terms = entry.subscription
-  :stopped(soonest, fee) = effect_of(:cancel, terms, state.today, entry.not_before()) else return
+  :stopped(soonest, fee) =
+    effect_of(:cancel, terms, state.today, entry.prior_pause_ends()) else return
   :stopped(later, _) =
-    effect_of(:cancel_at_term_end, terms, state.today, entry.not_before()) else return
+    effect_of(:cancel_at_term_end, terms, state.today, entry.prior_pause_ends()) else return
 
   if later == soonest { return }
 

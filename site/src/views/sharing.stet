@@ -16,7 +16,7 @@ fn is_in_calendar(errand: Errand) -> Bool { not errand.entry.latest(state.today)
 
 fn reminder_for(errand: Errand) -> Reminder {
   (terms, is_done) = (errand.entry.subscription, errand.entry.is_done())
-  suffix = if errand.entry.not_before() is none { "" } else { "-after-pause" }
+  suffix = if errand.entry.prior_pause_ends() is none { "" } else { "-after-pause" }
   Reminder {
     // This stays the same when a deadline moves, so that a calendar can replace its old event.
     // The name keeps it apart from another household's subscription with the same id.
