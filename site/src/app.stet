@@ -52,7 +52,7 @@ view Page() {
 fn count_waiting(screen: Screen) -> Int {
   match screen {
     :review => place.undecided.size
-    :plan => state.errands.count(errand => not errand.entry.is_done())
+    :plan => state.errands.count(errand => not errand.entry.is_ticked())
     :charges => 0
   }
 }

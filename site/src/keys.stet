@@ -18,7 +18,7 @@ pub table Shortcut | label: Str           | keys: Str     | is_decision: Bool {
 fn can_decide(shortcut: Shortcut) -> Bool {
   entry = place.current?.entry else return false
   place.screen == :review
-    and (not entry.is_done()
+    and (not entry.is_ticked()
       or (shortcut is (:keep | :cancel) and entry.can_cancel_after_pause(state.today)))
 }
 

@@ -82,12 +82,12 @@ pub fn remove(id: Id) { change((it, _) => it.remove(id)) }
 pub fn settle(id: Id) { change((it, day) => it.settle(id, day)) }
 pub fn mark_running(id: Id) { change((it, _) => it.mark_running(id)) }
 
-pub fn set_done_on(id: Id, stage: Stage, day: Date) {
+pub fn set_ticked_on(id: Id, stage: Stage, day: Date) {
   change((it, _) => it.set_notice_given(id, day, stage: stage))
 }
 
-pub fn set_done(id: Id, stage: Stage, is_done: Bool) {
-  change((it, day) => it.set_notice_given(id, if is_done { day } else { none }, stage: stage))
+pub fn set_ticked(id: Id, stage: Stage, is_ticked: Bool) {
+  change((it, day) => it.set_notice_given(id, if is_ticked { day } else { none }, stage: stage))
 }
 
 pub fn save(checked: CheckedEdit, agreed: [Move]) -> SaveResult {

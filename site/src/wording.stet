@@ -98,7 +98,7 @@ pub fn instruction(errand: Errand) -> Text {
 
 // A provider that's told early would otherwise make a planned change at once.
 pub fn request(errand: Errand) -> Text {
-  if errand.entry.planned_for() is none or errand.entry.is_done() { return "" }
+  if errand.entry.planned_for() is none or errand.entry.is_ticked() { return "" }
 
   change = match errand.effect {
     :paused(_, _) => "pause"

@@ -154,16 +154,16 @@ pub spec fn pay_the_same(a: [Entry], b: [Entry], today: Date) -> Bool {
   }
 }
 
-pub spec fn arranged(entries: [Entry]) -> List<Entry> { entries.map(entry => entry.as_arranged()) }
+pub spec fn ticked_only(entries: [Entry]) -> List<Entry> { entries.map(entry => entry.as_ticked()) }
 
 // They pay the same under the changes that are ticked off, whatever else has only been decided.
-pub spec fn pay_the_same_as_arranged(a: [Entry], b: [Entry], today: Date) -> Bool {
+pub spec fn pay_the_same_as_ticked(a: [Entry], b: [Entry], today: Date) -> Bool {
   opaque
 
-  pay_the_same(arranged(a), arranged(b), today)
+  pay_the_same(ticked_only(a), ticked_only(b), today)
 }
 
-pub proof fn arranged_effects(entries: [Entry], today: Date) {
-  claim if has_effects(entries, today) { has_effects(arranged(entries), today) }
-  claim if has_effects(entries, today) { pay_the_same_as_arranged(entries, entries, today) }
+pub proof fn ticked_effects(entries: [Entry], today: Date) {
+  claim if has_effects(entries, today) { has_effects(ticked_only(entries), today) }
+  claim if has_effects(entries, today) { pay_the_same_as_ticked(entries, entries, today) }
 }

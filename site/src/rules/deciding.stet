@@ -17,10 +17,10 @@ spec fn with_choice(
     is_behind = entry.can_cancel_after_pause(today)
     if is_behind and choice == :keep { return Entry { ..entry, cancellation: none } }
     planned_for =
-      timing.day_for(choice, if entry.is_done() { entry.cancellation } else { entry.decision })
+      timing.day_for(choice, if entry.is_ticked() { entry.cancellation } else { entry.decision })
     if not is_plausible(today) or not is_plausible(planned_for) { return entry }
 
-    if not entry.is_done() {
+    if not entry.is_ticked() {
       prior_pause_ends = if choice.is_cancellation() { entry.prior_pause_ends() } else { none }
       return Entry {
         ..entry,
@@ -46,7 +46,7 @@ pub fn Household.decide(
   claim every i, was in old @entries {
     if was.subscription.id == id
         and choice == :cancel
-        and was.is_done()
+        and was.is_ticked()
         and was.effect(today) returns :paused(_, until)
         and today < until {
       @entries[i].cancellation is not none and @entries[i].decision == was.decision
@@ -56,7 +56,7 @@ pub fn Household.decide(
   edit entry = @entries[@position_of(id) else return]
   if not choice.is_offered_by(entry.subscription) { return }
 
-  if not entry.is_done() {
+  if not entry.is_ticked() {
     prior_pause_ends = if choice.is_cancellation() { entry.prior_pause_ends() } else { none }
     planned_for = timing.day_for(choice, entry.decision)
     entry.decision = Decision { choice, decided_on: today, prior_pause_ends, planned_for }
@@ -80,14 +80,22 @@ pub fn Household.ledger_if(
   today: Date,
   timing: Timing = :as_picked,
 ) -> Ledger {
-  spec is_behind = any entry in @entries { entry.subscription.id == id and entry.is_paused() }
+  spec is_behind = any entry in @entries {
+    entry.subscription.id == id and entry.has_ticked_pause()
+  }
+
   claim result.is_for(
     with_choice(@entries, id, choice, timing, today),
     today,
     :only(id, if is_behind { :after_pause } else { :first }),
   )
 
-  stage: Stage = if @find(id) is some(entry) and entry.is_paused() { :after_pause } else { :first }
+  stage: Stage = if @find(id) is some(entry) and entry.has_ticked_pause() {
+    :after_pause
+  } else {
+    :first
+  }
+
   var imagined = copy self
   imagined.decide(id, choice, today, timing: timing)
   Ledger(imagined.entries, today, :only(id, stage))
@@ -120,10 +128,10 @@ pub fn Household.set_notice_given(edit self, id: Id, day: Date?, stage: Stage = 
   // So ticking a change off today leaves its dates and its fee as they were shown.
   claim every i, was in old @entries {
     if day is some(today)
-        and not was.is_done()
+        and not was.is_ticked()
         and was.effect(today) returns shown
-        and @entries[i].effect(today) returns arranged {
-      arranged == shown
+        and @entries[i].effect(today) returns recorded {
+      recorded == shown
     }
   }
 
@@ -133,8 +141,8 @@ pub fn Household.set_notice_given(edit self, id: Id, day: Date?, stage: Stage = 
         and was.after_pause(today) returns behind
         and behind.effect(today) returns shown
         and @entries[i].after_pause(today) returns ticked
-        and ticked.effect(today) returns arranged {
-      arranged == shown
+        and ticked.effect(today) returns recorded {
+      recorded == shown
     }
   }
 

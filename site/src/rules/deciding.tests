@@ -38,9 +38,9 @@ test "a pause can't be unticked until the cancellation behind it is taken back" 
 
   home.set_notice_given(tv, none, stage: :after_pause)
   home.decide(tv, :keep, today)
-  expect home.entries[tv].cancellation is none and home.entries[tv].is_done()
+  expect home.entries[tv].cancellation is none and home.entries[tv].is_ticked()
   home.set_notice_given(tv, none)
-  expect not home.entries[tv].is_done()
+  expect not home.entries[tv].is_ticked()
 }
 
 test "a pause that's over takes no new cancellation" {

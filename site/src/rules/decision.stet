@@ -35,9 +35,9 @@ pub data Entry {
   cancellation: Decision? = none,
 }
   where cancellation is not some(behind)
-    or (behind.choice.is_cancellation() and is_booked_pause(decision))
+    or (behind.choice.is_cancellation() and is_ticked_pause(decision))
 
-fn is_booked_pause(decision: Decision?) -> Bool {
+fn is_ticked_pause(decision: Decision?) -> Bool {
   decision is some(made) and made.choice is :pause(_) and made.notice_given is not none
 }
 
@@ -99,7 +99,9 @@ pub fn Decision.earliest(self) -> Date? {
   if @prior_pause_ends is some(pause_ends) and picked < pause_ends { pause_ends } else { picked }
 }
 
-pub fn Decision.can_be_told_on(self, day: Date, today: Date) -> Bool { @decided_on <= day <= today }
+pub fn Decision.can_be_notice_day(self, day: Date, today: Date) -> Bool {
+  @decided_on <= day <= today
+}
 
 pub fn Effect.start(self) -> Date? {
   match self {
@@ -119,8 +121,13 @@ pub fn Effect.service_on(self, day: Date) -> Service {
 
 pub fn Entry.choice(self) -> Choice? { @decision?.choice }
 pub fn Entry.has_change(self) -> Bool { @choice() is some(choice) and choice != :keep }
-pub fn Entry.is_done(self) -> Bool { @decision?.notice_given is not none }
-pub fn Entry.is_paused(self) -> Bool { is_booked_pause(@decision) }
+
+// A change is ticked off once the household has said that it gave notice.
+pub fn Entry.is_ticked(self) -> Bool { @decision?.notice_given is not none }
+
+// The pause may be still to come, under way or over.
+pub fn Entry.has_ticked_pause(self) -> Bool { is_ticked_pause(@decision) }
+
 pub fn Entry.is_waiting_out_fee(self) -> Bool { @choice() == :cancel_at_term_end }
 pub fn Entry.prior_pause_ends(self) -> Date? { @decision?.prior_pause_ends }
 pub fn Entry.planned_for(self) -> Date? { @decision?.planned_for }
@@ -146,7 +153,7 @@ pub fn Entry.cancel_to_offer(self) -> Choice {
 
 // Deciding isn't giving notice. Until that's been done, the earliest it can be done is today.
 pub fn Entry.notice_day(self, today: Date) -> Date {
-  claim if not @is_done() { result == today }
+  claim if not @is_ticked() { result == today }
   claim if @decision?.notice_given is some(given) { result == given }
 
   @decision?.notice_given else today
@@ -211,9 +218,9 @@ pub fn Entry.latest(self, today: Date) -> Entry {
   if @cancellation is none { self } else { @after_pause(today) }
 }
 
-// The entry with just the changes that the provider has been told about.
-pub fn Entry.as_arranged(self) -> Entry {
-  if not @is_done() {
+// The entry with just the changes that are ticked off.
+pub fn Entry.as_ticked(self) -> Entry {
+  if not @is_ticked() {
     return Entry { subscription: @subscription, decision: none, cancellation: none }
   }
 
@@ -223,7 +230,7 @@ pub fn Entry.as_arranged(self) -> Entry {
 // Returns the price of the next renewal before discounts, under the changes that are ticked off.
 pub fn Entry.next_price(self, today: Date) -> Cents {
   renewal = @subscription.schedule.next(today)
-  match @as_arranged().effect(today) {
+  match @as_ticked().effect(today) {
     :paused(from, until) if from <= renewal < until => @subscription.price_on(until)
     :downgraded(from, plan) if from <= renewal => plan.price
     else => @subscription.price_on(renewal)
@@ -232,16 +239,16 @@ pub fn Entry.next_price(self, today: Date) -> Cents {
 
 // Whether a change has been made and has run its course, so that there's something new to decide.
 pub fn Entry.is_over(self, today: Date) -> Bool {
-  // A change that the provider hasn't been told about is never taken as made.
-  claim if result { @is_done() and @has_change() }
+  // A change that isn't ticked off is never taken as made.
+  claim if result { @is_ticked() and @has_change() }
 
   // Nobody is locked out for good: once a ticked change's last date has passed, it's over.
-  claim if @is_done() and @effect(today).start() is some(start) {
+  claim if @is_ticked() and @effect(today).start() is some(start) {
     last_date = if @effect(today) is :paused(_, until) { until } else { start }
     result or today <= last_date
   }
 
-  @is_done() and match @effect(today) {
+  @is_ticked() and match @effect(today) {
     :unchanged => false
     :paused(_, until) => until <= today
     :downgraded(from, _) => from <= today
@@ -258,7 +265,7 @@ pub fn Entry.effect_to_settle(self, today: Date) -> Effect {
 // A cancellation that has been chosen can still be changed once its pause is over.
 pub fn Entry.can_cancel_after_pause(self, today: Date) -> Bool {
   if @cancellation is some(behind) { return behind.notice_given is none }
-  @is_done() and @effect(today) is :paused(_, until) and today < until
+  @is_ticked() and @effect(today) is :paused(_, until) and today < until
 }
 
 // From a pause's end, it's the notice of the cancellation behind it that has to be in time. One
@@ -266,7 +273,7 @@ pub fn Entry.can_cancel_after_pause(self, today: Date) -> Bool {
 pub spec fn Entry.is_avoidable(self, renewal: Date, today: Date) -> Bool {
   if @cancellation is some(behind) and @effect(today) is :paused(_, until) and until <= renewal {
     @subscription.is_avoidable(renewal, behind.notice_given else today, until)
-  } else if @is_done() {
+  } else if @is_ticked() {
     @subscription.is_avoidable(renewal, @notice_day(today), @prior_pause_ends())
   } else {
     @subscription.is_avoidable(renewal, today, none)
@@ -275,7 +282,7 @@ pub spec fn Entry.is_avoidable(self, renewal: Date, today: Date) -> Bool {
 
 // Once notice has been given, a change's dates and its fee no longer move with the days.
 pub proof fn notice_fixes_the_effect(entry: Entry, today: Date, later: Date) {
-  require entry.is_done()
+  require entry.is_ticked()
   claim if entry.effect(today) returns now and entry.effect(later) returns then { now == then }
 }
 

@@ -52,7 +52,7 @@ pub fn Course.new(entry: Entry, today: Date) -> Course {
   }
 
   renewals = terms.schedule.between(today, until)
-  prior_pause_ends = if entry.is_done() { entry.prior_pause_ends() } else { none }
+  prior_pause_ends = if entry.is_ticked() { entry.prior_pause_ends() } else { none }
   Course {
     terms,
     notice_day: entry.notice_day(today),

@@ -2,7 +2,7 @@
 // subscription that isn't there does nothing, since another tab may have just removed it.
 import json { Json }
 import time { Date }
-import ./bill { has_effect, has_effects, pay_the_same, pay_the_same_as_arranged }
+import ./bill { has_effect, has_effects, pay_the_same, pay_the_same_as_ticked }
 import ./decision { Choice, Decision, Entry, Stage, Timing }
 import ./edits/draft { Draft, Purpose }
 import ./edits/form { Problem, Typed }

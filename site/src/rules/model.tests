@@ -44,7 +44,7 @@ data Sample {
   choice: Choice,
   planned_for: DayIndex?,
   days_since_notice: u8?,
-  // This makes the choice a booked pause, and says how to cancel it and how long ago that was done,
+  // This makes the choice a ticked pause, and says how to cancel it and how long ago that was done,
   // and what day it's planned for.
   then_canceled: (Skipped, Bool, u8?, DayIndex?)?,
 }
@@ -316,19 +316,19 @@ test "a new review doesn't change what will be paid" (samples: [Sample; 3], toda
   expect Ledger(home.entries, today, :every_change).after() == planned
 }
 
-test "on any day of a booked pause, canceling avoids the charge that the queue warns of" (
+test "on any day of a ticked pause, canceling avoids the charge that the queue warns of" (
   sample: Sample,
   skipped: Skipped,
-  booked_index: DayIndex,
+  ticked_index: DayIndex,
   days_passed: DayIndex,
 ) {
-  booked = calendar[booked_index]
+  ticked_on = calendar[ticked_index]
   var home = Household()
-  id = home.add(sample.entry(0, booked).subscription)
-  home.decide(id, :pause(skipped), booked)
-  home.set_notice_given(id, booked)
-  :paused(_, until) = home.entries[0].effect(booked) else panic("it isn't paused")
-  today = calendar[booked_index + days_passed % min(time.days_between(booked, until), 500)]
+  id = home.add(sample.entry(0, ticked_on).subscription)
+  home.decide(id, :pause(skipped), ticked_on)
+  home.set_notice_given(id, ticked_on)
+  :paused(_, until) = home.entries[0].effect(ticked_on) else panic("it isn't paused")
+  today = calendar[ticked_index + days_passed % min(time.days_between(ticked_on, until), 500)]
   deadline = deadline_of(home.entries[0], today) else panic("a pause has a deadline")
 
   home.decide(id, :cancel, today)

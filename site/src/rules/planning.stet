@@ -10,7 +10,7 @@ const months_ahead = 24
 
 // Behind a pause that's ticked off, the change is a cancellation, and waits for the pause's end.
 fn pause_end(entry: Entry, today: Date) -> Date? {
-  if entry.is_done() and entry.effect(today) is :paused(_, until) {
+  if entry.is_ticked() and entry.effect(today) is :paused(_, until) {
     until
   } else {
     entry.prior_pause_ends()

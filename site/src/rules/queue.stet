@@ -23,19 +23,19 @@ pub data Item { entry: Entry, deadline: Deadline? }
 spec fn is_left_to_avoid(day: Date, entry: Entry, today: Date) -> Bool {
   entry.subscription.schedule.renews_on(day)
     and entry.subscription.is_in_time_for(day, today)
-    and not is_arranged_off(day, entry, today)
-    and not is_arranged_off(day, entry.after_pause(today), today)
+    and not is_off_as_ticked(day, entry, today)
+    and not is_off_as_ticked(day, entry.after_pause(today), today)
 }
 
-spec fn is_arranged_off(day: Date, entry: Entry, today: Date) -> Bool {
-  entry.is_done() and entry.effect(today).service_on(day) == :off
+spec fn is_off_as_ticked(day: Date, entry: Entry, today: Date) -> Bool {
+  entry.is_ticked() and entry.effect(today).service_on(day) == :off
 }
 
 // The queue's deadline goes by the ticked changes alone, so that deciding neither reorders the
 // queue nor hides a charge that can still be avoided.
 pub fn deadline_of(entry: Entry, today: Date) -> Deadline? {
   spec terms = entry.subscription
-  claim entry.is_done() or result?.renewal == terms.first_avoidable(today)
+  claim entry.is_ticked() or result?.renewal == terms.first_avoidable(today)
 
   // A deadline hasn't passed, and it's neither too late nor earlier than it has to be.
   claim if result is some(deadline) { deadline.last_day >= today and deadline.is_exact(terms) }
@@ -47,8 +47,8 @@ pub fn deadline_of(entry: Entry, today: Date) -> Deadline? {
   }
 
   soonest = entry.subscription.first_avoidable(today)
-  arranged = if entry.is_done() { entry.effect(today) } else { Effect.unchanged }
-  renewal = match arranged {
+  ticked = if entry.is_ticked() { entry.effect(today) } else { Effect.unchanged }
+  renewal = match ticked {
     :stopped(from, _) if from <= soonest => return none
     :paused(from, until) if from <= soonest < until =>
       entry.subscription.first_avoidable(today, earliest: until)
@@ -56,7 +56,7 @@ pub fn deadline_of(entry: Entry, today: Date) -> Deadline? {
   }
 
   rest = entry.after_pause(today)
-  if rest.is_done() and rest.effect(today).service_on(renewal) == :off { return none }
+  if rest.is_ticked() and rest.effect(today).service_on(renewal) == :off { return none }
   Deadline(entry.subscription, renewal)
 }
 
@@ -68,7 +68,7 @@ pub fn Item.deadline_to_meet(self, today: Date) -> Deadline? {
   if not latest.is_waiting_out_fee() and not @entry.is_planned() { return @deadline }
 
   effect = latest.effect(today)
-  if latest.is_done() and effect is :stopped(_, _) { return none }
+  if latest.is_ticked() and effect is :stopped(_, _) { return none }
   from = max(try effect.start(), soonest_start(@entry, today))
   Deadline(terms, terms.first_avoidable(today, earliest: from))
 }
@@ -81,7 +81,7 @@ pub type Standing = needs_action | kept | for_later | ticked
 // No rule calls for that difference, and README.md gives it as a known limit.
 pub fn Item.standing(self, today: Date) -> Standing {
   latest = @entry.latest(today)
-  if latest.is_done() { return :ticked }
+  if latest.is_ticked() { return :ticked }
   if latest.choice() == :keep { return :kept }
   if latest.is_waiting_out_fee() { return :for_later }
 
@@ -124,7 +124,7 @@ pub data Errand {
 pub fn Errand.scope(self) -> Scope { :only(@entry.subscription.id, @stage) }
 
 pub fn Errand.is_urgent(self, today: Date) -> Bool {
-  not @entry.is_done() and @deadline.is_near(today)
+  not @entry.is_ticked() and @deadline.is_near(today)
 }
 
 // A downgrade with no plan to go to changes nothing. Only a backup edited by hand could have one.
@@ -154,20 +154,20 @@ spec fn Errand.warns_if_missed(self, today: Date) -> Bool {
   terms = @entry.subscription
   intended = effect_of(decision.choice, terms, decision.decided_on, decision.earliest()).start()
     else return false
-  if @entry.is_done() or terms.is_in_time_for(intended, today) { return @missed is none }
+  if @entry.is_ticked() or terms.is_in_time_for(intended, today) { return @missed is none }
   @missed is some(missed) and missed.renewal == intended and missed.is_exact(terms)
 }
 
 // Returns the day of notice for someone who met a deadline that has passed, if there's no need to
 // ask them which day it was.
-pub fn Errand.day_told(self, today: Date) -> Date? {
+pub fn Errand.implied_notice_day(self, today: Date) -> Date? {
   spec terms = @entry.subscription
 
   // Whichever deadline they met, the change has the dates and the fee that it had on that day.
   claim if @warns_if_missed(today) and result is some(day) and @entry.decision is some(made) {
-    every told: Date {
-      if made.decided_on <= told
-          and effect_of(made.choice, terms, told, made.earliest()) returns real
+    every given: Date {
+      if made.decided_on <= given
+          and effect_of(made.choice, terms, given, made.earliest()) returns real
           and effect_of(made.choice, terms, day, made.earliest()) returns recorded
           and real.start() is some(start)
           and not terms.is_in_time_for(start, today) {
@@ -182,18 +182,18 @@ pub fn Errand.day_told(self, today: Date) -> Date? {
   if not @entry.subscription.is_in_time_for(try next.start(), today) { return none }
 
   // Notice up to the missed deadline has one effect, and any later notice is still in time today.
-  prove every told: Date {
+  prove every given: Date {
     if @warns_if_missed(today)
-        and decision.decided_on <= told
-        and effect_of(choice, terms, told, earliest) returns real
+        and decision.decided_on <= given
+        and effect_of(choice, terms, given, earliest) returns real
         and effect_of(choice, terms, last_day, earliest) returns recorded
         and real.start() is some(start) {
-      if told <= last_day { recorded == real } else { terms.is_in_time_for(start, today) }
+      if given <= last_day { recorded == real } else { terms.is_in_time_for(start, today) }
     }
   } by {
-    notice_in_time_is_alike(choice, terms, decision.decided_on, told, earliest)
+    notice_in_time_is_alike(choice, terms, decision.decided_on, given, earliest)
     notice_in_time_is_alike(choice, terms, decision.decided_on, last_day, earliest)
-    notice_in_time_is_alike(choice, terms, day_after, told, earliest)
+    notice_in_time_is_alike(choice, terms, day_after, given, earliest)
   }
 
   last_day
@@ -207,11 +207,11 @@ proof fn notice_in_time_is_alike(
   earliest: Date?,
 ) {
   claim if sooner <= later
-      and effect_of(choice, terms, sooner, earliest) returns planned
-      and planned.start() is some(start)
+      and effect_of(choice, terms, sooner, earliest) returns if_sooner
+      and if_sooner.start() is some(start)
       and terms.is_in_time_for(start, later)
-      and effect_of(choice, terms, later, earliest) returns arranged {
-    arranged == planned
+      and effect_of(choice, terms, later, earliest) returns if_later {
+    if_later == if_sooner
   }
 
   prove every day: Date {
@@ -231,7 +231,7 @@ fn errand_for(entry: Entry, stage: Stage, today: Date) -> Errand? {
   }
 
   claim (result is none) == (entry.effect(today) == :unchanged)
-  claim if result is some(errand) { entry.is_done() or errand.deadline.last_day >= today }
+  claim if result is some(errand) { entry.is_ticked() or errand.deadline.last_day >= today }
 
   decision = try entry.decision
   effect = entry.effect(today)
@@ -240,7 +240,7 @@ fn errand_for(entry: Entry, stage: Stage, today: Date) -> Errand? {
     entry,
     effect_of(decision.choice, entry.subscription, decision.decided_on, decision.earliest()),
   )
-  is_missed = not entry.is_done() and intended is some(first) and first.last_day < today
+  is_missed = not entry.is_ticked() and intended is some(first) and first.last_day < today
   Errand { entry, stage, effect, deadline, missed: if is_missed { intended } else { none } }
 }
 
@@ -287,14 +287,14 @@ pub proof fn waiting_for_the_deadline_costs_nothing(
   earliest: Date?,
 ) {
   require today <= later
-  claim if effect_of(choice, terms, today, earliest) returns planned
-      and planned.start() is some(start)
+  claim if effect_of(choice, terms, today, earliest) returns if_sooner
+      and if_sooner.start() is some(start)
       and terms.last_day_for(start) returns last_day
-      and effect_of(choice, terms, later, earliest) returns arranged {
+      and effect_of(choice, terms, later, earliest) returns if_later {
     if later <= last_day {
-      arranged == planned
+      if_later == if_sooner
     } else {
-      arranged.start() is some(day) and day > start
+      if_later.start() is some(day) and day > start
     }
   }
 

@@ -54,15 +54,15 @@ test "each kind of change is listed once by its own deadline, even in a tie" {
   expect errands([], today).is_empty()
 }
 
-test "an errand is missed on the day after its deadline, unless it was done" {
+test "an errand is missed on the day after its deadline, unless it was ticked off" {
   pending = [decided(gym(), :cancel, "2027-03-01")]
   expect errands(pending, date("2027-03-03"))[0].missed is none
   late = errands(pending, date("2027-03-04"))[0]
   expect late.missed?.last_day == date("2027-03-03")
   expect late.deadline == Deadline { last_day: date("2027-04-02"), renewal: date("2027-04-30") }
 
-  done = [decided(gym(), :cancel, "2027-03-01", "2027-03-03")]
-  expect errands(done, date("2027-03-04"))[0].missed is none
+  ticked = [decided(gym(), :cancel, "2027-03-01", "2027-03-03")]
+  expect errands(ticked, date("2027-03-04"))[0].missed is none
 }
 
 test "a cancellation behind a pause has its own deadline, which is missed only once that passes" {

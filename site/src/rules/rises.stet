@@ -29,7 +29,7 @@ pub fn Rise.last_day_in_trial(self, entry: Entry, today: Date) -> Date? {
   }
 
   // Until a change is ticked off, nobody is told that it's too late for a rise they can avoid.
-  claim if @is_dated_right(terms) and not entry.is_done() and @last_day < today {
+  claim if @is_dated_right(terms) and not entry.is_ticked() and @last_day < today {
     (result is not none) == entry.is_avoidable(@renewal, today)
   }
 
@@ -47,7 +47,7 @@ pub fn coming_rises(entry: Entry, entries: [Entry], today: Date) -> List<Rise> {
   days = terms.later_prices.map(it => it.from) + terms.discounts.filter_map(it => it.ends)
   if days.is_empty() { return [] }
 
-  course = Course(entry.as_arranged(), today)
+  course = Course(entry.as_ticked(), today)
   var renewals = List<Date>()
   for day in days.sorted_by(it => it.day_number()) {
     renewal = next_billed(course, day)
@@ -94,5 +94,5 @@ fn rise_at(renewal: Date, course: Course, entries: [Entry], today: Date) -> Rise
 fn was_given(discount: Discount, day: Date, entries: [Entry], today: Date) -> Bool {
   if discount.amount == 0 or discount.has_run_out(day) { return false }
   other = entries.first_where(entry => entry.subscription.id == discount.needs) else return false
-  Course(other.as_arranged(), today).earns_discounts(day)
+  Course(other.as_ticked(), today).earns_discounts(day)
 }

@@ -12,14 +12,14 @@ pub fn Household.settle(edit self, id: Id, today: Date) {
   }
 
   claim if has_effects(was, today) { pay_the_same(was, @entries, today) }
-  claim if has_effects(was, today) { pay_the_same_as_arranged(was, @entries, today) }
+  claim if has_effects(was, today) { pay_the_same_as_ticked(was, @entries, today) }
   claim if has_effects(was, today) { are_settled([id], was, @entries, today) }
 
-  proof bill.arranged_effects(@entries, today)
+  proof bill.ticked_effects(@entries, today)
   position = @position_of(id) else return
   if not @entries[position].is_over(today) { return }
   proof settling_proofs.settling_changes_no_charge(@entries, position, today)
-  proof settling_proofs.settling_keeps_what_is_arranged(@entries, position, today)
+  proof settling_proofs.settling_keeps_what_is_ticked(@entries, position, today)
   proof settling_proofs.settling_spares_the_rest(@entries, position, today)
 
   match @entries[position].effect_to_settle(today) {
@@ -52,7 +52,7 @@ fn Household.adopt(edit self, position: Size, plan: CheaperPlan) {
 pub fn Household.start_new_review(edit self, today: Date) {
   spec start = old @entries
   claim if has_effects(start, today) { pay_the_same(start, @entries, today) }
-  claim if has_effects(start, today) { pay_the_same_as_arranged(start, @entries, today) }
+  claim if has_effects(start, today) { pay_the_same_as_ticked(start, @entries, today) }
 
   // Only a subscription that has ended leaves the list, and only a change that's still under way
   // is still decided. That includes a cancellation whose pause is over.
@@ -75,14 +75,14 @@ pub fn Household.start_new_review(edit self, today: Date) {
     }
   }
 
-  proof bill.arranged_effects(start, today)
+  proof bill.ticked_effects(start, today)
   ids = @entries.map(entry => entry.subscription.id)
   for count, id in ids {
     invariant if has_effects(start, today) { pay_the_same(start, @entries, today) }
     invariant if has_effects(start, today) { are_settled(ids[..count], start, @entries, today) }
 
     // No turn so far has changed what's due under the ticked changes alone, either.
-    invariant if has_effects(start, today) { pay_the_same_as_arranged(start, @entries, today) }
+    invariant if has_effects(start, today) { pay_the_same_as_ticked(start, @entries, today) }
 
     spec before = @entries
     @settle(id, today)
@@ -91,7 +91,7 @@ pub fn Household.start_new_review(edit self, today: Date) {
   }
 
   proof settling_proofs.reopening_changes_no_charge(@entries, today)
-  proof settling_proofs.reopening_keeps_what_is_arranged(@entries, today)
+  proof settling_proofs.reopening_keeps_what_is_ticked(@entries, today)
   @reopen_kept()
 }
 

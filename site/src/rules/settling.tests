@@ -44,7 +44,7 @@ test "a new review settles a pause, and keeps its cancellation until that's over
   june = date("2027-06-10")
   if each(true, false) {
     home.start_new_review(june)
-    expect home.entries[tv].is_done() and home.entries[tv].effect(june) == :stopped(june, 0)
+    expect home.entries[tv].is_ticked() and home.entries[tv].effect(june) == :stopped(june, 0)
   }
 
   home.start_new_review(date("2027-06-11"))

@@ -2,8 +2,8 @@
 // every charge to come as it was. None of this runs.
 import time { Date }
 import ./bill {
-  Account, account_of, accounts_of, arranged, arranged_effects, due_on, has_effect, has_effects,
-  has_in_bundles, pay_the_same, pay_the_same_as_arranged,
+  Account, account_of, accounts_of, due_on, has_effect, has_effects, has_in_bundles, pay_the_same,
+  pay_the_same_as_ticked, ticked_effects, ticked_only,
 }
 import ./decision { Effect, Entry }
 import ./subscription { CheaperPlan, Id, Subscription }
@@ -352,10 +352,10 @@ proof fn discounts_move_no_date(entry: Entry, id: Id, today: Date) {
 }
 
 // The rest shows the same for just the changes that are ticked off.
-pub proof fn settling_keeps_what_is_arranged(entries: [Entry], at: Int, today: Date) {
+pub proof fn settling_keeps_what_is_ticked(entries: [Entry], at: Int, today: Date) {
   require is_only_one_with_its_id(entries, at)
   claim if has_effects(entries, today) and entries[at].is_over(today) {
-    pay_the_same_as_arranged(
+    pay_the_same_as_ticked(
       entries,
       settled(entries, at, entries[at].effect_to_settle(today), today),
       today,
@@ -365,24 +365,24 @@ pub proof fn settling_keeps_what_is_arranged(entries: [Entry], at: Int, today: D
   if not has_effects(entries, today) or not entries[at].is_over(today) { return }
 
   // It's the same to settle first as to leave out the unticked changes first.
-  (ticked, effect) = (arranged(entries), entries[at].effect_to_settle(today))
-  arranged_effects(entries, today)
+  (ticked, effect) = (ticked_only(entries), entries[at].effect_to_settle(today))
+  ticked_effects(entries, today)
   prove ticked[at].is_over(today) and ticked[at].effect_to_settle(today) == effect
-  prove settled(ticked, at, effect, today) == arranged(settled(entries, at, effect, today))
+  prove settled(ticked, at, effect, today) == ticked_only(settled(entries, at, effect, today))
   settling_changes_no_charge(ticked, at, today)
 }
 
-pub proof fn reopening_keeps_what_is_arranged(entries: [Entry], today: Date) {
+pub proof fn reopening_keeps_what_is_ticked(entries: [Entry], today: Date) {
   spec after = entries.map(entry => reopened(entry))
-  claim if has_effects(entries, today) { pay_the_same_as_arranged(entries, after, today) }
+  claim if has_effects(entries, today) { pay_the_same_as_ticked(entries, after, today) }
 
-  arranged_effects(entries, today)
-  prove arranged(after) == arranged(entries).map(entry => reopened(entry))
-  reopening_changes_no_charge(arranged(entries), today)
+  ticked_effects(entries, today)
+  prove ticked_only(after) == ticked_only(entries).map(entry => reopened(entry))
+  reopening_changes_no_charge(ticked_only(entries), today)
 }
 
 pub proof fn steps_add_up(a: [Entry], b: [Entry], c: [Entry], today: Date) {
-  claim if pay_the_same_as_arranged(a, b, today) and pay_the_same_as_arranged(b, c, today) {
-    pay_the_same_as_arranged(a, c, today)
+  claim if pay_the_same_as_ticked(a, b, today) and pay_the_same_as_ticked(b, c, today) {
+    pay_the_same_as_ticked(a, c, today)
   }
 }

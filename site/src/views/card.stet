@@ -44,8 +44,8 @@ pub view Card(item: Item) {
     if item.deadline_to_meet(state.today) is some(deadline) { <DeadlineNote deadline={deadline}/> }
     if item.entry.can_cancel_after_pause(state.today) {
       <Paused entry={item.entry}/>
-    } else if item.entry.is_done() {
-      <Arranged entry={item.entry.latest(state.today)}/>
+    } else if item.entry.is_ticked() {
+      <Ticked entry={item.entry.latest(state.today)}/>
     } else {
       <Choices entry={item.entry}/>
     }
@@ -92,7 +92,7 @@ view Paused(entry: Entry) {
   <ChoicesAfterPause entry={entry.after_pause(state.today)}/>
 }
 
-view Arranged(entry: Entry) {
+view Ticked(entry: Entry) {
   is_downgrade = entry.choice() == :downgrade
 
   <div class="row">

@@ -31,12 +31,12 @@ test "there's a question just when an edit would move a ticked change's dates" {
   )
 
   tab = with_phone_ticked(option)
-  told = tab.texts(css(".outcome p"))
+  before = tab.texts(css(".outcome p"))
   try_edit(tab, field, text)
-  expect tab.texts(css(".outcome p")) == told
+  expect tab.texts(css(".outcome p")) == before
   expect tab.is_visible("Move the dates") == moves
   if moves { tab.click("Move the dates") }
-  expect (tab.texts(css(".outcome p")) != told) == moves
+  expect (tab.texts(css(".outcome p")) != before) == moves
 }
 
 test "the question has both a pause and the cancellation behind it" {

@@ -45,7 +45,7 @@ fn dated(effect: Effect) -> Text {
 
 fn agrees_to(to_ask: List<Move>, name: Text) -> Bool {
   sentences = to_ask.map(
-    move => "The provider was told to {dated(move.told)}. This edit would {dated(move.corrected)}."
+    move => "The provider was told to {dated(move.ticked)}. This edit would {dated(move.corrected)}."
   )
   await dialog.confirm(
     "Move the dates for {name}?",

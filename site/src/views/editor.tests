@@ -104,7 +104,7 @@ test "editing a price keeps the decision, and works its saving out again" {
   expect tab.count(css(".queue li")) == 7
 }
 
-test "a booked pause outlasts a corrected date, but doesn't move to the day that it ends" {
+test "a ticked pause outlasts a corrected date, but doesn't move to the day that it ends" {
   tab = open_example()
   decide(tab, "Cadence Music", "Pause")
   tick(tab, "Cadence Music")

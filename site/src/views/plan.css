@@ -15,8 +15,8 @@ ol { margin: 0; padding: 0; list-style: none; }
 
 .what { overflow-wrap: anywhere; }
 .what h3 { font-size: 1.1rem; text-wrap: wrap; }
-.what small, .done h3 { color: var(--muted-foreground); }
-.done h3 { text-decoration: line-through; }
+.what small, .ticked h3 { color: var(--muted-foreground); }
+.ticked h3 { text-decoration: line-through; }
 .amount { font-weight: 600; }
 
 .missed {
@@ -31,7 +31,7 @@ ol { margin: 0; padding: 0; list-style: none; }
 }
 
 .missed p { flex: 1 1 24rem; overflow-wrap: anywhere; }
-.day-told h2 { overflow-wrap: anywhere; }
+.notice-day h2 { overflow-wrap: anywhere; }
 
 @media screen and (max-width: 40rem) {
   .errand { grid-template-columns: auto minmax(0, 1fr) auto; column-gap: 0.75rem; align-items: start; }

@@ -38,10 +38,10 @@ pub view Plan() {
 
 view ErrandRow(errand: Errand) {
   (terms, last_day) = (errand.entry.subscription, errand.deadline.last_day)
-  is_done = errand.entry.is_done()
+  is_ticked = errand.entry.is_ticked()
   is_locked = errand.entry.cancellation is not none
 
-  <li class="errand" class.done={is_done}>
+  <li class="errand" class.ticked={is_ticked}>
     <DateTile day={last_day} is_urgent={errand.is_urgent(state.today)}/>
     <div class="what">
       <h3>{wording.instruction(errand)}</h3>
@@ -64,9 +64,9 @@ view ErrandRow(errand: Errand) {
         aria-label={
           if errand.stage == :first { "Done: {terms.name}" } else { "Done: cancel {terms.name}" }
         }
-        checked={is_done}
+        checked={is_ticked}
         disabled={is_locked}
-        on.change={state.set_done(terms.id, errand.stage, checked)}
+        on.change={state.set_ticked(terms.id, errand.stage, checked)}
       />
       "Done"
     </label>
@@ -109,8 +109,8 @@ view Missed(errand: Errand, missed: Deadline) {
     <button
       class="small screen-only"
       on.click={
-        if errand.day_told(state.today) is some(day) {
-          state.set_done_on(terms.id, errand.stage, day)
+        if errand.implied_notice_day(state.today) is some(day) {
+          state.set_ticked_on(terms.id, errand.stage, day)
         } else {
           @is_asking = true
         }
@@ -123,34 +123,34 @@ view Missed(errand: Errand, missed: Deadline) {
     </button>
   </div>
   if @is_asking {
-    <DayTold
+    <NoticeDay
       name={terms.name}
       decision={decision}
-      on.answer={state.set_done_on(terms.id, errand.stage, value)}
+      on.answer={state.set_ticked_on(terms.id, errand.stage, value)}
       on.close={@is_asking = false}
     />
   }
 }
 
-view DayTold(name: Str, decision: Decision, on.answer: Date, on.close) {
+view NoticeDay(name: Str, decision: Decision, on.answer: Date, on.close) {
   var day: Date? = none
   var is_refused = false
 
   fn answer() {
-    if @day is some(day) and decision.can_be_told_on(day, state.today) { return on.answer(day) }
+    if @day is some(day) and decision.can_be_notice_day(day, state.today) { return on.answer(day) }
     @is_refused = true
-    Window.focus("field-day_told")
+    Window.focus("field-notice_day")
   }
 
-  <dialog.Dialog class="day-told" aria-labelledby="day-told-title" on.close={on.close()}>
+  <dialog.Dialog class="notice-day" aria-labelledby="notice-day-title" on.close={on.close()}>
     <form on.submit={answer()} on.input={@is_refused = false}>
-      <h2 id="day-told-title">"When did you tell {name}?"</h2>
+      <h2 id="notice-day-title">"When did you tell {name}?"</h2>
       <p class="muted">
         "More than one deadline has passed, so the day decides what you still pay."
       </p>
       <div>
         <label>
-          "Day you told them" <input id="field-day_told" type="date" autofocus value={edit @day}/>
+          "Day you told them" <input id="field-notice_day" type="date" autofocus value={edit @day}/>
         </label>
         if @is_refused {
           <small class="field-error" role="alert">

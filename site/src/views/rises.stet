@@ -40,7 +40,7 @@ pub view Rises(entry: Entry) {
         </span>
       </p>
     }
-    if not entry.is_done() or entry.can_cancel_after_pause(state.today) {
+    if not entry.is_ticked() or entry.can_cancel_after_pause(state.today) {
       <AtNextRise entry={entry} rises={rises}/>
     }
   </section>
@@ -53,7 +53,7 @@ view AtNextRise(entry: Entry, rises: [Rise]) {
   when = if rises.size == 1 { "the rise" } else { "the {locale.date(day)} rise" }
 
   <div class="at-rise" role="group" aria-label="At the next rise">
-    if entry.subscription.cheaper is not none and not entry.is_done() {
+    if entry.subscription.cheaper is not none and not entry.is_ticked() {
       <Option label="Downgrade at {when}" entry={latest} choice={:downgrade} timing={:from(day)}/>
     }
     <Option label="Cancel at {when}" entry={latest} choice={:cancel} timing={:from(day)}/>

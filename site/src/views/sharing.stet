@@ -9,26 +9,26 @@ import ../state
 import ../wording
 
 live reminders =
-  state.errands.filter(errand => not errand.entry.is_done()).map(errand => reminder_for(errand))
+  state.errands.filter(errand => not errand.entry.is_ticked()).map(errand => reminder_for(errand))
 
 // A pause is in the calendar for as long as the cancellation behind it is.
-fn is_in_calendar(errand: Errand) -> Bool { not errand.entry.latest(state.today).is_done() }
+fn is_in_calendar(errand: Errand) -> Bool { not errand.entry.latest(state.today).is_ticked() }
 
 fn reminder_for(errand: Errand) -> Reminder {
-  (terms, is_done) = (errand.entry.subscription, errand.entry.is_done())
+  (terms, is_ticked) = (errand.entry.subscription, errand.entry.is_ticked())
   suffix = if errand.entry.prior_pause_ends() is none { "" } else { "-after-pause" }
   Reminder {
     // This stays the same when a deadline moves, so that a calendar can replace its old event.
     // The name keeps it apart from another household's subscription with the same id.
     uid: "renewal-review-{terms.id}-{codec.hex(terms.name.first_bytes(32))}{suffix}",
     day: errand.deadline.last_day,
-    title: if is_done {
+    title: if is_ticked {
       "{wording.instruction(errand)} (done)"
     } else {
       wording.instruction(errand)
     },
     detail: "{wording.outcome(errand)} {wording.advice(errand)}".trim(),
-    has_alarm: not is_done,
+    has_alarm: not is_ticked,
   }
 }
 

@@ -112,8 +112,8 @@ test "a trial's notice can be longer than the usual one" {
 test "the field takes 0 as a day, and refuses what isn't from 0 to 365" {
   tab = open_gym_on_trial()
   try_edit(tab, field, "5")
-  (typed, is_a_number) = each(("366", true), ("-1", true), ("1.5", false), ("two", false))
-  try_edit(tab, field, typed)
+  (text, is_a_number) = each(("366", true), ("-1", true), ("1.5", false), ("two", false))
+  try_edit(tab, field, text)
   expect tab.count(css("dialog")) == 1 and queue(tab)[1] == "Give notice by Mar 3, 2027"
   if is_a_number {
     expect tab.is_visible("Enter a number from 0 to 365.") and tab.is_focused(field)

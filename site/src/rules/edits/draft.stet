@@ -32,17 +32,17 @@ pub fn Draft.catch_up(edit self, saved: Subscription) {
 
 // Once a trial has ended, its box opens unticked. Whatever else is typed, there's then a trial just
 // if the box is ticked again, or if the date is still the old trial's end.
-pub proof fn ended_trial_stays_ended(terms: Subscription, today: Date, typed: Form, others: [Id]) {
+pub proof fn ended_trial_stays_ended(terms: Subscription, today: Date, form: Form, others: [Id]) {
   require terms.has_trial and terms.schedule.first <= today
   claim if Form.of(terms, today) returns opened { not opened.has_trial }
   claim if Form.of(terms, today) returns opened
-      and merged(typed, opened, opened).subscription(others) returns saved {
-    saved.has_trial == (typed.has_trial or saved.schedule.first == terms.schedule.first)
+      and merged(form, opened, opened).subscription(others) returns saved {
+    saved.has_trial == (form.has_trial or saved.schedule.first == terms.schedule.first)
   }
 
   // A trial that's kept with its box unticked keeps its notice too.
   claim if Form.of(terms, today) returns opened
-      and merged(typed, opened, opened).subscription(others) returns saved {
-    typed.has_trial or not saved.has_trial or saved.trial_notice == terms.trial_notice
+      and merged(form, opened, opened).subscription(others) returns saved {
+    form.has_trial or not saved.has_trial or saved.trial_notice == terms.trial_notice
   }
 }

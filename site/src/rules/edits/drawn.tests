@@ -127,10 +127,10 @@ test "every price and discount that's typed is saved, unless the edit is refused
     expect row.from.map(day => saved.price_on(day)) == row.price?.units
   }
 
-  typed = form.discounts.filter(row => not opened.discounts.has(row))
-  for row in typed {
+  typed_rows = form.discounts.filter(row => not opened.discounts.has(row))
+  for row in typed_rows {
     expect saved.discounts.count(it => it.amount == row.amount?.units and it.needs == row.needs)
-      >= typed.count(it => it.amount == row.amount and it.needs == row.needs)
+      >= typed_rows.count(it => it.amount == row.amount and it.needs == row.needs)
   }
 
   // A row whose day has come takes the place of the price above it.

@@ -188,8 +188,8 @@ pub fn Form.subscription(self, others: [Id]) -> Subscription {
   name = unicode.trim(@name)
   if name.is_empty() { fail Problem { field: :title, message: "Give it a name." } }
   price = @price else fail Problem { field: :price, message: "Enter its price." }
-  typed = later_prices_in(@later_prices)
-  (usual, later_prices) = @with_past_prices(price.units, typed)
+  shown_later = later_prices_in(@later_prices)
+  (usual, later_prices) = @with_past_prices(price.units, shown_later)
 
   Subscription {
     id: @id else 0,
@@ -203,7 +203,11 @@ pub fn Form.subscription(self, others: [Id]) -> Subscription {
     exit_fee: @exit_fee(),
     discounts: @discounts.map(row => row.discount(others)),
     cheaper: @cheaper_plan(
-      if @is_plan_untouched() { highest(usual, later_prices) } else { highest(price.units, typed) }
+      if @is_plan_untouched() {
+        highest(usual, later_prices)
+      } else {
+        highest(price.units, shown_later)
+      }
     ),
     how_to_cancel: unicode.trim(@how_to_cancel),
   }
@@ -229,11 +233,15 @@ fn later_prices_in(rows: [PriceRow]) -> List<LaterPrice> {
 }
 
 // Returns the usual price and the later ones. A price that can't be seen never overrides a row.
-fn Form.with_past_prices(self, shown: Cents, typed: [LaterPrice]) -> (Cents, List<LaterPrice>) {
-  if @past_prices is some(past) and typed.all(it => it.from > past.since) {
-    (past.usual, past.later + [LaterPrice { from: past.since, price: shown }] + typed)
+fn Form.with_past_prices(
+  self,
+  shown: Cents,
+  shown_later: [LaterPrice],
+) -> (Cents, List<LaterPrice>) {
+  if @past_prices is some(past) and shown_later.all(it => it.from > past.since) {
+    (past.usual, past.later + [LaterPrice { from: past.since, price: shown }] + shown_later)
   } else {
-    (shown, typed)
+    (shown, shown_later)
   }
 }
 
@@ -253,8 +261,11 @@ fn Form.schedule(self) -> Schedule {
 }
 
 fn Form.notice(self) -> Notice {
-  typed = @notice_length else 1
-  Notice { length: length_of(typed, :notice), unit: if typed == 0 { :days } else { @notice_unit } }
+  length = @notice_length else 1
+  Notice {
+    length: length_of(length, :notice),
+    unit: if length == 0 { :days } else { @notice_unit },
+  }
 }
 
 // The field is hidden while the box is unticked, so what's in it is then neither saved nor refused.
@@ -263,9 +274,9 @@ fn Form.notice_in_trial(self) -> NoticeLength? {
   if @first == @ended_trial?.on { @ended_trial?.notice } else { none }
 }
 
-fn length_of(typed: Int, field: Field) -> NoticeLength {
-  if typed == 0 { return 1 }
-  NoticeLength.of(typed) else fail Problem { field, message: "Enter a number from 0 to 365." }
+fn length_of(length: Int, field: Field) -> NoticeLength {
+  if length == 0 { return 1 }
+  NoticeLength.of(length) else fail Problem { field, message: "Enter a number from 0 to 365." }
 }
 
 fn Form.exit_fee(self) -> ExitFee? {

@@ -87,8 +87,8 @@ test "a price that's no longer shown neither overrides a row nor clashes with it
 
 test "a trial's notice takes 0 to 365 days, whatever the usual one's unit" {
   form = Form { ..filled(), has_trial: true, notice_unit: :months }
-  (typed, saved) = each((0, 1), (1, 1), (365, 365))
-  expect Form { ..form, trial_notice: typed }.subscription([]).notice_for(date("2027-03-10"))
+  (length, saved) = each((0, 1), (1, 1), (365, 365))
+  expect Form { ..form, trial_notice: length }.subscription([]).notice_for(date("2027-03-10"))
     == Notice { length: saved, unit: :days }
   expect form.subscription([]).trial_notice is none
   expect wrong_field(Form { ..form, trial_notice: each(-1, 366) }) == :trial_notice

@@ -50,10 +50,10 @@ pub fn is_dropped_by(terms: Subscription, entry: Entry, today: Date) -> Bool {
 }
 
 // Someone who comes back after a pause or a cancellation enters their new billing date, and may
-// know it as soon as a pause is booked. The old notice mustn't then skip those charges too.
+// know it as soon as a pause is ticked off. The old notice mustn't then skip those charges too.
 fn would_repeat(entry: Entry, first_charge: Date, today: Date) -> Bool {
   match entry.effect(today) {
-    :paused(_, until) if entry.is_done() and (until <= first_charge or until <= today) => true
+    :paused(_, until) if entry.is_ticked() and (until <= first_charge or until <= today) => true
     :paused(from, _) | :stopped(from, _) => from <= today and from < first_charge
     :unchanged | :downgraded(_, _) => false
   }
@@ -62,7 +62,7 @@ fn would_repeat(entry: Entry, first_charge: Date, today: Date) -> Bool {
 // A provider that was told to pause or stop still does, even if an edit drops the decision.
 fn off_since(entry: Entry, is_dropped: Bool, today: Date) -> Date? {
   if entry.subscription.has_yet_to_restart(today) { return entry.subscription.off_since }
-  if not is_dropped or not entry.is_done() { return none }
+  if not is_dropped or not entry.is_ticked() { return none }
 
   match entry.effect(today) {
     :paused(from, until) if today < until => from

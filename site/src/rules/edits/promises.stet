@@ -56,12 +56,12 @@ pub spec fn what_is_kept(entry: Entry, terms: Subscription, today: Date) -> Entr
 }
 
 // An edit undoes a decision by removing the plan or the term's end that was chosen, or by moving
-// the billing date past a change that has begun, or past all of a pause that's booked. Any edit
+// the billing date past a change that has begun, or past all of a pause that's ticked off. Any edit
 // settles a pause that's over.
 pub spec fn is_undone_by(terms: Subscription, entry: Entry, effect: Effect, today: Date) -> Bool {
   (entry.choice() == :downgrade and terms.cheaper is none)
     or (entry.choice() == :cancel_at_term_end and terms.exit_fee?.term_ends is none)
-    or (entry.is_done() and effect is :paused(_, until) and until <= terms.schedule.first)
+    or (entry.is_ticked() and effect is :paused(_, until) and until <= terms.schedule.first)
     or (effect is :paused(_, until) and until <= today)
     or is_left_behind(effect, terms, today)
 }
@@ -99,8 +99,9 @@ pub spec fn keeps_cancellation(was: Entry, now: Entry, today: Date) -> Bool {
 pub spec fn stays_off_if_dropped(was: Entry, now: Entry, today: Date) -> Bool {
   opaque
 
-  is_booked = was.is_done() and was.effect(today) is (:paused(_, _) | :stopped(_, _))
-  if not is_booked or not has_lost_decision(now, was, today) { return true }
+  is_ticked_pause_or_stop =
+    was.is_ticked() and was.effect(today) is (:paused(_, _) | :stopped(_, _))
+  if not is_ticked_pause_or_stop or not has_lost_decision(now, was, today) { return true }
 
   is_stop_dropped = was.cancellation?.notice_given is not none and now.decision is none
   account = account_of(was, today)

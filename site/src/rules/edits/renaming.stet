@@ -1,17 +1,17 @@
 // The proof that a new name changes no charge. None of this runs.
 import time { Date }
 import ../bill {
-  account_of, accounts_of, arranged, arranged_effects, due_on, has_effect, has_effects,
-  has_in_bundles, pay_the_same, pay_the_same_as_arranged,
+  account_of, accounts_of, due_on, has_effect, has_effects, has_in_bundles, pay_the_same,
+  pay_the_same_as_ticked, ticked_effects, ticked_only,
 }
 import ../decision { Entry }
 import ../subscription { Id, Subscription }
 import ./new_terms { is_dropped_by, with_terms }
 
-pub spec fn is_renaming(entry: Entry, typed: Subscription) -> Bool {
-  typed == Subscription { ..entry.subscription, name: typed.name, off_since: typed.off_since }
-    and (entry.choice() else :keep).is_offered_by(typed)
-    and (entry.cancellation?.choice else :keep).is_offered_by(typed)
+pub spec fn is_renaming(entry: Entry, terms: Subscription) -> Bool {
+  terms == Subscription { ..entry.subscription, name: terms.name, off_since: terms.off_since }
+    and (entry.choice() else :keep).is_offered_by(terms)
+    and (entry.cancellation?.choice else :keep).is_offered_by(terms)
 }
 
 // Renaming changes nothing that's due on any day to come, with all the changes in place, or with
@@ -19,41 +19,41 @@ pub spec fn is_renaming(entry: Entry, typed: Subscription) -> Bool {
 pub proof fn renaming_changes_no_charge(
   entries: [Entry],
   at: Int,
-  typed: Subscription,
+  terms: Subscription,
   today: Date,
 ) {
   require 0 <= at < entries.size and has_effects(entries, today)
-  require is_renaming(entries[at], typed)
-  claim if with_terms(entries[at], typed, today) returns renamed {
+  require is_renaming(entries[at], terms)
+  claim if with_terms(entries[at], terms, today) returns renamed {
     after = entries.with_item_at(at, renamed)
-    pay_the_same(entries, after, today) and pay_the_same_as_arranged(entries, after, today)
+    pay_the_same(entries, after, today) and pay_the_same_as_ticked(entries, after, today)
   }
 
-  if with_terms(entries[at], typed, today) returns renamed {
-    renamed_entry_is_alike(entries[at], typed, today)
+  if with_terms(entries[at], terms, today) returns renamed {
+    renamed_entry_is_alike(entries[at], terms, today)
 
     // The same argument does for all the changes, and then for the ticked ones.
     alike_entry_changes_no_charge(entries, at, renamed, today)
-    arranged_effects(entries, today)
-    ticked = arranged(entries)
-    alike_entry_changes_no_charge(ticked, at, renamed.as_arranged(), today)
-    prove arranged(entries.with_item_at(at, renamed))
-      == ticked.with_item_at(at, renamed.as_arranged())
+    ticked_effects(entries, today)
+    ticked = ticked_only(entries)
+    alike_entry_changes_no_charge(ticked, at, renamed.as_ticked(), today)
+    prove ticked_only(entries.with_item_at(at, renamed))
+      == ticked.with_item_at(at, renamed.as_ticked())
   }
 }
 
-proof fn renamed_entry_is_alike(entry: Entry, typed: Subscription, today: Date) {
-  require has_effect(entry, today) and is_renaming(entry, typed)
-  claim if with_terms(entry, typed, today) returns renamed {
+proof fn renamed_entry_is_alike(entry: Entry, terms: Subscription, today: Date) {
+  require has_effect(entry, today) and is_renaming(entry, terms)
+  claim if with_terms(entry, terms, today) returns renamed {
     is_billed_alike(entry, renamed, today)
-      and is_billed_alike(entry.as_arranged(), renamed.as_arranged(), today)
+      and is_billed_alike(entry.as_ticked(), renamed.as_ticked(), today)
   }
 
-  if with_terms(entry, typed, today) returns renamed {
+  if with_terms(entry, terms, today) returns renamed {
     // All that it can do is settle a pause that's over, and forget an old gap in the service.
-    is_settled = entry.is_done() and entry.effect(today) is :paused(_, until) and until <= today
-    prove not is_dropped_by(typed, entry.after_pause(today), today)
-    prove is_dropped_by(typed, entry, today) == is_settled
+    is_settled = entry.is_ticked() and entry.effect(today) is :paused(_, until) and until <= today
+    prove not is_dropped_by(terms, entry.after_pause(today), today)
+    prove is_dropped_by(terms, entry, today) == is_settled
     kept = if is_settled { entry.after_pause(today) } else { entry }
     prove renamed == Entry { ..kept, subscription: renamed.subscription }
     prove renamed.subscription.off_since
@@ -64,9 +64,9 @@ proof fn renamed_entry_is_alike(entry: Entry, typed: Subscription, today: Date) 
       }
 
     new_name_changes_nothing(entry, renamed.subscription, is_settled, today)
-    new_name_changes_nothing(entry.as_arranged(), renamed.subscription, is_settled, today)
-    ticked = if is_settled { entry.as_arranged().after_pause(today) } else { entry.as_arranged() }
-    prove renamed.as_arranged() == Entry { ..ticked, subscription: renamed.subscription }
+    new_name_changes_nothing(entry.as_ticked(), renamed.subscription, is_settled, today)
+    ticked = if is_settled { entry.as_ticked().after_pause(today) } else { entry.as_ticked() }
+    prove renamed.as_ticked() == Entry { ..ticked, subscription: renamed.subscription }
   }
 }
 

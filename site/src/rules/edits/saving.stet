@@ -55,7 +55,7 @@ fn Household.correct(edit self, checked: CheckedEdit, agreed: [Move], today: Dat
   }
 
   claim result.is_empty()
-    or any move in result { not agreed.has(move) and move.told != move.corrected }
+    or any move in result { not agreed.has(move) and move.ticked != move.corrected }
 
   (terms, typed) = (checked.terms, checked.typed)
   position = @position_of(terms.id) else return []
@@ -115,10 +115,10 @@ fn Household.update(edit self, terms: Subscription, today: Date, typed: Typed = 
     if was.subscription.id == terms.id { keeps_cancellation(was, @entries[i], today) }
   }
 
-  // Once a pause is booked, a billing date after it is never counted as skipped.
+  // Once a pause is ticked off, a billing date after it is never counted as skipped.
   claim every i, was in old @entries {
     if was.subscription.id == terms.id
-        and was.is_done()
+        and was.is_ticked()
         and was.effect(today) returns :paused(_, until)
         and until <= terms.schedule.first
         and @entries[i].effect(today) returns effect {
@@ -138,7 +138,8 @@ fn Household.update(edit self, terms: Subscription, today: Date, typed: Typed = 
     }
   }
 
-  // Dropping a pause or a stop that's booked brings no discount back before the new billing date.
+  // Dropping a pause or a stop that's ticked off brings no discount back before the new billing
+  // date.
   claim every i, was in old @entries {
     if was.subscription.id == terms.id { stays_off_if_dropped(was, @entries[i], today) }
   }

@@ -7,12 +7,12 @@ test "a pause that has begun isn't taken again from a new billing date" {
   home.set_notice_given(tv, today)
   home.update(monthly(tv, "TV", 1500, "2027-03-12"), today)
   home.update(monthly(tv, "TV", 1600, "2027-03-12"), date("2027-05-01"))
-  expect home.entries[1].is_done()
+  expect home.entries[1].is_ticked()
   home.update(monthly(tv, "TV", 1600, "2027-05-15"), date("2027-05-01"))
   expect home.entries[1].decision is none
 }
 
-test "a pause that's booked isn't taken again from the day that billing resumes" {
+test "a pause that's ticked off isn't taken again from the day that billing resumes" {
   var home = phone_and_tv()
   home.decide(tv, :pause(2), today)
   home.set_notice_given(tv, today)
@@ -86,7 +86,7 @@ test "a downgrade that has begun outlasts corrected prices, and can be left for 
     has_plan_price: true,
   })
 
-  expect home.entries[phone].is_done()
+  expect home.entries[phone].is_ticked()
   expect Ledger(home.entries, april, :every_change).after() == 12 * 2100 + 12 * 1500
   home.update(terms, april)
   expect Ledger(home.entries, april, :every_change).after() == 12 * terms.price + 12 * 1000
@@ -99,7 +99,7 @@ test "an edit that settles a pause leaves its cancellation on the same day" {
     each(("2027-06-10", "2027-03-10"), ("2027-06-01", "2027-06-10"), ("2027-04-01", "2027-05-10"))
   for name in ["TV", "Films"] {
     home.update(monthly(tv, name, 1500, charge), date(day))
-    expect home.entries[tv].is_done()
+    expect home.entries[tv].is_ticked()
     expect home.entries[tv].effect(date(day)) == :stopped(date("2027-06-10"), 0)
   }
 }
@@ -120,7 +120,7 @@ test "removing the fee that's being waited out drops the cancellation, and leave
   home.decide(tv, :cancel_at_term_end, today)
   expect home.entries[tv].latest(today).effect(today) == :stopped(date("2027-09-10"), 0)
   home.update(terms, today)
-  expect home.entries[tv].is_paused() and home.entries[tv].cancellation is none
+  expect home.entries[tv].has_ticked_pause() and home.entries[tv].cancellation is none
 }
 
 test "moving only a pause's end has to be agreed, and an unticked cancellation isn't asked about" {
@@ -130,7 +130,7 @@ test "moving only a pause's end has to be agreed, and an unticked cancellation i
   (march, december) = (date("2027-03-10"), date("2027-12-10"))
   asked = home.correct(as_checked(terms), [], today)
   expect asked
-    == [Move { told: :paused(march, date("2027-06-10")), corrected: :paused(march, december) }]
+    == [Move { ticked: :paused(march, date("2027-06-10")), corrected: :paused(march, december) }]
   expect home == leaving_after_pause()
   expect home.correct(as_checked(terms), asked, today).is_empty()
   expect home.entries[tv].latest(today).effect(today) == :stopped(december, 0)
@@ -141,7 +141,7 @@ test "a price that isn't retyped is never taken for the plan's, however low it i
   april = date("2027-04-01")
   terms = Subscription { ..home.entries[0].subscription, name: "Web" }
   home.update(terms, april)
-  expect home.entries[0].is_done()
+  expect home.entries[0].is_ticked()
   expect Ledger(home.entries, april, :every_change).after() == 12 * 4000
 
   later_prices: List<LaterPrice> = [later(3500, "2027-03-20")]
@@ -153,9 +153,9 @@ test "a price that isn't retyped is never taken for the plan's, however low it i
 test "entering the plan's price keeps only the later prices that are typed with it" {
   var home = downgraded_before_a_rise()
   var terms = Subscription { ..home.entries[0].subscription, price: 4000 }
-  typed: List<LaterPrice> = if each(false, true) { [later(3800, "2028-01-01")] } else { [] }
-  terms.later_prices += typed
-  home.update(terms, date("2027-04-01"), typed: Typed { price: 4000, later_prices: typed })
-  expected = Subscription { ..monthly(0, "Net", 4000, "2027-03-15"), later_prices: typed }
+  added: List<LaterPrice> = if each(false, true) { [later(3800, "2028-01-01")] } else { [] }
+  terms.later_prices += added
+  home.update(terms, date("2027-04-01"), typed: Typed { price: 4000, later_prices: added })
+  expected = Subscription { ..monthly(0, "Net", 4000, "2027-03-15"), later_prices: added }
   expect home.entries == [Entry { subscription: expected }]
 }
