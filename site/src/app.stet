@@ -9,10 +9,10 @@ import ./place { Screen }
 import ./state
 import ./views/charges { Charges }
 import ./views/editor { Editor }
-import ./views/plan { MissedDeadlines, Plan }
 import ./views/review { Review }
 import ./views/settings { ExampleNote, Settings }
 import ./views/summary { Summary }
+import ./views/to_do { MissedDeadlines, ToDo }
 import ./views/toolbar { Toolbar }
 import ./views/welcome { Welcome }
 
@@ -52,7 +52,7 @@ view Page() {
 fn count_waiting(screen: Screen) -> Int {
   match screen {
     :review => place.undecided.size
-    :plan => state.errands.count(errand => not errand.entry.is_ticked())
+    :to_do => state.errands.count(errand => not errand.entry.is_ticked())
     :charges => 0
   }
 }
@@ -74,7 +74,7 @@ view Screens() {
   <tabs.Panel id="screens">
     match place.screen {
       :review => <Review/>
-      :plan => <Plan/>
+      :to_do => <ToDo/>
       :charges => <Charges/>
     }
   </tabs.Panel>

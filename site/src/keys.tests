@@ -1,5 +1,5 @@
 import test_tabs { BrowserTab, css, open_tab }
-import ./visits { begin, begin_tv, choose, open_name, plan, review, tick }
+import ./visits { begin, begin_tv, choose, defer, open_name, review, tick }
 
 with test_tabs
 
@@ -16,7 +16,7 @@ fn open_tv_and_net() -> BrowserTab {
 
 fn with_day_picked() -> BrowserTab {
   tab = open_tv_and_net()
-  plan(tab, "Cancel", "Apr 10, 2027")
+  defer(tab, "Cancel", "Apr 10, 2027")
   tab.focus("Takes effect")
   tab
 }

@@ -6,7 +6,7 @@ import ./state
 
 pub table Screen | label: Str {
   review         | "Review"
-  plan           | "To do"
+  to_do          | "To do"
   charges        | "Charges"
 }
 
@@ -66,6 +66,6 @@ pub fn close_editor() { @editor = none }
 
 pub fn move_on() {
   if @next_id is some(id) { return open(id) }
-  @screen = :plan
-  Window.focus("plan")
+  @screen = :to_do
+  Window.focus("to-do")
 }

@@ -116,7 +116,7 @@ pub fn with_phone_ticked(option: Str) -> BrowserTab {
   tab
 }
 
-pub fn plan(tab: BrowserTab, option: Str, day: Str) {
+pub fn defer(tab: BrowserTab, option: Str, day: Str) {
   choose(tab, option)
   tab.type("Takes effect", day)
 }

@@ -96,9 +96,9 @@ pub fn instruction(errand: Errand) -> Text {
   "{verb} {errand.entry.subscription.name} by {locale.date(errand.deadline.last_day)}"
 }
 
-// A provider that's told early would otherwise make a planned change at once.
+// A provider that's told early would otherwise make a deferred change at once.
 pub fn request(errand: Errand) -> Text {
-  if errand.entry.planned_for() is none or errand.entry.is_ticked() { return "" }
+  if errand.entry.deferred_to() is none or errand.entry.is_ticked() { return "" }
 
   change = match errand.effect {
     :paused(_, _) => "pause"

@@ -16,20 +16,20 @@ spec fn with_choice(
     if entry.subscription.id != id or not choice.is_offered_by(entry.subscription) { return entry }
     is_behind = entry.can_cancel_after_pause(today)
     if is_behind and choice == :keep { return Entry { ..entry, cancellation: none } }
-    planned_for =
+    deferred_to =
       timing.day_for(choice, if entry.is_ticked() { entry.cancellation } else { entry.decision })
-    if not is_plausible(today) or not is_plausible(planned_for) { return entry }
+    if not is_plausible(today) or not is_plausible(deferred_to) { return entry }
 
     if not entry.is_ticked() {
       prior_pause_ends = if choice.is_cancellation() { entry.prior_pause_ends() } else { none }
       return Entry {
         ..entry,
-        decision: Decision { choice, decided_on: today, prior_pause_ends, planned_for },
+        decision: Decision { choice, decided_on: today, prior_pause_ends, deferred_to },
       }
     }
 
     if not is_behind or not choice.is_cancellation() { return entry }
-    Entry { ..entry, cancellation: Decision { choice, decided_on: today, planned_for } }
+    Entry { ..entry, cancellation: Decision { choice, decided_on: today, deferred_to } }
   })
 }
 
@@ -58,13 +58,13 @@ pub fn Household.decide(
 
   if not entry.is_ticked() {
     prior_pause_ends = if choice.is_cancellation() { entry.prior_pause_ends() } else { none }
-    planned_for = timing.day_for(choice, entry.decision)
-    entry.decision = Decision { choice, decided_on: today, prior_pause_ends, planned_for }
+    deferred_to = timing.day_for(choice, entry.decision)
+    entry.decision = Decision { choice, decided_on: today, prior_pause_ends, deferred_to }
   } else if entry.can_cancel_after_pause(today) {
     match choice {
       :cancel | :cancel_at_term_end => {
-        planned_for = timing.day_for(choice, entry.cancellation)
-        entry.cancellation = Decision { choice, decided_on: today, planned_for }
+        deferred_to = timing.day_for(choice, entry.cancellation)
+        entry.cancellation = Decision { choice, decided_on: today, deferred_to }
       }
       :keep => entry.cancellation = none
       :pause(_) | :downgrade => {}
@@ -105,7 +105,7 @@ spec fn has_notice_on(day: Date?, now: Decision?, was: Decision?) -> Bool {
   now?.choice == was?.choice
     and now?.decided_on == was?.decided_on
     and now?.prior_pause_ends == was?.prior_pause_ends
-    and now?.planned_for == was?.planned_for
+    and now?.deferred_to == was?.deferred_to
     and now?.notice_given == day
 }
 

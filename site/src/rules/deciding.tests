@@ -79,12 +79,12 @@ test "a picked day is kept by the same option, and forgotten by another" {
   )
 
   home.decide(phone, choice, today, timing: timing)
-  expect home.entries[phone].planned_for() is none
+  expect home.entries[phone].deferred_to() is none
   home.decide(phone, :pause(1), today)
   expect start_of(home, phone) == date("2027-03-20")
 }
 
-test "once it's ticked off, a planned change can't be brought forward" {
+test "once it's ticked off, a deferred change can't be brought forward" {
   var home = phone_and_tv()
   home.decide(tv, :cancel, today, timing: :from(date("2027-06-10")))
   home.set_notice_given(tv, today)

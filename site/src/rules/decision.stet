@@ -18,12 +18,12 @@ pub data Decision {
   // A cancellation that has outlasted a pause still waits for the day on which that was to end.
   prior_pause_ends: Date? = none,
   // The day that was picked, for a change that isn't to start as soon as it can.
-  planned_for: Date? = none,
+  deferred_to: Date? = none,
 }
   where is_plausible(decided_on) and is_plausible(notice_given),
     prior_pause_ends is not some(day)
       or (choice.is_cancellation() and day.year <= last_year_of_a_pause),
-    planned_for is none or (choice.can_be_planned() and is_plausible(planned_for))
+    deferred_to is none or (choice.can_be_deferred() and is_plausible(deferred_to))
 
 // When a choice is to start. `as_picked` keeps any day that was picked for the same option.
 pub type Timing = as_picked | soonest | from(Date)
@@ -46,8 +46,10 @@ pub type Stage = first | after_pause
 
 pub Choice is Json
 
-// Saved households and backups have their own name for this field.
-pub Decision is Json { prior_pause_ends as "not_before" }
+// Saved households and backups have their own names for these fields.
+pub Decision is Json {
+  prior_pause_ends as "not_before", deferred_to as "planned_for"
+}
 
 pub Entry is Json
 
@@ -63,7 +65,7 @@ pub type Service = usual | cheaper(CheaperPlan) | off
 
 pub fn Choice.is_cancellation(self) -> Bool { self is :cancel | :cancel_at_term_end }
 
-pub fn Choice.can_be_planned(self) -> Bool { self is :pause(_) | :downgrade | :cancel }
+pub fn Choice.can_be_deferred(self) -> Bool { self is :pause(_) | :downgrade | :cancel }
 
 pub fn Choice.is_offered_by(self, terms: Subscription) -> Bool {
   match self {
@@ -73,9 +75,9 @@ pub fn Choice.is_offered_by(self, terms: Subscription) -> Bool {
   }
 }
 
-// Returns the day to plan a choice for, as it takes the place of the `previous` decision.
+// Returns the day to defer a choice to, as it takes the place of the `previous` decision.
 pub fn Timing.day_for(self, choice: Choice, previous: Decision?) -> Date? {
-  if not choice.can_be_planned() { return none }
+  if not choice.can_be_deferred() { return none }
 
   match self {
     :soonest => none
@@ -83,7 +85,7 @@ pub fn Timing.day_for(self, choice: Choice, previous: Decision?) -> Date? {
     :as_picked => {
       was = try previous
       is_same_option = was.choice == choice or (was.choice is :pause(_) and choice is :pause(_))
-      if is_same_option { was.planned_for } else { none }
+      if is_same_option { was.deferred_to } else { none }
     }
   }
 }
@@ -92,10 +94,10 @@ pub fn Timing.day_for(self, choice: Choice, previous: Decision?) -> Date? {
 pub fn Decision.earliest(self) -> Date? {
   claim every day: Date {
     (day >= (result else day))
-      == (day >= (@prior_pause_ends else day) and day >= (@planned_for else day))
+      == (day >= (@prior_pause_ends else day) and day >= (@deferred_to else day))
   }
 
-  picked = @planned_for else return @prior_pause_ends
+  picked = @deferred_to else return @prior_pause_ends
   if @prior_pause_ends is some(pause_ends) and picked < pause_ends { pause_ends } else { picked }
 }
 
@@ -130,11 +132,11 @@ pub fn Entry.has_ticked_pause(self) -> Bool { is_ticked_pause(@decision) }
 
 pub fn Entry.is_waiting_out_fee(self) -> Bool { @choice() == :cancel_at_term_end }
 pub fn Entry.prior_pause_ends(self) -> Date? { @decision?.prior_pause_ends }
-pub fn Entry.planned_for(self) -> Date? { @decision?.planned_for }
+pub fn Entry.deferred_to(self) -> Date? { @decision?.deferred_to }
 pub fn Entry.earliest(self) -> Date? { @decision?.earliest() }
 
-pub fn Entry.is_planned(self) -> Bool {
-  @planned_for() is not none or @cancellation?.planned_for is not none
+pub fn Entry.is_deferred(self) -> Bool {
+  @deferred_to() is not none or @cancellation?.deferred_to is not none
 }
 
 // Pressing Pause a second time keeps the length that was picked. At first it's three renewals, or
@@ -174,7 +176,7 @@ pub fn Entry.effect(self, today: Date) -> Effect {
         (result.service_on(day) == :off)
           == (is_avoidable
             and day >= (@prior_pause_ends() else day)
-            and day >= (@planned_for() else day))
+            and day >= (@deferred_to() else day))
       }
     }
   }
@@ -196,7 +198,7 @@ pub fn Entry.after_pause(self, today: Date) -> Entry {
       and now.choice == behind.choice
       and now.decided_on == behind.decided_on
       and now.notice_given == behind.notice_given
-      and now.planned_for == behind.planned_for
+      and now.deferred_to == behind.deferred_to
       and now.prior_pause_ends == until
   } else {
     result.decision is none

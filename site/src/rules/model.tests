@@ -42,10 +42,10 @@ data Sample {
   discounts: [(Amount, u8, DayIndex?); 2],
   cheaper: (Amount, Bool),
   choice: Choice,
-  planned_for: DayIndex?,
+  deferred_to: DayIndex?,
   days_since_notice: u8?,
   // This makes the choice a ticked pause, and says how to cancel it and how long ago that was done,
-  // and what day it's planned for.
+  // and what day it's deferred to.
   then_canceled: (Skipped, Bool, u8?, DayIndex?)?,
 }
 
@@ -79,11 +79,11 @@ fn Sample.entry(self, id: Size, today: Date) -> Entry {
   }
 
   notice_given = today.plus_days(-Int(@days_since_notice else 0))
-  planned_for = @planned_for.map(index => calendar[index + 150])
+  deferred_to = @deferred_to.map(index => calendar[index + 150])
   decision = Decision {
     choice: @choice,
     decided_on: today,
-    planned_for: if @choice is :keep | :cancel_at_term_end { none } else { planned_for },
+    deferred_to: if @choice is :keep | :cancel_at_term_end { none } else { deferred_to },
     notice_given: if @days_since_notice is none { none } else { notice_given },
   }
 
@@ -91,11 +91,11 @@ fn Sample.entry(self, id: Size, today: Date) -> Entry {
     else return Entry { subscription, decision }
   Entry {
     subscription,
-    decision: Decision { choice: :pause(skipped), decided_on: today, notice_given, planned_for },
+    decision: Decision { choice: :pause(skipped), decided_on: today, notice_given, deferred_to },
     cancellation: Decision {
       choice: if is_waiting { :cancel_at_term_end } else { :cancel },
       decided_on: today,
-      planned_for: if is_waiting { none } else { stop_index.map(index => calendar[index + 300]) },
+      deferred_to: if is_waiting { none } else { stop_index.map(index => calendar[index + 300]) },
       notice_given: if days_since_canceled is some(days) {
         today.plus_days(-Int(days))
       } else {
@@ -159,7 +159,7 @@ fn live_with(decision: Decision?, terms: Subscription, today: Date, paused: [Dat
 
     is_after_pause =
       paused.all(skipped => skipped < day) and day >= (decision?.prior_pause_ends else day)
-    is_late_enough = is_after_pause and day >= (decision?.planned_for else day)
+    is_late_enough = is_after_pause and day >= (decision?.deferred_to else day)
     deadline is some(last_day) and given <= last_day and is_late_enough
   })
 
@@ -267,25 +267,26 @@ test "every saving matches the model near the end of a trial with its own notice
 }
 
 fn expect_savings_of_model(entries: [Entry], today: Date) {
-  planned = model_total(entries, today)
+  with_changes = model_total(entries, today)
   whole = Ledger(entries, today, :every_change)
-  expect whole.after() == planned
+  expect whole.after() == with_changes
   expect whole.before()
     == model_total(entries.map(entry => Entry { subscription: entry.subscription }), today)
 
   for id in 0..3 {
     var others: List<Entry> = entries
     others[id] = Entry { subscription: entries[id].subscription }
-    expect Ledger(entries, today, :change_to(id)).saving() == model_total(others, today) - planned
+    expect Ledger(entries, today, :change_to(id)).saving()
+      == model_total(others, today) - with_changes
     for stage in Stage.all {
       expect Ledger(entries, today, :only(id, stage)).saving()
-        == model_total(entries, today, without: (id, stage)) - planned
+        == model_total(entries, today, without: (id, stage)) - with_changes
     }
   }
 }
 
 fn timing_of(decision: Decision?) -> Timing {
-  if decision?.planned_for is some(day) { :from(day) } else { :soonest }
+  if decision?.deferred_to is some(day) { :from(day) } else { :soonest }
 }
 
 fn household_of(entries: [Entry], today: Date) -> Household {
@@ -310,10 +311,10 @@ fn household_of(entries: [Entry], today: Date) -> Household {
 test "a new review doesn't change what will be paid" (samples: [Sample; 3], today_index: DayIndex) {
   today = calendar[today_index]
   var home = household_of(List.filled_by(3, id => samples[id].entry(id, today)), today)
-  planned = model_total(home.entries, today)
+  with_changes = model_total(home.entries, today)
   home.start_new_review(today)
-  expect model_total(home.entries, today) == planned
-  expect Ledger(home.entries, today, :every_change).after() == planned
+  expect model_total(home.entries, today) == with_changes
+  expect Ledger(home.entries, today, :every_change).after() == with_changes
 }
 
 test "on any day of a ticked pause, canceling avoids the charge that the queue warns of" (

@@ -3,8 +3,8 @@ import time { Date }
 import ./bill { Account, account_of, has_effect }
 import ./dates { days_later }
 import ./decision { Choice, Effect, Entry, Stage, effect_of }
+import ./deferring { soonest_start }
 import ./forecast { Scope }
-import ./planning { soonest_start }
 import ./subscription { Subscription }
 
 // Canceling on or before `last_day` avoids the charge on `renewal`.
@@ -60,12 +60,13 @@ pub fn deadline_of(entry: Entry, today: Date) -> Deadline? {
   Deadline(entry.subscription, renewal)
 }
 
-// The card's deadline is the one to act on. It's later than the queue's for someone who has picked
-// a day or is waiting out a fee, since notice by the queue's would start the change too soon. It
-// stays later after a tick, so only the queue then has a trial's deadline. That's a known limit.
+// The card's deadline is the one to act on. It's later than the queue's for someone who has
+// deferred a change or is waiting out a fee, since notice by the queue's would start the change too
+// soon. It stays later after a tick, so only the queue then has a trial's deadline. That's a known
+// limit.
 pub fn Item.deadline_to_meet(self, today: Date) -> Deadline? {
   (terms, latest) = (@entry.subscription, @entry.latest(today))
-  if not latest.is_waiting_out_fee() and not @entry.is_planned() { return @deadline }
+  if not latest.is_waiting_out_fee() and not @entry.is_deferred() { return @deadline }
 
   effect = latest.effect(today)
   if latest.is_ticked() and effect is :stopped(_, _) { return none }
@@ -76,7 +77,7 @@ pub fn Item.deadline_to_meet(self, today: Date) -> Deadline? {
 // Whether the queue's deadline is one to act on, or else why it isn't. One that's undecided is.
 pub type Standing = needs_action | kept | for_later | ticked
 
-// A change with a picked day is for later until the queue's deadline is its own. Waiting out a fee
+// A deferred change is for later until the queue's deadline is its own. Waiting out a fee
 // is for later even then, so it never turns urgent here, though it does on the card and in To do.
 // No rule calls for that difference, and README.md gives it as a known limit.
 pub fn Item.standing(self, today: Date) -> Standing {
@@ -85,7 +86,7 @@ pub fn Item.standing(self, today: Date) -> Standing {
   if latest.choice() == :keep { return :kept }
   if latest.is_waiting_out_fee() { return :for_later }
 
-  is_further_off = @entry.is_planned() and latest.effect(today).start() != @deadline?.renewal
+  is_further_off = @entry.is_deferred() and latest.effect(today).start() != @deadline?.renewal
   if is_further_off { :for_later } else { :needs_action }
 }
 

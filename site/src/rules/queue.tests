@@ -91,7 +91,7 @@ test "the card has the deadline of a change for later, and the queue has the nex
     (:cancel_at_term_end, none, :for_later),
   )
 
-  decision = Decision { choice, decided_on: today, planned_for: picked }
+  decision = Decision { choice, decided_on: today, deferred_to: picked }
   entries = [Entry { subscription: tv_in_term(), decision }]
   (march, july) = (date("2027-03-09"), date("2027-07-09"))
   early = review_order(entries, march)[0]

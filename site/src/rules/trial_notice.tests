@@ -1,8 +1,8 @@
 // A trial's own notice, where the usual one is too long for the renewal after the trial's end.
 import ./decision { Entry, effect_of }
+import ./deferring { start_days }
 import ./ledger { Ledger }
 import ./notice { Notice }
-import ./planning { start_days }
 import ./queue { Deadline, deadline_of }
 import ./samples { date, decided, monthly }
 import ./subscription { ExitFee, Subscription }

@@ -65,7 +65,7 @@ test "each has its own saving, and taking the cancellation back leaves the pause
   expect tab.texts(css(".timeline .legend span")) == ["12 avoided"]
   show(tab, "To do")
   expect tab.texts(css(".errand .amount")) == ["Saves $6.00", "Saves $18.00"]
-  expect tab.texts(css(".plan dd")) == ["$24.00"]
+  expect tab.texts(css(".to-do dd")) == ["$24.00"]
   expect tab.is_disabled("Done: TV") and not tab.is_checked("Done: cancel TV")
 
   show(tab, "Review")

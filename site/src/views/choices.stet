@@ -5,7 +5,7 @@ import time { Date }
 import ../keys
 import ../place
 import ../rules/decision { Choice, Entry, Skipped, Timing, effect_of, longest_pause }
-import ../rules/planning { soonest_start, start_days }
+import ../rules/deferring { soonest_start, start_days }
 import ../rules/subscription { Id, Subscription }
 import ../state { money }
 import ../wording
@@ -88,7 +88,7 @@ pub view Option(
   <button
     class="plain option"
     aria-pressed={
-      entry.choice() == choice and entry.planned_for() == timing.day_for(choice, entry.decision)
+      entry.choice() == choice and entry.deferred_to() == timing.day_for(choice, entry.decision)
     }
     on.click={place.choose(@id, choice, timing: timing)}
   >

@@ -2,7 +2,7 @@
 import icons { Icon }
 import locale
 import ../rules/decision { Entry }
-import ../rules/planning { start_days }
+import ../rules/deferring { start_days }
 import ../rules/rises { Rise }
 import ../state { money }
 import ./choices { Option }

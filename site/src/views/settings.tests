@@ -1,7 +1,7 @@
 import test_tabs { BrowserTab, css, open_blank_tab, open_tab }
 import ../visits {
-  add_later_price, backup_of, begin, choose, decide, open_example, open_name, open_tv_and_fiber,
-  plan, restore_from, return_after, review, show, start_new_review, tick, years_cost,
+  add_later_price, backup_of, begin, choose, decide, defer, open_example, open_name,
+  open_tv_and_fiber, restore_from, return_after, review, show, start_new_review, tick, years_cost,
 }
 
 with test_tabs
@@ -83,13 +83,13 @@ test "a household from before later prices opens with the same figures, saved or
   expect tab.texts(css(".errand .amount")) == ["Saves $60.00", "Saves $6.00", "Saves $18.00"]
 }
 
-test "a backup keeps later prices, a discount's end and a planned day, and checks their years" {
+test "a backup keeps later prices, a discount's end and a picked day, and checks their years" {
   tab = open_tv_and_fiber()
   tab.click("Edit")
   add_later_price(tab, "60", "2028-01-01")
   tab.click("Save")
   review(tab, "TV")
-  plan(tab, "Cancel", "Jul 10, 2027")
+  defer(tab, "Cancel", "Jul 10, 2027")
   backup = backup_of(tab)
   phone = open_tab("/", browser: "phone")
   restore_from(phone, backup.bytes)

@@ -1,7 +1,7 @@
 // A free trial that has its own notice.
 import test_tabs { BrowserTab, css, open_tab }
 import ../visits {
-  add_later_price, backup_of, begin, calendar_lines, choose, open_gym_on_trial, plan, restore_from,
+  add_later_price, backup_of, begin, calendar_lines, choose, defer, open_gym_on_trial, restore_from,
   return_after, review, saving_of, show, tick, trial_box, try_edit, years_cost,
 }
 
@@ -139,7 +139,7 @@ test "To do, Copy and the calendar have the notice of the renewal that the chang
   (start, due, digits) =
     each(("Mar 8, 2027 (soonest)", "Mar 7", "20270307"), ("Apr 8, 2027", "Mar 9", "20270309"))
   tab = open_gym_on_trial()
-  plan(tab, "Cancel", start)
+  defer(tab, "Cancel", start)
   expect deadline(tab).contains("{due}, 2027 to avoid")
   show(tab, "To do")
   expect tab.texts(css(".errand h3")) == ["Cancel Gym by {due}, 2027"]
@@ -152,7 +152,7 @@ test "a ticked downgrade's card gives no deadline that has passed, while the tri
   first = open_gym_on_trial()
   try_edit(first, "Notice needed", "35")
   try_edit(first, "Cheaper plan's price", "25")
-  plan(first, "Downgrade", "Apr 8, 2027")
+  defer(first, "Downgrade", "Apr 8, 2027")
   tick(first, "Gym")
   tab = return_after(first, 5)
   expect deadline(tab) == "Give notice by Saturday, Apr 3, 2027 to avoid the charge on May 8, 2027."
@@ -169,7 +169,7 @@ fn with_rise(from: Str, notice: Str) -> BrowserTab {
 }
 
 test "a rise has the notice of its own renewal, or the trial's once only that can avoid it" {
-  (from, notice, days, advice, can_be_planned) = each(
+  (from, notice, days, advice, can_be_deferred) = each(
     ("2027-03-08", "30", 0, "Give notice by Mar 7, 2027 to avoid it.", true),
     ("2027-04-08", "35", 3, "Give notice by Mar 4, 2027 to avoid it.", true),
     (
@@ -184,7 +184,7 @@ test "a rise has the notice of its own renewal, or the trial's once only that ca
 
   tab = return_after(with_rise(from, notice), days)
   expect tab.texts(css(".rise"))[0].ends_with("the price goes up to $45.00. {advice}")
-  expect tab.is_visible("Cancel at the rise") == can_be_planned
+  expect tab.is_visible("Cancel at the rise") == can_be_deferred
 }
 
 test "once a pause is ticked off at the trial's end, the trial is no way out of a rise" {
@@ -207,7 +207,7 @@ test "a backup is refused if its trial's notice is out of range" {
 test "once a later downgrade is ticked off, only the queue has the trial's deadline" {
   tab = open_gym_on_trial()
   try_edit(tab, "Cheaper plan's price", "25")
-  plan(tab, "Downgrade", "Sep 8, 2027")
+  defer(tab, "Downgrade", "Sep 8, 2027")
   tick(tab, "Gym")
   expect deadline(tab) == "Give notice by Monday, Aug 9, 2027 to avoid the charge on Sep 8, 2027."
   expect queue(tab) == ["Gym", "Give notice by Mar 7, 2027"]

@@ -58,13 +58,13 @@ pub proof fn prices_move_no_change(entry: Entry, priced: Subscription, today: Da
   }
 }
 
-spec fn is_planned_after(day: Date, entry: Entry, stage: Stage) -> Bool {
+spec fn is_deferred_past(day: Date, entry: Entry, stage: Stage) -> Bool {
   decision = if stage == :first { entry.decision } else { entry.cancellation }
-  decision?.planned_for is some(picked) and day < picked
+  decision?.deferred_to is some(picked) and day < picked
 }
 
-// A planned change alters no charge before the day that was picked, on any subscription.
-pub proof fn planned_change_alters_nothing_sooner(
+// A deferred change alters no charge before the day that was picked, on any subscription.
+pub proof fn deferred_change_alters_nothing_sooner(
   entries: [Entry],
   id: Id,
   stage: Stage,
@@ -73,7 +73,7 @@ pub proof fn planned_change_alters_nothing_sooner(
 ) {
   require has_effects(entries, today)
   require every entry in entries {
-    entry.subscription.id != id or is_planned_after(day, entry, stage)
+    entry.subscription.id != id or is_deferred_past(day, entry, stage)
   }
 
   spec scope = Scope.only(id, stage)

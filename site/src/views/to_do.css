@@ -1,4 +1,4 @@
-.plan { display: grid; grid-template-columns: minmax(0, 1fr); gap: 1rem; }
+.to-do { display: grid; grid-template-columns: minmax(0, 1fr); gap: 1rem; }
 header { display: flex; flex-wrap: wrap; gap: 0.75rem; align-items: start; justify-content: space-between; }
 ol { margin: 0; padding: 0; list-style: none; }
 

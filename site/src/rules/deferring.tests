@@ -1,6 +1,6 @@
 import ./samples { date, decided, monthly }
 
-test "a change can be planned for a renewal that's two years away, and none later" {
+test "a change can be deferred to a renewal that's two years away, and none later" {
   entry = Entry { subscription: monthly(0, "TV", 1000, "2027-03-10") }
   expect start_days(entry, date("2027-03-09")).size == 24
   days = start_days(entry, date("2027-03-10"))

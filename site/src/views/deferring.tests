@@ -1,13 +1,13 @@
-// Planning a change for a later renewal, through each screen that shows it.
+// Deferring a change to a later renewal, through each screen that shows it.
 import test_tabs { BrowserTab, css, open_tab }
 import ../visits {
-  add_later_price, begin, calendar_lines, choose, open_gym, open_net, open_tv_and_fiber, plan,
+  add_later_price, begin, calendar_lines, choose, defer, open_gym, open_net, open_tv_and_fiber,
   return_after, review, show, start_new_review, tick, try_edit, years_cost,
 }
 
 with test_tabs
 
-test "the card, To do, Copy and the calendar have a planned change's deadline and date" {
+test "the card, To do, Copy and the calendar have a deferred change's deadline and date" {
   (option, verb, badge) = each(
     ("Pause", "pause", "Pause later"),
     ("Downgrade", "downgrade", "Downgrade later"),
@@ -16,7 +16,7 @@ test "the card, To do, Copy and the calendar have a planned change's deadline an
 
   tab = open_net()
   try_edit(tab, "Cheaper plan's price", "20")
-  plan(tab, option, "Jun 15, 2027")
+  defer(tab, option, "Jun 15, 2027")
   request = "Ask the provider to {verb} it on Jun 15, 2027, and no sooner."
   expect tab.texts(css(".deadline strong, .request")) == ["Tuesday, Jun 1, 2027", request]
   expect tab.has_text(css(".queue"), "Give notice by Mar 1, 2027")
@@ -32,16 +32,16 @@ test "the card, To do, Copy and the calendar have a planned change's deadline an
   expect calendar_lines(tab, "DESCRIPTION")[0].replace(`\,`, ",").contains(request)
 }
 
-test "a planned change is flagged once its deadline is the next one" {
+test "a deferred change is flagged once its deadline is the next one" {
   first = open_net()
-  plan(first, "Cancel", "Sep 15, 2027")
+  defer(first, "Cancel", "Sep 15, 2027")
   tab = return_after(first, 180)  // August 28
   expect tab.is_visible("To cancel") and tab.texts(css(".queue .urgent b")) == ["1"]
 }
 
 test "the day outlasts the same choice and new prices, but not another choice" {
   tab = open_net()
-  plan(tab, "Cancel", "Jun 15, 2027")
+  defer(tab, "Cancel", "Jun 15, 2027")
   tab.press("c")
   choose(tab, "Cancel")
   try_edit(tab, "Applies from", "2027-04-01")
@@ -58,17 +58,17 @@ test "the day outlasts the same choice and new prices, but not another choice" {
   expect tab.count(css(".request")) == 0
 }
 
-test "a cancellation that's planned for after a discount's last charge loses none of it" {
+test "a cancellation that's deferred to after a discount's last charge loses none of it" {
   tab = open_tv_and_fiber()
   review(tab, "TV")
-  plan(tab, "Cancel", "Jul 10, 2027")
+  defer(tab, "Cancel", "Jul 10, 2027")
   expect tab.texts(css(".outcome dd")) == ["$80.00", "$80.00"]
 }
 
-test "a planned cancellation pays its own day's exit fee" {
+test "a deferred cancellation pays its own day's exit fee" {
   tab = open_gym()
   expect years_cost(tab) == "$535.00"
-  plan(tab, "Cancel", "Jun 30, 2027")
+  defer(tab, "Cancel", "Jun 30, 2027")
   expect tab.texts(css(".deadline strong")) == ["Sunday, May 30, 2027"]
   expect tab.texts(css(".outcome dd")) == ["$405.00", "-$150.00", "$255.00"]
   expect tab.texts(css(".timings small")) == ["Saves $345.00", "Saves $360.00"]
@@ -80,23 +80,23 @@ test "a planned cancellation pays its own day's exit fee" {
 }
 
 // TV is $10 from March 10, and $12 from July 1.
-fn with_pause_planned() -> BrowserTab {
+fn with_pause_deferred() -> BrowserTab {
   tab = open_tab("/")
   begin(tab, "TV", "10", "2027-03-10")
   add_later_price(tab, "12", "2027-07-01")
   tab.click("Save")
   expect years_cost(tab) == "$136.00"
-  plan(tab, "Pause", "Jun 10, 2027")
+  defer(tab, "Pause", "Jun 10, 2027")
   tab
 }
 
-test "a pause can be planned, and then a cancellation behind it" {
-  tab = with_pause_planned()
+test "a pause can be deferred, and then a cancellation behind it" {
+  tab = with_pause_deferred()
   expect tab.texts(css(".deadline strong, .saving")) == ["$34.00", "Wednesday, Jun 9, 2027"]
   expect tab.is_visible("Service pauses on Jun 10, 2027, and billing resumes on Sep 10, 2027.")
   tick(tab, "TV")
   expect tab.texts(css(".deadline strong")) == ["Thursday, Sep 9, 2027"]
-  plan(tab, "Cancel", "Dec 10, 2027")
+  defer(tab, "Cancel", "Dec 10, 2027")
   expect tab.texts(css(".details option"))[..2] == ["Sep 10, 2027 (soonest)", "Oct 10, 2027"]
   expect tab.texts(css(".deadline strong")) == ["Thursday, Dec 9, 2027"]
   show(tab, "To do")
@@ -105,10 +105,10 @@ test "a pause can be planned, and then a cancellation behind it" {
   expect years_cost(tab) == "$66.00"
 }
 
-test "a planned cancellation keeps its day when a new review settles the pause before it" {
-  first = with_pause_planned()
+test "a deferred cancellation keeps its day when a new review settles the pause before it" {
+  first = with_pause_deferred()
   tick(first, "TV")
-  plan(first, "Cancel", "Dec 10, 2027")
+  defer(first, "Cancel", "Dec 10, 2027")
   if each(true, false) { tick(first, "cancel TV") }
   tab = return_after(first, 203)  // September 20
   start_new_review(tab)
@@ -118,7 +118,7 @@ test "a planned cancellation keeps its day when a new review settles the pause b
 
 test "a start that an edit puts beyond two years is still shown" {
   tab = open_net()
-  plan(tab, "Cancel", "Feb 15, 2029")
+  defer(tab, "Cancel", "Feb 15, 2029")
   try_edit(tab, "Billed", "every year")
   expect tab.value("Takes effect") == "2029-03-15"
 }

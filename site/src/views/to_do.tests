@@ -38,7 +38,7 @@ test "a whole review ends in a dated list" {
   expect tab.has_text(css(".errand small"), "no sooner, to avoid the exit fee. Sign the form")
   expect tab.texts(css(".errand .amount"))
     == ["Saves $1,027.00", "Saves $26.97", "Saves $84.00", "Saves $441.00"]
-  expect tab.texts(css(".plan dd")) == ["$1,578.97"]
+  expect tab.texts(css(".to-do dd")) == ["$1,578.97"]
 }
 
 test "with no changes, there's nothing to do" {
@@ -54,7 +54,7 @@ test "the list adds up to the total when two changes share a bundle" {
   decide(tab, "Kestrel Mobile", "Cancel")
   show(tab, "To do")
   expect tab.texts(css(".errand .amount")) == ["Saves $163.88", "Saves $425.00"]
-  expect tab.texts(css(".plan dd")) == ["-$80.00", "$508.88"]
+  expect tab.texts(css(".to-do dd")) == ["-$80.00", "$508.88"]
 }
 
 test "a missed deadline takes its charge out of the saving" {

@@ -10,8 +10,8 @@ import ../wording
 import ./date_tile { DateTile }
 import ./sharing { Sharing }
 
-pub view Plan() {
-  <section id="plan" class="panel plan" tabindex="-1">
+pub view ToDo() {
+  <section id="to-do" class="panel to-do" tabindex="-1">
     if state.errands.is_empty() {
       <div class="empty">
         <h2>"Nothing to cancel"</h2>
