@@ -1,10 +1,43 @@
 import test_tabs { BrowserTab, css, open_tab, role }
 import ./visits {
-  add_discount, add_later_price, choose, decide, open_example, open_gym, open_gym_on_trial,
-  open_net, open_tv_and_fiber, review, show,
+  add_discount, add_later_price, begin, choose, decide, open_example, open_gym, open_gym_on_trial,
+  open_net, open_tv_and_fiber, return_after, review, saving_of, show, years_cost,
 }
 
 with test_tabs
+
+test "the review in README.md comes out as it's shown there" {
+  tab = open_tab("/")
+  begin(tab, "Phone", "30", "2027-03-20")
+  tab.type("Notice needed", "30")
+  tab.type("Exit fee", "60")
+  tab.click("Save")
+  begin(tab, "TV", "15", "2027-03-10")
+  add_discount(tab, "5", "Phone")
+  tab.click("Save")
+  expect years_cost(tab) == "$480.00"
+  expect tab.texts(css(".about strong, .about .sr-only"))
+    == ["TV", "Give notice by Mar 9, 2027", "Phone", "Give notice by Mar 21, 2027"]
+
+  choose(tab, "Keep")
+  tab.click("Next")
+  expect tab.has_text(css(".deadline"), "Mar 21, 2027 to avoid the charge on Apr 20, 2027.")
+  expect saving_of(tab, "Cancel") == "Saves $220.00"
+  choose(tab, "Cancel")
+  expect tab.texts(css(".outcome dd")) == ["$330.00", "-$60.00", "-$50.00", "$220.00"]
+  expect years_cost(tab) == "$260.00"
+
+  tab.click("See what to do")
+  listed: List<Text> = [
+    "Cancel Phone by Mar 21, 2027",
+    "Service runs through Apr 19 and stops on Apr 20, 2027. The exit fee is $60.00.",
+  ]
+  expect tab.texts(css(".errand h3, .errand p")) == listed
+  tab.click("Done: Phone")
+  later = return_after(tab, 30)
+  show(later, "To do")
+  expect later.texts(css(".errand h3, .errand p")) == listed
+}
 
 test "a review can be done from the keyboard" {
   tab = open_example()
