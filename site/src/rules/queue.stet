@@ -74,12 +74,12 @@ pub fn Item.deadline_to_meet(self, today: Date) -> Deadline? {
   Deadline(terms, terms.first_avoidable(today, earliest: from))
 }
 
-// Whether the queue's deadline is one to act on, or else why it isn't. One that's undecided is.
+// Whether the queue's deadline is one to act on, as it is while undecided, or else why it isn't.
 pub type Standing = needs_action | kept | for_later | ticked
 
-// A deferred change is for later until the queue's deadline is its own. Waiting out a fee
-// is for later even then, so it never turns urgent here, though it does on the card and in To do.
-// No rule calls for that difference, and README.md gives it as a known limit.
+// A deferred change is for later until the queue's deadline is its own. Waiting out a fee is for
+// later even then, so it never turns urgent here, though it does on the card and in To do. No rule
+// calls for that difference, and README.md gives it as a known limit.
 pub fn Item.standing(self, today: Date) -> Standing {
   latest = @entry.latest(today)
   if latest.is_ticked() { return :ticked }

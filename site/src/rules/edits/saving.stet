@@ -1,6 +1,5 @@
 // The one way from the editor to the household: `check_edit` reads a draft, and `save` takes what
-// that returns. They're two steps so that a refused edit never gets as far as the browser's
-// storage.
+// that returns. They're two steps so that a refused edit never reaches the browser's storage.
 part of household
 
 // Other modules can get one of these only from `check_edit`, so they can't save without it.
